@@ -1,0 +1,60 @@
+// What a listing says about a program, before any name is resolved.
+
+pub type FileId = index of Listing.files
+pub type DefinitionId = index of Listing.definitions
+pub type ScopeId = index of Listing.scopes
+pub type UseId = index of Listing.uses
+
+pub type LineNumber = Size where it >= 1
+pub data Location { file: FileId, line: LineNumber }
+
+pub type Kind = module | type | function | variable
+
+pub data Definition {
+  name: Text,
+  kind: Kind,
+  location: Location,
+  scope: ScopeId?,  // The scope that it's defined in. A module is in none.
+  body: ScopeId?,   // The scope inside it. A variable has none.
+  is_entry: Bool = false,
+}
+
+// `owner` is the innermost definition around the scope's code.
+pub data Scope { parent: ScopeId?, owner: DefinitionId }
+
+// `name` may have dots, as in prices.total.
+pub data Use { name: Text, scope: ScopeId, location: Location }
+
+pub data Import { module: Text, imported: Imported, scope: ScopeId, location: Location }
+
+pub type Imported = whole_module(alias: Text) | member(name: Text, alias: Text) | every_member
+
+pub data Listing {
+  files: List<Text> = [],
+  modules: Map<Text, DefinitionId> = Map(),
+  definitions: List<Definition> = [],
+  scopes: List<Scope> = [],  // A scope always comes after its parent.
+  imports: List<Import> = [],
+  uses: List<Use> = [],
+}
+
+// Returns the definition that this one is written inside.
+pub fn Listing.container(self, id: DefinitionId) -> DefinitionId? {
+  @scopes[try @definitions[id].scope].owner
+}
+
+// Returns a name such as cart.Cart.add, which begins with the module's.
+pub fn Listing.full_name(self, id: DefinitionId) -> Text {
+  var names: List<Str> = [@definitions[id].name], inner = id
+  while @container(inner) is some(outer) {
+    names.push(@definitions[outer].name)
+    inner = outer
+  }
+
+  names.reverse()
+  names.join(".")
+}
+
+pub fn Listing.file_and_line(self, location: Location) -> Text {
+  "{@files[location.file]}:{location.line}"
+}

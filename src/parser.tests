@@ -1,0 +1,85 @@
+const shop = """
+  # A comment, and then a blank line.
+
+  module cart my shop/cart.py
+    import prices 1
+    import total from prices as sum 2
+    import * from util 3
+    type Cart 5
+      function add 6
+        entry
+        scope
+          variable item 7
+          use prices.total 8
+    use Cart 10
+  """
+
+test "indentation nests definitions and scopes" {
+  listing = parse(shop)
+  names = listing.definitions.map(definition => definition.name)
+  expect names == ["cart", "Cart", "add", "item"]
+  expect listing.full_name(DefinitionId(3)) == "cart.Cart.add.item"
+  expect listing.definitions.map(definition => definition.is_entry) == [false, false, true, false]
+
+  owners = listing.uses.map(use => listing.full_name(listing.scopes[use.scope].owner))
+  expect owners == ["cart.Cart.add", "cart"]
+  expect listing.file_and_line(listing.uses[0].location) == "my shop/cart.py:8"
+}
+
+test "an import names a module, one member or all of them" {
+  imports = parse(shop).imports
+  expect imports.map(each => each.module) == ["prices", "prices", "util"]
+  expect imports[0].imported == :whole_module("prices")
+  expect imports[1].imported == :member("total", "sum")
+  expect imports[2].imported == :every_member
+}
+
+test "a module can go on in another file" {
+  listing = parse("module m a.go\n function f 1\nmodule m b.go\n  function g 2")
+  expect listing.modules.size == 1 and listing.definitions[1].scope == listing.definitions[2].scope
+  expect listing.file_and_line(listing.definitions[2].location) == "b.go:2"
+}
+
+test "a byte-order mark and CR LF are accepted" {
+  expect parse("\u{feff}module m a.c\r\n  use f 1\r\n") == parse("module m a.c\n  use f 1")
+}
+
+fn failure_of(text: Str) -> InvalidListing? {
+  _ = parse(text) catch e { return e }
+  none
+}
+
+test "a mistake is reported with its line" {
+  cases: List<(Str, Problem)> = [
+    ("  call f 1", :unknown_word),
+    ("module n", :bad_module),
+    ("  function g", :bad_definition),
+    ("  use g 1 2", :bad_definition),
+    ("  import", :bad_import),
+    ("  import a of b 1", :bad_import),
+    ("  import * from b as c 1", :bad_name),
+    ("  entry main", :extra_words),
+    ("  function a.b 1", :bad_name),
+    ("  use a..b 1", :bad_name),
+    ("  use f 0", :bad_line_number),
+    ("  use f -1", :bad_line_number),
+    ("  use f 99999999999999999999", :bad_line_number),
+    ("module n /etc/passwd", :bad_path),
+    ("module n a/../../b", :bad_path),
+    ("use f 1", :outside_module),
+    ("  module n b.c", :nested_module),
+    (" use f 1", :bad_indent),
+    ("    use f 1", :bad_indent),
+    ("\tuse f 1", :tab_indent),
+  ]
+
+  for (line, expected) in cases {
+    text = "module m a.c\n  variable v 1\n{line}"
+    expect failure_of(text) == InvalidListing { line_number: 3, problem: expected }
+  }
+}
+
+test "no damage to a listing makes the parser panic" (at: u8, removed: u8, inserted: Text) {
+  damaged = shop.first_bytes(at) + inserted + shop.last_bytes(removed)
+  if failure_of(damaged) is some(e) { expect 1 <= e.line_number <= damaged.lines().size }
+}
