@@ -1,0 +1,92 @@
+// The names that each scope has, and the search outward for the nearest scope that has one.
+import ./listing { DefinitionId, Listing, ScopeId }
+
+type Names { parent: ScopeId?, meanings: Map<Text, List<DefinitionId>> = Map() }
+
+pub type Scopes { tables: List<Names> }
+  // Scopes never enclose each other in a circle.
+  claim every at, table in @tables {
+    if table.parent is some(parent) { Int(parent) < at }
+  }
+
+// Returns the scopes of a listing, each with the names that are defined in it.
+pub fn Scopes.new(listing: Listing) -> Scopes {
+  var scopes = Scopes { tables: [] }
+  for scope in listing.scopes { scopes.add(scope.parent) }
+  for id: DefinitionId, definition in listing.definitions {
+    if definition.scope is some(scope) { scopes.bind(scope, definition.name, id) }
+  }
+
+  scopes
+}
+
+fn Scopes.add(edit self, parent: ScopeId?) {
+  require if parent is some(outer) { Int(outer) < @tables.size }
+
+  @tables.push(Names { parent })
+}
+
+// Adds to what a name means in a scope.
+pub fn Scopes.bind(edit self, scope: ScopeId, name: Str, meaning: DefinitionId) {
+  @tables[Int(scope)].meanings.get_or_insert(name, []).push(meaning)
+}
+
+// Returns what a name means in this scope itself, whatever the scopes around it have.
+pub fn Scopes.own(self, scope: ScopeId, name: Str) -> [DefinitionId] {
+  @tables[Int(scope)].meanings.get(name) else []
+}
+
+// Whether `outer` is `inner` or a scope around it.
+spec fn Scopes.encloses(self, outer: ScopeId, inner: ScopeId) -> Bool {
+  claim if result { Int(outer) <= Int(inner) }
+  decreases Int(inner)
+
+  if outer == inner { return true }
+  table = @tables.get(Int(inner)) else return false
+  table.parent is some(parent) and Int(parent) < Int(inner) and @encloses(outer, parent)
+}
+
+// Returns the innermost scope around `start`, counting `start`, in which the name means something.
+pub fn Scopes.nearest(self, start: ScopeId, name: Str) -> ScopeId? {
+  require Int(start) < @tables.size
+
+  claim terminates
+  claim if result is some(found) { @encloses(found, start) and not @own(found, name).is_empty() }
+
+  // No scope that has the name is passed over: any other is around the one that's found.
+  claim every other: ScopeId {
+    if @encloses(other, start) and not @own(other, name).is_empty() {
+      result is some(found) and @encloses(other, found)
+    }
+  }
+
+  var scope = start
+  while @own(scope, name).is_empty() {
+    invariant Int(scope) < @tables.size
+    invariant every other: ScopeId {
+      if @encloses(other, scope) { @encloses(other, start) }
+    }
+
+    invariant every other: ScopeId {
+      if @encloses(other, start) and not @own(other, name).is_empty() { @encloses(other, scope) }
+    }
+
+    decreases Int(scope)
+
+    scope = try @tables[Int(scope)].parent
+  }
+
+  scope
+}
+
+// Returns everything that a name may mean where it's used in `start`.
+pub fn Scopes.look_up(self, start: ScopeId, name: Str) -> [DefinitionId] {
+  // They're all the meanings in the nearest scope, and none from further out.
+  claim if @nearest(start, name) is some(found) {
+    result == @own(found, name)
+  } else {
+    result.is_empty()
+  }
+
+  if @nearest(start, name) is some(found) { @own(found, name) } else { [] }
+}
