@@ -8,14 +8,15 @@ pub type UseId = index of Listing.uses
 pub type LineNumber = Size where it >= 1
 pub data Location { file: FileId, line: LineNumber }
 
-pub type Kind = module | type | function | variable
+// `external` stands for something that's imported, but that the listing doesn't define.
+pub type Kind = module | type | function | variable | external
 
 pub data Definition {
   name: Text,
   kind: Kind,
   location: Location,
-  scope: ScopeId?,  // The scope that it's defined in. A module is in none.
-  body: ScopeId?,   // The scope inside it. A variable has none.
+  scope: ScopeId?,  // The scope that it's defined in. A module or an external is in none.
+  body: ScopeId?,   // The scope inside it. A variable or an external has none.
   is_entry: Bool = false,
 }
 

@@ -28,7 +28,7 @@ fn Scopes.add(edit self, parent: ScopeId?) {
 
 // Adds to what a name means in a scope.
 pub fn Scopes.bind(edit self, scope: ScopeId, name: Str, meaning: DefinitionId) {
-  @tables[Int(scope)].meanings.get_or_insert(name, []).push(meaning)
+  @tables[Int(scope)].meanings.get_or_insert(name, []).push_unique(meaning)
 }
 
 // Returns what a name means in this scope itself, whatever the scopes around it have.

@@ -1,0 +1,153 @@
+// Links each use to the definitions that it may mean, through scopes, imports and dots.
+import graph
+import ./listing { Definition, DefinitionId, Import, Listing, Location, ScopeId, Use, UseId }
+import ./scopes { Scopes }
+
+// `listing` has gained a definition for each external. Candidates are in the listing's order.
+pub data Resolved { listing: Listing, candidates: SideTable<UseId, List<DefinitionId>> }
+
+// A name, as one scope has it.
+data Slot { scope: ScopeId, name: Text }
+
+// What one scope takes from the modules that are in the listing.
+type ScopeImports {
+  by_alias: Map<Text, List<Slot>> = Map(),
+  wildcards: List<ScopeId> = [],
+
+  // Imports are followed only for the names that are used, since copying every name through a
+  // chain of wildcards would take time and memory that grow as the square of its length.
+  followed: Set<Text> = Set(),
+}
+
+type Resolver {
+  listing: Listing,
+  scopes: Scopes,
+  imports: Map<ScopeId, ScopeImports> = Map(),
+  externals: Map<Text, DefinitionId> = Map(),
+}
+
+pub fn resolve(listing: Listing) -> Resolved {
+  var resolver = Resolver { listing, scopes: Scopes.new(listing) }
+  for each in listing.imports { resolver.add_import(each) }
+  resolver.replace_dead_imports(listing.imports)
+
+  var candidates = SideTable<UseId, List<DefinitionId>>.new()
+  for use in listing.uses { candidates.push(resolver.candidates(use)) }
+  Resolved { listing: resolver.listing, candidates }
+}
+
+fn Resolver.add_import(edit self, each: Import) {
+  body = @module_body(each.module)
+  match each.imported {
+    :whole_module(alias) => {
+      module = @listing.modules.get(each.module) else @external(each.module, each.location)
+      @scopes.bind(each.scope, alias, module)
+    }
+    :member(name, alias) => if body is some(scope) {
+      @imports_of(each.scope).by_alias.get_or_insert(alias, []).push(Slot { scope, name })
+    } else {
+      @scopes.bind(each.scope, alias, @external("{each.module}.{name}", each.location))
+    }
+    :every_member => if body is some(scope) { @imports_of(each.scope).wildcards.push(scope) }
+  }
+}
+
+// An import of a name that its module turns out not to have becomes an external. It still has to
+// hide the scopes around it, or a use would link to a definition that it can't mean.
+fn Resolver.replace_dead_imports(edit self, imports: [Import]) {
+  var dead = List<(Import, Text, Slot)>()
+  for each in imports {
+    :member(name, alias) = each.imported else continue
+    source = Slot { scope: @module_body(each.module) else continue, name }
+    if @meanings_through_imports(source).is_empty() { dead.push((each, alias, source)) }
+  }
+
+  for (each, alias, source) in dead {
+    @imports_of(each.scope).by_alias[alias].retain(slot => slot != source)
+    @scopes.bind(each.scope, alias, @external("{each.module}.{source.name}", each.location))
+  }
+}
+
+fn Resolver.imports_of(edit self, scope: ScopeId) -> edit ScopeImports {
+  @imports.get_or_insert(scope, ScopeImports {})
+}
+
+fn Resolver.module_body(self, name: Str) -> ScopeId? {
+  @listing.definitions[try @listing.modules.get(name)].body
+}
+
+// Each external is defined once, where it's first named, so that all of its callers show together.
+fn Resolver.external(edit self, name: Str, location: Location) -> DefinitionId {
+  if @externals.get(name) is some(known) { return known }
+
+  id = DefinitionId(@listing.definitions.size)
+  @listing.definitions.push(Definition { name, kind: :external, location, scope: none, body: none })
+  @externals[name] = id
+  id
+}
+
+// Imports may go round in a circle, and a module passes on what it imports.
+fn Resolver.meanings_through_imports(self, start: Slot) -> List<DefinitionId> {
+  var meanings = List<DefinitionId>()
+  for slot in graph.reachable([start], from => @sources_of(from)) {
+    meanings.extend(@scopes.own(slot.scope, slot.name))
+  }
+
+  meanings
+}
+
+fn Resolver.sources_of(self, slot: Slot) -> List<Slot> {
+  imports = @imports.get(slot.scope) else return []
+  var sources = imports.wildcards.map(scope => Slot { scope, name: slot.name })
+  if imports.by_alias.get(slot.name) is some(named) { sources.extend(named) }
+  sources
+}
+
+// Binds whatever a scope imports under this name, beside what it defines.
+fn Resolver.follow_imports(edit self, scope: ScopeId, name: Str) {
+  edit imports = @imports.get(scope) else return
+  if imports.followed.has(name) { return }
+
+  imports.followed.add(name)
+  for meaning in @meanings_through_imports(Slot { scope, name }) {
+    @scopes.bind(scope, name, meaning)
+  }
+}
+
+fn Resolver.candidates(edit self, use: Use) -> List<DefinitionId> {
+  (first, members) = use.name.cut('.')
+  var around: ScopeId? = use.scope
+  while around is some(scope) {
+    @follow_imports(scope, first)
+    around = @listing.scopes[scope].parent
+  }
+
+  var found = in_order(@scopes.look_up(use.scope, first))
+  if members is some(path) {
+    for name in path.split('.') {
+      found = in_order(found.flat_map(owner => @members(owner, name, use.location)))
+    }
+  }
+
+  found
+}
+
+// Returns what `owner.name` may mean. Unlike a plain name, it isn't looked for further out.
+fn Resolver.members(edit self, owner: DefinitionId, name: Str, at: Location) -> List<DefinitionId> {
+  definition = @listing.definitions[owner]
+  match definition.kind {
+    :module | :type => {
+      body = definition.body else panic("a module or a type has a body")
+      @follow_imports(body, name)
+      @scopes.own(body, name)
+    }
+    :external => [@external("{definition.name}.{name}", at)]
+    :function | :variable => []
+  }
+}
+
+fn in_order(ids: [DefinitionId]) -> List<DefinitionId> {
+  var sorted = ids.sorted()
+  sorted.dedup()
+  sorted
+}

@@ -1,0 +1,108 @@
+import ./parser
+
+// Returns the full names of each use's candidates, with a space between them.
+fn links(text: Str) -> List<Text> {
+  resolved = resolve(parser.parse(text))
+  resolved.candidates.items.map(ids => ids.map(id => resolved.listing.full_name(id)).join(" "))
+}
+
+const library = """
+
+  module lib lib.py
+    function f 1
+      variable local 2
+    type T 3
+      function method 4
+  """
+
+test "an import brings in a name, under its alias if it has one" {
+  text = """
+    module m m.py
+      import f from lib as g 1
+      import T from lib 2
+      use g 3
+      use f 4
+      use T 5
+      use lib 6
+    """
+  expect links(text + library) == ["lib.f", "", "lib.T", ""]
+}
+
+test "dots look inside a module or a type, and nowhere else" {
+  text = """
+    module m m.py
+      import lib as l 1
+      use l.T.method 2
+      use l.T.f 3
+      use l.f.local 4
+    """
+  expect links(text + library) == ["lib.T.method", "", ""]
+}
+
+test "an import hides outer scopes only where it's written" {
+  text = """
+    module m m.py
+      function f 1
+      function g 2
+        import * from lib 3
+        use f 4
+        use g 5
+      use f 6
+    """
+  expect links(text + library) == ["lib.f", "m.g", "m.f"]
+}
+
+test "a scope's imports and definitions are all candidates, and each is one only once" {
+  text = """
+    module m m.py
+      import * from other 1
+      import * from lib 2
+      import f from lib 3
+      function f 4
+      use f 5
+    module other other.py
+      function f 1
+    """
+  expect links(text + library) == ["m.f other.f lib.f"]
+}
+
+test "a module passes on what it imports, even in a circle" {
+  text = """
+    module a a.py
+      import * from b 1
+      use g 2
+      use nothing 3
+    module b b.py
+      import * from a 1
+      import f from lib as g 2
+    """
+  expect links(text + library) == ["lib.f", ""]
+}
+
+test "an import that leads out of the listing, or nowhere, still hides outer scopes" {
+  text = """
+    module m m.py
+      function sqrt 1
+      function gone 2
+      function g 3
+        import sqrt from math 4
+        import gone from lib 5
+        use sqrt 6
+        use gone 7
+    """
+  expect links(text + library) == ["math.sqrt", "lib.gone"]
+}
+
+test "an external is one definition, however it's imported" {
+  text = """
+    module m m.py
+      import math 1
+      import sqrt from math 2
+      import sqrt from math 3
+      use math.sqrt 4
+      use sqrt 5
+    """
+  resolved = resolve(parser.parse(text))
+  expect links(text) == ["math.sqrt", "math.sqrt"]
+  expect resolved.candidates.items[0] == resolved.candidates.items[1]
+}
