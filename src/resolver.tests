@@ -1,3 +1,4 @@
+import ./model
 import ./parser
 
 // Returns the full names of each use's candidates, with a space between them.
@@ -105,4 +106,22 @@ test "an external is one definition, however it's imported" {
   resolved = resolve(parser.parse(text))
   expect links(text) == ["math.sqrt", "math.sqrt"]
   expect resolved.candidates.items[0] == resolved.candidates.items[1]
+}
+
+fn label(definition: Definition) -> Text {
+  match definition.kind {
+    :module => definition.name
+    :external => "?{definition.name}"
+    :type | :function | :variable => "{definition.location.line}"
+  }
+}
+
+test "every use has the candidates that the model gives it" (seed: u32) {
+  program = model.random_program(seed)
+  resolved = resolve(parser.parse(program.text))
+  found = resolved.candidates.items.map(ids => {
+    ids.map(id => label(resolved.listing.definitions[id])).sorted()
+  })
+
+  expect found == program.uses().map(use => use.candidates.map(each => model.label(each)).sorted())
 }
