@@ -39,6 +39,9 @@ pub data Listing {
   uses: List<Use> = [],
 }
 
+// Returns the definition whose code has this use.
+pub fn Listing.user(self, id: UseId) -> DefinitionId { @scopes[@uses[id].scope].owner }
+
 // Returns the definition that this one is written inside.
 pub fn Listing.container(self, id: DefinitionId) -> DefinitionId? {
   @scopes[try @definitions[id].scope].owner

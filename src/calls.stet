@@ -1,0 +1,90 @@
+// Who calls each definition, and what it calls.
+import ./listing { DefinitionId, UseId }
+import ./resolver { Resolved }
+
+pub type Direction = callers | callees
+
+// A use, and the definition at its far end: the one that has it among callers, and one that it may
+// mean among callees. A callee has none if its name wasn't found.
+pub data Link { use: UseId, definition: DefinitionId? }
+
+// Both lists are indexed by a DefinitionId, and hold uses in the listing's order.
+pub type Calls { uses_of: List<List<UseId>>, uses_in: List<List<UseId>> }
+
+pub fn Calls.new(resolved: Resolved) -> Calls {
+  listing = resolved.listing
+  var uses_in = List.filled(listing.definitions.size, List<UseId>())
+  for id: UseId, _ in listing.uses { uses_in[Int(listing.user(id))].push(id) }
+  Calls { uses_of: uses_of_each(listing.definitions.size, resolved.candidates.items), uses_in }
+}
+
+// Turns the candidates of each use into the uses of each definition.
+fn uses_of_each(definition_count: Size, candidates: [List<DefinitionId>]) -> List<List<UseId>> {
+  claim result.size == definition_count
+
+  // A use is among a definition's callers exactly when it may mean that definition.
+  claim every use: UseId, target: DefinitionId {
+    if Int(target) < definition_count {
+      result[Int(target)].has(use)
+        == (Int(use) < candidates.size and candidates[Int(use)].has(target))
+    }
+  }
+
+  var uses_of = List.filled(definition_count, List<UseId>())
+  for at, targets in candidates {
+    invariant uses_of.size == definition_count
+    invariant every use: UseId, target: DefinitionId {
+      if Int(target) < definition_count {
+        uses_of[Int(target)].has(use) == (Int(use) < at and candidates[Int(use)].has(target))
+      }
+    }
+
+    for done, each in targets {
+      invariant uses_of.size == definition_count
+      invariant every use: UseId, target: DefinitionId {
+        if Int(target) < definition_count {
+          uses_of[Int(target)].has(use)
+            == if Int(use) == at {
+              targets[..done].has(target)
+            } else {
+              Int(use) < at and candidates[Int(use)].has(target)
+            }
+        }
+      }
+
+      uses_of[Int(each)].push(UseId(at))
+    }
+  }
+
+  uses_of
+}
+
+pub fn Calls.links(self, resolved: Resolved, id: DefinitionId, direction: Direction) -> List<Link> {
+  match direction {
+    :callers => @uses_of[Int(id)].map(use => Link { use, definition: resolved.listing.user(use) })
+    :callees => @uses_in[Int(id)].flat_map(use => callee_links(resolved, use))
+  }
+}
+
+// The same as asking whether `links` has any, but without making them.
+pub fn Calls.has_links(self, resolved: Resolved, id: DefinitionId, direction: Direction) -> Bool {
+  match direction {
+    :callers => not @uses_of[Int(id)].is_empty()
+    :callees => @uses_in[Int(id)].any(use => is_callee(resolved, use))
+  }
+}
+
+fn callee_links(resolved: Resolved, use: UseId) -> List<Link> {
+  if not is_callee(resolved, use) { return [] }
+
+  candidates = resolved.candidates[use]
+  if candidates.is_empty() { return [Link { use, definition: none }] }
+  candidates.map(id => Link { use, definition: id })
+}
+
+// A use that can only mean a variable is left out, since those would bury the calls.
+fn is_callee(resolved: Resolved, use: UseId) -> Bool {
+  candidates = resolved.candidates[use]
+  candidates.is_empty()
+    or candidates.any(id => resolved.listing.definitions[id].kind is not :variable)
+}
