@@ -151,3 +151,37 @@ fn Program.candidates(self, facts: Facts, scope: Str, name: Str) -> List<Text> {
 
 // Returns the part of a meaning that the explorer shows too: a line, a module or an external.
 pub fn label(meaning: Str) -> Text { meaning.cut_last('/').1 else meaning }
+
+// Returns the definition whose code a scope is part of.
+fn Program.owner(self, scope: Str) -> Text {
+  if @kind(scope).is_empty() { @owner(scope.cut_last('/').0) } else { scope }
+}
+
+pub fn Program.unreached_lines(self) -> List<Int> {
+  var reached = Set<Text>(), known = -1
+  uses = @uses()
+  while reached.size > known {
+    known = reached.size
+    for use in uses {
+      if reached.has(@owner(use.line.scope)) { reached.extend(use.candidates) }
+    }
+
+    for line in @lines {
+      owner = @owner(line.scope)
+      match line.statement {
+        :entry => reached.add(owner)
+        :define(_, _) => if reached.has("{line.scope}/{line.number}") { reached.add(owner) }
+        :import_module(module, _)
+          | :import_member(module, _, _)
+          | :import_all(module) => if reached.has(owner) { reached.add(module) }
+        :use(_) => {}
+      }
+    }
+  }
+
+  unreached = @lines.filter(line => {
+    line.statement is :define("function", _) and not reached.has("{line.scope}/{line.number}")
+  })
+
+  unreached.map(line => line.number)
+}

@@ -1,0 +1,61 @@
+import ./model
+import ./parser
+import ./resolver
+
+fn unreached(text: Str) -> List<Text> {
+  resolved = resolver.resolve(parser.parse(text))
+  unreached_functions(resolved).map(id => resolved.listing.full_name(id))
+}
+
+test "functions that only call each other are unreached" {
+  text = """
+    module m m.c
+      function main 1
+        entry
+        use used 2
+        function nested 3
+      function used 4
+      function ping 5
+        use pong 6
+        use used 6
+      function pong 7
+        use ping 8
+      variable idle 9
+    """
+  expect unreached(text) == ["m.main.nested", "m.ping", "m.pong"]
+}
+
+test "every candidate of an ambiguous use is reached" {
+  text = "module m m.c\n  entry\n  use f 1\n  function f 2\n  function f 3\n  function g 4"
+  expect unreached(text) == ["m.g"]
+}
+
+test "a module's own code runs if the module is imported, or something in it is reached" {
+  text = """
+    module app app.py
+      import plugin 1
+      use configure 2
+      function configure 3
+      function main 4
+        entry
+    module plugin plugin.py
+      use register 1
+      function register 2
+    module stray stray.py
+      use register 1
+      function register 2
+    """
+  expect unreached(text) == ["stray.register"]
+}
+
+test "with no entry point, nothing is reached" {
+  expect unreached("module m m.c\n  function f 1\n    use f 2") == ["m.f"]
+}
+
+test "the unreached functions are the model's" (seed: u32) {
+  program = model.random_program(seed)
+  resolved = resolver.resolve(parser.parse(program.text))
+  lines =
+    unreached_functions(resolved).map(id => Int(resolved.listing.definitions[id].location.line))
+  expect lines == program.unreached_lines()
+}
