@@ -1,0 +1,166 @@
+// The callers or callees of one definition, unfolded as far as the user has asked.
+import ./calls { Direction }
+import ./listing { DefinitionId, UseId }
+import ./project { Project }
+
+// The root has no parent and no use. Any other node stands for one of its parent's links.
+pub data Node {
+  definition: DefinitionId?,
+  use: UseId? = none,
+  parent: Size? = none,
+  depth: Size = 0,
+  is_last_child: Bool = true,
+
+  // Where its children are in `nodes`. They're made when it's first unfolded, and then kept.
+  children: Span? = none,
+  is_unfolded: Bool = false,
+}
+
+pub data Span { start: Size, end: Size }
+
+pub type Tree {
+  pub readonly root: DefinitionId,
+  pub readonly direction: Direction,
+  pub readonly nodes: List<Node>,
+  pub readonly rows: List<Size>,  // The nodes that show, from the top down.
+}
+
+// Returns a tree whose first level is unfolded.
+pub fn Tree.new(project: Project, root: DefinitionId, direction: Direction) -> Tree {
+  var tree = Tree { root, direction, nodes: [Node { definition: root }], rows: [0] }
+  tree.unfold(project, 0)
+  tree
+}
+
+// Whether `upper` is on the path from the root down to `node`, and isn't `node` itself.
+spec fn Tree.is_above(self, upper: Int, node: Int) -> Bool {
+  decreases max(node, 0)
+
+  parent = @nodes.get(node)?.parent else return false
+  parent < node and (parent == upper or @is_above(upper, parent))
+}
+
+// Returns the node further up that has the same definition, if recursion closes at this one.
+pub fn Tree.repeated_ancestor(self, node: Size) -> Size? {
+  claim terminates
+  claim if result is some(upper) {
+    @is_above(upper, node) and @nodes[upper].definition == @nodes[node].definition
+  }
+
+  claim every upper in 0..@nodes.size {
+    if @is_above(upper, node) and @nodes[upper].definition == @nodes[node].definition {
+      result is not none
+    }
+  }
+
+  definition = @nodes[node].definition
+  var lower = node
+  while @nodes[lower].parent is some(parent) {
+    invariant every upper: Int {
+      if @is_above(upper, lower) { @is_above(upper, node) }
+    }
+
+    invariant every upper in 0..@nodes.size {
+      if @is_above(upper, node) and @nodes[upper].definition == definition {
+        @is_above(upper, lower)
+      }
+    }
+
+    decreases lower
+
+    if parent >= lower { panic("a node is made after its parent") }
+    if @nodes[parent].definition == definition { return parent }
+    lower = parent
+  }
+
+  none
+}
+
+pub fn Tree.can_unfold(self, project: Project, node: Size) -> Bool {
+  @nodes[node].definition is some(id)
+    and project.has_links(id, @direction)
+    and @repeated_ancestor(node) is none
+}
+
+pub fn Tree.unfold(edit self, project: Project, node: Size) {
+  claim terminates
+
+  @open(project, node)
+  @rows = visible_nodes(@nodes)
+}
+
+// Unfolds everything below a node, but each definition only once, where it's nearest. Unfolding
+// every path could take exponential time. The repeats stay folded, and can be unfolded by hand.
+pub fn Tree.unfold_all(edit self, project: Project, node: Size) {
+  claim terminates
+
+  var is_done = List.filled(project.listing().definitions.size, false), waiting = Deque<Size>()
+  waiting.push_back(node)
+  while waiting.pop_front() is some(next) {
+    decreases (is_done.count(each => not each), waiting.size)
+
+    id = @nodes[next].definition else continue
+    if is_done[Int(id)] { continue }
+
+    is_done[Int(id)] = true
+    @open(project, next)
+    children = @nodes[next].children else continue
+    for child in children.start..children.end { waiting.push_back(child) }
+  }
+
+  @rows = visible_nodes(@nodes)
+}
+
+pub fn Tree.fold(edit self, node: Size) {
+  @nodes[node].is_unfolded = false
+  @rows = visible_nodes(@nodes)
+}
+
+// This is the only place where the tree grows.
+fn Tree.open(edit self, project: Project, node: Size) {
+  // Nothing unfolds below the place where recursion closes.
+  claim if (old self).repeated_ancestor(node) is not none { identical(self, old self) }
+
+  if not @can_unfold(project, node) { return }
+
+  @nodes[node].is_unfolded = true
+  if @nodes[node].children is not none { return }
+
+  id = @nodes[node].definition else panic("a node that can unfold has a definition")
+  links = project.links(id, @direction)
+  @nodes[node].children = Span { start: @nodes.size, end: @nodes.size + links.size }
+  for at, link in links {
+    @nodes.push(Node {
+      definition: link.definition,
+      use: link.use,
+      parent: node,
+      depth: @nodes[node].depth + 1,
+      is_last_child: at == links.size - 1,
+    })
+  }
+}
+
+// A node comes after its parent, so one pass backward counts the rows that each takes, and one pass
+// forward places them. Neither recurses, so the tree can be any depth.
+fn visible_nodes(nodes: [Node]) -> List<Size> {
+  var heights = List.filled(nodes.size, Size(1))
+  for at, node in reverse nodes {
+    if node.parent is some(parent) and nodes[parent].is_unfolded { heights[parent] += heights[at] }
+  }
+
+  var rows = List.filled(heights[0], Size(0)), row_of = List<Size?>.filled(nodes.size, none)
+  row_of[0] = 0
+  for at, node in nodes {
+    row = row_of[at] else continue
+    rows[row] = at
+    if node.is_unfolded and node.children is some(children) {
+      var next_row = row + 1
+      for child in children.start..children.end {
+        row_of[child] = next_row
+        next_row += heights[child]
+      }
+    }
+  }
+
+  rows
+}

@@ -1,0 +1,108 @@
+import ./model
+import ./parser
+
+// Each pair is a function and the names that it uses. The first function is DefinitionId(1).
+fn project_of(functions: [(Text, Text)]) -> Project {
+  var text = "module m m.c\n"
+  for (name, used) in functions {
+    text.add("  function {name} 1\n")
+    for each in used.words() { text.add("    use {each} 1\n") }
+  }
+
+  Project.new(parser.parse(text))
+}
+
+// A dot is a level, and ! marks recursion.
+fn outline(project: Project, tree: Tree) -> Text {
+  rows = tree.rows.map(at => {
+    node = tree.nodes[at]
+    name = if node.definition is some(id) { project.definition(id).name } else { "?" }
+    mark = if tree.repeated_ancestor(at) is none { "" } else { "!" }
+    "{".".repeat(node.depth)}{name}{mark}"
+  })
+
+  rows.join(" ")
+}
+
+test "recursion is marked where it closes, and doesn't unfold" {
+  project = project_of([("a", "b a"), ("b", "c gone"), ("c", "b a")])
+  var tree = Tree.new(project, DefinitionId(1), :callees)
+  expect outline(project, tree) == "a .b .a!"
+
+  tree.unfold_all(project, 0)
+  for node in 0..tree.nodes.size { tree.unfold(project, node) }
+  expect outline(project, tree) == "a .b ..c ...b! ...a! ..? .a!"
+}
+
+test "callers unfold the other way" {
+  project = project_of([("a", ""), ("b", "a c"), ("c", "b"), ("d", "c")])
+  var tree = Tree.new(project, DefinitionId(1), :callers)
+  tree.unfold_all(project, 0)
+  expect outline(project, tree) == "a .b ..c ...b! ...d"
+}
+
+test "a function on two branches isn't recursion, and its repeat unfolds by hand" {
+  project = project_of([("a", "b c"), ("b", "d"), ("c", "d"), ("d", "e"), ("e", "")])
+  var tree = Tree.new(project, DefinitionId(1), :callees)
+  tree.unfold_all(project, 0)
+  expect outline(project, tree) == "a .b ..d ...e .c ..d"
+
+  tree.unfold(project, tree.rows[5])
+  expect outline(project, tree) == "a .b ..d ...e .c ..d ...e"
+}
+
+test "folding remembers what was unfolded inside" {
+  project = project_of([("a", "b d"), ("b", "c"), ("c", "d"), ("d", "")])
+  var tree = Tree.new(project, DefinitionId(1), :callees)
+  tree.unfold_all(project, 0)
+  tree.fold(1)
+  expect outline(project, tree) == "a .b .d"
+
+  tree.unfold(project, 1)
+  expect outline(project, tree) == "a .b ..c ...d .d"
+}
+
+test "unfolding everything is quick when there are 2^500 paths" {
+  project = project_of(List.filled_by(500, n => ("f{n}", "f{n + 1} f{n + 1}")))
+  var tree = Tree.new(project, DefinitionId(1), :callees)
+  tree.unfold_all(project, 0)
+  expect tree.rows.size == 1001
+}
+
+// Checks the rows from `row` on against the project's links, and returns the row after them.
+fn check_rows(project: Project, tree: Tree, row: Size, path: [DefinitionId]) -> Size {
+  at = tree.rows[row]
+  node = tree.nodes[at]
+  is_recursive = node.definition is some(id) and path.has(id)
+  expect node.depth == path.size and (tree.repeated_ancestor(at) is not none) == is_recursive
+  if not node.is_unfolded { return row + 1 }
+
+  expect not is_recursive
+  id = node.definition else panic("a name that wasn't found is unfolded")
+  var next = row + 1
+  for link in project.links(id, tree.direction) {
+    child = tree.nodes[tree.rows[next]]
+    expect child.use == link.use and child.definition == link.definition
+    next = check_rows(project, tree, next, path + [id])
+  }
+
+  next
+}
+
+type Step = unfold(u8) | unfold_all(u8) | fold(u8)
+
+test "the rows always follow the links" (seed: u32, direction: Direction, steps: List<Step>) {
+  project = Project.new(parser.parse(model.random_program(seed).text))
+  for root: DefinitionId, _ in project.listing().definitions {
+    var tree = Tree.new(project, root, direction)
+    for step in steps {
+      match step {
+        :unfold(row) => tree.unfold(project, tree.rows[row % tree.rows.size])
+        :unfold_all(row) => tree.unfold_all(project, tree.rows[row % tree.rows.size])
+        :fold(row) => tree.fold(tree.rows[row % tree.rows.size])
+      }
+
+      expect check_rows(project, tree, 0, []) == tree.rows.size
+    }
+  }
+}
