@@ -1,4 +1,4 @@
-// xref LISTING
+// xref LISTING [FOLDER]
 //
 // Explores who calls a function and what it calls.
 import cli
@@ -6,22 +6,28 @@ import io
 import screen_io { ScreenIo }
 import terminal
 import extra/term_ui as ui
-import ./listing { Listing }
 import ./parser
+import ./project { Project }
+import ./source
 import ./view
 
 // Explores the callers and callees in a cross-reference listing.
-data Options { listing: cli.File }
+data Options {
+  listing: cli.File,
+  folder: cli.File?,  // where the listing's paths begin, if not in the working folder
+}
 
-Options is cli.Cli { listing as "LISTING" }
+Options is cli.Cli { listing as "LISTING", folder as "FOLDER" }
 
 // How long the program has to finish after a signal such as SIGTERM.
 const time_to_stop = 5s
 
 // Takes over the terminal, runs the view until it ends, and then puts the terminal back.
-fn run_on_screen(listing: Listing) -> ui.Ending {
+fn run_on_screen(project: Project) -> ui.Ending {
   (ending, received) = terminal.full_screen(time_to_stop, screen => with ScreenIo = screen.io() {
-    ui.run_without_undo((edit provider) => with ui.View = edit provider { view.show(listing) })
+    ui.run_without_undo((edit provider) => with ui.View = edit provider {
+      view.show(project.listing())
+    })
   })
 
   // If a signal stopped the program, it exits by that signal once main has returned.
@@ -36,7 +42,9 @@ fn main() -> u8 {
     return io.report(1, "xref: {options.listing}:{e.line_number}: {e.problem.message}")
   }
 
-  ending = run_on_screen(listing) catch e {
+  folder: Path = if options.folder is some(given) { given.path() } else { "." }
+  project = Project.new(listing, name => source.read(folder, name))
+  ending = run_on_screen(project) catch e {
     return io.report(1, "xref: can't use the terminal: {e}")
   }
 

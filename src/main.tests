@@ -9,7 +9,7 @@ fn disk_with_project() -> FakeDisk {
   disk
 }
 
-with Env = FakeEnv { vars: Map(), arguments: ["demo/calls.xref"] },
+with Env = FakeEnv { vars: Map(), arguments: ["demo/calls.xref", "demo"] },
   Fs, Disk, FileInfo, FileControl = disk_with_project(),
   Log = FakeLog.new(),
   Signals = FakeSignals.new(),

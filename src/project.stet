@@ -1,16 +1,23 @@
 // Everything that's loaded and worked out at the start. None of it changes afterward.
 import ./calls { Calls, Direction, Link }
-import ./listing { Definition, DefinitionId, Listing, Use, UseId }
+import ./listing { Definition, DefinitionId, FileId, Listing, Use, UseId }
 import ./reach
 import ./resolver { Resolved }
+import ./source { Source }
 
-pub type Project { resolved: Resolved, calls: Calls, pub readonly unreached: List<DefinitionId> }
+pub type Project {
+  resolved: Resolved,
+  calls: Calls,
+  pub readonly unreached: List<DefinitionId>,
+  pub readonly sources: SideTable<FileId, Source>,
+}
 
-pub fn Project.new(listing: Listing) -> Project {
+pub fn Project.new(listing: Listing, read_source: fn(Str) -> Source) -> Project {
   resolved = resolver.resolve(listing)
   calls = Calls.new(resolved)
   unreached = reach.unreached_functions(resolved)
-  Project { resolved, calls, unreached }
+  sources = SideTable<FileId, Source>.filled_by(listing.files, path => read_source(path))
+  Project { resolved, calls, unreached, sources }
 }
 
 pub fn Project.listing(self) -> read Listing { @resolved.listing }

@@ -1,6 +1,8 @@
 import ./model
 import ./parser
 
+fn without_sources(text: Str) -> Project { Project.new(parser.parse(text), _ => :lines([])) }
+
 // Each pair is a function and the names that it uses. The first function is DefinitionId(1).
 fn project_of(functions: [(Text, Text)]) -> Project {
   var text = "module m m.c\n"
@@ -9,7 +11,7 @@ fn project_of(functions: [(Text, Text)]) -> Project {
     for each in used.words() { text.add("    use {each} 1\n") }
   }
 
-  Project.new(parser.parse(text))
+  without_sources(text)
 }
 
 // A dot is a level, and ! marks recursion.
@@ -92,7 +94,7 @@ fn check_rows(project: Project, tree: Tree, row: Size, path: [DefinitionId]) -> 
 type Step = unfold(u8) | unfold_all(u8) | fold(u8)
 
 test "the rows always follow the links" (seed: u32, direction: Direction, steps: List<Step>) {
-  project = Project.new(parser.parse(model.random_program(seed).text))
+  project = without_sources(model.random_program(seed).text)
   for root: DefinitionId, _ in project.listing().definitions {
     var tree = Tree.new(project, root, direction)
     for step in steps {
