@@ -6,10 +6,11 @@ import io
 import screen_io { ScreenIo }
 import terminal
 import extra/term_ui as ui
+import ./explorer { Explorer }
 import ./parser
 import ./project { Project }
 import ./source
-import ./view
+import ./view/screen
 
 // Explores the callers and callees in a cross-reference listing.
 data Options {
@@ -24,9 +25,15 @@ const time_to_stop = 5s
 
 // Takes over the terminal, runs the view until it ends, and then puts the terminal back.
 fn run_on_screen(project: Project) -> ui.Ending {
-  (ending, received) = terminal.full_screen(time_to_stop, screen => with ScreenIo = screen.io() {
-    ui.run_without_undo((edit provider) => with ui.View = edit provider {
-      view.show(project.listing())
+  var explorer = Explorer.new(project)
+
+  // With the mouse off, the terminal can select and copy source. With Alt off, Esc and a quick
+  // second key are two keys.
+  options = ui.Options { uses_mouse: false, uses_alt: false }
+  (ending, received) = terminal.full_screen(time_to_stop, display => with ScreenIo = display.io() {
+    // There's no work to lose, and undo would copy every unfolded tree at each key.
+    ui.run_without_undo(options, (edit provider) => with ui.View = edit provider {
+      screen.show(project, edit explorer)
     })
   })
 

@@ -6,6 +6,7 @@ import unix { FakeTerminal }
 fn disk_with_project() -> FakeDisk {
   var disk = FakeDisk.new()
   disk.files["demo/calls.xref"] = copy "module app app.py\n  function greet 1\n".bytes
+  disk.files["demo/app.py"] = copy "def greet():\n".bytes
   disk
 }
 
@@ -20,9 +21,9 @@ with Env = FakeEnv { vars: Map(), arguments: ["demo/calls.xref", "demo"] },
 test "q quits, and the terminal is put back" {
   // If the q were lost, the program would rightly keep running.
   run_as_written()
-  Stdin.after(2s, "q")
+  Stdin.after(2s, "\x1bq")
   expect main() == 0 and Terminal.mode is :normal
-  expect Stdout.out.contains("app.greet")
+  expect Stdout.out.contains("def greet():")
 }
 
 test "Ctrl-C isn't a success" {

@@ -3,12 +3,14 @@ import ./calls { Calls, Direction, Link }
 import ./listing { Definition, DefinitionId, FileId, Listing, Use, UseId }
 import ./reach
 import ./resolver { Resolved }
+import ./search { Search }
 import ./source { Source }
 
 pub type Project {
   resolved: Resolved,
   calls: Calls,
   pub readonly unreached: List<DefinitionId>,
+  pub readonly search: Search,
   pub readonly sources: SideTable<FileId, Source>,
 }
 
@@ -16,8 +18,9 @@ pub fn Project.new(listing: Listing, read_source: fn(Str) -> Source) -> Project 
   resolved = resolver.resolve(listing)
   calls = Calls.new(resolved)
   unreached = reach.unreached_functions(resolved)
+  search = Search.new(resolved.listing)
   sources = SideTable<FileId, Source>.filled_by(listing.files, path => read_source(path))
-  Project { resolved, calls, unreached, sources }
+  Project { resolved, calls, unreached, search, sources }
 }
 
 pub fn Project.listing(self) -> read Listing { @resolved.listing }

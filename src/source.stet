@@ -29,3 +29,8 @@ pub fn Source.line_count(self) -> Size {
     :unreadable(_) => 0
   }
 }
+
+pub fn Source.line(self, index: Size) -> Str? {
+  :lines(lines) = self else return none
+  try lines.get(index)
+}

@@ -30,8 +30,8 @@ fn main() {
   :started(child) = exec.start("{program} calls.xref", options) else panic("it didn't start")
   terminal = Exec.stream(child, :input) else panic("it has no terminal")
   var screen = tui.Pane.new(80, 24, 0)
-  wait_for(terminal, edit screen, "app.greet")
-  terminal.add("q".bytes)
+  wait_for(terminal, edit screen, "greet in app")
+  terminal.add("\x1bq".bytes)
 
   // Read to the end, since it can't end while the terminal's buffer is full.
   while tasks.limit_waits(10s, () => terminal.next()) is not none {}
