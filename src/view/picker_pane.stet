@@ -5,38 +5,41 @@ import /src/picker { Picker }
 import /src/project { Project }
 import ./rows { Row, border, muted }
 
-pub fn show(project: Project, edit picker: Picker) {
-  ui.panel(
-    "{title(picker)} ({picker.choices.size.with_commas()})",
-    border_style: border(true),
-    () => {
-      query_input(project, edit picker)
-      if picker.choices.is_empty() { ui.text(why_empty(picker), style: muted) }
+// Returns true when the user chooses the selected row.
+pub fn show(project: Project, edit picker: Picker) -> Bool {
+  var is_chosen = false
+  heading = "{title(picker)} ({picker.choices.size.with_commas()})"
+  ui.panel(heading, border_style: border(true), () => {
+    is_chosen = query_input(project, edit picker)
+    if picker.choices.is_empty() { ui.text(why_empty(picker), style: muted) }
+    show_choices(project, edit picker)
+  })
 
-      ui.with_size((_, height) => {
-        if rows.pressed_motion(height) is some(motion) {
-          picker.selected = cursor.moved(picker.selected, picker.choices.size, motion)
-        }
-
-        ui.canvas((edit frame) => {
-          rows.draw_list(edit frame, project, picker.choices.size, picker.selected, true, at => {
-            choice = picker.choices[at]
-            Row {
-              runs: rows.definition_runs(project, choice.definition),
-              location: choice.location,
-            }
-          })
-        })
-      })
-    },
-  )
+  is_chosen
 }
 
-fn query_input(project: Project, edit picker: Picker) {
+// Returns true at Enter.
+fn query_input(project: Project, edit picker: Picker) -> Bool {
   var query = copy picker.query
-  _ = ui.text_input("query", edit query, placeholder: "Type part of a name")
+  is_entered = ui.text_input("query", edit query, placeholder: "Type part of a name")
   ui.separator()
   if query != picker.query { picker = Picker.find(project, query) }
+  is_entered
+}
+
+fn show_choices(project: Project, edit picker: Picker) {
+  ui.with_size((_, page_rows) => {
+    if rows.pressed_motion(page_rows) is some(motion) {
+      picker.selected = cursor.moved(picker.selected, picker.choices.size, motion)
+    }
+
+    ui.canvas((edit frame) => {
+      rows.draw_list(edit frame, project, picker.choices.size, picker.selected, true, at => {
+        choice = picker.choices[at]
+        Row { runs: rows.definition_runs(project, choice.definition), location: choice.location }
+      })
+    })
+  })
 }
 
 fn title(picker: Picker) -> Text {

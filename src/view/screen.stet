@@ -2,7 +2,9 @@
 import extra/term_ui as ui
 import /src/explorer { Explorer }
 import /src/picker { Picker }
+import /src/place { Place }
 import /src/project { Project }
+import ./outline_pane
 import ./picker_pane
 import ./rows { muted }
 import ./source_pane
@@ -11,17 +13,43 @@ const list_width = ui.Length.percent(45)
 
 // This runs again after every key, so it changes the state only when one was pressed.
 pub fn show(project: Project, edit explorer: Explorer) {
-  if edit explorer.picker is some(picker) {
-    ui.row(height: :fill, () => {
-      ui.column(width: list_width, () => picker_pane.show(project, edit picker))
-      if picker.choice() is some(choice) { source_pane.show(project, choice.location) }
-    })
+  if explorer.picker is not none {
+    show_picker(project, edit explorer)
+  } else if edit explorer.place is some(here) {
+    show_place(project, edit here)
   } else {
     ui.spacer()
   }
 
-  ui.label("/ find  q quit", style: muted)
-  if ui.is_pressed(:escape) { explorer.picker = none }
+  ui.label(key_hints(explorer), style: muted)
   if ui.is_pressed(:char('/')) { explorer.picker = Picker.find(project, "") }
   if ui.is_pressed(:char('q')) { ui.quit() }
+}
+
+fn show_picker(project: Project, edit explorer: Explorer) {
+  edit picker = explorer.picker else return
+  var is_chosen = false
+  ui.row(height: :fill, () => {
+    ui.column(width: list_width, () => is_chosen = picker_pane.show(project, edit picker))
+    if picker.choice() is some(choice) { source_pane.preview(project, choice.location) }
+  })
+
+  if is_chosen { explorer.choose(project) }
+  if ui.is_pressed(:escape) { explorer.picker = none }
+}
+
+fn show_place(project: Project, edit here: Place) {
+  ui.row(height: :fill, () => {
+    ui.column(width: list_width, () => outline_pane.show(project, edit here))
+    source_pane.show(project, edit here)
+  })
+
+  if ui.is_pressed(:tab) { here.is_in_source = not here.is_in_source }
+  if ui.is_pressed(:char('c')) { here.activate(project, :callers) }
+  if ui.is_pressed(:char('e')) { here.activate(project, :callees) }
+}
+
+fn key_hints(explorer: Explorer) -> Str {
+  if explorer.picker is not none { return "↑↓ select  Enter open  Esc close" }
+  "→← unfold  c callers  e callees  Tab source  / find  q quit"
 }

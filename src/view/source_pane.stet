@@ -3,11 +3,35 @@ import extra/term_ui as ui
 import extra/tui { Frame }
 import /src/cursor
 import /src/listing { Location }
+import /src/place { Place }
 import /src/project { Project }
 import ./rows { border, missing, muted, plain, strong }
 
-pub fn show(project: Project, at: Location) {
-  ui.panel(project.listing().file_and_line(at), width: :fill, border_style: border(false), () => {
+const sideways_step = 8
+
+pub fn show(project: Project, edit here: Place) {
+  at = here.cursor
+  panel(project, at, here.first_column, here.is_in_source, page_rows => {
+    if here.is_in_source { handle_keys(project, edit here, page_rows) }
+  })
+}
+
+// Shows a line that the keys can't move from.
+pub fn preview(project: Project, at: Location) {
+  panel(project, at, 0, false, _ => {})
+}
+
+fn handle_keys(project: Project, edit here: Place, page_rows: Size) {
+  if rows.pressed_motion(page_rows) is some(motion) { here.move_in_source(project, motion) }
+  if ui.is_pressed(:right) or ui.is_pressed(:char('l')) { here.first_column += sideways_step }
+  if ui.is_pressed(:left) or ui.is_pressed(:char('h')) {
+    here.first_column = max(here.first_column - sideways_step, 0)
+  }
+}
+
+fn panel(project: Project, at: Location, first_column: Size, has_focus: Bool, keys: fn(Size)) {
+  title = project.listing().file_and_line(at)
+  ui.panel(title, width: :fill, border_style: border(has_focus), () => {
     match project.sources[at.file] {
       :unreadable(reason) => ui.text("Can't show this file: {reason}", style: missing)
       :lines(lines) => if at.line > max(lines.size, 1) {
@@ -15,19 +39,24 @@ pub fn show(project: Project, at: Location) {
       }
     }
 
-    ui.canvas((edit frame) => draw_lines(edit frame, project, at))
+    ui.with_size((_, page_rows) => {
+      keys(page_rows)
+      ui.canvas((edit frame) => draw_lines(edit frame, project, at, first_column))
+    })
   })
 }
 
-fn draw_lines(edit frame: Frame, project: Project, at: Location) {
+fn draw_lines(edit frame: Frame, project: Project, at: Location, first_column: Size) {
   source = project.sources[at.file]
   count = max(source.line_count(), at.line)
   digits = "{count}".size
   first = cursor.first_shown(at.line - 1, count, frame.rows)
   for index in first..min(count, first + frame.rows) {
+    frame.put(digits + 2 - first_column, index - first, source.line(index) else "~", plain)
+
+    // This goes on top of any text that's scrolled off to the left.
     is_current = index + 1 == at.line
     gutter = "{if is_current { "▶" } else { " " }}{"{index + 1}".pad_start(digits)} "
     frame.put(0, index - first, gutter, if is_current { strong } else { muted })
-    frame.put(digits + 2, index - first, source.line(index) else "~", plain)
   }
 }

@@ -1,0 +1,96 @@
+// One stop on the trail: a definition that's open, and all that the screen shows of it.
+import ./calls { Direction }
+import ./cursor { Motion }
+import ./listing { DefinitionId, Location }
+import ./project { Project }
+import ./tree { Node, Tree }
+
+pub data Outline { tree: Tree, selected_row: Size = 0 }
+
+// One of the two outlines is active. The keys go to it, or else to the source.
+pub data Place {
+  callers: Outline,
+  callees: Outline,
+  active: Direction = :callers,
+  is_in_source: Bool = false,
+  cursor: Location,
+  first_column: Size = 0,  // How far the source is scrolled sideways.
+}
+
+pub fn Place.new(project: Project, root: DefinitionId) -> Place {
+  Place {
+    callers: Outline { tree: Tree.new(project, root, :callers) },
+    callees: Outline { tree: Tree.new(project, root, :callees) },
+    cursor: project.definition(root).location,
+  }
+}
+
+pub fn Place.root(self) -> DefinitionId { @callers.tree.root }
+
+pub fn Place.outline(self, direction: Direction) -> edit Outline {
+  match direction {
+    :callers => @callers
+    :callees => @callees
+  }
+}
+
+fn Outline.selected(self) -> Size { @tree.rows[@selected_row] }
+
+pub fn Place.selected_node(self) -> read Node {
+  outline = @outline(@active)
+  outline.tree.nodes[outline.selected()]
+}
+
+// A row stands for a use, apart from the root's.
+pub fn location_of(project: Project, tree: Tree, node: Node) -> Location {
+  if node.use is some(use) {
+    project.use(use).location
+  } else {
+    project.definition(tree.root).location
+  }
+}
+
+// Selects a row of the active outline, and shows its line in the source.
+fn Place.select(edit self, project: Project, row: Size) {
+  @outline(@active).selected_row = row
+  @cursor = location_of(project, @outline(@active).tree, @selected_node())
+  @first_column = 0
+}
+
+pub fn Place.activate(edit self, project: Project, direction: Direction) {
+  (@active, @is_in_source) = (direction, false)
+  @select(project, @outline(direction).selected_row)
+}
+
+pub fn Place.move_in_outline(edit self, project: Project, motion: Motion) {
+  outline = @outline(@active)
+  @select(project, cursor.moved(outline.selected_row, outline.tree.rows.size, motion))
+}
+
+pub fn Place.move_in_source(edit self, project: Project, motion: Motion) {
+  count = max(project.sources[@cursor.file].line_count(), @cursor.line)
+  @cursor.line = cursor.moved(@cursor.line - 1, count, motion) + 1
+}
+
+// Unfolds the selected row, or steps into it if it's unfolded already.
+pub fn Place.unfold(edit self, project: Project) {
+  if @selected_node().is_unfolded { return @move_in_outline(project, :by(1)) }
+
+  edit outline = @outline(@active)
+  outline.tree.unfold(project, outline.selected())
+}
+
+pub fn Place.unfold_all(edit self, project: Project) {
+  edit outline = @outline(@active)
+  outline.tree.unfold_all(project, outline.selected())
+}
+
+// Folds the selected row, or steps out to its parent if it's folded already.
+pub fn Place.fold(edit self, project: Project) {
+  node = @selected_node()
+  edit outline = @outline(@active)
+  if node.is_unfolded { return outline.tree.fold(outline.selected()) }
+
+  parent = node.parent else return
+  @select(project, outline.tree.rows.find(parent) else panic("a row's parent shows too"))
+}

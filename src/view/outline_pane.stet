@@ -1,0 +1,112 @@
+// The two panes that unfold callers and callees.
+import extra/term_ui as ui
+import extra/tui { Run, Style }
+import /src/calls { Direction }
+import /src/place { Place }
+import /src/project { Project }
+import /src/tree { Tree }
+import ./rows { Row, ambiguous, border, missing, muted, run }
+
+const recursive = Style { color: :magenta, bold: true }
+
+// The rows that a panel's border takes.
+const border_rows = 2
+
+pub fn show(project: Project, edit here: Place) {
+  ui.with_size((_, height) => {
+    // The active outline gets the most room, and the other gets what that doesn't need.
+    needed = here.outline(here.active).tree.rows.size + border_rows
+    active_height = min(max(needed, height / 2), height - height / 3)
+    for direction in Direction.all {
+      pane_height: ui.Length = if direction == here.active { :fixed(active_height) } else { :fill }
+      show_outline(project, edit here, direction, pane_height)
+    }
+  })
+}
+
+fn show_outline(project: Project, edit here: Place, direction: Direction, height: ui.Length) {
+  has_focus = direction == here.active and not here.is_in_source
+  title = match direction {
+    :callers => "Callers"
+    :callees => "Callees"
+  }
+
+  ui.panel(title, height: height, border_style: border(has_focus), () => {
+    ui.with_size((_, page_rows) => {
+      if has_focus { handle_keys(project, edit here, page_rows) }
+
+      outline = here.outline(direction)
+      tree = outline.tree
+      ui.canvas((edit frame) => {
+        columns = frame.columns
+        rows.draw_list(edit frame, project, tree.rows.size, outline.selected_row, has_focus, at => {
+          row_of(project, tree, tree.rows[at], columns)
+        })
+      })
+    })
+  })
+}
+
+fn handle_keys(project: Project, edit here: Place, page_rows: Size) {
+  if rows.pressed_motion(page_rows) is some(motion) { here.move_in_outline(project, motion) }
+  if ui.is_pressed(:right) or ui.is_pressed(:char('l')) { here.unfold(project) }
+  if ui.is_pressed(:left) or ui.is_pressed(:char('h')) { here.fold(project) }
+  if ui.is_pressed(:char('*')) { here.unfold_all(project) }
+}
+
+fn row_of(project: Project, tree: Tree, at: Size, columns: Size) -> Row {
+  node = tree.nodes[at]
+  handle = if node.is_unfolded { "▾ " } else if tree.can_unfold(project, at) { "▸ " } else { "· " }
+
+  // Guides take two columns each, and may have a third of the pane.
+  var runs: List<Run> = [run(guides(tree, at, max(columns / 6, 3)), muted), run(handle)]
+  if node.definition is some(id) {
+    runs.extend(rows.definition_runs(project, id, marks(project, tree, at)))
+  } else {
+    use = node.use else panic("only the root has no use, and it has a definition")
+    runs.extend([run(project.use(use).name), run(" not found", missing)])
+  }
+
+  Row { runs, location: place.location_of(project, tree, node) }
+}
+
+// Returns the lines that lead to a row. Past `max_levels`, the row's depth takes the place of the
+// outer ones, so that a name is never pushed off the screen.
+fn guides(tree: Tree, at: Size, max_levels: Size) -> Text {
+  depth = tree.nodes[at].depth
+  levels = if depth > max_levels { max_levels - 2 } else { depth }
+  var text = "", node = at
+  for level in 0..levels {
+    text.insert(0, guide(level == 0, tree.nodes[node].is_last_child))
+    node = tree.nodes[node].parent else panic("a node has as many ancestors as its depth")
+  }
+
+  if levels < depth { "{depth} ".pad_start(4) + text } else { text }
+}
+
+table guide(is_innermost: Bool, is_last_child: Bool) -> Str {
+  true  | true  => "└─"
+  true  | false => "├─"
+  false | true  => "  "
+  false | false => "│ "
+}
+
+fn marks(project: Project, tree: Tree, at: Size) -> List<Run> {
+  node = tree.nodes[at]
+  var marks = List<Run>()
+  if tree.repeated_ancestor(at) is not none { marks.push(run(" ↻ recursion", recursive)) }
+
+  candidates = project.candidates(node.use else return marks)
+  if candidates.size > 1 {
+    // A caller's use is there because it may mean the row above.
+    meant = match tree.direction {
+      :callers => tree.nodes[node.parent else panic("a node with a use has a parent")].definition
+      :callees => node.definition
+    }
+
+    number = candidates.find_where(id => id == meant) else panic("a link is to a candidate")
+    marks.push(run(" ? {number + 1} of {candidates.size}", ambiguous))
+  }
+
+  marks
+}
