@@ -10,8 +10,13 @@ pub fn show(project: Project, edit picker: Picker) -> Bool {
   var is_chosen = false
   heading = "{title(picker)} ({picker.choices.size.with_commas()})"
   ui.panel(heading, border_style: border(true), () => {
-    is_chosen = query_input(project, edit picker)
-    if picker.choices.is_empty() { ui.text(why_empty(picker), style: muted) }
+    is_chosen = if picker.purpose is :find {
+      query_input(project, edit picker)
+    } else {
+      ui.is_pressed(:enter)
+    }
+
+    if picker.choices.is_empty() { ui.text("No name matches.", style: muted) }
     show_choices(project, edit picker)
   })
 
@@ -45,11 +50,6 @@ fn show_choices(project: Project, edit picker: Picker) {
 fn title(picker: Picker) -> Text {
   match picker.purpose {
     :find => "Find"
-  }
-}
-
-fn why_empty(picker: Picker) -> Str {
-  match picker.purpose {
-    :find => "No name matches."
+    :trail => "Trail"
   }
 }

@@ -6,22 +6,38 @@ import /src/place { Place }
 import /src/project { Project }
 import ./outline_pane
 import ./picker_pane
-import ./rows { muted }
+import ./rows { muted, strong }
 import ./source_pane
+import ./trail_bar
 
 const list_width = ui.Length.percent(45)
 
 // This runs again after every key, so it changes the state only when one was pressed.
 pub fn show(project: Project, edit explorer: Explorer) {
+  ui.intercept_keys(_ => {
+    explorer.notice = none
+    false
+  })
+
+  if explorer.trail is some(trail) { trail_bar.show(project, trail) }
   if explorer.picker is not none {
     show_picker(project, edit explorer)
-  } else if edit explorer.place is some(here) {
-    show_place(project, edit here)
+  } else if edit explorer.trail is some(trail) {
+    show_place(project, edit trail.here)
+    if ui.is_pressed(:enter) { explorer.open_selected(project) }
+    if ui.is_pressed(:char('b')) or ui.is_pressed(:backspace) { explorer.go_back() }
+    if ui.is_pressed(:char('f')) { explorer.go_forward() }
   } else {
     ui.spacer()
   }
 
-  ui.label(key_hints(explorer), style: muted)
+  if explorer.notice is some(notice) {
+    ui.label(notice, style: strong)
+  } else {
+    ui.label(key_hints(explorer), style: muted)
+  }
+
+  if ui.is_pressed(:char('t')) { explorer.list_trail() }
   if ui.is_pressed(:char('/')) { explorer.picker = Picker.find(project, "") }
   if ui.is_pressed(:char('q')) { ui.quit() }
 }
@@ -51,5 +67,5 @@ fn show_place(project: Project, edit here: Place) {
 
 fn key_hints(explorer: Explorer) -> Str {
   if explorer.picker is not none { return "↑↓ select  Enter open  Esc close" }
-  "→← unfold  c callers  e callees  Tab source  / find  q quit"
+  "→← unfold  Enter open  b back  c callers  e callees  Tab source  / find  q quit"
 }
