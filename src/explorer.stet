@@ -4,11 +4,13 @@ import ./picker { Picker }
 import ./place { Place }
 import ./project { Project }
 import ./trail { Trail }
+import ./tree { Node }
 
 pub data Explorer {
   trail: Trail<Place>? = none,  // It begins when the first name is opened.
   picker: Picker?,              // It covers the place while it's open, and leaves that as it is.
-  notice: Text? = none,         // Why the last key did nothing.
+  is_asking_help: Bool = false,
+  notice: Text? = none,  // Why the last key did nothing.
 }
 
 pub fn Explorer.new(project: Project) -> Explorer { Explorer { picker: Picker.find(project, "") } }
@@ -22,7 +24,7 @@ fn Explorer.jump(edit self, project: Project, id: DefinitionId) {
   var opened = Place.new(project, id)
   if edit @trail is some(trail) {
     // Someone who's following callees, or reading the source, carries on doing that.
-    if @picker is none {
+    if @picker?.purpose is none | some(:line(_)) {
       (opened.active, opened.is_in_source) = (trail.here.active, trail.here.is_in_source)
     }
 
@@ -46,10 +48,25 @@ pub fn Explorer.choose(edit self, project: Project) {
   }
 }
 
-// Jumps to the definition that's selected in the active outline.
+// Follows the selected row, or the cursor's line if the keys go to the source.
 pub fn Explorer.open_selected(edit self, project: Project) {
   trail = @trail else return
-  node = trail.here.selected_node()
+  if trail.here.is_in_source {
+    @open_line(project, Picker.line(project, trail.here))
+  } else {
+    @open_row(project, trail.here.selected_node())
+  }
+}
+
+fn Explorer.open_line(edit self, project: Project, take links: Picker) {
+  match links.choices {
+    [] => @notice = "Nothing on this line leads anywhere else."
+    [only] => @jump(project, only.definition)
+    else => @picker = links
+  }
+}
+
+fn Explorer.open_row(edit self, project: Project, node: Node) {
   if node.parent is none {
     @notice = "This is open already."
   } else if node.definition is some(id) {
@@ -79,4 +96,8 @@ pub fn Explorer.list_trail(edit self) {
   } else {
     @notice = "There's no trail until you open a name."
   }
+}
+
+pub fn Explorer.list_unreached(edit self, project: Project) {
+  @picker = Picker.unreached(project, @trail.map(trail => trail.here.root()))
 }

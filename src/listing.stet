@@ -30,6 +30,14 @@ pub data Import { module: Text, imported: Imported, scope: ScopeId, location: Lo
 
 pub type Imported = whole_module(alias: Text) | member(name: Text, alias: Text) | every_member
 
+// Returns the name that an import adds to its scope, or the module's if it adds them all.
+pub fn Import.written_name(self) -> Str {
+  match @imported {
+    :whole_module(alias) | :member(_, alias) => alias
+    :every_member => @module
+  }
+}
+
 pub data Listing {
   files: List<Text> = [],
   modules: Map<Text, DefinitionId> = Map(),

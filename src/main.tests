@@ -2,6 +2,7 @@
 import sockets { FakeSignals }
 import system { FakeDisk, FakeEnv, FakeLog, FakeStdin, FakeStdout }
 import unix { FakeTerminal }
+import extra/tui
 
 fn disk_with_project() -> FakeDisk {
   var disk = FakeDisk.new()
@@ -18,12 +19,19 @@ with Env = FakeEnv { vars: Map(), arguments: ["demo/calls.xref", "demo"] },
   Stdout, Console = FakeStdout.new(),
   Terminal = FakeTerminal.new()
 
+// Plays the output on a terminal emulator, up to the end of the first frame.
+fn first_screen() -> Text {
+  var pane = tui.Pane.new(80, 24, 0)
+  _ = pane.push(Stdout.out.cut_bytes("\x1b[?2026l").0)
+  pane.frame(0).text()
+}
+
 test "q quits, and the terminal is put back" {
   // If the q were lost, the program would rightly keep running.
   run_as_written()
   Stdin.after(2s, "\x1bq")
   expect main() == 0 and Terminal.mode is :normal
-  expect Stdout.out.contains("def greet():")
+  expect first_screen().contains("def greet():")
 }
 
 test "Ctrl-C isn't a success" {

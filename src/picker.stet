@@ -4,14 +4,23 @@ import ./place { Place }
 import ./project { Project }
 import ./trail { Trail }
 
-pub type Purpose = find | trail
+pub type Purpose = find | trail | unreached | line(Location)
 
-pub data Choice { definition: DefinitionId, location: Location }
+// Which of an ambiguous name's candidates something is, counting from 1.
+pub data Ambiguity { number: Int, count: Size }
+
+pub data Choice { definition: DefinitionId, location: Location, ambiguity: Ambiguity? = none }
 
 pub data Picker { purpose: Purpose, choices: List<Choice>, selected: Size = 0, query: Text = "" }
 
 pub fn Picker.find(project: Project, query: Str) -> Picker {
   Picker { purpose: :find, choices: choices_of(project, project.search.find(query)), query }
+}
+
+// It starts at `current` if that's in the list, so that the user can work through them in turn.
+pub fn Picker.unreached(project: Project, current: DefinitionId?) -> Picker {
+  selected = project.unreached.find_where(id => id == current) else 0
+  Picker { purpose: :unreached, choices: choices_of(project, project.unreached), selected }
 }
 
 // Lists every stop, with the line where it was left.
@@ -21,6 +30,23 @@ pub fn Picker.trail(trail: Trail<Place>) -> Picker {
   })
 
   Picker { purpose: :trail, choices, selected: trail.behind.size }
+}
+
+// Lists all that the names on the cursor's line may mean, but for the definition that's open
+// there already.
+pub fn Picker.line(project: Project, here: Place) -> Picker {
+  var choices = Set<Choice>()
+  for name in project.names_on(here.cursor) {
+    if name.is_definition and name.candidates == [here.root()] { continue }
+
+    count = name.candidates.size
+    for at, id in name.candidates {
+      ambiguity = if count > 1 { Ambiguity { number: at + 1, count } } else { none }
+      choices.add(Choice { definition: id, location: project.definition(id).location, ambiguity })
+    }
+  }
+
+  Picker { purpose: :line(here.cursor), choices: choices.keys() }
 }
 
 fn choices_of(project: Project, ids: [DefinitionId]) -> List<Choice> {

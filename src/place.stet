@@ -68,7 +68,7 @@ pub fn Place.move_in_outline(edit self, project: Project, motion: Motion) {
 }
 
 pub fn Place.move_in_source(edit self, project: Project, motion: Motion) {
-  count = max(project.sources[@cursor.file].line_count(), @cursor.line)
+  count = project.line_count(@cursor.file)
   @cursor.line = cursor.moved(@cursor.line - 1, count, motion) + 1
 }
 

@@ -1,6 +1,7 @@
 // Everything that's loaded and worked out at the start. None of it changes afterward.
 import ./calls { Calls, Direction, Link }
-import ./listing { Definition, DefinitionId, FileId, Listing, Use, UseId }
+import ./listing { Definition, DefinitionId, FileId, Listing, Location, Use, UseId }
+import ./mentions { Mentions }
 import ./reach
 import ./resolver { Resolved }
 import ./search { Search }
@@ -9,6 +10,7 @@ import ./source { Source }
 pub type Project {
   resolved: Resolved,
   calls: Calls,
+  mentions: Mentions,
   pub readonly unreached: List<DefinitionId>,
   pub readonly search: Search,
   pub readonly sources: SideTable<FileId, Source>,
@@ -17,10 +19,11 @@ pub type Project {
 pub fn Project.new(listing: Listing, read_source: fn(Str) -> Source) -> Project {
   resolved = resolver.resolve(listing)
   calls = Calls.new(resolved)
+  mentions = Mentions.new(resolved)
   unreached = reach.unreached_functions(resolved)
   search = Search.new(resolved.listing)
   sources = SideTable<FileId, Source>.filled_by(listing.files, path => read_source(path))
-  Project { resolved, calls, unreached, search, sources }
+  Project { resolved, calls, mentions, unreached, search, sources }
 }
 
 pub fn Project.listing(self) -> read Listing { @resolved.listing }
@@ -38,4 +41,33 @@ pub fn Project.links(self, id: DefinitionId, direction: Direction) -> List<Link>
 
 pub fn Project.has_links(self, id: DefinitionId, direction: Direction) -> Bool {
   @calls.has_links(@resolved, id, direction)
+}
+
+pub fn Project.has_entry_point(self) -> Bool {
+  @listing().definitions.any(definition => definition.is_entry)
+}
+
+// If a source is missing or too short, the cursor can still go to each line that the listing names.
+pub fn Project.line_count(self, file: FileId) -> Size {
+  max(@sources[file].line_count(), @mentions.last_line(file))
+}
+
+pub data NameOnLine { text: Text, candidates: List<DefinitionId>, is_definition: Bool = false }
+
+// A name that means the same thing twice on the line is returned once.
+pub fn Project.names_on(self, at: Location) -> List<NameOnLine> {
+  names = @mentions.on_line(at).map(mention => match mention {
+    :definition(id) => NameOnLine {
+      text: @definition(id).name,
+      candidates: [id],
+      is_definition: true,
+    }
+    :use(id) => NameOnLine { text: @use(id).name, candidates: @candidates(id) }
+    :import(index) => NameOnLine {
+      text: @listing().imports[index].written_name(),
+      candidates: @resolved.imported[index],
+    }
+  })
+
+  Set.of(names).keys()
 }

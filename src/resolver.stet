@@ -4,7 +4,11 @@ import ./listing { Definition, DefinitionId, Import, Listing, Location, ScopeId,
 import ./scopes { Scopes }
 
 // `listing` has gained a definition for each external. Candidates are in the listing's order.
-pub data Resolved { listing: Listing, candidates: SideTable<UseId, List<DefinitionId>> }
+pub data Resolved {
+  listing: Listing,
+  candidates: SideTable<UseId, List<DefinitionId>>,
+  imported: List<List<DefinitionId>>,  // For each import, what its `written_name` may mean.
+}
 
 // A name, as one scope has it.
 data Slot { scope: ScopeId, name: Text }
@@ -33,7 +37,8 @@ pub fn resolve(listing: Listing) -> Resolved {
 
   var candidates = SideTable<UseId, List<DefinitionId>>.new()
   for use in listing.uses { candidates.push(resolver.candidates(use)) }
-  Resolved { listing: resolver.listing, candidates }
+  imported = listing.imports.map(each => resolver.import_candidates(each))
+  Resolved { listing: resolver.listing, candidates, imported }
 }
 
 fn Resolver.add_import(edit self, each: Import) {
@@ -130,6 +135,14 @@ fn Resolver.candidates(edit self, use: Use) -> List<DefinitionId> {
   }
 
   found
+}
+
+fn Resolver.import_candidates(edit self, each: Import) -> List<DefinitionId> {
+  match each.imported {
+    :whole_module(alias) | :member(_, alias) =>
+      @candidates(Use { name: alias, scope: each.scope, location: each.location })
+    :every_member => [@listing.modules.get(each.module) else @external(each.module, each.location)]
+  }
 }
 
 // Returns what `owner.name` may mean. Unlike a plain name, it isn't looked for further out.

@@ -1,13 +1,12 @@
 // The two panes that unfold callers and callees.
 import extra/term_ui as ui
-import extra/tui { Run, Style }
+import extra/tui { Run }
 import /src/calls { Direction }
+import /src/picker { Ambiguity }
 import /src/place { Place }
 import /src/project { Project }
 import /src/tree { Tree }
-import ./rows { Row, ambiguous, border, missing, muted, run }
-
-const recursive = Style { color: :magenta, bold: true }
+import ./rows { Row, border, missing, muted, recursive, run }
 
 // The rows that a panel's border takes.
 const border_rows = 2
@@ -104,8 +103,8 @@ fn marks(project: Project, tree: Tree, at: Size) -> List<Run> {
       :callees => node.definition
     }
 
-    number = candidates.find_where(id => id == meant) else panic("a link is to a candidate")
-    marks.push(run(" ? {number + 1} of {candidates.size}", ambiguous))
+    index = candidates.find_where(id => id == meant) else panic("a link is to a candidate")
+    marks.push(rows.ambiguity_mark(Ambiguity { number: index + 1, count: candidates.size }))
   }
 
   marks

@@ -1,14 +1,15 @@
 // The pane that lists definitions to choose from.
 import extra/term_ui as ui
+import extra/tui { Run }
 import /src/cursor
-import /src/picker { Picker }
+import /src/picker { Choice, Picker }
 import /src/project { Project }
 import ./rows { Row, border, muted }
 
 // Returns true when the user chooses the selected row.
 pub fn show(project: Project, edit picker: Picker) -> Bool {
   var is_chosen = false
-  heading = "{title(picker)} ({picker.choices.size.with_commas()})"
+  heading = "{title(project, picker)} ({picker.choices.size.with_commas()})"
   ui.panel(heading, border_style: border(true), () => {
     is_chosen = if picker.purpose is :find {
       query_input(project, edit picker)
@@ -16,7 +17,7 @@ pub fn show(project: Project, edit picker: Picker) -> Bool {
       ui.is_pressed(:enter)
     }
 
-    if picker.choices.is_empty() { ui.text("No name matches.", style: muted) }
+    if remark(project, picker) is some(text) { ui.text(text, style: muted) }
     show_choices(project, edit picker)
   })
 
@@ -40,16 +41,32 @@ fn show_choices(project: Project, edit picker: Picker) {
 
     ui.canvas((edit frame) => {
       rows.draw_list(edit frame, project, picker.choices.size, picker.selected, true, at => {
-        choice = picker.choices[at]
-        Row { runs: rows.definition_runs(project, choice.definition), location: choice.location }
+        row_of(project, picker.choices[at])
       })
     })
   })
 }
 
-fn title(picker: Picker) -> Text {
+fn row_of(project: Project, choice: Choice) -> Row {
+  var marks = List<Run>()
+  if choice.ambiguity is some(ambiguity) { marks.push(rows.ambiguity_mark(ambiguity)) }
+  Row { runs: rows.definition_runs(project, choice.definition, marks), location: choice.location }
+}
+
+fn title(project: Project, picker: Picker) -> Text {
   match picker.purpose {
     :find => "Find"
     :trail => "Trail"
+    :unreached => "Unreached functions"
+    :line(at) => "Names on {project.listing().file_and_line(at)}"
+  }
+}
+
+fn remark(project: Project, picker: Picker) -> Str? {
+  match picker.purpose {
+    :find if picker.choices.is_empty() => "No name matches."
+    :unreached if picker.choices.is_empty() => "Every function is reached."
+    :unreached if not project.has_entry_point() => "The listing has no entry point."
+    else => none
   }
 }

@@ -19,3 +19,19 @@ test "letters that are commands elsewhere are just typed here" {
   _ = user.press("{escape}q")
   expect user.session.has_quit()
 }
+
+test "the unreached list opens a function, and starts there the next time" {
+  var user = Driver.new()
+  expect user.press("{escape}u").contains("Unreached functions (3)")
+  expect user.select("") == "label in checkout checkout.py:22"
+  expect user.select("{down}\r") == "· split in cart.Cart cart.py:20"
+  expect user.select("u{down}") == "share in cart cart.py:24"
+}
+
+test "the unreached list says if it's empty, or if there's no entry point" {
+  var user = Driver.with_listing("module m tax.py\n  function f 1\n    entry")
+  expect user.press("{escape}u\r").contains("Every function is reached.")
+
+  user = Driver.with_listing("module m tax.py\n  function f 1")
+  expect user.press("{escape}u").contains("The listing has no entry point.")
+}

@@ -3,6 +3,7 @@ import extra/term_ui as ui
 import extra/tui { Frame, Run, Style }
 import /src/cursor { Motion }
 import /src/listing { DefinitionId, Location }
+import /src/picker { Ambiguity }
 import /src/project { Project }
 
 pub const plain = Style {}
@@ -11,6 +12,7 @@ pub const strong = Style { bold: true }
 pub const linked = Style { color: :cyan }
 pub const ambiguous = Style { color: :yellow }
 pub const missing = Style { color: :red }
+pub const recursive = Style { color: :magenta, bold: true }
 
 pub fn run(text: Str, style: Style = plain) -> Run { Run { text, style } }
 
@@ -70,6 +72,10 @@ fn with_right_edge(runs: [Run], edge: Str, columns: Size) -> List<Run> {
 fn short_location(project: Project, location: Location) -> Text {
   path = project.listing().file_and_line(location)
   path.cut_last('/').1 else path
+}
+
+pub fn ambiguity_mark(ambiguity: Ambiguity) -> Run {
+  run(" ? {ambiguity.number} of {ambiguity.count}", ambiguous)
 }
 
 // Returns a definition's name, any marks, and then what it's inside. The name comes first, so that

@@ -4,7 +4,9 @@ import /src/explorer { Explorer }
 import /src/picker { Picker }
 import /src/place { Place }
 import /src/project { Project }
+import ./line_links
 import ./outline_pane
+import ./overview
 import ./picker_pane
 import ./rows { muted, strong }
 import ./source_pane
@@ -14,21 +16,17 @@ const list_width = ui.Length.percent(45)
 
 // This runs again after every key, so it changes the state only when one was pressed.
 pub fn show(project: Project, edit explorer: Explorer) {
+  // A notice lasts until the next key.
   ui.intercept_keys(_ => {
     explorer.notice = none
     false
   })
 
   if explorer.trail is some(trail) { trail_bar.show(project, trail) }
-  if explorer.picker is not none {
-    show_picker(project, edit explorer)
-  } else if edit explorer.trail is some(trail) {
-    show_place(project, edit trail.here)
-    if ui.is_pressed(:enter) { explorer.open_selected(project) }
-    if ui.is_pressed(:char('b')) or ui.is_pressed(:backspace) { explorer.go_back() }
-    if ui.is_pressed(:char('f')) { explorer.go_forward() }
+  if explorer.is_asking_help {
+    show_help(project, edit explorer)
   } else {
-    ui.spacer()
+    show_panes(project, edit explorer)
   }
 
   if explorer.notice is some(notice) {
@@ -37,9 +35,30 @@ pub fn show(project: Project, edit explorer: Explorer) {
     ui.label(key_hints(explorer), style: muted)
   }
 
-  if ui.is_pressed(:char('t')) { explorer.list_trail() }
-  if ui.is_pressed(:char('/')) { explorer.picker = Picker.find(project, "") }
   if ui.is_pressed(:char('q')) { ui.quit() }
+}
+
+fn show_help(project: Project, edit explorer: Explorer) {
+  overview.show(project)
+  if ui.is_pressed(:escape) or ui.is_pressed(:char('?')) { explorer.is_asking_help = false }
+}
+
+fn show_panes(project: Project, edit explorer: Explorer) {
+  if explorer.picker is not none {
+    show_picker(project, edit explorer)
+  } else if edit explorer.trail is some(trail) {
+    show_place(project, edit trail.here)
+    if ui.is_pressed(:enter) { explorer.open_selected(project) }
+    if ui.is_pressed(:char('b')) or ui.is_pressed(:backspace) { explorer.go_back() }
+    if ui.is_pressed(:char('f')) { explorer.go_forward() }
+  } else {
+    overview.show(project)
+  }
+
+  if ui.is_pressed(:char('/')) { explorer.picker = Picker.find(project, "") }
+  if ui.is_pressed(:char('u')) { explorer.list_unreached(project) }
+  if ui.is_pressed(:char('t')) { explorer.list_trail() }
+  if ui.is_pressed(:char('?')) { explorer.is_asking_help = true }
 }
 
 fn show_picker(project: Project, edit explorer: Explorer) {
@@ -50,6 +69,7 @@ fn show_picker(project: Project, edit explorer: Explorer) {
     if picker.choice() is some(choice) { source_pane.preview(project, choice.location) }
   })
 
+  line_links.show(project, picker.choice()?.location)
   if is_chosen { explorer.choose(project) }
   if ui.is_pressed(:escape) { explorer.picker = none }
 }
@@ -60,12 +80,20 @@ fn show_place(project: Project, edit here: Place) {
     source_pane.show(project, edit here)
   })
 
+  line_links.show(project, here.cursor)
   if ui.is_pressed(:tab) { here.is_in_source = not here.is_in_source }
   if ui.is_pressed(:char('c')) { here.activate(project, :callers) }
   if ui.is_pressed(:char('e')) { here.activate(project, :callees) }
 }
 
 fn key_hints(explorer: Explorer) -> Str {
-  if explorer.picker is not none { return "↑↓ select  Enter open  Esc close" }
-  "→← unfold  Enter open  b back  c callers  e callees  Tab source  / find  q quit"
+  if explorer.is_asking_help { return " Esc close  q quit" }
+  if explorer.picker is not none { return " ↑↓ select  Enter open  Esc close" }
+
+  trail = explorer.trail else return " / find  u unreached  q quit"
+  if trail.here.is_in_source {
+    " Enter follow  b back  Tab leave source  / find  t trail  u unreached  ? help"
+  } else {
+    " →← unfold  Enter jump  b back  c callers  e callees  Tab source  / find  ? help"
+  }
 }

@@ -5,7 +5,8 @@ import /src/cursor
 import /src/listing { Location }
 import /src/place { Place }
 import /src/project { Project }
-import ./rows { border, missing, muted, plain, strong }
+import ./line_links
+import ./rows { border, missing, muted, strong }
 
 const sideways_step = 8
 
@@ -48,11 +49,13 @@ fn panel(project: Project, at: Location, first_column: Size, has_focus: Bool, ke
 
 fn draw_lines(edit frame: Frame, project: Project, at: Location, first_column: Size) {
   source = project.sources[at.file]
-  count = max(source.line_count(), at.line)
+  count = project.line_count(at.file)
   digits = "{count}".size
   first = cursor.first_shown(at.line - 1, count, frame.rows)
   for index in first..min(count, first + frame.rows) {
-    frame.put(digits + 2 - first_column, index - first, source.line(index) else "~", plain)
+    runs =
+      line_links.colored(project, Location { ..at, line: index + 1 }, source.line(index) else "~")
+    frame.put_row(digits + 2 - first_column, index - first, runs)
 
     // This goes on top of any text that's scrolled off to the left.
     is_current = index + 1 == at.line

@@ -1,0 +1,57 @@
+import /src/listing { FileId }
+import ./driver { Driver, down }
+
+test "the names on the current line are spelled out, with every candidate" {
+  var user = Driver.new()
+  expect user.press("total\r").contains("total is defined here")
+
+  screen = user.press("\t{down}{down}")
+  expect screen.contains("cents → cart.Cart.total.cents (cart.py:17)")
+  expect screen.contains("rate may be tax.rate (tax.py:5) or tax.rate (tax.py:8)")
+  expect user.press("kkkk").contains("sum isn't found unit_price → prices.price (prices.py:8)")
+}
+
+test "only whole words are colored, by how they link" {
+  project = Driver.new().project
+  runs = colored(project, Location { file: FileId(1), line: 18 }, "é cents*rate(prorate)")
+  expect runs
+    == [run("é "), run("cents", linked), run("*"), run("rate", ambiguous), run("(prorate)")]
+}
+
+test "Enter follows a line's only link, to the nearest definition, and b returns to that line" {
+  var user = Driver.with_listing("""
+    module m checkout.py
+      function label 22
+      function print_bill 13
+        function label 14
+        use label 18
+    """)
+  expect user.press("print_bill\r\tjjjjj\r").contains("▶14 def label(cents):")
+  expect user.press("jjb").contains("▶18 print(item, count")
+}
+
+test "Enter lists every candidate of an ambiguous use" {
+  var user = Driver.new()
+  screen = user.press("total\r\tjj\r")
+  expect screen.contains("Names on cart.py:18 (3)") and screen.contains("rate ? 1 of 2 in tax")
+  expect user.select("G") == "rate ? 2 of 2 in tax tax.py:8"
+  expect user.press("\rj").contains("▶9 return 20")
+  expect user.press("b").contains("▶18 return cents")
+}
+
+test "Enter follows an import, and opens another definition in the file" {
+  var user = Driver.new()
+  expect user.press("total\r\tgj\r").contains("▶ 8 def price(item):")
+  expect user.press("Gk\r").starts_with("total › price › label\n")
+}
+
+test "Enter says so if the line has nothing to open" {
+  var user = Driver.new()
+  expect user.press("total\r\t\r").contains("Nothing on this line leads anywhere else.")
+  expect user.press("k\r").contains("Nothing on this line leads anywhere else.")
+}
+
+test "the links of a file that's missing can still be followed" {
+  var user = Driver.with_listing("module m gone.c\n function f 1\n  use g 3\n function g 9")
+  expect user.press("f\r\tjj\r").starts_with("f › g\n")
+}

@@ -1,0 +1,72 @@
+// The screen that says what was loaded, and what the keys and the marks mean.
+import extra/term_ui as ui
+import /src/listing { UseId }
+import /src/project { Project }
+import ./rows { ambiguous, border, linked, missing, recursive, run, strong }
+
+const keys = [
+  ("/", "Find a name. With a dot, as in cart.add, its whole path counts"),
+  ("↑ ↓ k j", "Move. PgUp, PgDn, Home and End (g, G) go further"),
+  ("→ ← l h", "Unfold or fold a row, or scroll the source sideways"),
+  ("*", "Unfold all that's below a row, each function once"),
+  ("c e", "Go to the callers, or to the callees"),
+  ("Tab", "Go to the source, or back from it"),
+  ("Enter", "Jump to the row, or to what the line of source names"),
+  ("b f", "Go back (also Backspace) or forward along the trail"),
+  ("t", "List the trail"),
+  ("u", "List the functions that no entry point reaches"),
+  ("? Esc q", "Show this page, close it or a list, and quit"),
+]
+
+pub fn show(project: Project) {
+  ui.panel(
+    "Callers and Callees",
+    height: :fill,
+    padding: (1, 0),
+    border_style: border(true),
+    () => {
+      ui.scroll("overview", () => ui.column(gap: 1, () => {
+        ui.text(summary(project))
+        ui.column(
+          () => for (key, meaning) in keys {
+            ui.row(() => {
+              ui.label(key, style: strong, width: :fixed(10))
+              ui.text(meaning, width: :fill)
+            })
+          }
+        )
+        ui.styled_text([
+          run("A name in the source is "),
+          run("linked", linked),
+          run(", "),
+          run("ambiguous", ambiguous),
+          run(" or "),
+          run("not found", missing),
+          run(". A row with "),
+          run("? 1 of 2", ambiguous),
+          run(" is one candidate of an ambiguous use, and one with "),
+          run("↻", recursive),
+          run(" repeats a function above it."),
+        ])
+      }))
+    },
+  )
+}
+
+fn summary(project: Project) -> Text {
+  listing = project.listing()
+  var ambiguous_count = 0, missing_count = 0
+  for id: UseId, _ in listing.uses {
+    count = project.candidates(id).size
+    if count == 0 { missing_count += 1 }
+    if count > 1 { ambiguous_count += 1 }
+  }
+
+  functions = listing.definitions.count(definition => definition.kind is :function)
+  unreadable = project.sources.items.count(source => source is :unreadable(_))
+  """
+    Files: {listing.files.size.with_commas()} ({unreadable.with_commas()} unreadable)
+    Functions: {functions.with_commas()} ({project.unreached.size.with_commas()} unreached)
+    Uses: {listing.uses.size.with_commas()} ({ambiguous_count.with_commas()} ambiguous, {missing_count.with_commas()} not found)
+    """
+}
