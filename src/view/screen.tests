@@ -1,4 +1,7 @@
-import ./driver { Driver, down, escape, right }
+import random
+import extra/tui { Run }
+import /src/model
+import ./driver { Driver, down, escape, page_down, right }
 
 fn top_row(screen: Str) -> Text { screen.cut('\n').0 }
 
@@ -48,4 +51,67 @@ test "a key that can't act says why, until the next key" {
   expect user.press("\r").contains("This is open already.")
   expect user.press("e{down}\r").contains("No scope around this use has its name.")
   expect not user.press(down).contains("No scope")
+}
+
+const some_keys = [
+  "\r",
+  "\r",
+  "\r",
+  "\t",
+  "j",
+  "j",
+  "k",
+  "l",
+  "h",
+  "*",
+  "c",
+  "e",
+  "b",
+  "f",
+  "G",
+  "g",
+  "u",
+  "t",
+  "/",
+  "?",
+  escape,
+  page_down,
+]
+
+// Returns the screen without the trail's row and the hints, which a jump and a notice change.
+fn panes(edit user: Driver) -> List<List<Run>> {
+  shown = user.frame().runs()
+  shown[1..shown.size - 1]
+}
+
+test "whatever was pressed, going back shows each screen that was left" (seed: u32) {
+  set_time_limit(120s)
+  var user = Driver.new(), rng = random.new(seed), left = List<List<List<Run>>>()
+  user.session.resize((70, 16))
+  _ = user.press("total\r")
+
+  // The screen of the current stop, as it last showed with no list over it.
+  var last_seen = panes(edit user), stop = 0
+  for _ in 0..40 {
+    _ = user.press(some_keys[rng.below(some_keys.size)])
+    if user.explorer.picker is not none or user.explorer.is_asking_help { continue }
+
+    trail = user.explorer.trail else panic("a name is open")
+    arrived = trail.behind.size
+    if arrived != stop {
+      left.grow_to(stop + 1, [])
+      left[stop] = last_seen
+      if arrived < stop { expect panes(edit user) == left[arrived] }
+    }
+
+    (last_seen, stop) = (panes(edit user), arrived)
+  }
+}
+
+test "no keys break any program's screen, at any size" (seed: u32, columns: u8, lines: u8) {
+  set_time_limit(120s)
+  var user = Driver.with_listing(model.random_program(seed).text), rng = random.new(seed)
+  user.session.resize((Int(columns % 100), Int(lines % 30)))
+  for _ in 0..30 { _ = user.press(some_keys[rng.below(some_keys.size)]) }
+  expect not user.session.has_quit()
 }
