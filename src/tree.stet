@@ -23,7 +23,14 @@ pub type Tree {
   pub readonly direction: Direction,
   pub readonly nodes: List<Node>,
   pub readonly rows: List<Size>,  // The nodes that show, from the top down.
+
+  // The definitions of the nodes that have children. Only these can close a recursion, so unfolding
+  // a long chain doesn't have to climb it at every step.
+  opened: Set<DefinitionId?> = Set(),
 }
+  claim every at, node in @nodes {
+    if node.parent is some(parent) { parent < at and @opened.has(@nodes[parent].definition) }
+  }
 
 // Returns a tree whose first level is unfolded.
 pub fn Tree.new(project: Project, root: DefinitionId, direction: Direction) -> Tree {
@@ -34,6 +41,10 @@ pub fn Tree.new(project: Project, root: DefinitionId, direction: Direction) -> T
 
 // Whether `upper` is on the path from the root down to `node`, and isn't `node` itself.
 spec fn Tree.is_above(self, upper: Int, node: Int) -> Bool {
+  claim if result {
+    0 <= upper < @nodes.size and @opened.has(@nodes[upper].definition)
+  }
+
   decreases max(node, 0)
 
   parent = @nodes.get(node)?.parent else return false
@@ -54,6 +65,8 @@ pub fn Tree.repeated_ancestor(self, node: Size) -> Size? {
   }
 
   definition = @nodes[node].definition
+  if not @opened.has(definition) { return none }
+
   var lower = node
   while @nodes[lower].parent is some(parent) {
     invariant every upper: Int {
@@ -68,7 +81,6 @@ pub fn Tree.repeated_ancestor(self, node: Size) -> Size? {
 
     decreases lower
 
-    if parent >= lower { panic("a node is made after its parent") }
     if @nodes[parent].definition == definition { return parent }
     lower = parent
   }
@@ -121,13 +133,14 @@ fn Tree.open(edit self, project: Project, node: Size) {
   // Nothing unfolds below the place where recursion closes.
   claim if (old self).repeated_ancestor(node) is not none { identical(self, old self) }
 
-  if not @can_unfold(project, node) { return }
+  if @nodes[node].is_unfolded or not @can_unfold(project, node) { return }
 
   @nodes[node].is_unfolded = true
   if @nodes[node].children is not none { return }
 
   id = @nodes[node].definition else panic("a node that can unfold has a definition")
   links = project.links(id, @direction)
+  @opened.add(id)
   @nodes[node].children = Span { start: @nodes.size, end: @nodes.size + links.size }
   for at, link in links {
     @nodes.push(Node {
