@@ -1,12 +1,39 @@
 // Types into the built program, PROGRAM, on a terminal of its own, and checks what it draws.
 //
-// Keep this to starting, a key or two and quitting. Test whole screens with a ui.Session.
+// The listing is large in each way that could be slow: a cycle of 100,000 functions, one function
+// that they all call, and a source file with a line for each.
 import exec
 import io
 import net
 import settings
 import tasks
 import extra/tui
+
+const cycle_size = 100_000
+
+// Each step has the keys to type, and what the screen then shows.
+const session = [
+  ("", "Find (100,002)"),
+  ("f0\re*G", "f0 ↻ recursion"),
+  ("/log\rG", "▶100001 def f99999(): log(); f0()"),
+  ("\tkk\r", "Names on app.py:99999 (3)"),
+  ("G\r", "f0 › log › f99998"),
+  ("b", "▶ 99999 def f99997()"),
+  ("u", "Every function is reached."),
+]
+
+fn write_project() {
+  var listing = "module app app.py\n  entry\n  use f0 1\n  function log 1\n"
+  var source = "def log(): pass\n"
+  for n in 0..cycle_size {
+    (line, next) = (n + 2, (n + 1) % cycle_size)
+    listing.add("  function f{n} {line}\n    use log {line}\n    use f{next} {line}\n")
+    source.add("def f{n}(): log(); f{next}()\n")
+  }
+
+  io.save("calls.xref", listing)
+  io.save("app.py", source)
+}
 
 // Plays the program's output on `screen`, which is a terminal emulator, until that shows `text`.
 fn wait_for(terminal: net.Conn, edit screen: tui.Pane, text: Str) {
@@ -22,16 +49,20 @@ fn main() {
     input: :terminal,
     output: :terminal,
     rows: 24,
-    columns: 80,
+    columns: 120,
     input_permit: exec.any_input(),
   }
 
-  io.save("calls.xref", "module app app.py\n  function greet 1\n")
+  write_project()
   :started(child) = exec.start("{program} calls.xref", options) else panic("it didn't start")
   terminal = Exec.stream(child, :input) else panic("it has no terminal")
-  var screen = tui.Pane.new(80, 24, 0)
-  wait_for(terminal, edit screen, "greet in app")
-  terminal.add("\x1bq".bytes)
+  var screen = tui.Pane.new(120, 24, 0)
+  for (keys, expected) in session {
+    terminal.add(keys.bytes)
+    wait_for(terminal, edit screen, expected)
+  }
+
+  terminal.add("q".bytes)
 
   // Read to the end, since it can't end while the terminal's buffer is full.
   while tasks.limit_waits(10s, () => terminal.next()) is not none {}

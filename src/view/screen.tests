@@ -1,5 +1,6 @@
 import random
 import extra/tui { Run }
+import /src/listing { FileId, Location }
 import /src/model
 import ./driver { Driver, down, escape, page_down, right }
 
@@ -114,4 +115,16 @@ test "no keys break any program's screen, at any size" (seed: u32, columns: u8, 
   user.session.resize((Int(columns % 100), Int(lines % 30)))
   for _ in 0..30 { _ = user.press(some_keys[rng.below(some_keys.size)]) }
   expect not user.session.has_quit()
+}
+
+test "the example's listing agrees with its sources" {
+  project = Driver.new().project
+  for file: FileId, _ in project.listing().files {
+    for line in 1..=project.line_count(file) {
+      text = project.sources[file].line(line - 1) else panic("the listing names a missing line")
+      for name in project.names_on(Location { file, line }) {
+        expect name.text.split('.').any(part => text.contains(part))
+      }
+    }
+  }
 }
