@@ -170,7 +170,11 @@ pub fn Program.unreached_lines(self) -> List<Int> {
       owner = @owner(line.scope)
       match line.statement {
         :entry => reached.add(owner)
-        :define(_, _) => if reached.has("{line.scope}/{line.number}") { reached.add(owner) }
+        :define(kind, _) => {
+          defined = "{line.scope}/{line.number}"
+          if reached.has(defined) { reached.add(owner) }
+          if kind == "type" and reached.has(owner) { reached.add(defined) }
+        }
         :import_module(module, _)
           | :import_member(module, _, _)
           | :import_all(module) => if reached.has(owner) { reached.add(module) }

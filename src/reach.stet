@@ -67,11 +67,13 @@ fn with_uses(resolved: Resolved, take successors: Successors) -> Successors {
 }
 
 // The code at the top of a module or a type runs when it's loaded, though nothing calls it. So a
-// definition reaches the one around it, and an import reaches its module.
+// definition reaches the one around it and the types inside it, and an import reaches its module.
 fn loaded_by_each(listing: Listing) -> Successors {
   var loaded = List.filled(listing.definitions.size, List<DefinitionId>())
-  for id: DefinitionId, _ in listing.definitions {
-    if listing.container(id) is some(outer) { loaded[Int(id)].push(outer) }
+  for id: DefinitionId, definition in listing.definitions {
+    outer = listing.container(id) else continue
+    loaded[Int(id)].push(outer)
+    if definition.kind is :type { loaded[Int(outer)].push(id) }
   }
 
   for each in listing.imports {

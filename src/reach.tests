@@ -48,6 +48,18 @@ test "a module's own code runs if the module is imported, or something in it is 
   expect unreached(text) == ["stray.register"]
 }
 
+test "a type's own code runs when its module does, but its methods don't" {
+  text = """
+    module m m.py
+      entry
+      function decorator 1
+      type T 2
+        use decorator 3
+        function method 4
+    """
+  expect unreached(text) == ["m.T.method"]
+}
+
 test "with no entry point, nothing is reached" {
   expect unreached("module m m.c\n  function f 1\n    use f 2") == ["m.f"]
 }
