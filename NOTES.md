@@ -15,3 +15,38 @@
 5. Recursion is marked on the row where it closes, nowhere else, and unfolding always ends.
 6. Going back puts me on the exact line that I left.
 7. My files are only read, and a listing can't make the explorer read outside the source folder.
+
+## Other rules
+Names:
+- A definition counts in all of its scope, even above its own line. A type's scope is seen from its
+  methods like any other.
+- A module's name means something only where it's imported.
+- A module passes on what it imports, and imports may go round in a circle.
+- A name imported from a module that isn't listed, or that doesn't have it, is an *external*. It
+  hides outer scopes, has callers, and opens where it's first named. `import *` from a module that
+  isn't listed brings in nothing.
+- `a.b` is a use of b and not of a. It isn't found if a is a function or a variable, since a listing
+  has no types for those, and it doesn't search a type's parents.
+
+Trees:
+- An import isn't a caller. Code at the top of a module or a type has that as its caller.
+- Callees leave out a use that can only mean variables, and keep one whose name isn't found.
+- `*` unfolds each function where it's nearest. Its repeats stay folded, and unfold by hand.
+- A row that's too deep to indent shows its depth as a number.
+
+Unreached functions:
+- Every candidate of an ambiguous use is reached.
+- Whatever is reached also reaches the definition around it, the types defined in it and the modules
+  that it imports, since their own code runs when they're loaded.
+- With no entry point, every function is listed.
+
+Finding and the trail:
+- Finding ignores capitals and accents. Whole names come first, then starts, then other parts, and
+  functions come first within each.
+- Only Enter makes a jump. A jump after going back replaces the stops that were ahead.
+- The trail isn't saved between runs.
+
+Files:
+- A mistake in the listing stops the program, with its line number and exit code 1.
+- Sources are read once, at the start. If one is missing, or ends before a listed line, its pane
+  says so and the links still work. No other difference from the listing is noticed.
