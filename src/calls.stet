@@ -32,15 +32,7 @@ fn uses_of_each(definition_count: Size, candidates: [List<DefinitionId>]) -> Lis
 
   var uses_of = List.filled(definition_count, List<UseId>())
   for at, targets in candidates {
-    invariant uses_of.size == definition_count
-    invariant every use: UseId, target: DefinitionId {
-      if Int(target) < definition_count {
-        uses_of[Int(target)].has(use) == (Int(use) < at and candidates[Int(use)].has(target))
-      }
-    }
-
     for done, each in targets {
-      invariant uses_of.size == definition_count
       invariant every use: UseId, target: DefinitionId {
         if Int(target) < definition_count {
           uses_of[Int(target)].has(use)

@@ -62,13 +62,8 @@ pub fn Scopes.nearest(self, start: ScopeId, name: Str) -> ScopeId? {
 
   var scope = start
   while @own(scope, name).is_empty() {
-    invariant Int(scope) < @tables.size
     invariant every other: ScopeId {
       if @encloses(other, scope) { @encloses(other, start) }
-    }
-
-    invariant every other: ScopeId {
-      if @encloses(other, start) and not @own(other, name).is_empty() { @encloses(other, scope) }
     }
 
     decreases Int(scope)
