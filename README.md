@@ -11,9 +11,10 @@ The arguments are the listing, and the folder where its paths begin, which is th
 you leave it out. In the example, type `total`, press Enter, and then `e` and `*`:
 
     ╭ Callers ──────────────────────────────────╮╭ cart.py:16 ─────────────────────────────────────────╮
-    │▾ total in cart.Cart             cart.py:16││  9                                                  │
-    │├─▸ print_bill in checkout   checkout.py:19││ 10     def add(self, item, count):                  │
-    │└─· split in cart.Cart           cart.py:21││ 11         self.lines.append((item, count))         │
+    │▾ total in cart.Cart             cart.py:16││  8         self.lines = []                          │
+    │├─▸ print_bill in checkout   checkout.py:19││  9                                                  │
+    │└─· split in cart.Cart           cart.py:21││ 10     def add(self, item, count):                  │
+    │                                           ││ 11         self.lines.append((item, count))         │
     ╰───────────────────────────────────────────╯│ 12                                                  │
     ╭ Callees ──────────────────────────────────╮│ 13     def subtotal(self):                          │
     │▾ total in cart.Cart             cart.py:16││ 14         return sum(unit_price(item) * n for item,│
@@ -25,6 +26,7 @@ you leave it out. In the example, type `total`, press Enter, and then `e` and `*
     ││     ├─· price ↻ recursion in prices      ││ 20     def split(self, people):                     │
     ││     └─· math.floor external  prices.py:16││ 21         return share(self.total(), people)       │
     │├─· rate ? 1 of 2 in tax         cart.py:18││ 22                                                  │
+    │└─· rate ? 2 of 2 in tax         cart.py:18││ 23                                                  │
     ╰───────────────────────────────────────────╯╰─────────────────────────────────────────────────────╯
 
 ## Keys
@@ -93,8 +95,9 @@ Proved, for calls that return:
 Only tested:
 - Filling the scopes, following imports and dots, and that every unreached function is listed. These
   are compared with a slow model on random programs.
-- Reading the listing, finding names, callees, the order of a tree's rows, the keys and the drawing.
-  One test presses random keys, and checks that going back shows the very screen that was left.
+- Reading the listing, finding names, turning uses into rows of callers and callees, choosing a stop
+  from the trail's list, the keys and the drawing. One test presses random keys, and checks that
+  going back shows the very screen that was left.
 
 Checked at run time: a source's path, or a link in it, can't lead out of the source folder, and no
 file can be written.
