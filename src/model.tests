@@ -1,5 +1,6 @@
 // Random programs, and a slow model of what README.md says their names mean. It calls nothing of
-// the explorer's. A scope is a path such as a/4/7: a module, and then the lines that open scopes.
+// the explorer's. A scope is a path such as a/4/7: a module, and then the ids of the lines that
+// open scopes.
 import random
 
 pub type Statement =
@@ -10,21 +11,30 @@ pub type Statement =
   | import_member(module: Text, name: Text, alias: Text)
   | import_all(module: Text)
 
-pub data Line { number: Int, scope: Text, statement: Statement }
-pub data Program { text: Text = "", modules: Set<Text> = Set(), lines: List<Line> = [] }
+// A line of the listing. Several may have the same `location`, which is written as FILE:LINE.
+pub data Line { id: Int, location: Text, scope: Text, statement: Statement }
+
+pub data Program {
+  text: Text = "",
+  modules: Set<Text> = Set(),
+  lines: List<Line> = [],
+  definitions: List<Text> = [],  // The meaning of each module and definition, in the order written.
+}
 
 // With so few names, they often hide each other and collide. Module z is never in the listing.
 const names = ["f", "g", "h"]
 const modules = ["a", "b", "c", "z"]
 
 pub fn random_program(seed: u32) -> Program {
-  var rng = random.new(seed), program = Program {}, path = List<Text>()
-  for number in 1..=rng.below(70) {
+  var rng = random.new(seed), program = Program {}, path = List<Text>(), file = "", number = 1
+  for id in 1..=rng.below(90) {
+    // A module that's named again goes on in either of its two files, and starts from the top.
     if path.is_empty() or rng.below(12) == 0 {
       module = modules[rng.below(3)]
-      program.text.add("module {module} {module}.src\n")
+      (path, file, number) = ([module], "{module}{rng.below(2)}.src", 1)
+      program.text.add("module {module} {file}\n")
       program.modules.add(module)
-      path = [module]
+      program.definitions.push_unique(module)
     }
 
     while path.size > 1 and rng.below(4) == 0 { _ = path.pop() }
@@ -32,14 +42,19 @@ pub fn random_program(seed: u32) -> Program {
     indent = "  ".repeat(path.size)
     if rng.below(12) == 0 {
       program.text.add("{indent}scope\n")
-      path.push("{number}")
+      path.push("{id}")
       continue
     }
 
+    if rng.below(3) > 0 { number += 1 }
     statement = random_statement(edit rng)
+    line = Line { id, location: "{file}:{number}", scope: path.join("/"), statement }
     program.text.add("{indent}{written(statement, number)}\n")
-    program.lines.push(Line { number, scope: path.join("/"), statement })
-    if statement is :define(kind, _) and kind != "variable" { path.push("{number}") }
+    program.lines.push(line)
+    if statement is :define(kind, _) {
+      program.definitions.push(line.defined())
+      if kind != "variable" { path.push("{id}") }
+    }
   }
 
   program
@@ -47,15 +62,19 @@ pub fn random_program(seed: u32) -> Program {
 
 fn random_statement(edit rng: random.Rng) -> Statement {
   (name, other, module) = (names[rng.below(3)], names[rng.below(3)], modules[rng.below(4)])
-  match rng.below(20) {
+  first = if rng.below(3) == 0 { module } else { names[rng.below(3)] }
+  match rng.below(26) {
     0..=4 => :define("function", name)
-    5 => :define("type", name)
-    6 => :define("variable", name)
-    7 => :entry
-    8 => :import_module(module, name)
-    9 | 10 => :import_member(module, name, other)
-    11 => :import_all(module)
-    12 | 13 => :use("{name}.{other}")
+    5 | 6 => :define("type", name)
+    7 => :define("variable", name)
+    8 => :entry
+    9 => :import_module(module, name)
+    10 | 11 => :import_module(module, module)
+    12 | 13 => :import_member(module, name, other)
+    14 => :import_all(module)
+    15 | 16 => :use("{first}.{name}")
+    17 | 18 => :use("{first}.{name}.{other}")
+    19 => :use(first)
     else => :use(name)
   }
 }
@@ -65,11 +84,19 @@ fn written(statement: Statement, number: Int) -> Text {
     :define(kind, name) => "{kind} {name} {number}"
     :entry => "entry"
     :use(name) => "use {name} {number}"
-    :import_module(module, alias) => "import {module} as {alias} {number}"
-    :import_member(module, name, alias) => "import {name} from {module} as {alias} {number}"
+    :import_module(module, alias) => "import {module}{renaming(module, alias)} {number}"
+    :import_member(module, name, alias) =>
+      "import {name} from {module}{renaming(name, alias)} {number}"
     :import_all(module) => "import * from {module} {number}"
   }
 }
+
+fn renaming(name: Str, alias: Str) -> Text {
+  if alias == name { "" } else { " as {alias}" }
+}
+
+// Returns the meaning of what a line defines.
+pub fn Line.defined(self) -> Text { "{@scope}/{@id}" }
 
 // A meaning is the path of the scope that a definition opens, or would open, or else ?NAME for an
 // external. Each pair says that a name, written as "SCOPE NAME", has that meaning.
@@ -85,7 +112,7 @@ fn Program.facts(self, dead_imports: [Int]) -> Facts {
   loop {
     known = facts.size
     for line in @lines {
-      for (name, meaning) in @bindings(line, facts, dead_imports.has(line.number)) {
+      for (name, meaning) in @bindings(line, facts, dead_imports.has(line.id)) {
         facts.add(("{line.scope} {name}", meaning))
       }
     }
@@ -96,24 +123,22 @@ fn Program.facts(self, dead_imports: [Int]) -> Facts {
 
 fn Program.bindings(self, line: Line, facts: Facts, is_dead: Bool) -> List<(Text, Text)> {
   match line.statement {
-    :define(_, name) => [(name, "{line.scope}/{line.number}")]
+    :define(_, name) => [(name, line.defined())]
     :import_module(module, alias) if @modules.has(module) => [(alias, module)]
     :import_module(module, alias) => [(alias, "?{module}")]
     :import_member(module, name, alias) if is_dead or not @modules.has(module) => [
       (alias, "?{module}.{name}"),
     ]
     :import_member(module, name, alias) => meanings(facts, module, name).map(each => (alias, each))
-    :import_all(module) =>
-      names.flat_map(name => meanings(facts, module, name).map(each => (Text(name), each)))
+    :import_all(module) => facts.keys()
+      .filter_map(((key, meaning)) => { (Text(try key.strip_prefix("{module} ")), meaning) })
     :entry | :use(_) => []
   }
 }
 
 pub fn Program.kind(self, meaning: Str) -> Text {
   for line in @lines {
-    if line.statement is :define(kind, _) and meaning == "{line.scope}/{line.number}" {
-      return kind
-    }
+    if line.statement is :define(kind, _) and meaning == line.defined() { return kind }
   }
 
   if @modules.has(meaning) { "module" } else { "" }
@@ -129,7 +154,7 @@ pub fn Program.uses(self) -> List<Meant> {
       and meanings(first_facts, module, name).is_empty()
   })
 
-  facts = @facts(dead.map(line => line.number))
+  facts = @facts(dead.map(line => line.id))
   @lines.filter_map(line => {
     :use(name) = line.statement else return none
     Meant { line, candidates: Set.of(@candidates(facts, line.scope, name)).keys().sorted() }
@@ -149,15 +174,17 @@ fn Program.candidates(self, facts: Facts, scope: Str, name: Str) -> List<Text> {
   if here.is_empty() and inner is not none { @candidates(facts, outer, name) } else { here }
 }
 
-// Returns the part of a meaning that the explorer shows too: a line, a module or an external.
-pub fn label(meaning: Str) -> Text { meaning.cut_last('/').1 else meaning }
+// Returns the meaning of the explorer's definition with this number and name. Externals come last.
+pub fn Program.meaning(self, number: Int, name: Str) -> Text {
+  if number < @definitions.size { @definitions[number] } else { "?{name}" }
+}
 
 // Returns the definition whose code a scope is part of.
 fn Program.owner(self, scope: Str) -> Text {
   if @kind(scope).is_empty() { @owner(scope.cut_last('/').0) } else { scope }
 }
 
-pub fn Program.unreached_lines(self) -> List<Int> {
+pub fn Program.unreached(self) -> List<Text> {
   var reached = Set<Text>(), known = -1
   uses = @uses()
   while reached.size > known {
@@ -171,7 +198,7 @@ pub fn Program.unreached_lines(self) -> List<Int> {
       match line.statement {
         :entry => reached.add(owner)
         :define(kind, _) => {
-          defined = "{line.scope}/{line.number}"
+          defined = line.defined()
           if reached.has(defined) { reached.add(owner) }
           if kind == "type" and reached.has(owner) { reached.add(defined) }
         }
@@ -184,8 +211,42 @@ pub fn Program.unreached_lines(self) -> List<Int> {
   }
 
   unreached = @lines.filter(line => {
-    line.statement is :define("function", _) and not reached.has("{line.scope}/{line.number}")
+    line.statement is :define("function", _) and not reached.has(line.defined())
   })
 
-  unreached.map(line => line.number)
+  unreached.map(line => line.defined())
+}
+
+test "the random programs have the cases that are easy to get wrong" {
+  var seen = Set<Text>()
+  for seed in 0..100 {
+    program = random_program(u32(seed))
+    for use in program.uses() {
+      :use(name) = use.line.statement else panic("it's a use")
+      if not use.candidates.any(meaning => program.definitions.has(meaning)) { continue }
+
+      if use.candidates.size > 1 { seen.add("an ambiguous use") }
+      if name.count(".") == 2 { seen.add("two dots") }
+      if modules.has(name.cut('.').0) { seen.add("an import with no as") }
+      for line in program.lines {
+        if line.statement is :use(_) and line != use.line and line.location == use.line.location {
+          seen.add("two uses on a line")
+        }
+
+        // These files are one module's if they begin alike.
+        (file, other) = (use.line.location.cut(':').0, line.location.cut(':').0)
+        if use.candidates.has(line.defined()) and file != other and file[0] == other[0] {
+          seen.add("a module's other file")
+        }
+      }
+    }
+  }
+
+  expect seen.keys().sorted() == [
+    "a module's other file",
+    "an ambiguous use",
+    "an import with no as",
+    "two dots",
+    "two uses on a line",
+  ]
 }

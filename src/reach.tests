@@ -67,7 +67,6 @@ test "with no entry point, nothing is reached" {
 test "the unreached functions are the model's" (seed: u32) {
   program = model.random_program(seed)
   resolved = resolver.resolve(parser.parse(program.text))
-  lines =
-    unreached_functions(resolved).map(id => Int(resolved.listing.definitions[id].location.line))
-  expect lines == program.unreached_lines()
+  expect unreached_functions(resolved).map(id => program.definitions[Int(id)])
+    == program.unreached()
 }

@@ -108,20 +108,12 @@ test "an external is one definition, however it's imported" {
   expect resolved.candidates.items[0] == resolved.candidates.items[1]
 }
 
-fn label(definition: Definition) -> Text {
-  match definition.kind {
-    :module => definition.name
-    :external => "?{definition.name}"
-    :type | :function | :variable => "{definition.location.line}"
-  }
-}
-
 test "every use has the candidates that the model gives it" (seed: u32) {
   program = model.random_program(seed)
   resolved = resolve(parser.parse(program.text))
   found = resolved.candidates.items.map(ids => {
-    ids.map(id => label(resolved.listing.definitions[id])).sorted()
+    ids.map(id => program.meaning(Int(id), resolved.listing.definitions[id].name)).sorted()
   })
 
-  expect found == program.uses().map(use => use.candidates.map(each => model.label(each)).sorted())
+  expect found == program.uses().map(use => use.candidates)
 }
