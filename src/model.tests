@@ -144,10 +144,11 @@ pub fn Program.kind(self, meaning: Str) -> Text {
   if @modules.has(meaning) { "module" } else { "" }
 }
 
-pub data Meant { line: Line, candidates: List<Text> }
+// A name on a line, and its sorted candidates.
+pub data Meant { line: Line, name: Text, candidates: List<Text> }
 
-// Returns each use with its sorted candidates.
-pub fn Program.uses(self) -> List<Meant> {
+// Returns each definition, import and use.
+pub fn Program.names(self) -> List<Meant> {
   first_facts = @facts([])
   dead = @lines.filter(line => {
     line.statement is :import_member(module, name, _)
@@ -155,11 +156,19 @@ pub fn Program.uses(self) -> List<Meant> {
   })
 
   facts = @facts(dead.map(line => line.id))
-  @lines.filter_map(line => {
-    :use(name) = line.statement else return none
-    Meant { line, candidates: Set.of(@candidates(facts, line.scope, name)).keys().sorted() }
+  @lines.filter_map(line => match line.statement {
+    :entry => none
+    :define(_, name) => Meant { line, name, candidates: [line.defined()] }
+    :import_all(name) if @modules.has(name) => Meant { line, name, candidates: [name] }
+    :import_all(name) => Meant { line, name, candidates: ["?{name}"] }
+    :use(name) | :import_module(_, name) | :import_member(_, _, name) => {
+      candidates = Set.of(@candidates(facts, line.scope, name)).keys().sorted()
+      Meant { line, name, candidates }
+    }
   })
 }
+
+pub fn Program.uses(self) -> List<Meant> { @names().filter(each => each.line.statement is :use(_)) }
 
 fn Program.candidates(self, facts: Facts, scope: Str, name: Str) -> List<Text> {
   if name.cut_last('.') is (front, some(last)) {
@@ -222,12 +231,11 @@ test "the random programs have the cases that are easy to get wrong" {
   for seed in 0..100 {
     program = random_program(u32(seed))
     for use in program.uses() {
-      :use(name) = use.line.statement else panic("it's a use")
       if not use.candidates.any(meaning => program.definitions.has(meaning)) { continue }
 
       if use.candidates.size > 1 { seen.add("an ambiguous use") }
-      if name.count(".") == 2 { seen.add("two dots") }
-      if modules.has(name.cut('.').0) { seen.add("an import with no as") }
+      if use.name.count(".") == 2 { seen.add("two dots") }
+      if modules.has(use.name.cut('.').0) { seen.add("an import with no as") }
       for line in program.lines {
         if line.statement is :use(_) and line != use.line and line.location == use.line.location {
           seen.add("two uses on a line")

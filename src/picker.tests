@@ -1,0 +1,33 @@
+import ./listing { FileId }
+import ./model
+import ./parser
+
+test "a line offers all that its names may mean, but for what's open there" (seed: u32, pick: u8) {
+  program = model.random_program(seed)
+  if program.definitions.is_empty() { return }
+
+  project = Project.new(parser.parse(program.text), _ => :lines([]))
+  root = pick % program.definitions.size
+  var here = Place.new(project, DefinitionId(root))
+  names = program.names().filter(each => {
+    each.line.statement is not :define(_, _) or each.candidates != [program.definitions[root]]
+  })
+
+  for file: FileId, _ in project.listing().files {
+    for line in 1..=project.line_count(file) {
+      here.cursor = Location { file, line }
+      offered = Picker.line(project, here).choices.map(choice => {
+        meaning =
+          program.meaning(Int(choice.definition), project.definition(choice.definition).name)
+        (meaning, Int(choice.ambiguity?.count else 1))
+      })
+
+      location = project.listing().file_and_line(here.cursor)
+      expected = names.filter(each => each.line.location == location).flat_map(each => {
+        each.candidates.map(meaning => (meaning, each.candidates.size))
+      })
+
+      expect Set.of(offered) == Set.of(expected)
+    }
+  }
+}
