@@ -27,6 +27,8 @@ Names:
   isn't listed brings in nothing.
 - `a.b` is a use of b and not of a. It isn't found if a is a function or a variable, since a listing
   has no types for those, and it doesn't search a type's parents.
+- Names on one line that end in the same word share a color: yellow if any is ambiguous, and
+  otherwise red if any isn't found.
 
 Trees:
 - An import isn't a caller. Code at the top of a module or a type has that as its caller.

@@ -5,20 +5,29 @@ import /src/listing { Location }
 import /src/project { NameOnLine, Project }
 import ./rows { ambiguous, linked, missing, muted, run, strong }
 
-fn style_of(name: NameOnLine) -> Style {
-  if name.is_definition { return strong }
+// How sure it is what a name means. The cases that most need the user's notice come first.
+table Certainty | style: Style {
+  several       | ambiguous
+  not_found     | missing
+  one           | linked
+  defined_here  | strong
+}
+
+fn certainty_of(name: NameOnLine) -> Certainty {
+  if name.is_definition { return :defined_here }
   match name.candidates.size {
-    0 => missing
-    1 => linked
-    else => ambiguous
+    0 => :not_found
+    1 => :one
+    else => :several
   }
 }
 
-// A listing has no columns, so this colors each whole word that's spelled like one of its names.
+// A listing has no columns, so this colors each whole word that's spelled like one of its names. If
+// several are spelled alike, the least sure decides.
 pub fn colored(project: Project, at: Location, text: Str) -> List<Run> {
   var styles = Map<Text, Style>(), ranges = List<StyledRange>(), start = 0
-  for name in project.names_on(at) {
-    styles[name.text.cut_last('.').1 else name.text] = style_of(name)
+  for name in reverse project.names_on(at).sorted_by(each => Int(certainty_of(each))) {
+    styles[name.text.cut_last('.').1 else name.text] = certainty_of(name).style
   }
 
   for end in 0..=text.size {
@@ -64,5 +73,5 @@ fn described(project: Project, name: NameOnLine) -> List<Run> {
     else => "may be {targets.join(" or ")}"
   }
 
-  [run(name.text, style_of(name)), run(" {words}   ", muted)]
+  [run(name.text, certainty_of(name).style), run(" {words}   ", muted)]
 }

@@ -55,3 +55,16 @@ test "the links of a file that's missing can still be followed" {
   var user = Driver.with_listing("module m gone.c\n function f 1\n  use g 3\n function g 9")
   expect user.press("f\r\tjj\r").starts_with("f › g\n")
 }
+
+test "a word that two names on a line share never looks surer than either of them" {
+  // These are ambiguous, not found, linked and defined here.
+  names = ["use f 9", "use T.T.f 9", "use T.f 9", "scope\n  variable f 9"]
+  styles = [ambiguous, missing, linked, strong]
+  (first, second) = (each(0..4), each(0..4))
+  if first == second { return }
+
+  listing = "module m m.c\n function f 1\n function f 2\n type T 3\n  function f 4"
+  project = Driver.with_listing("{listing}\n {names[first]}\n {names[second]}").project
+  expect colored(project, Location { file: FileId(0), line: 9 }, "f")
+    == [run("f", styles[min(first, second)])]
+}
