@@ -12,6 +12,11 @@ import ./project { Project }
 import ./source
 import ./view/screen
 
+// No file is changed, and the only ones that are read are the listing and its sources.
+claim never uses files except [files.read]
+claim never uses files except [read_listing, source.read]
+claim never uses programs
+
 // Explores the callers and callees in a cross-reference listing.
 data Options {
   listing: cli.File,
@@ -19,6 +24,8 @@ data Options {
 }
 
 Options is cli.Cli { listing as "LISTING", folder as "FOLDER" }
+
+const working_folder: Path = "."
 
 // How long the program has to finish after a signal such as SIGTERM.
 const time_to_stop = 5s
@@ -42,14 +49,23 @@ fn run_on_screen(project: Project) -> ui.Ending {
   ending
 }
 
+fn read_listing(options: Options) -> Text { io.read_text(options.listing.path()) }
+
 fn main() -> u8 {
+  // Every source is looked for in the folder that the user gave.
+  claim before source.read(within, _) {
+    any cli.read<Options>(_, _, _, _, _) returned given {
+      if given.folder is some(named) { within == named.path() } else { within == working_folder }
+    }
+  }
+
   options = cli.read<Options>("xref") catch e { return cli.report(e) }
-  text = io.read_text(options.listing.path()) catch e { return io.report(1, "xref: {e}") }
+  text = read_listing(options) catch e { return io.report(1, "xref: {e}") }
   listing = parser.parse(text) catch e {
     return io.report(1, "xref: {options.listing}:{e.line_number}: {e.problem.message}")
   }
 
-  folder: Path = if options.folder is some(given) { given.path() } else { "." }
+  folder: Path = if options.folder is some(given) { given.path() } else { working_folder }
   project = Project.new(listing, name => source.read(folder, name))
   ending = run_on_screen(project) catch e {
     return io.report(1, "xref: can't use the terminal: {e}")
