@@ -15,11 +15,27 @@ pub data Explorer {
 
 pub fn Explorer.new(project: Project) -> Explorer { Explorer { picker: Picker.find(project, "") } }
 
+// Whether a jump to `id` has led from the earlier state to this one. The place that was left is
+// recorded just as it was, with its cursor and its unfolded rows.
+spec fn Explorer.has_jumped(self, earlier: Explorer, project: Project, id: DefinitionId) -> Bool {
+  after = @trail else return false
+  behind = if earlier.trail is some(before) { before.behind + [before.here] } else { [] }
+  after.here.opens(project, id)
+    and identical(after.behind, behind)
+    and after.ahead.is_empty()
+    and @picker is none
+}
+
+// Whether only the position on the trail has changed since the earlier one, and is now `stop`.
+spec fn Explorer.has_moved(self, before: Trail<Place>, stop: Int) -> Bool {
+  @trail is some(after)
+    and after.behind.size == stop
+    and identical(after.stops(), before.stops())
+    and identical(some(after.here), before.stops().get(stop))
+}
+
 fn Explorer.jump(edit self, project: Project, id: DefinitionId) {
-  // The place that's left is recorded just as it is, with its cursor and its unfolded rows.
-  claim if old @trail is some(before) {
-    @trail is some(after) and identical(after.behind, before.behind + [before.here])
-  }
+  claim @has_jumped(old self, project, id)
 
   var opened = Place.new(project, id)
   if edit @trail is some(trail) {
@@ -38,6 +54,16 @@ fn Explorer.jump(edit self, project: Project, id: DefinitionId) {
 
 // Acts on the picker's selection.
 pub fn Explorer.choose(edit self, project: Project) {
+  claim if old @picker is some(list) and list.choices.get(list.selected) is some(chosen) {
+    if list.purpose is :trail and old @trail is some(before) {
+      @has_moved(before, list.selected) and @picker is none
+    } else {
+      @has_jumped(old self, project, chosen.definition)
+    }
+  } else {
+    identical(self, old self)
+  }
+
   picker = @picker else return
   choice = picker.choice() else return
   if picker.purpose is :trail and edit @trail is some(trail) {
@@ -50,6 +76,26 @@ pub fn Explorer.choose(edit self, project: Project) {
 
 // Follows the selected row, or the cursor's line if the keys go to the source.
 pub fn Explorer.open_selected(edit self, project: Project) {
+  // In an outline, it jumps to the selected row's definition, unless that row is the root.
+  claim if old @trail is some(before) and not before.here.is_in_source {
+    row = before.here.selected_node()
+    if row.parent is not none and row.definition is some(id) {
+      @has_jumped(old self, project, id)
+    } else {
+      identical(@trail, old @trail)
+    }
+  }
+
+  // In the source, it jumps only if there's one choice, and lists them all if there are more.
+  claim if old @trail is some(before) and before.here.is_in_source {
+    links = Picker.line(project, before.here)
+    if links.choices is [only] {
+      @has_jumped(old self, project, only.definition)
+    } else {
+      identical(@trail, old @trail) and (links.choices.is_empty() or @picker == links)
+    }
+  }
+
   trail = @trail else return
   if trail.here.is_in_source {
     @open_line(project, Picker.line(project, trail.here))
@@ -78,7 +124,11 @@ fn Explorer.open_row(edit self, project: Project, node: Node) {
 
 pub fn Explorer.go_back(edit self) {
   claim if old @trail is some(before) and before.behind.last() is some(left) {
-    @trail is some(after) and identical(after.here, left)
+    @trail is some(after)
+      and identical(after.here, left)
+      and @has_moved(before, before.behind.size - 1)
+  } else {
+    identical(@trail, old @trail)
   }
 
   if edit @trail is some(trail) and trail.go_back() { return }
@@ -86,6 +136,12 @@ pub fn Explorer.go_back(edit self) {
 }
 
 pub fn Explorer.go_forward(edit self) {
+  claim if old @trail is some(before) and not before.ahead.is_empty() {
+    @has_moved(before, before.behind.size + 1)
+  } else {
+    identical(@trail, old @trail)
+  }
+
   if edit @trail is some(trail) and trail.go_forward() { return }
   @notice = "This is the end of the trail."
 }

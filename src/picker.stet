@@ -25,6 +25,12 @@ pub fn Picker.unreached(project: Project, current: DefinitionId?) -> Picker {
 
 // Lists every stop, with the line where it was left.
 pub fn Picker.trail(trail: Trail<Place>) -> Picker {
+  claim result.purpose is :trail and result.selected == trail.behind.size
+  claim result.choices.size == trail.stops().size
+  claim every at, stop in trail.stops() {
+    result.choices[at].definition == stop.root() and result.choices[at].location == stop.cursor
+  }
+
   choices = List.filled_by(trail.size(), at => {
     Choice { definition: trail.stop(at).root(), location: trail.stop(at).cursor }
   })

@@ -18,11 +18,22 @@ pub data Place {
 }
 
 pub fn Place.new(project: Project, root: DefinitionId) -> Place {
+  claim result.opens(project, root)
+
   Place {
     callers: Outline { tree: Tree.new(project, root, :callers) },
     callees: Outline { tree: Tree.new(project, root, :callees) },
     cursor: project.definition(root).location,
   }
+}
+
+// Whether both outlines are of this definition, and the cursor is on its line.
+pub spec fn Place.opens(self, project: Project, id: DefinitionId) -> Bool {
+  @callers.tree.root == id
+    and @callers.tree.direction is :callers
+    and @callees.tree.root == id
+    and @callees.tree.direction is :callees
+    and project.listing().definitions.get(Int(id))?.location == @cursor
 }
 
 pub fn Place.root(self) -> DefinitionId { @callers.tree.root }

@@ -10,8 +10,7 @@ pub fn Source.of(contents: [u8]) -> Source {
 
 // `name` comes from the listing, so neither it nor a link can lead out of `folder`.
 pub fn read(folder: Path, name: Str) -> Source {
-  // It only looks at that one path, which `inside` has marked so that a link can't leave the
-  // folder.
+  // It opens only this path, which `inside` has marked so that a link can't leave the folder.
   claim before io.stat(opened) { folder.inside(name) is some(inside) and opened == inside }
   claim before io.read(opened, _) { folder.inside(name) is some(inside) and opened == inside }
   claim never uses files except [io.stat, io.read]

@@ -46,8 +46,13 @@ pub fn Trail.go_forward<T>(edit self) -> Bool {
 
 pub fn Trail.size<T>(self) -> Int { @behind.size + 1 + @ahead.size }
 
+// Every stop, from the oldest.
+pub spec fn Trail.stops<T>(self) -> [T] { @behind + [@here] + @ahead.reversed() }
+
 // Stops are counted from the oldest, so the one that's here is `behind.size`.
 pub fn Trail.stop<T>(self, at: Size) -> read T {
+  claim at < @size() and identical(result, @stops()[at])
+
   if at < @behind.size { return @behind[at] }
   if at == @behind.size { return @here }
   @ahead[@size() - 1 - at]
@@ -55,6 +60,11 @@ pub fn Trail.stop<T>(self, at: Size) -> read T {
 
 pub fn Trail.go_to<T>(edit self, stop: Size) {
   require stop < @size()
+
+  // It arrives at that stop, and no stop is changed, lost or moved.
+  claim @behind.size == stop and identical(@stops(), (old self).stops())
+  claim identical(@here, (old self).stops()[stop])
+  claim terminates
 
   while @behind.size > stop { _ = @go_back() }
   while @behind.size < stop { _ = @go_forward() }

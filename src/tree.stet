@@ -34,6 +34,8 @@ pub type Tree {
 
 // Returns a tree whose first level is unfolded.
 pub fn Tree.new(project: Project, root: DefinitionId, direction: Direction) -> Tree {
+  claim result.root == root and result.direction == direction
+
   var tree = Tree { root, direction, nodes: [Node { definition: root }], rows: [0] }
   tree.unfold(project, 0)
   tree

@@ -85,7 +85,7 @@ fn panes(edit user: Driver) -> List<List<Run>> {
   shown[1..shown.size - 1]
 }
 
-test "whatever was pressed, going back shows each screen that was left" (seed: u32) {
+test "whatever was pressed, going back or forward shows each screen that was left" (seed: u32) {
   set_time_limit(120s)
   var user = Driver.new(), rng = random.new(seed), left = List<List<List<Run>>>()
   user.session.resize((70, 16))
@@ -94,7 +94,9 @@ test "whatever was pressed, going back shows each screen that was left" (seed: u
   // The screen of the current stop, as it last showed with no list over it.
   var last_seen = panes(edit user), stop = 0
   for _ in 0..40 {
-    _ = user.press(some_keys[rng.below(some_keys.size)])
+    key = some_keys[rng.below(some_keys.size)]
+    is_revisit = key == "f" or user.explorer.picker?.purpose is some(:trail)
+    _ = user.press(key)
     if user.explorer.picker is not none or user.explorer.is_asking_help { continue }
 
     trail = user.explorer.trail else panic("a name is open")
@@ -102,7 +104,7 @@ test "whatever was pressed, going back shows each screen that was left" (seed: u
     if arrived != stop {
       left.grow_to(stop + 1, [])
       left[stop] = last_seen
-      if arrived < stop { expect panes(edit user) == left[arrived] }
+      if arrived < stop or is_revisit { expect panes(edit user) == left[arrived] }
     }
 
     (last_seen, stop) = (panes(edit user), arrived)
