@@ -11,10 +11,64 @@ pub data Link { use: UseId, definition: DefinitionId? }
 // Both lists are indexed by a DefinitionId, and hold uses in the listing's order.
 pub type Calls { uses_of: List<List<UseId>>, uses_in: List<List<UseId>> }
 
+// Whether `link` belongs among a definition's callers or callees. This is the rule, with no index.
+pub spec fn is_link(
+  resolved: Resolved,
+  id: DefinitionId,
+  direction: Direction,
+  link: Link,
+) -> Bool {
+  user = user_of(resolved, link.use) else return false
+  candidates = resolved.candidates.items.get(Int(link.use)) else return false
+  if direction is :callers { return candidates.has(id) and link.definition == user }
+  if user != id { return false }
+
+  callee = link.definition else return candidates.is_empty()
+  candidates.has(callee) and any each in candidates {
+    resolved.listing.definitions.get(Int(each))?.kind is not some(:variable)
+  }
+}
+
+// Whether both lists have exactly the uses that they should.
+pub spec fn Calls.indexes(self, resolved: Resolved) -> Bool {
+  count = resolved.listing.definitions.size
+  if @uses_of.size != count or @uses_in.size != count { return false }
+
+  every use: UseId, id: DefinitionId {
+    if Int(id) < count {
+      is_use_of = user_of(resolved, use) is not none and may_mean(resolved, use, id)
+      @uses_of[Int(id)].has(use) == is_use_of
+        and @uses_in[Int(id)].has(use) == (user_of(resolved, use) == id)
+    }
+  }
+}
+
+spec fn user_of(resolved: Resolved, id: UseId) -> DefinitionId? {
+  use = try resolved.listing.uses.get(Int(id))
+  resolved.listing.scopes.get(Int(use.scope))?.owner
+}
+
+spec fn may_mean(resolved: Resolved, use: UseId, id: DefinitionId) -> Bool {
+  resolved.candidates.items.get(Int(use)) is some(candidates) and candidates.has(id)
+}
+
 pub fn Calls.new(resolved: Resolved) -> Calls {
+  require resolved.candidates.items.size == resolved.listing.uses.size
+
+  claim result.indexes(resolved)
+
   listing = resolved.listing
   var uses_in = List.filled(listing.definitions.size, List<UseId>())
-  for id: UseId, _ in listing.uses { uses_in[Int(listing.user(id))].push(id) }
+  for id: UseId, _ in listing.uses {
+    invariant every use: UseId, user: DefinitionId {
+      if Int(user) < listing.definitions.size {
+        uses_in[Int(user)].has(use) == (Int(use) < Int(id) and user_of(resolved, use) == user)
+      }
+    }
+
+    uses_in[Int(listing.user(id))].push(id)
+  }
+
   Calls { uses_of: uses_of_each(listing.definitions.size, resolved.candidates.items), uses_in }
 }
 
@@ -52,6 +106,10 @@ fn uses_of_each(definition_count: Size, candidates: [List<DefinitionId>]) -> Lis
 }
 
 pub fn Calls.links(self, resolved: Resolved, id: DefinitionId, direction: Direction) -> List<Link> {
+  proved require @indexes(resolved)
+
+  claim every link: Link { result.has(link) == is_link(resolved, id, direction, link) }
+
   match direction {
     :callers => @uses_of[Int(id)].map(use => Link { use, definition: resolved.listing.user(use) })
     :callees => @uses_in[Int(id)].flat_map(use => callee_links(resolved, use))
@@ -60,6 +118,20 @@ pub fn Calls.links(self, resolved: Resolved, id: DefinitionId, direction: Direct
 
 // The same as asking whether `links` has any, but without making them.
 pub fn Calls.has_links(self, resolved: Resolved, id: DefinitionId, direction: Direction) -> Bool {
+  proved require @indexes(resolved)
+
+  claim result == any link: Link { is_link(resolved, id, direction, link) }
+
+  prove every use in @uses_of.get(Int(id)) else [] {
+    is_link(resolved, id, :callers, Link { use, definition: resolved.listing.user(use) })
+  }
+
+  prove every use in @uses_in.get(Int(id)) else [] {
+    if resolved.candidates.items.get(Int(use)) is some(candidates) and is_callee(resolved, use) {
+      is_link(resolved, id, :callees, Link { use, definition: candidates.first() })
+    }
+  }
+
   match direction {
     :callers => not @uses_of[Int(id)].is_empty()
     :callees => @uses_in[Int(id)].any(use => is_callee(resolved, use))

@@ -8,13 +8,14 @@ import ./search { Search }
 import ./source { Source }
 
 pub type Project {
-  resolved: Resolved,
+  pub readonly resolved: Resolved,
   calls: Calls,
   mentions: Mentions,
   pub readonly unreached: List<DefinitionId>,
   pub readonly search: Search,
   pub readonly sources: SideTable<FileId, Source>,
 }
+  claim @calls.indexes(@resolved)
 
 pub fn Project.new(listing: Listing, read_source: fn(Str) -> Source) -> Project {
   resolved = resolver.resolve(listing)
@@ -36,10 +37,16 @@ pub fn Project.use(self, id: UseId) -> read Use { @resolved.listing.uses[id] }
 pub fn Project.candidates(self, id: UseId) -> [DefinitionId] { @resolved.candidates[id] }
 
 pub fn Project.links(self, id: DefinitionId, direction: Direction) -> List<Link> {
+  claim every link: Link {
+    result.has(link) == calls.is_link(@resolved, id, direction, link)
+  }
+
   @calls.links(@resolved, id, direction)
 }
 
 pub fn Project.has_links(self, id: DefinitionId, direction: Direction) -> Bool {
+  claim result == any link: Link { calls.is_link(@resolved, id, direction, link) }
+
   @calls.has_links(@resolved, id, direction)
 }
 
