@@ -31,15 +31,32 @@ pub type Tree {
   claim every at, node in @nodes {
     if node.parent is some(parent) { parent < at and @opened.has(@nodes[parent].definition) }
   }
+  claim has_children_in_place(@nodes)
+
+// Whether each node's children come after it, and have it as their parent.
+spec fn has_children_in_place(nodes: [Node]) -> Bool {
+  every at, node in nodes {
+    if node.children is some(span) {
+      at < span.start <= span.end <= nodes.size
+        and every child in span.start..span.end { nodes[child].parent == at }
+    } else {
+      not node.is_unfolded
+    }
+  }
+}
 
 // Returns a tree whose first level is unfolded.
 pub fn Tree.new(project: Project, root: DefinitionId, direction: Direction) -> Tree {
   claim result.root == root and result.direction == direction
+  claim result.has_current_rows()
 
   var tree = Tree { root, direction, nodes: [Node { definition: root }], rows: [0] }
   tree.unfold(project, 0)
   tree
 }
+
+// Whether the rows are the root, and under each unfolded row its children, in order.
+spec fn Tree.has_current_rows(self) -> Bool { @rows == rows_for(@nodes, 0, 1) }
 
 // Whether `upper` is on the path from the root down to `node`, and isn't `node` itself.
 spec fn Tree.is_above(self, upper: Int, node: Int) -> Bool {
@@ -98,6 +115,7 @@ pub fn Tree.can_unfold(self, project: Project, node: Size) -> Bool {
 
 pub fn Tree.unfold(edit self, project: Project, node: Size) {
   claim terminates
+  claim @has_current_rows()
 
   @open(project, node)
   @rows = visible_nodes(@nodes)
@@ -107,6 +125,7 @@ pub fn Tree.unfold(edit self, project: Project, node: Size) {
 // every path could take exponential time. The repeats stay folded, and can be unfolded by hand.
 pub fn Tree.unfold_all(edit self, project: Project, node: Size) {
   claim terminates
+  claim @has_current_rows()
 
   var is_done = List.filled(project.listing().definitions.size, false), waiting = Deque<Size>()
   waiting.push_back(node)
@@ -126,6 +145,8 @@ pub fn Tree.unfold_all(edit self, project: Project, node: Size) {
 }
 
 pub fn Tree.fold(edit self, node: Size) {
+  claim @has_current_rows()
+
   @nodes[node].is_unfolded = false
   @rows = visible_nodes(@nodes)
 }
@@ -155,26 +176,46 @@ fn Tree.open(edit self, project: Project, node: Size) {
   }
 }
 
-// A node comes after its parent, so one pass backward counts the rows that each takes, and one pass
-// forward places them. Neither recurses, so the tree can be any depth.
-fn visible_nodes(nodes: [Node]) -> List<Size> {
-  var heights = List.filled(nodes.size, Size(1))
-  for at, node in reverse nodes {
-    if node.parent is some(parent) and nodes[parent].is_unfolded { heights[parent] += heights[at] }
+// The rows for the nodes from `start` to `end`: each node, and then its children's if it's
+// unfolded.
+spec fn rows_for(nodes: [Node], start: Int, end: Int) -> [Int] {
+  decreases max(nodes.size - start, 0)
+
+  if start >= end { return [] }
+  node = nodes.get(start) else return []
+  inside = if node.is_unfolded and node.children is some(span) and span.start > start {
+    rows_for(nodes, span.start, span.end)
+  } else {
+    []
   }
 
-  var rows = List.filled(heights[0], Size(0)), row_of = List<Size?>.filled(nodes.size, none)
-  row_of[0] = 0
-  for at, node in nodes {
-    row = row_of[at] else continue
-    rows[row] = at
-    if node.is_unfolded and node.children is some(children) {
-      var next_row = row + 1
-      for child in children.start..children.end {
-        row_of[child] = next_row
-        next_row += heights[child]
-      }
-    }
+  [start] + inside + rows_for(nodes, start + 1, end)
+}
+
+// The rows for a stack of spans, from the top down.
+spec fn rows_for_stack(nodes: [Node], spans: [Span]) -> [Int] {
+  top = spans.last() else return []
+  rows_for(nodes, top.start, top.end) + rows_for_stack(nodes, spans[..spans.size - 1])
+}
+
+// It doesn't recurse, so the tree can be any depth.
+fn visible_nodes(nodes: [Node]) -> List<Size> {
+  proved require has_children_in_place(nodes)
+
+  claim terminates
+  claim result == rows_for(nodes, 0, 1)
+
+  var rows = List<Size>(), waiting: List<Span> = [Span { start: 0, end: 1 }]
+  while waiting.pop() is some(span) {
+    invariant rows + rows_for_stack(nodes, waiting) == rows_for(nodes, 0, 1)
+    decreases (rows_for(nodes, 0, 1).size - rows.size, waiting.size)
+
+    if span.start >= span.end { continue }
+
+    node = nodes[span.start]
+    rows.push(span.start)
+    waiting.push(Span { ..span, start: span.start + 1 })
+    if node.is_unfolded and node.children is some(children) { waiting.push(children) }
   }
 
   rows
