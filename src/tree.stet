@@ -1,7 +1,9 @@
 // The callers or callees of one definition, unfolded as far as the user has asked.
-import ./calls { Direction }
+import ./calls { Direction, Link }
 import ./listing { DefinitionId, UseId }
 import ./project { Project }
+
+part proofs/tree
 
 // The root has no parent and no use. Any other node stands for one of its parent's links.
 pub data Node {
@@ -48,7 +50,11 @@ spec fn has_children_in_place(nodes: [Node]) -> Bool {
 // Returns a tree whose first level is unfolded.
 pub fn Tree.new(project: Project, root: DefinitionId, direction: Direction) -> Tree {
   claim result.root == root and result.direction == direction
-  claim result.has_current_rows()
+  claim result.has_current_rows() and result.follows(project)
+  claim result.nodes[0].definition == root
+  claim if any link: Link { calls.is_link(project.resolved, root, direction, link) } {
+    result.nodes[0].is_unfolded
+  }
 
   var tree = Tree { root, direction, nodes: [Node { definition: root }], rows: [0] }
   tree.unfold(project, 0)
@@ -57,6 +63,32 @@ pub fn Tree.new(project: Project, root: DefinitionId, direction: Direction) -> T
 
 // Whether the rows are the root, and under each unfolded row its children, in order.
 spec fn Tree.has_current_rows(self) -> Bool { @rows == rows_for(@nodes, 0, 1) }
+
+// Whether every node that has been unfolded has a child for each of its links, and no other.
+spec fn Tree.follows(self, project: Project) -> Bool {
+  every node in @nodes {
+    if node.children is some(span) {
+      node.definition is some(id) and are_links(@nodes, span, project, id, @direction)
+    }
+  }
+}
+
+spec fn are_links(
+  nodes: [Node],
+  span: Span,
+  project: Project,
+  id: DefinitionId,
+  direction: Direction,
+) -> Bool {
+  span.end <= nodes.size and every link: Link {
+    calls.is_link(project.resolved, id, direction, link)
+      == any child in span.start..span.end { nodes[child].stands_for(link) }
+  }
+}
+
+spec fn Node.stands_for(self, link: Link) -> Bool {
+  @use == link.use and @definition == link.definition
+}
 
 // Whether `upper` is on the path from the root down to `node`, and isn't `node` itself.
 spec fn Tree.is_above(self, upper: Int, node: Int) -> Bool {
@@ -107,7 +139,30 @@ pub fn Tree.repeated_ancestor(self, node: Size) -> Size? {
   none
 }
 
+// Only recursion stops a row that has links from unfolding.
+spec fn Tree.should_unfold(self, project: Project, node: Int) -> Bool {
+  id = @nodes.get(node)?.definition else return false
+  is_recursive = any upper, each in @nodes { @is_above(upper, node) and each.definition == id }
+  not is_recursive and any link: Link { calls.is_link(project.resolved, id, @direction, link) }
+}
+
+// Whether each of the earlier nodes still stands for the same link, and none has been folded.
+spec fn Tree.keeps(self, earlier: Tree) -> Bool {
+  @root == earlier.root
+    and @direction == earlier.direction
+    and @nodes.size >= earlier.nodes.size
+    and every at, was in earlier.nodes {
+      now = @nodes[at]
+      now.definition == was.definition
+        and now.use == was.use
+        and now.parent == was.parent
+        and (not was.is_unfolded or now == was)
+    }
+}
+
 pub fn Tree.can_unfold(self, project: Project, node: Size) -> Bool {
+  claim result == @should_unfold(project, node)
+
   @nodes[node].definition is some(id)
     and project.has_links(id, @direction)
     and @repeated_ancestor(node) is none
@@ -116,6 +171,9 @@ pub fn Tree.can_unfold(self, project: Project, node: Size) -> Bool {
 pub fn Tree.unfold(edit self, project: Project, node: Size) {
   claim terminates
   claim @has_current_rows()
+  claim if (old self).follows(project) { @follows(project) }
+  claim if (old self).should_unfold(project, node) { @nodes[node].is_unfolded }
+  claim @keeps(old self)
 
   @open(project, node)
   @rows = visible_nodes(@nodes)
@@ -126,10 +184,22 @@ pub fn Tree.unfold(edit self, project: Project, node: Size) {
 pub fn Tree.unfold_all(edit self, project: Project, node: Size) {
   claim terminates
   claim @has_current_rows()
+  claim if (old self).follows(project) { @follows(project) }
+  claim if (old self).should_unfold(project, node) { @nodes[node].is_unfolded }
+  claim @keeps(old self)
 
   var is_done = List.filled(project.listing().definitions.size, false), waiting = Deque<Size>()
   waiting.push_back(node)
   while waiting.pop_front() is some(next) {
+    invariant if (old self).follows(project) { @follows(project) }
+    invariant @keeps(old self)
+    invariant if (old self).should_unfold(project, node) {
+      @nodes[node].is_unfolded
+        or (identical(self, old self)
+          and waiting.items() == [node]
+          and is_done.all(each => not each))
+    }
+
     decreases (is_done.count(each => not each), waiting.size)
 
     id = @nodes[next].definition else continue
@@ -145,7 +215,10 @@ pub fn Tree.unfold_all(edit self, project: Project, node: Size) {
 }
 
 pub fn Tree.fold(edit self, node: Size) {
-  claim @has_current_rows()
+  claim @has_current_rows() and not @nodes[node].is_unfolded
+  claim every project: Project {
+    if (old self).follows(project) { @follows(project) }
+  }
 
   @nodes[node].is_unfolded = false
   @rows = visible_nodes(@nodes)
@@ -155,6 +228,9 @@ pub fn Tree.fold(edit self, node: Size) {
 fn Tree.open(edit self, project: Project, node: Size) {
   // Nothing unfolds below the place where recursion closes.
   claim if (old self).repeated_ancestor(node) is not none { identical(self, old self) }
+  claim if (old self).should_unfold(project, node) { @nodes[node].is_unfolded }
+  claim @keeps(old self)
+  claim if (old self).follows(project) { @follows(project) }
 
   if @nodes[node].is_unfolded or not @can_unfold(project, node) { return }
 
@@ -165,7 +241,18 @@ fn Tree.open(edit self, project: Project, node: Size) {
   links = project.links(id, @direction)
   @opened.add(id)
   @nodes[node].children = Span { start: @nodes.size, end: @nodes.size + links.size }
+  spec before = @nodes
   for at, link in links {
+    invariant @nodes.size == before.size + at
+    invariant every earlier, each in before { @nodes[earlier] == each }
+    invariant every done in 0..at {
+      made = @nodes[before.size + done]
+      made.stands_for(links[done])
+        and made.parent == node
+        and made.children is none
+        and not made.is_unfolded
+    }
+
     @nodes.push(Node {
       definition: link.definition,
       use: link.use,
@@ -179,6 +266,10 @@ fn Tree.open(edit self, project: Project, node: Size) {
 // The rows for the nodes from `start` to `end`: each node, and then its children's if it's
 // unfolded.
 spec fn rows_for(nodes: [Node], start: Int, end: Int) -> [Int] {
+  claim if start >= 0 {
+    every at in start..min(end, nodes.size) { result.has(at) }
+  }
+
   decreases max(nodes.size - start, 0)
 
   if start >= end { return [] }
