@@ -19,6 +19,9 @@ pub fn Picker.find(project: Project, query: Str) -> Picker {
 
 // It starts at `current` if that's in the list, so that the user can work through them in turn.
 pub fn Picker.unreached(project: Project, current: DefinitionId?) -> Picker {
+  claim result.choices.size == project.unreached.size
+  claim every at, id in project.unreached { result.choices[at].definition == id }
+
   selected = project.unreached.find_where(id => id == current) else 0
   Picker { purpose: :unreached, choices: choices_of(project, project.unreached), selected }
 }
@@ -56,7 +59,10 @@ pub fn Picker.line(project: Project, here: Place) -> Picker {
 }
 
 fn choices_of(project: Project, ids: [DefinitionId]) -> List<Choice> {
-  ids.map(id => Choice { definition: id, location: project.definition(id).location })
+  claim result.size == ids.size and every at, id in ids { result[at].definition == id }
+
+  listing = project.listing()
+  ids.map(id => Choice { definition: id, location: listing.definitions[id].location })
 }
 
 pub fn Picker.choice(self) -> read Choice? { @choices.get(@selected) }

@@ -16,6 +16,9 @@ pub type Project {
   pub readonly sources: SideTable<FileId, Source>,
 }
   claim @calls.indexes(@resolved)
+  claim every id: DefinitionId {
+    @unreached.has(id) == reach.is_unreached_function(@resolved, id)
+  }
 
 pub fn Project.new(listing: Listing, read_source: fn(Str) -> Source) -> Project {
   resolved = resolver.resolve(listing)
