@@ -55,6 +55,13 @@ pub fn Listing.container(self, id: DefinitionId) -> DefinitionId? {
   @scopes[try @definitions[id].scope].owner
 }
 
+// Whether `id` is a definition of `name` that's written in this very scope.
+pub spec fn Listing.defines(self, scope: ScopeId, name: Str, id: DefinitionId) -> Bool {
+  @definitions.get(Int(id)) is some(definition)
+    and definition.scope == scope
+    and definition.name == name
+}
+
 // Returns a name such as cart.Cart.add, which begins with the module's.
 pub fn Listing.full_name(self, id: DefinitionId) -> Text {
   var names: List<Str> = [@definitions[id].name], inner = id

@@ -1,5 +1,5 @@
 // The names that each scope has, and the search outward for the nearest scope that has one.
-import ./listing { DefinitionId, Listing, ScopeId }
+import ./listing { DefinitionId, Listing, Scope, ScopeId }
 
 type Names { parent: ScopeId?, meanings: Map<Text, List<DefinitionId>> = Map() }
 
@@ -9,11 +9,38 @@ pub type Scopes { tables: List<Names> }
     if table.parent is some(parent) { Int(parent) < at }
   }
 
+// Whether the scope's own table has this meaning for the name.
+pub spec fn Scopes.means(self, scope: ScopeId, name: Str, id: DefinitionId) -> Bool {
+  @tables.get(Int(scope)) is some(table) and table.meanings.get(name) is some(ids) and ids.has(id)
+}
+
+// Whether there's a table for each of these scopes, with the same parent.
+pub spec fn Scopes.nests_like(self, scopes: [Scope]) -> Bool {
+  @tables.size == scopes.size and every at, scope in scopes { @tables[at].parent == scope.parent }
+}
+
 // Returns the scopes of a listing, each with the names that are defined in it.
 pub fn Scopes.new(listing: Listing) -> Scopes {
+  claim result.nests_like(listing.scopes)
+  claim every scope: ScopeId, name: Text, id: DefinitionId {
+    result.means(scope, name, id) == listing.defines(scope, name, id)
+  }
+
   var scopes = Scopes { tables: [] }
-  for scope in listing.scopes { scopes.add(scope.parent) }
+  for at, scope in listing.scopes {
+    invariant scopes.nests_like(listing.scopes[..at])
+    invariant every table in scopes.tables { table.meanings.is_empty() }
+
+    scopes.add(scope.parent)
+  }
+
   for id: DefinitionId, definition in listing.definitions {
+    invariant scopes.nests_like(listing.scopes)
+    invariant every scope: ScopeId, name: Text, each: DefinitionId {
+      scopes.means(scope, name, each)
+        == (Int(each) < Int(id) and listing.defines(scope, name, each))
+    }
+
     if definition.scope is some(scope) { scopes.bind(scope, definition.name, id) }
   }
 
@@ -28,11 +55,19 @@ fn Scopes.add(edit self, parent: ScopeId?) {
 
 // Adds to what a name means in a scope.
 pub fn Scopes.bind(edit self, scope: ScopeId, name: Str, meaning: DefinitionId) {
+  claim every scopes: List<Scope> { @nests_like(scopes) == (old self).nests_like(scopes) }
+  claim every other: ScopeId, word: Text, id: DefinitionId {
+    is_added = other == scope and word == name and id == meaning
+    @means(other, word, id) == (is_added or (old self).means(other, word, id))
+  }
+
   @tables[Int(scope)].meanings.get_or_insert(name, []).push_unique(meaning)
 }
 
 // Returns what a name means in this scope itself, whatever the scopes around it have.
 pub fn Scopes.own(self, scope: ScopeId, name: Str) -> [DefinitionId] {
+  claim every id: DefinitionId { result.has(id) == @means(scope, name, id) }
+
   @tables[Int(scope)].meanings.get(name) else []
 }
 
