@@ -62,6 +62,19 @@ pub spec fn Listing.defines(self, scope: ScopeId, name: Str, id: DefinitionId) -
     and definition.name == name
 }
 
+// Whether this very scope has an import that gives this name, or that could since it takes them
+// all.
+pub spec fn Listing.may_import(self, scope: ScopeId, name: Str) -> Bool {
+  any each in @imports { each.scope == scope and each.may_give(name) }
+}
+
+pub spec fn Import.may_give(self, name: Str) -> Bool {
+  match @imported {
+    :whole_module(alias) | :member(_, alias) => alias == name
+    :every_member => true
+  }
+}
+
 // Returns a name such as cart.Cart.add, which begins with the module's.
 pub fn Listing.full_name(self, id: DefinitionId) -> Text {
   var names: List<Str> = [@definitions[id].name], inner = id

@@ -29,8 +29,41 @@ type Resolver {
   imports: Map<ScopeId, ScopeImports> = Map(),
   externals: Map<Text, DefinitionId> = Map(),
 }
+  // No definition is ever missing from its scope's table, and only an import adds to one.
+  claim @scopes.nests_like(@listing.scopes)
+  claim every scope: ScopeId, name: Text, id: DefinitionId {
+    if @listing.defines(scope, name, id) {
+      @scopes.means(scope, name, id)
+    } else if @scopes.means(scope, name, id) {
+      @listing.may_import(scope, name)
+    }
+  }
+  claim every scope: ScopeId, name: Text {
+    if @takes(scope, name) { @listing.may_import(scope, name) }
+  }
+  claim every method { adds_only_externals(old @listing, @listing) }
+
+// Whether a scope takes anything under this name from another module.
+spec fn Resolver.takes(self, scope: ScopeId, name: Str) -> Bool {
+  @imports.get(scope) is some(imports)
+    and (imports.by_alias.has(name) or not imports.wildcards.is_empty())
+}
+
+spec fn adds_only_externals(before: Listing, after: Listing) -> Bool {
+  identical(after, Listing { ..before, definitions: after.definitions })
+    and after.definitions.size >= before.definitions.size
+    and every at, definition in after.definitions {
+      if at < before.definitions.size {
+        definition == before.definitions[at]
+      } else {
+        definition.kind is :external and definition.scope is none and not definition.is_entry
+      }
+    }
+}
 
 pub fn resolve(listing: Listing) -> Resolved {
+  claim adds_only_externals(listing, result.listing)
+
   var resolver = Resolver { listing, scopes: Scopes.new(listing) }
   for each in listing.imports { resolver.add_import(each) }
   resolver.replace_dead_imports(listing.imports)
@@ -42,6 +75,8 @@ pub fn resolve(listing: Listing) -> Resolved {
 }
 
 fn Resolver.add_import(edit self, each: Import) {
+  proved require @listing.imports.has(each)
+
   body = @module_body(each.module)
   match each.imported {
     :whole_module(alias) => {
@@ -49,17 +84,22 @@ fn Resolver.add_import(edit self, each: Import) {
       @scopes.bind(each.scope, alias, module)
     }
     :member(name, alias) => if body is some(scope) {
-      @imports_of(each.scope).by_alias.get_or_insert(alias, []).push(Slot { scope, name })
+      edit imports = @imports.get_or_insert(each.scope, ScopeImports {})
+      imports.by_alias.get_or_insert(alias, []).push(Slot { scope, name })
     } else {
       @scopes.bind(each.scope, alias, @external("{each.module}.{name}", each.location))
     }
-    :every_member => if body is some(scope) { @imports_of(each.scope).wildcards.push(scope) }
+    :every_member => if body is some(scope) {
+      @imports.get_or_insert(each.scope, ScopeImports {}).wildcards.push(scope)
+    }
   }
 }
 
 // An import of a name that its module turns out not to have becomes an external. It still has to
 // hide the scopes around it, or a use would link to a definition that it can't mean.
 fn Resolver.replace_dead_imports(edit self, imports: [Import]) {
+  proved require imports == @listing.imports
+
   var dead = List<(Import, Text, Slot)>()
   for each in imports {
     :member(name, alias) = each.imported else continue
@@ -68,13 +108,9 @@ fn Resolver.replace_dead_imports(edit self, imports: [Import]) {
   }
 
   for (each, alias, source) in dead {
-    @imports_of(each.scope).by_alias[alias].retain(slot => slot != source)
+    @imports[each.scope].by_alias[alias].retain(slot => slot != source)
     @scopes.bind(each.scope, alias, @external("{each.module}.{source.name}", each.location))
   }
-}
-
-fn Resolver.imports_of(edit self, scope: ScopeId) -> edit ScopeImports {
-  @imports.get_or_insert(scope, ScopeImports {})
 }
 
 fn Resolver.module_body(self, name: Str) -> ScopeId? {
@@ -93,8 +129,23 @@ fn Resolver.external(edit self, name: Str, location: Location) -> DefinitionId {
 
 // Imports may go round in a circle, and a module passes on what it imports.
 fn Resolver.meanings_through_imports(self, start: Slot) -> List<DefinitionId> {
+  claim if not @takes(start.scope, start.name) {
+    every id in result { @scopes.means(start.scope, start.name, id) }
+  }
+
+  slots = graph.reachable([start], from => @sources_of(from))
+  prove if not @takes(start.scope, start.name) {
+    every count in 0..=slots.size {
+      every at in 0..count { slots.keys()[at] == start }
+    }
+  }
+
   var meanings = List<DefinitionId>()
-  for slot in graph.reachable([start], from => @sources_of(from)) {
+  for slot in slots {
+    invariant if not @takes(start.scope, start.name) {
+      every id in meanings { @scopes.means(start.scope, start.name, id) }
+    }
+
     meanings.extend(@scopes.own(slot.scope, slot.name))
   }
 
@@ -102,6 +153,8 @@ fn Resolver.meanings_through_imports(self, start: Slot) -> List<DefinitionId> {
 }
 
 fn Resolver.sources_of(self, slot: Slot) -> List<Slot> {
+  claim @takes(slot.scope, slot.name) or result.is_empty()
+
   imports = @imports.get(slot.scope) else return []
   var sources = imports.wildcards.map(scope => Slot { scope, name: slot.name })
   if imports.by_alias.get(slot.name) is some(named) { sources.extend(named) }
