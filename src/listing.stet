@@ -55,6 +55,16 @@ pub fn Listing.container(self, id: DefinitionId) -> DefinitionId? {
   @scopes[try @definitions[id].scope].owner
 }
 
+// Whether `outer` is `inner` or a scope around it.
+pub spec fn encloses(scopes: [Scope], outer: ScopeId, inner: ScopeId) -> Bool {
+  claim if result { Int(outer) <= Int(inner) }
+  decreases Int(inner)
+
+  if outer == inner { return true }
+  parent = scopes.get(Int(inner))?.parent else return false
+  Int(parent) < Int(inner) and encloses(scopes, outer, parent)
+}
+
 // Whether `id` is a definition of `name` that's written in this very scope.
 pub spec fn Listing.defines(self, scope: ScopeId, name: Str, id: DefinitionId) -> Bool {
   @definitions.get(Int(id)) is some(definition)
@@ -62,8 +72,7 @@ pub spec fn Listing.defines(self, scope: ScopeId, name: Str, id: DefinitionId) -
     and definition.name == name
 }
 
-// Whether this very scope has an import that gives this name, or that could since it takes them
-// all.
+// Whether this very scope has an import of this name, or an `import *`.
 pub spec fn Listing.may_import(self, scope: ScopeId, name: Str) -> Bool {
   any each in @imports { each.scope == scope and each.may_give(name) }
 }

@@ -21,6 +21,8 @@ pub type Project {
   }
 
 pub fn Project.new(listing: Listing, read_source: fn(Str) -> Source) -> Project {
+  claim identical(result.resolved, resolver.resolve(listing))
+
   resolved = resolver.resolve(listing)
   calls = Calls.new(resolved)
   mentions = Mentions.new(resolved)

@@ -3,6 +3,8 @@ import graph
 import ./listing { Definition, DefinitionId, Import, Listing, Location, ScopeId, Use, UseId }
 import ./scopes { Scopes }
 
+part proofs/resolver
+
 // `listing` has gained a definition for each external. Candidates are in the listing's order.
 pub data Resolved {
   listing: Listing,
@@ -61,15 +63,65 @@ spec fn adds_only_externals(before: Listing, after: Listing) -> Bool {
     }
 }
 
+// Whether these candidates keep the rule of the nearest scope, for a use that has no dots.
+spec fn obeys_scopes(written: Listing, use: Use, candidates: [DefinitionId]) -> Bool {
+  use.name.has('.')
+    or (has_all_nearest(written, use, candidates)
+      and every id in candidates { is_in_sight(written, use, id) })
+}
+
+// Whether each definition of the name is a candidate, unless a nearer scope defines or imports it.
+spec fn has_all_nearest(written: Listing, use: Use, candidates: [DefinitionId]) -> Bool {
+  every scope: ScopeId, id: DefinitionId {
+    is_hidden = any nearer: ScopeId, rival: DefinitionId {
+      is_between(written, use, nearer, scope)
+        and (written.defines(nearer, use.name, rival) or written.may_import(nearer, use.name))
+    }
+
+    if listing.encloses(written.scopes, scope, use.scope) and written.defines(scope, use.name, id) {
+      candidates.has(id) or is_hidden
+    }
+  }
+}
+
+// Whether a scope around the use defines `id` or imports the name, and no nearer one defines it.
+spec fn is_in_sight(written: Listing, use: Use, id: DefinitionId) -> Bool {
+  any scope: ScopeId {
+    listing.encloses(written.scopes, scope, use.scope)
+      and (written.defines(scope, use.name, id) or written.may_import(scope, use.name))
+      and every nearer: ScopeId, rival: DefinitionId {
+        not (is_between(written, use, nearer, scope) and written.defines(nearer, use.name, rival))
+      }
+  }
+}
+
+// Whether `nearer` is around the use, but isn't `outer` or a scope around that.
+spec fn is_between(written: Listing, use: Use, nearer: ScopeId, outer: ScopeId) -> Bool {
+  listing.encloses(written.scopes, nearer, use.scope)
+    and not listing.encloses(written.scopes, nearer, outer)
+}
+
 pub fn resolve(listing: Listing) -> Resolved {
   claim adds_only_externals(listing, result.listing)
+  claim result.candidates.items.size == listing.uses.size
+  claim every at, use in listing.uses { obeys_scopes(listing, use, result.candidates.items[at]) }
 
   var resolver = Resolver { listing, scopes: Scopes.new(listing) }
   for each in listing.imports { resolver.add_import(each) }
   resolver.replace_dead_imports(listing.imports)
 
   var candidates = SideTable<UseId, List<DefinitionId>>.new()
-  for use in listing.uses { candidates.push(resolver.candidates(use)) }
+  for at, use in listing.uses {
+    invariant adds_only_externals(listing, resolver.listing) and candidates.items.size == at
+    invariant every done in 0..at {
+      obeys_scopes(listing, listing.uses[done], candidates.items[done])
+    }
+
+    found = resolver.candidates(use)
+    proof nearest_obeys_scopes(resolver, listing, use, found)
+    candidates.push(found)
+  }
+
   imported = listing.imports.map(each => resolver.import_candidates(each))
   Resolved { listing: resolver.listing, candidates, imported }
 }
@@ -172,7 +224,25 @@ fn Resolver.follow_imports(edit self, scope: ScopeId, name: Str) {
   }
 }
 
+// Whether these are the name's meanings in the nearest table that has any.
+spec fn Resolver.are_nearest(self, use: Use, ids: [DefinitionId]) -> Bool {
+  every id: DefinitionId {
+    ids.has(id) == any scope: ScopeId {
+      @scopes.encloses(scope, use.scope)
+        and @scopes.means(scope, use.name, id)
+        and every other: ScopeId, rival: DefinitionId {
+          if @scopes.encloses(other, use.scope) and @scopes.means(other, use.name, rival) {
+            @scopes.encloses(other, scope)
+          }
+        }
+    }
+  }
+}
+
 fn Resolver.candidates(edit self, use: Use) -> List<DefinitionId> {
+  // It keeps every candidate that the lookup returns, and adds none.
+  claim use.name.has('.') or @are_nearest(use, result)
+
   (first, members) = use.name.cut('.')
   var around: ScopeId? = use.scope
   while around is some(scope) {
@@ -213,6 +283,8 @@ fn Resolver.members(edit self, owner: DefinitionId, name: Str, at: Location) -> 
 }
 
 fn in_order(ids: [DefinitionId]) -> List<DefinitionId> {
+  claim every id: DefinitionId { result.has(id) == ids.has(id) }
+
   var sorted = ids.sorted()
   sorted.dedup()
   sorted

@@ -72,13 +72,25 @@ pub fn Scopes.own(self, scope: ScopeId, name: Str) -> [DefinitionId] {
 }
 
 // Whether `outer` is `inner` or a scope around it.
-spec fn Scopes.encloses(self, outer: ScopeId, inner: ScopeId) -> Bool {
+pub spec fn Scopes.encloses(self, outer: ScopeId, inner: ScopeId) -> Bool {
   claim if result { Int(outer) <= Int(inner) }
   decreases Int(inner)
 
   if outer == inner { return true }
   table = @tables.get(Int(inner)) else return false
   table.parent is some(parent) and Int(parent) < Int(inner) and @encloses(outer, parent)
+}
+
+// The tables enclose each other just as the scopes do that they were made from.
+pub proof fn nest_alike(tables: Scopes, scopes: [Scope], inner: ScopeId) {
+  require tables.nests_like(scopes)
+  decreases Int(inner)
+
+  claim every outer: ScopeId {
+    tables.encloses(outer, inner) == listing.encloses(scopes, outer, inner)
+  }
+
+  if scopes.get(Int(inner))?.parent is some(parent) { nest_alike(tables, scopes, parent) }
 }
 
 // Returns the innermost scope around `start`, counting `start`, in which the name means something.

@@ -1,0 +1,23 @@
+// Why a lookup in the tables keeps the rule that's stated for the listing.
+part of resolver
+
+proof fn nearest_obeys_scopes(resolver: Resolver, written: Listing, use: Use, ids: [DefinitionId]) {
+  require adds_only_externals(written, resolver.listing)
+  require use.name.has('.') or resolver.are_nearest(use, ids)
+
+  claim obeys_scopes(written, use, ids)
+
+  prove every outer: ScopeId, inner: ScopeId {
+    resolver.scopes.encloses(outer, inner) == listing.encloses(written.scopes, outer, inner)
+  } by {
+    scopes.nest_alike(resolver.scopes, written.scopes, inner)
+  }
+
+  prove every scope: ScopeId, id: DefinitionId {
+    written.defines(scope, use.name, id) == resolver.listing.defines(scope, use.name, id)
+  }
+
+  prove every scope: ScopeId {
+    written.may_import(scope, use.name) == resolver.listing.may_import(scope, use.name)
+  }
+}
