@@ -189,7 +189,7 @@ pub fn Program.meaning(self, number: Int, name: Str) -> Text {
 }
 
 // Returns the definition whose code a scope is part of.
-fn Program.owner(self, scope: Str) -> Text {
+pub fn Program.owner(self, scope: Str) -> Text {
   if @kind(scope).is_empty() { @owner(scope.cut_last('/').0) } else { scope }
 }
 

@@ -1,3 +1,5 @@
+import /src/listing { DefinitionId }
+import /src/model
 import ./driver { Driver, down, left, right }
 
 // Returns the rows in the left column's panes, without borders and blank rows.
@@ -60,4 +62,70 @@ test "a row at any depth shows its name" {
   chain = List.filled_by(300, n => "  function f{n} 1\n    use f{n + 1} 2\n")
   var user = Driver.with_listing("module m tax.py\n" + chain.join(""))
   expect user.select("f0\re*G") == "300 └─· f300 not found tax.py:2"
+}
+
+// What a row should show of one candidate of one use.
+data ModelRow { meaning: Text?, location: Text, candidate_count: Size }
+
+// Returns the rows that belong under each meaning.
+fn model_rows(program: model.Program, direction: Direction) -> Map<Text, List<ModelRow>> {
+  var rows = Map<Text, List<ModelRow>>()
+  for use in program.uses() {
+    (user, count) = (program.owner(use.line.scope), use.candidates.size)
+    row = ModelRow { meaning: none, location: use.line.location, candidate_count: max(count, 1) }
+    is_call = use.candidates.any(meaning => program.kind(meaning) != "variable")
+    if direction is :callees and count == 0 { rows.get_or_insert(user, []).push(row) }
+    for meaning in use.candidates {
+      match direction {
+        :callers => rows.get_or_insert(meaning, []).push(ModelRow { ..row, meaning: user })
+        :callees => if is_call {
+          rows.get_or_insert(user, []).push(ModelRow { ..row, meaning })
+        }
+      }
+    }
+  }
+
+  rows
+}
+
+// Returns the N of a mark such as "? 1 of N", or 1 if there's none.
+fn marked_count(row: Row) -> Size {
+  mark = row.runs.first_where(each => each.text.starts_with(" ? ")) else return 1
+  (mark.text.cut_last(' ').1 else "").to_int() else panic("a mark ends with a number")
+}
+
+test "rows are drawn and marked as the model says" (seed: u32, direction: Direction) {
+  program = model.random_program(seed)
+  project = Driver.with_listing(program.text).project
+  expected = model_rows(program, direction)
+  for root: DefinitionId, _ in project.listing().definitions {
+    var tree = Tree.new(project, root, direction)
+    tree.unfold_all(project, 0)
+
+    // The meanings from the root down to the current row, and the rows that were seen under each.
+    var path = List<Text?>(), seen = Map<Text, List<ModelRow>>()
+    for at in tree.rows {
+      (node, row) = (tree.nodes[at], row_of(project, tree, at, 80))
+      meaning = node.definition.map(id => program.meaning(Int(id), project.definition(id).name))
+      path.truncate(node.depth)
+      expect row.runs.any(each => each.text.contains("↻")) == path.has(meaning)
+
+      if meaning is some(shown) { _ = seen.get_or_insert(shown, []) }
+      if path.last() is some(some(above)) {
+        location = project.listing().file_and_line(row.location)
+        seen[above].push(ModelRow { meaning, location, candidate_count: marked_count(row) })
+      }
+
+      path.push(meaning)
+    }
+
+    // Each definition that shows has been unfolded just once.
+    for meaning, under in seen {
+      wanted = expected.get(meaning) else []
+      expect under.size == wanted.size
+      expect wanted.all(
+        row => under.count(each => each == row) == wanted.count(each => each == row)
+      )
+    }
+  }
 }
