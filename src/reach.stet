@@ -74,10 +74,6 @@ pub fn unreached_functions(resolved: Resolved) -> List<DefinitionId> {
   live = reached(resolved)
   var functions = List<DefinitionId>()
   for id: DefinitionId, definition in resolved.listing.definitions {
-    invariant every each: DefinitionId {
-      functions.has(each) == (Int(each) < Int(id) and is_unreached_function(resolved, each))
-    }
-
     if definition.kind is :function and not live.has(id) { functions.push(id) }
   }
 

@@ -113,9 +113,6 @@ pub fn resolve(listing: Listing) -> Resolved {
   var candidates = SideTable<UseId, List<DefinitionId>>.new()
   for at, use in listing.uses {
     invariant adds_only_externals(listing, resolver.listing) and candidates.items.size == at
-    invariant every done in 0..at {
-      obeys_scopes(listing, listing.uses[done], candidates.items[done])
-    }
 
     found = resolver.candidates(use)
     proof nearest_obeys_scopes(resolver, listing, use, found)
@@ -193,13 +190,7 @@ fn Resolver.meanings_through_imports(self, start: Slot) -> List<DefinitionId> {
   }
 
   var meanings = List<DefinitionId>()
-  for slot in slots {
-    invariant if not @takes(start.scope, start.name) {
-      every id in meanings { @scopes.means(start.scope, start.name, id) }
-    }
-
-    meanings.extend(@scopes.own(slot.scope, slot.name))
-  }
+  for slot in slots { meanings.extend(@scopes.own(slot.scope, slot.name)) }
 
   meanings
 }

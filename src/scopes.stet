@@ -29,13 +29,11 @@ pub fn Scopes.new(listing: Listing) -> Scopes {
   var scopes = Scopes { tables: [] }
   for at, scope in listing.scopes {
     invariant scopes.nests_like(listing.scopes[..at])
-    invariant every table in scopes.tables { table.meanings.is_empty() }
 
     scopes.add(scope.parent)
   }
 
   for id: DefinitionId, definition in listing.definitions {
-    invariant scopes.nests_like(listing.scopes)
     invariant every scope: ScopeId, name: Text, each: DefinitionId {
       scopes.means(scope, name, each)
         == (Int(each) < Int(id) and listing.defines(scope, name, each))

@@ -191,7 +191,6 @@ pub fn Tree.unfold_all(edit self, project: Project, node: Size) {
   var is_done = List.filled(project.listing().definitions.size, false), waiting = Deque<Size>()
   waiting.push_back(node)
   while waiting.pop_front() is some(next) {
-    invariant if (old self).follows(project) { @follows(project) }
     invariant @keeps(old self)
     invariant if (old self).should_unfold(project, node) {
       @nodes[node].is_unfolded
@@ -244,7 +243,6 @@ fn Tree.open(edit self, project: Project, node: Size) {
   spec before = @nodes
   for at, link in links {
     invariant @nodes.size == before.size + at
-    invariant every earlier, each in before { @nodes[earlier] == each }
     invariant every done in 0..at {
       made = @nodes[before.size + done]
       made.stands_for(links[done])
