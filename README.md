@@ -80,27 +80,40 @@ that scope has the name more than once, each is a candidate. NOTES.md has the fi
 
 ## What's proved, and what's tested
 
-Proved, for calls that return:
-- **Scopes.** Given the names that each scope has, a lookup returns all the meanings in the nearest
-  scope that has the name, and nothing if none has it.
-- **Callers.** Given each use's candidates, the uses that are recorded for a definition are exactly
-  those that may mean it.
-- **Unreached functions.** An entry point is never listed, and nor is a candidate of any use in code
-  that's reached.
+Proved, for calls that return. The proofs begin with the listing as it was read, and end before the
+keys and the drawing.
+- **Scopes.** For a use with no dots, every definition of its name in a scope around it is a
+  candidate, unless a nearer scope defines that name, imports it or has an `import *`. No candidate
+  comes from outside the nearest scope that defines the name. Each is a definition of that name in a
+  scope around the use, unless such a scope imports the name or has an `import *`. What those
+  imports bring in, and that it hides the scopes further out, is only tested.
+- **Callers and callees.** Given each use's candidates, a definition's callers are exactly the uses
+  that may mean it. Its callees are exactly the candidates of the uses in its code, and the names
+  there that aren't found, but for uses that can only mean variables. A row that shows and is
+  unfolded has a row under it for each of these, and for nothing else. Their order, and that none
+  shows twice, is only tested.
+- **Unreached functions.** Given each use's candidates, a function is listed exactly when no entry
+  point leads to it, through uses, the definitions around reached code, the types in it and the
+  modules that it imports.
 - **Recursion.** A row is found to be recursive exactly when a row on its path from the root has the
-  same definition. Such a row doesn't unfold, and unfolding one row or all of them always ends.
-- **The trail.** A jump records the place that's left just as it is, with its line and its unfolded
-  rows, and going back restores the last place recorded.
+  same definition. Such a row doesn't unfold, any other row that has links unfolds when it's asked
+  to, and unfolding one row or all of them always ends. How far `*` goes below its row is only
+  tested.
+- **The trail.** A jump arrives on the line of the definition that was chosen, and records the place
+  that's left just as it is, with its line and its unfolded rows. Going back, going forward or
+  choosing a stop from the trail's list arrives at that stop, and changes or loses none.
+- **Files.** No file is changed, and no program is run. A source is only opened by a path inside the
+  source folder.
+
+Checked at run time: a link in a source's path can't lead out of the source folder. Tests try links
+to files and to folders.
 
 Only tested:
-- Filling the scopes, following imports and dots, and that every unreached function is listed. These
-  are compared with a slow model on random programs.
-- Reading the listing, finding names, turning uses into rows of callers and callees, choosing a stop
-  from the trail's list, the keys and the drawing. One test presses random keys, and checks that
-  going back shows the very screen that was left.
-
-Checked at run time: a source's path, or a link in it, can't lead out of the source folder, and no
-file can be written.
+- Reading the listing's scopes and lines, following imports and dots, the names on each line and
+  what Enter offers there, how far `*` unfolds, and each drawn row's line and marks. These are
+  compared with a slow model on random programs.
+- Mistakes in a listing, finding names, the keys, the colors and the rest of the drawing. One test
+  presses random keys, and checks that going back or forward shows the very screen that was left.
 
 A listing of Python's standard library, with a million lines, loads in half a second and takes about
 300 MB. Long chains of `import *` are slower: one through 1,000 modules takes about 3 seconds.
