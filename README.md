@@ -83,10 +83,9 @@ that scope has the name more than once, each is a candidate. NOTES.md has the fi
 Proved, for calls that return. The proofs begin with the listing as it was read, and end before the
 keys and the drawing.
 - **Scopes.** For a use with no dots, every definition of its name in a scope around it is a
-  candidate, unless a nearer scope defines that name, imports it or has an `import *`. No candidate
-  comes from outside the nearest scope that defines the name. Each is a definition of that name in a
-  scope around the use, unless such a scope imports the name or has an `import *`. What those
-  imports bring in, and that it hides the scopes further out, is only tested.
+  candidate, unless a nearer scope defines that name, imports it or has an `import *`. Only the
+  nearest scope's definitions are candidates, unless a scope from the use out to that one has such
+  an import. What an import brings in, and what it hides, is only tested.
 - **Callers and callees.** Given each use's candidates, a definition's callers are exactly the uses
   that may mean it. Its callees are exactly the candidates of the uses in its code, and the names
   there that aren't found, but for uses that can only mean variables. A row that shows and is

@@ -80,7 +80,11 @@ spec fn are_links(
   id: DefinitionId,
   direction: Direction,
 ) -> Bool {
-  span.end <= nodes.size and every link: Link {
+  if span.end > nodes.size or any child in span.start..span.end { nodes[child].use is none } {
+    return false
+  }
+
+  every link: Link {
     calls.is_link(project.resolved, id, direction, link)
       == any child in span.start..span.end { nodes[child].stands_for(link) }
   }
