@@ -64,6 +64,23 @@ test "a row at any depth shows its name" {
   expect user.select("f0\re*G") == "300 └─· f300 not found tax.py:2"
 }
 
+test "a long name doesn't push its marks off an 80-column screen" {
+  var user = Driver.with_listing("""
+    module m tax.py
+      function parse_parenthesized_expression 1
+        use parse_parenthesized_expression 2
+        use convert_to_internal_representation 3
+        use report_unbalanced_parentheses 4
+      function convert_to_internal_representation 5
+      function convert_to_internal_representation 6
+    """)
+  user.session.resize((80, 24))
+  expect user.select("parse\re{down}") == "├─· parse_parenthesized_express… ↻"
+  expect user.select(down) == "├─· convert_to_internal_… ? 1 of 2"
+  expect user.select("G") == "└─· report_unbalanced_p… not found"
+  expect user.select("k\t\r") == "convert_to_internal_repr… ? 1 of 2"
+}
+
 // What a row should show of one candidate of one use.
 data ModelRow { meaning: Text?, location: Text, candidate_count: Size }
 
