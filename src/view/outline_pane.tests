@@ -81,6 +81,27 @@ test "a long name doesn't push its marks off an 80-column screen" {
   expect user.select("k\t\r") == "convert_to_internal_repr… ? 1 of 2"
 }
 
+test "every mark shows, whatever the name, the depth and the width" (size: u8, extra_columns: u8) {
+  set_time_limit(120s)
+  (name, depth) = (each("n", "名").repeat(1 + size % 60), each(0, 4, 12))
+  chain = List.filled_by(depth, n => " function f{n} 1\n  use f{n + 1} 1\n").join("")
+  last = " function f{depth} 1\n  use {name} 1\n"
+
+  // The name is defined twice, and the first of those uses it and a name that's nowhere.
+  twins = " function {name} 1\n  use {name} 1\n  use {name}x 1\n function {name} 1"
+  var user = Driver.with_listing("module m tax.py\n{chain}{last}{twins}")
+  user.session.resize((50 + extra_columns % 100, 12))
+  _ = user.press("f0\re*G")
+
+  // These are the last rows, from the bottom up.
+  for expected in ["? 2 of 2", "not found", "? 2 of 2", "? 1 of 2,↻", "? 1 of 2"] {
+    row = user.select("")
+    shown = ["? 1 of 2", "? 2 of 2", "↻", "not found"].filter(mark => row.contains(mark))
+    expect shown.join(",") == expected
+    _ = user.press("k")
+  }
+}
+
 // What a row should show of one candidate of one use.
 data ModelRow { meaning: Text?, location: Text, candidate_count: Size }
 
