@@ -36,6 +36,8 @@ Trees:
 - An import isn't a caller. Code at the top of a module or a type has that as its caller.
 - Callees leave out a use that can only mean variables, and keep one whose name isn't found.
 - `*` unfolds each function where it's nearest. Its repeats stay folded, and unfold by hand.
+- A name that's too long for its pane is cut short, so that its marks still show. They need a screen
+  of 50 columns.
 - A row that's too deep to indent shows its depth as a number.
 
 Unreached functions:

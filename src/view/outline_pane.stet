@@ -1,11 +1,10 @@
 // The two panes that unfold callers and callees.
 import extra/term_ui as ui
-import extra/tui { Run }
 import /src/calls { Direction }
 import /src/picker { Ambiguity }
 import /src/place { Place }
 import /src/project { Project }
-import /src/tree { Tree }
+import /src/tree { Node, Tree }
 import ./rows { Row, border, missing, muted, recursive, run }
 
 // The rows that a panel's border takes.
@@ -55,18 +54,28 @@ fn handle_keys(project: Project, edit here: Place, page_rows: Size) {
 
 fn row_of(project: Project, tree: Tree, at: Size, columns: Size) -> Row {
   node = tree.nodes[at]
-  handle = if node.is_unfolded { "▾ " } else if tree.can_unfold(project, at) { "▸ " } else { "· " }
-
-  // Guides take two columns each, and may have a third of the pane.
-  var runs: List<Run> = [run(guides(tree, at, max(columns / 6, 3)), muted), run(handle)]
-  if node.definition is some(id) {
-    runs.extend(rows.definition_runs(project, id, marks(project, tree, at)))
+  location = place.location_of(project, tree, node)
+  var row = if node.definition is some(id) {
+    rows.definition_row(project, id, location)
   } else {
     use = node.use else panic("only the root has no use, and it has a definition")
-    runs.extend([run(project.use(use).name), run(" not found", missing)])
+    Row { name: project.use(use).name, marks: [run(" not found", missing)], location }
   }
 
-  Row { runs, location: place.location_of(project, tree, node) }
+  if ambiguity_of(project, tree, node) is some(ambiguity) {
+    row.marks.push(rows.ambiguity_mark(ambiguity))
+  }
+
+  // The sign is enough where there's no room for the word.
+  if tree.repeated_ancestor(at) is not none {
+    row.marks.push(run(" ↻", recursive))
+    row.details.insert(0, run(" recursion", recursive))
+  }
+
+  // Guides take two columns each, and may have a third of the pane.
+  handle = if node.is_unfolded { "▾ " } else if tree.can_unfold(project, at) { "▸ " } else { "· " }
+  row.lead = [run(guides(tree, at, max(columns / 6, 3)), muted), run(handle)]
+  row
 }
 
 // Returns the lines that lead to a row. Past `max_levels`, the row's depth takes the place of the
@@ -90,22 +99,16 @@ table guide(is_innermost: Bool, is_last_child: Bool) -> Str {
   false | false => "│ "
 }
 
-fn marks(project: Project, tree: Tree, at: Size) -> List<Run> {
-  node = tree.nodes[at]
-  var marks = List<Run>()
-  if tree.repeated_ancestor(at) is not none { marks.push(run(" ↻ recursion", recursive)) }
+fn ambiguity_of(project: Project, tree: Tree, node: Node) -> Ambiguity? {
+  candidates = project.candidates(try node.use)
+  if candidates.size <= 1 { return none }
 
-  candidates = project.candidates(node.use else return marks)
-  if candidates.size > 1 {
-    // A caller's use is there because it may mean the row above.
-    meant = match tree.direction {
-      :callers => tree.nodes[node.parent else panic("a node with a use has a parent")].definition
-      :callees => node.definition
-    }
-
-    index = candidates.find_where(id => id == meant) else panic("a link is to a candidate")
-    marks.push(rows.ambiguity_mark(Ambiguity { number: index + 1, count: candidates.size }))
+  // A caller's use is there because it may mean the row above.
+  meant = match tree.direction {
+    :callers => tree.nodes[node.parent else panic("a node with a use has a parent")].definition
+    :callees => node.definition
   }
 
-  marks
+  index = candidates.find_where(id => id == meant) else panic("a link is to a candidate")
+  Ambiguity { number: index + 1, count: candidates.size }
 }

@@ -128,7 +128,7 @@ fn model_rows(program: model.Program, direction: Direction) -> Map<Text, List<Mo
 
 // Returns the N of a mark such as "? 1 of N", or 1 if there's none.
 fn marked_count(row: Row) -> Size {
-  mark = row.runs.first_where(each => each.text.starts_with(" ? ")) else return 1
+  mark = row.marks.first_where(each => each.text.starts_with(" ? ")) else return 1
   (mark.text.cut_last(' ').1 else "").to_int() else panic("a mark ends with a number")
 }
 
@@ -146,7 +146,7 @@ test "rows are drawn and marked as the model says" (seed: u32, direction: Direct
       (node, row) = (tree.nodes[at], row_of(project, tree, at, 80))
       meaning = node.definition.map(id => program.meaning(Int(id), project.definition(id).name))
       path.truncate(node.depth)
-      expect row.runs.any(each => each.text.contains("↻")) == path.has(meaning)
+      expect row.marks.any(each => each.text.contains("↻")) == path.has(meaning)
 
       if meaning is some(shown) { _ = seen.get_or_insert(shown, []) }
       if path.last() is some(some(above)) {

@@ -1,6 +1,5 @@
 // The pane that lists definitions to choose from.
 import extra/term_ui as ui
-import extra/tui { Run }
 import /src/cursor
 import /src/picker { Choice, Picker }
 import /src/project { Project }
@@ -48,9 +47,9 @@ fn show_choices(project: Project, edit picker: Picker) {
 }
 
 fn row_of(project: Project, choice: Choice) -> Row {
-  var marks = List<Run>()
-  if choice.ambiguity is some(ambiguity) { marks.push(rows.ambiguity_mark(ambiguity)) }
-  Row { runs: rows.definition_runs(project, choice.definition, marks), location: choice.location }
+  var row = rows.definition_row(project, choice.definition, choice.location)
+  if choice.ambiguity is some(ambiguity) { row.marks.push(rows.ambiguity_mark(ambiguity)) }
+  row
 }
 
 fn title(project: Project, picker: Picker) -> Text {

@@ -30,8 +30,15 @@ pub fn pressed_motion(page_rows: Size) -> Motion? {
   none
 }
 
-// `location` goes at the right edge, if `runs` leave room for it.
-pub data Row { runs: List<Run>, location: Location }
+// The parts of a row, from left to right. A narrow pane leaves out the location, then cuts the
+// details, and then the name, so that a row never looks surer or simpler for the lack of a mark.
+pub data Row {
+  lead: List<Run> = [],
+  name: Text,
+  marks: List<Run> = [],
+  details: List<Run> = [],
+  location: Location,
+}
 
 // Draws the rows of a list that fit, around the selected one.
 pub fn draw_list(
@@ -44,8 +51,7 @@ pub fn draw_list(
 ) {
   first = cursor.first_shown(selected, count, frame.rows)
   for at in first..min(count, first + frame.rows) {
-    row = row_at(at)
-    var runs = with_right_edge(row.runs, short_location(project, row.location), frame.columns)
+    var runs = fitted(project, row_at(at), frame.columns)
     if at == selected and has_focus {
       for edit each in runs { each.style = ui.theme().selection }
     }
@@ -55,18 +61,25 @@ pub fn draw_list(
   }
 }
 
+fn fitted(project: Project, row: Row, columns: Size) -> List<Run> {
+  reserved = (row.lead + row.marks).sum(each => tui.display_width(each.text))
+  name = tui.truncate(row.name, max(columns - reserved, 0))
+  runs = row.lead + [run(name)] + row.marks + row.details
+  with_right_edge(runs, short_location(project, row.location), columns)
+}
+
 // Returns runs that are exactly `columns` wide.
 fn with_right_edge(runs: [Run], edge: Str, columns: Size) -> List<Run> {
-  var fitted = List<Run>(), room = columns
+  var shown = List<Run>(), room = columns
   for each in runs {
     text = tui.truncate(each.text, room)
-    fitted.push(run(text, each.style))
+    shown.push(run(text, each.style))
     room -= tui.display_width(text)
-    if text != each.text { return fitted + [run(" ".repeat(room))] }
+    if text != each.text { return shown + [run(" ".repeat(room))] }
   }
 
   gap = room - tui.display_width(edge)
-  fitted + [if gap > 0 { run(" ".repeat(gap) + edge, muted) } else { run(" ".repeat(room)) }]
+  shown + [if gap > 0 { run(" ".repeat(gap) + edge, muted) } else { run(" ".repeat(room)) }]
 }
 
 fn short_location(project: Project, location: Location) -> Text {
@@ -78,17 +91,15 @@ pub fn ambiguity_mark(ambiguity: Ambiguity) -> Run {
   run(" ? {ambiguity.number} of {ambiguity.count}", ambiguous)
 }
 
-// Returns a definition's name, any marks, and then what it's inside. The name comes first, so that
-// a narrow pane cuts off the rest.
-pub fn definition_runs(project: Project, id: DefinitionId, marks: [Run] = []) -> List<Run> {
+// Returns a row with a definition's name, and with what it is and what it's inside as details.
+pub fn definition_row(project: Project, id: DefinitionId, location: Location) -> Row {
   definition = project.definition(id)
-  var runs: List<Run> = [run(definition.name)]
-  runs.extend(marks)
-  if definition.is_entry { runs.push(run(" entry", Style { color: :green })) }
-  if definition.kind is not :function { runs.push(run(" {definition.kind.name}", muted)) }
+  var details = List<Run>()
+  if definition.is_entry { details.push(run(" entry", Style { color: :green })) }
+  if definition.kind is not :function { details.push(run(" {definition.kind.name}", muted)) }
   if project.listing().container(id) is some(outer) {
-    runs.push(run(" in {project.listing().full_name(outer)}", muted))
+    details.push(run(" in {project.listing().full_name(outer)}", muted))
   }
 
-  runs
+  Row { name: definition.name, details, location }
 }
