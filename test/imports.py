@@ -17,18 +17,35 @@ LIMIT_SECONDS = 15
 
 rng = random.Random(1)
 
+# The modules that each one imports.
+SHAPES = {
+    "headers": lambda module: rng.sample(range(module), min(module, 10)),  # as in C
+    "a tangle": lambda _: rng.sample(range(MODULES), 10),
+    "a circle": lambda module: [(module + 1) % MODULES],
+    "a hub": lambda module: [0] if module else range(1, MODULES),  # as in a Python package
+}
 
-def listing(imports_of):
+# The lines that import from a module, and that import a function that's called.
+STYLES = {
+    "wildcards": (" import * from {module} 1", ""),
+    "names": ("", " import {function} from {module} 1"),
+    "both": (" import * from {module} 1", " import {function} from {module} 1"),
+}
+
+
+def listing(imports_of, module_line, function_line):
     """Returns modules that call functions of those they import, and use names of their own."""
     lines = []
     for module in range(MODULES):
         imported = imports_of(module)
-        lines.append(f"module m{module} m.c")
-        lines += [f" import * from m{other} 1" for other in imported]
+        lines += [f"module m{module} m.c", " import os 1", " use os.name 1"]
+        lines += [module_line.format(module=f"m{other}") for other in imported]
         for n in range(FUNCTIONS):
+            others = [f"m{rng.choice(imported or [module])}" for _ in range(5)]
+            called = [(other, f"{other}_f{rng.randrange(FUNCTIONS)}") for other in others]
+            lines += [function_line.format(module=other, function=name) for other, name in called]
             lines += [f" function m{module}_f{n} 2", f"  variable v{n} 3", f"  use v{n} 4"]
-            for _ in range(5):
-                lines.append(f"  use m{rng.choice(imported or [module])}_f{rng.randrange(FUNCTIONS)} 5")
+            lines += [f"  use {name} 5" for _, name in called]
 
     return "\n".join(lines)
 
@@ -59,5 +76,6 @@ def check_loads(name, text):
         os.close(keyboard)
 
 
-# As in C, each file includes some of the headers that come before it.
-check_loads("headers", listing(lambda module: rng.sample(range(module), min(module, 10))))
+for shape, imports_of in SHAPES.items():
+    for style, import_lines in STYLES.items():
+        check_loads(f"{shape} with {style}", listing(imports_of, *import_lines))
