@@ -115,4 +115,4 @@ Only tested:
   presses random keys, and checks that going back or forward shows the very screen that was left.
 
 A listing of Python's standard library, with a million lines, loads in half a second and takes about
-300 MB. Long chains of `import *` are slower: one through 1,000 modules takes about 3 seconds.
+300 MB. One with 3,000 modules that all reach each other by `import *` takes 1 to 4 seconds.

@@ -55,6 +55,10 @@ pub fn Listing.container(self, id: DefinitionId) -> DefinitionId? {
   @scopes[try @definitions[id].scope].owner
 }
 
+pub fn Listing.module_body(self, name: Str) -> ScopeId? {
+  @definitions[try @modules.get(name)].body
+}
+
 // Whether `outer` is `inner` or a scope around it.
 pub spec fn encloses(scopes: [Scope], outer: ScopeId, inner: ScopeId) -> Bool {
   claim if result { Int(outer) <= Int(inner) }

@@ -60,6 +60,37 @@ pub fn random_program(seed: u32) -> Program {
   program
 }
 
+// Returns a program that's mostly imports, so that they make chains and circles. Each of its
+// modules uses every name.
+pub fn random_imports(seed: u32) -> Program {
+  var rng = random.new(seed), program = Program {}
+  listed = ["a", "b", "c", "d", "e", "i"].first_items(1 + rng.below(6))
+  for module in listed {
+    program.text.add("module {module} {module}.src\n")
+    program.modules.add(module)
+    program.definitions.push(module)
+    statements = List.filled_by(rng.below(5), _ => {
+      (name, source) = (names[rng.below(2)], listed.get(rng.below(listed.size + 1)) else "z")
+      match rng.below(8) {
+        0 => Statement.define("function", name)
+        1..=3 => :import_all(source)
+        4..=6 => :import_member(source, name, name)
+        else => :import_member(source, name, names[rng.below(3)])
+      }
+    })
+
+    for statement in statements + names.map(name => Statement.use(name)) {
+      id = program.lines.size + 1
+      line = Line { id, location: "{module}.src:{id}", scope: module, statement }
+      program.text.add("  {written(statement, id)}\n")
+      program.lines.push(line)
+      if statement is :define(_, _) { program.definitions.push(line.defined()) }
+    }
+  }
+
+  program
+}
+
 fn random_statement(edit rng: random.Rng) -> Statement {
   (name, other, module) = (names[rng.below(3)], names[rng.below(3)], modules[rng.below(4)])
   first = if rng.below(3) == 0 { module } else { names[rng.below(3)] }

@@ -1,7 +1,7 @@
 // Links each use to the definitions that it may mean, through scopes, imports and dots.
-import graph
 import ./listing { Definition, DefinitionId, Import, Listing, Location, ScopeId, Use, UseId }
 import ./scopes { Scopes }
+import ./wildcards { Wildcards }
 
 part proofs/resolver
 
@@ -18,7 +18,7 @@ data Slot { scope: ScopeId, name: Text }
 // What one scope takes from the modules that are in the listing.
 type ScopeImports {
   by_alias: Map<Text, List<Slot>> = Map(),
-  wildcards: List<ScopeId> = [],
+  has_wildcard: Bool = false,
 
   // Imports are followed only for the names that are used, since copying every name through a
   // chain of wildcards would take time and memory that grow as the square of its length.
@@ -28,6 +28,7 @@ type ScopeImports {
 type Resolver {
   listing: Listing,
   scopes: Scopes,
+  wildcards: Wildcards,
   imports: Map<ScopeId, ScopeImports> = Map(),
   externals: Map<Text, DefinitionId> = Map(),
 }
@@ -47,8 +48,7 @@ type Resolver {
 
 // Whether a scope takes anything under this name from another module.
 spec fn Resolver.takes(self, scope: ScopeId, name: Str) -> Bool {
-  @imports.get(scope) is some(imports)
-    and (imports.by_alias.has(name) or not imports.wildcards.is_empty())
+  @imports.get(scope) is some(imports) and (imports.by_alias.has(name) or imports.has_wildcard)
 }
 
 spec fn adds_only_externals(before: Listing, after: Listing) -> Bool {
@@ -106,7 +106,12 @@ pub fn resolve(listing: Listing) -> Resolved {
   claim result.candidates.items.size == listing.uses.size
   claim every at, use in listing.uses { obeys_scopes(listing, use, result.candidates.items[at]) }
 
-  var resolver = Resolver { listing, scopes: Scopes.new(listing) }
+  var resolver = Resolver {
+    listing,
+    scopes: Scopes.new(listing),
+    wildcards: Wildcards.new(listing),
+  }
+
   for each in listing.imports { resolver.add_import(each) }
   resolver.replace_dead_imports(listing.imports)
 
@@ -126,7 +131,7 @@ pub fn resolve(listing: Listing) -> Resolved {
 fn Resolver.add_import(edit self, each: Import) {
   proved require @listing.imports.has(each)
 
-  body = @module_body(each.module)
+  body = @listing.module_body(each.module)
   match each.imported {
     :whole_module(alias) => {
       module = @listing.modules.get(each.module) else @external(each.module, each.location)
@@ -138,8 +143,8 @@ fn Resolver.add_import(edit self, each: Import) {
     } else {
       @scopes.bind(each.scope, alias, @external("{each.module}.{name}", each.location))
     }
-    :every_member => if body is some(scope) {
-      @imports.get_or_insert(each.scope, ScopeImports {}).wildcards.push(scope)
+    :every_member => if body is not none {
+      @imports.get_or_insert(each.scope, ScopeImports {}).has_wildcard = true
     }
   }
 }
@@ -149,21 +154,19 @@ fn Resolver.add_import(edit self, each: Import) {
 fn Resolver.replace_dead_imports(edit self, imports: [Import]) {
   proved require imports == @listing.imports
 
-  var dead = List<(Import, Text, Slot)>()
+  var dead = List<(Import, Text, Slot)>(), is_missing = Map<Slot, Bool>()
   for each in imports {
     :member(name, alias) = each.imported else continue
-    source = Slot { scope: @module_body(each.module) else continue, name }
-    if @meanings_through_imports(source).is_empty() { dead.push((each, alias, source)) }
+    source = Slot { scope: @listing.module_body(each.module) else continue, name }
+    if is_missing.get_or_insert_by(source, () => @meanings_through_imports(source).is_empty()) {
+      dead.push((each, alias, source))
+    }
   }
 
   for (each, alias, source) in dead {
     @imports[each.scope].by_alias[alias].retain(slot => slot != source)
     @scopes.bind(each.scope, alias, @external("{each.module}.{source.name}", each.location))
   }
-}
-
-fn Resolver.module_body(self, name: Str) -> ScopeId? {
-  @listing.definitions[try @listing.modules.get(name)].body
 }
 
 // Each external is defined once, where it's first named, so that all of its callers show together.
@@ -176,43 +179,72 @@ fn Resolver.external(edit self, name: Str, location: Location) -> DefinitionId {
   id
 }
 
-// Imports may go round in a circle, and a module passes on what it imports.
 fn Resolver.meanings_through_imports(self, start: Slot) -> List<DefinitionId> {
   claim if not @takes(start.scope, start.name) {
     every id in result { @scopes.means(start.scope, start.name, id) }
   }
 
-  slots = graph.reachable([start], from => @sources_of(from))
-  prove if not @takes(start.scope, start.name) {
-    every count in 0..=slots.size {
-      every at in 0..count { slots.keys()[at] == start }
-    }
-  }
-
   var meanings = List<DefinitionId>()
-  for slot in slots { meanings.extend(@scopes.own(slot.scope, slot.name)) }
+  for slot in @slots_behind(start) { meanings.extend(@scopes.own(slot.scope, slot.name)) }
 
   meanings
 }
 
-fn Resolver.sources_of(self, slot: Slot) -> List<Slot> {
-  claim @takes(slot.scope, slot.name) or result.is_empty()
+// Returns `start`, and each slot that it may get a meaning from. Imports may go round in a circle,
+// and a module passes on what it imports.
+fn Resolver.slots_behind(self, start: Slot) -> Set<Slot> {
+  claim if not @takes(start.scope, start.name) {
+    every slot in result { slot == start }
+  }
 
-  imports = @imports.get(slot.scope) else return []
-  var sources = imports.wildcards.map(scope => Slot { scope, name: slot.name })
-  if imports.by_alias.get(slot.name) is some(named) { sources.extend(named) }
-  sources
+  var slots = Set<Slot>(), waiting: List<Slot> = [start]
+  while waiting.pop() is some(slot) {
+    if not slots.add(slot) { continue }
+
+    waiting.extend(@named_sources(slot.scope, slot.name))
+    if @imports.get(slot.scope)?.has_wildcard != true { continue }
+
+    // These are at any distance, so their own wildcards lead nowhere new.
+    for scope in @wildcards.sources(slot.scope, slot.name) {
+      if slots.add(Slot { ..slot, scope }) { waiting.extend(@named_sources(scope, slot.name)) }
+    }
+  }
+
+  slots
 }
 
-// Binds whatever a scope imports under this name, beside what it defines.
+fn Resolver.named_sources(self, scope: ScopeId, alias: Str) -> [Slot] {
+  imports = @imports.get(scope) else return []
+  imports.by_alias.get(alias) else []
+}
+
+// Binds whatever a scope imports under this name, beside what it defines. Thousands of scopes may
+// get it from the same place, so the search begins there, where its answer is kept for the rest.
 fn Resolver.follow_imports(edit self, scope: ScopeId, name: Str) {
-  edit imports = @imports.get(scope) else return
+  imports = @imports.get(scope) else return
   if imports.followed.has(name) { return }
 
-  imports.followed.add(name)
-  for meaning in @meanings_through_imports(Slot { scope, name }) {
-    @scopes.bind(scope, name, meaning)
+  var sources = copy @named_sources(scope, name)
+  if imports.has_wildcard {
+    sources.push(Slot { scope: @wildcards.stand_in(scope), name })
   }
+
+  for source in sources {
+    @search_once(source)
+    for meaning in copy @scopes.own(source.scope, source.name) {
+      @scopes.bind(scope, name, meaning)
+    }
+  }
+
+  @imports[scope].followed.add(name)
+}
+
+fn Resolver.search_once(edit self, slot: Slot) {
+  edit imports = @imports.get(slot.scope) else return
+  if imports.followed.has(slot.name) { return }
+
+  imports.followed.add(slot.name)
+  for meaning in @meanings_through_imports(slot) { @scopes.bind(slot.scope, slot.name, meaning) }
 }
 
 // Whether these are the name's meanings in the nearest table that has any.

@@ -109,7 +109,7 @@ test "an external is one definition, however it's imported" {
 }
 
 test "every use has the candidates that the model gives it" (seed: u32) {
-  program = model.random_program(seed)
+  program = if each(false, true) { model.random_imports(seed) } else { model.random_program(seed) }
   resolved = resolve(parser.parse(program.text))
   found = resolved.candidates.items.map(ids => {
     ids.map(id => program.meaning(Int(id), resolved.listing.definitions[id].name)).sorted()

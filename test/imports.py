@@ -12,7 +12,7 @@ import termios
 MODULES = 3000
 FUNCTIONS = 20
 
-# Loading takes about a second.
+# Loading takes a few seconds at most.
 LIMIT_SECONDS = 15
 
 rng = random.Random(1)
