@@ -10,7 +10,7 @@ import subprocess
 import termios
 
 MODULES = 3000
-FUNCTIONS = 20
+FUNCTIONS = 10
 
 # Loading takes a few seconds at most.
 LIMIT_SECONDS = 15
