@@ -108,6 +108,18 @@ test "an external is one definition, however it's imported" {
   expect resolved.candidates.items[0] == resolved.candidates.items[1]
 }
 
+test "a module passes on a name that it imports from one that lacks it" {
+  text = """
+    module a a.py
+      import gone from b 1
+      use gone 2
+    module b b.py
+      import gone from lib 1
+      use gone 2
+    """
+  expect links(text + library) == ["lib.gone", "lib.gone"]
+}
+
 test "every use has the candidates that the model gives it" (seed: u32) {
   program = if each(false, true) { model.random_imports(seed) } else { model.random_program(seed) }
   resolved = resolve(parser.parse(program.text))
