@@ -120,6 +120,28 @@ test "a module passes on a name that it imports from one that lacks it" {
   expect links(text + library) == ["lib.gone", "lib.gone"]
 }
 
+test "an imported name means all that it does in the module that it's from" (seed: u32) {
+  program = model.random_imports(seed)
+  resolved = resolve(parser.parse(program.text))
+  var meant = Map<(Text, Text), Set<DefinitionId>>()
+  for id: UseId, use in resolved.listing.uses {
+    module = resolved.listing.full_name(resolved.listing.user(id))
+    meant[(module, use.name)] = Set.of(resolved.candidates[id])
+  }
+
+  for line in program.lines {
+    for (module, name), there in meant {
+      alias = match line.statement {
+        :import_member(source, member, renamed) if source == module and member == name => renamed
+        :import_all(source) if source == module => name
+        else => continue
+      }
+
+      expect meant[(line.scope, alias)].has_all(there)
+    }
+  }
+}
+
 test "every use has the candidates that the model gives it" (seed: u32) {
   program = if each(false, true) { model.random_imports(seed) } else { model.random_program(seed) }
   resolved = resolve(parser.parse(program.text))
