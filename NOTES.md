@@ -25,8 +25,8 @@ Names:
 - A name imported from a module that isn't listed, or that doesn't have it, is an *external*. It
   hides outer scopes, has callers, and opens where it's first named. `import *` from a module that
   isn't listed brings in nothing.
-- If a imports f from b, and b imports it from a listed c that doesn't have it, each import gets an
-  external of its own: b.f and c.f.
+- An external is passed on like any other name. If a imports f from b, and b imports it from a c that
+  doesn't have it, both mean c.f. In a circle of such imports, the first in the listing names it.
 - `a.b` is a use of b and not of a. It isn't found if a is a function or a variable, since a listing
   has no types for those, and it doesn't search a type's parents.
 - Names on one line that end in the same word share a color: yellow if any is ambiguous, and

@@ -137,13 +137,35 @@ fn meanings(facts: Facts, scope: Str, name: Str) -> List<Text> {
   facts.keys().filter(fact => fact.0 == "{scope} {name}").map(fact => fact.1)
 }
 
+fn Line.is_dead(self, facts: Facts) -> Bool {
+  @statement is :import_member(module, name, _) and meanings(facts, module, name).is_empty()
+}
+
+// Returns the imports that name an external, though their module may be listed. An import that
+// gives nothing is one, unless it could get the name from another without passing it back.
+fn Program.external_imports(self) -> List<Int> {
+  var externals = List<Int>()
+  loop {
+    facts = @facts(externals)
+    dead = @lines.filter(line => line.is_dead(facts) and not externals.has(line.id))
+    facts_with = Map.of(dead, line => (line.id, @facts(externals + [line.id])))
+    first = dead.first_where(line => {
+      dead.all(
+        other => line.is_dead(facts_with[other.id]) or not other.is_dead(facts_with[line.id])
+      )
+    })
+
+    externals.push(first?.id else return externals)
+  }
+}
+
 // Applies every line again and again, until nothing more is learned.
-fn Program.facts(self, dead_imports: [Int]) -> Facts {
+fn Program.facts(self, external_imports: [Int]) -> Facts {
   var facts: Facts = Set()
   loop {
     known = facts.size
     for line in @lines {
-      for (name, meaning) in @bindings(line, facts, dead_imports.has(line.id)) {
+      for (name, meaning) in @bindings(line, facts, external_imports.has(line.id)) {
         facts.add(("{line.scope} {name}", meaning))
       }
     }
@@ -152,12 +174,12 @@ fn Program.facts(self, dead_imports: [Int]) -> Facts {
   }
 }
 
-fn Program.bindings(self, line: Line, facts: Facts, is_dead: Bool) -> List<(Text, Text)> {
+fn Program.bindings(self, line: Line, facts: Facts, is_external: Bool) -> List<(Text, Text)> {
   match line.statement {
     :define(_, name) => [(name, line.defined())]
     :import_module(module, alias) if @modules.has(module) => [(alias, module)]
     :import_module(module, alias) => [(alias, "?{module}")]
-    :import_member(module, name, alias) if is_dead or not @modules.has(module) => [
+    :import_member(module, name, alias) if is_external or not @modules.has(module) => [
       (alias, "?{module}.{name}"),
     ]
     :import_member(module, name, alias) => meanings(facts, module, name).map(each => (alias, each))
@@ -180,13 +202,7 @@ pub data Meant { line: Line, name: Text, candidates: List<Text> }
 
 // Returns each definition, import and use.
 pub fn Program.names(self) -> List<Meant> {
-  first_facts = @facts([])
-  dead = @lines.filter(line => {
-    line.statement is :import_member(module, name, _)
-      and meanings(first_facts, module, name).is_empty()
-  })
-
-  facts = @facts(dead.map(line => line.id))
+  facts = @facts(@external_imports())
   @lines.filter_map(line => match line.statement {
     :entry => none
     :define(_, name) => Meant { line, name, candidates: [line.defined()] }

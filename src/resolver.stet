@@ -154,19 +154,37 @@ fn Resolver.add_import(edit self, each: Import) {
 fn Resolver.replace_dead_imports(edit self, imports: [Import]) {
   proved require imports == @listing.imports
 
-  var dead = List<(Import, Text, Slot)>(), is_missing = Map<Slot, Bool>()
+  var is_missing = Map<Slot, Bool>()
+  for (each, alias, source) in @dead_imports(imports) {
+    // If the source is passing on an earlier import's external, this one has that already.
+    if is_missing.get_or_insert_by(source, () => @meanings_through_imports(source).is_empty()) {
+      @scopes.bind(each.scope, alias, @external("{each.module}.{source.name}", each.location))
+    }
+  }
+}
+
+// Returns the imports that lead to no meaning, each with its alias and its source. One that passes
+// a name on to another comes before it, unless they're in the same circle.
+fn Resolver.dead_imports(self, imports: [Import]) -> List<(Import, Text, Slot)> {
+  claim every dead in result { imports.has(dead.0) and dead.0.may_give(dead.1) }
+
+  var found = List<(Import, Text, Slot)>(), searched = Map<Slot, Set<Slot>?>()
   for each in imports {
     :member(name, alias) = each.imported else continue
     source = Slot { scope: @listing.module_body(each.module) else continue, name }
-    if is_missing.get_or_insert_by(source, () => @meanings_through_imports(source).is_empty()) {
-      dead.push((each, alias, source))
-    }
+    behind = searched.get_or_insert_by(source, () => {
+      if @meanings_through_imports(source).is_empty() { @slots_behind(source) } else { none }
+    })
+
+    if behind is not none { found.push((each, alias, source)) }
   }
 
-  for (each, alias, source) in dead {
-    @imports[each.scope].by_alias[alias].retain(slot => slot != source)
-    @scopes.bind(each.scope, alias, @external("{each.module}.{source.name}", each.location))
-  }
+  // The earlier of two has fewer slots behind it, or else it's in the circle that the other leads
+  // to.
+  found.sorted_by(((each, alias, source)) => {
+    behind = searched[source] else panic("a dead import has its slots")
+    (behind.size, not behind.has(Slot { scope: each.scope, name: alias }))
+  })
 }
 
 // Each external is defined once, where it's first named, so that all of its callers show together.
