@@ -18,6 +18,25 @@ test "only whole words are colored, by how they link" {
     == [run("é "), run("cents", linked), run("*"), run("rate", ambiguous), run("(prorate)")]
 }
 
+test "a name with punctuation in it, or beside it, is colored too" {
+  project = Driver.with_listing("""
+    module m m.lisp
+      function valid? 1
+      function valid? 2
+      function list 3
+      use valid? 9
+      use make-list 9
+      use list 9
+    """).project
+  expect colored(project, Location { file: FileId(0), line: 9 }, "valid? make-list→list") == [
+    run("valid?", ambiguous),
+    run(" "),
+    run("make-list", missing),
+    run("→"),
+    run("list", linked),
+  ]
+}
+
 test "Enter follows a line's only link, to the nearest definition, and b returns to that line" {
   var user = Driver.with_listing("""
     module m checkout.py
