@@ -1,3 +1,4 @@
+import random
 import /src/listing { FileId }
 import ./driver { Driver, down }
 
@@ -86,4 +87,26 @@ test "a word that two names on a line share never looks surer than either of the
   project = Driver.with_listing("{listing}\n {names[first]}\n {names[second]}").project
   expect colored(project, Location { file: FileId(0), line: 9 }, "f")
     == [run("f", styles[min(first, second)])]
+}
+
+const name_parts = ["a", "b", "é", "e\u{301}", "名", "_", "$", "1", "-", "?", "!", "'", "+", "→"]
+const separators = [" ", "(", ", ", "\t", "\u{a0}", "”", "、"]
+
+test "any name that a listing allows has its own color, and nothing else has one" (seed: u32) {
+  var rng = random.new(seed), listing = "module m m.c\n", styles = Map<Text, Style>()
+  var expected = List<Run>()
+  for _ in 0..=rng.below(6) {
+    name = List.filled_by(1 + rng.below(3), _ => name_parts[rng.below(name_parts.size)]).join("")
+    if not styles.has(name) {
+      count = rng.below(3)
+      styles[name] = [missing, linked, ambiguous][count]
+      listing.add(" function {name} 1\n".repeat(count) + " use {name} 9\n")
+    }
+
+    expected.extend([run(name, styles[name]), run(separators[rng.below(separators.size)])])
+  }
+
+  text = expected.map(each => each.text).join("")
+  project = Driver.with_listing(listing).project
+  expect colored(project, Location { file: FileId(0), line: 9 }, text) == expected
 }
