@@ -29,6 +29,8 @@ Names:
   doesn't have it, both mean c.f. In a circle of such imports, the first in the listing names it.
 - `a.b` is a use of b and not of a. It isn't found if a is a function or a variable, since a listing
   has no types for those, and it doesn't search a type's parents.
+- A listing has no columns, so a name is colored wherever its line has it, but not inside a longer
+  word or one of the line's longer names.
 - Names on one line that end in the same word share a color: yellow if any is ambiguous, and
   otherwise red if any isn't found.
 

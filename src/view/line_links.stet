@@ -1,4 +1,5 @@
 // What the names on a line of source link to: as colors in the source, and in words below it.
+import unicode
 import extra/term_ui as ui
 import extra/tui { Run, Style, StyledRange }
 import /src/listing { Location }
@@ -22,28 +23,50 @@ fn certainty_of(name: NameOnLine) -> Certainty {
   }
 }
 
-// A listing has no columns, so this colors each whole word that's spelled like one of its names. If
-// several are spelled alike, the least sure decides.
+// A listing has no columns, so this colors whatever is spelled like one of its names and isn't part
+// of a longer word or name. If several are spelled alike, the least sure decides.
 pub fn colored(project: Project, at: Location, text: Str) -> List<Run> {
   var styles = Map<Text, Style>(), ranges = List<StyledRange>(), start = 0
   for name in reverse project.names_on(at).sorted_by(each => Int(certainty_of(each))) {
     styles[name.text.cut_last('.').1 else name.text] = certainty_of(name).style
   }
 
-  for end in 0..=text.size {
-    if end < text.size and is_word_byte(text[end]) { continue }
-    if end > start and styles.get(text[start..end]) is some(style) {
-      ranges.push(StyledRange { start, end, style })
+  sizes = Set.of(styles.map((name, _) => name.size)).keys().sorted()
+  while start < text.size {
+    if longest_name(text, start, styles, sizes) is some(range) {
+      ranges.push(range)
+      start = range.end
+    } else {
+      start += 1
     }
-
-    start = end + 1
   }
 
   tui.styled_runs(text, ranges)
 }
 
-fn is_word_byte(byte: u8) -> Bool {
-  byte.is_letter() or byte.is_digit() or byte is '_' | '$' or byte >= 0x80
+// `sizes` has those of the names, in order, so that a line with many names isn't searched for each.
+fn longest_name(text: Str, start: Size, styles: Map<Text, Style>, sizes: [Int]) -> StyledRange? {
+  if not is_word_edge(text, start) { return none }
+
+  for size in reverse sizes {
+    end = start + size
+    if is_word_edge(text, end) and styles.get(text[start..end]) is some(style) {
+      return StyledRange { start, end, style }
+    }
+  }
+
+  none
+}
+
+// Whether this is a position between characters that doesn't split a word.
+fn is_word_edge(text: Str, at: Int) -> Bool {
+  var before = text.slice(0, at) else return false, after = text[at..]
+  not (is_in_word(before.next_back() else ' ') and is_in_word(after.next_char() else ' '))
+}
+
+fn is_in_word(c: Char) -> Bool {
+  if Int(c) < 0x80 { return c is 'a'..='z' | 'A'..='Z' | '0'..='9' | '_' | '$' }
+  unicode.is_printable(c) and not unicode.is_punctuation_or_symbol(c)
 }
 
 pub fn show(project: Project, at: Location?) {
