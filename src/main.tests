@@ -58,6 +58,12 @@ test "a mistake in the listing is reported with its line" {
   expect Log.lines == ["xref: demo/calls.xref:2: expected a line number, from 1 up"]
 }
 
+test "a listing that isn't UTF-8 is reported with the line that isn't" {
+  Fs.files["demo/calls.xref"] = concat(["module app app.py\n  function caf", [u8(0xe9)], " 1\n"])
+  expect main() == 1
+  expect Log.lines == ["xref: demo/calls.xref:2: this line isn't UTF-8 text"]
+}
+
 test "it says so if the listing is missing" {
   Fs.files.clear()
   expect main() == 1 and Log.lines.any(line => line.contains("no such file"))
