@@ -64,6 +64,24 @@ test "a listing that isn't UTF-8 is reported with the line that isn't" {
   expect Log.lines == ["xref: demo/calls.xref:2: this line isn't UTF-8 text"]
 }
 
+test "whatever bytes spoil a line of the listing, the report names that line" (damage: List<u8>) {
+  run_as_written()
+  lines = ["# A comment", "module app app.py", "  function greet 1", "    use greet 2", ""]
+  (spoiled, ending) = (each(0..lines.size), each("\n", "\r\n"))
+  var contents = List<u8>()
+  for at, line in lines {
+    added = if at == spoiled { damage.filter(byte => byte != '\n') } else { [] }
+    contents.extend(concat([line, added, ending]))
+  }
+
+  // If the damage is harmless, it gets as far as the terminal.
+  (Fs.files["demo/calls.xref"], Terminal.attached) = (contents, false)
+  expect main() == 1
+    and Log.lines is [report]
+    and (report.starts_with("xref: demo/calls.xref:{spoiled + 1}: ")
+      or report.starts_with("xref: can't use the terminal"))
+}
+
 test "it says so if the listing is missing" {
   Fs.files.clear()
   expect main() == 1 and Log.lines.any(line => line.contains("no such file"))
