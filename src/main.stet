@@ -49,7 +49,7 @@ fn run_on_screen(project: Project) -> ui.Ending {
   ending
 }
 
-fn read_listing(options: Options) -> Text { io.read_text(options.listing.path()) }
+fn read_listing(options: Options) -> List<u8> { io.read(options.listing.path()) }
 
 fn main() -> u8 {
   // Every source is looked for in the folder that the user gave.
@@ -60,8 +60,8 @@ fn main() -> u8 {
   }
 
   options = cli.read<Options>("xref") catch e { return cli.report(e) }
-  text = read_listing(options) catch e { return io.report(1, "xref: {e}") }
-  listing = parser.parse(text) catch e {
+  contents = read_listing(options) catch e { return io.report(1, "xref: {e}") }
+  listing = parser.parse(contents) catch e {
     return io.report(1, "xref: {options.listing}:{e.line_number}: {e.problem.message}")
   }
 

@@ -5,6 +5,7 @@ import ./listing {
 }
 
 pub table Problem | message: LogLine {
+  not_utf8        | "this line isn't UTF-8 text"
   unknown_word    | "expected module, type, function, variable, scope, entry, import or use"
   bad_module      | "expected `module NAME PATH`"
   bad_definition  | "expected a name and a line number"
@@ -30,16 +31,17 @@ type Parser {
   open: List<OpenScope> = [],
 }
 
-pub fn parse(text: Str) -> Listing {
+pub fn parse(contents: [u8]) -> Listing {
   var parser = Parser {}
-  for index, line in text.trim_prefix("\u{feff}").lines() {
+  for index, line in (contents.strip_prefix("\u{feff}") else contents).split('\n').list() {
     parser.read_line(line) catch problem { fail InvalidListing { line_number: index + 1, problem } }
   }
 
   parser.listing
 }
 
-fn Parser.read_line(edit self, line: Str) {
+fn Parser.read_line(edit self, bytes: [u8]) {
+  line = bytes.utf8() else fail Problem.not_utf8
   content = line.trim()
   if content.is_empty() or content.starts_with("#") { return }
 
