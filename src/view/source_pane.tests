@@ -15,3 +15,8 @@ test "after Tab, the keys move through the source" {
   expect user.press("{left}{left}{left}g").contains(`▶ 1 """A customer's cart."""`)
   expect user.press("{page_down}{page_down}").contains("▶25 return cents // people")
 }
+
+test "a source that's too short for its listing says so on the lines that it has, too" {
+  var user = Driver.with_listing("module m tax.py\n function f 3\n function g 90")
+  expect user.press("f\r").contains("The file ends before")
+}
