@@ -34,4 +34,4 @@ pub fn Mentions.on_line(self, at: Location) -> List<Mention> {
   entries[start..end].map(entry => entry.mention)
 }
 
-pub fn Mentions.last_line(self, file: FileId) -> Size { @by_file[file].last()?.line else 1 }
+pub fn Mentions.last_line(self, file: FileId) -> Size? { @by_file[file].last()?.line }

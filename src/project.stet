@@ -61,7 +61,13 @@ pub fn Project.has_entry_point(self) -> Bool {
 
 // If a source is missing or too short, the cursor can still go to each line that the listing names.
 pub fn Project.line_count(self, file: FileId) -> Size {
-  max(@sources[file].line_count(), @mentions.last_line(file))
+  max(@sources[file].line_count(), @mentions.last_line(file) else 1)
+}
+
+// Returns the last line that the listing names in a file, if its source doesn't have that line.
+pub fn Project.missing_line(self, file: FileId) -> Size? {
+  last = try @mentions.last_line(file)
+  if last > @sources[file].line_count() { last } else { none }
 }
 
 pub data NameOnLine { text: Text, candidates: List<DefinitionId>, is_definition: Bool = false }

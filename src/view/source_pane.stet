@@ -35,8 +35,8 @@ fn panel(project: Project, at: Location, first_column: Size, has_focus: Bool, ke
   ui.panel(title, width: :fill, border_style: border(has_focus), () => {
     match project.sources[at.file] {
       :unreadable(reason) => ui.text("Can't show this file: {reason}", style: missing)
-      :lines(lines) => if at.line > max(lines.size, 1) {
-        ui.text("The file ends before this line. Is the listing out of date?", style: missing)
+      :lines(_) => if project.missing_line(at.file) is some(line) {
+        ui.text("The file ends before line {line}. Is the listing out of date?", style: missing)
       }
     }
 

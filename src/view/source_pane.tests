@@ -7,7 +7,7 @@ test "it says so if a source is missing, or shorter than the listing says" {
   expect user.press("f").contains("Can't show this file: it's gone")
 
   screen = user.press("\x7fg")
-  expect screen.contains("The file ends before this line.") and screen.contains("▶90 ~")
+  expect screen.contains("The file ends before line 90.") and screen.contains("▶90 ~")
 }
 
 test "after Tab, the keys move through the source" {
