@@ -177,6 +177,7 @@ pub fn Tree.unfold(edit self, project: Project, node: Size) {
   claim @has_current_rows()
   claim if (old self).follows(project) { @follows(project) }
   claim if (old self).should_unfold(project, node) { @nodes[node].is_unfolded }
+  claim if (old self).repeated_ancestor(node) is not none { @nodes == old @nodes }
   claim @keeps(old self)
 
   @open(project, node)
@@ -219,6 +220,12 @@ pub fn Tree.unfold_all(edit self, project: Project, node: Size) {
 
 pub fn Tree.fold(edit self, node: Size) {
   claim @has_current_rows() and not @nodes[node].is_unfolded
+
+  // What was unfolded inside it, or anywhere else, is remembered.
+  claim @nodes.size == (old @nodes).size and every at, was in old @nodes {
+    @nodes[at] == Node { ..was, is_unfolded: was.is_unfolded and at != node }
+  }
+
   claim every project: Project {
     if (old self).follows(project) { @follows(project) }
   }
