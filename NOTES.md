@@ -6,6 +6,21 @@
   the use is ambiguous, and shows both.
 - **Is naming a function the same as calling it?** The spec has only "uses", so it is. A function
   that's passed as a callback has a caller, and is reached.
+- **Should a dotted name that isn't found keep a function off the unreached list?** It doesn't. With
+  `cart.add` on a variable, an inherited `Sub.add`, or `handler.call` on a function, `add` and
+  `handler` get no caller and are listed, though deleting them breaks the program. The alternative
+  is to make every method called `add` a candidate, and to count `a.b` as a use of a too.
+- **Does a method see its type's names without a dot?** It does, as in Java. In Python it wouldn't,
+  so a method `label` that calls the module's `label` is marked as recursion, and that function may
+  be listed as unreached. The alternative is a word in the listing for such a type.
+- **Does importing a function count as depending on it?** It doesn't, so one that's imported and
+  never used is unreached, though the import fails without it. The alternative is to show it as a
+  caller.
+- **Can `import *` from a module that isn't listed hide a name?** It can't, so a use links further
+  out, and looks sure. The alternative is to add an external candidate to each such use.
+- **Is an import in one of a module's files seen in the others?** It is, unlike in Go, so two files
+  that import different things under one name make it ambiguous. The alternative is a scope for each
+  file.
 
 ## Rules that must always hold
 1. A name takes me to the definition in the nearest scope around it, never to one that's hidden.
@@ -23,10 +38,11 @@ Names:
 - A module's name means something only where it's imported.
 - A module passes on what it imports, and imports may go round in a circle.
 - A name imported from a module that isn't listed, or that doesn't have it, is an *external*. It
-  hides outer scopes, has callers, and opens where it's first named. `import *` from a module that
+  hides outer scopes, has callers, and opens at a line that names it. `import *` from a module that
   isn't listed brings in nothing.
-- An external is passed on like any other name. If a imports f from b, and b imports it from a c that
-  doesn't have it, both mean c.f. In a circle of such imports, the first in the listing names it.
+- An external is passed on like any other name. If a imports f from b, and b imports it from a c
+  that doesn't have it, both mean c.f. In a circle of such imports, the first in the listing names
+  it.
 - `a.b` is a use of b and not of a. It isn't found if a is a function or a variable, since a listing
   has no types for those, and it doesn't search a type's parents.
 - A listing has no columns, so a name is colored wherever its line has it, but not inside a longer

@@ -49,6 +49,10 @@ Each row is one use, and the source shows its line. `? 1 of 2` marks one candida
 use, and `↻ recursion` a function that's already above it in the tree. In the source, a name is cyan
 if it's linked, yellow if it's ambiguous and red if it isn't found.
 
+A use that isn't found is nobody's caller, and reaches nothing. So before you delete a function
+that's listed as unreached, look for calls that the listing can't link, such as a method's through a
+variable.
+
 ## The listing
 
 A listing is UTF-8 text for any language, which you write by hand or with a script. A line that's
@@ -95,9 +99,9 @@ keys and the drawing.
   point leads to it, through uses, the definitions around reached code, the types in it and the
   modules that it imports.
 - **Recursion.** A row is found to be recursive exactly when a row on its path from the root has the
-  same definition. Such a row doesn't unfold, any other row that has links unfolds when it's asked
-  to, and unfolding one row or all of them always ends. How far `*` goes below its row is only
-  tested.
+  same definition. Asking such a row to unfold does nothing, any other row that has links unfolds
+  when it's asked to, and unfolding one row or all of them always ends. Which rows `*` unfolds below
+  its own is only tested.
 - **The trail.** A jump arrives on the line of the definition that was chosen, and records the place
   that's left just as it is, with its line and its unfolded rows. Going back, going forward or
   choosing a stop from the trail's list arrives at that stop, and changes or loses none.
@@ -111,8 +115,10 @@ Only tested:
 - Reading the listing's scopes and lines, following imports and dots, the names on each line and
   what Enter offers there, how far `*` unfolds, and each drawn row's line and marks. These are
   compared with a slow model on random programs.
-- Mistakes in a listing, finding names, the keys, the colors and the rest of the drawing. One test
-  presses random keys, and checks that going back or forward shows the very screen that was left.
+- Mistakes in a listing, which source is shown, finding names, the keys, the colors and the rest of
+  the drawing. One test presses random keys, and checks that going back or forward shows the very
+  screen that was left.
 
 A listing of Python's standard library, with a million lines, loads in half a second and takes about
-300 MB. One with 3,000 modules that all reach each other by `import *` takes 1 to 4 seconds.
+300 MB. One with 3,000 modules that all reach each other by `import *` takes 1 to 4 seconds. `*` is
+slow on a very long chain that another branch has unfolded already: 15 seconds for 100,000 calls.

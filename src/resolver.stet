@@ -187,7 +187,7 @@ fn Resolver.dead_imports(self, imports: [Import]) -> List<(Import, Text, Slot)> 
   })
 }
 
-// Each external is defined once, where it's first named, so that all of its callers show together.
+// Each external is defined only once, so that all of its callers show together.
 fn Resolver.external(edit self, name: Str, location: Location) -> DefinitionId {
   if @externals.get(name) is some(known) { return known }
 
