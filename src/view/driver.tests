@@ -56,4 +56,26 @@ pub fn Driver.select(edit self, keys: Str) -> Text {
   squeezed(ui.highlighted_text(@frame()))
 }
 
+// Returns the rows in the left column's pane that has this title.
+pub fn Driver.pane(edit self, title: Str) -> List<Text> {
+  screen = @frame().text()
+  lines = screen.lines()
+  top = lines.find_where(line => line.starts_with("╭ {title}")) else panic("no such pane shows")
+  var rows = List<Text>()
+  for line in lines[top + 1..] {
+    inner = line.strip_prefix("│") else break
+    rows.push(squeezed(inner.cut_text("││").0))
+  }
+
+  rows.filter(row => not row.is_empty())
+}
+
+// Returns the rows that `u` lists. A name has to be open.
+pub fn Driver.unreached(edit self) -> List<Text> {
+  _ = @press("u")
+  rows = @pane("Unreached")
+  _ = @press(escape)
+  rows
+}
+
 fn squeezed(text: Str) -> Text { text.words().list().join(" ") }
