@@ -197,8 +197,8 @@ pub fn Program.kind(self, meaning: Str) -> Text {
   if @modules.has(meaning) { "module" } else { "" }
 }
 
-// A name on a line, and its sorted candidates.
-pub data Meant { line: Line, name: Text, candidates: List<Text> }
+// A name on a line, its sorted candidates, and those of them that are guesses.
+pub data Meant { line: Line, name: Text, candidates: List<Text>, guesses: List<Text> = [] }
 
 // Returns each definition, import and use.
 pub fn Program.names(self) -> List<Meant> {
@@ -208,18 +208,40 @@ pub fn Program.names(self) -> List<Meant> {
     :define(_, name) => Meant { line, name, candidates: [line.defined()] }
     :import_all(name) if @modules.has(name) => Meant { line, name, candidates: [name] }
     :import_all(name) => Meant { line, name, candidates: ["?{name}"] }
-    :use(name) | :import_module(_, name) | :import_member(_, _, name) => {
-      candidates = Set.of(@candidates(facts, line.scope, name)).keys().sorted()
-      Meant { line, name, candidates }
-    }
+    :use(name) | :import_module(_, name) | :import_member(_, _, name) => @meant(facts, line, name)
   })
 }
 
 pub fn Program.uses(self) -> List<Meant> { @names().filter(each => each.line.statement is :use(_)) }
 
-fn Program.candidates(self, facts: Facts, scope: Str, name: Str) -> List<Text> {
+fn Program.meant(self, facts: Facts, line: Line, name: Str) -> Meant {
+  found = Set.of(@found(facts, line.scope, name)).keys()
+  guesses = @methods_to_guess(facts, line, name).filter(method => not found.has(method))
+  Meant { line, name, candidates: (found + guesses).sorted(), guesses }
+}
+
+// Returns every method of the last name, if what's before its dot doesn't settle which is meant.
+fn Program.methods_to_guess(self, facts: Facts, line: Line, name: Str) -> List<Text> {
+  (front, some(last)) = name.cut_last('.') else return []
+  owners = @meant(facts, line, front).candidates
+  is_unsettled = owners.is_empty() or owners.any(owner => match @kind(owner) {
+    "variable" | "function" => true
+    "type" => meanings(facts, owner, last).is_empty()
+    else => false
+  })
+
+  if not is_unsettled { return [] }
+
+  @lines
+    .filter(each => each.statement == :define("function", last))
+    .filter(each => @kind(@owner(each.scope)) == "type")
+    .map(each => each.defined())
+}
+
+// Returns what a name means without guessing.
+fn Program.found(self, facts: Facts, scope: Str, name: Str) -> List<Text> {
   if name.cut_last('.') is (front, some(last)) {
-    return @candidates(facts, scope, front).flat_map(owner => {
+    return @found(facts, scope, front).flat_map(owner => {
       if owner.starts_with("?") { return List.filled(1, "{owner}.{last}") }
       if @kind(owner) is "module" | "type" { meanings(facts, owner, last) } else { [] }
     })
@@ -227,7 +249,7 @@ fn Program.candidates(self, facts: Facts, scope: Str, name: Str) -> List<Text> {
 
   here = meanings(facts, scope, name)
   (outer, inner) = scope.cut_last('/')
-  if here.is_empty() and inner is not none { @candidates(facts, outer, name) } else { here }
+  if here.is_empty() and inner is not none { @found(facts, outer, name) } else { here }
 }
 
 // Returns the meaning of the explorer's definition with this number and name. Externals come last.
@@ -281,6 +303,8 @@ test "the random programs have the cases that are easy to get wrong" {
       if not use.candidates.any(meaning => program.definitions.has(meaning)) { continue }
 
       if use.candidates.size > 1 { seen.add("an ambiguous use") }
+      if use.guesses.size == use.candidates.size { seen.add("only guesses") }
+      if 0 < use.guesses.size < use.candidates.size { seen.add("some guesses") }
       if use.name.count(".") == 2 { seen.add("two dots") }
       if modules.has(use.name.cut('.').0) { seen.add("an import with no as") }
       for line in program.lines {
@@ -301,6 +325,8 @@ test "the random programs have the cases that are easy to get wrong" {
     "a module's other file",
     "an ambiguous use",
     "an import with no as",
+    "only guesses",
+    "some guesses",
     "two dots",
     "two uses on a line",
   ]

@@ -64,6 +64,27 @@ test "with no entry point, nothing is reached" {
   expect unreached("module m m.c\n  function f 1\n    use f 2") == ["m.f"]
 }
 
+// What's before a dot could be anything when the program runs, unless it's a module.
+test "no method is unreached if an entry point may call it" (seed: u32) {
+  program = model.random_program(seed)
+  (before, name) = (each("unknown", "value", "callback", "Heir", "Heir.field"), each("f", "g"))
+  caller = """
+    module caller caller.src
+      entry
+      variable value 1
+      function callback 2
+      type Heir 3
+        variable field 4
+      use {before}.{name} 5
+    """
+  resolved = resolver.resolve(parser.parse(program.text + caller))
+  for id in unreached_functions(resolved) {
+    outer = resolved.listing.container(id) else panic("a function is inside something")
+    expect resolved.listing.definitions[id].name != name
+      or resolved.listing.definitions[outer].kind is not :type
+  }
+}
+
 test "the unreached functions are the model's" (seed: u32) {
   program = model.random_program(seed)
   resolved = resolver.resolve(parser.parse(program.text))
