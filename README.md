@@ -49,9 +49,22 @@ Each row is one use, and the source shows its line. `? 1 of 2` marks one candida
 use, and `↻ recursion` a function that's already above it in the tree. In the source, a name is cyan
 if it's linked, yellow if it's ambiguous and red if it isn't found.
 
-A use that isn't found is nobody's caller, and reaches nothing. So before you delete a function
-that's listed as unreached, look for calls that the listing can't link, such as a method's through a
-variable.
+A listing can't say which method `cart.add` means on a variable, or `Sub.add` if it's inherited. So
+when what's before a dot isn't found, or may be a variable, a function, or a type that lacks the next
+name, every method of that name in the listing is a *guess*. A method is a function whose nearest
+enclosing definition is a type. A guess counts like any other candidate.
+
+## Limits
+- A guess goes by name alone. So it may show a caller that never calls, or keep a dead method off
+  the unreached list.
+- Only methods are guessed, and only after a dot. A use with no candidate is not found, is nobody's
+  caller and reaches nothing. So before you delete an unreached function, look for calls that the
+  listing can't link, such as one through a variable that holds its module, or an inherited method's
+  with no dot.
+- `import *` from a module that isn't listed hides nothing, so a use may link further out, and look
+  surer than it is.
+- A module's files share their imports, unlike in Go. Two that import different things under one
+  name make it ambiguous.
 
 ## The listing
 

@@ -1,15 +1,28 @@
 // Who calls each definition, and what it calls.
 import ./listing { DefinitionId, UseId }
-import ./resolver { Resolved }
+import ./resolver { Meaning, Resolved }
 
 pub type Direction = callers | callees
 
+// The line that a link comes from. It's a guess if the use may only mean the callee by guessing.
+pub type Origin = use(UseId) | guess(UseId)
+
 // A use, and the definition at its far end: the one that has it among callers, and one that it may
 // mean among callees. A callee has none if its name wasn't found.
-pub data Link { use: UseId, definition: DefinitionId? }
+pub data Link { origin: Origin, definition: DefinitionId? }
 
-// Both lists are indexed by a DefinitionId, and hold uses in the listing's order.
-pub type Calls { uses_of: List<List<UseId>>, uses_in: List<List<UseId>> }
+// Each of these holds uses in the listing's order, and the lists are indexed by a DefinitionId.
+pub type Calls {
+  uses_of: List<List<UseId>>,  // without guesses
+  uses_in: List<List<UseId>>,
+  uses_guessing: Map<Text, List<UseId>>,
+}
+
+pub fn Origin.use_id(self) -> UseId {
+  match self {
+    :use(id) | :guess(id) => id
+  }
+}
 
 // Whether `link` belongs among a definition's callers or callees. This is the rule, with no index.
 pub spec fn is_link(
@@ -18,28 +31,57 @@ pub spec fn is_link(
   direction: Direction,
   link: Link,
 ) -> Bool {
-  user = user_of(resolved, link.use) else return false
-  candidates = resolved.candidates.items.get(Int(link.use)) else return false
-  if direction is :callers { return candidates.has(id) and link.definition == user }
+  (:use(use) | :guess(use)) = link.origin
+  user = user_of(resolved, use) else return false
+  meaning = resolved.meanings.items.get(Int(use)) else return false
+  is_guess = link.origin is :guess(_)
+  if direction is :callers {
+    return link.definition == user and is_candidate(resolved, meaning, id, is_guess)
+  }
+
   if user != id { return false }
 
-  callee = link.definition else return candidates.is_empty()
-  candidates.has(callee) and any each in candidates {
-    resolved.listing.definitions.get(Int(each))?.kind is not some(:variable)
+  callee = link.definition
+    else return not is_guess
+      and every each: DefinitionId { not meaning.allows(resolved.listing, each) }
+
+  is_candidate(resolved, meaning, callee, is_guess) and any each: DefinitionId {
+    meaning.allows(resolved.listing, each)
+      and resolved.listing.definitions.get(Int(each))?.kind is not some(:variable)
   }
 }
 
-// Whether both lists have exactly the uses that they should.
+// A candidate is a guess exactly when it wasn't found.
+spec fn is_candidate(
+  resolved: Resolved,
+  meaning: Meaning,
+  id: DefinitionId,
+  is_guess: Bool,
+) -> Bool {
+  meaning.allows(resolved.listing, id) and is_guess == not meaning.found.has(id)
+}
+
+// Whether each index has exactly the uses that it should.
 pub spec fn Calls.indexes(self, resolved: Resolved) -> Bool {
   count = resolved.listing.definitions.size
   if @uses_of.size != count or @uses_in.size != count { return false }
 
-  every use: UseId, id: DefinitionId {
-    if Int(id) < count {
-      is_use_of = user_of(resolved, use) is not none and may_mean(resolved, use, id)
-      @uses_of[Int(id)].has(use) == is_use_of
-        and @uses_in[Int(id)].has(use) == (user_of(resolved, use) == id)
+  meanings = resolved.meanings.items
+  meanings.size == resolved.listing.uses.size
+    and (every at in 0..meanings.size { user_of(resolved, UseId(at)) is not none })
+    and are_by_guessed_name(@uses_guessing, meanings)
+    and every use: UseId, id: DefinitionId {
+      if Int(id) < count {
+        @uses_of[Int(id)].has(use) == (meanings.get(Int(use)) is some(each) and each.found.has(id))
+          and @uses_in[Int(id)].has(use) == (user_of(resolved, use) == id)
+      }
     }
+}
+
+spec fn are_by_guessed_name(uses: Map<Text, List<UseId>>, meanings: [Meaning]) -> Bool {
+  every name: Text, use: UseId {
+    (uses.get(name) is some(ids) and ids.has(use))
+      == (meanings.get(Int(use)) is some(meaning) and meaning.guessed_name == name)
   }
 }
 
@@ -48,12 +90,8 @@ spec fn user_of(resolved: Resolved, id: UseId) -> DefinitionId? {
   resolved.listing.scopes.get(Int(use.scope))?.owner
 }
 
-spec fn may_mean(resolved: Resolved, use: UseId, id: DefinitionId) -> Bool {
-  resolved.candidates.items.get(Int(use)) is some(candidates) and candidates.has(id)
-}
-
 pub fn Calls.new(resolved: Resolved) -> Calls {
-  require resolved.candidates.items.size == resolved.listing.uses.size
+  require resolved.meanings.items.size == resolved.listing.uses.size
 
   claim result.indexes(resolved)
 
@@ -69,31 +107,32 @@ pub fn Calls.new(resolved: Resolved) -> Calls {
     uses_in[Int(listing.user(id))].push(id)
   }
 
-  Calls { uses_of: uses_of_each(listing.definitions.size, resolved.candidates.items), uses_in }
+  meanings = resolved.meanings.items
+  uses_of = uses_of_each(listing.definitions.size, meanings)
+  Calls { uses_of, uses_in, uses_guessing: by_guessed_name(meanings) }
 }
 
-// Turns the candidates of each use into the uses of each definition.
-fn uses_of_each(definition_count: Size, candidates: [List<DefinitionId>]) -> List<List<UseId>> {
+// Turns what was found for each use into the uses of each definition.
+fn uses_of_each(definition_count: Size, meanings: [Meaning]) -> List<List<UseId>> {
   claim result.size == definition_count
 
-  // A use is among a definition's callers exactly when it may mean that definition.
   claim every use: UseId, target: DefinitionId {
     if Int(target) < definition_count {
       result[Int(target)].has(use)
-        == (Int(use) < candidates.size and candidates[Int(use)].has(target))
+        == (Int(use) < meanings.size and meanings[Int(use)].found.has(target))
     }
   }
 
   var uses_of = List.filled(definition_count, List<UseId>())
-  for at, targets in candidates {
-    for done, each in targets {
+  for at, meaning in meanings {
+    for done, each in meaning.found {
       invariant every use: UseId, target: DefinitionId {
         if Int(target) < definition_count {
           uses_of[Int(target)].has(use)
             == if Int(use) == at {
-              targets[..done].has(target)
+              meaning.found[..done].has(target)
             } else {
-              Int(use) < at and candidates[Int(use)].has(target)
+              Int(use) < at and meanings[Int(use)].found.has(target)
             }
         }
       }
@@ -105,14 +144,36 @@ fn uses_of_each(definition_count: Size, candidates: [List<DefinitionId>]) -> Lis
   uses_of
 }
 
+fn by_guessed_name(meanings: [Meaning]) -> Map<Text, List<UseId>> {
+  claim are_by_guessed_name(result, meanings)
+
+  var uses = Map<Text, List<UseId>>()
+  for at, meaning in meanings {
+    invariant are_by_guessed_name(uses, meanings[..at])
+
+    if meaning.guessed_name is some(name) { uses.get_or_insert(name, []).push(UseId(at)) }
+  }
+
+  uses
+}
+
+// The guesses come last.
 pub fn Calls.links(self, resolved: Resolved, id: DefinitionId, direction: Direction) -> List<Link> {
   proved require @indexes(resolved)
 
   claim every link: Link { result.has(link) == is_link(resolved, id, direction, link) }
 
   match direction {
-    :callers => @uses_of[Int(id)].map(use => Link { use, definition: resolved.listing.user(use) })
-    :callees => @uses_in[Int(id)].flat_map(use => callee_links(resolved, use))
+    :callers => {
+      guesses = @uses_of_name(resolved, id).filter(use => not resolved.meanings[use].found.has(id))
+      @uses_of[Int(id)].map(use => caller_link(resolved, :use(use)))
+        + guesses.map(use => caller_link(resolved, :guess(use)))
+    }
+    :callees => {
+      uses = @uses_in[Int(id)]
+      uses.flat_map(use => found_callees(resolved, use))
+        + uses.flat_map(use => guessed_callees(resolved, use))
+    }
   }
 }
 
@@ -122,33 +183,36 @@ pub fn Calls.has_links(self, resolved: Resolved, id: DefinitionId, direction: Di
 
   claim result == any link: Link { is_link(resolved, id, direction, link) }
 
-  prove every use in @uses_of.get(Int(id)) else [] {
-    is_link(resolved, id, :callers, Link { use, definition: resolved.listing.user(use) })
-  }
-
-  prove every use in @uses_in.get(Int(id)) else [] {
-    if resolved.candidates.items.get(Int(use)) is some(candidates) and is_callee(resolved, use) {
-      is_link(resolved, id, :callees, Link { use, definition: candidates.first() })
-    }
-  }
-
   match direction {
-    :callers => not @uses_of[Int(id)].is_empty()
+    :callers => not @uses_of[Int(id)].is_empty() or not @uses_of_name(resolved, id).is_empty()
     :callees => @uses_in[Int(id)].any(use => is_callee(resolved, use))
   }
 }
 
-fn callee_links(resolved: Resolved, use: UseId) -> List<Link> {
-  if not is_callee(resolved, use) { return [] }
+// Returns the uses that may mean a method because they may mean any method of its name.
+fn Calls.uses_of_name(self, resolved: Resolved, id: DefinitionId) -> [UseId] {
+  if not resolved.listing.is_method(id) { return [] }
+  @uses_guessing.get(resolved.listing.definitions[id].name) else []
+}
 
-  candidates = resolved.candidates[use]
-  if candidates.is_empty() { return [Link { use, definition: none }] }
-  candidates.map(id => Link { use, definition: id })
+fn caller_link(resolved: Resolved, origin: Origin) -> Link {
+  Link { origin, definition: resolved.listing.user(origin.use_id()) }
+}
+
+fn found_callees(resolved: Resolved, use: UseId) -> List<Link> {
+  if not is_callee(resolved, use) { return [] }
+  if resolved.candidate_count(use) == 0 { return [Link { origin: :use(use), definition: none }] }
+  resolved.meanings[use].found.map(id => Link { origin: :use(use), definition: id })
+}
+
+fn guessed_callees(resolved: Resolved, use: UseId) -> List<Link> {
+  resolved.guesses(use).map(id => Link { origin: :guess(use), definition: id })
 }
 
 // A use that can only mean a variable is left out, since those would bury the calls.
 fn is_callee(resolved: Resolved, use: UseId) -> Bool {
-  candidates = resolved.candidates[use]
-  candidates.is_empty()
-    or candidates.any(id => resolved.listing.definitions[id].kind is not :variable)
+  found = resolved.meanings[use].found
+  found.is_empty()
+    or not resolved.namesakes(use).is_empty()
+    or found.any(id => resolved.listing.definitions[id].kind is not :variable)
 }

@@ -24,7 +24,7 @@ fn lines(name: Str, direction: Direction) -> List<(Int, Int?)> {
   at = definitions.find_where(definition => definition.name == name) else panic("no such name")
   Calls.new(resolved).links(resolved, DefinitionId(at), direction).map(link => {
     far_line = link.definition.map(id => Int(resolved.listing.definitions[id].location.line))
-    (Int(resolved.listing.uses[link.use].location.line), far_line)
+    (Int(resolved.listing.uses[link.origin.use_id()].location.line), far_line)
   })
 }
 
@@ -53,10 +53,11 @@ test "a function's callers are the definitions that have it as a callee" (seed: 
     var expected = List<Link>()
     for caller: DefinitionId, _ in resolved.listing.definitions {
       for link in calls.links(resolved, caller, :callees) {
-        if link.definition == id { expected.push(Link { use: link.use, definition: caller }) }
+        if link.definition == id { expected.push(Link { ..link, definition: caller }) }
       }
     }
 
-    expect calls.links(resolved, id, :callers) == expected.sorted_by(link => link.use)
+    expect calls.links(resolved, id, :callers)
+      == expected.sorted_by(link => (link.origin is :guess(_), link.origin.use_id()))
   }
 }

@@ -55,6 +55,12 @@ pub fn Listing.container(self, id: DefinitionId) -> DefinitionId? {
   @scopes[try @definitions[id].scope].owner
 }
 
+pub fn Listing.is_method(self, id: DefinitionId) -> Bool {
+  @definitions[id].kind is :function
+    and @container(id) is some(outer)
+    and @definitions[outer].kind is :type
+}
+
 pub fn Listing.module_body(self, name: Str) -> ScopeId? {
   @definitions[try @modules.get(name)].body
 }
@@ -74,6 +80,16 @@ pub spec fn Listing.defines(self, scope: ScopeId, name: Str, id: DefinitionId) -
   @definitions.get(Int(id)) is some(definition)
     and definition.scope == scope
     and definition.name == name
+}
+
+// Whether `id` is a function of this name whose nearest enclosing definition is a type.
+pub spec fn Listing.has_method(self, name: Str, id: DefinitionId) -> Bool {
+  definition = @definitions.get(Int(id)) else return false
+  scope = definition.scope else return false
+  owner = @scopes.get(Int(scope))?.owner else return false
+  definition.name == name
+    and definition.kind is :function
+    and @definitions.get(Int(owner))?.kind is some(:type)
 }
 
 // Whether this very scope has an import of this name, or an `import *`.

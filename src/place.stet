@@ -54,8 +54,8 @@ pub fn Place.selected_node(self) -> read Node {
 
 // A row stands for a use, apart from the root's.
 pub fn location_of(project: Project, tree: Tree, node: Node) -> Location {
-  if node.use is some(use) {
-    project.use(use).location
+  if node.origin is some(origin) {
+    project.use(origin.use_id()).location
   } else {
     project.definition(tree.root).location
   }

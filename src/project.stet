@@ -39,7 +39,7 @@ pub fn Project.definition(self, id: DefinitionId) -> read Definition {
 }
 
 pub fn Project.use(self, id: UseId) -> read Use { @resolved.listing.uses[id] }
-pub fn Project.candidates(self, id: UseId) -> [DefinitionId] { @resolved.candidates[id] }
+pub fn Project.candidates(self, id: UseId) -> List<DefinitionId> { @resolved.candidates(id) }
 
 pub fn Project.links(self, id: DefinitionId, direction: Direction) -> List<Link> {
   claim every link: Link {

@@ -2,23 +2,49 @@
 // reached.
 import graph
 import ./listing { DefinitionId, Listing, ScopeId }
-import ./resolver { Resolved }
+import ./resolver { Meaning, Resolved }
 
 part proofs/reach
 
-// For each definition, those that are reached if it is.
-type Successors = List<List<DefinitionId>>
+// Guesses lead to a name, and that to its methods, so the search doesn't pair each use with each.
+type Target = definition(DefinitionId) | methods_named(Text)
 
-spec fn leads(successors: Successors, from: DefinitionId, to: DefinitionId) -> Bool {
+// For each definition, what's reached if it is.
+type Successors = List<List<Target>>
+
+spec fn leads(successors: Successors, from: DefinitionId, to: Target) -> Bool {
   successors.get(Int(from)) is some(next) and next.has(to)
 }
 
-// Whether code in `from` has a use that may mean `to`.
+spec fn is_step(resolved: Resolved, successors: Successors, from: Target, to: Target) -> Bool {
+  match from {
+    :definition(id) => leads(successors, id, to)
+    :methods_named(name) => to is :definition(id) and resolved.listing.has_method(name, id)
+  }
+}
+
+spec fn is_target_of(meaning: Meaning, target: Target) -> Bool {
+  match target {
+    :definition(id) => meaning.found.has(id)
+    :methods_named(name) => meaning.guessed_name == name
+  }
+}
+
+// Whether code in `from` has a use with this target.
+spec fn has_target(resolved: Resolved, from: DefinitionId, to: Target) -> Bool {
+  any at, use in resolved.listing.uses {
+    is_code_of(resolved.listing, use.scope, from)
+      and resolved.meanings.items.get(at) is some(meaning)
+      and is_target_of(meaning, to)
+  }
+}
+
+// Whether code in `from` has a use that may mean `to`, even by a guess.
 spec fn may_call(resolved: Resolved, from: DefinitionId, to: DefinitionId) -> Bool {
   any at, use in resolved.listing.uses {
     is_code_of(resolved.listing, use.scope, from)
-      and resolved.candidates.items.get(at) is some(candidates)
-      and candidates.has(to)
+      and resolved.meanings.items.get(at) is some(meaning)
+      and meaning.allows(resolved.listing, to)
   }
 }
 
@@ -74,32 +100,33 @@ pub fn unreached_functions(resolved: Resolved) -> List<DefinitionId> {
   live = reached(resolved)
   var functions = List<DefinitionId>()
   for id: DefinitionId, definition in resolved.listing.definitions {
-    if definition.kind is :function and not live.has(id) { functions.push(id) }
+    if definition.kind is :function and not live.has(:definition(id)) { functions.push(id) }
   }
 
   functions
 }
 
-fn reached(resolved: Resolved) -> Set<DefinitionId> {
-  claim every id: DefinitionId { result.has(id) == is_reached(resolved, id) }
+fn reached(resolved: Resolved) -> Set<Target> {
+  claim every id: DefinitionId { result.has(:definition(id)) == is_reached(resolved, id) }
 
   // Every entry point is reached, and so is everything that a use in reached code may mean.
   claim every at, definition in resolved.listing.definitions {
-    if definition.is_entry { result.has(DefinitionId(at)) }
+    if definition.is_entry { result.has(:definition(DefinitionId(at))) }
   }
 
   claim every at, use in resolved.listing.uses {
-    if result.has(resolved.listing.scopes[use.scope].owner) {
-      every candidate in resolved.candidates.items[at] { result.has(candidate) }
+    if result.has(:definition(resolved.listing.scopes[use.scope].owner)) {
+      every id: DefinitionId {
+        if resolved.meanings.items[at].allows(resolved.listing, id) { result.has(:definition(id)) }
+      }
     }
   }
 
   successors = with_uses(resolved, loaded_by_each(resolved.listing))
-  live = search(entries(resolved.listing), successors)
-  prove is_closed(resolved, live)
+  live = search(resolved, entries(resolved.listing), successors)
   prove every other: Set<DefinitionId> {
     if is_closed(resolved, other) {
-      every id in live.keys() { other.has(id) }
+      every target in live.keys() { covers(resolved.listing, other, target) }
     }
   } by {
     is_least(resolved, successors, live.keys(), other, live.size)
@@ -108,104 +135,107 @@ fn reached(resolved: Resolved) -> Set<DefinitionId> {
   live
 }
 
-fn search(starts: [DefinitionId], successors: Successors) -> Set<DefinitionId> {
-  require starts.all(id => Int(id) < successors.size)
-  require successors.all(next => next.all(id => Int(id) < successors.size))
-
-  claim every id in starts { result.has(id) }
-  claim every from: DefinitionId, to: DefinitionId {
-    if result.has(from) and leads(successors, from, to) { result.has(to) }
+fn search(resolved: Resolved, starts: [Target], successors: Successors) -> Set<Target> {
+  claim every start in starts { result.has(start) }
+  claim every from: Target, to: Target {
+    if result.has(from) and is_step(resolved, successors, from, to) { result.has(to) }
   }
 
-  claim every at, id in result.keys() {
-    starts.has(id) or any earlier in 0..at { leads(successors, result.keys()[earlier], id) }
+  claim every at, target in result.keys() {
+    starts.has(target) or any earlier in 0..at {
+      is_step(resolved, successors, result.keys()[earlier], target)
+    }
   }
 
-  found = graph.reachable(starts, id => successors[Int(id)])
-  prove every count in 0..=found.size {
-    every at in 0..count { Int(found.keys()[at]) < successors.size }
-  }
-
-  found
+  graph.reachable(starts, target => match target {
+    :definition(id) => successors[Int(id)]
+    :methods_named(name) => resolved.methods.named(name).map(id => Target.definition(id))
+  })
 }
 
-fn entries(listing: Listing) -> List<DefinitionId> {
-  claim every id in result { is_entry(listing, id) }
+fn entries(listing: Listing) -> List<Target> {
+  claim every target in result { target is :definition(id) and is_entry(listing, id) }
   claim every at, definition in listing.definitions {
-    if definition.is_entry { result.has(DefinitionId(at)) }
+    if definition.is_entry { result.has(:definition(DefinitionId(at))) }
   }
 
-  var entries = List<DefinitionId>()
+  var entries = List<Target>()
   for at, definition in listing.definitions {
-    if definition.is_entry { entries.push(DefinitionId(at)) }
+    if definition.is_entry { entries.push(:definition(DefinitionId(at))) }
   }
 
   entries
 }
 
 fn with_uses(resolved: Resolved, take successors: Successors) -> Successors {
-  require resolved.candidates.items.size == resolved.listing.uses.size
+  require resolved.meanings.items.size == resolved.listing.uses.size
   require resolved.listing.uses.all(use => Int(use.scope) < resolved.listing.scopes.size)
 
-  claim every at, use in resolved.listing.uses {
-    every candidate in resolved.candidates.items[at] {
-      result[Int(resolved.listing.scopes[use.scope].owner)].has(candidate)
-    }
-  }
-
   claim result.size == (old successors).size
-  claim every from: DefinitionId, to: DefinitionId {
-    leads(result, from, to) == (leads(old successors, from, to) or may_call(resolved, from, to))
+  claim every from: DefinitionId, to: Target {
+    leads(result, from, to) == (leads(old successors, from, to) or has_target(resolved, from, to))
   }
 
   for at, use in resolved.listing.uses {
-    invariant every from: DefinitionId, to: DefinitionId {
+    invariant every from: DefinitionId, to: Target {
       leads(successors, from, to)
         == (leads(old successors, from, to) or any done in 0..at {
           is_code_of(resolved.listing, resolved.listing.uses[done].scope, from)
-            and resolved.candidates.items[done].has(to)
+            and is_target_of(resolved.meanings.items[done], to)
         })
     }
 
-    successors[Int(resolved.listing.scopes[use.scope].owner)].extend(resolved.candidates.items[at])
+    user = resolved.listing.scopes[use.scope].owner
+    successors[Int(user)].extend(targets_of(resolved.meanings.items[at]))
   }
 
   successors
 }
 
+fn targets_of(meaning: Meaning) -> List<Target> {
+  claim every target: Target { result.has(target) == is_target_of(meaning, target) }
+
+  var targets = meaning.found.map(id => Target.definition(id))
+  if meaning.guessed_name is some(name) { targets.push(:methods_named(name)) }
+  targets
+}
+
 // The code at the top of a module or a type runs when it's loaded, though nothing calls it. So a
 // definition reaches the one around it and the types inside it, and an import reaches its module.
 fn loaded_by_each(listing: Listing) -> Successors {
-  claim every from: DefinitionId, to: DefinitionId {
-    leads(result, from, to) == loads(listing, from, to)
+  claim every from: DefinitionId, target: Target {
+    leads(result, from, target) == (target is :definition(to) and loads(listing, from, to))
   }
 
-  var loaded = List.filled(listing.definitions.size, List<DefinitionId>())
+  var loaded = List.filled(listing.definitions.size, List<Target>())
   for id: DefinitionId, definition in listing.definitions {
-    invariant every from: DefinitionId, to: DefinitionId {
-      leads(loaded, from, to)
-        == ((Int(from) < Int(id) and is_inside(listing, from, to))
-          or (Int(to) < Int(id)
-            and is_inside(listing, to, from)
-            and listing.definitions[to].kind is :type))
+    invariant every from: DefinitionId, target: Target {
+      leads(loaded, from, target)
+        == (target is :definition(to)
+          and ((Int(from) < Int(id) and is_inside(listing, from, to))
+            or (Int(to) < Int(id)
+              and is_inside(listing, to, from)
+              and listing.definitions[to].kind is :type)))
     }
 
     outer = listing.container(id) else continue
-    loaded[Int(id)].push(outer)
-    if definition.kind is :type { loaded[Int(outer)].push(id) }
+    loaded[Int(id)].push(:definition(outer))
+    if definition.kind is :type { loaded[Int(outer)].push(:definition(id)) }
   }
 
   spec nested = loaded
   for at, each in listing.imports {
-    invariant every from: DefinitionId, to: DefinitionId {
-      leads(loaded, from, to)
-        == (leads(nested, from, to) or any done in listing.imports[..at] {
-          is_code_of(listing, done.scope, from) and listing.modules.get(done.module) == to
+    invariant every from: DefinitionId, target: Target {
+      leads(loaded, from, target)
+        == (leads(nested, from, target) or any done in listing.imports[..at] {
+          is_code_of(listing, done.scope, from)
+            and target is :definition(to)
+            and listing.modules.get(done.module) == to
         })
     }
 
     module = listing.modules.get(each.module) else continue
-    loaded[Int(listing.scopes[each.scope].owner)].push(module)
+    loaded[Int(listing.scopes[each.scope].owner)].push(:definition(module))
   }
 
   loaded

@@ -1,15 +1,53 @@
 // Links each use to the definitions that it may mean, through scopes, imports and dots.
 import ./listing { Definition, DefinitionId, Import, Listing, Location, ScopeId, Use, UseId }
+import ./methods { Methods }
 import ./scopes { Scopes }
 import ./wildcards { Wildcards }
 
 part proofs/resolver
 
-// `listing` has gained a definition for each external. Candidates are in the listing's order.
-pub data Resolved {
-  listing: Listing,
-  candidates: SideTable<UseId, List<DefinitionId>>,
-  imported: List<List<DefinitionId>>,  // For each import, what its `written_name` may mean.
+// What a use may mean: the definitions that were found, in the listing's order, and as guesses the
+// other methods of `guessed_name`. Those are kept only as a name, since thousands of uses may each
+// mean thousands of methods.
+pub data Meaning { found: List<DefinitionId>, guessed_name: Text? = none }
+
+// `listing` has gained a definition for each external.
+pub type Resolved {
+  pub readonly listing: Listing,
+  pub readonly methods: Methods,
+  pub readonly meanings: SideTable<UseId, Meaning>,
+
+  // For each import, what its `written_name` may mean.
+  pub readonly imported: List<List<DefinitionId>>,
+}
+  claim @methods.indexes(@listing)
+
+// Whether `id` is a candidate, by a guess or not.
+pub spec fn Meaning.allows(self, listing: Listing, id: DefinitionId) -> Bool {
+  @found.has(id) or (@guessed_name is some(name) and listing.has_method(name, id))
+}
+
+// Returns all of a use's candidates, in the listing's order.
+pub fn Resolved.candidates(self, use: UseId) -> List<DefinitionId> {
+  claim every id: DefinitionId { result.has(id) == @meanings[use].allows(@listing, id) }
+
+  in_order(@meanings[use].found + @namesakes(use))
+}
+
+// The same as the size of `candidates`, but without making them.
+pub fn Resolved.candidate_count(self, use: UseId) -> Size {
+  namesakes = @namesakes(use)
+  namesakes.size + @meanings[use].found.count(id => not namesakes.has(id))
+}
+
+// Returns the candidates that weren't found without guessing.
+pub fn Resolved.guesses(self, use: UseId) -> List<DefinitionId> {
+  @namesakes(use).filter(id => not @meanings[use].found.has(id))
+}
+
+// Returns the methods of a use's guessed name, some of which may have been found too.
+pub fn Resolved.namesakes(self, use: UseId) -> [DefinitionId] {
+  if @meanings[use].guessed_name is some(name) { @methods.named(name) } else { [] }
 }
 
 // A name, as one scope has it.
@@ -63,11 +101,12 @@ spec fn adds_only_externals(before: Listing, after: Listing) -> Bool {
     }
 }
 
-// Whether these candidates keep the rule of the nearest scope, for a use that has no dots.
-spec fn obeys_scopes(written: Listing, use: Use, candidates: [DefinitionId]) -> Bool {
+// Whether this meaning keeps the rule of the nearest scope, for a use that has no dots.
+spec fn obeys_scopes(written: Listing, use: Use, meaning: Meaning) -> Bool {
   use.name.has('.')
-    or (has_all_nearest(written, use, candidates)
-      and every id in candidates { is_in_sight(written, use, id) })
+    or (meaning.guessed_name is none
+      and has_all_nearest(written, use, meaning.found)
+      and every id in meaning.found { is_in_sight(written, use, id) })
 }
 
 // Whether each definition of the name is a candidate, unless a nearer scope defines or imports it.
@@ -103,8 +142,8 @@ spec fn is_between(written: Listing, use: Use, nearer: ScopeId, outer: ScopeId) 
 
 pub fn resolve(listing: Listing) -> Resolved {
   claim adds_only_externals(listing, result.listing)
-  claim result.candidates.items.size == listing.uses.size
-  claim every at, use in listing.uses { obeys_scopes(listing, use, result.candidates.items[at]) }
+  claim result.meanings.items.size == listing.uses.size
+  claim every at, use in listing.uses { obeys_scopes(listing, use, result.meanings.items[at]) }
 
   var resolver = Resolver {
     listing,
@@ -115,17 +154,16 @@ pub fn resolve(listing: Listing) -> Resolved {
   for each in listing.imports { resolver.add_import(each) }
   resolver.replace_dead_imports(listing.imports)
 
-  var candidates = SideTable<UseId, List<DefinitionId>>.new()
+  methods = Methods.new(listing)
+  var meanings = SideTable<UseId, Meaning>.new()
   for at, use in listing.uses {
-    invariant adds_only_externals(listing, resolver.listing) and candidates.items.size == at
+    invariant adds_only_externals(listing, resolver.listing) and meanings.items.size == at
 
-    found = resolver.candidates(use)
-    proof nearest_obeys_scopes(resolver, listing, use, found)
-    candidates.push(found)
+    meanings.push(resolver.meaning(methods, use))
   }
 
   imported = listing.imports.map(each => resolver.import_candidates(each))
-  Resolved { listing: resolver.listing, candidates, imported }
+  Resolved { listing: resolver.listing, methods, meanings, imported }
 }
 
 fn Resolver.add_import(edit self, each: Import) {
@@ -266,13 +304,13 @@ fn Resolver.search_once(edit self, slot: Slot) {
 }
 
 // Whether these are the name's meanings in the nearest table that has any.
-spec fn Resolver.are_nearest(self, use: Use, ids: [DefinitionId]) -> Bool {
+spec fn Resolver.are_nearest(self, start: ScopeId, name: Str, ids: [DefinitionId]) -> Bool {
   every id: DefinitionId {
     ids.has(id) == any scope: ScopeId {
-      @scopes.encloses(scope, use.scope)
-        and @scopes.means(scope, use.name, id)
+      @scopes.encloses(scope, start)
+        and @scopes.means(scope, name, id)
         and every other: ScopeId, rival: DefinitionId {
-          if @scopes.encloses(other, use.scope) and @scopes.means(other, use.name, rival) {
+          if @scopes.encloses(other, start) and @scopes.means(other, name, rival) {
             @scopes.encloses(other, scope)
           }
         }
@@ -280,31 +318,57 @@ spec fn Resolver.are_nearest(self, use: Use, ids: [DefinitionId]) -> Bool {
   }
 }
 
-fn Resolver.candidates(edit self, use: Use) -> List<DefinitionId> {
-  // It keeps every candidate that the lookup returns, and adds none.
-  claim use.name.has('.') or @are_nearest(use, result)
+fn Resolver.meaning(edit self, methods: Methods, use: Use) -> Meaning {
+  claim obeys_scopes(old @listing, use, result)
 
   (first, members) = use.name.cut('.')
-  var around: ScopeId? = use.scope
+  spec written = @listing
+  var meaning = Meaning { found: @look_up(use.scope, first) }
+  proof nearest_obeys_scopes(self, written, Use { ..use, name: first }, meaning.found)
+  if members is some(path) {
+    for name in path.split('.') { meaning = @after_dot(methods, meaning, name, use.location) }
+  }
+
+  meaning
+}
+
+fn Resolver.look_up(edit self, start: ScopeId, name: Str) -> List<DefinitionId> {
+  // It keeps every candidate that the lookup returns, and adds none.
+  claim @are_nearest(start, name, result)
+
+  var around: ScopeId? = start
   while around is some(scope) {
-    @follow_imports(scope, first)
+    @follow_imports(scope, name)
     around = @listing.scopes[scope].parent
   }
 
-  var found = in_order(@scopes.look_up(use.scope, first))
-  if members is some(path) {
-    for name in path.split('.') {
-      found = in_order(found.flat_map(owner => @members(owner, name, use.location)))
-    }
+  in_order(@scopes.look_up(start, name))
+}
+
+// Returns what a name may mean after a dot. Only a module, an external or a type that has the name
+// settles that, and a guess before the dot is none of those.
+fn Resolver.after_dot(
+  edit self,
+  methods: Methods,
+  before: Meaning,
+  name: Str,
+  at: Location,
+) -> Meaning {
+  var found = List<DefinitionId>()
+  var is_settled = before.guessed_name is none and not before.found.is_empty()
+  for owner in before.found {
+    members = @members(owner, name, at)
+    if members.is_empty() and @listing.definitions[owner].kind is not :module { is_settled = false }
+    found.extend(members)
   }
 
-  found
+  should_guess = not is_settled and not methods.named(name).is_empty()
+  Meaning { found: in_order(found), guessed_name: if should_guess { name } else { none } }
 }
 
 fn Resolver.import_candidates(edit self, each: Import) -> List<DefinitionId> {
   match each.imported {
-    :whole_module(alias) | :member(_, alias) =>
-      @candidates(Use { name: alias, scope: each.scope, location: each.location })
+    :whole_module(alias) | :member(_, alias) => @look_up(each.scope, alias)
     :every_member => [@listing.modules.get(each.module) else @external(each.module, each.location)]
   }
 }

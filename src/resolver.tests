@@ -4,7 +4,11 @@ import ./parser
 // Returns the full names of each use's candidates, with a space between them.
 fn links(text: Str) -> List<Text> {
   resolved = resolve(parser.parse(text))
-  resolved.candidates.items.map(ids => ids.map(id => resolved.listing.full_name(id)).join(" "))
+  resolved.all_candidates().map(ids => ids.map(id => resolved.listing.full_name(id)).join(" "))
+}
+
+fn Resolved.all_candidates(self) -> List<List<DefinitionId>> {
+  List.filled_by(@listing.uses.size, at => @candidates(UseId(at)))
 }
 
 const library = """
@@ -105,7 +109,7 @@ test "an external is one definition, however it's imported" {
     """
   resolved = resolve(parser.parse(text))
   expect links(text) == ["math.sqrt", "math.sqrt"]
-  expect resolved.candidates.items[0] == resolved.candidates.items[1]
+  expect resolved.candidates(UseId(0)) == resolved.candidates(UseId(1))
 }
 
 test "a module passes on a name that it imports from one that lacks it" {
@@ -126,7 +130,7 @@ test "an imported name means all that it does in the module that it's from" (see
   var meant = Map<(Text, Text), Set<DefinitionId>>()
   for id: UseId, use in resolved.listing.uses {
     module = resolved.listing.full_name(resolved.listing.user(id))
-    meant[(module, use.name)] = Set.of(resolved.candidates[id])
+    meant[(module, use.name)] = Set.of(resolved.candidates(id))
   }
 
   for line in program.lines {
@@ -145,9 +149,15 @@ test "an imported name means all that it does in the module that it's from" (see
 test "every use has the candidates that the model gives it" (seed: u32) {
   program = if each(false, true) { model.random_imports(seed) } else { model.random_program(seed) }
   resolved = resolve(parser.parse(program.text))
-  found = resolved.candidates.items.map(ids => {
-    ids.map(id => program.meaning(Int(id), resolved.listing.definitions[id].name)).sorted()
-  })
+  uses = program.uses()
+  expect resolved.listing.uses.map(use => use.name) == uses.map(use => use.name)
+  for at, use in uses {
+    expect resolved.in_model(program, resolved.candidates(UseId(at))) == use.candidates
+    expect resolved.in_model(program, resolved.guesses(UseId(at))) == use.guesses.sorted()
+    expect resolved.candidate_count(UseId(at)) == use.candidates.size
+  }
+}
 
-  expect found == program.uses().map(use => use.candidates)
+fn Resolved.in_model(self, program: model.Program, ids: [DefinitionId]) -> List<Text> {
+  ids.map(id => program.meaning(Int(id), @listing.definitions[id].name)).sorted()
 }

@@ -1,14 +1,14 @@
 // The callers or callees of one definition, unfolded as far as the user has asked.
-import ./calls { Direction, Link }
-import ./listing { DefinitionId, UseId }
+import ./calls { Direction, Link, Origin }
+import ./listing { DefinitionId }
 import ./project { Project }
 
 part proofs/tree
 
-// The root has no parent and no use. Any other node stands for one of its parent's links.
+// The root has no parent and no origin. Any other node stands for one of its parent's links.
 pub data Node {
   definition: DefinitionId?,
-  use: UseId? = none,
+  origin: Origin? = none,
   parent: Size? = none,
   depth: Size = 0,
   is_last_child: Bool = true,
@@ -80,7 +80,7 @@ spec fn are_links(
   id: DefinitionId,
   direction: Direction,
 ) -> Bool {
-  if span.end > nodes.size or any child in span.start..span.end { nodes[child].use is none } {
+  if span.end > nodes.size or any child in span.start..span.end { nodes[child].origin is none } {
     return false
   }
 
@@ -91,7 +91,7 @@ spec fn are_links(
 }
 
 spec fn Node.stands_for(self, link: Link) -> Bool {
-  @use == link.use and @definition == link.definition
+  @origin == link.origin and @definition == link.definition
 }
 
 // Whether `upper` is on the path from the root down to `node`, and isn't `node` itself.
@@ -158,7 +158,7 @@ spec fn Tree.keeps(self, earlier: Tree) -> Bool {
     and every at, was in earlier.nodes {
       now = @nodes[at]
       now.definition == was.definition
-        and now.use == was.use
+        and now.origin == was.origin
         and now.parent == was.parent
         and (not was.is_unfolded or now == was)
     }
@@ -264,7 +264,7 @@ fn Tree.open(edit self, project: Project, node: Size) {
 
     @nodes.push(Node {
       definition: link.definition,
-      use: link.use,
+      origin: link.origin,
       parent: node,
       depth: @nodes[node].depth + 1,
       is_last_child: at == links.size - 1,

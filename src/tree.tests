@@ -84,7 +84,7 @@ fn check_rows(project: Project, tree: Tree, row: Size, path: [DefinitionId]) -> 
   var next = row + 1
   for link in project.links(id, tree.direction) {
     child = tree.nodes[tree.rows[next]]
-    expect child.use == link.use and child.definition == link.definition
+    expect child.origin == link.origin and child.definition == link.definition
     next = check_rows(project, tree, next, path + [id])
   }
 

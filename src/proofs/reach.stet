@@ -1,28 +1,40 @@
 // Why a search finds no more than it should.
 part of reach
 
+// Whether a set has each definition that a target stands for.
+spec fn covers(listing: Listing, live: Set<DefinitionId>, target: Target) -> Bool {
+  match target {
+    :definition(id) => live.has(id)
+    :methods_named(name) => every id: DefinitionId {
+      if listing.has_method(name, id) { live.has(id) }
+    }
+  }
+}
+
 // A search finds nothing that a closed set lacks, since each find follows from an earlier one.
 proof fn is_least(
   resolved: Resolved,
   successors: Successors,
-  order: [DefinitionId],
+  order: [Target],
   other: Set<DefinitionId>,
   count: Int,
 ) {
   require is_closed(resolved, other) and 0 <= count <= order.size
-  require every from: DefinitionId, to: DefinitionId {
+  require every from: DefinitionId, to: Target {
     if leads(successors, from, to) {
-      may_call(resolved, from, to) or loads(resolved.listing, from, to)
+      has_target(resolved, from, to)
+        or (to is :definition(id) and loads(resolved.listing, from, id))
     }
   }
 
-  require every at, id in order {
-    is_entry(resolved.listing, id) or any earlier in 0..at { leads(successors, order[earlier], id) }
+  require every at, target in order {
+    (target is :definition(id) and is_entry(resolved.listing, id))
+      or any earlier in 0..at { is_step(resolved, successors, order[earlier], target) }
   }
 
   decreases count
 
-  claim every at in 0..count { other.has(order[at]) }
+  claim every at in 0..count { covers(resolved.listing, other, order[at]) }
 
   if count > 0 { is_least(resolved, successors, order, other, count - 1) }
 }

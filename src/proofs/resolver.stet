@@ -3,9 +3,9 @@ part of resolver
 
 proof fn nearest_obeys_scopes(resolver: Resolver, written: Listing, use: Use, ids: [DefinitionId]) {
   require adds_only_externals(written, resolver.listing)
-  require use.name.has('.') or resolver.are_nearest(use, ids)
+  require resolver.are_nearest(use.scope, use.name, ids)
 
-  claim obeys_scopes(written, use, ids)
+  claim obeys_scopes(written, use, Meaning { found: ids })
 
   prove every outer: ScopeId, inner: ScopeId {
     resolver.scopes.encloses(outer, inner) == listing.encloses(written.scopes, outer, inner)

@@ -64,7 +64,7 @@ pub fn Driver.pane(edit self, title: Str) -> List<Text> {
   var rows = List<Text>()
   for line in lines[top + 1..] {
     inner = line.strip_prefix("│") else break
-    rows.push(squeezed(inner.cut_text("││").0))
+    rows.push(squeezed(inner.cut_text("││").0.trim_suffix("│")))
   }
 
   rows.filter(row => not row.is_empty())

@@ -78,12 +78,20 @@ test "the links of a file that's missing can still be followed" {
 
 test "a word that two names on a line share never looks surer than either of them" {
   // These are ambiguous, not found, linked and defined here.
-  names = ["use f 9", "use T.T.f 9", "use T.f 9", "scope\n  variable f 9"]
+  names = ["use f 9", "use empty.f 9", "use T.f 9", "scope\n  variable f 9"]
   styles = [ambiguous, missing, linked, strong]
   (first, second) = (each(0..4), each(0..4))
   if first == second { return }
 
-  listing = "module m m.c\n function f 1\n function f 2\n type T 3\n  function f 4"
+  listing = """
+    module empty m.c
+    module m m.c
+     import empty 1
+     function f 1
+     function f 2
+     type T 3
+      function f 4
+    """
   project = Driver.with_listing("{listing}\n {names[first]}\n {names[second]}").project
   expect colored(project, Location { file: FileId(0), line: 9 }, "f")
     == [run("f", styles[min(first, second)])]

@@ -58,7 +58,7 @@ fn row_of(project: Project, tree: Tree, at: Size, columns: Size) -> Row {
   var row = if node.definition is some(id) {
     rows.definition_row(project, id, location)
   } else {
-    use = node.use else panic("only the root has no use, and it has a definition")
+    use = node.origin?.use_id() else panic("only the root has no use, and it has a definition")
     Row { name: project.use(use).name, marks: [run(" not found", missing)], location }
   }
 
@@ -100,7 +100,7 @@ table guide(is_innermost: Bool, is_last_child: Bool) -> Str {
 }
 
 fn ambiguity_of(project: Project, tree: Tree, node: Node) -> Ambiguity? {
-  candidates = project.candidates(try node.use)
+  candidates = project.candidates(try node.origin?.use_id())
   if candidates.size <= 1 { return none }
 
   // A caller's use is there because it may mean the row above.

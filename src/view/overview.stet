@@ -57,7 +57,7 @@ fn summary(project: Project) -> Text {
   listing = project.listing()
   var ambiguous_count = 0, missing_count = 0
   for id: UseId, _ in listing.uses {
-    count = project.candidates(id).size
+    count = project.resolved.candidate_count(id)
     if count == 0 { missing_count += 1 }
     if count > 1 { ambiguous_count += 1 }
   }
