@@ -1,7 +1,9 @@
 # Notes
 
 ## Open questions about the spec
-None.
+- **Should Enter ask before it follows a guess that's a line's only link?** It doesn't, since a guess
+  counts like any candidate for Enter. The name is yellow, and the words under the source call it a
+  guess. The alternative is a list with that one choice.
 
 ## Rules that must always hold
 1. A name takes me to the definition in the nearest scope around it, never to one that's hidden.
@@ -12,6 +14,7 @@ None.
 5. Recursion is marked on the row where it closes, nowhere else, and unfolding always ends.
 6. Going back puts me on the exact line that I left.
 7. My files are only read, and a listing can't make the explorer read outside the source folder.
+8. A guess never looks like a sure link.
 
 ## Other rules
 Names:
@@ -30,8 +33,8 @@ Names:
 - A use's candidates are numbered in the listing's order, whether they're guesses or not.
 - A listing has no columns, so a name is colored wherever its line has it, but not inside a longer
   word or one of the line's longer names.
-- Names on one line that end in the same word share a color: yellow if any is ambiguous, and
-  otherwise red if any isn't found.
+- Names on one line that end in the same word share a color: yellow if any is ambiguous or guessed,
+  and otherwise red if any isn't found.
 
 Trees:
 - Any use is a call, so a function that's passed as a callback has a caller, and is reached.
@@ -39,8 +42,8 @@ Trees:
 - An import isn't a caller. Code at the top of a module or a type has that as its caller.
 - Callees leave out a use that can only mean variables, and keep one whose name isn't found.
 - `*` unfolds each function where it's nearest. Its repeats stay folded, and unfold by hand.
-- A name that's too long for its pane is cut short, so that its marks still show. They need a screen
-  of 50 columns.
+- A name that's too long for its pane is cut short, and then its row's guides are, so that its marks
+  still show. They need a screen of 50 columns, or more for counts above 9.
 - A row that's too deep to indent shows its depth as a number.
 
 Unreached functions:

@@ -47,12 +47,13 @@ you leave it out. In the example, type `total`, press Enter, and then `e` and `*
 
 Each row is one use, and the source shows its line. `? 1 of 2` marks one candidate of an ambiguous
 use, and `↻ recursion` a function that's already above it in the tree. In the source, a name is cyan
-if it's linked, yellow if it's ambiguous and red if it isn't found.
+if it's linked, yellow if it's ambiguous or guessed, and red if it isn't found.
 
 A listing can't say which method `cart.add` means on a variable, or `Sub.add` if it's inherited. So
 when what's before a dot isn't found, or may be a variable, a function, or a type that lacks the next
 name, every method of that name in the listing is a *guess*. A method is a function whose nearest
-enclosing definition is a type. A guess counts like any other candidate.
+enclosing definition is a type. A guess counts like any other candidate, and its row is marked
+`guess`.
 
 ## Limits
 - A guess goes by name alone. So it may show a caller that never calls, or keep a dead method off

@@ -9,7 +9,12 @@ pub type Purpose = find | trail | unreached | line(Location)
 // Which of an ambiguous name's candidates something is, counting from 1.
 pub data Ambiguity { number: Int, count: Size }
 
-pub data Choice { definition: DefinitionId, location: Location, ambiguity: Ambiguity? = none }
+pub data Choice {
+  definition: DefinitionId,
+  location: Location,
+  ambiguity: Ambiguity? = none,
+  is_guess: Bool = false,
+}
 
 pub data Picker { purpose: Purpose, choices: List<Choice>, selected: Size = 0, query: Text = "" }
 
@@ -51,7 +56,8 @@ pub fn Picker.line(project: Project, here: Place) -> Picker {
     count = name.candidates.size
     for at, id in name.candidates {
       ambiguity = if count > 1 { Ambiguity { number: at + 1, count } } else { none }
-      choices.add(Choice { definition: id, location: project.definition(id).location, ambiguity })
+      location = project.definition(id).location
+      choices.add(Choice { definition: id, location, ambiguity, is_guess: name.is_guess(id) })
     }
   }
 

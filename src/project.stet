@@ -70,7 +70,16 @@ pub fn Project.missing_line(self, file: FileId) -> Size? {
   if last > @sources[file].line_count() { last } else { none }
 }
 
-pub data NameOnLine { text: Text, candidates: List<DefinitionId>, is_definition: Bool = false }
+pub data NameOnLine {
+  text: Text,
+  candidates: List<DefinitionId>,
+  guesses: List<DefinitionId> = [],  // Both lists are in the listing's order.
+  is_definition: Bool = false,
+}
+
+pub fn NameOnLine.is_guess(self, id: DefinitionId) -> Bool {
+  @guesses.get(@guesses.partition_point(each => each < id)) == id
+}
 
 // A name that means the same thing twice on the line is returned once.
 pub fn Project.names_on(self, at: Location) -> List<NameOnLine> {
@@ -80,7 +89,11 @@ pub fn Project.names_on(self, at: Location) -> List<NameOnLine> {
       candidates: [id],
       is_definition: true,
     }
-    :use(id) => NameOnLine { text: @use(id).name, candidates: @candidates(id) }
+    :use(id) => NameOnLine {
+      text: @use(id).name,
+      candidates: @candidates(id),
+      guesses: @resolved.guesses(id),
+    }
     :import(index) => NameOnLine {
       text: @listing().imports[index].written_name(),
       candidates: @resolved.imported[index],

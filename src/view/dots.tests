@@ -1,5 +1,8 @@
 // What the screen shows of dotted uses that the listing can't settle.
+import /src/listing { FileId, Location }
 import ./driver { Driver }
+import ./line_links
+import ./rows { ambiguous, run }
 
 const on_a_variable = """
   module m m.src
@@ -39,4 +42,44 @@ test "an inherited method is reached, and so is what it calls" {
   var user = Driver.with_listing(inherited)
   _ = user.press("main\r")
   expect user.unreached() == ["Every function is reached."]
+}
+
+test "guesses are marked, and come after the other uses" {
+  var user = Driver.with_listing(on_a_variable)
+  _ = user.press("main\r")
+  expect user.pane("Callees")[1..] == [
+    "├─· cart.size not found m.src:10",
+    "├─· add in m.Cart m.src:11",
+    "├─· add guess ? 1 of 2 in m.Cart m.src:9",
+    "└─· add guess ? 2 of 2 in m.Tally m.src:9",
+  ]
+
+  _ = user.press("/Cart.add\r")
+  expect user.pane("Callers")[1..]
+    == ["├─· main entry in m m.src:11", "└─· main guess ? 1 of 2 entry in m m.src:9"]
+}
+
+test "a guess doesn't look sure anywhere, even if it's the only candidate" {
+  var user = Driver.with_listing(inherited + "\n    use write 7")
+  expect user.press("main\rej").contains("write → m.write (m.src:5)")
+  expect user.select("j") == "└─▸ save guess in m.Base m.src:7"
+  expect user.press("").contains("Sub.save may be m.Base.save (m.src:2, guess)")
+  expect line_links.colored(user.project, Location { file: FileId(0), line: 7 }, "Sub.save")
+    == [run("Sub."), run("save", ambiguous)]
+
+  expect user.press("?").contains("Uses: 3 (0 ambiguous, 0 not found), 1 with guesses")
+  _ = user.press("?\t\r")
+  expect user.pane("Names") == ["save guess in m.Base m.src:2", "write in m m.src:5"]
+}
+
+test "Enter follows a guess that's a line's only link" {
+  var user = Driver.with_listing(inherited)
+  expect user.press("main\r\tj\r").starts_with("main › save\n")
+}
+
+test "a sure candidate keeps its number among guesses" {
+  var user = Driver.with_listing(on_a_variable + "\n  variable Tally 12\n  use Tally.add 13")
+  _ = user.press("m\re")
+  expect user.pane("Callees").last_items(2)
+    == ["├─· add ? 2 of 2 in m.Tally m.src:13", "└─· add guess ? 1 of 2 in m.Cart m.src:13"]
 }

@@ -8,7 +8,7 @@ import ./rows { ambiguous, linked, missing, muted, run, strong }
 
 // How sure it is what a name means. The cases that most need the user's notice come first.
 table Certainty | style: Style {
-  several       | ambiguous
+  unsure        | ambiguous
   not_found     | missing
   one           | linked
   defined_here  | strong
@@ -18,8 +18,8 @@ fn certainty_of(name: NameOnLine) -> Certainty {
   if name.is_definition { return :defined_here }
   match name.candidates.size {
     0 => :not_found
-    1 => :one
-    else => :several
+    1 if name.guesses.is_empty() => :one
+    else => :unsure
   }
 }
 
@@ -86,14 +86,14 @@ fn described(project: Project, name: NameOnLine) -> List<Run> {
       listing.file_and_line(definition.location)
     }
 
-    "{listing.full_name(id)} ({where})"
+    "{listing.full_name(id)} ({where}{if name.is_guess(id) { ", guess" } else { "" }})"
   })
 
-  words = match targets.size {
-    _ if name.is_definition => "is defined here"
-    0 => "isn't found"
-    1 => "→ {targets[0]}"
-    else => "may be {targets.join(" or ")}"
+  words = match certainty_of(name) {
+    :defined_here => "is defined here"
+    :not_found => "isn't found"
+    :one => "→ {targets[0]}"
+    :unsure => "may be {targets.join(" or ")}"
   }
 
   [run(name.text, certainty_of(name).style), run(" {words}   ", muted)]

@@ -77,10 +77,10 @@ test "the links of a file that's missing can still be followed" {
 }
 
 test "a word that two names on a line share never looks surer than either of them" {
-  // These are ambiguous, not found, linked and defined here.
-  names = ["use f 9", "use empty.f 9", "use T.f 9", "scope\n  variable f 9"]
-  styles = [ambiguous, missing, linked, strong]
-  (first, second) = (each(0..4), each(0..4))
+  // These are ambiguous, guessed, not found, linked and defined here.
+  names = ["use f 9", "use x.f 9", "use empty.f 9", "use T.f 9", "scope\n  variable f 9"]
+  styles = [ambiguous, ambiguous, missing, linked, strong]
+  (first, second) = (each(0..5), each(0..5))
   if first == second { return }
 
   listing = """

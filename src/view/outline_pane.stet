@@ -1,5 +1,6 @@
 // The two panes that unfold callers and callees.
 import extra/term_ui as ui
+import extra/tui
 import /src/calls { Direction }
 import /src/picker { Ambiguity }
 import /src/place { Place }
@@ -62,6 +63,7 @@ fn row_of(project: Project, tree: Tree, at: Size, columns: Size) -> Row {
     Row { name: project.use(use).name, marks: [run(" not found", missing)], location }
   }
 
+  if node.origin is some(:guess(_)) { row.marks.push(rows.guess_mark()) }
   if ambiguity_of(project, tree, node) is some(ambiguity) {
     row.marks.push(rows.ambiguity_mark(ambiguity))
   }
@@ -72,9 +74,11 @@ fn row_of(project: Project, tree: Tree, at: Size, columns: Size) -> Row {
     row.details.insert(0, run(" recursion", recursive))
   }
 
-  // Guides take two columns each, and may have a third of the pane.
   handle = if node.is_unfolded { "▾ " } else if tree.can_unfold(project, at) { "▸ " } else { "· " }
-  row.lead = [run(guides(tree, at, max(columns / 6, 3)), muted), run(handle)]
+
+  // Guides take two columns each, and may have a third of the pane if the marks don't need it.
+  room = max(columns - rows.width(row.marks + [run(handle)]), 0)
+  row.lead = [run(tui.truncate(guides(tree, at, max(columns / 6, 3)), room), muted), run(handle)]
   row
 }
 

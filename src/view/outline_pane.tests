@@ -102,8 +102,18 @@ test "every mark shows, whatever the name, the depth and the width" (size: u8, e
   }
 }
 
+test "a guess's marks all show too, whatever the depth and the width" {
+  depth = each(0, 4, 12)
+  chain = List.filled_by(depth, n => " function f{n} 1\n  use f{n + 1} 1\n").join("")
+  methods = " type T 1\n  function run 1\n   use x.run 1\n  function run 1"
+  var user =
+    Driver.with_listing("module m tax.py\n{chain} function f{depth} 1\n  use x.run 1\n{methods}")
+  user.session.resize((each(50, 51, 60, 80), 12))
+  expect user.select("f0\rej" + "lj".repeat(depth + 1)).contains(" guess ? 1 of 2 ↻")
+}
+
 // What a row should show of one candidate of one use.
-data ModelRow { meaning: Text?, location: Text, candidate_count: Size }
+data ModelRow { meaning: Text?, location: Text, candidate_count: Size, is_guess: Bool = false }
 
 // Returns the rows that belong under each meaning.
 fn model_rows(program: model.Program, direction: Direction) -> Map<Text, List<ModelRow>> {
@@ -114,15 +124,18 @@ fn model_rows(program: model.Program, direction: Direction) -> Map<Text, List<Mo
     is_call = use.candidates.any(meaning => program.kind(meaning) != "variable")
     if direction is :callees and count == 0 { rows.get_or_insert(user, []).push(row) }
     for meaning in use.candidates {
+      is_guess = use.guesses.has(meaning)
       match direction {
-        :callers => rows.get_or_insert(meaning, []).push(ModelRow { ..row, meaning: user })
+        :callers =>
+          rows.get_or_insert(meaning, []).push(ModelRow { ..row, meaning: user, is_guess })
         :callees => if is_call {
-          rows.get_or_insert(user, []).push(ModelRow { ..row, meaning })
+          rows.get_or_insert(user, []).push(ModelRow { ..row, meaning, is_guess })
         }
       }
     }
   }
 
+  for _, edit under in rows { under.sort_by(row => row.is_guess) }
   rows
 }
 
@@ -151,7 +164,13 @@ test "rows are drawn and marked as the model says" (seed: u32, direction: Direct
       if meaning is some(shown) { _ = seen.get_or_insert(shown, []) }
       if path.last() is some(some(above)) {
         location = project.listing().file_and_line(row.location)
-        seen[above].push(ModelRow { meaning, location, candidate_count: marked_count(row) })
+        is_guess = row.marks.any(each => each.text == " guess")
+        seen[above].push(ModelRow {
+          meaning,
+          location,
+          candidate_count: marked_count(row),
+          is_guess,
+        })
       }
 
       path.push(meaning)
@@ -160,7 +179,10 @@ test "rows are drawn and marked as the model says" (seed: u32, direction: Direct
     // Each definition that shows has been unfolded just once.
     for meaning, under in seen {
       wanted = expected.get(meaning) else []
-      expect under.size == wanted.size
+
+      // The model doesn't put one use's candidates in order.
+      expect under.map(row => ModelRow { ..row, meaning: none })
+        == wanted.map(row => ModelRow { ..row, meaning: none })
       expect wanted.all(
         row => under.count(each => each == row) == wanted.count(each => each == row)
       )

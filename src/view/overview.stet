@@ -39,12 +39,14 @@ pub fn show(project: Project) {
           run("A name in the source is "),
           run("linked", linked),
           run(", "),
-          run("ambiguous", ambiguous),
+          run("ambiguous or guessed", ambiguous),
           run(" or "),
           run("not found", missing),
           run(". A row with "),
           run("? 1 of 2", ambiguous),
-          run(" is one candidate of an ambiguous use, and one with "),
+          run(" is one candidate of an ambiguous use, a "),
+          run("guess", ambiguous),
+          run(" is a method that has the right name, and a row with "),
           run("↻", recursive),
           run(" repeats a function above it."),
         ])
@@ -55,18 +57,20 @@ pub fn show(project: Project) {
 
 fn summary(project: Project) -> Text {
   listing = project.listing()
-  var ambiguous_count = 0, missing_count = 0
+  var ambiguous_count = 0, missing_count = 0, guessing_count = 0
   for id: UseId, _ in listing.uses {
     count = project.resolved.candidate_count(id)
     if count == 0 { missing_count += 1 }
     if count > 1 { ambiguous_count += 1 }
+    if count > project.resolved.meanings[id].found.size { guessing_count += 1 }
   }
 
   functions = listing.definitions.count(definition => definition.kind is :function)
   unreadable = project.sources.items.count(source => source is :unreadable(_))
+  guessing = if guessing_count > 0 { ", {guessing_count.with_commas()} with guesses" } else { "" }
   """
     Files: {listing.files.size.with_commas()} ({unreadable.with_commas()} unreadable)
     Functions: {functions.with_commas()} ({project.unreached.size.with_commas()} unreached)
-    Uses: {listing.uses.size.with_commas()} ({ambiguous_count.with_commas()} ambiguous, {missing_count.with_commas()} not found)
+    Uses: {listing.uses.size.with_commas()} ({ambiguous_count.with_commas()} ambiguous, {missing_count.with_commas()} not found){guessing}
     """
 }

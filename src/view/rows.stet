@@ -62,11 +62,12 @@ pub fn draw_list(
 }
 
 fn fitted(project: Project, row: Row, columns: Size) -> List<Run> {
-  reserved = (row.lead + row.marks).sum(each => tui.display_width(each.text))
-  name = tui.truncate(row.name, max(columns - reserved, 0))
+  name = tui.truncate(row.name, max(columns - width(row.lead + row.marks), 0))
   runs = row.lead + [run(name)] + row.marks + row.details
   with_right_edge(runs, short_location(project, row.location), columns)
 }
+
+pub fn width(runs: [Run]) -> Int { runs.sum(each => tui.display_width(each.text)) }
 
 // Returns runs that are exactly `columns` wide.
 fn with_right_edge(runs: [Run], edge: Str, columns: Size) -> List<Run> {
@@ -86,6 +87,8 @@ fn short_location(project: Project, location: Location) -> Text {
   path = project.listing().file_and_line(location)
   path.cut_last('/').1 else path
 }
+
+pub fn guess_mark() -> Run { run(" guess", ambiguous) }
 
 pub fn ambiguity_mark(ambiguity: Ambiguity) -> Run {
   run(" ? {ambiguity.number} of {ambiguity.count}", ambiguous)
