@@ -41,7 +41,8 @@ Trees:
 - Under each row, guesses come after the other uses, and keep their order.
 - An import isn't a caller. Code at the top of a module or a type has that as its caller.
 - Callees leave out a use that can only mean variables, and keep one whose name isn't found.
-- `*` unfolds each function where it's nearest. Its repeats stay folded, and unfold by hand.
+- `*` unfolds each function where it's nearest. Its repeats stay folded, and unfold by hand. It
+  leaves the guesses below its row folded, but goes on below one that's unfolded already.
 - A name that's too long for its pane is cut short, and then its row's guides are, so that its marks
   still show. They need a screen of 50 columns, or more for counts above 9.
 - A row that's too deep to indent shows its depth as a number.

@@ -36,7 +36,7 @@ you leave it out. In the example, type `total`, press Enter, and then `e` and `*
 | `/` | Find a name by any part of it. With a dot, as in `cart.add`, its whole path counts |
 | ↑ ↓, `k` `j` | Move. Page Up, Page Down, Home and End (`g`, `G`) go further |
 | → ←, `l` `h` | Unfold or fold a row, or scroll the source sideways |
-| `*` | Unfold all that's below a row, each function once |
+| `*` | Unfold all that's below a row, each function once. A guess stays folded, unless you press it there |
 | `c`, `e` | Go to the callers, or to the callees |
 | Tab | Go to the source, or back from it |
 | Enter | Jump to the row, or to what the line of source names. If that's several things, choose one |

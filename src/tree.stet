@@ -18,6 +18,8 @@ pub data Node {
   is_unfolded: Bool = false,
 }
 
+fn Node.is_folded_guess(self) -> Bool { @origin is some(:guess(_)) and not @is_unfolded }
+
 pub data Span { start: Size, end: Size }
 
 pub type Tree {
@@ -186,6 +188,7 @@ pub fn Tree.unfold(edit self, project: Project, node: Size) {
 
 // Unfolds everything below a node, but each definition only once, where it's nearest. Unfolding
 // every path could take exponential time. The repeats stay folded, and can be unfolded by hand.
+// So do the guesses below it.
 pub fn Tree.unfold_all(edit self, project: Project, node: Size) {
   claim terminates
   claim @has_current_rows()
@@ -207,7 +210,7 @@ pub fn Tree.unfold_all(edit self, project: Project, node: Size) {
     decreases (is_done.count(each => not each), waiting.size)
 
     id = @nodes[next].definition else continue
-    if is_done[Int(id)] { continue }
+    if is_done[Int(id)] or (next != node and @nodes[next].is_folded_guess()) { continue }
 
     is_done[Int(id)] = true
     @open(project, next)

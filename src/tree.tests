@@ -53,6 +53,32 @@ test "a function on two branches isn't recursion, and its repeat unfolds by hand
   expect outline(project, tree) == "a .b ..d ...e .c ..d ...e"
 }
 
+test "unfolding all passes over folded guesses, and goes on below one that's unfolded" {
+  project = without_sources("""
+    module m m.c
+      use x.save 1
+      use x.load 1
+      use helper 1
+      function helper 1
+        use T.load 1
+      type T 1
+        function save 1
+          use write 1
+          use x.load 1
+        function load 1
+          use gone 1
+      function write 1
+        use gone 1
+    """)
+  var tree = Tree.new(project, DefinitionId(0), :callees)
+  tree.unfold_all(project, 0)
+  expect outline(project, tree) == "m .helper ..load ...? .save .load"
+
+  tree.unfold(project, tree.rows[4])
+  tree.unfold_all(project, 0)
+  expect outline(project, tree) == "m .helper ..load ...? .save ..write ...? ..load .load"
+}
+
 test "folding remembers what was unfolded inside" {
   project = project_of([("a", "b d"), ("b", "c"), ("c", "d"), ("d", "")])
   var tree = Tree.new(project, DefinitionId(1), :callees)

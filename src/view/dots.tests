@@ -83,3 +83,12 @@ test "a sure candidate keeps its number among guesses" {
   expect user.pane("Callees").last_items(2)
     == ["├─· add ? 2 of 2 in m.Tally m.src:13", "└─· add guess ? 1 of 2 in m.Cart m.src:13"]
 }
+
+test "* leaves a guess folded, unless it's pressed on one" {
+  var user = Driver.with_listing(inherited)
+  _ = user.press("main\re*")
+  expect user.pane("Callees")[1..] == ["└─▸ save guess in m.Base m.src:7"]
+
+  _ = user.press("j*")
+  expect user.pane("Callees")[1..] == ["└─▾ save guess in m.Base m.src:7", "└─· write in m m.src:3"]
+}

@@ -161,10 +161,11 @@ test "rows are drawn and marked as the model says" (seed: u32, direction: Direct
       path.truncate(node.depth)
       expect row.marks.any(each => each.text.contains("↻")) == path.has(meaning)
 
-      if meaning is some(shown) { _ = seen.get_or_insert(shown, []) }
+      is_guess = row.marks.any(each => each.text == " guess")
+      if meaning is some(shown) and not is_guess { _ = seen.get_or_insert(shown, []) }
+      if is_guess { expect not node.is_unfolded }
       if path.last() is some(some(above)) {
         location = project.listing().file_and_line(row.location)
-        is_guess = row.marks.any(each => each.text == " guess")
         seen[above].push(ModelRow {
           meaning,
           location,
@@ -176,7 +177,7 @@ test "rows are drawn and marked as the model says" (seed: u32, direction: Direct
       path.push(meaning)
     }
 
-    // Each definition that shows has been unfolded just once.
+    // Each definition that shows other than as a guess has been unfolded just once.
     for meaning, under in seen {
       wanted = expected.get(meaning) else []
 

@@ -8,7 +8,7 @@ const keys = [
   ("/", "Find a name. With a dot, as in cart.add, its whole path counts"),
   ("↑ ↓ k j", "Move. PgUp, PgDn, Home and End (g, G) go further"),
   ("→ ← l h", "Unfold or fold a row, or scroll the source sideways"),
-  ("*", "Unfold all that's below a row, each function once"),
+  ("*", "Unfold all that's below a row but guesses, each function once"),
   ("c e", "Go to the callers, or to the callees"),
   ("Tab", "Go to the source, or back from it"),
   ("Enter", "Jump to the row, or to what the line of source names"),
