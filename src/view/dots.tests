@@ -92,3 +92,59 @@ test "* leaves a guess folded, unless it's pressed on one" {
   _ = user.press("j*")
   expect user.pane("Callees")[1..] == ["└─▾ save guess in m.Base m.src:7", "└─· write in m m.src:3"]
 }
+
+test "a function that's used before a dot is called, even if it's a guess" {
+  var user = Driver.with_listing("""
+    module lib lib.src
+    module m m.src
+      import lib 1
+      import os 2
+      type File 3
+        function open 4
+        function total 5
+      function handler 6
+      function main 7
+        entry
+        use handler.call 8
+        use lib.open 9
+        use os.open 10
+        use order.total.cents 11
+    """)
+  _ = user.press("main\r")
+  expect user.unreached() == ["open in m.File m.src:4"]
+  expect user.pane("Callees")[1..] == [
+    "├─· handler in m m.src:8",
+    "├─· handler.call not found m.src:8",
+    "├─· lib.open not found m.src:9",
+    "├─· os.open external m.src:10",
+    "├─· order.total.cents not found m.src:11",
+    "└─· total guess in m.File m.src:11",
+  ]
+}
+
+test "a variable that's used before a dot has callers" {
+  var user = Driver.with_listing(on_a_variable)
+  _ = user.press("main.cart\r")
+  expect user.pane("Callers")[1..]
+    == ["├─· main entry in m m.src:9", "└─· main entry in m m.src:10"]
+}
+
+test "a name before a dot that may be a variable is a use of all that it may mean" {
+  var user = Driver.with_listing("""
+    module m m.src
+      type Cart 1
+        function add 2
+      type Tally 3
+        function add 4
+      variable Cart 5
+      function main 6
+        use Cart.add 7
+    """)
+  _ = user.press("main\r")
+  expect user.pane("Callees")[1..] == [
+    "├─· Cart ? 1 of 2 type in m m.src:7",
+    "├─· Cart ? 2 of 2 variable in m m.src:7",
+    "├─· add ? 1 of 2 in m.Cart m.src:7",
+    "└─· add guess ? 2 of 2 in m.Tally m.src:7",
+  ]
+}
