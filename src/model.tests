@@ -200,16 +200,24 @@ pub fn Program.kind(self, meaning: Str) -> Text {
 // A name on a line, its sorted candidates, and those of them that are guesses.
 pub data Meant { line: Line, name: Text, candidates: List<Text>, guesses: List<Text> = [] }
 
-// Returns each definition, import and use.
+// Returns each definition, import and use, and before a use its leading parts that count as uses.
 pub fn Program.names(self) -> List<Meant> {
   facts = @facts(@external_imports())
-  @lines.filter_map(line => match line.statement {
-    :entry => none
-    :define(_, name) => Meant { line, name, candidates: [line.defined()] }
-    :import_all(name) if @modules.has(name) => Meant { line, name, candidates: [name] }
-    :import_all(name) => Meant { line, name, candidates: ["?{name}"] }
-    :use(name) | :import_module(_, name) | :import_member(_, _, name) => @meant(facts, line, name)
+  @lines.flat_map(line => match line.statement {
+    :entry => List<Meant>()
+    :define(_, name) => [Meant { line, name, candidates: [line.defined()] }]
+    :import_all(name) if @modules.has(name) => [Meant { line, name, candidates: [name] }]
+    :import_all(name) => [Meant { line, name, candidates: ["?{name}"] }]
+    :import_module(_, name) | :import_member(_, _, name) => [@meant(facts, line, name)]
+    :use(name) => @leading_uses(facts, line, name) + [@meant(facts, line, name)]
   })
+}
+
+fn Program.leading_uses(self, facts: Facts, line: Line, name: Str) -> List<Meant> {
+  (front, some(_)) = name.cut_last('.') else return []
+  meant = @meant(facts, line, front)
+  is_use = meant.candidates.any(meaning => @kind(meaning) is "function" | "variable")
+  @leading_uses(facts, line, front) + if is_use { [meant] } else { List<Meant>() }
 }
 
 pub fn Program.uses(self) -> List<Meant> { @names().filter(each => each.line.statement is :use(_)) }
@@ -305,6 +313,10 @@ test "the random programs have the cases that are easy to get wrong" {
       if use.candidates.size > 1 { seen.add("an ambiguous use") }
       if use.guesses.size == use.candidates.size { seen.add("only guesses") }
       if 0 < use.guesses.size < use.candidates.size { seen.add("some guesses") }
+      if use.line.statement != :use(use.name) and not use.guesses.is_empty() {
+        seen.add("a guess before a dot")
+      }
+
       if use.name.count(".") == 2 { seen.add("two dots") }
       if modules.has(use.name.cut('.').0) { seen.add("an import with no as") }
       for line in program.lines {
@@ -322,6 +334,7 @@ test "the random programs have the cases that are easy to get wrong" {
   }
 
   expect seen.keys().sorted() == [
+    "a guess before a dot",
     "a module's other file",
     "an ambiguous use",
     "an import with no as",

@@ -85,6 +85,16 @@ test "no method is unreached if an entry point may call it" (seed: u32) {
   }
 }
 
+test "going on past a function with a dot doesn't leave it unreached" (seed: u32) {
+  text = model.random_program(seed).text
+  longer = text.lines().map(line => match line.cut_last(' ') {
+    (use, some(number)) if use.trim().starts_with("use ") => "{use}.member {number}"
+    else => Text(line)
+  })
+
+  expect unreached(longer.join("\n")) == unreached(text)
+}
+
 test "the unreached functions are the model's" (seed: u32) {
   program = model.random_program(seed)
   resolved = resolver.resolve(parser.parse(program.text))
