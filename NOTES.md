@@ -29,7 +29,8 @@ Names:
 - An external is passed on like any other name. If a imports f from b, and b imports it from a c
   that doesn't have it, both mean c.f. In a circle of such imports, the first in the listing names
   it.
-- `a.b` is a use of b and not of a.
+- A leading part that's a use of its own comes just before the longer one, and has all of its
+  candidates, even a type. The overview counts it as a use.
 - A use's candidates are numbered in the listing's order, whether they're guesses or not.
 - A listing has no columns, so a name is colored wherever its line has it, but not inside a longer
   word or one of the line's longer names.

@@ -55,6 +55,9 @@ name, every method of that name in the listing is a *guess*. A method is a funct
 enclosing definition is a type. A guess counts like any other candidate, and its row is marked
 `guess`.
 
+`handler.call` is also a use of `handler`: each leading part that may mean a function or a variable,
+even by a guess, is a use of its own.
+
 ## Limits
 - A guess goes by name alone. So it may show a caller that never calls, or keep a dead method off
   the unreached list.

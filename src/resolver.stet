@@ -8,10 +8,11 @@ part proofs/resolver
 
 // What a use may mean: the definitions that were found, in the listing's order, and as guesses the
 // other methods of `guessed_name`. Those are kept only as a name, since thousands of uses may each
-// mean thousands of methods.
+// mean thousands of methods. There's no name unless some method has it.
 pub data Meaning { found: List<DefinitionId>, guessed_name: Text? = none }
 
-// `listing` has gained a definition for each external.
+// `listing` has gained a definition for each external, and a use for each leading part of a dotted
+// one that may mean a function or a variable.
 pub type Resolved {
   pub readonly listing: Listing,
   pub readonly methods: Methods,
@@ -140,10 +141,27 @@ spec fn is_between(written: Listing, use: Use, nearer: ScopeId, outer: ScopeId) 
     and not listing.encloses(written.scopes, nearer, outer)
 }
 
+// Whether `part` is `use`, or what's before one of its dots.
+spec fn is_part_of(part: Use, use: Use) -> Bool {
+  part.scope == use.scope
+    and part.location == use.location
+    and (part.name == use.name
+      or (use.name.starts_with(part.name) and use.name[part.name.size] == '.'))
+}
+
 pub fn resolve(listing: Listing) -> Resolved {
-  claim adds_only_externals(listing, result.listing)
-  claim result.meanings.items.size == listing.uses.size
-  claim every at, use in listing.uses { obeys_scopes(listing, use, result.meanings.items[at]) }
+  claim adds_only_externals(listing, Listing { ..result.listing, uses: listing.uses })
+
+  // No use is lost, and none is made up.
+  claim every use in listing.uses { result.listing.uses.has(use) }
+  claim every part in result.listing.uses {
+    any use in listing.uses { is_part_of(part, use) }
+  }
+
+  claim result.meanings.items.size == result.listing.uses.size
+  claim every at, use in result.listing.uses {
+    obeys_scopes(listing, use, result.meanings.items[at])
+  }
 
   var resolver = Resolver {
     listing,
@@ -155,15 +173,16 @@ pub fn resolve(listing: Listing) -> Resolved {
   resolver.replace_dead_imports(listing.imports)
 
   methods = Methods.new(listing)
-  var meanings = SideTable<UseId, Meaning>.new()
-  for at, use in listing.uses {
-    invariant adds_only_externals(listing, resolver.listing) and meanings.items.size == at
-
-    meanings.push(resolver.meaning(methods, use))
+  var uses = List<Use>(), meanings = SideTable<UseId, Meaning>.new()
+  for use in listing.uses {
+    for (part, meaning) in take resolver.parts(methods, use) {
+      uses.push(part)
+      meanings.push(meaning)
+    }
   }
 
   imported = listing.imports.map(each => resolver.import_candidates(each))
-  Resolved { listing: resolver.listing, methods, meanings, imported }
+  Resolved { listing: Listing { ..resolver.listing, uses }, methods, meanings, imported }
 }
 
 fn Resolver.add_import(edit self, each: Import) {
@@ -318,18 +337,34 @@ spec fn Resolver.are_nearest(self, start: ScopeId, name: Str, ids: [DefinitionId
   }
 }
 
-fn Resolver.meaning(edit self, methods: Methods, use: Use) -> Meaning {
-  claim obeys_scopes(old @listing, use, result)
-
-  (first, members) = use.name.cut('.')
-  spec written = @listing
-  var meaning = Meaning { found: @look_up(use.scope, first) }
-  proof nearest_obeys_scopes(self, written, Use { ..use, name: first }, meaning.found)
-  if members is some(path) {
-    for name in path.split('.') { meaning = @after_dot(methods, meaning, name, use.location) }
+// Returns each leading part of a use that's a use of its own, and then the whole.
+fn Resolver.parts(edit self, methods: Methods, use: Use) -> List<(Use, Meaning)> {
+  claim result.last() is some(whole) and whole.0 == use
+  claim every part in result {
+    is_part_of(part.0, use) and obeys_scopes(old @listing, part.0, part.1)
   }
 
-  meaning
+  spec written = @listing
+  var end = use.name.find_or_end('.'), parts = List<(Use, Meaning)>()
+  var meaning = Meaning { found: @look_up(use.scope, use.name[..end]) }
+  proof nearest_obeys_scopes(self, written, Use { ..use, name: use.name[..end] }, meaning.found)
+  while end < use.name.size {
+    if @may_be_function_or_variable(meaning) {
+      parts.push((Use { ..use, name: use.name[..end] }, meaning))
+    }
+
+    name = use.name[end + 1..].cut('.').0
+    meaning = @after_dot(methods, meaning, name, use.location)
+    end += 1 + name.size
+  }
+
+  parts.push((use, meaning))
+  parts
+}
+
+fn Resolver.may_be_function_or_variable(self, meaning: Meaning) -> Bool {
+  meaning.guessed_name is not none
+    or meaning.found.any(id => @listing.definitions[id].kind is :function | :variable)
 }
 
 fn Resolver.look_up(edit self, start: ScopeId, name: Str) -> List<DefinitionId> {

@@ -41,7 +41,7 @@ test "dots look inside a module or a type, and nowhere else" {
       use l.T.f 3
       use l.f.local 4
     """
-  expect links(text + library) == ["lib.T.method", "", ""]
+  expect links(text + library) == ["lib.T.method", "", "lib.f", ""]
 }
 
 test "an import hides outer scopes only where it's written" {
