@@ -53,6 +53,34 @@ test "recursion is marked, and so are names that weren't found or are outside th
   ]
 }
 
+const dotted_type = """
+  module m m.src
+    function label 1
+    type Cart 2
+      dotted
+      function label 3
+        use label 4
+      use label 5
+    function main 6
+      entry
+      use Cart.label 7
+  """
+
+test "a method of a dotted type calls the module's function of its name, and not itself" {
+  var user = Driver.with_listing(dotted_type)
+  _ = user.press("Cart.label\r")
+  expect user.pane("Callees")[1..] == ["└─· label in m m.src:4"]
+  expect user.pane("Callers")[1..] == ["├─· Cart type in m m.src:5", "└─· main entry in m m.src:7"]
+  expect user.unreached() == ["Every function is reached."]
+}
+
+test "a method of any other type calls itself" {
+  var user = Driver.with_listing(dotted_type.replace("    dotted\n", ""))
+  _ = user.press("Cart.label\r")
+  expect user.pane("Callees")[1..] == ["└─· label ↻ recursion in m.Cart m.src:4"]
+  expect user.unreached() == ["label in m m.src:1"]
+}
+
 test "a caller that may mean another function is marked" {
   var user = Driver.new()
   expect user.select("rate{down}\r{down}") == "└─▸ total ? 2 of 2 in cart.Cart cart.py:18"
