@@ -6,6 +6,7 @@ import random
 pub type Statement =
   | define(kind: Text, name: Text)
   | entry
+  | dotted
   | use(name: Text)
   | import_module(module: Text, alias: Text)
   | import_member(module: Text, name: Text, alias: Text)
@@ -47,7 +48,8 @@ pub fn random_program(seed: u32) -> Program {
     }
 
     if rng.below(3) > 0 { number += 1 }
-    statement = random_statement(edit rng)
+    is_dotted = program.kind(path.join("/")) == "type" and rng.below(3) == 0
+    statement = if is_dotted { Statement.dotted } else { random_statement(edit rng) }
     line = Line { id, location: "{file}:{number}", scope: path.join("/"), statement }
     program.text.add("{indent}{written(statement, number)}\n")
     program.lines.push(line)
@@ -114,6 +116,7 @@ fn written(statement: Statement, number: Int) -> Text {
   match statement {
     :define(kind, name) => "{kind} {name} {number}"
     :entry => "entry"
+    :dotted => "dotted"
     :use(name) => "use {name} {number}"
     :import_module(module, alias) => "import {module}{renaming(module, alias)} {number}"
     :import_member(module, name, alias) =>
@@ -185,7 +188,7 @@ fn Program.bindings(self, line: Line, facts: Facts, is_external: Bool) -> List<(
     :import_member(module, name, alias) => meanings(facts, module, name).map(each => (alias, each))
     :import_all(module) => facts.keys()
       .filter_map(((key, meaning)) => { (Text(try key.strip_prefix("{module} ")), meaning) })
-    :entry | :use(_) => []
+    :entry | :dotted | :use(_) => []
   }
 }
 
@@ -204,7 +207,7 @@ pub data Meant { line: Line, name: Text, candidates: List<Text>, guesses: List<T
 pub fn Program.names(self) -> List<Meant> {
   facts = @facts(@external_imports())
   @lines.flat_map(line => match line.statement {
-    :entry => List<Meant>()
+    :entry | :dotted => List<Meant>()
     :define(_, name) => [Meant { line, name, candidates: [line.defined()] }]
     :import_all(name) if @modules.has(name) => [Meant { line, name, candidates: [name] }]
     :import_all(name) => [Meant { line, name, candidates: ["?{name}"] }]
@@ -255,9 +258,18 @@ fn Program.found(self, facts: Facts, scope: Str, name: Str) -> List<Text> {
     })
   }
 
-  here = meanings(facts, scope, name)
-  (outer, inner) = scope.cut_last('/')
-  if here.is_empty() and inner is not none { @found(facts, outer, name) } else { here }
+  path = scope.split('/').list()
+  for depth in reverse 1..=path.size {
+    around = path[..depth].join("/")
+    here = meanings(facts, around, name)
+    if not here.is_empty() and (around == scope or not @is_dotted(around)) { return here }
+  }
+
+  []
+}
+
+fn Program.is_dotted(self, scope: Str) -> Bool {
+  @lines.any(line => line.statement is :dotted and line.scope == scope)
 }
 
 // Returns the meaning of the explorer's definition with this number and name. Externals come last.
@@ -291,7 +303,7 @@ pub fn Program.unreached(self) -> List<Text> {
         :import_module(module, _)
           | :import_member(module, _, _)
           | :import_all(module) => if reached.has(owner) { reached.add(module) }
-        :use(_) => {}
+        :dotted | :use(_) => {}
       }
     }
   }
@@ -324,6 +336,11 @@ test "the random programs have the cases that are easy to get wrong" {
           seen.add("two uses on a line")
         }
 
+        if line.statement == :define("function", use.name) and program.is_dotted(line.scope) {
+          if use.line.scope == line.scope { seen.add("a dotted type's own use") }
+          if use.line.scope.starts_with("{line.scope}/") { seen.add("a use inside a dotted type") }
+        }
+
         // These files are one module's if they begin alike.
         (file, other) = (use.line.location.cut(':').0, line.location.cut(':').0)
         if use.candidates.has(line.defined()) and file != other and file[0] == other[0] {
@@ -334,8 +351,10 @@ test "the random programs have the cases that are easy to get wrong" {
   }
 
   expect seen.keys().sorted() == [
+    "a dotted type's own use",
     "a guess before a dot",
     "a module's other file",
+    "a use inside a dotted type",
     "an ambiguous use",
     "an import with no as",
     "only guesses",
