@@ -19,7 +19,7 @@
 ## Other rules
 Names:
 - A definition counts in all of its scope, even above its own line. A type's scope is seen from its
-  methods like any other.
+  methods like any other, unless it's `dotted`. That word may be anywhere among the type's lines.
 - A scope's own definition doesn't beat a name that it imports, so the use is ambiguous.
 - A module's name means something only where it's imported.
 - A module passes on what it imports, and imports may go round in a circle.

@@ -90,6 +90,7 @@ skipped. example/shop.xref is a whole one.
 | `variable NAME LINE` | A definition with nothing inside it |
 | `scope` | A scope with no name, such as a loop's body |
 | `entry` | The function, type or module around this line is an entry point |
+| `dotted` | Directly inside a type: no scope inside it sees the names that it defines or imports, except after a dot, as in Python. A use directly in the type still does |
 | `import MODULE [as ALIAS] LINE` | Brings the module's name into this scope |
 | `import NAME from MODULE [as ALIAS] LINE` | Brings in one of its names |
 | `import * from MODULE LINE` | Brings in all of its names |
@@ -106,7 +107,8 @@ keys and the drawing.
 - **Scopes.** For a use with no dots, every definition of its name in a scope around it is a
   candidate, unless a nearer scope defines that name, imports it or has an `import *`. Only the
   nearest scope's definitions are candidates, unless a scope from the use out to that one has such
-  an import. What an import brings in, and what it hides, is only tested.
+  an import, and none is a guess. A `dotted` type counts as a scope only for a use that's directly
+  in it. What an import brings in, and what it hides, is only tested.
 - **Callers and callees.** Given each use's candidates, a definition's callers are exactly the uses
   that may mean it. Its callees are exactly the candidates of the uses in its code, and the names
   there that aren't found, but for uses that can only mean variables. A row that shows and is

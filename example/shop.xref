@@ -29,6 +29,7 @@ module cart cart.py
   import price from prices as unit_price 2
   import * from tax 3
   type Cart 6
+    dotted
     function __init__ 7
     function add 10
     function subtotal 13

@@ -20,8 +20,11 @@ pub data Definition {
   is_entry: Bool = false,
 }
 
-// `owner` is the innermost definition around the scope's code.
-pub data Scope { parent: ScopeId?, owner: DefinitionId }
+pub data Scope {
+  parent: ScopeId?,
+  owner: DefinitionId,      // The innermost definition around the scope's code.
+  is_dotted: Bool = false,  // The scopes inside it see its names only after a dot.
+}
 
 // `name` may have dots, as in prices.total.
 pub data Use { name: Text, scope: ScopeId, location: Location }
@@ -73,6 +76,11 @@ pub spec fn encloses(scopes: [Scope], outer: ScopeId, inner: ScopeId) -> Bool {
   if outer == inner { return true }
   parent = scopes.get(Int(inner))?.parent else return false
   Int(parent) < Int(inner) and encloses(scopes, outer, parent)
+}
+
+// Whether a use in `inner` can see the names of `outer` without a dot.
+pub spec fn is_visible(scopes: [Scope], outer: ScopeId, inner: ScopeId) -> Bool {
+  encloses(scopes, outer, inner) and (outer == inner or scopes.get(Int(outer))?.is_dotted == false)
 }
 
 // Whether `id` is a definition of `name` that's written in this very scope.

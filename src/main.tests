@@ -58,6 +58,24 @@ test "a mistake in the listing is reported with its line" {
   expect Log.lines == ["xref: demo/calls.xref:2: expected a line number, from 1 up"]
 }
 
+test "dotted outside a type is a mistake in the listing" {
+  listing = """
+    module m m.src
+      function label 1
+      type Cart 2
+        dotted
+        function label 3
+          use label 4
+        use label 5
+      function main 6
+        dotted
+        use Cart.label 7
+    """
+  Fs.files["demo/calls.xref"] = copy listing.bytes
+  expect main() == 1
+  expect Log.lines == ["xref: demo/calls.xref:9: `dotted` has to be directly inside a type"]
+}
+
 test "a listing that isn't UTF-8 is reported with the line that isn't" {
   Fs.files["demo/calls.xref"] = concat(["module app app.py\n  function caf", [u8(0xe9)], " 1\n"])
   expect main() == 1

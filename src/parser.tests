@@ -59,6 +59,8 @@ test "a mistake is reported with its line" {
     ("  import a of b 1", :bad_import),
     ("  import * from b as c 1", :bad_name),
     ("  entry main", :extra_words),
+    ("  dotted T", :extra_words),
+    ("  dotted", :outside_type),
     ("  function a.b 1", :bad_name),
     ("  use a..b 1", :bad_name),
     ("  use f 0", :bad_line_number),
@@ -77,6 +79,15 @@ test "a mistake is reported with its line" {
     text = "module m a.c\n  variable v 1\n{line}"
     expect failure_of(text) == InvalidListing { line_number: 3, problem: expected }
   }
+}
+
+test "dotted has to be directly inside a type, and alone on its line" {
+  in_type = "module m a.c\n type T 1\n"
+  expect failure_of("{in_type}  function f 2\n  dotted\n  dotted") is none
+  expect failure_of("{in_type}  dotted T")
+    == InvalidListing { line_number: 3, problem: :extra_words }
+  expect failure_of("{in_type}  {each("scope", "function f 2")}\n   dotted")
+    == InvalidListing { line_number: 4, problem: :outside_type }
 }
 
 test "no damage to a listing makes the parser panic" (at: u8, removed: u8, inserted: Text) {

@@ -110,7 +110,8 @@ spec fn obeys_scopes(written: Listing, use: Use, meaning: Meaning) -> Bool {
       and every id in meaning.found { is_in_sight(written, use, id) })
 }
 
-// Whether each definition of the name is a candidate, unless a nearer scope defines or imports it.
+// Whether each visible definition of the name is a candidate, unless a nearer scope defines or
+// imports it.
 spec fn has_all_nearest(written: Listing, use: Use, candidates: [DefinitionId]) -> Bool {
   every scope: ScopeId, id: DefinitionId {
     is_hidden = any nearer: ScopeId, rival: DefinitionId {
@@ -118,16 +119,18 @@ spec fn has_all_nearest(written: Listing, use: Use, candidates: [DefinitionId]) 
         and (written.defines(nearer, use.name, rival) or written.may_import(nearer, use.name))
     }
 
-    if listing.encloses(written.scopes, scope, use.scope) and written.defines(scope, use.name, id) {
+    if listing.is_visible(written.scopes, scope, use.scope)
+        and written.defines(scope, use.name, id) {
       candidates.has(id) or is_hidden
     }
   }
 }
 
-// Whether a scope around the use defines `id` or imports the name, and no nearer one defines it.
+// Whether a scope that the use can see defines `id` or imports the name, and no nearer one defines
+// it.
 spec fn is_in_sight(written: Listing, use: Use, id: DefinitionId) -> Bool {
   any scope: ScopeId {
-    listing.encloses(written.scopes, scope, use.scope)
+    listing.is_visible(written.scopes, scope, use.scope)
       and (written.defines(scope, use.name, id) or written.may_import(scope, use.name))
       and every nearer: ScopeId, rival: DefinitionId {
         not (is_between(written, use, nearer, scope) and written.defines(nearer, use.name, rival))
@@ -135,9 +138,9 @@ spec fn is_in_sight(written: Listing, use: Use, id: DefinitionId) -> Bool {
   }
 }
 
-// Whether `nearer` is around the use, but isn't `outer` or a scope around that.
+// Whether the use can see `nearer`, and that isn't `outer` or a scope around that.
 spec fn is_between(written: Listing, use: Use, nearer: ScopeId, outer: ScopeId) -> Bool {
-  listing.encloses(written.scopes, nearer, use.scope)
+  listing.is_visible(written.scopes, nearer, use.scope)
     and not listing.encloses(written.scopes, nearer, outer)
 }
 
@@ -322,14 +325,14 @@ fn Resolver.search_once(edit self, slot: Slot) {
   for meaning in @meanings_through_imports(slot) { @scopes.bind(slot.scope, slot.name, meaning) }
 }
 
-// Whether these are the name's meanings in the nearest table that has any.
+// Whether these are the name's meanings in the nearest visible table that has any.
 spec fn Resolver.are_nearest(self, start: ScopeId, name: Str, ids: [DefinitionId]) -> Bool {
   every id: DefinitionId {
     ids.has(id) == any scope: ScopeId {
-      @scopes.encloses(scope, start)
+      @scopes.is_visible(scope, start)
         and @scopes.means(scope, name, id)
         and every other: ScopeId, rival: DefinitionId {
-          if @scopes.encloses(other, start) and @scopes.means(other, name, rival) {
+          if @scopes.is_visible(other, start) and @scopes.means(other, name, rival) {
             @scopes.encloses(other, scope)
           }
         }

@@ -1,7 +1,7 @@
 // The names that each scope has, and the search outward for the nearest scope that has one.
 import ./listing { DefinitionId, Listing, Scope, ScopeId }
 
-type Names { parent: ScopeId?, meanings: Map<Text, List<DefinitionId>> = Map() }
+type Names { parent: ScopeId?, is_dotted: Bool, meanings: Map<Text, List<DefinitionId>> = Map() }
 
 pub type Scopes { tables: List<Names> }
   // Scopes never enclose each other in a circle.
@@ -14,9 +14,11 @@ pub spec fn Scopes.means(self, scope: ScopeId, name: Str, id: DefinitionId) -> B
   @tables.get(Int(scope)) is some(table) and table.meanings.get(name) is some(ids) and ids.has(id)
 }
 
-// Whether there's a table for each of these scopes, with the same parent.
+// Whether there's a table for each of these scopes, with the same parent, and dotted if it is.
 pub spec fn Scopes.nests_like(self, scopes: [Scope]) -> Bool {
-  @tables.size == scopes.size and every at, scope in scopes { @tables[at].parent == scope.parent }
+  @tables.size == scopes.size and every at, scope in scopes {
+    @tables[at].parent == scope.parent and @tables[at].is_dotted == scope.is_dotted
+  }
 }
 
 // Returns the scopes of a listing, each with the names that are defined in it.
@@ -30,7 +32,7 @@ pub fn Scopes.new(listing: Listing) -> Scopes {
   for at, scope in listing.scopes {
     invariant scopes.nests_like(listing.scopes[..at])
 
-    scopes.add(scope.parent)
+    scopes.add(scope)
   }
 
   for id: DefinitionId, definition in listing.definitions {
@@ -45,10 +47,10 @@ pub fn Scopes.new(listing: Listing) -> Scopes {
   scopes
 }
 
-fn Scopes.add(edit self, parent: ScopeId?) {
-  require if parent is some(outer) { Int(outer) < @tables.size }
+fn Scopes.add(edit self, scope: Scope) {
+  require if scope.parent is some(outer) { Int(outer) < @tables.size }
 
-  @tables.push(Names { parent })
+  @tables.push(Names { parent: scope.parent, is_dotted: scope.is_dotted })
 }
 
 // Adds to what a name means in a scope.
@@ -79,6 +81,11 @@ pub spec fn Scopes.encloses(self, outer: ScopeId, inner: ScopeId) -> Bool {
   table.parent is some(parent) and Int(parent) < Int(inner) and @encloses(outer, parent)
 }
 
+// Whether a use in `inner` can see the names of `outer` without a dot.
+pub spec fn Scopes.is_visible(self, outer: ScopeId, inner: ScopeId) -> Bool {
+  @encloses(outer, inner) and (outer == inner or @tables.get(Int(outer))?.is_dotted == false)
+}
+
 // The tables enclose each other just as the scopes do that they were made from.
 pub proof fn nest_alike(tables: Scopes, scopes: [Scope], inner: ScopeId) {
   require tables.nests_like(scopes)
@@ -91,22 +98,25 @@ pub proof fn nest_alike(tables: Scopes, scopes: [Scope], inner: ScopeId) {
   if scopes.get(Int(inner))?.parent is some(parent) { nest_alike(tables, scopes, parent) }
 }
 
-// Returns the innermost scope around `start`, counting `start`, in which the name means something.
+// Returns the innermost scope that `start` can see, counting itself, in which the name means
+// something.
 pub fn Scopes.nearest(self, start: ScopeId, name: Str) -> ScopeId? {
   require Int(start) < @tables.size
 
   claim terminates
-  claim if result is some(found) { @encloses(found, start) and not @own(found, name).is_empty() }
+  claim if result is some(found) {
+    @is_visible(found, start) and not @own(found, name).is_empty()
+  }
 
-  // No scope that has the name is passed over: any other is around the one that's found.
+  // No visible scope that has the name is passed over: any other is around the one that's found.
   claim every other: ScopeId {
-    if @encloses(other, start) and not @own(other, name).is_empty() {
+    if @is_visible(other, start) and not @own(other, name).is_empty() {
       result is some(found) and @encloses(other, found)
     }
   }
 
   var scope = start
-  while @own(scope, name).is_empty() {
+  while @own(scope, name).is_empty() or (scope != start and @tables[Int(scope)].is_dotted) {
     invariant every other: ScopeId {
       if @encloses(other, scope) { @encloses(other, start) }
     }
