@@ -86,6 +86,28 @@ test "a caller that may mean another function is marked" {
   expect user.select("rate{down}\r{down}") == "└─▸ total ? 2 of 2 in cart.Cart cart.py:18"
 }
 
+test "a function's callers end with the imports that bring it in, which reach nothing" {
+  var user = Driver.with_listing("""
+    module a a.src
+      entry
+      import old from b as prior 1
+    module b b.src
+      import old from c 1
+    module c c.src
+      function old 1
+      function user 2
+        use old 3
+    module d d.src
+      import * from c 1
+    """)
+  _ = user.press("old\r*")
+  expect user.pane("Callers")[1..]
+    == ["├─· user in c c.src:3", "├─· a import entry module a.src:1", "└─· b import module b.src:1"]
+
+  expect user.unreached() == ["old in c c.src:1", "user in c c.src:2"]
+  expect user.press("G\r").starts_with("old › b\n")
+}
+
 test "a row at any depth shows its name" {
   chain = List.filled_by(300, n => "  function f{n} 1\n    use f{n + 1} 2\n")
   var user = Driver.with_listing("module m tax.py\n" + chain.join(""))
