@@ -272,6 +272,20 @@ fn Program.is_dotted(self, scope: Str) -> Bool {
   @lines.any(line => line.statement is :dotted and line.scope == scope)
 }
 
+// Returns each `import NAME from`, under every meaning that it brings in.
+pub fn Program.importers(self) -> Map<Text, List<Line>> {
+  externals = @external_imports()
+  facts = @facts(externals)
+  var importers = Map<Text, List<Line>>()
+  for line in @lines.filter(each => each.statement is :import_member(_, _, _)) {
+    for (_, meaning) in @bindings(line, facts, externals.has(line.id)) {
+      importers.get_or_insert(meaning, []).push(line)
+    }
+  }
+
+  importers
+}
+
 // Returns the meaning of the explorer's definition with this number and name. Externals come last.
 pub fn Program.meaning(self, number: Int, name: Str) -> Text {
   if number < @definitions.size { @definitions[number] } else { "?{name}" }

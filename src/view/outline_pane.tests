@@ -162,8 +162,14 @@ test "a guess's marks all show too, whatever the depth and the width" {
   expect user.select("f0\rej" + "lj".repeat(depth + 1)).contains(" guess ? 1 of 2 ↻")
 }
 
-// What a row should show of one candidate of one use.
-data ModelRow { meaning: Text?, location: Text, candidate_count: Size, is_guess: Bool = false }
+// What a row should show of one candidate of one use, or of an import.
+data ModelRow {
+  meaning: Text?,
+  location: Text,
+  candidate_count: Size,
+  is_guess: Bool = false,
+  is_import: Bool = false,
+}
 
 // Returns the rows that belong under each meaning.
 fn model_rows(program: model.Program, direction: Direction) -> Map<Text, List<ModelRow>> {
@@ -189,6 +195,15 @@ fn model_rows(program: model.Program, direction: Direction) -> Map<Text, List<Mo
   rows
 }
 
+fn import_row(program: model.Program, line: model.Line) -> ModelRow {
+  ModelRow {
+    meaning: program.owner(line.scope),
+    location: line.location,
+    candidate_count: 1,
+    is_import: true,
+  }
+}
+
 // Returns the N of a mark such as "? 1 of N", or 1 if there's none.
 fn marked_count(row: Row) -> Size {
   mark = row.marks.first_where(each => each.text.starts_with(" ? ")) else return 1
@@ -196,9 +211,9 @@ fn marked_count(row: Row) -> Size {
 }
 
 test "rows are drawn and marked as the model says" (seed: u32, direction: Direction) {
-  program = model.random_program(seed)
+  program = if each(false, true) { model.random_imports(seed) } else { model.random_program(seed) }
   project = Driver.with_listing(program.text).project
-  expected = model_rows(program, direction)
+  (expected, importers) = (model_rows(program, direction), program.importers())
   for root: DefinitionId, _ in project.listing().definitions {
     var tree = Tree.new(project, root, direction)
     tree.unfold_all(project, 0)
@@ -209,10 +224,15 @@ test "rows are drawn and marked as the model says" (seed: u32, direction: Direct
       (node, row) = (tree.nodes[at], row_of(project, tree, at, 80))
       meaning = node.definition.map(id => program.meaning(Int(id), project.definition(id).name))
       path.truncate(node.depth)
-      expect row.marks.any(each => each.text.contains("↻")) == path.has(meaning)
+      is_import = row.marks.any(each => each.text == " import")
+      expect row.marks.any(each => each.text.contains("↻")) == (path.has(meaning) and not is_import)
+      if is_import { expect node.depth == 1 and not tree.can_unfold(project, at) }
 
       is_guess = row.marks.any(each => each.text == " guess")
-      if meaning is some(shown) and not is_guess { _ = seen.get_or_insert(shown, []) }
+      if meaning is some(shown) and not is_guess and not is_import {
+        _ = seen.get_or_insert(shown, [])
+      }
+
       if is_guess { expect not node.is_unfolded }
       if path.last() is some(some(above)) {
         location = project.listing().file_and_line(row.location)
@@ -221,15 +241,19 @@ test "rows are drawn and marked as the model says" (seed: u32, direction: Direct
           location,
           candidate_count: marked_count(row),
           is_guess,
+          is_import,
         })
       }
 
       path.push(meaning)
     }
 
-    // Each definition that shows other than as a guess has been unfolded just once.
+    // Each definition that shows other than as a guess or an import has been unfolded just once.
     for meaning, under in seen {
-      wanted = expected.get(meaning) else []
+      var wanted = copy expected.get(meaning) else []
+      if direction is :callers and path[0] == meaning {
+        wanted.extend((importers.get(meaning) else []).map(line => import_row(program, line)))
+      }
 
       // The model doesn't put one use's candidates in order.
       expect under.map(row => ModelRow { ..row, meaning: none })
