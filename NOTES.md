@@ -40,7 +40,11 @@ Names:
 Trees:
 - Any use is a call, so a function that's passed as a callback has a caller, and is reached.
 - Under each row, guesses come after the other uses, and keep their order.
-- An import isn't a caller. Code at the top of a module or a type has that as its caller.
+- Code at the top of a module or a type has that as its caller.
+- Import rows come after the guesses, in the listing's order, and are never recursion. A type, a
+  variable, a module or an external has them too.
+- An import that brings in several definitions has a row under each, with no `1 of 2`. Enter on it
+  opens the definition that has the import.
 - Callees leave out a use that can only mean variables, and keep one whose name isn't found.
 - `*` unfolds each function where it's nearest. Its repeats stay folded, and unfold by hand. It
   leaves the guesses below its row folded, but goes on below one that's unfolded already.

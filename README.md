@@ -49,6 +49,9 @@ Each row is one use, and the source shows its line. `? 1 of 2` marks one candida
 use, and `↻ recursion` a function that's already above it in the tree. In the source, a name is cyan
 if it's linked, yellow if it's ambiguous or guessed, and red if it isn't found.
 
+The top row's callers end with each `import NAME from` that brings it in, directly or passed on,
+marked `import`. That row doesn't unfold and reaches nothing, so an unreached function may have one.
+
 A listing can't say which method `cart.add` means on a variable, or `Sub.add` if it's inherited. So
 when what's before a dot isn't found, or may be a variable, a function, or a type that lacks the next
 name, every method of that name in the listing is a *guess*. A method is a function whose nearest

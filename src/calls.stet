@@ -1,14 +1,15 @@
 // Who calls each definition, and what it calls.
-import ./listing { DefinitionId, UseId }
+import ./listing { DefinitionId, Listing, Location, UseId }
 import ./resolver { Meaning, Resolved }
 
 pub type Direction = callers | callees
 
-// The line that a link comes from. It's a guess if the use may only mean the callee by guessing.
-pub type Origin = use(UseId) | guess(UseId)
+// The line that a link comes from. It's a guess if the use may only mean the callee by guessing. An
+// import is known by its position in the listing's imports.
+pub type Origin = use(UseId) | guess(UseId) | import(Size)
 
-// A use, and the definition at its far end: the one that has it among callers, and one that it may
-// mean among callees. A callee has none if its name wasn't found.
+// A use or an import, and the definition at its far end: the one that has it among callers, and one
+// that it may mean among callees. A callee has none if its name wasn't found.
 pub data Link { origin: Origin, definition: DefinitionId? }
 
 // Each of these holds uses in the listing's order, and the lists are indexed by a DefinitionId.
@@ -18,9 +19,17 @@ pub type Calls {
   uses_guessing: Map<Text, List<UseId>>,
 }
 
-pub fn Origin.use_id(self) -> UseId {
+pub fn Origin.use_id(self) -> UseId? {
   match self {
     :use(id) | :guess(id) => id
+    :import(_) => none
+  }
+}
+
+pub fn Origin.location(self, listing: Listing) -> Location {
+  match self {
+    :use(id) | :guess(id) => listing.uses[id].location
+    :import(at) => listing.imports[at].location
   }
 }
 
@@ -31,7 +40,7 @@ pub spec fn is_link(
   direction: Direction,
   link: Link,
 ) -> Bool {
-  (:use(use) | :guess(use)) = link.origin
+  (:use(use) | :guess(use)) = link.origin else return false
   user = user_of(resolved, use) else return false
   meaning = resolved.meanings.items.get(Int(use)) else return false
   is_guess = link.origin is :guess(_)
@@ -165,9 +174,10 @@ pub fn Calls.links(self, resolved: Resolved, id: DefinitionId, direction: Direct
 
   match direction {
     :callers => {
+      listing = resolved.listing
       guesses = @uses_of_name(resolved, id).filter(use => not resolved.meanings[use].found.has(id))
-      @uses_of[Int(id)].map(use => caller_link(resolved, :use(use)))
-        + guesses.map(use => caller_link(resolved, :guess(use)))
+      @uses_of[Int(id)].map(use => Link { origin: :use(use), definition: listing.user(use) })
+        + guesses.map(use => Link { origin: :guess(use), definition: listing.user(use) })
     }
     :callees => {
       uses = @uses_in[Int(id)]
@@ -195,10 +205,6 @@ fn Calls.uses_of_name(self, resolved: Resolved, id: DefinitionId) -> [UseId] {
   @uses_guessing.get(resolved.listing.definitions[id].name) else []
 }
 
-fn caller_link(resolved: Resolved, origin: Origin) -> Link {
-  Link { origin, definition: resolved.listing.user(origin.use_id()) }
-}
-
 fn found_callees(resolved: Resolved, use: UseId) -> List<Link> {
   if not is_callee(resolved, use) { return [] }
   if resolved.candidate_count(use) == 0 { return [Link { origin: :use(use), definition: none }] }
@@ -215,4 +221,34 @@ fn is_callee(resolved: Resolved, use: UseId) -> Bool {
   found.is_empty()
     or not resolved.namesakes(use).is_empty()
     or found.any(id => resolved.listing.definitions[id].kind is not :variable)
+}
+
+// Whether `link` is from an `import NAME from` that brings a definition in.
+pub spec fn is_import_link(resolved: Resolved, id: DefinitionId, link: Link) -> Bool {
+  :import(at) = link.origin else return false
+  each = resolved.listing.imports.get(at) else return false
+  scope = resolved.listing.scopes.get(Int(each.scope)) else return false
+  link.definition == scope.owner and resolved.brought_in.get(at) is some(ids) and ids.has(id)
+}
+
+// These need no index, since only a tree's top row has them.
+pub fn import_links(resolved: Resolved, id: DefinitionId) -> List<Link> {
+  claim every link: Link { result.has(link) == is_import_link(resolved, id, link) }
+
+  var links = List<Link>()
+  for at, each in resolved.listing.imports {
+    invariant every link: Link {
+      links.has(link)
+        == (is_import_link(resolved, id, link) and link.origin is :import(done) and done < at)
+    }
+
+    if resolved.brought_in[at].has(id) {
+      links.push(Link {
+        origin: :import(at),
+        definition: resolved.listing.scopes[each.scope].owner,
+      })
+    }
+  }
+
+  links
 }

@@ -24,7 +24,7 @@ fn lines(name: Str, direction: Direction) -> List<(Int, Int?)> {
   at = definitions.find_where(definition => definition.name == name) else panic("no such name")
   Calls.new(resolved).links(resolved, DefinitionId(at), direction).map(link => {
     far_line = link.definition.map(id => Int(resolved.listing.definitions[id].location.line))
-    (Int(resolved.listing.uses[link.origin.use_id()].location.line), far_line)
+    (Int(link.origin.location(resolved.listing).line), far_line)
   })
 }
 
@@ -57,7 +57,8 @@ test "a function's callers are the definitions that have it as a callee" (seed: 
       }
     }
 
-    expect calls.links(resolved, id, :callers)
-      == expected.sorted_by(link => (link.origin is :guess(_), link.origin.use_id()))
+    expect calls.links(resolved, id, :callers) == expected.sorted_by(
+      link => (link.origin is :guess(_), link.origin.use_id() else panic("it's a use"))
+    )
   }
 }

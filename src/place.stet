@@ -52,10 +52,10 @@ pub fn Place.selected_node(self) -> read Node {
   outline.tree.nodes[outline.selected()]
 }
 
-// A row stands for a use, apart from the root's.
+// A row stands for a use or an import, apart from the root's.
 pub fn location_of(project: Project, tree: Tree, node: Node) -> Location {
   if node.origin is some(origin) {
-    project.use(origin.use_id()).location
+    origin.location(project.listing())
   } else {
     project.definition(tree.root).location
   }

@@ -20,6 +20,9 @@ pub type Resolved {
 
   // For each import, what its `written_name` may mean.
   pub readonly imported: List<List<DefinitionId>>,
+
+  // For each `import NAME from`, those that it brings in itself. Other imports have none.
+  pub readonly brought_in: List<List<DefinitionId>>,
 }
   claim @methods.indexes(@listing)
 
@@ -185,7 +188,14 @@ pub fn resolve(listing: Listing) -> Resolved {
   }
 
   imported = listing.imports.map(each => resolver.import_candidates(each))
-  Resolved { listing: Listing { ..resolver.listing, uses }, methods, meanings, imported }
+  brought_in = listing.imports.map(each => resolver.brought_in(each))
+  Resolved {
+    listing: Listing { ..resolver.listing, uses },
+    methods,
+    meanings,
+    imported,
+    brought_in,
+  }
 }
 
 fn Resolver.add_import(edit self, each: Import) {
@@ -409,6 +419,16 @@ fn Resolver.import_candidates(edit self, each: Import) -> List<DefinitionId> {
     :whole_module(alias) | :member(_, alias) => @look_up(each.scope, alias)
     :every_member => [@listing.modules.get(each.module) else @external(each.module, each.location)]
   }
+}
+
+fn Resolver.brought_in(edit self, each: Import) -> List<DefinitionId> {
+  :member(name, _) = each.imported else return []
+  if @listing.modules.get(each.module) is some(module) {
+    members = @members(module, name, each.location)
+    if not members.is_empty() { return members }
+  }
+
+  [@external("{each.module}.{name}", each.location)]
 }
 
 // Returns what `owner.name` may mean. Unlike a plain name, it isn't looked for further out.

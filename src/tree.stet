@@ -18,6 +18,7 @@ pub data Node {
   is_unfolded: Bool = false,
 }
 
+pub fn Node.is_import(self) -> Bool { @origin is some(:import(_)) }
 fn Node.is_folded_guess(self) -> Bool { @origin is some(:guess(_)) and not @is_unfolded }
 
 pub data Span { start: Size, end: Size }
@@ -54,7 +55,7 @@ pub fn Tree.new(project: Project, root: DefinitionId, direction: Direction) -> T
   claim result.root == root and result.direction == direction
   claim result.has_current_rows() and result.follows(project)
   claim result.nodes[0].definition == root
-  claim if any link: Link { calls.is_link(project.resolved, root, direction, link) } {
+  claim if any link: Link { result.nodes[0].has_link(project, direction, link) } {
     result.nodes[0].is_unfolded
   }
 
@@ -69,9 +70,7 @@ spec fn Tree.has_current_rows(self) -> Bool { @rows == rows_for(@nodes, 0, 1) }
 // Whether every node that has been unfolded has a child for each of its links, and no other.
 spec fn Tree.follows(self, project: Project) -> Bool {
   every node in @nodes {
-    if node.children is some(span) {
-      node.definition is some(id) and are_links(@nodes, span, project, id, @direction)
-    }
+    if node.children is some(span) { are_links(@nodes, span, project, node, @direction) }
   }
 }
 
@@ -79,7 +78,7 @@ spec fn are_links(
   nodes: [Node],
   span: Span,
   project: Project,
-  id: DefinitionId,
+  parent: Node,
   direction: Direction,
 ) -> Bool {
   if span.end > nodes.size or any child in span.start..span.end { nodes[child].origin is none } {
@@ -87,9 +86,21 @@ spec fn are_links(
   }
 
   every link: Link {
-    calls.is_link(project.resolved, id, direction, link)
+    parent.has_link(project, direction, link)
       == any child in span.start..span.end { nodes[child].stands_for(link) }
   }
+}
+
+// Whether a link belongs under this node. Only the top row of the callers has imports, and an
+// import has nothing.
+spec fn Node.has_link(self, project: Project, direction: Direction, link: Link) -> Bool {
+  id = @definition else return false
+  if @origin is some(:import(_)) { return false }
+
+  calls.is_link(project.resolved, id, direction, link)
+    or (@parent is none
+      and direction is :callers
+      and calls.is_import_link(project.resolved, id, link))
 }
 
 spec fn Node.stands_for(self, link: Link) -> Bool {
@@ -108,21 +119,24 @@ spec fn Tree.is_above(self, upper: Int, node: Int) -> Bool {
   parent < node and (parent == upper or @is_above(upper, parent))
 }
 
-// Returns the node further up that has the same definition, if recursion closes at this one.
+// Returns the node further up that has the same definition, if recursion closes at this one. It
+// never does at an import.
 pub fn Tree.repeated_ancestor(self, node: Size) -> Size? {
   claim terminates
   claim if result is some(upper) {
-    @is_above(upper, node) and @nodes[upper].definition == @nodes[node].definition
+    @is_above(upper, node)
+      and @nodes[upper].definition == @nodes[node].definition
+      and not @nodes[node].is_import()
   }
 
   claim every upper in 0..@nodes.size {
     if @is_above(upper, node) and @nodes[upper].definition == @nodes[node].definition {
-      result is not none
+      result is not none or @nodes[node].is_import()
     }
   }
 
   definition = @nodes[node].definition
-  if not @opened.has(definition) { return none }
+  if @nodes[node].is_import() or not @opened.has(definition) { return none }
 
   var lower = node
   while @nodes[lower].parent is some(parent) {
@@ -149,7 +163,7 @@ pub fn Tree.repeated_ancestor(self, node: Size) -> Size? {
 spec fn Tree.should_unfold(self, project: Project, node: Int) -> Bool {
   id = @nodes.get(node)?.definition else return false
   is_recursive = any upper, each in @nodes { @is_above(upper, node) and each.definition == id }
-  not is_recursive and any link: Link { calls.is_link(project.resolved, id, @direction, link) }
+  not is_recursive and any link: Link { @nodes[node].has_link(project, @direction, link) }
 }
 
 // Whether each of the earlier nodes still stands for the same link, and none has been folded.
@@ -170,8 +184,17 @@ pub fn Tree.can_unfold(self, project: Project, node: Size) -> Bool {
   claim result == @should_unfold(project, node)
 
   @nodes[node].definition is some(id)
-    and project.has_links(id, @direction)
+    and not @nodes[node].is_import()
+    and (project.has_links(id, @direction) or not @imports_under(project, node).is_empty())
     and @repeated_ancestor(node) is none
+}
+
+fn Tree.imports_under(self, project: Project, node: Size) -> List<Link> {
+  if @nodes[node] is Node { definition: some(id), parent: none, .. } and @direction is :callers {
+    calls.import_links(project.resolved, id)
+  } else {
+    []
+  }
 }
 
 pub fn Tree.unfold(edit self, project: Project, node: Size) {
@@ -210,7 +233,8 @@ pub fn Tree.unfold_all(edit self, project: Project, node: Size) {
     decreases (is_done.count(each => not each), waiting.size)
 
     id = @nodes[next].definition else continue
-    if is_done[Int(id)] or (next != node and @nodes[next].is_folded_guess()) { continue }
+    is_left_folded = @nodes[next].is_import() or (next != node and @nodes[next].is_folded_guess())
+    if is_left_folded or is_done[Int(id)] { continue }
 
     is_done[Int(id)] = true
     @open(project, next)
@@ -251,7 +275,7 @@ fn Tree.open(edit self, project: Project, node: Size) {
   if @nodes[node].children is not none { return }
 
   id = @nodes[node].definition else panic("a node that can unfold has a definition")
-  links = project.links(id, @direction)
+  links = project.links(id, @direction) + @imports_under(project, node)
   @opened.add(id)
   @nodes[node].children = Span { start: @nodes.size, end: @nodes.size + links.size }
   spec before = @nodes

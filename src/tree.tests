@@ -79,6 +79,24 @@ test "unfolding all passes over folded guesses, and goes on below one that's unf
   expect outline(project, tree) == "m .helper ..load ...? .save ..write ...? ..load .load"
 }
 
+test "an import isn't recursion, and doesn't keep a caller from unfolding" {
+  project = without_sources("""
+    module m m.c
+      function f 1
+        import f from m 1
+      function g 1
+        use f 1
+      function h 1
+        import f from m 1
+        import g from m 1
+        use g 1
+      use h 1
+    """)
+  var tree = Tree.new(project, DefinitionId(1), :callers)
+  tree.unfold_all(project, 0)
+  expect outline(project, tree) == "f .g ..h ...m .f .h"
+}
+
 test "folding remembers what was unfolded inside" {
   project = project_of([("a", "b d"), ("b", "c"), ("c", "d"), ("d", "")])
   var tree = Tree.new(project, DefinitionId(1), :callees)
@@ -101,14 +119,19 @@ test "unfolding everything is quick when there are 2^500 paths" {
 fn check_rows(project: Project, tree: Tree, row: Size, path: [DefinitionId]) -> Size {
   at = tree.rows[row]
   node = tree.nodes[at]
-  is_recursive = node.definition is some(id) and path.has(id)
+  is_recursive = node.definition is some(id) and path.has(id) and not node.is_import()
   expect node.depth == path.size and (tree.repeated_ancestor(at) is not none) == is_recursive
   if not node.is_unfolded { return row + 1 }
 
-  expect not is_recursive
+  expect not is_recursive and not node.is_import()
   id = node.definition else panic("a name that wasn't found is unfolded")
   var next = row + 1
-  for link in project.links(id, tree.direction) {
+  var links = project.links(id, tree.direction)
+  if row == 0 and tree.direction is :callers {
+    links.extend(calls.import_links(project.resolved, id))
+  }
+
+  for link in links {
     child = tree.nodes[tree.rows[next]]
     expect child.origin == link.origin and child.definition == link.definition
     next = check_rows(project, tree, next, path + [id])

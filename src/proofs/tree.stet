@@ -5,8 +5,7 @@ part of tree
 pub proof fn no_link_is_missing(tree: Tree, project: Project, row: Size, link: Link) {
   require tree.has_current_rows() and tree.follows(project)
   require tree.rows.has(row) and row < tree.nodes.size and tree.nodes[row].is_unfolded
-  require tree.nodes[row].definition is some(id)
-    and calls.is_link(project.resolved, id, tree.direction, link)
+  require tree.nodes[row].has_link(project, tree.direction, link)
 
   claim any child in tree.rows {
     tree.nodes.get(child) is some(shown) and shown.parent == row and shown.stands_for(link)

@@ -6,7 +6,7 @@ import /src/picker { Ambiguity }
 import /src/place { Place }
 import /src/project { Project }
 import /src/tree { Node, Tree }
-import ./rows { Row, border, missing, muted, recursive, run }
+import ./rows { Row, border, imported, missing, muted, recursive, run }
 
 // The rows that a panel's border takes.
 const border_rows = 2
@@ -59,11 +59,12 @@ fn row_of(project: Project, tree: Tree, at: Size, columns: Size) -> Row {
   var row = if node.definition is some(id) {
     rows.definition_row(project, id, location)
   } else {
-    use = node.origin?.use_id() else panic("only the root has no use, and it has a definition")
+    use = node.origin?.use_id() else panic("only a use may have no definition")
     Row { name: project.use(use).name, marks: [run(" not found", missing)], location }
   }
 
   if node.origin is some(:guess(_)) { row.marks.push(rows.guess_mark()) }
+  if node.is_import() { row.marks.push(run(" import", imported)) }
   if ambiguity_of(project, tree, node) is some(ambiguity) {
     row.marks.push(rows.ambiguity_mark(ambiguity))
   }

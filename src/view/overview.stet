@@ -2,7 +2,7 @@
 import extra/term_ui as ui
 import /src/listing { UseId }
 import /src/project { Project }
-import ./rows { ambiguous, border, linked, missing, recursive, run, strong }
+import ./rows { ambiguous, border, imported, linked, missing, recursive, run, strong }
 
 const keys = [
   ("/", "Find a name. With a dot, as in cart.add, its whole path counts"),
@@ -48,7 +48,9 @@ pub fn show(project: Project) {
           run("guess", ambiguous),
           run(" is a method that has the right name, and a row with "),
           run("↻", recursive),
-          run(" repeats a function above it."),
+          run(" repeats a function above it. An "),
+          run("import", imported),
+          run(" brings in the top row's name."),
         ])
       }))
     },

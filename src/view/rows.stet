@@ -12,6 +12,7 @@ pub const strong = Style { bold: true }
 pub const linked = Style { color: :cyan }
 pub const ambiguous = Style { color: :yellow }
 pub const missing = Style { color: :red }
+pub const imported = Style { color: :blue }
 pub const recursive = Style { color: :magenta, bold: true }
 
 pub fn run(text: Str, style: Style = plain) -> Run { Run { text, style } }
