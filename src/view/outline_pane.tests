@@ -162,6 +162,25 @@ test "a guess's marks all show too, whatever the depth and the width" {
   expect user.select("f0\rej" + "lj".repeat(depth + 1)).contains(" guess ? 1 of 2 ↻")
 }
 
+// Returns the words on the top border of a tree's pane.
+fn border_words(edit user: Driver, first: Str) -> Text {
+  screen = user.frame().text()
+  top = screen.lines().first_where(line => line.starts_with("╭ {first}")) else panic("no such pane")
+  top.cut_text("╮").0.trim_prefix("╭").replace("─", "").trim()
+}
+
+test "a pane's border counts the rows that are out of sight" {
+  callers = List.filled_by(30, n => " function g{n} 1\n  use f 1\n").join("")
+  var user = Driver.with_listing("module m tax.py\n function f 1\n{callers}")
+  user.session.resize((80, 24))
+  _ = user.press("f\r")
+  expect user.pane("Callers").size == 12 and border_words(edit user, "Callers") == "Callers ↓19"
+
+  _ = user.press("\x1b[F")
+  expect border_words(edit user, "Callers") == "Callers ↑19"
+  expect border_words(edit user, "Callees") == "Callees"
+}
+
 // What a row should show of one candidate of one use, or of an import.
 data ModelRow {
   meaning: Text?,
