@@ -1,6 +1,7 @@
+import random
 import /src/listing { DefinitionId }
 import /src/model
-import ./driver { Driver, down, left, right }
+import ./driver { Driver, down, left, page_down, right }
 
 // Returns the rows in the left column's panes, without borders and blank rows.
 fn left_rows(edit user: Driver) -> List<Text> {
@@ -179,6 +180,31 @@ test "a pane's border counts the rows that are out of sight" {
   _ = user.press("\x1b[F")
   expect border_words(edit user, "Callers") == "Callers ↑19"
   expect border_words(edit user, "Callees") == "Callees"
+}
+
+test "every row is in sight or counted, in both panes, after any key" (seed: u32) {
+  set_time_limit(120s)
+  var rng = random.new(seed)
+  count = rng.below(40)
+
+  // f calls each of these and each calls f, so gN is row N of both trees.
+  calls = List.filled_by(count, n => "  use g{n + 1} 1\n").join("")
+  callers = List.filled_by(count, n => " function g{n + 1} 1\n  use f 1\n").join("")
+  var user = Driver.with_listing("module m tax.py\n function f 1\n{calls}{callers}")
+  _ = user.press("f\r")
+  keys = ["j", "k", "g", "G", "c", "e", "\t", page_down]
+  for _ in 0..8 {
+    user.session.resize((50 + rng.below(40), 14 + rng.below(20)))
+    _ = user.press(keys[rng.below(keys.size)])
+    for title in ["Callers", "Callees"] {
+      shown = user.pane(title)
+      name = shown[0].words().get(1) else panic("a row has a name")
+      above = name.trim_prefix("g").to_int() else 0
+      below = count + 1 - above - shown.size
+      counts = (if above > 0 { " ↑{above}" } else { "" }) + if below > 0 { " ↓{below}" } else { "" }
+      expect border_words(edit user, title) == title + counts
+    }
+  }
 }
 
 // What a row should show of one candidate of one use, or of an import.
