@@ -47,7 +47,8 @@ you leave it out. In the example, type `total`, press Enter, and then `e` and `*
 
 Each row is one use, and the source shows its line. `? 1 of 2` marks one candidate of an ambiguous
 use, and `↻ recursion` a function that's already above it in the tree. In the source, a name is cyan
-if it's linked, yellow if it's ambiguous or guessed, and red if it isn't found.
+if it's linked, yellow if it's ambiguous or guessed, and red if it isn't found. A tree's border
+counts the rows that are out of sight, as `↑3` above and `↓19` below.
 
 The top row's callers end with each `import NAME from` that brings it in, directly or passed on,
 marked `import`. That row doesn't unfold and reaches nothing, so an unreached function may have one.

@@ -2,48 +2,68 @@
 import extra/term_ui as ui
 import extra/tui
 import /src/calls { Direction }
+import /src/cursor
 import /src/picker { Ambiguity }
-import /src/place { Place }
+import /src/place { Outline, Place }
 import /src/project { Project }
 import /src/tree { Node, Tree }
 import ./rows { Row, border, imported, missing, muted, recursive, run }
 
-// The rows that a panel's border takes.
+// The rows that a panel's border takes, and the columns that it keeps beside its title.
 const border_rows = 2
+const title_margin = 4
 
 pub fn show(project: Project, edit here: Place) {
-  ui.with_size((_, height) => {
+  ui.with_size((columns, height) => {
     // The active outline gets the most room, and the other gets what that doesn't need.
     needed = here.outline(here.active).tree.rows.size + border_rows
     active_height = min(max(needed, height / 2), height - height / 3)
     for direction in Direction.all {
-      pane_height: ui.Length = if direction == here.active { :fixed(active_height) } else { :fill }
-      show_outline(project, edit here, direction, pane_height)
+      pane_height = if direction == here.active { active_height } else { height - active_height }
+      show_outline(project, edit here, direction, columns, pane_height)
     }
   })
 }
 
-fn show_outline(project: Project, edit here: Place, direction: Direction, height: ui.Length) {
+fn show_outline(
+  project: Project,
+  edit here: Place,
+  direction: Direction,
+  width: Size,
+  height: Size,
+) {
   has_focus = direction == here.active and not here.is_in_source
-  title = match direction {
+  page_rows = max(height - border_rows, 0)
+  heading = title(here.outline(direction), width, page_rows)
+  ui.panel(heading, height: :fixed(height), border_style: border(has_focus), () => {
+    if has_focus { handle_keys(project, edit here, page_rows) }
+
+    outline = here.outline(direction)
+    tree = outline.tree
+    ui.canvas((edit frame) => {
+      columns = frame.columns
+      rows.draw_list(edit frame, project, tree.rows.size, outline.selected_row, has_focus, at => {
+        row_of(project, tree, tree.rows[at], columns)
+      })
+    })
+  })
+}
+
+// It counts the rows that are out of sight. On a narrow screen, the word is cut before the counts.
+fn title(outline: Outline, width: Size, page_rows: Size) -> Text {
+  count = outline.tree.rows.size
+  above = cursor.first_shown(outline.selected_row, count, page_rows)
+  below = count - above - page_rows
+  var counts = ""
+  if above > 0 { counts.add(" ↑{above}") }
+  if below > 0 { counts.add(" ↓{below}") }
+
+  word = match outline.tree.direction {
     :callers => "Callers"
     :callees => "Callees"
   }
 
-  ui.panel(title, height: height, border_style: border(has_focus), () => {
-    ui.with_size((_, page_rows) => {
-      if has_focus { handle_keys(project, edit here, page_rows) }
-
-      outline = here.outline(direction)
-      tree = outline.tree
-      ui.canvas((edit frame) => {
-        columns = frame.columns
-        rows.draw_list(edit frame, project, tree.rows.size, outline.selected_row, has_focus, at => {
-          row_of(project, tree, tree.rows[at], columns)
-        })
-      })
-    })
-  })
+  tui.truncate(word, max(width - title_margin - tui.display_width(counts), 0)) + counts
 }
 
 fn handle_keys(project: Project, edit here: Place, page_rows: Size) {

@@ -182,6 +182,14 @@ test "a pane's border counts the rows that are out of sight" {
   expect border_words(edit user, "Callees") == "Callees"
 }
 
+test "long counts show whole on a narrow screen" {
+  var user = Driver.with_listing("module m tax.py\n function f 1\n" + " use f 1\n".repeat(21_000))
+  user.session.resize((50, 24))
+  _ = user.press("f\r")
+  if edit user.explorer.trail is some(trail) { trail.here.callers.selected_row = 10_506 }
+  expect border_words(edit user, "Cal") == "Cal… ↑10500 ↓10489"
+}
+
 test "every row is in sight or counted, in both panes, after any key" (seed: u32) {
   set_time_limit(120s)
   var rng = random.new(seed)
