@@ -207,20 +207,25 @@ fn Calls.uses_of_name(self, resolved: Resolved, id: DefinitionId) -> [UseId] {
 
 fn found_callees(resolved: Resolved, use: UseId) -> List<Link> {
   if not is_callee(resolved, use) { return [] }
-  if resolved.candidate_count(use) == 0 { return [Link { origin: :use(use), definition: none }] }
-  resolved.meanings[use].found.map(id => Link { origin: :use(use), definition: id })
+
+  meaning = resolved.meanings[use]
+  if resolved.candidate_count(meaning) == 0 {
+    return [Link { origin: :use(use), definition: none }]
+  }
+
+  meaning.found.map(id => Link { origin: :use(use), definition: id })
 }
 
 fn guessed_callees(resolved: Resolved, use: UseId) -> List<Link> {
-  resolved.guesses(use).map(id => Link { origin: :guess(use), definition: id })
+  resolved.guesses(resolved.meanings[use]).map(id => Link { origin: :guess(use), definition: id })
 }
 
 // A use that can only mean a variable is left out, since those would bury the calls.
 fn is_callee(resolved: Resolved, use: UseId) -> Bool {
-  found = resolved.meanings[use].found
-  found.is_empty()
-    or not resolved.namesakes(use).is_empty()
-    or found.any(id => resolved.listing.definitions[id].kind is not :variable)
+  meaning = resolved.meanings[use]
+  meaning.found.is_empty()
+    or not resolved.namesakes(meaning).is_empty()
+    or meaning.found.any(id => resolved.listing.definitions[id].kind is not :variable)
 }
 
 // Whether `link` is from an `import NAME from` that brings a definition in.

@@ -51,13 +51,15 @@ pub fn Picker.trail(trail: Trail<Place>) -> Picker {
 pub fn Picker.line(project: Project, here: Place) -> Picker {
   var choices = Set<Choice>()
   for name in project.names_on(here.cursor) {
-    if name.is_definition and name.candidates == [here.root()] { continue }
+    if name.is_definition and name.meaning.found == [here.root()] { continue }
 
-    count = name.candidates.size
-    for at, id in name.candidates {
+    candidates = project.candidates(name.meaning)
+    count = candidates.size
+    for at, id in candidates {
       ambiguity = if count > 1 { Ambiguity { number: at + 1, count } } else { none }
       location = project.definition(id).location
-      choices.add(Choice { definition: id, location, ambiguity, is_guess: name.is_guess(id) })
+      is_guess = not name.meaning.found.has(id)
+      choices.add(Choice { definition: id, location, ambiguity, is_guess })
     }
   }
 

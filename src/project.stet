@@ -3,7 +3,7 @@ import ./calls { Calls, Direction, Link }
 import ./listing { Definition, DefinitionId, FileId, Listing, Location, Use, UseId }
 import ./mentions { Mentions }
 import ./reach
-import ./resolver { Resolved }
+import ./resolver { Meaning, Resolved }
 import ./search { Search }
 import ./source { Source }
 
@@ -39,7 +39,11 @@ pub fn Project.definition(self, id: DefinitionId) -> read Definition {
 }
 
 pub fn Project.use(self, id: UseId) -> read Use { @resolved.listing.uses[id] }
-pub fn Project.candidates(self, id: UseId) -> List<DefinitionId> { @resolved.candidates(id) }
+pub fn Project.meaning(self, id: UseId) -> read Meaning { @resolved.meanings[id] }
+
+pub fn Project.candidates(self, meaning: Meaning) -> List<DefinitionId> {
+  @resolved.candidates(meaning)
+}
 
 pub fn Project.links(self, id: DefinitionId, direction: Direction) -> List<Link> {
   claim every link: Link {
@@ -70,33 +74,20 @@ pub fn Project.missing_line(self, file: FileId) -> Size? {
   if last > @sources[file].line_count() { last } else { none }
 }
 
-pub data NameOnLine {
-  text: Text,
-  candidates: List<DefinitionId>,
-  guesses: List<DefinitionId> = [],  // Both lists are in the listing's order.
-  is_definition: Bool = false,
-}
-
-pub fn NameOnLine.is_guess(self, id: DefinitionId) -> Bool {
-  @guesses.get(@guesses.partition_point(each => each < id)) == id
-}
+pub data NameOnLine { text: Text, meaning: Meaning, is_definition: Bool = false }
 
 // A name that means the same thing twice on the line is returned once.
 pub fn Project.names_on(self, at: Location) -> List<NameOnLine> {
   names = @mentions.on_line(at).map(mention => match mention {
     :definition(id) => NameOnLine {
       text: @definition(id).name,
-      candidates: [id],
+      meaning: Meaning { found: [id] },
       is_definition: true,
     }
-    :use(id) => NameOnLine {
-      text: @use(id).name,
-      candidates: @candidates(id),
-      guesses: @resolved.guesses(id),
-    }
+    :use(id) => NameOnLine { text: @use(id).name, meaning: @meaning(id) }
     :import(index) => NameOnLine {
       text: @listing().imports[index].written_name(),
-      candidates: @resolved.imported[index],
+      meaning: Meaning { found: @resolved.imported[index] },
     }
   })
 

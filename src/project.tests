@@ -9,7 +9,8 @@ test "each line has the names that the model gives it, with every candidate" (se
     for line in 1..=project.line_count(file) {
       at = Location { file, line }
       for name in project.names_on(at) {
-        meanings = name.candidates.map(id => program.meaning(Int(id), project.definition(id).name))
+        meanings = project.candidates(name.meaning)
+          .map(id => program.meaning(Int(id), project.definition(id).name))
         found.add((project.listing().file_and_line(at), name.text, meanings.sorted()))
       }
     }

@@ -8,7 +8,7 @@ part proofs/resolver
 
 // What a use may mean: the definitions that were found, in the listing's order, and as guesses the
 // other methods of `guessed_name`. Those are kept only as a name, since thousands of uses may each
-// mean thousands of methods. There's no name unless some method has it.
+// mean thousands of methods. There's no name unless it gives a guess.
 pub data Meaning { found: List<DefinitionId>, guessed_name: Text? = none }
 
 // `listing` has gained a definition for each external, and a use for each leading part of a dotted
@@ -31,27 +31,27 @@ pub spec fn Meaning.allows(self, listing: Listing, id: DefinitionId) -> Bool {
   @found.has(id) or (@guessed_name is some(name) and listing.has_method(name, id))
 }
 
-// Returns all of a use's candidates, in the listing's order.
-pub fn Resolved.candidates(self, use: UseId) -> List<DefinitionId> {
-  claim every id: DefinitionId { result.has(id) == @meanings[use].allows(@listing, id) }
+// Returns all of the candidates, in the listing's order.
+pub fn Resolved.candidates(self, meaning: Meaning) -> List<DefinitionId> {
+  claim every id: DefinitionId { result.has(id) == meaning.allows(@listing, id) }
 
-  in_order(@meanings[use].found + @namesakes(use))
+  in_order(meaning.found + @namesakes(meaning))
 }
 
 // The same as the size of `candidates`, but without making them.
-pub fn Resolved.candidate_count(self, use: UseId) -> Size {
-  namesakes = @namesakes(use)
-  namesakes.size + @meanings[use].found.count(id => not namesakes.has(id))
+pub fn Resolved.candidate_count(self, meaning: Meaning) -> Size {
+  namesakes = @namesakes(meaning)
+  namesakes.size + meaning.found.count(id => not namesakes.has(id))
 }
 
 // Returns the candidates that weren't found without guessing.
-pub fn Resolved.guesses(self, use: UseId) -> List<DefinitionId> {
-  @namesakes(use).filter(id => not @meanings[use].found.has(id))
+pub fn Resolved.guesses(self, meaning: Meaning) -> List<DefinitionId> {
+  @namesakes(meaning).filter(id => not meaning.found.has(id))
 }
 
-// Returns the methods of a use's guessed name, some of which may have been found too.
-pub fn Resolved.namesakes(self, use: UseId) -> [DefinitionId] {
-  if @meanings[use].guessed_name is some(name) { @methods.named(name) } else { [] }
+// Returns the methods of the guessed name, some of which may have been found too.
+pub fn Resolved.namesakes(self, meaning: Meaning) -> [DefinitionId] {
+  if meaning.guessed_name is some(name) { @methods.named(name) } else { [] }
 }
 
 // A name, as one scope has it.
@@ -410,7 +410,7 @@ fn Resolver.after_dot(
     found.extend(members)
   }
 
-  should_guess = not is_settled and not methods.named(name).is_empty()
+  should_guess = not is_settled and methods.named(name).any(id => not found.has(id))
   Meaning { found: in_order(found), guessed_name: if should_guess { name } else { none } }
 }
 

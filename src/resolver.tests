@@ -8,7 +8,7 @@ fn links(text: Str) -> List<Text> {
 }
 
 fn Resolved.all_candidates(self) -> List<List<DefinitionId>> {
-  List.filled_by(@listing.uses.size, at => @candidates(UseId(at)))
+  @meanings.items.map(meaning => @candidates(meaning))
 }
 
 const library = """
@@ -109,7 +109,7 @@ test "an external is one definition, however it's imported" {
     """
   resolved = resolve(parser.parse(text))
   expect links(text) == ["math.sqrt", "math.sqrt"]
-  expect resolved.candidates(UseId(0)) == resolved.candidates(UseId(1))
+  expect resolved.meanings.items[0] == resolved.meanings.items[1]
 }
 
 test "a module passes on a name that it imports from one that lacks it" {
@@ -130,7 +130,7 @@ test "an imported name means all that it does in the module that it's from" (see
   var meant = Map<(Text, Text), Set<DefinitionId>>()
   for id: UseId, use in resolved.listing.uses {
     module = resolved.listing.full_name(resolved.listing.user(id))
-    meant[(module, use.name)] = Set.of(resolved.candidates(id))
+    meant[(module, use.name)] = Set.of(resolved.candidates(resolved.meanings[id]))
   }
 
   for line in program.lines {
@@ -152,9 +152,11 @@ test "every use has the candidates that the model gives it" (seed: u32) {
   uses = program.uses()
   expect resolved.listing.uses.map(use => use.name) == uses.map(use => use.name)
   for at, use in uses {
-    expect resolved.in_model(program, resolved.candidates(UseId(at))) == use.candidates
-    expect resolved.in_model(program, resolved.guesses(UseId(at))) == use.guesses.sorted()
-    expect resolved.candidate_count(UseId(at)) == use.candidates.size
+    meaning = resolved.meanings.items[at]
+    expect resolved.in_model(program, resolved.candidates(meaning)) == use.candidates
+    expect resolved.in_model(program, resolved.guesses(meaning)) == use.guesses.sorted()
+    expect resolved.candidate_count(meaning) == use.candidates.size
+    expect (meaning.guessed_name is none) == use.guesses.is_empty()
   }
 }
 

@@ -16,9 +16,10 @@ table Certainty | style: Style {
 
 fn certainty_of(name: NameOnLine) -> Certainty {
   if name.is_definition { return :defined_here }
-  match name.candidates.size {
+  if name.meaning.guessed_name is not none { return :unsure }
+  match name.meaning.found.size {
     0 => :not_found
-    1 if name.guesses.is_empty() => :one
+    1 => :one
     else => :unsure
   }
 }
@@ -72,13 +73,18 @@ fn is_in_word(c: Char) -> Bool {
 pub fn show(project: Project, at: Location?) {
   ui.column(height: :fixed(2), padding: (1, 0), () => {
     location = at else return
-    ui.styled_text(project.names_on(location).flat_map(name => described(project, name)))
+
+    // Each name or candidate takes over two columns, so no more than `columns` of them can show.
+    ui.with_size((columns, _) => {
+      names = project.names_on(location)
+      ui.styled_text(names.first_items(columns).flat_map(name => described(project, name, columns)))
+    })
   })
 }
 
-fn described(project: Project, name: NameOnLine) -> List<Run> {
+fn described(project: Project, name: NameOnLine, max_targets: Size) -> List<Run> {
   listing = project.listing()
-  targets = name.candidates.map(id => {
+  targets = project.candidates(name.meaning).first_items(max_targets).map(id => {
     definition = project.definition(id)
     where = if definition.kind is :external {
       "external"
@@ -86,7 +92,7 @@ fn described(project: Project, name: NameOnLine) -> List<Run> {
       listing.file_and_line(definition.location)
     }
 
-    "{listing.full_name(id)} ({where}{if name.is_guess(id) { ", guess" } else { "" }})"
+    "{listing.full_name(id)} ({where}{if name.meaning.found.has(id) { "" } else { ", guess" }})"
   })
 
   words = match certainty_of(name) {

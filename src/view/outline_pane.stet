@@ -125,7 +125,7 @@ table guide(is_innermost: Bool, is_last_child: Bool) -> Str {
 }
 
 fn ambiguity_of(project: Project, tree: Tree, node: Node) -> Ambiguity? {
-  candidates = project.candidates(try node.origin?.use_id())
+  candidates = project.candidates(project.meaning(try node.origin?.use_id()))
   if candidates.size <= 1 { return none }
 
   // A caller's use is there because it may mean the row above.

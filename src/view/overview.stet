@@ -1,6 +1,5 @@
 // The screen that says what was loaded, and what the keys and the marks mean.
 import extra/term_ui as ui
-import /src/listing { UseId }
 import /src/project { Project }
 import ./rows { ambiguous, border, imported, linked, missing, recursive, run, strong }
 
@@ -60,11 +59,11 @@ pub fn show(project: Project) {
 fn summary(project: Project) -> Text {
   listing = project.listing()
   var ambiguous_count = 0, missing_count = 0, guessing_count = 0
-  for id: UseId, _ in listing.uses {
-    count = project.resolved.candidate_count(id)
+  for meaning in project.resolved.meanings.items {
+    count = project.resolved.candidate_count(meaning)
     if count == 0 { missing_count += 1 }
     if count > 1 { ambiguous_count += 1 }
-    if count > project.resolved.meanings[id].found.size { guessing_count += 1 }
+    if meaning.guessed_name is not none { guessing_count += 1 }
   }
 
   functions = listing.definitions.count(definition => definition.kind is :function)

@@ -1,5 +1,5 @@
 #!/usr/bin/env python3
-"""Checks that a large listing loads quickly when its modules import many others."""
+"""Checks that a large listing loads quickly, with many imports or with many guesses."""
 import fcntl
 import os
 import pty
@@ -50,7 +50,23 @@ def listing(imports_of, module_line, function_line):
     return "\n".join(lines)
 
 
-def check_loads(name, text):
+def guessing_listing():
+    """Returns a million lines, where each of 600,000 uses may mean any of 20,000 methods."""
+    names = ["run", "get", "close"]
+    lines = []
+    for module in range(2000):
+        lines += [f"module m{module} m{module}.c", " entry"]
+        for n in range(10):
+            lines += [f" type T{n} 1", "  dotted"]
+            for name in names:
+                lines += [f"  function {name} 2", "   variable self 2"]
+                lines += [f"   use self.{names[call % 3]} 3" for call in range(10)]
+                lines += [f"   use self.field{field} 4" for field in range(4)]
+
+    return "\n".join(lines + [" use thing.run 5"])
+
+
+def check_loads(name, text, summary=b"(0 ambiguous, 0 not found)"):
     with open("large.xref", "w") as file:
         file.write(text)
 
@@ -69,7 +85,7 @@ def check_loads(name, text):
     try:
         read_until(b"Esc close")
         os.write(keyboard, b"\x1b?")
-        read_until(b"(0 ambiguous, 0 not found)")
+        read_until(summary)
     finally:
         program.kill()
         program.wait()
@@ -79,3 +95,5 @@ def check_loads(name, text):
 for shape, imports_of in SHAPES.items():
     for style, import_lines in STYLES.items():
         check_loads(f"{shape} with {style}", listing(imports_of, *import_lines))
+
+check_loads("guesses", guessing_listing(), b"(600,001 ambiguous, 240,000 not found)")
