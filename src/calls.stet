@@ -48,15 +48,22 @@ pub spec fn is_link(
     return link.definition == user and is_candidate(resolved, meaning, id, is_guess)
   }
 
-  if user != id { return false }
+  user == id and is_callee_link(resolved, meaning, link.definition, is_guess)
+}
 
-  callee = link.definition
-    else return not is_guess
-      and every each: DefinitionId { not meaning.allows(resolved.listing, each) }
-
-  is_candidate(resolved, meaning, callee, is_guess) and any each: DefinitionId {
-    meaning.allows(resolved.listing, each)
-      and resolved.listing.definitions.get(Int(each))?.kind is not some(:variable)
+spec fn is_callee_link(
+  resolved: Resolved,
+  meaning: Meaning,
+  callee: DefinitionId?,
+  is_guess: Bool,
+) -> Bool {
+  if callee is some(id) {
+    is_candidate(resolved, meaning, id, is_guess) and any each: DefinitionId {
+      meaning.allows(resolved.listing, each)
+        and resolved.listing.definitions.get(Int(each))?.kind is not some(:variable)
+    }
+  } else {
+    not is_guess and every each: DefinitionId { not meaning.allows(resolved.listing, each) }
   }
 }
 
@@ -77,7 +84,7 @@ pub spec fn Calls.indexes(self, resolved: Resolved) -> Bool {
 
   meanings = resolved.meanings.items
   meanings.size == resolved.listing.uses.size
-    and (every at in 0..meanings.size { user_of(resolved, UseId(at)) is not none })
+    and (every use in resolved.listing.uses { Int(use.scope) < resolved.listing.scopes.size })
     and are_by_guessed_name(@uses_guessing, meanings)
     and every use: UseId, id: DefinitionId {
       if Int(id) < count {
@@ -173,18 +180,39 @@ pub fn Calls.links(self, resolved: Resolved, id: DefinitionId, direction: Direct
   claim every link: Link { result.has(link) == is_link(resolved, id, direction, link) }
 
   match direction {
-    :callers => {
-      listing = resolved.listing
-      guesses = @uses_of_name(resolved, id).filter(use => not resolved.meanings[use].found.has(id))
-      @uses_of[Int(id)].map(use => Link { origin: :use(use), definition: listing.user(use) })
-        + guesses.map(use => Link { origin: :guess(use), definition: listing.user(use) })
-    }
-    :callees => {
-      uses = @uses_in[Int(id)]
-      uses.flat_map(use => found_callees(resolved, use))
-        + uses.flat_map(use => guessed_callees(resolved, use))
-    }
+    :callers => @callers(resolved, id)
+    :callees => @callees(resolved, id)
   }
+}
+
+fn Calls.callers(self, resolved: Resolved, id: DefinitionId) -> List<Link> {
+  proved require @indexes(resolved)
+
+  claim every link: Link { result.has(link) == is_link(resolved, id, :callers, link) }
+
+  listing = resolved.listing
+  guesses = @uses_of_name(resolved, id).filter(use => not resolved.meanings[use].found.has(id))
+  @uses_of[Int(id)].map(use => Link { origin: :use(use), definition: listing.user(use) })
+    + guesses.map(use => Link { origin: :guess(use), definition: listing.user(use) })
+}
+
+fn Calls.callees(self, resolved: Resolved, id: DefinitionId) -> List<Link> {
+  proved require @indexes(resolved)
+
+  claim every link: Link { result.has(link) == is_link(resolved, id, :callees, link) }
+
+  uses = @uses_in[Int(id)]
+  found = uses.flat_map(use => found_callees(resolved, use))
+  prove every link: Link {
+    found.has(link) == (link.origin is :use(_) and is_link(resolved, id, :callees, link))
+  }
+
+  guessed = uses.flat_map(use => guessed_callees(resolved, use))
+  prove every link: Link {
+    guessed.has(link) == (link.origin is :guess(_) and is_link(resolved, id, :callees, link))
+  }
+
+  found + guessed
 }
 
 // The same as asking whether `links` has any, but without making them.
@@ -192,6 +220,26 @@ pub fn Calls.has_links(self, resolved: Resolved, id: DefinitionId, direction: Di
   proved require @indexes(resolved)
 
   claim result == any link: Link { is_link(resolved, id, direction, link) }
+
+  prove every use in @uses_of.get(Int(id)) else [] {
+    is_link(resolved, id, :callers, Link { origin: :use(use), definition: user_of(resolved, use) })
+  }
+
+  prove every use in @uses_of_name(resolved, id) {
+    is_link(resolved, id, :callers, Link { origin: :use(use), definition: user_of(resolved, use) })
+      or is_link(resolved, id, :callers, Link {
+        origin: :guess(use),
+        definition: user_of(resolved, use),
+      })
+  }
+
+  prove every use in @uses_in.get(Int(id)) else [] {
+    if resolved.meanings.items.get(Int(use)) is some(meaning) and is_callee(resolved, use) {
+      first = resolved.namesakes(meaning).first() else meaning.found.first()
+      is_link(resolved, id, :callees, Link { origin: :use(use), definition: first })
+        or is_link(resolved, id, :callees, Link { origin: :guess(use), definition: first })
+    }
+  }
 
   match direction {
     :callers => not @uses_of[Int(id)].is_empty() or not @uses_of_name(resolved, id).is_empty()
@@ -201,11 +249,25 @@ pub fn Calls.has_links(self, resolved: Resolved, id: DefinitionId, direction: Di
 
 // Returns the uses that may mean a method because they may mean any method of its name.
 fn Calls.uses_of_name(self, resolved: Resolved, id: DefinitionId) -> [UseId] {
+  proved require @indexes(resolved)
+
+  claim every use: UseId {
+    result.has(use)
+      == (resolved.meanings.items.get(Int(use))?.guessed_name is some(name)
+        and resolved.listing.has_method(name, id))
+  }
+
   if not resolved.listing.is_method(id) { return [] }
   @uses_guessing.get(resolved.listing.definitions[id].name) else []
 }
 
 fn found_callees(resolved: Resolved, use: UseId) -> List<Link> {
+  claim every link: Link {
+    result.has(link)
+      == (link.origin == :use(use)
+        and is_callee_link(resolved, resolved.meanings[use], link.definition, false))
+  }
+
   if not is_callee(resolved, use) { return [] }
 
   meaning = resolved.meanings[use]
@@ -217,6 +279,12 @@ fn found_callees(resolved: Resolved, use: UseId) -> List<Link> {
 }
 
 fn guessed_callees(resolved: Resolved, use: UseId) -> List<Link> {
+  claim every link: Link {
+    result.has(link)
+      == (link.origin == :guess(use)
+        and is_callee_link(resolved, resolved.meanings[use], link.definition, true))
+  }
+
   resolved.guesses(resolved.meanings[use]).map(id => Link { origin: :guess(use), definition: id })
 }
 

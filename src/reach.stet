@@ -100,39 +100,64 @@ pub fn unreached_functions(resolved: Resolved) -> List<DefinitionId> {
   live = reached(resolved)
   var functions = List<DefinitionId>()
   for id: DefinitionId, definition in resolved.listing.definitions {
-    if definition.kind is :function and not live.has(:definition(id)) { functions.push(id) }
+    if definition.kind is :function and not live.has(id) { functions.push(id) }
   }
 
   functions
 }
 
-fn reached(resolved: Resolved) -> Set<Target> {
-  claim every id: DefinitionId { result.has(:definition(id)) == is_reached(resolved, id) }
+fn reached(resolved: Resolved) -> Set<DefinitionId> {
+  claim every id: DefinitionId { result.has(id) == is_reached(resolved, id) }
 
   // Every entry point is reached, and so is everything that a use in reached code may mean.
   claim every at, definition in resolved.listing.definitions {
-    if definition.is_entry { result.has(:definition(DefinitionId(at))) }
+    if definition.is_entry { result.has(DefinitionId(at)) }
   }
 
   claim every at, use in resolved.listing.uses {
-    if result.has(:definition(resolved.listing.scopes[use.scope].owner)) {
+    if result.has(resolved.listing.scopes[use.scope].owner) {
       every id: DefinitionId {
-        if resolved.meanings.items[at].allows(resolved.listing, id) { result.has(:definition(id)) }
+        if resolved.meanings.items[at].allows(resolved.listing, id) { result.has(id) }
       }
     }
   }
 
   successors = with_uses(resolved, loaded_by_each(resolved.listing))
-  live = search(resolved, entries(resolved.listing), successors)
+  found = search(resolved, entries(resolved.listing), successors)
+  live = definitions_among(found.keys())
+  prove every from: DefinitionId, to: DefinitionId {
+    if live.has(from) and may_call(resolved, from, to) { live.has(to) }
+  } by {
+    follows_call(resolved, successors, found, from, to)
+  }
+
+  prove every from: DefinitionId, to: DefinitionId {
+    if live.has(from) and loads(resolved.listing, from, to) {
+      is_step(resolved, successors, :definition(from), :definition(to)) and live.has(to)
+    }
+  }
+
+  prove is_closed(resolved, live)
   prove every other: Set<DefinitionId> {
     if is_closed(resolved, other) {
-      every target in live.keys() { covers(resolved.listing, other, target) }
+      every target in found.keys() { covers(resolved.listing, other, target) }
     }
   } by {
-    is_least(resolved, successors, live.keys(), other, live.size)
+    is_least(resolved, successors, found.keys(), other, found.size)
   }
 
   live
+}
+
+fn definitions_among(targets: [Target]) -> Set<DefinitionId> {
+  claim every id: DefinitionId { result.has(id) == targets.has(:definition(id)) }
+
+  var ids = Set<DefinitionId>()
+  for target in targets {
+    if target is :definition(id) { ids.add(id) }
+  }
+
+  ids
 }
 
 fn search(resolved: Resolved, starts: [Target], successors: Successors) -> Set<Target> {
@@ -147,10 +172,16 @@ fn search(resolved: Resolved, starts: [Target], successors: Successors) -> Set<T
     }
   }
 
-  graph.reachable(starts, target => match target {
+  graph.reachable(starts, target => steps_from(resolved, successors, target))
+}
+
+fn steps_from(resolved: Resolved, successors: Successors, from: Target) -> List<Target> {
+  claim every to: Target { result.has(to) == is_step(resolved, successors, from, to) }
+
+  match from {
     :definition(id) => successors[Int(id)]
     :methods_named(name) => resolved.methods.named(name).map(id => Target.definition(id))
-  })
+  }
 }
 
 fn entries(listing: Listing) -> List<Target> {

@@ -51,6 +51,10 @@ pub fn Resolved.guesses(self, meaning: Meaning) -> List<DefinitionId> {
 
 // Returns the methods of the guessed name, some of which may have been found too.
 pub fn Resolved.namesakes(self, meaning: Meaning) -> [DefinitionId] {
+  claim every id: DefinitionId {
+    result.has(id) == (meaning.guessed_name is some(name) and @listing.has_method(name, id))
+  }
+
   if meaning.guessed_name is some(name) { @methods.named(name) } else { [] }
 }
 
@@ -155,6 +159,11 @@ spec fn is_part_of(part: Use, use: Use) -> Bool {
       or (use.name.starts_with(part.name) and use.name[part.name.size] == '.'))
 }
 
+spec fn is_use_in(written: Listing, part: Use, meaning: Meaning) -> Bool {
+  opaque
+  obeys_scopes(written, part, meaning) and any use in written.uses { is_part_of(part, use) }
+}
+
 pub fn resolve(listing: Listing) -> Resolved {
   claim adds_only_externals(listing, Listing { ..result.listing, uses: listing.uses })
 
@@ -180,11 +189,20 @@ pub fn resolve(listing: Listing) -> Resolved {
 
   methods = Methods.new(listing)
   var uses = List<Use>(), meanings = SideTable<UseId, Meaning>.new()
-  for use in listing.uses {
-    for (part, meaning) in take resolver.parts(methods, use) {
-      uses.push(part)
-      meanings.push(meaning)
+  for at, use in listing.uses {
+    invariant adds_only_externals(listing, resolver.listing)
+    invariant every done in listing.uses[..at] { uses.has(done) }
+    invariant meanings.items.size == uses.size
+    invariant every done, part in uses { is_use_in(listing, part, meanings.items[done]) }
+
+    spec before = resolver.listing
+    parts = resolver.parts(methods, use)
+    prove every part in parts { is_use_in(listing, part.0, part.1) } by {
+      externals_change_no_scope(listing, before, part.0, part.1)
     }
+
+    uses.extend(parts.map(part => part.0))
+    meanings.items.extend(parts.map(part => part.1))
   }
 
   imported = listing.imports.map(each => resolver.import_candidates(each))
@@ -362,13 +380,22 @@ fn Resolver.parts(edit self, methods: Methods, use: Use) -> List<(Use, Meaning)>
   var meaning = Meaning { found: @look_up(use.scope, use.name[..end]) }
   proof nearest_obeys_scopes(self, written, Use { ..use, name: use.name[..end] }, meaning.found)
   while end < use.name.size {
+    invariant 0 <= end <= use.name.size and (end == use.name.size or use.name[end] == '.')
+    invariant obeys_scopes(written, Use { ..use, name: use.name[..end] }, meaning)
+    invariant every part in parts {
+      is_part_of(part.0, use) and obeys_scopes(written, part.0, part.1)
+    }
+
     if @may_be_function_or_variable(meaning) {
       parts.push((Use { ..use, name: use.name[..end] }, meaning))
     }
 
     name = use.name[end + 1..].cut('.').0
     meaning = @after_dot(methods, meaning, name, use.location)
+    spec dot = end
     end += 1 + name.size
+    prove use.name[..end][dot] == '.'
+    prove use.name[..end].has('.')
   }
 
   parts.push((use, meaning))

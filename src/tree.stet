@@ -271,12 +271,15 @@ fn Tree.open(edit self, project: Project, node: Size) {
 
   if @nodes[node].is_unfolded or not @can_unfold(project, node) { return }
 
-  @nodes[node].is_unfolded = true
-  if @nodes[node].children is not none { return }
+  if @nodes[node].children is not none {
+    @nodes[node].is_unfolded = true
+    return
+  }
 
   id = @nodes[node].definition else panic("a node that can unfold has a definition")
   links = project.links(id, @direction) + @imports_under(project, node)
   @opened.add(id)
+  @nodes[node].is_unfolded = true
   @nodes[node].children = Span { start: @nodes.size, end: @nodes.size + links.size }
   spec before = @nodes
   for at, link in links {

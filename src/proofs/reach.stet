@@ -38,3 +38,31 @@ proof fn is_least(
 
   if count > 0 { is_least(resolved, successors, order, other, count - 1) }
 }
+
+// A call takes one step, or two if it's a guess.
+proof fn follows_call(
+  resolved: Resolved,
+  successors: Successors,
+  found: Set<Target>,
+  from: DefinitionId,
+  to: DefinitionId,
+) {
+  require found.has(:definition(from)) and may_call(resolved, from, to)
+  require every target: Target {
+    if has_target(resolved, from, target) { leads(successors, from, target) }
+  }
+
+  require every a: Target, b: Target {
+    if found.has(a) and is_step(resolved, successors, a, b) { found.has(b) }
+  }
+
+  claim found.has(:definition(to))
+
+  if has_target(resolved, from, :definition(to)) {
+    prove is_step(resolved, successors, :definition(from), :definition(to))
+  } else if resolved.listing.definitions.get(Int(to)) is some(method) {
+    prove has_target(resolved, from, :methods_named(method.name))
+    prove is_step(resolved, successors, :definition(from), :methods_named(method.name))
+    prove is_step(resolved, successors, :methods_named(method.name), :definition(to))
+  }
+}

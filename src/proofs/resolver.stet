@@ -13,11 +13,19 @@ proof fn nearest_obeys_scopes(resolver: Resolver, written: Listing, use: Use, id
     scopes.nest_alike(resolver.scopes, written.scopes, inner)
   }
 
+  externals_change_no_scope(written, resolver.listing, use, Meaning { found: ids })
+}
+
+proof fn externals_change_no_scope(written: Listing, grown: Listing, use: Use, meaning: Meaning) {
+  require adds_only_externals(written, grown) and obeys_scopes(grown, use, meaning)
+
+  claim obeys_scopes(written, use, meaning)
+
   prove every scope: ScopeId, id: DefinitionId {
-    written.defines(scope, use.name, id) == resolver.listing.defines(scope, use.name, id)
+    written.defines(scope, use.name, id) == grown.defines(scope, use.name, id)
   }
 
   prove every scope: ScopeId {
-    written.may_import(scope, use.name) == resolver.listing.may_import(scope, use.name)
+    written.may_import(scope, use.name) == grown.may_import(scope, use.name)
   }
 }
