@@ -310,11 +310,6 @@ pub fn import_links(resolved: Resolved, id: DefinitionId) -> List<Link> {
 
   var links = List<Link>()
   for at, each in resolved.listing.imports {
-    invariant every link: Link {
-      links.has(link)
-        == (is_import_link(resolved, id, link) and link.origin is :import(done) and done < at)
-    }
-
     if resolved.brought_in[at].has(id) {
       links.push(Link {
         origin: :import(at),

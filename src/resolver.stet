@@ -159,6 +159,7 @@ spec fn is_part_of(part: Use, use: Use) -> Bool {
       or (use.name.starts_with(part.name) and use.name[part.name.size] == '.'))
 }
 
+// Whether `part` is from a use that was written, and its meaning keeps the rule of the scopes.
 spec fn is_use_in(written: Listing, part: Use, meaning: Meaning) -> Bool {
   opaque
   obeys_scopes(written, part, meaning) and any use in written.uses { is_part_of(part, use) }
@@ -189,12 +190,7 @@ pub fn resolve(listing: Listing) -> Resolved {
 
   methods = Methods.new(listing)
   var uses = List<Use>(), meanings = SideTable<UseId, Meaning>.new()
-  for at, use in listing.uses {
-    invariant adds_only_externals(listing, resolver.listing)
-    invariant every done in listing.uses[..at] { uses.has(done) }
-    invariant meanings.items.size == uses.size
-    invariant every done, part in uses { is_use_in(listing, part, meanings.items[done]) }
-
+  for use in listing.uses {
     spec before = resolver.listing
     parts = resolver.parts(methods, use)
     prove every part in parts { is_use_in(listing, part.0, part.1) } by {
@@ -382,9 +378,6 @@ fn Resolver.parts(edit self, methods: Methods, use: Use) -> List<(Use, Meaning)>
   while end < use.name.size {
     invariant 0 <= end <= use.name.size and (end == use.name.size or use.name[end] == '.')
     invariant obeys_scopes(written, Use { ..use, name: use.name[..end] }, meaning)
-    invariant every part in parts {
-      is_part_of(part.0, use) and obeys_scopes(written, part.0, part.1)
-    }
 
     if @may_be_function_or_variable(meaning) {
       parts.push((Use { ..use, name: use.name[..end] }, meaning))
@@ -392,10 +385,7 @@ fn Resolver.parts(edit self, methods: Methods, use: Use) -> List<(Use, Meaning)>
 
     name = use.name[end + 1..].cut('.').0
     meaning = @after_dot(methods, meaning, name, use.location)
-    spec dot = end
     end += 1 + name.size
-    prove use.name[..end][dot] == '.'
-    prove use.name[..end].has('.')
   }
 
   parts.push((use, meaning))

@@ -29,11 +29,7 @@ pub fn Scopes.new(listing: Listing) -> Scopes {
   }
 
   var scopes = Scopes { tables: [] }
-  for at, scope in listing.scopes {
-    invariant scopes.nests_like(listing.scopes[..at])
-
-    scopes.add(scope)
-  }
+  for scope in listing.scopes { scopes.add(scope) }
 
   for id: DefinitionId, definition in listing.definitions {
     invariant every scope: ScopeId, name: Text, each: DefinitionId {

@@ -70,7 +70,9 @@ spec fn Tree.has_current_rows(self) -> Bool { @rows == rows_for(@nodes, 0, 1) }
 // Whether every node that has been unfolded has a child for each of its links, and no other.
 spec fn Tree.follows(self, project: Project) -> Bool {
   every node in @nodes {
-    if node.children is some(span) { are_links(@nodes, span, project, node, @direction) }
+    if node.children is some(span) {
+      node.definition is not none and are_links(@nodes, span, project, node, @direction)
+    }
   }
 }
 
@@ -222,7 +224,6 @@ pub fn Tree.unfold_all(edit self, project: Project, node: Size) {
   var is_done = List.filled(project.listing().definitions.size, false), waiting = Deque<Size>()
   waiting.push_back(node)
   while waiting.pop_front() is some(next) {
-    invariant @keeps(old self)
     invariant if (old self).should_unfold(project, node) {
       @nodes[node].is_unfolded
         or (identical(self, old self)

@@ -58,11 +58,8 @@ proof fn follows_call(
 
   claim found.has(:definition(to))
 
-  if has_target(resolved, from, :definition(to)) {
-    prove is_step(resolved, successors, :definition(from), :definition(to))
-  } else if resolved.listing.definitions.get(Int(to)) is some(method) {
-    prove has_target(resolved, from, :methods_named(method.name))
-    prove is_step(resolved, successors, :definition(from), :methods_named(method.name))
-    prove is_step(resolved, successors, :methods_named(method.name), :definition(to))
+  if resolved.listing.definitions.get(Int(to)) is some(definition) {
+    prove has_target(resolved, from, :definition(to))
+      or has_target(resolved, from, :methods_named(definition.name))
   }
 }

@@ -20,12 +20,4 @@ proof fn externals_change_no_scope(written: Listing, grown: Listing, use: Use, m
   require adds_only_externals(written, grown) and obeys_scopes(grown, use, meaning)
 
   claim obeys_scopes(written, use, meaning)
-
-  prove every scope: ScopeId, id: DefinitionId {
-    written.defines(scope, use.name, id) == grown.defines(scope, use.name, id)
-  }
-
-  prove every scope: ScopeId {
-    written.may_import(scope, use.name) == grown.may_import(scope, use.name)
-  }
 }
