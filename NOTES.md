@@ -6,7 +6,7 @@
   guess. The alternative is a list with that one choice.
 
 ## Rules that must always hold
-1. A name takes me to the definition in the nearest scope around it, never to one that's hidden.
+1. A name takes me to the definition in the nearest scope that it can see, never to one that's hidden.
 2. If a use could mean several things, I see all of them.
 3. No caller is missing: every use that may mean a function, even by a guess, shows among its callers.
 4. A function that an entry point may reach, even by a guess, is never listed as unreached, and every

@@ -94,7 +94,7 @@ skipped. example/shop.xref is a whole one.
 | `variable NAME LINE` | A definition with nothing inside it |
 | `scope` | A scope with no name, such as a loop's body |
 | `entry` | The function, type or module around this line is an entry point |
-| `dotted` | Directly inside a type: no scope inside it sees the names that it defines or imports, except after a dot, as in Python. A use directly in the type still does |
+| `dotted` | The type directly around this line hides its names from the scopes inside it |
 | `import MODULE [as ALIAS] LINE` | Brings the module's name into this scope |
 | `import NAME from MODULE [as ALIAS] LINE` | Brings in one of its names |
 | `import * from MODULE LINE` | Brings in all of its names |
@@ -102,7 +102,9 @@ skipped. example/shop.xref is a whole one.
 
 LINE is a line of the module's file, from 1. A name has no spaces or dots, so write a nested module
 as `shop/cart`. A use links to the nearest scope around it that defines or imports its name, and if
-that scope has the name more than once, each is a candidate. NOTES.md has the finer rules.
+that scope has the name more than once, each is a candidate. As in Python, no scope inside a
+`dotted` type sees the names that it defines or imports, except after a dot, though a use that's
+written directly in the type does. NOTES.md has the finer rules.
 
 ## What's proved, and what's tested
 
@@ -113,18 +115,23 @@ keys and the drawing.
   nearest scope's definitions are candidates, unless a scope from the use out to that one has such
   an import, and none is a guess. A `dotted` type counts as a scope only for a use that's directly
   in it. What an import brings in, and what it hides, is only tested.
+- **Uses and guesses.** No use in the listing is lost, and any that's added is a leading part of one,
+  on its line. A use that guesses at a name has every method of that name as a candidate. Which uses
+  guess, at what name, and which leading parts are added, is only tested.
 - **Callers and callees.** Given each use's candidates, a definition's callers are exactly the uses
-  that may mean it. Its callees are exactly the candidates of the uses in its code, and the names
-  there that aren't found, but for uses that can only mean variables. A row that shows and is
-  unfolded has a row under it for each of these, and for nothing else. Their order, and that none
-  shows twice, is only tested.
+  that may mean it, even by a guess. Its callees are exactly the candidates of the uses in its code,
+  and the names there that aren't found, but for uses that can only mean variables. Each is recorded
+  as a guess exactly when it wasn't found without guessing. A row that shows and is unfolded has a
+  row under it for each of these, and for nothing else, except that the top row of the callers also
+  has one for each import that brings it in. Which imports do, the rows' order, and that none shows
+  twice, is only tested.
 - **Unreached functions.** Given each use's candidates, a function is listed exactly when no entry
-  point leads to it, through uses, the definitions around reached code, the types in it and the
-  modules that it imports.
-- **Recursion.** A row is found to be recursive exactly when a row on its path from the root has the
-  same definition. Asking such a row to unfold does nothing, any other row that has links unfolds
-  when it's asked to, and unfolding one row or all of them always ends. Which rows `*` unfolds below
-  its own is only tested.
+  point leads to it, through uses and their guesses, the definitions around reached code, the types
+  in it and the modules that it imports.
+- **Recursion.** A row is found to be recursive exactly when it isn't an import's, and a row on its
+  path from the root has the same definition. Asking such a row to unfold does nothing, any other
+  row that has links unfolds when it's asked to, an import's row has none, and unfolding one row or
+  all of them always ends. Which rows `*` unfolds below its own is only tested.
 - **The trail.** A jump arrives on the line of the definition that was chosen, and records the place
   that's left just as it is, with its line and its unfolded rows. Going back, going forward or
   choosing a stop from the trail's list arrives at that stop, and changes or loses none.
@@ -136,12 +143,14 @@ to files and to folders.
 
 Only tested:
 - Reading the listing's scopes and lines, following imports and dots, the names on each line and
-  what Enter offers there, how far `*` unfolds, and each drawn row's line and marks. These are
-  compared with a slow model on random programs.
-- Mistakes in a listing, which source is shown, finding names, the keys, the colors and the rest of
-  the drawing. One test presses random keys, and checks that going back or forward shows the very
-  screen that was left.
+  what Enter offers there, how far `*` unfolds, and each drawn row's line and marks, including
+  `guess` and `import`. These are compared with a slow model on random programs.
+- Mistakes in a listing, which source is shown, finding names, the keys, the colors, the borders'
+  counts and the rest of the drawing. One test presses random keys, and checks that going back or
+  forward shows the very screen that was left.
 
-A listing of Python's standard library, with a million lines, loads in half a second and takes about
-300 MB. One with 3,000 modules that all reach each other by `import *` takes 1 to 4 seconds. `*` is
-slow on a very long chain that another branch has unfolded already: 15 seconds for 100,000 calls.
+A listing of Python's standard library, with a million lines and 150,000 uses that guess, loads in 1
+to 2 seconds and takes about 400 MB. One with 3,000 modules that all reach each other by `import *`
+takes 1 to 4 seconds. `*` is slow on a very long chain that another branch has unfolded already: 15
+seconds for 100,000 calls. Each guess that it uncovers is a row in memory, so on code that calls all
+of that library it makes 12 million rows, in 1.5 seconds and another 750 MB.

@@ -38,7 +38,9 @@ pub fn show(project: Project) {
           run("A name in the source is "),
           run("linked", linked),
           run(", "),
-          run("ambiguous or guessed", ambiguous),
+          run("ambiguous", ambiguous),
+          run(", "),
+          run("guessed", ambiguous),
           run(" or "),
           run("not found", missing),
           run(". A row with "),
