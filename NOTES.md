@@ -1,9 +1,9 @@
 # Notes
 
 ## Open questions about the spec
-- **Should Enter ask before it follows a guess that's a line's only link?** It doesn't, since a guess
-  counts like any candidate for Enter. The name is yellow, and the words under the source call it a
-  guess. The alternative is a list with that one choice.
+- **Should a leading part of an `extends` call implicit methods?** In `extends Outer.Inner`, `Outer`
+  is a use of its own if it may mean a function or a variable, and it may mean a type as well. It
+  counts as part of the `extends`, so it calls none.
 
 ## Rules that must always hold
 1. A name takes me to the definition in the nearest scope that it can see, never to one that's hidden.
@@ -15,6 +15,9 @@
 6. Going back puts me on the exact line that I left.
 7. My files are only read, and a listing can't make the explorer read outside the source folder.
 8. A guess never looks like a sure link.
+9. Whichever descendant a variable holds, the method that would run has that use among its callers,
+   and is reached if the use is.
+10. Looking through parents always ends, and never finds a name through a type that hides it.
 
 ## Other rules
 Names:
@@ -31,11 +34,23 @@ Names:
   it.
 - A leading part that's a use of its own comes just before the longer one, and has all of its
   candidates, even a type. The overview counts it as a use.
-- A use's candidates are numbered in the listing's order, whether they're guesses or not.
+- A use's candidates are numbered in the listing's order, whatever their marks.
 - A listing has no columns, so a name is colored wherever its line has it, but not inside a longer
   word or one of the line's longer names.
-- Names on one line that end in the same word share a color: yellow if any is ambiguous or guessed,
-  and otherwise red if any isn't found.
+- Names on one line that end in the same word share a color: yellow if any is ambiguous, guessed or
+  overridden, and otherwise red if any isn't found.
+
+Types:
+- An `extends` sees what a use written beside its type would, but for inherited names. So a nested
+  type can extend its neighbor in a `dotted` type.
+- A use that's directly in a `dotted` type sees the type's own names, with no overrides, and doesn't
+  see those that it inherits.
+- Any name is inherited, hides and overrides: a variable, a nested type or an import too.
+- Along a chain, what's found only through an override is an override. An override that's a
+  function, or a variable with no TYPE, makes the next name guess.
+- A method that hides an implicit one is implicit only if it says so.
+- A leading part that's a use of its own calls implicit methods, and so does a type that's only an
+  override. The overview counts implicit uses, and the words under the source name them.
 
 Trees:
 - Any use is a call, so a function that's passed as a callback has a caller, and is reached.
@@ -61,6 +76,7 @@ Unreached functions:
 Finding and the trail:
 - Finding ignores capitals and accents. Whole names come first, then starts, then other parts, and
   functions come first within each.
+- Enter follows a line's only link at once, even a guess or an override.
 - Only Enter makes a jump. A jump after going back replaces the stops that were ahead.
 - The trail isn't saved between runs.
 
