@@ -24,10 +24,19 @@ pub data Scope {
   parent: ScopeId?,
   owner: DefinitionId,      // The innermost definition around the scope's code.
   is_dotted: Bool = false,  // The scopes inside it see its names only after a dot.
+  has_extends: Bool = false,
 }
 
 // `name` may have dots, as in prices.total.
-pub data Use { name: Text, scope: ScopeId, location: Location }
+pub data Use { name: Text, scope: ScopeId, location: Location, role: Role = :plain }
+
+// An `extends` is in its type's own code, and has the scope around that type.
+pub type Role = plain | extends(around: ScopeId)
+
+// Returns the scope that the name is looked up from.
+pub fn Use.start(self) -> ScopeId {
+  if @role is :extends(around) { around } else { @scope }
+}
 
 pub data Import { module: Text, imported: Imported, scope: ScopeId, location: Location }
 
@@ -103,6 +112,16 @@ pub spec fn Listing.has_method(self, name: Str, id: DefinitionId) -> Bool {
 // Whether this very scope has an import of this name, or an `import *`.
 pub spec fn Listing.may_import(self, scope: ScopeId, name: Str) -> Bool {
   any each in @imports { each.scope == scope and each.may_give(name) }
+}
+
+// Whether this is a type whose code sees inherited names with no dot.
+pub spec fn Listing.may_inherit(self, scope: ScopeId) -> Bool {
+  @scopes.get(Int(scope)) is some(body) and body.has_extends and not body.is_dotted
+}
+
+// Whether this very scope may have a name that it doesn't define.
+pub spec fn Listing.may_borrow(self, scope: ScopeId, name: Str) -> Bool {
+  @may_import(scope, name) or @may_inherit(scope)
 }
 
 pub spec fn Import.may_give(self, name: Str) -> Bool {

@@ -8,6 +8,7 @@ pub type Statement =
   | entry
   | dotted
   | use(name: Text)
+  | extends(name: Text)
   | import_module(module: Text, alias: Text)
   | import_member(module: Text, name: Text, alias: Text)
   | import_all(module: Text)
@@ -93,6 +94,81 @@ pub fn random_imports(seed: u32) -> Program {
   program
 }
 
+const type_names = ["A", "B", "C", "D", "E"]
+
+// Returns a program that's mostly types, which extend each other in chains, diamonds and circles.
+pub fn random_types(seed: u32) -> Program {
+  var rng = random.new(seed), program = Program {}
+  for (module, other, types) in [("a", "b", type_names[..2]), ("b", "a", type_names[2..])] {
+    program.text.add("module {module} {module}.src\n")
+    program.modules.add(module)
+    program.definitions.push(module)
+    program.grow(edit rng, module, :import_all(other))
+    program.grow(edit rng, module, :import_module(other, other))
+    for name in types {
+      program.grow(edit rng, module, :define("type", name))
+      if rng.below(2) == 0 {
+        program.grow(edit rng, module, program.random_member(edit rng, module))
+      }
+    }
+  }
+
+  program
+}
+
+// Adds a line, and some random ones inside it if it opens a scope.
+fn Program.grow(edit self, edit rng: random.Rng, scope: Str, statement: Statement) {
+  (id, depth) = (@lines.size + 1, scope.count("/") + 1)
+  number = 1 + id * 2 / 3
+  line = Line { id, location: "{scope.cut('/').0}.src:{number}", scope, statement }
+  @text.add("{"  ".repeat(depth)}{written(statement, number)}\n")
+  @lines.push(line)
+  :define(kind, _) = statement else return
+  @definitions.push(line.defined())
+  if kind == "variable" or depth > 3 { return }
+
+  for _ in 0..rng.below(if depth == 1 { 8 } else { 4 }) {
+    @grow(edit rng, line.defined(), @random_member(edit rng, line.defined()))
+  }
+}
+
+fn Program.random_member(self, edit rng: random.Rng, scope: Str) -> Statement {
+  (name, is_in_type) = (names[rng.below(3)], @kind(scope) == "type")
+  match rng.below(24) {
+    0..=6 if is_in_type => :extends(random_type_name(edit rng))
+    7..=12 if is_in_type => :define("function", name)
+    13..=16 => :define("variable", name)
+    17 => :define("type", name)
+    18 | 19 => random_statement(edit rng)
+    20 | 21 if is_in_type => :dotted
+    else => {
+      first = if rng.below(4) == 0 { random_type_name(edit rng) } else { Text(name) }
+      :use(first + List.filled_by(rng.below(3), _ => ".{names[rng.below(3)]}").join(""))
+    }
+  }
+}
+
+// It usually means one type, but may mean several things of any kind, or nothing.
+fn random_type_name(edit rng: random.Rng) -> Text {
+  (outer, inner) = (type_names[rng.below(5)], names[rng.below(3)])
+  match rng.below(12) {
+    0 => inner
+    1 => "{outer}.{inner}"
+    2 => "{modules[rng.below(2)]}.{outer}"
+    3 => "{names[rng.below(3)]}.{inner}"
+    else => outer
+  }
+}
+
+// The test that calls this runs once for each kind of random program.
+pub fn each_program(seed: u32) -> Program {
+  match each(0..3) {
+    0 => random_program(seed)
+    1 => random_imports(seed)
+    else => random_types(seed)
+  }
+}
+
 fn random_statement(edit rng: random.Rng) -> Statement {
   (name, other, module) = (names[rng.below(3)], names[rng.below(3)], modules[rng.below(4)])
   first = if rng.below(3) == 0 { module } else { names[rng.below(3)] }
@@ -118,6 +194,7 @@ fn written(statement: Statement, number: Int) -> Text {
     :entry => "entry"
     :dotted => "dotted"
     :use(name) => "use {name} {number}"
+    :extends(name) => "extends {name} {number}"
     :import_module(module, alias) => "import {module}{renaming(module, alias)} {number}"
     :import_member(module, name, alias) =>
       "import {name} from {module}{renaming(name, alias)} {number}"
@@ -188,7 +265,7 @@ fn Program.bindings(self, line: Line, facts: Facts, is_external: Bool) -> List<(
     :import_member(module, name, alias) => meanings(facts, module, name).map(each => (alias, each))
     :import_all(module) => facts.keys()
       .filter_map(((key, meaning)) => { (Text(try key.strip_prefix("{module} ")), meaning) })
-    :entry | :dotted | :use(_) => []
+    :entry | :dotted | :use(_) | :extends(_) => []
   }
 }
 
@@ -203,41 +280,73 @@ pub fn Program.kind(self, meaning: Str) -> Text {
 // A name on a line, its sorted candidates, and those of them that are guesses.
 pub data Meant { line: Line, name: Text, candidates: List<Text>, guesses: List<Text> = [] }
 
+// What names are resolved with. Each of `parents` is a type and one of its parents.
+data World { facts: Facts, parents: List<(Text, Text)> = [] }
+
+// `plain` knows nothing of types, which is how their own names are resolved.
+fn Program.with_types(self, plain: World) -> World {
+  var world = copy plain
+  for line in @lines {
+    if line.statement is :extends(name) {
+      for parent in @meant(plain, line, name).candidates {
+        if @kind(parent) == "type" { world.parents.push((line.scope, parent)) }
+      }
+    }
+  }
+
+  world
+}
+
+// Returns what a scope has or inherits, by every route that doesn't come back on itself.
+fn World.members(self, scope: Str, name: Str, route: [Text] = []) -> List<Text> {
+  own = meanings(@facts, scope, name)
+  if not own.is_empty() or route.has(scope) { return own }
+
+  @parents
+    .filter(pair => pair.0 == scope)
+    .flat_map(pair => @members(pair.1, name, route + [pair.0]))
+}
+
 // Returns each definition, import and use, and before a use its leading parts that count as uses.
 pub fn Program.names(self) -> List<Meant> {
-  facts = @facts(@external_imports())
+  plain = World { facts: @facts(@external_imports()) }
+  world = @with_types(plain)
   @lines.flat_map(line => match line.statement {
     :entry | :dotted => List<Meant>()
     :define(_, name) => [Meant { line, name, candidates: [line.defined()] }]
     :import_all(name) if @modules.has(name) => [Meant { line, name, candidates: [name] }]
     :import_all(name) => [Meant { line, name, candidates: ["?{name}"] }]
-    :import_module(_, name) | :import_member(_, _, name) => [@meant(facts, line, name)]
-    :use(name) => @leading_uses(facts, line, name) + [@meant(facts, line, name)]
+    :import_module(_, name) | :import_member(_, _, name) => [@meant(plain, line, name)]
+    :extends(name) => @leading_uses(plain, line, name) + [@meant(plain, line, name)]
+    :use(name) => @leading_uses(world, line, name) + [@meant(world, line, name)]
   })
 }
 
-fn Program.leading_uses(self, facts: Facts, line: Line, name: Str) -> List<Meant> {
+fn Program.leading_uses(self, world: World, line: Line, name: Str) -> List<Meant> {
   (front, some(_)) = name.cut_last('.') else return []
-  meant = @meant(facts, line, front)
+  meant = @meant(world, line, front)
   is_use = meant.candidates.any(meaning => @kind(meaning) is "function" | "variable")
-  @leading_uses(facts, line, front) + if is_use { [meant] } else { List<Meant>() }
+  @leading_uses(world, line, front) + if is_use { [meant] } else { List<Meant>() }
 }
 
-pub fn Program.uses(self) -> List<Meant> { @names().filter(each => each.line.statement is :use(_)) }
+pub fn Program.uses(self) -> List<Meant> {
+  @names().filter(each => each.line.statement is :use(_) | :extends(_))
+}
 
-fn Program.meant(self, facts: Facts, line: Line, name: Str) -> Meant {
-  found = Set.of(@found(facts, line.scope, name)).keys()
-  guesses = @methods_to_guess(facts, line, name).filter(method => not found.has(method))
+fn Program.meant(self, world: World, line: Line, name: Str) -> Meant {
+  scope = if line.statement is :extends(_) { line.scope.cut_last('/').0 } else { line.scope[..] }
+  found = Set.of(@found(world, scope, name)).keys()
+  guesses = @methods_to_guess(world, line, name).filter(method => not found.has(method))
   Meant { line, name, candidates: (found + guesses).sorted(), guesses }
 }
 
 // Returns every method of the last name, if what's before its dot doesn't settle which is meant.
-fn Program.methods_to_guess(self, facts: Facts, line: Line, name: Str) -> List<Text> {
+fn Program.methods_to_guess(self, world: World, line: Line, name: Str) -> List<Text> {
   (front, some(last)) = name.cut_last('.') else return []
-  owners = @meant(facts, line, front).candidates
+  owners = @meant(world, line, front).candidates
   is_unsettled = owners.is_empty() or owners.any(owner => match @kind(owner) {
     "variable" | "function" => true
-    "type" => meanings(facts, owner, last).is_empty()
+    "type" => world.members(owner, last).is_empty()
     else => false
   })
 
@@ -250,19 +359,20 @@ fn Program.methods_to_guess(self, facts: Facts, line: Line, name: Str) -> List<T
 }
 
 // Returns what a name means without guessing.
-fn Program.found(self, facts: Facts, scope: Str, name: Str) -> List<Text> {
+fn Program.found(self, world: World, scope: Str, name: Str) -> List<Text> {
   if name.cut_last('.') is (front, some(last)) {
-    return @found(facts, scope, front).flat_map(owner => {
+    return @found(world, scope, front).flat_map(owner => {
       if owner.starts_with("?") { return List.filled(1, "{owner}.{last}") }
-      if @kind(owner) is "module" | "type" { meanings(facts, owner, last) } else { [] }
+      if @kind(owner) is "module" | "type" { world.members(owner, last) } else { [] }
     })
   }
 
   path = scope.split('/').list()
   for depth in reverse 1..=path.size {
     around = path[..depth].join("/")
-    here = meanings(facts, around, name)
-    if not here.is_empty() and (around == scope or not @is_dotted(around)) { return here }
+    is_dotted = @is_dotted(around)
+    here = if is_dotted { meanings(world.facts, around, name) } else { world.members(around, name) }
+    if not here.is_empty() and (around == scope or not is_dotted) { return here }
   }
 
   []
@@ -317,7 +427,7 @@ pub fn Program.unreached(self) -> List<Text> {
         :import_module(module, _)
           | :import_member(module, _, _)
           | :import_all(module) => if reached.has(owner) { reached.add(module) }
-        :dotted | :use(_) => {}
+        :dotted | :use(_) | :extends(_) => {}
       }
     }
   }

@@ -6,16 +6,17 @@ import ./listing {
 
 pub table Problem | message: LogLine {
   not_utf8        | "this line isn't UTF-8 text"
-  unknown_word    | "expected module, type, function, variable, scope, entry, dotted, import or use"
+  unknown_word    | "expected module, type, function, variable, scope, entry, dotted, extends, import or use"
   bad_module      | "expected `module NAME PATH`"
   bad_definition  | "expected a name and a line number"
   bad_import      | "expected `import [NAME from] MODULE [as ALIAS] LINE` or `import * from MODULE LINE`"
   extra_words     | "expected nothing after `scope`, `entry` or `dotted`"
-  bad_name        | "a name can't be *, and only a use can have dots, between its names"
+  bad_name        | "a name can't be *, and only a use or a parent can have dots, between its names"
   bad_line_number | "expected a line number, from 1 up"
   bad_path        | "a path has to be relative, and no part of it can be empty, . or .."
   outside_module  | "this has to be indented under a module"
   outside_type    | "`dotted` has to be directly inside a type"
+  stray_extends   | "`extends` has to be directly inside a type"
   nested_module   | "a module can't be indented"
   bad_indent      | "this isn't indented like the other lines of any open scope"
   tab_indent      | "indent with spaces, not tabs"
@@ -63,6 +64,7 @@ fn Parser.read_line(edit self, bytes: [u8]) {
     "variable" => @read_definition(:variable, words, around, indent)
     "import" => @listing.imports.push(parse_import(words, around))
     "use" => @listing.uses.push(parse_use(words, around))
+    "extends" => @read_extends(words, around)
     "scope" | "entry" | "dotted" if not words.is_empty() => fail Problem.extra_words
     "scope" => _ = @open_scope(around.id, @listing.scopes[around.id].owner, around.file, indent)
     "entry" => @listing.definitions[@listing.scopes[around.id].owner].is_entry = true
@@ -72,9 +74,21 @@ fn Parser.read_line(edit self, bytes: [u8]) {
 }
 
 fn Parser.read_dotted(edit self, scope: ScopeId) {
-  owner = @listing.definitions[@listing.scopes[scope].owner]
-  if owner.kind is not :type or owner.body != scope { fail Problem.outside_type }
+  if not @is_body_of(:type, scope) { fail Problem.outside_type }
   @listing.scopes[scope].is_dotted = true
+}
+
+fn Parser.read_extends(edit self, words: [Str], around: OpenScope) {
+  if not @is_body_of(:type, around.id) { fail Problem.stray_extends }
+
+  outer = @listing.scopes[around.id].parent else panic("a type is in a scope")
+  @listing.uses.push(Use { ..parse_use(words, around), role: :extends(outer) })
+  @listing.scopes[around.id].has_extends = true
+}
+
+fn Parser.is_body_of(self, kind: Kind, scope: ScopeId) -> Bool {
+  owner = @listing.definitions[@listing.scopes[scope].owner]
+  owner.kind == kind and owner.body == scope
 }
 
 // Closes the scopes that end before a line with this indent, and returns the one that it's in.

@@ -90,6 +90,17 @@ test "dotted has to be directly inside a type, and alone on its line" {
     == InvalidListing { line_number: 4, problem: :outside_type }
 }
 
+test "extends has to be directly inside a type, with a name and a line" {
+  in_type = "module m a.c\n type T 1\n"
+  expect failure_of("{in_type}  extends A 1\n  function f 2\n  extends lib.B 1") is none
+  expect failure_of("{in_type}  extends {each("", "A", "A B 1")}")
+    == InvalidListing { line_number: 3, problem: :bad_definition }
+  expect failure_of("{in_type}  extends {each("*", "A.")} 1")
+    == InvalidListing { line_number: 3, problem: :bad_name }
+  expect failure_of("{in_type}{each("module n a.c", "  scope", "  function f 2")}\n   extends A 1")
+    == InvalidListing { line_number: 4, problem: :stray_extends }
+}
+
 test "no damage to a listing makes the parser panic" (at: u8, removed: u8, inserted: Text) {
   damaged = shop.first_bytes(at) + inserted + shop.last_bytes(removed)
   if failure_of(damaged) is some(e) { expect 1 <= e.line_number <= damaged.lines().size }

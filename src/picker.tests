@@ -3,7 +3,7 @@ import ./model
 import ./parser
 
 test "a line offers all that its names may mean, but for what's open there" (seed: u32, pick: u8) {
-  program = model.random_program(seed)
+  program = model.each_program(seed)
   if program.definitions.is_empty() { return }
 
   project = Project.new(parser.parse(program.text), _ => :lines([]))

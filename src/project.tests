@@ -2,7 +2,7 @@ import ./model
 import ./parser
 
 test "each line has the names that the model gives it, with every candidate" (seed: u32) {
-  program = model.random_program(seed)
+  program = model.each_program(seed)
   project = Project.new(parser.parse(program.text), _ => :lines([]))
   var found = Set<(Text, Text, List<Text>)>()
   for file: FileId, _ in project.listing().files {

@@ -96,7 +96,7 @@ test "going on past a function with a dot doesn't leave it unreached" (seed: u32
 }
 
 test "the unreached functions are the model's" (seed: u32) {
-  program = model.random_program(seed)
+  program = model.each_program(seed)
   resolved = resolver.resolve(parser.parse(program.text))
   expect unreached_functions(resolved).map(id => program.definitions[Int(id)])
     == program.unreached()

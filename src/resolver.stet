@@ -1,10 +1,11 @@
-// Links each use to the definitions that it may mean, through scopes, imports and dots.
+// Links each use to the definitions that it may mean, through scopes, imports, parents and dots.
+import ./hierarchy { Extension, Hierarchy }
 import ./listing { Definition, DefinitionId, Import, Listing, Location, ScopeId, Use, UseId }
 import ./methods { Methods }
 import ./scopes { Scopes }
 import ./wildcards { Wildcards }
 
-part proofs/resolver
+part inheritance, proofs/resolver
 
 // What a use may mean: the definitions that were found, in the listing's order, and as guesses the
 // other methods of `guessed_name`. Those are kept only as a name, since thousands of uses may each
@@ -77,14 +78,16 @@ type Resolver {
   wildcards: Wildcards,
   imports: Map<ScopeId, ScopeImports> = Map(),
   externals: Map<Text, DefinitionId> = Map(),
+  hierarchy: Hierarchy = Hierarchy.empty(),
 }
-  // No definition is ever missing from its scope's table, and only an import adds to one.
+  // No definition is ever missing from its scope's table, and only an import or a parent adds to
+  // one.
   claim @scopes.nests_like(@listing.scopes)
   claim every scope: ScopeId, name: Text, id: DefinitionId {
     if @listing.defines(scope, name, id) {
       @scopes.means(scope, name, id)
     } else if @scopes.means(scope, name, id) {
-      @listing.may_import(scope, name)
+      @listing.may_borrow(scope, name)
     }
   }
   claim every scope: ScopeId, name: Text {
@@ -118,27 +121,27 @@ spec fn obeys_scopes(written: Listing, use: Use, meaning: Meaning) -> Bool {
 }
 
 // Whether each visible definition of the name is a candidate, unless a nearer scope defines or
-// imports it.
+// imports it, or may inherit it.
 spec fn has_all_nearest(written: Listing, use: Use, candidates: [DefinitionId]) -> Bool {
   every scope: ScopeId, id: DefinitionId {
     is_hidden = any nearer: ScopeId, rival: DefinitionId {
       is_between(written, use, nearer, scope)
-        and (written.defines(nearer, use.name, rival) or written.may_import(nearer, use.name))
+        and (written.defines(nearer, use.name, rival) or written.may_borrow(nearer, use.name))
     }
 
-    if listing.is_visible(written.scopes, scope, use.scope)
+    if listing.is_visible(written.scopes, scope, use.start())
         and written.defines(scope, use.name, id) {
       candidates.has(id) or is_hidden
     }
   }
 }
 
-// Whether a scope that the use can see defines `id` or imports the name, and no nearer one defines
-// it.
+// Whether a scope that the use can see defines `id`, or may import or inherit the name, and no
+// nearer one defines it.
 spec fn is_in_sight(written: Listing, use: Use, id: DefinitionId) -> Bool {
   any scope: ScopeId {
-    listing.is_visible(written.scopes, scope, use.scope)
-      and (written.defines(scope, use.name, id) or written.may_import(scope, use.name))
+    listing.is_visible(written.scopes, scope, use.start())
+      and (written.defines(scope, use.name, id) or written.may_borrow(scope, use.name))
       and every nearer: ScopeId, rival: DefinitionId {
         not (is_between(written, use, nearer, scope) and written.defines(nearer, use.name, rival))
       }
@@ -147,7 +150,7 @@ spec fn is_in_sight(written: Listing, use: Use, id: DefinitionId) -> Bool {
 
 // Whether the use can see `nearer`, and that isn't `outer` or a scope around that.
 spec fn is_between(written: Listing, use: Use, nearer: ScopeId, outer: ScopeId) -> Bool {
-  listing.is_visible(written.scopes, nearer, use.scope)
+  listing.is_visible(written.scopes, nearer, use.start())
     and not listing.encloses(written.scopes, nearer, outer)
 }
 
@@ -155,6 +158,7 @@ spec fn is_between(written: Listing, use: Use, nearer: ScopeId, outer: ScopeId) 
 spec fn is_part_of(part: Use, use: Use) -> Bool {
   part.scope == use.scope
     and part.location == use.location
+    and part.role == use.role
     and (part.name == use.name
       or (use.name.starts_with(part.name) and use.name[part.name.size] == '.'))
 }
@@ -189,10 +193,11 @@ pub fn resolve(listing: Listing) -> Resolved {
   resolver.replace_dead_imports(listing.imports)
 
   methods = Methods.new(listing)
+  parents = resolver.link_types(methods)
   var uses = List<Use>(), meanings = SideTable<UseId, Meaning>.new()
   for use in listing.uses {
     spec before = resolver.listing
-    parts = resolver.parts(methods, use)
+    parts = if use.role is :extends(_) { copy parents[use] } else { resolver.parts(methods, use) }
     prove every part in parts { is_use_in(listing, part.0, part.1) } by {
       externals_change_no_scope(listing, before, part.0, part.1)
     }
@@ -373,7 +378,7 @@ fn Resolver.parts(edit self, methods: Methods, use: Use) -> List<(Use, Meaning)>
 
   spec written = @listing
   var end = use.name.find_or_end('.'), parts = List<(Use, Meaning)>()
-  var meaning = Meaning { found: @look_up(use.scope, use.name[..end]) }
+  var meaning = Meaning { found: @look_up(use.start(), use.name[..end]) }
   proof nearest_obeys_scopes(self, written, Use { ..use, name: use.name[..end] }, meaning.found)
   while end < use.name.size {
     invariant 0 <= end <= use.name.size and (end == use.name.size or use.name[end] == '.')
@@ -404,14 +409,15 @@ fn Resolver.look_up(edit self, start: ScopeId, name: Str) -> List<DefinitionId> 
   var around: ScopeId? = start
   while around is some(scope) {
     @follow_imports(scope, name)
+    @follow_parents(scope, name)
     around = @listing.scopes[scope].parent
   }
 
   in_order(@scopes.look_up(start, name))
 }
 
-// Returns what a name may mean after a dot. Only a module, an external or a type that has the name
-// settles that, and a guess before the dot is none of those.
+// Returns what a name may mean after a dot. Only a module, an external or a type that has or
+// inherits the name settles that, and a guess before the dot is none of those.
 fn Resolver.after_dot(
   edit self,
   methods: Methods,
@@ -455,6 +461,7 @@ fn Resolver.members(edit self, owner: DefinitionId, name: Str, at: Location) -> 
     :module | :type => {
       body = definition.body else panic("a module or a type has a body")
       @follow_imports(body, name)
+      if @scopes.own(body, name).is_empty() { return @inherited(body, name) }
       @scopes.own(body, name)
     }
     :external => [@external("{definition.name}.{name}", at)]

@@ -124,6 +124,37 @@ test "a module passes on a name that it imports from one that lacks it" {
   expect links(text + library) == ["lib.gone", "lib.gone"]
 }
 
+test "a parent is looked up around its type, and never through another parent" {
+  text = """
+    module m m.py
+      type Base 1
+        type Inner 2
+      type Sub 3
+        extends Base 3
+        type Base 4
+          extends Inner 4
+          extends Sub.Inner 4
+        use Inner 5
+    """
+  expect links(text) == ["m.Base", "", "", "m.Base.Inner"]
+}
+
+test "what a type imports is inherited, and hides what its parents have" {
+  text = """
+    module m m.py
+      type Base 1
+        function f 2
+      type Mid 3
+        extends Base 3
+        import {each("f", "*")} from lib 4
+      type Leaf 5
+        extends Mid 5
+        use f 6
+      use Leaf.f 7
+    """
+  expect links(text + library) == ["m.Base", "m.Mid", "lib.f", "lib.f"]
+}
+
 test "an imported name means all that it does in the module that it's from" (seed: u32) {
   program = model.random_imports(seed)
   resolved = resolve(parser.parse(program.text))
@@ -147,7 +178,7 @@ test "an imported name means all that it does in the module that it's from" (see
 }
 
 test "every use has the candidates that the model gives it" (seed: u32) {
-  program = if each(false, true) { model.random_imports(seed) } else { model.random_program(seed) }
+  program = model.each_program(seed)
   resolved = resolve(parser.parse(program.text))
   uses = program.uses()
   expect resolved.listing.uses.map(use => use.name) == uses.map(use => use.name)

@@ -3,7 +3,7 @@ part of resolver
 
 proof fn nearest_obeys_scopes(resolver: Resolver, written: Listing, use: Use, ids: [DefinitionId]) {
   require adds_only_externals(written, resolver.listing)
-  require resolver.are_nearest(use.scope, use.name, ids)
+  require resolver.are_nearest(use.start(), use.name, ids)
 
   claim obeys_scopes(written, use, Meaning { found: ids })
 

@@ -264,7 +264,7 @@ fn marked_count(row: Row) -> Size {
 }
 
 test "rows are drawn and marked as the model says" (seed: u32, direction: Direction) {
-  program = if each(false, true) { model.random_imports(seed) } else { model.random_program(seed) }
+  program = model.each_program(seed)
   project = Driver.with_listing(program.text).project
   (expected, importers) = (model_rows(program, direction), program.importers())
   for root: DefinitionId, _ in project.listing().definitions {

@@ -1,0 +1,47 @@
+// What names mean through the parents of types.
+part of resolver
+
+// Works out each type's parents, and returns the parts of each `extends`. Their names are all
+// resolved before any type has a parent, so inheritance plays no part in that.
+fn Resolver.link_types(edit self, methods: Methods) -> Map<Use, List<(Use, Meaning)>> {
+  var parents = Map<Use, List<(Use, Meaning)>>(), extensions = List<Extension>()
+  for use in @listing.uses.filter(each => each.role is :extends(_)) {
+    parts = @parts(methods, use)
+    types = types_among(@listing, parts[parts.size - 1].1.found)
+    extensions.extend(types.map(parent => Extension { child: use.scope, parent }))
+    parents[use] = parts
+  }
+
+  @hierarchy = Hierarchy.new(@listing, extensions)
+  parents
+}
+
+// Returns the bodies of those that are types.
+fn types_among(listing: Listing, ids: [DefinitionId]) -> List<ScopeId> {
+  ids.filter_map(id => {
+    if listing.definitions[id].kind is :type { listing.definitions[id].body } else { none }
+  })
+}
+
+// Binds what a type inherits under this name, if its code sees that with no dot.
+fn Resolver.follow_parents(edit self, scope: ScopeId, name: Str) {
+  if not @listing.scopes[scope].has_extends or @listing.scopes[scope].is_dotted { return }
+  if not @scopes.own(scope, name).is_empty() { return }
+
+  for meaning in @inherited(scope, name) { @scopes.bind(scope, name, meaning) }
+}
+
+// Returns all that a type's parents have or inherit under a name.
+fn Resolver.inherited(edit self, body: ScopeId, name: Str) -> List<DefinitionId> {
+  @meanings_in(@hierarchy.sources(@wildcards, @hierarchy.parents_of(body), name), name)
+}
+
+fn Resolver.meanings_in(edit self, bodies: [ScopeId], name: Str) -> List<DefinitionId> {
+  var meanings = List<DefinitionId>()
+  for body in bodies {
+    @follow_imports(body, name)
+    meanings.extend(@scopes.own(body, name))
+  }
+
+  meanings
+}
