@@ -1,8 +1,12 @@
 // What names mean through the parents of types.
 part of resolver
 
-// Works out each type's parents, and returns the parts of each `extends`. Their names are all
-// resolved before any type has a parent, so inheritance plays no part in that.
+// The types that a variable's TYPE may mean. It's open if that isn't found, or may mean anything
+// else.
+data Contents { types: List<ScopeId>, is_open: Bool }
+
+// Works out each type's parents and each variable's types, and returns the parts of each `extends`.
+// What it learns is kept aside until the end, so it plays no part in resolving these names.
 fn Resolver.link_types(edit self, methods: Methods) -> Map<Use, List<(Use, Meaning)>> {
   var parents = Map<Use, List<(Use, Meaning)>>(), extensions = List<Extension>()
   for use in @listing.uses.filter(each => each.role is :extends(_)) {
@@ -12,8 +16,24 @@ fn Resolver.link_types(edit self, methods: Methods) -> Map<Use, List<(Use, Meani
     parents[use] = parts
   }
 
+  var contents = Map<DefinitionId, Contents>()
+  for variable, type_name in copy @listing.variable_types {
+    contents[variable] = @contents_of(methods, variable, type_name)
+  }
+
+  @contents = contents
   @hierarchy = Hierarchy.new(@listing, extensions)
   parents
+}
+
+fn Resolver.contents_of(edit self, methods: Methods, id: DefinitionId, type_name: Str) -> Contents {
+  scope = @listing.definitions[id].scope else panic("a variable is in a scope")
+  location = @listing.definitions[id].location
+  parts = @parts(methods, Use { name: type_name, scope, location })
+  meaning = parts[parts.size - 1].1
+  types = types_among(@listing, meaning.found)
+  is_open = types.is_empty() or types.size < meaning.found.size or meaning.guessed_name is not none
+  Contents { types, is_open }
 }
 
 // Returns the bodies of those that are types.

@@ -57,6 +57,7 @@ pub data Listing {
   scopes: List<Scope> = [],  // A scope always comes after its parent.
   imports: List<Import> = [],
   uses: List<Use> = [],
+  variable_types: Map<DefinitionId, Text> = Map(),  // Each TYPE as it's written, with any dots.
 }
 
 // Returns the definition whose code has this use.

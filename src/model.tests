@@ -14,7 +14,13 @@ pub type Statement =
   | import_all(module: Text)
 
 // A line of the listing. Several may have the same `location`, which is written as FILE:LINE.
-pub data Line { id: Int, location: Text, scope: Text, statement: Statement }
+pub data Line {
+  id: Int,
+  location: Text,
+  scope: Text,
+  statement: Statement,
+  type_name: Text? = none,  // A variable may have one.
+}
 
 pub data Program {
   text: Text = "",
@@ -120,8 +126,15 @@ pub fn random_types(seed: u32) -> Program {
 fn Program.grow(edit self, edit rng: random.Rng, scope: Str, statement: Statement) {
   (id, depth) = (@lines.size + 1, scope.count("/") + 1)
   number = 1 + id * 2 / 3
-  line = Line { id, location: "{scope.cut('/').0}.src:{number}", scope, statement }
-  @text.add("{"  ".repeat(depth)}{written(statement, number)}\n")
+  var line = Line { id, location: "{scope.cut('/').0}.src:{number}", scope, statement }
+  var text = written(statement, number)
+  if statement is :define("variable", name) and rng.below(6) > 0 {
+    type_name = random_type_name(edit rng)
+    text = "variable {name} of {type_name} {number}"
+    line.type_name = type_name
+  }
+
+  @text.add("{"  ".repeat(depth)}{text}\n")
   @lines.push(line)
   :define(kind, _) = statement else return
   @definitions.push(line.defined())
@@ -280,13 +293,18 @@ pub fn Program.kind(self, meaning: Str) -> Text {
 // A name on a line, its sorted candidates, and those of them that are guesses.
 pub data Meant { line: Line, name: Text, candidates: List<Text>, guesses: List<Text> = [] }
 
-// What names are resolved with. Each of `parents` is a type and one of its parents.
-data World { facts: Facts, parents: List<(Text, Text)> = [] }
+// What names are resolved with. Each of `parents` is a type and one of its parents, and `types`
+// has all that each variable's TYPE may mean.
+data World { facts: Facts, parents: List<(Text, Text)> = [], types: Map<Text, List<Text>> = Map() }
 
 // `plain` knows nothing of types, which is how their own names are resolved.
 fn Program.with_types(self, plain: World) -> World {
   var world = copy plain
   for line in @lines {
+    if line.type_name is some(name) {
+      world.types[line.defined()] = @meant(plain, line, name).candidates
+    }
+
     if line.statement is :extends(name) {
       for parent in @meant(plain, line, name).candidates {
         if @kind(parent) == "type" { world.parents.push((line.scope, parent)) }
@@ -345,7 +363,12 @@ fn Program.methods_to_guess(self, world: World, line: Line, name: Str) -> List<T
   (front, some(last)) = name.cut_last('.') else return []
   owners = @meant(world, line, front).candidates
   is_unsettled = owners.is_empty() or owners.any(owner => match @kind(owner) {
-    "variable" | "function" => true
+    "function" => true
+    "variable" => {
+      types = world.types.get(owner) else []
+      types.is_empty()
+        or types.any(held => @kind(held) != "type" or world.members(held, last).is_empty())
+    }
     "type" => world.members(owner, last).is_empty()
     else => false
   })
@@ -363,7 +386,8 @@ fn Program.found(self, world: World, scope: Str, name: Str) -> List<Text> {
   if name.cut_last('.') is (front, some(last)) {
     return @found(world, scope, front).flat_map(owner => {
       if owner.starts_with("?") { return List.filled(1, "{owner}.{last}") }
-      if @kind(owner) is "module" | "type" { world.members(owner, last) } else { [] }
+      if @kind(owner) is "module" | "type" { return world.members(owner, last) }
+      @types_of(world, owner).flat_map(held => world.members(held, last))
     })
   }
 
@@ -376,6 +400,10 @@ fn Program.found(self, world: World, scope: Str, name: Str) -> List<Text> {
   }
 
   []
+}
+
+fn Program.types_of(self, world: World, variable: Str) -> List<Text> {
+  (world.types.get(variable) else []).filter(meaning => @kind(meaning) == "type")
 }
 
 fn Program.is_dotted(self, scope: Str) -> Bool {

@@ -9,9 +9,10 @@ pub table Problem | message: LogLine {
   unknown_word    | "expected module, type, function, variable, scope, entry, dotted, extends, import or use"
   bad_module      | "expected `module NAME PATH`"
   bad_definition  | "expected a name and a line number"
+  bad_variable    | "expected `variable NAME of TYPE LINE`"
   bad_import      | "expected `import [NAME from] MODULE [as ALIAS] LINE` or `import * from MODULE LINE`"
   extra_words     | "expected nothing after `scope`, `entry` or `dotted`"
-  bad_name        | "a name can't be *, and only a use or a parent can have dots, between its names"
+  bad_name        | "a name can't be *, and only a use, a parent or a TYPE can have dots, between its names"
   bad_line_number | "expected a line number, from 1 up"
   bad_path        | "a path has to be relative, and no part of it can be empty, . or .."
   outside_module  | "this has to be indented under a module"
@@ -61,7 +62,7 @@ fn Parser.read_line(edit self, bytes: [u8]) {
   match keyword {
     "type" => @read_definition(:type, words, around, indent)
     "function" => @read_definition(:function, words, around, indent)
-    "variable" => @read_definition(:variable, words, around, indent)
+    "variable" => @read_variable(words, around, indent)
     "import" => @listing.imports.push(parse_import(words, around))
     "use" => @listing.uses.push(parse_use(words, around))
     "extends" => @read_extends(words, around)
@@ -154,10 +155,17 @@ fn Parser.read_definition(edit self, kind: Kind, words: [Str], around: OpenScope
   @listing.definitions.push(Definition { name, kind, location, scope: around.id, body })
 }
 
+fn Parser.read_variable(edit self, words: [Str], around: OpenScope, indent: Size) {
+  if words is not [_, "of", ..] { return @read_definition(:variable, words, around, indent) }
+
+  [name, _, type_name, line] = words else fail Problem.bad_variable
+  @listing.variable_types[DefinitionId(@listing.definitions.size)] = dotted_name(type_name)
+  @read_definition(:variable, [name, line], around, indent)
+}
+
 fn parse_use(words: [Str], around: OpenScope) -> Use {
   [name, line] = words else fail Problem.bad_definition
-  for part in name.split('.') { _ = plain_name(part) }
-  Use { name, scope: around.id, location: parse_location(line, around) }
+  Use { name: dotted_name(name), scope: around.id, location: parse_location(line, around) }
 }
 
 fn parse_import(words: [Str], around: OpenScope) -> Import {
@@ -179,6 +187,11 @@ fn member_as(name: Str, alias: Str) -> Imported { :member(plain_name(name), plai
 
 fn plain_name(word: Str) -> Str {
   if word is "" | "*" or word.has('.') { fail Problem.bad_name }
+  word
+}
+
+fn dotted_name(word: Str) -> Str {
+  for part in word.split('.') { _ = plain_name(part) }
   word
 }
 

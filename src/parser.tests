@@ -55,6 +55,11 @@ test "a mistake is reported with its line" {
     ("module n", :bad_module),
     ("  function g", :bad_definition),
     ("  use g 1 2", :bad_definition),
+    ("  variable s of 8", :bad_variable),
+    ("  variable s of T U 8", :bad_variable),
+    ("  variable s as T 8", :bad_definition),
+    ("  variable s of T. 8", :bad_name),
+    ("  variable s.t of T 8", :bad_name),
     ("  import", :bad_import),
     ("  import a of b 1", :bad_import),
     ("  import * from b as c 1", :bad_name),

@@ -5,7 +5,7 @@ import ./methods { Methods }
 import ./scopes { Scopes }
 import ./wildcards { Wildcards }
 
-part inheritance, proofs/resolver
+part dots, inheritance, proofs/resolver
 
 // What a use may mean: the definitions that were found, in the listing's order, and as guesses the
 // other methods of `guessed_name`. Those are kept only as a name, since thousands of uses may each
@@ -79,6 +79,7 @@ type Resolver {
   imports: Map<ScopeId, ScopeImports> = Map(),
   externals: Map<Text, DefinitionId> = Map(),
   hierarchy: Hierarchy = Hierarchy.empty(),
+  contents: Map<DefinitionId, Contents> = Map(),  // for each variable that has a TYPE
 }
   // No definition is ever missing from its scope's table, and only an import or a parent adds to
   // one.
@@ -414,27 +415,6 @@ fn Resolver.look_up(edit self, start: ScopeId, name: Str) -> List<DefinitionId> 
   }
 
   in_order(@scopes.look_up(start, name))
-}
-
-// Returns what a name may mean after a dot. Only a module, an external or a type that has or
-// inherits the name settles that, and a guess before the dot is none of those.
-fn Resolver.after_dot(
-  edit self,
-  methods: Methods,
-  before: Meaning,
-  name: Str,
-  at: Location,
-) -> Meaning {
-  var found = List<DefinitionId>()
-  var is_settled = before.guessed_name is none and not before.found.is_empty()
-  for owner in before.found {
-    members = @members(owner, name, at)
-    if members.is_empty() and @listing.definitions[owner].kind is not :module { is_settled = false }
-    found.extend(members)
-  }
-
-  should_guess = not is_settled and methods.named(name).any(id => not found.has(id))
-  Meaning { found: in_order(found), guessed_name: if should_guess { name } else { none } }
 }
 
 fn Resolver.import_candidates(edit self, each: Import) -> List<DefinitionId> {

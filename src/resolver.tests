@@ -155,6 +155,33 @@ test "what a type imports is inherited, and hides what its parents have" {
   expect links(text + library) == ["m.Base", "m.Mid", "lib.f", "lib.f"]
 }
 
+test "a dot looks inside a variable's TYPE, and guesses only if that doesn't settle it" {
+  (type_name, expected) = each(
+    ("lib.T", "lib.T.method"),
+    ("Heir", "m.Other.method"),
+    ("Box", "m.Other.method lib.T.method"),
+    ("lib", "m.Other.method lib.T.method"),
+    ("Missing", "m.Other.method lib.T.method"),
+    ("Twin", "m.Other.method lib.T.method"),
+  )
+  text = """
+    module m m.py
+      import lib 1
+      type Other 2
+        function method 3
+      type Heir 4
+        extends Other 4
+      type Twin 5
+        extends Other 5
+      function Twin 6
+      type Box 7
+        variable item of {type_name} 8
+      variable box of Box 9
+      use box.item.method 10
+    """
+  expect links(text + library) == ["m.Other", "m.Other", "m.box", "m.Box.item", expected]
+}
+
 test "an imported name means all that it does in the module that it's from" (seed: u32) {
   program = model.random_imports(seed)
   resolved = resolve(parser.parse(program.text))
