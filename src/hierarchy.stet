@@ -10,6 +10,14 @@ pub type Hierarchy {
   parents: Map<ScopeId, List<ScopeId>> = Map(),
   children: Map<ScopeId, List<ScopeId>> = Map(),
   holders: Map<Text, Set<ScopeId>> = Map(),  // The types that define a name, or import it by name.
+  families: Map<ScopeId, Family> = Map(),    // Each is worked out when it's first needed.
+}
+
+// A type and its descendants.
+type Family {
+  members: Set<ScopeId>,
+  with_wildcards: List<ScopeId>,
+  mixins: Map<ScopeId, List<ScopeId>>,  // Each parent from outside, and the members that extend it.
 }
 
 pub fn Hierarchy.empty() -> Hierarchy { Hierarchy {} }
@@ -39,6 +47,7 @@ pub fn Hierarchy.new(listing: Listing, extensions: [Extension]) -> Hierarchy {
 fn Hierarchy.knows(self, body: ScopeId) -> Bool { @parents.has(body) or @children.has(body) }
 
 pub fn Hierarchy.parents_of(self, body: ScopeId) -> [ScopeId] { @parents.get(body) else [] }
+pub fn Hierarchy.children_of(self, body: ScopeId) -> [ScopeId] { @children.get(body) else [] }
 
 // Whether a type defines or imports a name, and so hides what its parents have under it.
 fn Hierarchy.holds(self, wildcards: Wildcards, body: ScopeId, name: Str) -> Bool {
@@ -58,4 +67,46 @@ pub fn Hierarchy.sources(
   })
 
   searched.keys().filter(body => @holds(wildcards, body, name))
+}
+
+// The same as `sources` for a type and all of its descendants. It may have thousands, of which few
+// have any one name. So the search starts from just those, and from the mixins of the rest.
+pub fn Hierarchy.family_sources(
+  edit self,
+  wildcards: Wildcards,
+  body: ScopeId,
+  name: Str,
+) -> List<ScopeId> {
+  if not @families.has(body) { @families[body] = @family_of(wildcards, body) }
+
+  family = @families[body]
+  var starts = copy family.with_wildcards
+  if @holders.get(name) is some(holders) { starts.extend(in_both(holders, family.members)) }
+  for mixin, heirs in family.mixins {
+    if heirs.any(heir => not @holds(wildcards, heir, name)) { starts.push(mixin) }
+  }
+
+  @sources(wildcards, starts, name)
+}
+
+fn Hierarchy.family_of(self, wildcards: Wildcards, body: ScopeId) -> Family {
+  members = graph.reachable([body], each => copy @children_of(each))
+  var mixins = Map<ScopeId, List<ScopeId>>()
+  for member in members {
+    for parent in @parents_of(member) {
+      if not members.has(parent) { mixins.get_or_insert(parent, []).push(member) }
+    }
+  }
+
+  with_wildcards = members.keys().filter(member => wildcards.is_importer(member))
+  Family { members, with_wildcards, mixins }
+}
+
+// It takes time only for the smaller set.
+fn in_both(a: Set<ScopeId>, b: Set<ScopeId>) -> List<ScopeId> {
+  if a.size <= b.size {
+    a.keys().filter(each => b.has(each))
+  } else {
+    b.keys().filter(each => a.has(each))
+  }
 }

@@ -61,6 +61,8 @@ fn holders_among(listing: Listing, numbers: Map<ScopeId, Size>) -> Map<Text, Set
   holders
 }
 
+pub fn Wildcards.is_importer(self, scope: ScopeId) -> Bool { @importers.has(scope) }
+
 // Returns the modules that a scope's wildcards lead to, and that define or import this very name.
 pub fn Wildcards.sources(self, scope: ScopeId, name: Str) -> List<ScopeId> {
   importer = @importers.get(scope) else return []
