@@ -1,12 +1,13 @@
 // Who calls each definition, and what it calls.
 import ./listing { DefinitionId, Listing, Location, UseId }
-import ./resolver { Meaning, Resolved }
+import ./overrides { GroupId }
+import ./resolver { Basis, Meaning, Resolved }
 
 pub type Direction = callers | callees
 
-// The line that a link comes from. It's a guess if the use may only mean the callee by guessing. An
-// import is known by its position in the listing's imports.
-pub type Origin = use(UseId) | guess(UseId) | import(Size)
+// The line that a link comes from. A use has the basis on which it may mean the callee. An import
+// is known by its position in the listing's imports.
+pub type Origin = use(UseId, Basis) | import(Size)
 
 // A use or an import, and the definition at its far end: the one that has it among callers, and one
 // that it may mean among callees. A callee has none if its name wasn't found.
@@ -14,21 +15,24 @@ pub data Link { origin: Origin, definition: DefinitionId? }
 
 // Each of these holds uses in the listing's order, and the lists are indexed by a DefinitionId.
 pub type Calls {
-  uses_of: List<List<UseId>>,  // without guesses
+  uses_of: List<List<UseId>>,  // without overrides and guesses
   uses_in: List<List<UseId>>,
+  uses_overriding: Map<GroupId, List<UseId>>,
   uses_guessing: Map<Text, List<UseId>>,
 }
 
 pub fn Origin.use_id(self) -> UseId? {
   match self {
-    :use(id) | :guess(id) => id
+    :use(id, _) => id
     :import(_) => none
   }
 }
 
+pub fn Origin.is_guess(self) -> Bool { self is :use(_, :guess) }
+
 pub fn Origin.location(self, listing: Listing) -> Location {
   match self {
-    :use(id) | :guess(id) => listing.uses[id].location
+    :use(id, _) => listing.uses[id].location
     :import(at) => listing.imports[at].location
   }
 }
@@ -40,41 +44,37 @@ pub spec fn is_link(
   direction: Direction,
   link: Link,
 ) -> Bool {
-  (:use(use) | :guess(use)) = link.origin else return false
+  :use(use, basis) = link.origin else return false
   user = user_of(resolved, use) else return false
   meaning = resolved.meanings.items.get(Int(use)) else return false
-  is_guess = link.origin is :guess(_)
   if direction is :callers {
-    return link.definition == user and is_candidate(resolved, meaning, id, is_guess)
+    return link.definition == user and is_candidate(resolved, meaning, id, basis)
   }
 
-  user == id and is_callee_link(resolved, meaning, link.definition, is_guess)
+  user == id and is_callee_link(resolved, meaning, link.definition, basis)
 }
 
 spec fn is_callee_link(
   resolved: Resolved,
   meaning: Meaning,
   callee: DefinitionId?,
-  is_guess: Bool,
+  basis: Basis,
 ) -> Bool {
   if callee is some(id) {
-    is_candidate(resolved, meaning, id, is_guess) and any each: DefinitionId {
-      meaning.allows(resolved.listing, each)
+    is_candidate(resolved, meaning, id, basis) and any each: DefinitionId {
+      meaning.allows(resolved, each)
         and resolved.listing.definitions.get(Int(each))?.kind is not some(:variable)
     }
   } else {
-    not is_guess and every each: DefinitionId { not meaning.allows(resolved.listing, each) }
+    basis is :found and every each: DefinitionId { not meaning.allows(resolved, each) }
   }
 }
 
-// A candidate is a guess exactly when it wasn't found.
-spec fn is_candidate(
-  resolved: Resolved,
-  meaning: Meaning,
-  id: DefinitionId,
-  is_guess: Bool,
-) -> Bool {
-  meaning.allows(resolved.listing, id) and is_guess == not meaning.found.has(id)
+// A candidate that wasn't found is an override if a descendant gives it, and otherwise a guess.
+spec fn is_candidate(resolved: Resolved, meaning: Meaning, id: DefinitionId, basis: Basis) -> Bool {
+  meaning.allows(resolved, id)
+    and (basis is :found) == meaning.found.has(id)
+    and (basis is :guess) == not (meaning.found.has(id) or meaning.has_override(resolved, id))
 }
 
 // Whether each index has exactly the uses that it should.
@@ -85,6 +85,7 @@ pub spec fn Calls.indexes(self, resolved: Resolved) -> Bool {
   meanings = resolved.meanings.items
   meanings.size == resolved.listing.uses.size
     and (every use in resolved.listing.uses { Int(use.scope) < resolved.listing.scopes.size })
+    and are_by_group(@uses_overriding, meanings)
     and are_by_guessed_name(@uses_guessing, meanings)
     and every use: UseId, id: DefinitionId {
       if Int(id) < count {
@@ -92,6 +93,13 @@ pub spec fn Calls.indexes(self, resolved: Resolved) -> Bool {
           and @uses_in[Int(id)].has(use) == (user_of(resolved, use) == id)
       }
     }
+}
+
+spec fn are_by_group(uses: Map<GroupId, List<UseId>>, meanings: [Meaning]) -> Bool {
+  every group: GroupId, use: UseId {
+    (uses.get(group) is some(ids) and ids.has(use))
+      == (meanings.get(Int(use)) is some(meaning) and meaning.overrides == group)
+  }
 }
 
 spec fn are_by_guessed_name(uses: Map<Text, List<UseId>>, meanings: [Meaning]) -> Bool {
@@ -125,7 +133,12 @@ pub fn Calls.new(resolved: Resolved) -> Calls {
 
   meanings = resolved.meanings.items
   uses_of = uses_of_each(listing.definitions.size, meanings)
-  Calls { uses_of, uses_in, uses_guessing: by_guessed_name(meanings) }
+  Calls {
+    uses_of,
+    uses_in,
+    uses_overriding: by_group(meanings),
+    uses_guessing: by_guessed_name(meanings),
+  }
 }
 
 // Turns what was found for each use into the uses of each definition.
@@ -160,6 +173,19 @@ fn uses_of_each(definition_count: Size, meanings: [Meaning]) -> List<List<UseId>
   uses_of
 }
 
+fn by_group(meanings: [Meaning]) -> Map<GroupId, List<UseId>> {
+  claim are_by_group(result, meanings)
+
+  var uses = Map<GroupId, List<UseId>>()
+  for at, meaning in meanings {
+    invariant are_by_group(uses, meanings[..at])
+
+    if meaning.overrides is some(group) { uses.get_or_insert(group, []).push(UseId(at)) }
+  }
+
+  uses
+}
+
 fn by_guessed_name(meanings: [Meaning]) -> Map<Text, List<UseId>> {
   claim are_by_guessed_name(result, meanings)
 
@@ -179,10 +205,12 @@ pub fn Calls.links(self, resolved: Resolved, id: DefinitionId, direction: Direct
 
   claim every link: Link { result.has(link) == is_link(resolved, id, direction, link) }
 
-  match direction {
+  links = match direction {
     :callers => @callers(resolved, id)
     :callees => @callees(resolved, id)
   }
+
+  links.filter(link => not link.origin.is_guess()) + links.filter(link => link.origin.is_guess())
 }
 
 fn Calls.callers(self, resolved: Resolved, id: DefinitionId) -> List<Link> {
@@ -190,10 +218,13 @@ fn Calls.callers(self, resolved: Resolved, id: DefinitionId) -> List<Link> {
 
   claim every link: Link { result.has(link) == is_link(resolved, id, :callers, link) }
 
-  listing = resolved.listing
-  guesses = @uses_of_name(resolved, id).filter(use => not resolved.meanings[use].found.has(id))
-  @uses_of[Int(id)].map(use => Link { origin: :use(use), definition: listing.user(use) })
-    + guesses.map(use => Link { origin: :guess(use), definition: listing.user(use) })
+  var uses = @uses_of[Int(id)] + @uses_of_groups(resolved, id) + @uses_of_name(resolved, id)
+  uses.sort()
+  uses.dedup()
+  uses.map(use => Link {
+    origin: origin_of(resolved, use, id),
+    definition: resolved.listing.user(use),
+  })
 }
 
 fn Calls.callees(self, resolved: Resolved, id: DefinitionId) -> List<Link> {
@@ -201,18 +232,7 @@ fn Calls.callees(self, resolved: Resolved, id: DefinitionId) -> List<Link> {
 
   claim every link: Link { result.has(link) == is_link(resolved, id, :callees, link) }
 
-  uses = @uses_in[Int(id)]
-  found = uses.flat_map(use => found_callees(resolved, use))
-  prove every link: Link {
-    found.has(link) == (link.origin is :use(_) and is_link(resolved, id, :callees, link))
-  }
-
-  guessed = uses.flat_map(use => guessed_callees(resolved, use))
-  prove every link: Link {
-    guessed.has(link) == (link.origin is :guess(_) and is_link(resolved, id, :callees, link))
-  }
-
-  found + guessed
+  @uses_in[Int(id)].flat_map(use => callees_of(resolved, use))
 }
 
 // The same as asking whether `links` has any, but without making them.
@@ -221,31 +241,28 @@ pub fn Calls.has_links(self, resolved: Resolved, id: DefinitionId, direction: Di
 
   claim result == any link: Link { is_link(resolved, id, direction, link) }
 
-  prove every use in @uses_of.get(Int(id)) else [] {
-    is_link(resolved, id, :callers, Link { origin: :use(use), definition: user_of(resolved, use) })
-  }
-
-  prove every use in @uses_of_name(resolved, id) {
-    is_link(resolved, id, :callers, Link { origin: :use(use), definition: user_of(resolved, use) })
-      or is_link(resolved, id, :callers, Link {
-        origin: :guess(use),
-        definition: user_of(resolved, use),
-      })
-  }
-
-  prove every use in @uses_in.get(Int(id)) else [] {
-    if resolved.meanings.items.get(Int(use)) is some(meaning) and is_callee(resolved, use) {
-      first = resolved.namesakes(meaning).first() else meaning.found.first()
-      is_link(resolved, id, :callees, Link { origin: :use(use), definition: first })
-        or is_link(resolved, id, :callees, Link { origin: :guess(use), definition: first })
-    }
-  }
-
   match direction {
-    :callers => not @uses_of[Int(id)].is_empty() or not @uses_of_name(resolved, id).is_empty()
+    :callers => not @uses_of[Int(id)].is_empty()
+      or resolved.overrides.groups_with(id).any(group => not @uses_of_group(group).is_empty())
+      or not @uses_of_name(resolved, id).is_empty()
     :callees => @uses_in[Int(id)].any(use => is_callee(resolved, use))
   }
 }
+
+// Returns the uses that have a definition among their overrides.
+fn Calls.uses_of_groups(self, resolved: Resolved, id: DefinitionId) -> List<UseId> {
+  proved require @indexes(resolved)
+
+  claim every use: UseId {
+    result.has(use)
+      == (resolved.meanings.items.get(Int(use)) is some(meaning)
+        and meaning.has_override(resolved, id))
+  }
+
+  resolved.overrides.groups_with(id).flat_map(group => copy @uses_of_group(group))
+}
+
+fn Calls.uses_of_group(self, group: GroupId) -> [UseId] { @uses_overriding.get(group) else [] }
 
 // Returns the uses that may mean a method because they may mean any method of its name.
 fn Calls.uses_of_name(self, resolved: Resolved, id: DefinitionId) -> [UseId] {
@@ -261,39 +278,35 @@ fn Calls.uses_of_name(self, resolved: Resolved, id: DefinitionId) -> [UseId] {
   @uses_guessing.get(resolved.listing.definitions[id].name) else []
 }
 
-fn found_callees(resolved: Resolved, use: UseId) -> List<Link> {
+fn callees_of(resolved: Resolved, use: UseId) -> List<Link> {
   claim every link: Link {
     result.has(link)
-      == (link.origin == :use(use)
-        and is_callee_link(resolved, resolved.meanings[use], link.definition, false))
+      == (link.origin is :use(each, basis)
+        and each == use
+        and is_callee_link(resolved, resolved.meanings[use], link.definition, basis))
   }
 
   if not is_callee(resolved, use) { return [] }
 
-  meaning = resolved.meanings[use]
-  if resolved.candidate_count(meaning) == 0 {
-    return [Link { origin: :use(use), definition: none }]
+  candidates = resolved.candidates(resolved.meanings[use])
+  if candidates.is_empty() {
+    return [Link { origin: :use(use, :found), definition: none }]
   }
 
-  meaning.found.map(id => Link { origin: :use(use), definition: id })
+  candidates.map(id => Link { origin: origin_of(resolved, use, id), definition: id })
 }
 
-fn guessed_callees(resolved: Resolved, use: UseId) -> List<Link> {
-  claim every link: Link {
-    result.has(link)
-      == (link.origin == :guess(use)
-        and is_callee_link(resolved, resolved.meanings[use], link.definition, true))
-  }
-
-  resolved.guesses(resolved.meanings[use]).map(id => Link { origin: :guess(use), definition: id })
+fn origin_of(resolved: Resolved, use: UseId, candidate: DefinitionId) -> Origin {
+  :use(use, resolved.basis(resolved.meanings[use], candidate))
 }
 
 // A use that can only mean a variable is left out, since those would bury the calls.
 fn is_callee(resolved: Resolved, use: UseId) -> Bool {
   meaning = resolved.meanings[use]
-  meaning.found.is_empty()
-    or not resolved.namesakes(meaning).is_empty()
-    or meaning.found.any(id => resolved.listing.definitions[id].kind is not :variable)
+  if not resolved.namesakes(meaning).is_empty() { return true }
+
+  others = meaning.found + resolved.overrides.members(meaning.overrides)
+  others.is_empty() or others.any(id => resolved.listing.definitions[id].kind is not :variable)
 }
 
 // Whether `link` is from an `import NAME from` that brings a definition in.

@@ -58,7 +58,7 @@ test "a function's callers are the definitions that have it as a callee" (seed: 
     }
 
     expect calls.links(resolved, id, :callers) == expected.sorted_by(
-      link => (link.origin is :guess(_), link.origin.use_id() else panic("it's a use"))
+      link => (link.origin is :use(_, :guess), link.origin.use_id() else panic("it's a use"))
     )
   }
 }

@@ -5,8 +5,11 @@ part of resolver
 // of the variables there. It's open if what's there may be something else too.
 data Owners { named: List<DefinitionId> = [], held: List<ScopeId> = [], is_open: Bool = false }
 
-// They're settled if there's no need to guess.
-data Members { found: List<DefinitionId>, is_settled: Bool }
+// A name after a dot, with what was found before the dot, and the overrides of that.
+data Question { owners: Owners, overrides: GroupId? = none, name: Text }
+
+// `meaning` has no guesses yet, and needs none if it's settled.
+data Members { meaning: Meaning, is_settled: Bool }
 
 // Returns what a name may mean after a dot. A guess before the dot settles nothing.
 fn Resolver.after_dot(
@@ -16,10 +19,43 @@ fn Resolver.after_dot(
   name: Str,
   at: Location,
 ) -> Meaning {
-  members = @members_of(@owners(before.found), name, at)
-  is_settled = members.is_settled and before.guessed_name is none and not before.found.is_empty()
-  should_guess = not is_settled and methods.named(name).any(id => not members.found.has(id))
-  Meaning { found: members.found, guessed_name: if should_guess { name } else { none } }
+  question = Question { owners: @owners(before.found), overrides: before.overrides, name }
+  Members { meaning, is_settled } = @answer(question, at)
+  is_found = not before.found.is_empty() or before.overrides is not none
+  if is_settled and is_found and before.guessed_name is none { return meaning }
+
+  has_guess = methods.named(name).size > meaning.method_count(@listing, @overrides)
+  Meaning { ..meaning, guessed_name: if has_guess { name } else { none } }
+}
+
+// An answer that may have overrides is kept, so that the uses which ask for it share their group.
+fn Resolver.answer(edit self, question: Question, at: Location) -> Members {
+  has_heirs = question.owners.held.any(body => not @hierarchy.children_of(body).is_empty())
+  if not has_heirs and question.overrides is none {
+    return @members_of(question.owners, question.name, at)
+  }
+
+  if @answers.get(question) is some(known) { return known }
+
+  members = @with_overrides(question, at)
+  @answers[question] = members
+  members
+}
+
+// What's found only inside an override is an override too.
+fn Resolver.with_overrides(edit self, question: Question, at: Location) -> Members {
+  name = question.name
+  overriders = @owners(@overrides.members(question.overrides))
+  direct = @members_of(question.owners, name, at)
+  indirect = @members_of(overriders, name, at)
+  below = @in_descendants(question.owners.held + overriders.held, name)
+
+  found = direct.meaning.found
+  others = in_order(indirect.meaning.found + below).filter(id => not found.has(id))
+  Members {
+    meaning: Meaning { found, overrides: @overrides.add(@listing, others) },
+    is_settled: direct.is_settled and indirect.is_settled,
+  }
 }
 
 fn Resolver.owners(self, ids: [DefinitionId]) -> Owners {
@@ -35,6 +71,8 @@ fn Resolver.owners(self, ids: [DefinitionId]) -> Owners {
     }
   }
 
+  owners.held.sort()
+  owners.held.dedup()
   owners
 }
 
@@ -47,5 +85,5 @@ fn Resolver.members_of(edit self, owners: Owners, name: Str, at: Location) -> Me
     found.extend(members)
   }
 
-  Members { found: in_order(found), is_settled }
+  Members { meaning: Meaning { found: in_order(found) }, is_settled }
 }

@@ -1,4 +1,4 @@
-// What names mean through the parents of types.
+// What names mean through the parents and the descendants of types.
 part of resolver
 
 // The types that a variable's TYPE may mean. It's open if that isn't found, or may mean anything
@@ -54,6 +54,30 @@ fn Resolver.follow_parents(edit self, scope: ScopeId, name: Str) {
 // Returns all that a type's parents have or inherit under a name.
 fn Resolver.inherited(edit self, body: ScopeId, name: Str) -> List<DefinitionId> {
   @meanings_in(@hierarchy.sources(@wildcards, @hierarchy.parents_of(body), name), name)
+}
+
+// Returns all that these types and their descendants have or inherit under a name.
+fn Resolver.in_descendants(edit self, bodies: [ScopeId], name: Str) -> List<DefinitionId> {
+  var sources = List<ScopeId>()
+  for body in bodies {
+    sources.extend(@hierarchy.family_sources(@wildcards, body, name))
+  }
+
+  @meanings_in(sources, name)
+}
+
+// A name that's found in a type which isn't dotted has the overrides that it would on a variable of
+// that type. It has to have been looked up already.
+fn Resolver.overrides_of_plain_name(
+  edit self,
+  start: ScopeId,
+  name: Str,
+  at: Location,
+) -> GroupId? {
+  body = try @scopes.nearest(start, name)
+  if @listing.scopes[body].is_dotted or @hierarchy.children_of(body).is_empty() { return none }
+
+  @answer(Question { owners: Owners { held: [body] }, name }, at).meaning.overrides
 }
 
 fn Resolver.meanings_in(edit self, bodies: [ScopeId], name: Str) -> List<DefinitionId> {

@@ -290,8 +290,24 @@ pub fn Program.kind(self, meaning: Str) -> Text {
   if @modules.has(meaning) { "module" } else { "" }
 }
 
-// A name on a line, its sorted candidates, and those of them that are guesses.
-pub data Meant { line: Line, name: Text, candidates: List<Text>, guesses: List<Text> = [] }
+// A name on a line, its sorted candidates, and those of them that are overrides or guesses.
+pub data Meant {
+  line: Line,
+  name: Text,
+  candidates: List<Text>,
+  overrides: List<Text> = [],
+  guesses: List<Text> = [],
+}
+
+pub fn Meant.basis(self, candidate: Str) -> Text {
+  if @guesses.has(candidate) {
+    "guess"
+  } else if @overrides.has(candidate) {
+    "override"
+  } else {
+    "found"
+  }
+}
 
 // What names are resolved with. Each of `parents` is a type and one of its parents, and `types`
 // has all that each variable's TYPE may mean.
@@ -325,6 +341,20 @@ fn World.members(self, scope: Str, name: Str, route: [Text] = []) -> List<Text> 
     .flat_map(pair => @members(pair.1, name, route + [pair.0]))
 }
 
+fn World.on_object(self, scope: Str, name: Str, with_overrides: Bool) -> List<Text> {
+  if not with_overrides { return @members(scope, name) }
+
+  var family = Set.of([Text(scope)]), known = 0
+  while family.size > known {
+    known = family.size
+    for (child, parent) in @parents {
+      if family.has(parent) { family.add(child) }
+    }
+  }
+
+  family.keys().flat_map(each => @members(each, name))
+}
+
 // Returns each definition, import and use, and before a use its leading parts that count as uses.
 pub fn Program.names(self) -> List<Meant> {
   plain = World { facts: @facts(@external_imports()) }
@@ -353,9 +383,11 @@ pub fn Program.uses(self) -> List<Meant> {
 
 fn Program.meant(self, world: World, line: Line, name: Str) -> Meant {
   scope = if line.statement is :extends(_) { line.scope.cut_last('/').0 } else { line.scope[..] }
-  found = Set.of(@found(world, scope, name)).keys()
-  guesses = @methods_to_guess(world, line, name).filter(method => not found.has(method))
-  Meant { line, name, candidates: (found + guesses).sorted(), guesses }
+  found = @found(world, scope, name, with_overrides: false)
+  sure = Set.of(@found(world, scope, name, with_overrides: true)).keys()
+  overrides = sure.filter(meaning => not found.has(meaning))
+  guesses = @methods_to_guess(world, line, name).filter(method => not sure.has(method))
+  Meant { line, name, candidates: (sure + guesses).sorted(), overrides, guesses }
 }
 
 // Returns every method of the last name, if what's before its dot doesn't settle which is meant.
@@ -382,12 +414,12 @@ fn Program.methods_to_guess(self, world: World, line: Line, name: Str) -> List<T
 }
 
 // Returns what a name means without guessing.
-fn Program.found(self, world: World, scope: Str, name: Str) -> List<Text> {
+fn Program.found(self, world: World, scope: Str, name: Str, with_overrides: Bool) -> List<Text> {
   if name.cut_last('.') is (front, some(last)) {
-    return @found(world, scope, front).flat_map(owner => {
+    return Set.of(@found(world, scope, front, with_overrides)).keys().flat_map(owner => {
       if owner.starts_with("?") { return List.filled(1, "{owner}.{last}") }
       if @kind(owner) is "module" | "type" { return world.members(owner, last) }
-      @types_of(world, owner).flat_map(held => world.members(held, last))
+      @types_of(world, owner).flat_map(held => world.on_object(held, last, with_overrides))
     })
   }
 
@@ -396,7 +428,9 @@ fn Program.found(self, world: World, scope: Str, name: Str) -> List<Text> {
     around = path[..depth].join("/")
     is_dotted = @is_dotted(around)
     here = if is_dotted { meanings(world.facts, around, name) } else { world.members(around, name) }
-    if not here.is_empty() and (around == scope or not is_dotted) { return here }
+    if here.is_empty() { continue }
+    if not is_dotted { return world.on_object(around, name, with_overrides) }
+    if around == scope { return here }
   }
 
   []

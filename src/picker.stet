@@ -2,6 +2,7 @@
 import ./listing { DefinitionId, Location }
 import ./place { Place }
 import ./project { Project }
+import ./resolver { Basis }
 import ./trail { Trail }
 
 pub type Purpose = find | trail | unreached | line(Location)
@@ -13,7 +14,7 @@ pub data Choice {
   definition: DefinitionId,
   location: Location,
   ambiguity: Ambiguity? = none,
-  is_guess: Bool = false,
+  basis: Basis = :found,
 }
 
 pub data Picker { purpose: Purpose, choices: List<Choice>, selected: Size = 0, query: Text = "" }
@@ -58,8 +59,8 @@ pub fn Picker.line(project: Project, here: Place) -> Picker {
     for at, id in candidates {
       ambiguity = if count > 1 { Ambiguity { number: at + 1, count } } else { none }
       location = project.definition(id).location
-      is_guess = not name.meaning.found.has(id)
-      choices.add(Choice { definition: id, location, ambiguity, is_guess })
+      basis = project.resolved.basis(name.meaning, id)
+      choices.add(Choice { definition: id, location, ambiguity, basis })
     }
   }
 

@@ -2,12 +2,14 @@
 // reached.
 import graph
 import ./listing { DefinitionId, Listing, ScopeId }
+import ./overrides { GroupId }
 import ./resolver { Meaning, Resolved }
 
 part proofs/reach
 
 // Guesses lead to a name, and that to its methods, so the search doesn't pair each use with each.
-type Target = definition(DefinitionId) | methods_named(Text)
+// Overrides go through their group in the same way.
+type Target = definition(DefinitionId) | group(GroupId) | methods_named(Text)
 
 // For each definition, what's reached if it is.
 type Successors = List<List<Target>>
@@ -19,6 +21,7 @@ spec fn leads(successors: Successors, from: DefinitionId, to: Target) -> Bool {
 spec fn is_step(resolved: Resolved, successors: Successors, from: Target, to: Target) -> Bool {
   match from {
     :definition(id) => leads(successors, id, to)
+    :group(group) => to is :definition(id) and resolved.overrides.has(group, id)
     :methods_named(name) => to is :definition(id) and resolved.listing.has_method(name, id)
   }
 }
@@ -26,6 +29,7 @@ spec fn is_step(resolved: Resolved, successors: Successors, from: Target, to: Ta
 spec fn is_target_of(meaning: Meaning, target: Target) -> Bool {
   match target {
     :definition(id) => meaning.found.has(id)
+    :group(group) => meaning.overrides == group
     :methods_named(name) => meaning.guessed_name == name
   }
 }
@@ -44,7 +48,7 @@ spec fn may_call(resolved: Resolved, from: DefinitionId, to: DefinitionId) -> Bo
   any at, use in resolved.listing.uses {
     is_code_of(resolved.listing, use.scope, from)
       and resolved.meanings.items.get(at) is some(meaning)
-      and meaning.allows(resolved.listing, to)
+      and meaning.allows(resolved, to)
   }
 }
 
@@ -117,7 +121,7 @@ fn reached(resolved: Resolved) -> Set<DefinitionId> {
   claim every at, use in resolved.listing.uses {
     if result.has(resolved.listing.scopes[use.scope].owner) {
       every id: DefinitionId {
-        if resolved.meanings.items[at].allows(resolved.listing, id) { result.has(id) }
+        if resolved.meanings.items[at].allows(resolved, id) { result.has(id) }
       }
     }
   }
@@ -140,7 +144,7 @@ fn reached(resolved: Resolved) -> Set<DefinitionId> {
   prove is_closed(resolved, live)
   prove every other: Set<DefinitionId> {
     if is_closed(resolved, other) {
-      every target in found.keys() { covers(resolved.listing, other, target) }
+      every target in found.keys() { covers(resolved, other, target) }
     }
   } by {
     is_least(resolved, successors, found.keys(), other, found.size)
@@ -180,6 +184,7 @@ fn steps_from(resolved: Resolved, successors: Successors, from: Target) -> List<
 
   match from {
     :definition(id) => successors[Int(id)]
+    :group(group) => resolved.overrides.members(group).map(id => Target.definition(id))
     :methods_named(name) => resolved.methods.named(name).map(id => Target.definition(id))
   }
 }
@@ -227,6 +232,7 @@ fn targets_of(meaning: Meaning) -> List<Target> {
   claim every target: Target { result.has(target) == is_target_of(meaning, target) }
 
   var targets = meaning.found.map(id => Target.definition(id))
+  if meaning.overrides is some(group) { targets.push(:group(group)) }
   if meaning.guessed_name is some(name) { targets.push(:methods_named(name)) }
   targets
 }

@@ -1,22 +1,32 @@
 // Links each use to the definitions that it may mean, through scopes, imports, parents and dots.
 import ./hierarchy { Extension, Hierarchy }
-import ./listing { Definition, DefinitionId, Import, Listing, Location, ScopeId, Use, UseId }
+import ./listing { Definition, DefinitionId, Import, Kind, Listing, Location, ScopeId, Use, UseId }
 import ./methods { Methods }
+import ./overrides { GroupId, Overrides }
 import ./scopes { Scopes }
 import ./wildcards { Wildcards }
 
 part dots, inheritance, proofs/resolver
 
-// What a use may mean: the definitions that were found, in the listing's order, and as guesses the
-// other methods of `guessed_name`. Those are kept only as a name, since thousands of uses may each
-// mean thousands of methods. There's no name unless it gives a guess.
-pub data Meaning { found: List<DefinitionId>, guessed_name: Text? = none }
+// What a use may mean: the definitions that were found, in the listing's order, the others that
+// override those, and as guesses the other methods of `guessed_name`. Those are kept only as a
+// name, since thousands of uses may each mean thousands of methods. There's no name unless it gives
+// a guess.
+pub data Meaning {
+  found: List<DefinitionId>,
+  overrides: GroupId? = none,
+  guessed_name: Text? = none,
+}
+
+// Why something is a candidate.
+pub type Basis = found | override | guess
 
 // `listing` has gained a definition for each external, and a use for each leading part of a dotted
 // one that may mean a function or a variable.
 pub type Resolved {
   pub readonly listing: Listing,
   pub readonly methods: Methods,
+  pub readonly overrides: Overrides,
   pub readonly meanings: SideTable<UseId, Meaning>,
 
   // For each import, what its `written_name` may mean.
@@ -27,27 +37,53 @@ pub type Resolved {
 }
   claim @methods.indexes(@listing)
 
-// Whether `id` is a candidate, by a guess or not.
-pub spec fn Meaning.allows(self, listing: Listing, id: DefinitionId) -> Bool {
-  @found.has(id) or (@guessed_name is some(name) and listing.has_method(name, id))
+// Whether `id` is a candidate, on any basis.
+pub spec fn Meaning.allows(self, resolved: Resolved, id: DefinitionId) -> Bool {
+  @found.has(id)
+    or @has_override(resolved, id)
+    or (@guessed_name is some(name) and resolved.listing.has_method(name, id))
+}
+
+pub spec fn Meaning.has_override(self, resolved: Resolved, id: DefinitionId) -> Bool {
+  @overrides is some(group) and resolved.overrides.has(group, id)
+}
+
+// Whether a candidate that isn't a guess is of such a kind.
+pub fn Meaning.may_be(self, listing: Listing, overrides: Overrides, kind: Kind) -> Bool {
+  @found.any(id => listing.definitions[id].kind == kind)
+    or (@overrides is some(group) and overrides.groups[group].kinds.has(kind))
+}
+
+// Counts the methods among the candidates that aren't guesses. No import can rename a method, so
+// they all have the name that would be guessed.
+fn Meaning.method_count(self, listing: Listing, overrides: Overrides) -> Size {
+  overriding = if @overrides is some(group) { overrides.groups[group].method_count } else { 0 }
+  @found.count(id => listing.is_method(id)) + overriding
 }
 
 // Returns all of the candidates, in the listing's order.
 pub fn Resolved.candidates(self, meaning: Meaning) -> List<DefinitionId> {
-  claim every id: DefinitionId { result.has(id) == meaning.allows(@listing, id) }
+  claim every id: DefinitionId { result.has(id) == meaning.allows(self, id) }
 
-  in_order(meaning.found + @namesakes(meaning))
+  in_order(meaning.found + @overrides.members(meaning.overrides) + @namesakes(meaning))
 }
 
 // The same as the size of `candidates`, but without making them.
 pub fn Resolved.candidate_count(self, meaning: Meaning) -> Size {
-  namesakes = @namesakes(meaning)
-  namesakes.size + meaning.found.count(id => not namesakes.has(id))
+  var count = meaning.found.size
+  if meaning.overrides is some(group) { count += @overrides.groups[group].ids.size }
+  if meaning.guessed_name is none { return count }
+  count + @namesakes(meaning).size - meaning.method_count(@listing, @overrides)
 }
 
-// Returns the candidates that weren't found without guessing.
-pub fn Resolved.guesses(self, meaning: Meaning) -> List<DefinitionId> {
-  @namesakes(meaning).filter(id => not meaning.found.has(id))
+// `id` has to be one of the candidates.
+pub fn Resolved.basis(self, meaning: Meaning, id: DefinitionId) -> Basis {
+  claim (result is :found) == meaning.found.has(id)
+  claim (result is :guess) == not (meaning.found.has(id) or meaning.has_override(self, id))
+
+  if meaning.found.has(id) { return :found }
+  if meaning.overrides is some(group) and @overrides.groups[group].ids.has(id) { return :override }
+  :guess
 }
 
 // Returns the methods of the guessed name, some of which may have been found too.
@@ -80,6 +116,8 @@ type Resolver {
   externals: Map<Text, DefinitionId> = Map(),
   hierarchy: Hierarchy = Hierarchy.empty(),
   contents: Map<DefinitionId, Contents> = Map(),  // for each variable that has a TYPE
+  overrides: Overrides = Overrides.new(),
+  answers: Map<Question, Members> = Map(),
 }
   // No definition is ever missing from its scope's table, and only an import or a parent adds to
   // one.
@@ -212,6 +250,7 @@ pub fn resolve(listing: Listing) -> Resolved {
   Resolved {
     listing: Listing { ..resolver.listing, uses },
     methods,
+    overrides: resolver.overrides,
     meanings,
     imported,
     brought_in,
@@ -381,6 +420,7 @@ fn Resolver.parts(edit self, methods: Methods, use: Use) -> List<(Use, Meaning)>
   var end = use.name.find_or_end('.'), parts = List<(Use, Meaning)>()
   var meaning = Meaning { found: @look_up(use.start(), use.name[..end]) }
   proof nearest_obeys_scopes(self, written, Use { ..use, name: use.name[..end] }, meaning.found)
+  meaning.overrides = @overrides_of_plain_name(use.start(), use.name[..end], use.location)
   while end < use.name.size {
     invariant 0 <= end <= use.name.size and (end == use.name.size or use.name[end] == '.')
     invariant obeys_scopes(written, Use { ..use, name: use.name[..end] }, meaning)
@@ -400,7 +440,8 @@ fn Resolver.parts(edit self, methods: Methods, use: Use) -> List<(Use, Meaning)>
 
 fn Resolver.may_be_function_or_variable(self, meaning: Meaning) -> Bool {
   meaning.guessed_name is not none
-    or meaning.found.any(id => @listing.definitions[id].kind is :function | :variable)
+    or meaning.may_be(@listing, @overrides, :function)
+    or meaning.may_be(@listing, @overrides, :variable)
 }
 
 fn Resolver.look_up(edit self, start: ScopeId, name: Str) -> List<DefinitionId> {

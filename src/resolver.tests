@@ -212,7 +212,11 @@ test "every use has the candidates that the model gives it" (seed: u32) {
   for at, use in uses {
     meaning = resolved.meanings.items[at]
     expect resolved.in_model(program, resolved.candidates(meaning)) == use.candidates
-    expect resolved.in_model(program, resolved.guesses(meaning)) == use.guesses.sorted()
+    for id in resolved.candidates(meaning) {
+      expect resolved.basis(meaning, id).name == use.basis(resolved.in_model(program, [id])[0])
+    }
+
+    expect (meaning.overrides is none) == use.overrides.is_empty()
     expect resolved.candidate_count(meaning) == use.candidates.size
     expect (meaning.guessed_name is none) == use.guesses.is_empty()
   }

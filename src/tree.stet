@@ -19,7 +19,7 @@ pub data Node {
 }
 
 pub fn Node.is_import(self) -> Bool { @origin is some(:import(_)) }
-fn Node.is_folded_guess(self) -> Bool { @origin is some(:guess(_)) and not @is_unfolded }
+fn Node.is_folded_guess(self) -> Bool { @origin is some(:use(_, :guess)) and not @is_unfolded }
 
 pub data Span { start: Size, end: Size }
 

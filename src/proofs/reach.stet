@@ -2,11 +2,14 @@
 part of reach
 
 // Whether a set has each definition that a target stands for.
-spec fn covers(listing: Listing, live: Set<DefinitionId>, target: Target) -> Bool {
+spec fn covers(resolved: Resolved, live: Set<DefinitionId>, target: Target) -> Bool {
   match target {
     :definition(id) => live.has(id)
+    :group(group) => every id: DefinitionId {
+      if resolved.overrides.has(group, id) { live.has(id) }
+    }
     :methods_named(name) => every id: DefinitionId {
-      if listing.has_method(name, id) { live.has(id) }
+      if resolved.listing.has_method(name, id) { live.has(id) }
     }
   }
 }
@@ -34,12 +37,12 @@ proof fn is_least(
 
   decreases count
 
-  claim every at in 0..count { covers(resolved.listing, other, order[at]) }
+  claim every at in 0..count { covers(resolved, other, order[at]) }
 
   if count > 0 { is_least(resolved, successors, order, other, count - 1) }
 }
 
-// A call takes one step, or two if it's a guess.
+// A call takes one step, or two if it's an override or a guess.
 proof fn follows_call(
   resolved: Resolved,
   successors: Successors,
@@ -61,5 +64,8 @@ proof fn follows_call(
   if resolved.listing.definitions.get(Int(to)) is some(definition) {
     prove has_target(resolved, from, :definition(to))
       or has_target(resolved, from, :methods_named(definition.name))
+      or any group: GroupId {
+        has_target(resolved, from, :group(group)) and resolved.overrides.has(group, to)
+      }
   }
 }

@@ -1,5 +1,8 @@
 // What the screen shows of parents, typed variables, overrides and implicit methods.
+import /src/listing { FileId, Location }
 import ./driver { Driver }
+import ./line_links
+import ./rows { ambiguous, run }
 
 test "a type inherits by every route, even round a circle, unless it hides the name" {
   var user = Driver.with_listing("""
@@ -30,4 +33,153 @@ test "a type inherits by every route, even round a circle, unless it hides the n
     "├─· f in m.C m.src:11",
     "└─· D.h not found m.src:12",
   ]
+}
+
+const template_method = """
+  module m m.src
+    type Base 1
+      dotted
+      function run 2
+        variable self of Base 2
+        use self.step 3
+      function step 4
+    type Sub 5
+      dotted
+      extends Base 5
+      function step 6
+        use Base.step 7
+    type Other 8
+      function step 9
+      function run 10
+    function main 11
+      entry
+      variable job of Sub 12
+      use job.run 13
+  """
+
+test "a call on a variable may run an override, and one on the type itself may not" {
+  var user = Driver.with_listing(template_method)
+  _ = user.press("main\re*")
+  expect user.pane("Callees")[1..] == [
+    "└─▾ run in m.Base m.src:13",
+    "├─· step ? 1 of 2 in m.Base m.src:3",
+    "└─▾ step override ? 2 of 2 in m.Sub m.src:3",
+    "└─· step in m.Base m.src:7",
+  ]
+
+  expect user.unreached() == ["step in m.Other m.src:9", "run in m.Other m.src:10"]
+  _ = user.press("/Base\r")
+  expect user.pane("Callers")[1..] == ["└─· Sub type in m m.src:5"]
+  _ = user.press("/Sub\r")
+  expect user.pane("Callers").size == 1
+}
+
+test "an override is yellow in the source, and marked below it and among Enter's choices" {
+  var user = Driver.with_listing(template_method)
+  expect user.press("Base.run\r\tj\r").contains("Names on m.src:3")
+  expect user.pane("Names") == [
+    "self variable in m.Base.run m.src:2",
+    "step ? 1 of 2 in m.Base m.src:4",
+    "step override ? 2 of 2 in m.Sub m.src:6",
+  ]
+
+  // Here it's the only candidate.
+  user =
+    Driver.with_listing(template_method.replace("step 4", "stop 4").replace("step 9", "stop 9"))
+  expect user.press("Base.run\r\tj").contains("self.step may be m.Sub.step (m.src:6, override)")
+  expect line_links.colored(user.project, Location { file: FileId(0), line: 3 }, "step")
+    == [run("step", ambiguous)]
+}
+
+const with_no_dot = """
+  module m m.src
+    function save 1
+    type Base 2
+      function save 3
+    type Mid 4
+      extends Base 4
+      function close 5
+        entry
+        use save 6
+    type Leaf 7
+      extends Mid 7
+      function save 8
+    type Side 9
+      extends Base 9
+      function save 10
+  """
+
+test "an inherited name with no dot hides outer scopes, and has the overrides below its heir" {
+  var user = Driver.with_listing(with_no_dot)
+  _ = user.press("close\r")
+  expect user.pane("Callees")[1..]
+    == ["├─· save ? 1 of 2 in m.Base m.src:6", "└─· save override ? 2 of 2 in m.Leaf m.src:6"]
+  expect user.unreached() == ["save in m m.src:1", "save in m.Side m.src:10"]
+}
+
+test "a dotted type's code doesn't see what it inherits" {
+  var user = Driver.with_listing(with_no_dot.replace("type Mid 4", "type Mid 4\n    dotted"))
+  _ = user.press("close\r")
+  expect user.pane("Callees")[1..] == ["└─· save in m m.src:6"]
+  expect user.unreached()
+    == ["save in m.Base m.src:3", "save in m.Leaf m.src:8", "save in m.Side m.src:10"]
+}
+
+test "a chain of variables finds what a descendant inherits from another parent" {
+  var user = Driver.with_listing("""
+    module lib lib.src
+      type Cart 1
+        function add 2
+      type Order 3
+        variable cart of Cart 4
+    module m m.src
+      import lib 1
+      type Logged 2
+        function add 3
+      type Cart 4
+        extends Logged 4
+        extends lib.Cart 4
+      type Tally 5
+        function add 6
+      function main 7
+        entry
+        variable order of lib.Order 8
+        use order.cart.add 9
+    """)
+  _ = user.press("main\r")
+  expect user.pane("Callees")[1..]
+    == ["├─· add ? 1 of 2 in lib.Cart m.src:9", "└─· add override ? 2 of 2 in m.Logged m.src:9"]
+  expect user.unreached() == ["add in m.Tally m.src:6"]
+  _ = user.press("/Order.cart\r")
+  expect user.pane("Callers")[1..] == ["└─· main entry in m m.src:9"]
+}
+
+test "an override isn't a guess, even where its use guesses" {
+  var user = Driver.with_listing("""
+    module m m.src
+      import io 1
+      type Shape 2
+      type Plot 3
+        function area 4
+      type Disc 5
+        extends Shape 5
+        extends Missing 5
+        function area 6
+      function main 7
+        variable s of Shape 8
+        variable f of io.File 9
+        use f.area 10
+        use s.area 11
+    """)
+  _ = user.press("main\r")
+  expect user.pane("Callees")[1..] == [
+    "├─· area override ? 2 of 2 in m.Disc m.src:11",
+    "├─· area guess ? 1 of 2 in m.Plot m.src:10",
+    "├─· area guess ? 2 of 2 in m.Disc m.src:10",
+    "└─· area guess ? 1 of 2 in m.Plot m.src:11",
+  ]
+
+  _ = user.press("/Disc\r")
+  expect user.pane("Callees")[1..]
+    == ["├─· Shape type in m m.src:5", "└─· Missing not found m.src:5"]
 }

@@ -16,7 +16,7 @@ table Certainty | style: Style {
 
 fn certainty_of(name: NameOnLine) -> Certainty {
   if name.is_definition { return :defined_here }
-  if name.meaning.guessed_name is not none { return :unsure }
+  if name.meaning.guessed_name is not none or name.meaning.overrides is not none { return :unsure }
   match name.meaning.found.size {
     0 => :not_found
     1 => :one
@@ -92,7 +92,8 @@ fn described(project: Project, name: NameOnLine, max_targets: Size) -> List<Run>
       listing.file_and_line(definition.location)
     }
 
-    "{listing.full_name(id)} ({where}{if name.meaning.found.has(id) { "" } else { ", guess" }})"
+    basis = project.resolved.basis(name.meaning, id)
+    "{listing.full_name(id)} ({where}{if basis is :found { "" } else { ", {basis.name}" }})"
   })
 
   words = match certainty_of(name) {

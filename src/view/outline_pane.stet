@@ -83,7 +83,7 @@ fn row_of(project: Project, tree: Tree, at: Size, columns: Size) -> Row {
     Row { name: project.use(use).name, marks: [run(" not found", missing)], location }
   }
 
-  if node.origin is some(:guess(_)) { row.marks.push(rows.guess_mark()) }
+  if node.origin is some(:use(_, basis)) { row.marks.extend(rows.basis_marks(basis)) }
   if node.is_import() { row.marks.push(run(" import", imported)) }
   if ambiguity_of(project, tree, node) is some(ambiguity) {
     row.marks.push(rows.ambiguity_mark(ambiguity))

@@ -221,6 +221,7 @@ data ModelRow {
   location: Text,
   candidate_count: Size,
   is_guess: Bool = false,
+  is_override: Bool = false,
   is_import: Bool = false,
 }
 
@@ -233,12 +234,12 @@ fn model_rows(program: model.Program, direction: Direction) -> Map<Text, List<Mo
     is_call = use.candidates.any(meaning => program.kind(meaning) != "variable")
     if direction is :callees and count == 0 { rows.get_or_insert(user, []).push(row) }
     for meaning in use.candidates {
-      is_guess = use.guesses.has(meaning)
+      (is_guess, is_override) = (use.guesses.has(meaning), use.overrides.has(meaning))
       match direction {
-        :callers =>
-          rows.get_or_insert(meaning, []).push(ModelRow { ..row, meaning: user, is_guess })
+        :callers => rows.get_or_insert(meaning, [])
+          .push(ModelRow { ..row, meaning: user, is_guess, is_override })
         :callees => if is_call {
-          rows.get_or_insert(user, []).push(ModelRow { ..row, meaning, is_guess })
+          rows.get_or_insert(user, []).push(ModelRow { ..row, meaning, is_guess, is_override })
         }
       }
     }
@@ -294,6 +295,7 @@ test "rows are drawn and marked as the model says" (seed: u32, direction: Direct
           location,
           candidate_count: marked_count(row),
           is_guess,
+          is_override: row.marks.any(each => each.text == " override"),
           is_import,
         })
       }
@@ -309,8 +311,8 @@ test "rows are drawn and marked as the model says" (seed: u32, direction: Direct
       }
 
       // The model doesn't put one use's candidates in order.
-      expect under.map(row => ModelRow { ..row, meaning: none })
-        == wanted.map(row => ModelRow { ..row, meaning: none })
+      expect under.map(row => ModelRow { ..row, meaning: none, is_override: false })
+        == wanted.map(row => ModelRow { ..row, meaning: none, is_override: false })
       expect wanted.all(
         row => under.count(each => each == row) == wanted.count(each => each == row)
       )

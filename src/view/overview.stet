@@ -47,7 +47,9 @@ pub fn show(project: Project) {
           run("? 1 of 2", ambiguous),
           run(" is one candidate of an ambiguous use, a "),
           run("guess", ambiguous),
-          run(" is a method that has the right name, and a row with "),
+          run(" is a method that has the right name, an "),
+          run("override", ambiguous),
+          run(" is what a descendant has under it, and a row with "),
           run("↻", recursive),
           run(" repeats a function above it. An "),
           run("import", imported),

@@ -48,7 +48,7 @@ fn show_choices(project: Project, edit picker: Picker) {
 
 fn row_of(project: Project, choice: Choice) -> Row {
   var row = rows.definition_row(project, choice.definition, choice.location)
-  if choice.is_guess { row.marks.push(rows.guess_mark()) }
+  row.marks.extend(rows.basis_marks(choice.basis))
   if choice.ambiguity is some(ambiguity) { row.marks.push(rows.ambiguity_mark(ambiguity)) }
   row
 }

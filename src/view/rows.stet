@@ -5,6 +5,7 @@ import /src/cursor { Motion }
 import /src/listing { DefinitionId, Location }
 import /src/picker { Ambiguity }
 import /src/project { Project }
+import /src/resolver { Basis }
 
 pub const plain = Style {}
 pub const muted = Style { dim: true }
@@ -89,7 +90,9 @@ fn short_location(project: Project, location: Location) -> Text {
   path.cut_last('/').1 else path
 }
 
-pub fn guess_mark() -> Run { run(" guess", ambiguous) }
+pub fn basis_marks(basis: Basis) -> List<Run> {
+  if basis is :found { [] } else { [run(" {basis.name}", ambiguous)] }
+}
 
 pub fn ambiguity_mark(ambiguity: Ambiguity) -> Run {
   run(" ? {ambiguity.number} of {ambiguity.count}", ambiguous)
