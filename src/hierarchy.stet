@@ -49,6 +49,10 @@ fn Hierarchy.knows(self, body: ScopeId) -> Bool { @parents.has(body) or @childre
 pub fn Hierarchy.parents_of(self, body: ScopeId) -> [ScopeId] { @parents.get(body) else [] }
 pub fn Hierarchy.children_of(self, body: ScopeId) -> [ScopeId] { @children.get(body) else [] }
 
+pub fn Hierarchy.with_ancestors(self, body: ScopeId) -> Set<ScopeId> {
+  graph.reachable([body], each => copy @parents_of(each))
+}
+
 // Whether a type defines or imports a name, and so hides what its parents have under it.
 fn Hierarchy.holds(self, wildcards: Wildcards, body: ScopeId, name: Str) -> Bool {
   (@holders.get(name) is some(types) and types.has(body))

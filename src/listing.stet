@@ -18,6 +18,7 @@ pub data Definition {
   scope: ScopeId?,  // The scope that it's defined in. A module or an external is in none.
   body: ScopeId?,   // The scope inside it. A variable or an external has none.
   is_entry: Bool = false,
+  is_implicit: Bool = false,  // It's a method that's called without being named.
 }
 
 pub data Scope {
@@ -30,8 +31,9 @@ pub data Scope {
 // `name` may have dots, as in prices.total.
 pub data Use { name: Text, scope: ScopeId, location: Location, role: Role = :plain }
 
-// An `extends` is in its type's own code, and has the scope around that type.
-pub type Role = plain | extends(around: ScopeId)
+// An `extends` is in its type's own code, and has the scope around that type. An implicit use isn't
+// written in a listing, but added after a use of a type.
+pub type Role = plain | extends(around: ScopeId) | implicit
 
 // Returns the scope that the name is looked up from.
 pub fn Use.start(self) -> ScopeId {

@@ -76,6 +76,35 @@ test "dotted outside a type is a mistake in the listing" {
   expect Log.lines == ["xref: demo/calls.xref:9: `dotted` has to be directly inside a type"]
 }
 
+test "a misplaced or misspelled extends, TYPE or implicit is a mistake in the listing" {
+  listing = """
+    module m m.src
+      type Base 1
+        function init 2
+          implicit
+        function text 3
+          implicit
+      type Sub 4
+        extends Base 4
+        function init 5
+          implicit
+          use Sub 6
+      function main 7
+        entry
+        use Sub 8
+    """
+  (right, wrong, line_number) = each(
+    ("entry", "implicit", 13),
+    ("entry", "extends Base 7", 13),
+    ("extends Base 4", "extends Base", 8),
+    ("init 2\n      implicit", "init 2\n      implicit 2", 4),
+    ("use Sub 8", "variable s of 8", 14),
+  )
+  Fs.files["demo/calls.xref"] = copy listing.replace(right, wrong).bytes
+  expect main() == 1
+  expect Log.lines is [line] and line.starts_with("xref: demo/calls.xref:{line_number}: ")
+}
+
 test "a listing that isn't UTF-8 is reported with the line that isn't" {
   Fs.files["demo/calls.xref"] = concat(["module app app.py\n  function caf", [u8(0xe9)], " 1\n"])
   expect main() == 1

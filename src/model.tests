@@ -7,6 +7,7 @@ pub type Statement =
   | define(kind: Text, name: Text)
   | entry
   | dotted
+  | implicit
   | use(name: Text)
   | extends(name: Text)
   | import_module(module: Text, alias: Text)
@@ -147,7 +148,10 @@ fn Program.grow(edit self, edit rng: random.Rng, scope: Str, statement: Statemen
 
 fn Program.random_member(self, edit rng: random.Rng, scope: Str) -> Statement {
   (name, is_in_type) = (names[rng.below(3)], @kind(scope) == "type")
+  is_in_method = @kind(scope) == "function" and @kind(scope.cut_last('/').0) == "type"
   match rng.below(24) {
+    0..=4 if is_in_method => :implicit
+    5 if is_in_method => :entry
     0..=6 if is_in_type => :extends(random_type_name(edit rng))
     7..=12 if is_in_type => :define("function", name)
     13..=16 => :define("variable", name)
@@ -206,6 +210,7 @@ fn written(statement: Statement, number: Int) -> Text {
     :define(kind, name) => "{kind} {name} {number}"
     :entry => "entry"
     :dotted => "dotted"
+    :implicit => "implicit"
     :use(name) => "use {name} {number}"
     :extends(name) => "extends {name} {number}"
     :import_module(module, alias) => "import {module}{renaming(module, alias)} {number}"
@@ -278,7 +283,7 @@ fn Program.bindings(self, line: Line, facts: Facts, is_external: Bool) -> List<(
     :import_member(module, name, alias) => meanings(facts, module, name).map(each => (alias, each))
     :import_all(module) => facts.keys()
       .filter_map(((key, meaning)) => { (Text(try key.strip_prefix("{module} ")), meaning) })
-    :entry | :dotted | :use(_) | :extends(_) => []
+    :entry | :dotted | :implicit | :use(_) | :extends(_) => []
   }
 }
 
@@ -297,6 +302,7 @@ pub data Meant {
   candidates: List<Text>,
   overrides: List<Text> = [],
   guesses: List<Text> = [],
+  is_implicit: Bool = false,
 }
 
 pub fn Meant.basis(self, candidate: Str) -> Text {
@@ -355,18 +361,35 @@ fn World.on_object(self, scope: Str, name: Str, with_overrides: Bool) -> List<Te
   family.keys().flat_map(each => @members(each, name))
 }
 
-// Returns each definition, import and use, and before a use its leading parts that count as uses.
+// Returns each definition, import and use, with the leading parts and implicit uses that they add.
 pub fn Program.names(self) -> List<Meant> {
   plain = World { facts: @facts(@external_imports()) }
   world = @with_types(plain)
   @lines.flat_map(line => match line.statement {
-    :entry | :dotted => List<Meant>()
+    :entry | :dotted | :implicit => List<Meant>()
     :define(_, name) => [Meant { line, name, candidates: [line.defined()] }]
     :import_all(name) if @modules.has(name) => [Meant { line, name, candidates: [name] }]
     :import_all(name) => [Meant { line, name, candidates: ["?{name}"] }]
     :import_module(_, name) | :import_member(_, _, name) => [@meant(plain, line, name)]
     :extends(name) => @leading_uses(plain, line, name) + [@meant(plain, line, name)]
-    :use(name) => @leading_uses(world, line, name) + [@meant(world, line, name)]
+    :use(name) => (@leading_uses(world, line, name) + [@meant(world, line, name)]).flat_map(
+      use => List.filled(1, use) + @implicit_uses(world, use)
+    )
+  })
+}
+
+fn Program.implicit_uses(self, world: World, use: Meant) -> List<Meant> {
+  types = use.candidates.filter(meaning => @kind(meaning) == "type")
+  @lines.filter_map(line => {
+    :define("function", name) = line.statement else return none
+    method = line.defined()
+    is_called = types.any(each => world.members(each, name).has(method))
+      and @lines.any(each => each.statement is :implicit and each.scope == method)
+    if is_called {
+      Meant { line: use.line, name, candidates: [method], is_implicit: true }
+    } else {
+      none
+    }
   })
 }
 
@@ -489,7 +512,7 @@ pub fn Program.unreached(self) -> List<Text> {
         :import_module(module, _)
           | :import_member(module, _, _)
           | :import_all(module) => if reached.has(owner) { reached.add(module) }
-        :dotted | :use(_) | :extends(_) => {}
+        :dotted | :implicit | :use(_) | :extends(_) => {}
       }
     }
   }
@@ -547,5 +570,36 @@ test "the random programs have the cases that are easy to get wrong" {
     "some guesses",
     "two dots",
     "two uses on a line",
+  ]
+}
+
+test "the random types have the cases that are easy to get wrong" {
+  var seen = Set<Text>()
+  for seed in 0..100 {
+    program = random_types(u32(seed))
+    parents = program.with_types(World { facts: program.facts(program.external_imports()) }).parents
+    if parents.any(((a, b)) => a != b and parents.has((b, a))) { seen.add("a circle") }
+    for use in program.uses() {
+      if use.is_implicit { seen.add("an implicit use") }
+      if use.overrides.is_empty() { continue }
+
+      seen.add("overrides after {use.name.count(".")} dots")
+      if use.overrides.size == use.candidates.size { seen.add("only overrides") }
+      if not use.guesses.is_empty() { seen.add("overrides and guesses") }
+      if use.overrides.any(meaning => program.kind(meaning) == "type") {
+        seen.add("a type as an override")
+      }
+    }
+  }
+
+  expect seen.keys().sorted() == [
+    "a circle",
+    "a type as an override",
+    "an implicit use",
+    "only overrides",
+    "overrides after 0 dots",
+    "overrides after 1 dots",
+    "overrides after 2 dots",
+    "overrides and guesses",
   ]
 }

@@ -6,18 +6,19 @@ import ./listing {
 
 pub table Problem | message: LogLine {
   not_utf8        | "this line isn't UTF-8 text"
-  unknown_word    | "expected module, type, function, variable, scope, entry, dotted, extends, import or use"
+  unknown_word    | "expected module, type, function, variable, scope, entry, dotted, extends, implicit, import or use"
   bad_module      | "expected `module NAME PATH`"
   bad_definition  | "expected a name and a line number"
   bad_variable    | "expected `variable NAME of TYPE LINE`"
   bad_import      | "expected `import [NAME from] MODULE [as ALIAS] LINE` or `import * from MODULE LINE`"
-  extra_words     | "expected nothing after `scope`, `entry` or `dotted`"
+  extra_words     | "expected nothing after `scope`, `entry`, `dotted` or `implicit`"
   bad_name        | "a name can't be *, and only a use, a parent or a TYPE can have dots, between its names"
   bad_line_number | "expected a line number, from 1 up"
   bad_path        | "a path has to be relative, and no part of it can be empty, . or .."
   outside_module  | "this has to be indented under a module"
   outside_type    | "`dotted` has to be directly inside a type"
   stray_extends   | "`extends` has to be directly inside a type"
+  stray_implicit  | "`implicit` has to be directly inside a function that's directly inside a type"
   nested_module   | "a module can't be indented"
   bad_indent      | "this isn't indented like the other lines of any open scope"
   tab_indent      | "indent with spaces, not tabs"
@@ -66,10 +67,11 @@ fn Parser.read_line(edit self, bytes: [u8]) {
     "import" => @listing.imports.push(parse_import(words, around))
     "use" => @listing.uses.push(parse_use(words, around))
     "extends" => @read_extends(words, around)
-    "scope" | "entry" | "dotted" if not words.is_empty() => fail Problem.extra_words
+    "scope" | "entry" | "dotted" | "implicit" if not words.is_empty() => fail Problem.extra_words
     "scope" => _ = @open_scope(around.id, @listing.scopes[around.id].owner, around.file, indent)
     "entry" => @listing.definitions[@listing.scopes[around.id].owner].is_entry = true
     "dotted" => @read_dotted(around.id)
+    "implicit" => @read_implicit(around.id)
     else => fail Problem.unknown_word
   }
 }
@@ -85,6 +87,12 @@ fn Parser.read_extends(edit self, words: [Str], around: OpenScope) {
   outer = @listing.scopes[around.id].parent else panic("a type is in a scope")
   @listing.uses.push(Use { ..parse_use(words, around), role: :extends(outer) })
   @listing.scopes[around.id].has_extends = true
+}
+
+fn Parser.read_implicit(edit self, scope: ScopeId) {
+  is_in_type = @listing.scopes[scope].parent is some(outer) and @is_body_of(:type, outer)
+  if not is_in_type or not @is_body_of(:function, scope) { fail Problem.stray_implicit }
+  @listing.definitions[@listing.scopes[scope].owner].is_implicit = true
 }
 
 fn Parser.is_body_of(self, kind: Kind, scope: ScopeId) -> Bool {

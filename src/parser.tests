@@ -106,6 +106,18 @@ test "extends has to be directly inside a type, with a name and a line" {
     == InvalidListing { line_number: 4, problem: :stray_extends }
 }
 
+test "implicit has to be directly inside a function that's directly inside a type" {
+  openers = ["type T 1", "function f 1", "scope"]
+  (outer, inner) = (each(0..3), each(0..3))
+  failure =
+    failure_of("module m a.c\n type T 1\n  {openers[outer]}\n   {openers[inner]}\n    implicit")
+  if (outer, inner) == (0, 1) {
+    expect failure is none
+  } else {
+    expect failure == InvalidListing { line_number: 5, problem: :stray_implicit }
+  }
+}
+
 test "no damage to a listing makes the parser panic" (at: u8, removed: u8, inserted: Text) {
   damaged = shop.first_bytes(at) + inserted + shop.last_bytes(removed)
   if failure_of(damaged) is some(e) { expect 1 <= e.line_number <= damaged.lines().size }

@@ -15,6 +15,7 @@ pub data Choice {
   location: Location,
   ambiguity: Ambiguity? = none,
   basis: Basis = :found,
+  is_implicit: Bool = false,
 }
 
 pub data Picker { purpose: Purpose, choices: List<Choice>, selected: Size = 0, query: Text = "" }
@@ -60,7 +61,13 @@ pub fn Picker.line(project: Project, here: Place) -> Picker {
       ambiguity = if count > 1 { Ambiguity { number: at + 1, count } } else { none }
       location = project.definition(id).location
       basis = project.resolved.basis(name.meaning, id)
-      choices.add(Choice { definition: id, location, ambiguity, basis })
+      choices.add(Choice {
+        definition: id,
+        location,
+        ambiguity,
+        basis,
+        is_implicit: name.is_implicit,
+      })
     }
   }
 

@@ -19,12 +19,14 @@ test "a line offers all that its names may mean, but for what's open there" (see
       offered = Picker.line(project, here).choices.map(choice => {
         meaning =
           program.meaning(Int(choice.definition), project.definition(choice.definition).name)
-        (meaning, Int(choice.ambiguity?.count else 1), Text(choice.basis.name))
+        (meaning, Int(choice.ambiguity?.count else 1), Text(choice.basis.name), choice.is_implicit)
       })
 
       location = project.listing().file_and_line(here.cursor)
       expected = names.filter(each => each.line.location == location).flat_map(each => {
-        each.candidates.map(meaning => (meaning, each.candidates.size, each.basis(meaning)))
+        each.candidates.map(
+          meaning => (meaning, each.candidates.size, each.basis(meaning), each.is_implicit)
+        )
       })
 
       expect Set.of(offered) == Set.of(expected)

@@ -74,7 +74,12 @@ pub fn Project.missing_line(self, file: FileId) -> Size? {
   if last > @sources[file].line_count() { last } else { none }
 }
 
-pub data NameOnLine { text: Text, meaning: Meaning, is_definition: Bool = false }
+pub data NameOnLine {
+  text: Text,
+  meaning: Meaning,
+  is_definition: Bool = false,
+  is_implicit: Bool = false,
+}
 
 // A name that means the same thing twice on the line is returned once.
 pub fn Project.names_on(self, at: Location) -> List<NameOnLine> {
@@ -84,7 +89,11 @@ pub fn Project.names_on(self, at: Location) -> List<NameOnLine> {
       meaning: Meaning { found: [id] },
       is_definition: true,
     }
-    :use(id) => NameOnLine { text: @use(id).name, meaning: @meaning(id) }
+    :use(id) => NameOnLine {
+      text: @use(id).name,
+      meaning: @meaning(id),
+      is_implicit: @use(id).role is :implicit,
+    }
     :import(index) => NameOnLine {
       text: @listing().imports[index].written_name(),
       meaning: Meaning { found: @resolved.imported[index] },

@@ -6,7 +6,7 @@ import ./overrides { GroupId, Overrides }
 import ./scopes { Scopes }
 import ./wildcards { Wildcards }
 
-part dots, inheritance, proofs/resolver
+part dots, implicit, inheritance, proofs/resolver
 
 // What a use may mean: the definitions that were found, in the listing's order, the others that
 // override those, and as guesses the other methods of `guessed_name`. Those are kept only as a
@@ -21,8 +21,8 @@ pub data Meaning {
 // Why something is a candidate.
 pub type Basis = found | override | guess
 
-// `listing` has gained a definition for each external, and a use for each leading part of a dotted
-// one that may mean a function or a variable.
+// `listing` has gained a definition for each external, a use for each leading part of a dotted one
+// that may mean a function or a variable, and the implicit uses.
 pub type Resolved {
   pub readonly listing: Listing,
   pub readonly methods: Methods,
@@ -118,6 +118,8 @@ type Resolver {
   contents: Map<DefinitionId, Contents> = Map(),  // for each variable that has a TYPE
   overrides: Overrides = Overrides.new(),
   answers: Map<Question, Members> = Map(),
+  implicit_names: Map<ScopeId, List<Text>>,
+  implicit_calls: Map<Meaning, List<DefinitionId>> = Map(),
 }
   // No definition is ever missing from its scope's table, and only an import or a parent adds to
   // one.
@@ -154,6 +156,7 @@ spec fn adds_only_externals(before: Listing, after: Listing) -> Bool {
 // Whether this meaning keeps the rule of the nearest scope, for a use that has no dots.
 spec fn obeys_scopes(written: Listing, use: Use, meaning: Meaning) -> Bool {
   use.name.has('.')
+    or use.role is :implicit
     or (meaning.guessed_name is none
       and has_all_nearest(written, use, meaning.found)
       and every id in meaning.found { is_in_sight(written, use, id) })
@@ -193,13 +196,15 @@ spec fn is_between(written: Listing, use: Use, nearer: ScopeId, outer: ScopeId) 
     and not listing.encloses(written.scopes, nearer, outer)
 }
 
-// Whether `part` is `use`, or what's before one of its dots.
+// Whether `part` is `use`, what's before one of its dots, or an implicit use beside it.
 spec fn is_part_of(part: Use, use: Use) -> Bool {
   part.scope == use.scope
     and part.location == use.location
-    and part.role == use.role
-    and (part.name == use.name
-      or (use.name.starts_with(part.name) and use.name[part.name.size] == '.'))
+    and (part.role is :implicit or (part.role == use.role and leads_name(part.name, use.name)))
+}
+
+spec fn leads_name(front: Str, name: Str) -> Bool {
+  front == name or (name.starts_with(front) and name[front.size] == '.')
 }
 
 // Whether `part` is from a use that was written, and its meaning keeps the rule of the scopes.
@@ -226,6 +231,7 @@ pub fn resolve(listing: Listing) -> Resolved {
     listing,
     scopes: Scopes.new(listing),
     wildcards: Wildcards.new(listing),
+    implicit_names: implicit_names(listing),
   }
 
   for each in listing.imports { resolver.add_import(each) }
@@ -236,7 +242,12 @@ pub fn resolve(listing: Listing) -> Resolved {
   var uses = List<Use>(), meanings = SideTable<UseId, Meaning>.new()
   for use in listing.uses {
     spec before = resolver.listing
-    parts = if use.role is :extends(_) { copy parents[use] } else { resolver.parts(methods, use) }
+    parts = if use.role is :extends(_) {
+      copy parents[use]
+    } else {
+      resolver.parts_and_implicit_uses(methods, use)
+    }
+
     prove every part in parts { is_use_in(listing, part.0, part.1) } by {
       externals_change_no_scope(listing, before, part.0, part.1)
     }

@@ -2,7 +2,7 @@
 import /src/listing { FileId, Location }
 import ./driver { Driver }
 import ./line_links
-import ./rows { ambiguous, run }
+import ./rows { ambiguous, linked, run }
 
 test "a type inherits by every route, even round a circle, unless it hides the name" {
   var user = Driver.with_listing("""
@@ -182,4 +182,52 @@ test "an override isn't a guess, even where its use guesses" {
   _ = user.press("/Disc\r")
   expect user.pane("Callees")[1..]
     == ["├─· Shape type in m m.src:5", "└─· Missing not found m.src:5"]
+}
+
+const constructors = """
+  module m m.src
+    type Base 1
+      function init 2
+        implicit
+      function text 3
+        implicit
+    type Sub 4
+      extends Base 4
+      function init 5
+        implicit
+        use Sub 6
+    function main 7
+      entry
+      use Sub 8
+  """
+
+test "a use of a type calls the implicit methods that it has or inherits" {
+  var user = Driver.with_listing(constructors)
+  _ = user.press("main\reGl")
+  expect user.pane("Callees")[1..] == [
+    "├─▸ Sub type in m m.src:8",
+    "├─· text implicit in m.Base m.src:8",
+    "└─▾ init implicit in m.Sub m.src:8",
+    "├─▸ Sub type in m m.src:6",
+    "├─· text implicit in m.Base m.src:6",
+    "└─· init implicit ↻ recursion in m.Sub m.src:6",
+  ]
+
+  expect user.unreached() == ["init in m.Base m.src:2"]
+  _ = user.press("/text\r")
+  expect user.pane("Callers")[1..]
+    == ["├─▸ init implicit in m.Sub m.src:6", "└─· main implicit entry in m m.src:8"]
+}
+
+test "Enter offers a line's implicit methods, which have no color there" {
+  var user = Driver.with_listing(constructors)
+  expect user.press("main\r\tj").contains("text → m.Base.text (m.src:3, implicit)")
+  _ = user.press("\r")
+  expect user.pane("Names") == [
+    "Sub type in m m.src:4",
+    "text implicit in m.Base m.src:3",
+    "init implicit in m.Sub m.src:5",
+  ]
+  expect line_links.colored(user.project, Location { file: FileId(0), line: 8 }, "Sub(text, init)")
+    == [run("Sub", linked), run("(text, init)")]
 }

@@ -28,7 +28,8 @@ fn certainty_of(name: NameOnLine) -> Certainty {
 // of a longer word or name. If several are spelled alike, the least sure decides.
 pub fn colored(project: Project, at: Location, text: Str) -> List<Run> {
   var styles = Map<Text, Style>(), ranges = List<StyledRange>(), start = 0
-  for name in reverse project.names_on(at).sorted_by(each => Int(certainty_of(each))) {
+  written = project.names_on(at).filter(name => not name.is_implicit)
+  for name in reverse written.sorted_by(each => Int(certainty_of(each))) {
     styles[name.text.cut_last('.').1 else name.text] = certainty_of(name).style
   }
 
@@ -93,7 +94,9 @@ fn described(project: Project, name: NameOnLine, max_targets: Size) -> List<Run>
     }
 
     basis = project.resolved.basis(name.meaning, id)
-    "{listing.full_name(id)} ({where}{if basis is :found { "" } else { ", {basis.name}" }})"
+    var notes = if basis is :found { "" } else { ", {basis.name}" }
+    if name.is_implicit { notes.add(", implicit") }
+    "{listing.full_name(id)} ({where}{notes})"
   })
 
   words = match certainty_of(name) {

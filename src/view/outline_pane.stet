@@ -83,7 +83,11 @@ fn row_of(project: Project, tree: Tree, at: Size, columns: Size) -> Row {
     Row { name: project.use(use).name, marks: [run(" not found", missing)], location }
   }
 
-  if node.origin is some(:use(_, basis)) { row.marks.extend(rows.basis_marks(basis)) }
+  if node.origin is some(:use(use, basis)) {
+    row.marks.extend(rows.basis_marks(basis))
+    if project.use(use).role is :implicit { row.marks.push(rows.implicit_mark()) }
+  }
+
   if node.is_import() { row.marks.push(run(" import", imported)) }
   if ambiguity_of(project, tree, node) is some(ambiguity) {
     row.marks.push(rows.ambiguity_mark(ambiguity))

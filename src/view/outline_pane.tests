@@ -222,6 +222,7 @@ data ModelRow {
   candidate_count: Size,
   is_guess: Bool = false,
   is_override: Bool = false,
+  is_implicit: Bool = false,
   is_import: Bool = false,
 }
 
@@ -230,7 +231,13 @@ fn model_rows(program: model.Program, direction: Direction) -> Map<Text, List<Mo
   var rows = Map<Text, List<ModelRow>>()
   for use in program.uses() {
     (user, count) = (program.owner(use.line.scope), use.candidates.size)
-    row = ModelRow { meaning: none, location: use.line.location, candidate_count: max(count, 1) }
+    row = ModelRow {
+      meaning: none,
+      location: use.line.location,
+      candidate_count: max(count, 1),
+      is_implicit: use.is_implicit,
+    }
+
     is_call = use.candidates.any(meaning => program.kind(meaning) != "variable")
     if direction is :callees and count == 0 { rows.get_or_insert(user, []).push(row) }
     for meaning in use.candidates {
@@ -296,6 +303,7 @@ test "rows are drawn and marked as the model says" (seed: u32, direction: Direct
           candidate_count: marked_count(row),
           is_guess,
           is_override: row.marks.any(each => each.text == " override"),
+          is_implicit: row.marks.any(each => each.text == " implicit"),
           is_import,
         })
       }

@@ -53,7 +53,9 @@ pub fn show(project: Project) {
           run("↻", recursive),
           run(" repeats a function above it. An "),
           run("import", imported),
-          run(" brings in the top row's name."),
+          run(" brings in the top row's name, and an "),
+          run("implicit", linked),
+          run(" method runs without being named."),
         ])
       }))
     },

@@ -49,6 +49,7 @@ fn show_choices(project: Project, edit picker: Picker) {
 fn row_of(project: Project, choice: Choice) -> Row {
   var row = rows.definition_row(project, choice.definition, choice.location)
   row.marks.extend(rows.basis_marks(choice.basis))
+  if choice.is_implicit { row.marks.push(rows.implicit_mark()) }
   if choice.ambiguity is some(ambiguity) { row.marks.push(rows.ambiguity_mark(ambiguity)) }
   row
 }

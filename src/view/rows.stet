@@ -94,6 +94,8 @@ pub fn basis_marks(basis: Basis) -> List<Run> {
   if basis is :found { [] } else { [run(" {basis.name}", ambiguous)] }
 }
 
+pub fn implicit_mark() -> Run { run(" implicit", linked) }
+
 pub fn ambiguity_mark(ambiguity: Ambiguity) -> Run {
   run(" ? {ambiguity.number} of {ambiguity.count}", ambiguous)
 }

@@ -1,0 +1,48 @@
+// The methods that a use of a type calls without naming them.
+part of resolver
+
+// Returns the names of the implicit methods that each type defines.
+fn implicit_names(listing: Listing) -> Map<ScopeId, List<Text>> {
+  var names = Map<ScopeId, List<Text>>()
+  for definition in listing.definitions {
+    if definition.is_implicit and definition.scope is some(body) {
+      names.get_or_insert(body, []).push(definition.name)
+    }
+  }
+
+  names
+}
+
+// Returns the parts of a use, each followed by its implicit uses.
+fn Resolver.parts_and_implicit_uses(edit self, methods: Methods, use: Use) -> List<(Use, Meaning)> {
+  var all = List<(Use, Meaning)>()
+  for part in take @parts(methods, use) {
+    called = @implicit_methods(part.1, use.location)
+    all.push(part)
+    for id in called {
+      implicit = Use { ..use, name: @listing.definitions[id].name, role: :implicit }
+      all.push((implicit, Meaning { found: [id] }))
+    }
+  }
+
+  all
+}
+
+// Returns those that any type among the candidates has or inherits, in the listing's order.
+fn Resolver.implicit_methods(edit self, meaning: Meaning, at: Location) -> List<DefinitionId> {
+  if @implicit_names.is_empty() or not meaning.may_be(@listing, @overrides, :type) { return [] }
+  if @implicit_calls.get(meaning) is some(known) { return known }
+
+  var members = List<DefinitionId>()
+  for body in types_among(@listing, meaning.found + @overrides.members(meaning.overrides)) {
+    var names = Set<Text>()
+    for each in @hierarchy.with_ancestors(body) { names.extend(@implicit_names.get(each) else []) }
+    for name in names {
+      members.extend(@members(@listing.scopes[body].owner, name, at))
+    }
+  }
+
+  called = in_order(members).filter(id => @listing.definitions[id].is_implicit)
+  @implicit_calls[meaning] = called
+  called
+}
