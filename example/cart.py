@@ -23,3 +23,9 @@ class Cart:
 
 def share(cents, people):
     return cents // people
+
+
+class GiftCart(Cart):
+    def add(self, item, count):
+        super().add(item, count)
+        super().add("scone", 1)

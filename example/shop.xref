@@ -5,12 +5,13 @@ module checkout checkout.py
   import Cart from cart 3
   function main 6
     entry
-    variable cart 7
-    use Cart.__init__ 7
-    use Cart.add 8
-    use Cart.add 9
+    variable cart of Cart 7
+    use Cart 7
+    use cart.add 8
+    use cart.add 9
     use print_bill 10
   function print_bill 13
+    variable cart of Cart 13
     function label 14
       use prices.label 15
     scope
@@ -21,7 +22,7 @@ module checkout checkout.py
       use prices.price 18
     use print 19
     use label 19
-    use Cart.total 19
+    use cart.total 19
   function label 22
   use main 27
 
@@ -31,19 +32,28 @@ module cart cart.py
   type Cart 6
     dotted
     function __init__ 7
+      implicit
     function add 10
     function subtotal 13
       use sum 14
       use unit_price 14
     function total 16
+      variable self of Cart 16
       variable cents 17
-      use Cart.subtotal 17
+      use self.subtotal 17
       use cents 18
       use rate 18
     function split 20
+      variable self of Cart 20
       use share 21
-      use Cart.total 21
+      use self.total 21
   function share 24
+  type GiftCart 28
+    dotted
+    extends Cart 28
+    function add 29
+      use Cart.add 30
+      use Cart.add 31
 
 module prices prices.py
   import floor from math 2

@@ -67,7 +67,7 @@ test "Enter follows an import, and opens another definition in the file" {
 
 test "Enter says so if the line has nothing to open" {
   var user = Driver.new()
-  expect user.press("total\r\t\r").contains("Nothing on this line leads anywhere else.")
+  expect user.press("subtotal\r\t\r").contains("Nothing on this line leads anywhere else.")
   expect user.press("k\r").contains("Nothing on this line leads anywhere else.")
 }
 

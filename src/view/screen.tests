@@ -125,7 +125,7 @@ test "the example's listing agrees with its sources" {
     for line in 1..=project.line_count(file) {
       text = project.sources[file].line(line - 1) else panic("the listing names a missing line")
       for name in project.names_on(Location { file, line }) {
-        expect name.text.split('.').any(part => text.contains(part))
+        expect name.is_implicit or name.text.split('.').any(part => text.contains(part))
       }
     }
   }

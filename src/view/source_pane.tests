@@ -15,7 +15,7 @@ test "after Tab, the keys move through the source" {
   expect user.press("total\r\t{down}").contains("▶17 cents = self.subtotal()")
   expect user.press("{right}{right}").contains("▶17 self.subtotal()")
   expect user.press("{left}{left}{left}g").contains(`▶ 1 """A customer's cart."""`)
-  expect user.press("{page_down}{page_down}").contains("▶25 return cents // people")
+  expect user.press("{page_down}{page_down}").contains(`▶31 super().add("scone", 1)`)
 }
 
 test "a source that's too short for its listing says so on the lines that it has, too" {
