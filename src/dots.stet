@@ -45,7 +45,12 @@ fn Resolver.answer(edit self, question: Question, at: Location) -> Members {
 // What's found only inside an override is an override too.
 fn Resolver.with_overrides(edit self, question: Question, at: Location) -> Members {
   name = question.name
-  overriders = @owners(@overrides.members(question.overrides))
+  overriders = if question.overrides is some(group) {
+    @overriding_owners(group, question.owners.held)
+  } else {
+    Owners {}
+  }
+
   direct = @members_of(question.owners, name, at)
   indirect = @members_of(overriders, name, at)
   below = @in_descendants(question.owners.held + overriders.held, name)
@@ -56,6 +61,19 @@ fn Resolver.with_overrides(edit self, question: Question, at: Location) -> Membe
     meaning: Meaning { found, overrides: @overrides.add(@listing, others) },
     is_settled: direct.is_settled and indirect.is_settled,
   }
+}
+
+// Returns the owners in a group of overrides, but for types that descend from `held`. Those would
+// add no candidate and no guess, and thousands of heirs may each narrow the same variable's type.
+fn Resolver.overriding_owners(edit self, group: GroupId, held: List<ScopeId>) -> Owners {
+  key = (group, held)
+  if @owners_by_group.get(key) is some(known) { return known }
+
+  var owners = @owners(@overrides.members(group))
+  covered = @hierarchy.with_descendants(held)
+  owners.held.retain(body => not covered.has(body))
+  @owners_by_group[key] = owners
+  owners
 }
 
 fn Resolver.owners(self, ids: [DefinitionId]) -> Owners {

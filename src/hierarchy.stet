@@ -53,6 +53,10 @@ pub fn Hierarchy.with_ancestors(self, body: ScopeId) -> Set<ScopeId> {
   graph.reachable([body], each => copy @parents_of(each))
 }
 
+pub fn Hierarchy.with_descendants(self, bodies: [ScopeId]) -> Set<ScopeId> {
+  graph.reachable(bodies, each => copy @children_of(each))
+}
+
 // Whether a type defines or imports a name, and so hides what its parents have under it.
 fn Hierarchy.holds(self, wildcards: Wildcards, body: ScopeId, name: Str) -> Bool {
   (@holders.get(name) is some(types) and types.has(body))
@@ -94,7 +98,7 @@ pub fn Hierarchy.family_sources(
 }
 
 fn Hierarchy.family_of(self, wildcards: Wildcards, body: ScopeId) -> Family {
-  members = graph.reachable([body], each => copy @children_of(each))
+  members = @with_descendants([body])
   var mixins = Map<ScopeId, List<ScopeId>>()
   for member in members {
     for parent in @parents_of(member) {

@@ -1,5 +1,5 @@
 #!/usr/bin/env python3
-"""Checks that a large listing loads quickly, with many imports or with many guesses."""
+"""Checks that a large listing loads quickly, with many imports, guesses or overrides."""
 import fcntl
 import os
 import pty
@@ -66,6 +66,24 @@ def guessing_listing():
     return "\n".join(lines + [" use thing.run 5"])
 
 
+def overriding_listing():
+    """Returns a million lines, where 20,000 types descend from one, and each overrides its names."""
+    lines = ["module base base.c", " type Base 1", "  variable next of Base 2", "  function run 3"]
+    lines += ["  function init 4", "   implicit"] + [f"  function f{n} 5" for n in range(2000)]
+    for module in range(2000):
+        lines += [f"module m{module} m{module}.c", " entry", " import Base from base 1"]
+        lines += [" type Mixin 1", "  function run 1"]
+        for n in range(10):
+            parents = [f"T{n - 1}"] if n else ["Base", "Mixin"]
+            lines += [f" type T{n} 2"] + [f"  extends {parent} 2" for parent in parents]
+            lines += [f"  variable next of T{n} 3", "  function run 4", "   variable any of Base 4"]
+            for _ in range(9):
+                lines += ["   use any.run 5", "   use any.next.run 6", f"   use T{n} 7"]
+                lines += [f"   use {on}f{rng.randrange(2000)} 8" for on in ["any.next.", ""]]
+
+    return "\n".join(lines + [" use T0.run 9"])
+
+
 def check_loads(name, text, summary=b"(0 ambiguous, 0 not found)"):
     with open("large.xref", "w") as file:
         file.write(text)
@@ -97,3 +115,4 @@ for shape, imports_of in SHAPES.items():
         check_loads(f"{shape} with {style}", listing(imports_of, *import_lines))
 
 check_loads("guesses", guessing_listing(), b"(600,001 ambiguous, 240,000 not found)")
+check_loads("overrides", overriding_listing(), b"(720,000 ambiguous, 0 not found)")
