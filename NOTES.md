@@ -64,7 +64,7 @@ Trees:
 - `*` unfolds each function where it's nearest. Its repeats stay folded, and unfold by hand. It
   leaves the guesses below its row folded, but goes on below one that's unfolded already.
 - A name that's too long for its pane is cut short, and then its row's guides are, so that its marks
-  still show. They need a screen of 50 columns, or more for counts above 9.
+  still show. They need a screen of 50 columns, 54 with `override`, or more for counts above 9.
 - A row that's too deep to indent shows its depth as a number.
 
 Unreached functions:

@@ -1,3 +1,4 @@
+import random
 import ./model
 import ./parser
 
@@ -18,4 +19,49 @@ test "each line has the names that the model gives it, with every candidate" (se
 
   expected = program.names().map(each => (each.line.location, each.name, each.candidates))
   expect found == Set.of(expected)
+}
+
+// Languages differ in the order that they try a type's parents, so this takes any order.
+fn type_that_runs(
+  edit rng: random.Rng,
+  parents: [List<Int>],
+  has_method: [Bool],
+  held: Int,
+) -> Int? {
+  var waiting: List<Int> = [held], tried = Set<Int>()
+  while not waiting.is_empty() {
+    next = waiting.swap_remove(rng.below(waiting.size))
+    if has_method[next] { return next }
+    if tried.add(next) { waiting.extend(parents[next]) }
+  }
+
+  none
+}
+
+test "whichever descendant a variable holds, the method that runs is called and reached" (
+  seed: u32,
+) {
+  var rng = random.new(seed)
+  count = 1 + rng.below(10)
+  parents = List.filled_by(count, _ => List.filled_by(rng.below(3), _ => Int(rng.below(count))))
+  has_method = List.filled_by(count, _ => rng.below(3) == 0)
+
+  // Each type narrows `next` to itself, so either use may be on any descendant of T0.
+  var text = "module m m.c\n entry\n variable v of T0 1\n use {each("v.f", "v.next.f")} 1\n"
+  for at in 0..count {
+    text.add(" type T{at} 2\n  variable next of T{at} 2\n")
+    for parent in parents[at] { text.add("  extends T{parent} 2\n") }
+    if has_method[at] { text.add("  function f 3\n") }
+  }
+
+  project = Project.new(parser.parse(text), _ => :lines([]))
+  is_first = List.filled_by(count, at => at == 0)
+  for held in 0..count {
+    if type_that_runs(edit rng, parents, is_first, held) is none { continue }
+
+    owner = type_that_runs(edit rng, parents, has_method, held) else continue
+    method = project.search.find("m.T{owner}.f")[0]
+    expect project.listing().full_name(method) == "m.T{owner}.f"
+    expect project.links(method, :callers).size == 1 and not project.unreached.has(method)
+  }
 }

@@ -163,6 +163,16 @@ test "a guess's marks all show too, whatever the depth and the width" {
   expect user.select("f0\rej" + "lj".repeat(depth + 1)).contains(" guess ? 1 of 2 ↻")
 }
 
+test "an override's marks all show from 54 columns, whatever the depth" {
+  depth = each(0, 4, 12)
+  chain = List.filled_by(depth, n => " function f{n} 1\n  use f{n + 1} 1\n").join("")
+  types = " type T 1\n  function run 1\n type U 1\n  extends T 1\n  function run 1\n   use x.run 1"
+  last = " function f{depth} 1\n  use U.run 1\n variable x of T 1\n"
+  var user = Driver.with_listing("module m tax.py\n{chain}{last}{types}")
+  user.session.resize((each(54, 55, 60, 80), 12))
+  expect user.select("f0\re*G").contains(" override ? 2 of 2 ↻")
+}
+
 // Returns the words on the top border of a tree's pane.
 fn border_words(edit user: Driver, first: Str) -> Text {
   screen = user.frame().text()

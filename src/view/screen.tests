@@ -113,7 +113,8 @@ test "whatever was pressed, going back or forward shows each screen that was lef
 
 test "no keys break any program's screen, at any size" (seed: u32, columns: u8, lines: u8) {
   set_time_limit(120s)
-  var user = Driver.with_listing(model.random_program(seed).text), rng = random.new(seed)
+  program = if each(false, true) { model.random_types(seed) } else { model.random_program(seed) }
+  var user = Driver.with_listing(program.text), rng = random.new(seed)
   user.session.resize((Int(columns % 100), Int(lines % 30)))
   for _ in 0..30 { _ = user.press(some_keys[rng.below(some_keys.size)]) }
   expect not user.session.has_quit()
