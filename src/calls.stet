@@ -61,20 +61,30 @@ spec fn is_callee_link(
   basis: Basis,
 ) -> Bool {
   if callee is some(id) {
-    is_candidate(resolved, meaning, id, basis) and any each: DefinitionId {
-      meaning.allows(resolved, each)
-        and resolved.listing.definitions.get(Int(each))?.kind is not some(:variable)
-    }
+    is_candidate(resolved, meaning, id, basis)
+      and any each: DefinitionId { may_be_called(resolved, meaning, each) }
   } else {
     basis is :found and every each: DefinitionId { not meaning.allows(resolved, each) }
   }
 }
 
-// A candidate that wasn't found is an override if a descendant gives it, and otherwise a guess.
-spec fn is_candidate(resolved: Resolved, meaning: Meaning, id: DefinitionId, basis: Basis) -> Bool {
+spec fn may_mean(resolved: Resolved, use: UseId, id: DefinitionId) -> Bool {
+  resolved.meanings.items.get(Int(use)) is some(meaning) and meaning.allows(resolved, id)
+}
+
+spec fn may_be_called(resolved: Resolved, meaning: Meaning, id: DefinitionId) -> Bool {
   meaning.allows(resolved, id)
-    and (basis is :found) == meaning.found.has(id)
-    and (basis is :guess) == not (meaning.found.has(id) or meaning.has_override(resolved, id))
+    and resolved.listing.definitions.get(Int(id))?.kind is not some(:variable)
+}
+
+spec fn is_candidate(resolved: Resolved, meaning: Meaning, id: DefinitionId, basis: Basis) -> Bool {
+  meaning.allows(resolved, id) and basis == basis_of(resolved, meaning, id)
+}
+
+// A candidate that wasn't found is an override if a descendant gives it, and otherwise a guess.
+spec fn basis_of(resolved: Resolved, meaning: Meaning, id: DefinitionId) -> Basis {
+  if meaning.found.has(id) { return :found }
+  if meaning.has_override(resolved, id) { :override } else { :guess }
 }
 
 // Whether each index has exactly the uses that it should.
@@ -218,13 +228,23 @@ fn Calls.callers(self, resolved: Resolved, id: DefinitionId) -> List<Link> {
 
   claim every link: Link { result.has(link) == is_link(resolved, id, :callers, link) }
 
-  var uses = @uses_of[Int(id)] + @uses_of_groups(resolved, id) + @uses_of_name(resolved, id)
-  uses.sort()
-  uses.dedup()
+  uses = @uses_meaning(resolved, id)
   uses.map(use => Link {
     origin: origin_of(resolved, use, id),
     definition: resolved.listing.user(use),
   })
+}
+
+// Returns the uses that may mean a definition, in the listing's order.
+fn Calls.uses_meaning(self, resolved: Resolved, id: DefinitionId) -> List<UseId> {
+  proved require @indexes(resolved)
+
+  claim every use: UseId { result.has(use) == may_mean(resolved, use, id) }
+
+  var uses = @uses_of[Int(id)] + @uses_of_groups(resolved, id) + @uses_of_name(resolved, id)
+  uses.sort()
+  uses.dedup()
+  uses
 }
 
 fn Calls.callees(self, resolved: Resolved, id: DefinitionId) -> List<Link> {
@@ -241,12 +261,53 @@ pub fn Calls.has_links(self, resolved: Resolved, id: DefinitionId, direction: Di
 
   claim result == any link: Link { is_link(resolved, id, direction, link) }
 
+  prove every use: UseId {
+    if resolved.meanings.items.get(Int(use)) is some(meaning) and meaning.allows(resolved, id) {
+      is_link(resolved, id, :callers, Link {
+        origin: :use(use, basis_of(resolved, meaning, id)),
+        definition: user_of(resolved, use),
+      })
+    }
+  }
+
+  prove every use in @uses_in.get(Int(id)) else [] {
+    if resolved.meanings.items.get(Int(use)) is some(meaning) {
+      (if every each: DefinitionId { not meaning.allows(resolved, each) } {
+        is_link(resolved, id, :callees, Link { origin: :use(use, :found), definition: none })
+      })
+        and every each: DefinitionId {
+          if may_be_called(resolved, meaning, each) {
+            is_link(resolved, id, :callees, Link {
+              origin: :use(use, basis_of(resolved, meaning, each)),
+              definition: each,
+            })
+          }
+        }
+    }
+  }
+
   match direction {
-    :callers => not @uses_of[Int(id)].is_empty()
-      or resolved.overrides.groups_with(id).any(group => not @uses_of_group(group).is_empty())
-      or not @uses_of_name(resolved, id).is_empty()
+    :callers => @is_meant(resolved, id)
     :callees => @uses_in[Int(id)].any(use => is_callee(resolved, use))
   }
+}
+
+fn Calls.is_meant(self, resolved: Resolved, id: DefinitionId) -> Bool {
+  proved require @indexes(resolved)
+
+  claim result == any use: UseId { may_mean(resolved, use, id) }
+
+  found = @uses_of[Int(id)]
+  prove if found.first() is some(use) { found.has(use) and may_mean(resolved, use, id) }
+  prove every use in @uses_of_name(resolved, id) { may_mean(resolved, use, id) }
+  groups = resolved.overrides.groups_with(id)
+  prove every group in groups {
+    if @uses_of_group(group).first() is some(use) { may_mean(resolved, use, id) }
+  }
+
+  not found.is_empty()
+    or groups.any(group => not @uses_of_group(group).is_empty())
+    or not @uses_of_name(resolved, id).is_empty()
 }
 
 // Returns the uses that have a definition among their overrides.
@@ -302,6 +363,10 @@ fn origin_of(resolved: Resolved, use: UseId, candidate: DefinitionId) -> Origin 
 
 // A use that can only mean a variable is left out, since those would bury the calls.
 fn is_callee(resolved: Resolved, use: UseId) -> Bool {
+  claim result
+    == ((every id: DefinitionId { not resolved.meanings[use].allows(resolved, id) })
+      or any id: DefinitionId { may_be_called(resolved, resolved.meanings[use], id) })
+
   meaning = resolved.meanings[use]
   if not resolved.namesakes(meaning).is_empty() { return true }
 

@@ -3,11 +3,13 @@ import graph
 import ./listing { Listing, ScopeId }
 import ./wildcards { Wildcards }
 
+type Parents = Map<ScopeId, List<ScopeId>>
+
 pub data Extension { child: ScopeId, parent: ScopeId }
 
 // It knows only the types that have a parent or a child.
 pub type Hierarchy {
-  parents: Map<ScopeId, List<ScopeId>> = Map(),
+  parents: Parents = Map(),
   children: Map<ScopeId, List<ScopeId>> = Map(),
   holders: Map<Text, Set<ScopeId>> = Map(),  // The types that define a name, or import it by name.
   families: Map<ScopeId, Family> = Map(),    // Each is worked out when it's first needed.
@@ -70,11 +72,91 @@ pub fn Hierarchy.sources(
   starts: [ScopeId],
   name: Str,
 ) -> List<ScopeId> {
-  searched = graph.reachable(starts, body => {
-    if @holds(wildcards, body, name) { List<ScopeId>() } else { copy @parents_of(body) }
-  })
+  nearest_holders(@parents, starts, body => @holds(wildcards, body, name))
+}
 
-  searched.keys().filter(body => @holds(wildcards, body, name))
+// Whether a search goes on from `child` to `parent`. It doesn't if the child holds the name.
+spec fn looks_through(
+  parents: Parents,
+  holds: fn(ScopeId) -> Bool,
+  child: ScopeId,
+  parent: ScopeId,
+) -> Bool {
+  not holds(child) and parents.get(child) is some(each) and each.has(parent)
+}
+
+// Whether `types` has `starts`, and each parent that one of its members looks through to.
+spec fn is_closed(
+  parents: Parents,
+  starts: [ScopeId],
+  holds: fn(ScopeId) -> Bool,
+  types: Set<ScopeId>,
+) -> Bool {
+  (every start in starts { types.has(start) }) and every child: ScopeId, parent: ScopeId {
+    if types.has(child) and looks_through(parents, holds, child, parent) { types.has(parent) }
+  }
+}
+
+// What's in sight is the least such set, so it's what all of them have.
+spec fn is_in_sight(
+  parents: Parents,
+  starts: [ScopeId],
+  holds: fn(ScopeId) -> Bool,
+  body: ScopeId,
+) -> Bool {
+  every types: Set<ScopeId> {
+    if is_closed(parents, starts, holds, types) { types.has(body) }
+  }
+}
+
+fn nearest_holders(
+  parents: Parents,
+  starts: [ScopeId],
+  holds: pure fn(ScopeId) -> Bool,
+) -> List<ScopeId> {
+  claim terminates
+
+  // Every holder in sight is found, and none that's only behind a type which hides it.
+  claim every body: ScopeId {
+    result.has(body) == (holds(body) and is_in_sight(parents, starts, holds, body))
+  }
+
+  // This isn't left to `graph.reachable`, which can't be proved to end.
+  var searched = Set<ScopeId>(), waiting = copy starts
+  spec var unsearched = parents.keys()
+  while waiting.pop() is some(body) {
+    invariant every start in starts { searched.has(start) or waiting.has(start) }
+    invariant every child: ScopeId, parent: ScopeId {
+      if searched.has(child) and looks_through(parents, holds, child, parent) {
+        searched.has(parent) or waiting.has(parent)
+      }
+    }
+
+    invariant every types: Set<ScopeId>, each: ScopeId {
+      if is_closed(parents, starts, holds, types) and (searched.has(each) or waiting.has(each)) {
+        types.has(each)
+      }
+    }
+
+    invariant every child: ScopeId {
+      if parents.has(child) { searched.has(child) or unsearched.has(child) }
+    }
+
+    decreases (unsearched.size, waiting.size)
+
+    if searched.add(body) and not holds(body) and parents.get(body) is some(next) {
+      prove every parent in next { looks_through(parents, holds, body, parent) }
+      spec unsearched = unsearched.filter(child => child != body)
+      waiting.extend(next)
+    }
+  }
+
+  prove is_closed(parents, starts, holds, searched)
+  prove every body: ScopeId {
+    searched.keys().has(body) == is_in_sight(parents, starts, holds, body)
+  }
+
+  searched.keys().filter(body => holds(body))
 }
 
 // The same as `sources` for a type and all of its descendants. It may have thousands, of which few

@@ -15,14 +15,24 @@ fn implicit_names(listing: Listing) -> Map<ScopeId, List<Text>> {
 
 // Returns the parts of a use, each followed by its implicit uses.
 fn Resolver.parts_and_implicit_uses(edit self, methods: Methods, use: Use) -> List<(Use, Meaning)> {
+  claim are_parts(old @listing, use, result)
+
+  spec written = @listing
+  parts = @parts(methods, use)
+  if @implicit_names.is_empty() { return parts }
+
   var all = List<(Use, Meaning)>()
-  for part in take @parts(methods, use) {
-    called = @implicit_methods(part.1, use.location)
-    all.push(part)
-    for id in called {
-      implicit = Use { ..use, name: @listing.definitions[id].name, role: :implicit }
-      all.push((implicit, Meaning { found: [id] }))
+  for at, part in parts {
+    invariant every done in 0..at { all.has(parts[done]) }
+    invariant every each in all {
+      is_part_of(each.0, use) and obeys_scopes(written, each.0, each.1)
     }
+
+    all.push(part)
+    called = @implicit_methods(part.1, use.location)
+    all.extend(called.map(id => {
+      (Use { ..use, name: @listing.definitions[id].name, role: :implicit }, Meaning { found: [id] })
+    }))
   }
 
   all
@@ -30,7 +40,7 @@ fn Resolver.parts_and_implicit_uses(edit self, methods: Methods, use: Use) -> Li
 
 // Returns those that any type among the candidates has or inherits, in the listing's order.
 fn Resolver.implicit_methods(edit self, meaning: Meaning, at: Location) -> List<DefinitionId> {
-  if @implicit_names.is_empty() or not meaning.may_be(@listing, @overrides, :type) { return [] }
+  if not meaning.may_be(@listing, @overrides, :type) { return [] }
   if @implicit_calls.get(meaning) is some(known) { return known }
 
   var members = List<DefinitionId>()

@@ -8,9 +8,17 @@ data Contents { types: List<ScopeId>, is_open: Bool }
 // Works out each type's parents and each variable's types, and returns the parts of each `extends`.
 // What it learns is kept aside until the end, so it plays no part in resolving these names.
 fn Resolver.link_types(edit self, methods: Methods) -> Map<Use, List<(Use, Meaning)>> {
+  claim every use, parts in result { are_parts(old @listing, use, parts) }
+
+  spec written = @listing
   var parents = Map<Use, List<(Use, Meaning)>>(), extensions = List<Extension>()
   for use in @listing.uses.filter(each => each.role is :extends(_)) {
+    invariant adds_only_externals(written, @listing)
+    invariant every done, parts in parents { are_parts(written, done, parts) }
+
+    spec before = @listing
     parts = @parts(methods, use)
+    proof externals_change_no_parts(written, before, use, parts)
     types = types_among(@listing, parts[parts.size - 1].1.found)
     extensions.extend(types.map(parent => Extension { child: use.scope, parent }))
     parents[use] = parts

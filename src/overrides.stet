@@ -30,7 +30,15 @@ pub fn Overrides.add(edit self, listing: Listing, ids: [DefinitionId]) -> GroupI
   if ids.is_empty() { return none }
 
   added = GroupId(@groups.size)
-  for id in ids { @by_member.get_or_insert(id, []).push(added) }
+  for at, member in ids {
+    invariant every id: DefinitionId, group: GroupId {
+      (@by_member.get(id) is some(groups) and groups.has(group))
+        == (is_in_group(@groups, group, id) or (group == added and ids[..at].has(id)))
+    }
+
+    @by_member.get_or_insert(member, []).push(added)
+  }
+
   @groups.push(Group {
     ids: Set.of(ids),
     kinds: Set.of(ids.map(id => listing.definitions[id].kind)).keys(),

@@ -208,6 +208,14 @@ spec fn leads_name(front: Str, name: Str) -> Bool {
   front == name or (name.starts_with(front) and name[front.size] == '.')
 }
 
+// Whether `parts` has `use` and only parts of that, each with a meaning that keeps the scopes'
+// rule.
+spec fn are_parts(written: Listing, use: Use, parts: [(Use, Meaning)]) -> Bool {
+  (any part in parts { part.0 == use }) and every part in parts {
+    is_part_of(part.0, use) and obeys_scopes(written, part.0, part.1)
+  }
+}
+
 // Whether `part` is from a use that was written, and its meaning keeps the rule of the scopes.
 spec fn is_use_in(written: Listing, part: Use, meaning: Meaning) -> Bool {
   opaque
@@ -249,9 +257,11 @@ pub fn resolve(listing: Listing) -> Resolved {
       resolver.parts_and_implicit_uses(methods, use)
     }
 
-    prove every part in parts { is_use_in(listing, part.0, part.1) } by {
-      externals_change_no_scope(listing, before, part.0, part.1)
+    prove are_parts(listing, use, parts) by {
+      if use.role is not :extends(_) { externals_change_no_parts(listing, before, use, parts) }
     }
+
+    prove every part in parts { is_use_in(listing, part.0, part.1) }
 
     uses.extend(parts.map(part => part.0))
     meanings.items.extend(parts.map(part => part.1))

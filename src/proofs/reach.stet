@@ -61,11 +61,21 @@ proof fn follows_call(
 
   claim found.has(:definition(to))
 
-  if resolved.listing.definitions.get(Int(to)) is some(definition) {
-    prove has_target(resolved, from, :definition(to))
-      or has_target(resolved, from, :methods_named(definition.name))
-      or any group: GroupId {
-        has_target(resolved, from, :group(group)) and resolved.overrides.has(group, to)
-      }
+  prove every meaning in resolved.meanings.items {
+    if meaning.allows(resolved, to) { is_target_of(meaning, first_step(resolved, meaning, to)) }
   }
+
+  prove any step: Target {
+    has_target(resolved, from, step)
+      and (step == :definition(to) or is_step(resolved, successors, step, :definition(to)))
+  }
+}
+
+spec fn first_step(resolved: Resolved, meaning: Meaning, to: DefinitionId) -> Target {
+  if meaning.overrides is some(group) and resolved.overrides.has(group, to) { return :group(group) }
+  if meaning.guessed_name is some(name) and not meaning.found.has(to) {
+    return :methods_named(name)
+  }
+
+  :definition(to)
 }

@@ -21,3 +21,18 @@ proof fn externals_change_no_scope(written: Listing, grown: Listing, use: Use, m
 
   claim obeys_scopes(written, use, meaning)
 }
+
+proof fn externals_change_no_parts(
+  written: Listing,
+  grown: Listing,
+  use: Use,
+  parts: [(Use, Meaning)],
+) {
+  require adds_only_externals(written, grown) and are_parts(grown, use, parts)
+
+  claim are_parts(written, use, parts)
+
+  prove every part in parts { obeys_scopes(written, part.0, part.1) } by {
+    externals_change_no_scope(written, grown, part.0, part.1)
+  }
+}
