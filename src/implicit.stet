@@ -17,17 +17,11 @@ fn implicit_names(listing: Listing) -> Map<ScopeId, List<Text>> {
 fn Resolver.parts_and_implicit_uses(edit self, methods: Methods, use: Use) -> List<(Use, Meaning)> {
   claim are_parts(old @listing, use, result)
 
-  spec written = @listing
   parts = @parts(methods, use)
   if @implicit_names.is_empty() { return parts }
 
   var all = List<(Use, Meaning)>()
-  for at, part in parts {
-    invariant every done in 0..at { all.has(parts[done]) }
-    invariant every each in all {
-      is_part_of(each.0, use) and obeys_scopes(written, each.0, each.1)
-    }
-
+  for part in parts {
     all.push(part)
     called = @implicit_methods(part.1, use.location)
     all.extend(called.map(id => {

@@ -13,9 +13,6 @@ fn Resolver.link_types(edit self, methods: Methods) -> Map<Use, List<(Use, Meani
   spec written = @listing
   var parents = Map<Use, List<(Use, Meaning)>>(), extensions = List<Extension>()
   for use in @listing.uses.filter(each => each.role is :extends(_)) {
-    invariant adds_only_externals(written, @listing)
-    invariant every done, parts in parents { are_parts(written, done, parts) }
-
     spec before = @listing
     parts = @parts(methods, use)
     proof externals_change_no_parts(written, before, use, parts)

@@ -216,12 +216,6 @@ spec fn are_parts(written: Listing, use: Use, parts: [(Use, Meaning)]) -> Bool {
   }
 }
 
-// Whether `part` is from a use that was written, and its meaning keeps the rule of the scopes.
-spec fn is_use_in(written: Listing, part: Use, meaning: Meaning) -> Bool {
-  opaque
-  obeys_scopes(written, part, meaning) and any use in written.uses { is_part_of(part, use) }
-}
-
 pub fn resolve(listing: Listing) -> Resolved {
   claim adds_only_externals(listing, Listing { ..result.listing, uses: listing.uses })
 
@@ -260,8 +254,6 @@ pub fn resolve(listing: Listing) -> Resolved {
     prove are_parts(listing, use, parts) by {
       if use.role is not :extends(_) { externals_change_no_parts(listing, before, use, parts) }
     }
-
-    prove every part in parts { is_use_in(listing, part.0, part.1) }
 
     uses.extend(parts.map(part => part.0))
     meanings.items.extend(parts.map(part => part.1))

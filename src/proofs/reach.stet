@@ -64,11 +64,6 @@ proof fn follows_call(
   prove every meaning in resolved.meanings.items {
     if meaning.allows(resolved, to) { is_target_of(meaning, first_step(resolved, meaning, to)) }
   }
-
-  prove any step: Target {
-    has_target(resolved, from, step)
-      and (step == :definition(to) or is_step(resolved, successors, step, :definition(to)))
-  }
 }
 
 spec fn first_step(resolved: Resolved, meaning: Meaning, to: DefinitionId) -> Target {

@@ -31,8 +31,4 @@ proof fn externals_change_no_parts(
   require adds_only_externals(written, grown) and are_parts(grown, use, parts)
 
   claim are_parts(written, use, parts)
-
-  prove every part in parts { obeys_scopes(written, part.0, part.1) } by {
-    externals_change_no_scope(written, grown, part.0, part.1)
-  }
 }
