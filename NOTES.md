@@ -48,6 +48,7 @@ Types:
 - Any name is inherited, hides and overrides: a variable, a nested type or an import too.
 - Along a chain, what's found only through an override is an override. An override that's a
   function, or a variable with no TYPE, makes the next name guess.
+- An external that only a TYPE names, such as `io.File`, can be found, and has no callers.
 - A method that hides an implicit one is implicit only if it says so.
 - A leading part that's a use of its own calls implicit methods, and so does a type that's only an
   override. The overview counts implicit uses, and the words under the source name them.
