@@ -1,9 +1,8 @@
 # Notes
 
 ## Open questions about the spec
-- **Should a leading part of an `extends` call implicit methods?** In `extends Outer.Inner`, `Outer`
-  is a use of its own if it may mean a function or a variable, and it may mean a type as well. It
-  counts as part of the `extends`, so it calls none.
+- **Should `x` hide an external that's one candidate of an ambiguous use?** It does. Rule 2 is kept
+  by the other candidates' marks, such as `? 1 of 2`, and by Enter on that line, which lists them all.
 
 ## Rules that must always hold
 1. A name takes me to the definition in the nearest scope that it can see, never to one that's hidden.
@@ -18,6 +17,8 @@
 9. Whichever descendant a variable holds, the method that would run has that use among its callers,
    and is reached if the use is.
 10. Looking through parents always ends, and never finds a name through a type that hides it.
+11. Hiding never takes away the row of something that the listing defines.
+12. The rows that show and the count of hidden ones always add up to the tree as it's unfolded.
 
 ## Other rules
 Names:
@@ -50,8 +51,9 @@ Types:
   function, or a variable with no TYPE, makes the next name guess.
 - An external that only a TYPE names, such as `io.File`, can be found, and has no callers.
 - A method that hides an implicit one is implicit only if it says so.
-- A leading part that's a use of its own calls implicit methods, and so does a type that's only an
-  override. The overview counts implicit uses, and the words under the source name them.
+- A leading part that's a use of its own calls implicit methods, unless it's part of an `extends`. So
+  does a type that's only an override. The overview counts implicit uses, and the words under the
+  source name them.
 
 Trees:
 - Any use is a call, so a function that's passed as a callback has a caller, and is reached.
@@ -67,6 +69,13 @@ Trees:
 - A name that's too long for its pane is cut short, and then its row's guides are, so that its marks
   still show. They need a screen of 50 columns, 54 with `override`, or more for counts above 9.
 - A row that's too deep to indent shows its depth as a number.
+
+Hiding with `x`:
+- It does nothing in a list, on the help page, or before a name is open.
+- → does nothing on an unfolded row if all that's under it is hidden.
+- A stop on the trail takes the setting when I come back to it. If that hides its selected row, the
+  nearest row above is selected, but the source stays on the line that I left (rule 6).
+- The count of hidden rows comes last on the border, so it's the first count that a narrow pane cuts.
 
 Unreached functions:
 - Every candidate of an ambiguous use is reached.
