@@ -100,7 +100,7 @@ pub fn Place.unfold_all(edit self, project: Project) {
 pub fn Place.fold(edit self, project: Project) {
   node = @selected_node()
   edit outline = @outline(@active)
-  if node.is_unfolded { return outline.tree.fold(outline.selected()) }
+  if node.is_unfolded { return outline.tree.fold(project, outline.selected()) }
 
   parent = node.parent else return
   @select(project, outline.tree.rows.find(parent) else panic("a row's parent shows too"))

@@ -11,7 +11,6 @@ pub data Node {
   origin: Origin? = none,
   parent: Size? = none,
   depth: Size = 0,
-  is_last_child: Bool = true,
 
   // Where its children are in `nodes`. They're made when it's first unfolded, and then kept.
   children: Span? = none,
@@ -21,6 +20,14 @@ pub data Node {
 pub fn Node.is_import(self) -> Bool { @origin is some(:import(_)) }
 fn Node.is_folded_guess(self) -> Bool { @origin is some(:use(_, :guess)) and not @is_unfolded }
 
+// Whether this is a call to an external, or to a name that wasn't found. The root isn't a call.
+pub fn Node.leaves_listing(self, project: Project) -> Bool {
+  if @parent is none { return false }
+
+  id = @definition else return true
+  project.definition(id).kind is :external
+}
+
 pub data Span { start: Size, end: Size }
 
 pub type Tree {
@@ -28,6 +35,11 @@ pub type Tree {
   pub readonly direction: Direction,
   pub readonly nodes: List<Node>,
   pub readonly rows: List<Size>,  // The nodes that show, from the top down.
+
+  // Whether the calls that leave the listing are left out of `rows`, and how many rows that takes
+  // away. Such a call has no callees, so no row loses its parent.
+  pub readonly is_hiding: Bool = false,
+  pub readonly hidden_count: Size = 0,
 
   // The definitions of the nodes that have children. Only these can close a recursion, so unfolding
   // a long chain doesn't have to climb it at every step.
@@ -53,7 +65,7 @@ spec fn has_children_in_place(nodes: [Node]) -> Bool {
 // Returns a tree whose first level is unfolded.
 pub fn Tree.new(project: Project, root: DefinitionId, direction: Direction) -> Tree {
   claim result.root == root and result.direction == direction
-  claim result.has_current_rows() and result.follows(project)
+  claim result.has_current_rows(project) and result.follows(project)
   claim result.nodes[0].definition == root
   claim if any link: Link { result.nodes[0].has_link(project, direction, link) } {
     result.nodes[0].is_unfolded
@@ -64,8 +76,18 @@ pub fn Tree.new(project: Project, root: DefinitionId, direction: Direction) -> T
   tree
 }
 
-// Whether the rows are the root, and under each unfolded row its children, in order.
-spec fn Tree.has_current_rows(self) -> Bool { @rows == rows_for(@nodes, 0, 1) }
+// Whether the rows are the root, and under each unfolded row its children, in order, but for those
+// that are hidden and counted.
+pub spec fn Tree.has_current_rows(self, project: Project) -> Bool {
+  unfolded = rows_for(@nodes, 0, 1)
+  shown = if @is_hiding {
+    unfolded.filter(at => not @nodes[at].leaves_listing(project))
+  } else {
+    unfolded
+  }
+
+  @rows == shown and @rows.size + @hidden_count == unfolded.size
+}
 
 // Whether every node that has been unfolded has a child for each of its links, and no other.
 spec fn Tree.follows(self, project: Project) -> Bool {
@@ -172,6 +194,7 @@ spec fn Tree.should_unfold(self, project: Project, node: Int) -> Bool {
 spec fn Tree.keeps(self, earlier: Tree) -> Bool {
   @root == earlier.root
     and @direction == earlier.direction
+    and @is_hiding == earlier.is_hiding
     and @nodes.size >= earlier.nodes.size
     and every at, was in earlier.nodes {
       now = @nodes[at]
@@ -201,14 +224,14 @@ fn Tree.imports_under(self, project: Project, node: Size) -> List<Link> {
 
 pub fn Tree.unfold(edit self, project: Project, node: Size) {
   claim terminates
-  claim @has_current_rows()
+  claim @has_current_rows(project)
   claim if (old self).follows(project) { @follows(project) }
   claim if (old self).should_unfold(project, node) { @nodes[node].is_unfolded }
   claim if (old self).repeated_ancestor(node) is not none { @nodes == old @nodes }
   claim @keeps(old self)
 
   @open(project, node)
-  @rows = visible_nodes(@nodes)
+  @update_rows(project)
 }
 
 // Unfolds everything below a node, but each definition only once, where it's nearest. Unfolding
@@ -216,7 +239,7 @@ pub fn Tree.unfold(edit self, project: Project, node: Size) {
 // So do the guesses below it.
 pub fn Tree.unfold_all(edit self, project: Project, node: Size) {
   claim terminates
-  claim @has_current_rows()
+  claim @has_current_rows(project)
   claim if (old self).follows(project) { @follows(project) }
   claim if (old self).should_unfold(project, node) { @nodes[node].is_unfolded }
   claim @keeps(old self)
@@ -243,23 +266,50 @@ pub fn Tree.unfold_all(edit self, project: Project, node: Size) {
     for child in children.start..children.end { waiting.push_back(child) }
   }
 
-  @rows = visible_nodes(@nodes)
+  @update_rows(project)
 }
 
-pub fn Tree.fold(edit self, node: Size) {
-  claim @has_current_rows() and not @nodes[node].is_unfolded
+pub fn Tree.fold(edit self, project: Project, node: Size) {
+  claim @has_current_rows(project) and not @nodes[node].is_unfolded
 
   // What was unfolded inside it, or anywhere else, is remembered.
   claim @nodes.size == (old @nodes).size and every at, was in old @nodes {
     @nodes[at] == Node { ..was, is_unfolded: was.is_unfolded and at != node }
   }
 
-  claim every project: Project {
-    if (old self).follows(project) { @follows(project) }
+  claim every followed: Project {
+    if (old self).follows(followed) { @follows(followed) }
   }
 
   @nodes[node].is_unfolded = false
-  @rows = visible_nodes(@nodes)
+  @update_rows(project)
+}
+
+pub fn Tree.set_hiding(edit self, project: Project, is_hiding: Bool) {
+  claim @has_current_rows(project)
+  claim identical(self, Tree { ..old self, is_hiding, rows: @rows, hidden_count: @hidden_count })
+
+  @is_hiding = is_hiding
+  @update_rows(project)
+}
+
+fn Tree.update_rows(edit self, project: Project) {
+  claim terminates
+  claim @has_current_rows(project)
+  claim identical(self, Tree { ..old self, rows: @rows, hidden_count: @hidden_count })
+
+  var rows = unfolded_rows(@nodes)
+  count = rows.size
+  if @is_hiding { rows.retain(at => not @nodes[at].leaves_listing(project)) }
+  @hidden_count = count - rows.size
+  @rows = rows
+}
+
+// Whether none of the later children of this node's parent shows.
+pub fn Tree.is_last_shown(self, project: Project, node: Size) -> Bool {
+  parent = @nodes[node].parent else return true
+  siblings = @nodes[parent].children else panic("a parent has children")
+  @nodes[node + 1..siblings.end].all(later => @is_hiding and later.leaves_listing(project))
 }
 
 // This is the only place where the tree grows.
@@ -298,7 +348,6 @@ fn Tree.open(edit self, project: Project, node: Size) {
       origin: link.origin,
       parent: node,
       depth: @nodes[node].depth + 1,
-      is_last_child: at == links.size - 1,
     })
   }
 }
@@ -330,7 +379,7 @@ spec fn rows_for_stack(nodes: [Node], spans: [Span]) -> [Int] {
 }
 
 // It doesn't recurse, so the tree can be any depth.
-fn visible_nodes(nodes: [Node]) -> List<Size> {
+fn unfolded_rows(nodes: [Node]) -> List<Size> {
   proved require has_children_in_place(nodes)
 
   claim terminates

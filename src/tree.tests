@@ -101,11 +101,28 @@ test "folding remembers what was unfolded inside" {
   project = project_of([("a", "b d"), ("b", "c"), ("c", "d"), ("d", "")])
   var tree = Tree.new(project, DefinitionId(1), :callees)
   tree.unfold_all(project, 0)
-  tree.fold(1)
+  tree.fold(project, 1)
   expect outline(project, tree) == "a .b .d"
 
   tree.unfold(project, 1)
   expect outline(project, tree) == "a .b ..c ...d .d"
+}
+
+test "hiding leaves out the calls that leave the listing, and counts those that would show" {
+  project = project_of([("a", "gone b gone"), ("b", "gone a gone")])
+  var tree = Tree.new(project, DefinitionId(1), :callees)
+  tree.set_hiding(project, true)
+  expect outline(project, tree) == "a .b" and tree.hidden_count == 2
+
+  tree.unfold_all(project, 0)
+  expect outline(project, tree) == "a .b ..a!" and tree.hidden_count == 4
+
+  tree.fold(project, 0)
+  expect outline(project, tree) == "a" and tree.hidden_count == 0
+
+  tree.unfold(project, 0)
+  tree.set_hiding(project, false)
+  expect outline(project, tree) == "a .? .b ..? ..a! ..? .?" and tree.hidden_count == 0
 }
 
 test "unfolding everything is quick when there are 2^500 paths" {
@@ -142,18 +159,47 @@ fn check_rows(project: Project, tree: Tree, row: Size, path: [DefinitionId]) -> 
 
 type Step = unfold(u8) | unfold_all(u8) | fold(u8)
 
+// The step acts on one of `rows`.
+fn Tree.apply(edit self, project: Project, step: Step, rows: [Size]) {
+  match step {
+    :unfold(row) => @unfold(project, rows[row % rows.size])
+    :unfold_all(row) => @unfold_all(project, rows[row % rows.size])
+    :fold(row) => @fold(project, rows[row % rows.size])
+  }
+}
+
 test "the rows always follow the links" (seed: u32, direction: Direction, steps: List<Step>) {
   project = without_sources(model.random_program(seed).text)
   for root: DefinitionId, _ in project.listing().definitions {
     var tree = Tree.new(project, root, direction)
     for step in steps {
-      match step {
-        :unfold(row) => tree.unfold(project, tree.rows[row % tree.rows.size])
-        :unfold_all(row) => tree.unfold_all(project, tree.rows[row % tree.rows.size])
-        :fold(row) => tree.fold(tree.rows[row % tree.rows.size])
-      }
-
+      tree.apply(project, step, tree.rows)
       expect check_rows(project, tree, 0, []) == tree.rows.size
     }
+  }
+}
+
+test "hiding keeps just what the listing defines, and counts the rest" (
+  seed: u32,
+  steps: List<Step>,
+) {
+  program = model.each_program(seed)
+  project = without_sources(program.text)
+  for root: DefinitionId, _ in project.listing().definitions {
+    var whole = Tree.new(project, root, :callees), tree = Tree.new(project, root, :callees)
+    tree.set_hiding(project, true)
+    for step in steps {
+      whole.apply(project, step, tree.rows)
+      tree.apply(project, step, tree.rows)
+      expect tree.rows == whole.rows.filter(at => {
+        at == 0 or (whole.nodes[at].definition is some(id) and Int(id) < program.definitions.size)
+      })
+
+      expect tree.rows.size + tree.hidden_count == whole.rows.size
+      expect tree.rows[1..].all(at => tree.nodes[at].parent is some(above) and tree.rows.has(above))
+    }
+
+    tree.set_hiding(project, false)
+    expect tree == whole
   }
 }

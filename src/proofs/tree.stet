@@ -3,7 +3,7 @@ part of tree
 
 // No caller or callee is missing: a row that's unfolded has a row under it for each of its links.
 pub proof fn no_link_is_missing(tree: Tree, project: Project, row: Size, link: Link) {
-  require tree.has_current_rows() and tree.follows(project)
+  require tree.has_current_rows(project) and tree.follows(project)
   require tree.rows.has(row) and row < tree.nodes.size and tree.nodes[row].is_unfolded
   require tree.nodes[row].has_link(project, tree.direction, link)
 

@@ -103,25 +103,26 @@ fn row_of(project: Project, tree: Tree, at: Size, columns: Size) -> Row {
 
   // Guides take two columns each, and may have a third of the pane if the marks don't need it.
   room = max(columns - rows.width(row.marks + [run(handle)]), 0)
-  row.lead = [run(tui.truncate(guides(tree, at, max(columns / 6, 3)), room), muted), run(handle)]
+  lines = guides(project, tree, at, max(columns / 6, 3))
+  row.lead = [run(tui.truncate(lines, room), muted), run(handle)]
   row
 }
 
 // Returns the lines that lead to a row. Past `max_levels`, the row's depth takes the place of the
 // outer ones, so that a name is never pushed off the screen.
-fn guides(tree: Tree, at: Size, max_levels: Size) -> Text {
+fn guides(project: Project, tree: Tree, at: Size, max_levels: Size) -> Text {
   depth = tree.nodes[at].depth
   levels = if depth > max_levels { max_levels - 2 } else { depth }
   var text = "", node = at
   for level in 0..levels {
-    text.insert(0, guide(level == 0, tree.nodes[node].is_last_child))
+    text.insert(0, guide(level == 0, tree.is_last_shown(project, node)))
     node = tree.nodes[node].parent else panic("a node has as many ancestors as its depth")
   }
 
   if levels < depth { "{depth} ".pad_start(4) + text } else { text }
 }
 
-table guide(is_innermost: Bool, is_last_child: Bool) -> Str {
+table guide(is_innermost: Bool, is_last_shown: Bool) -> Str {
   true  | true  => "└─"
   true  | false => "├─"
   false | true  => "  "
