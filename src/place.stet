@@ -83,12 +83,14 @@ pub fn Place.move_in_source(edit self, project: Project, motion: Motion) {
   @cursor.line = cursor.moved(@cursor.line - 1, count, motion) + 1
 }
 
-// Unfolds the selected row, or steps into it if it's unfolded already.
+// Unfolds the selected row, or steps into it if it's unfolded already and a row shows under it.
 pub fn Place.unfold(edit self, project: Project) {
-  if @selected_node().is_unfolded { return @move_in_outline(project, :by(1)) }
-
+  is_unfolded = @selected_node().is_unfolded
   edit outline = @outline(@active)
-  outline.tree.unfold(project, outline.selected())
+  if not is_unfolded { return outline.tree.unfold(project, outline.selected()) }
+
+  next = outline.tree.rows.get(outline.selected_row + 1) else return
+  if outline.tree.nodes[next].parent == outline.selected() { @move_in_outline(project, :by(1)) }
 }
 
 pub fn Place.unfold_all(edit self, project: Project) {
@@ -104,4 +106,26 @@ pub fn Place.fold(edit self, project: Project) {
 
   parent = node.parent else return
   @select(project, outline.tree.rows.find(parent) else panic("a row's parent shows too"))
+}
+
+// Hides or shows the callees that leave the listing. If that hides the selected row, the nearest
+// one above it is selected. The source stays where it is.
+pub fn Place.set_hiding(edit self, project: Project, is_hiding: Bool) {
+  edit tree = @callees.tree
+  if tree.is_hiding == is_hiding { return }
+
+  kept = tree.rows[..@callees.selected_row + 1].last_where(
+    at => not tree.nodes[at].leaves_listing(project)
+  ) else panic("the top row shows")
+  tree.set_hiding(project, is_hiding)
+  @callees.selected_row = tree.rows.find(kept) else panic("a row that isn't hidden shows")
+}
+
+// The source follows the selection, if that has to move and the keys are in the callees.
+pub fn Place.toggle_hiding(edit self, project: Project) {
+  was_selected = @callees.selected()
+  @set_hiding(project, not @callees.tree.is_hiding)
+  if @callees.selected() != was_selected and @active is :callees and not @is_in_source {
+    @select(project, @callees.selected_row)
+  }
 }

@@ -12,6 +12,7 @@ pub const down = "\x1b[B"
 pub const right = "\x1b[C"
 pub const left = "\x1b[D"
 pub const page_down = "\x1b[6~"
+pub const end = "\x1b[F"
 pub const escape = "\x1b"
 
 const example = embed "../../example/"
@@ -68,6 +69,13 @@ pub fn Driver.pane(edit self, title: Str) -> List<Text> {
   }
 
   rows.filter(row => not row.is_empty())
+}
+
+// Returns the words on the top border of the left column's pane whose title starts like this.
+pub fn Driver.border(edit self, first: Str) -> Text {
+  screen = @frame().text()
+  top = screen.lines().first_where(line => line.starts_with("╭ {first}")) else panic("no such pane")
+  top.cut_text("╮").0.trim_prefix("╭").replace("─", "").trim()
 }
 
 // Returns the rows that `u` lists. A name has to be open.

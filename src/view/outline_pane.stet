@@ -49,7 +49,8 @@ fn show_outline(
   })
 }
 
-// It counts the rows that are out of sight. On a narrow screen, the word is cut before the counts.
+// It counts the rows that are out of sight, and those that are hidden. On a narrow screen, the word
+// is cut before the counts.
 fn title(outline: Outline, width: Size, page_rows: Size) -> Text {
   count = outline.tree.rows.size
   above = cursor.first_shown(outline.selected_row, count, page_rows)
@@ -57,6 +58,7 @@ fn title(outline: Outline, width: Size, page_rows: Size) -> Text {
   var counts = ""
   if above > 0 { counts.add(" ↑{above}") }
   if below > 0 { counts.add(" ↓{below}") }
+  if outline.tree.is_hiding { counts.add(" {outline.tree.hidden_count} hidden") }
 
   word = match outline.tree.direction {
     :callers => "Callers"

@@ -173,23 +173,16 @@ test "an override's marks all show from 54 columns, whatever the depth" {
   expect user.select("f0\re*G").contains(" override ? 2 of 2 ↻")
 }
 
-// Returns the words on the top border of a tree's pane.
-fn border_words(edit user: Driver, first: Str) -> Text {
-  screen = user.frame().text()
-  top = screen.lines().first_where(line => line.starts_with("╭ {first}")) else panic("no such pane")
-  top.cut_text("╮").0.trim_prefix("╭").replace("─", "").trim()
-}
-
 test "a pane's border counts the rows that are out of sight" {
   callers = List.filled_by(30, n => " function g{n} 1\n  use f 1\n").join("")
   var user = Driver.with_listing("module m tax.py\n function f 1\n{callers}")
   user.session.resize((80, 24))
   _ = user.press("f\r")
-  expect user.pane("Callers").size == 12 and border_words(edit user, "Callers") == "Callers ↓19"
+  expect user.pane("Callers").size == 12 and user.border("Callers") == "Callers ↓19"
 
   _ = user.press("\x1b[F")
-  expect border_words(edit user, "Callers") == "Callers ↑19"
-  expect border_words(edit user, "Callees") == "Callees"
+  expect user.border("Callers") == "Callers ↑19"
+  expect user.border("Callees") == "Callees"
 }
 
 test "long counts show whole on a narrow screen" {
@@ -197,7 +190,7 @@ test "long counts show whole on a narrow screen" {
   user.session.resize((50, 24))
   _ = user.press("f\r")
   if edit user.explorer.trail is some(trail) { trail.here.callers.selected_row = 10_506 }
-  expect border_words(edit user, "Cal") == "Cal… ↑10500 ↓10489"
+  expect user.border("Cal") == "Cal… ↑10500 ↓10489"
 }
 
 test "every row is in sight or counted, in both panes, after any key" (seed: u32) {
@@ -220,7 +213,7 @@ test "every row is in sight or counted, in both panes, after any key" (seed: u32
       above = name.trim_prefix("g").to_int() else 0
       below = count + 1 - above - shown.size
       counts = (if above > 0 { " ↑{above}" } else { "" }) + if below > 0 { " ↓{below}" } else { "" }
-      expect border_words(edit user, title) == title + counts
+      expect user.border(title) == title + counts
     }
   }
 }

@@ -8,6 +8,7 @@ const keys = [
   ("↑ ↓ k j", "Move. PgUp, PgDn, Home and End (g, G) go further"),
   ("→ ← l h", "Unfold or fold a row, or scroll the source sideways"),
   ("*", "Unfold all that's below a row but guesses, each function once"),
+  ("x", "Hide or show the callees that are external or not found"),
   ("c e", "Go to the callers, or to the callees"),
   ("Tab", "Go to the source, or back from it"),
   ("Enter", "Jump to the row, or to what the line of source names"),

@@ -84,6 +84,7 @@ fn show_place(project: Project, edit here: Place) {
   if ui.is_pressed(:tab) { here.is_in_source = not here.is_in_source }
   if ui.is_pressed(:char('c')) { here.activate(project, :callers) }
   if ui.is_pressed(:char('e')) { here.activate(project, :callees) }
+  if ui.is_pressed(:char('x')) { here.toggle_hiding(project) }
 }
 
 fn key_hints(explorer: Explorer) -> Str {
