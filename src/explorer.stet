@@ -10,7 +10,8 @@ pub data Explorer {
   trail: Trail<Place>? = none,  // It begins when the first name is opened.
   picker: Picker?,              // It covers the place while it's open, and leaves that as it is.
   is_asking_help: Bool = false,
-  notice: Text? = none,  // Why the last key did nothing.
+  is_hiding: Bool = false,  // Each stop takes this setting when the user arrives there.
+  notice: Text? = none,     // Why the last key did nothing.
 }
 
 pub fn Explorer.new(project: Project) -> Explorer { Explorer { picker: Picker.find(project, "") } }
@@ -21,23 +22,27 @@ spec fn Explorer.has_jumped(self, earlier: Explorer, project: Project, id: Defin
   after = @trail else return false
   behind = if earlier.trail is some(before) { before.behind + [before.here] } else { [] }
   after.here.opens(project, id)
+    and after.here.callees.tree.is_hiding == earlier.is_hiding
     and identical(after.behind, behind)
     and after.ahead.is_empty()
     and @picker is none
 }
 
-// Whether only the position on the trail has changed since the earlier one, and is now `stop`.
+// Whether the position on the trail is now `stop`, and the only other change to it is that this
+// stop has taken the setting for hiding.
 spec fn Explorer.has_moved(self, before: Trail<Place>, stop: Int) -> Bool {
-  @trail is some(after)
-    and after.behind.size == stop
-    and identical(after.stops(), before.stops())
-    and identical(some(after.here), before.stops().get(stop))
+  after = @trail else return false
+  left = before.stops().get(stop) else return false
+  after.behind.size == stop
+    and after.here.resumes(left, @is_hiding)
+    and identical(after.behind + [left] + after.ahead.reversed(), before.stops())
 }
 
 fn Explorer.jump(edit self, project: Project, id: DefinitionId) {
   claim @has_jumped(old self, project, id)
 
   var opened = Place.new(project, id)
+  opened.set_hiding(project, @is_hiding)
   if edit @trail is some(trail) {
     // Someone who's following callees, or reading the source, carries on doing that.
     if @picker?.purpose is none | some(:line(_)) {
@@ -68,6 +73,7 @@ pub fn Explorer.choose(edit self, project: Project) {
   choice = picker.choice() else return
   if picker.purpose is :trail and edit @trail is some(trail) {
     trail.go_to(picker.selected)
+    trail.here.set_hiding(project, @is_hiding)
     @picker = none
   } else {
     @jump(project, choice.definition)
@@ -122,28 +128,40 @@ fn Explorer.open_row(edit self, project: Project, node: Node) {
   }
 }
 
-pub fn Explorer.go_back(edit self) {
+pub fn Explorer.go_back(edit self, project: Project) {
   claim if old @trail is some(before) and before.behind.last() is some(left) {
     @trail is some(after)
-      and identical(after.here, left)
+      and after.here.resumes(left, @is_hiding)
       and @has_moved(before, before.behind.size - 1)
   } else {
     identical(@trail, old @trail)
   }
 
-  if edit @trail is some(trail) and trail.go_back() { return }
-  @notice = "This is the start of the trail."
+  if edit @trail is some(trail) and trail.go_back() {
+    trail.here.set_hiding(project, @is_hiding)
+  } else {
+    @notice = "This is the start of the trail."
+  }
 }
 
-pub fn Explorer.go_forward(edit self) {
+pub fn Explorer.go_forward(edit self, project: Project) {
   claim if old @trail is some(before) and not before.ahead.is_empty() {
     @has_moved(before, before.behind.size + 1)
   } else {
     identical(@trail, old @trail)
   }
 
-  if edit @trail is some(trail) and trail.go_forward() { return }
-  @notice = "This is the end of the trail."
+  if edit @trail is some(trail) and trail.go_forward() {
+    trail.here.set_hiding(project, @is_hiding)
+  } else {
+    @notice = "This is the end of the trail."
+  }
+}
+
+pub fn Explorer.toggle_hiding(edit self, project: Project) {
+  edit trail = @trail else return
+  @is_hiding = not @is_hiding
+  trail.here.switch_hiding(project, @is_hiding)
 }
 
 pub fn Explorer.list_trail(edit self) {

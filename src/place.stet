@@ -36,6 +36,16 @@ pub spec fn Place.opens(self, project: Project, id: DefinitionId) -> Bool {
     and project.listing().definitions.get(Int(id))?.location == @cursor
 }
 
+// Whether this is the `earlier` place, with its callees hidden or shown as `is_hiding` says. Only
+// which of them show and which is selected can differ, and only if that setting does.
+pub spec fn Place.resumes(self, earlier: Place, is_hiding: Bool) -> Bool {
+  if earlier.callees.tree.is_hiding == is_hiding { return identical(self, earlier) }
+
+  identical(self, Place { ..earlier, callees: @callees })
+    and @callees.tree.differs_only_in_hiding(earlier.callees.tree)
+    and @callees.tree.is_hiding == is_hiding
+}
+
 pub fn Place.root(self) -> DefinitionId { @callers.tree.root }
 
 pub fn Place.outline(self, direction: Direction) -> edit Outline {
@@ -111,6 +121,8 @@ pub fn Place.fold(edit self, project: Project) {
 // Hides or shows the callees that leave the listing. If that hides the selected row, the nearest
 // one above it is selected. The source stays where it is.
 pub fn Place.set_hiding(edit self, project: Project, is_hiding: Bool) {
+  claim @resumes(old self, is_hiding)
+
   edit tree = @callees.tree
   if tree.is_hiding == is_hiding { return }
 
@@ -121,10 +133,10 @@ pub fn Place.set_hiding(edit self, project: Project, is_hiding: Bool) {
   @callees.selected_row = tree.rows.find(kept) else panic("a row that isn't hidden shows")
 }
 
-// The source follows the selection, if that has to move and the keys are in the callees.
-pub fn Place.toggle_hiding(edit self, project: Project) {
+// The same, but if the selection has to move and the keys are in the callees, the source follows.
+pub fn Place.switch_hiding(edit self, project: Project, is_hiding: Bool) {
   was_selected = @callees.selected()
-  @set_hiding(project, not @callees.tree.is_hiding)
+  @set_hiding(project, is_hiding)
   if @callees.selected() != was_selected and @active is :callees and not @is_in_source {
     @select(project, @callees.selected_row)
   }

@@ -285,9 +285,14 @@ pub fn Tree.fold(edit self, project: Project, node: Size) {
   @update_rows(project)
 }
 
+// Whether both have the same nodes, with the same ones unfolded.
+pub spec fn Tree.differs_only_in_hiding(self, other: Tree) -> Bool {
+  identical(self, Tree { ..other, is_hiding: @is_hiding, rows: @rows, hidden_count: @hidden_count })
+}
+
 pub fn Tree.set_hiding(edit self, project: Project, is_hiding: Bool) {
   claim @has_current_rows(project)
-  claim identical(self, Tree { ..old self, is_hiding, rows: @rows, hidden_count: @hidden_count })
+  claim @is_hiding == is_hiding and @differs_only_in_hiding(old self)
 
   @is_hiding = is_hiding
   @update_rows(project)

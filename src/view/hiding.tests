@@ -96,12 +96,44 @@ test "the source stays where it was moved to, if the selected row still shows" {
   expect user.line_after("x") == 2 and user.select("") == "├─▸ log in m m.src:7"
 }
 
+test "the setting holds for whichever name is opened" {
+  var user = Driver.with_listing(runner)
+  _ = user.press("main\rx/log\r")
+  expect user.pane("Callees") == ["▾ log in m m.src:2"]
+  expect user.border("Callees") == "Callees 2 hidden"
+  expect user.line_after("e") == 2 and user.line_after(right) == 2
+  expect user.pane("Callers")[1..] == ["└─▸ work in m m.src:7"]
+
+  _ = user.press("/run\r")
+  expect user.border("Callees") == "Callees 0 hidden"
+}
+
+test "a stop takes the setting when I come back, and the source is on the line that I left" {
+  var user = Driver.with_listing(runner)
+  expect user.line_after("log\r/work\re{end}") == 9
+
+  // It's pressed at another stop, before going back, forward or through the trail's list.
+  expect user.line_after(each("\rxb", "bxf", "\rxtk\r")) == 9
+  expect user.select("") == "└─· work ↻ recursion in m m.src:8"
+  expect user.border("Callees") == "Callees 2 hidden"
+
+  _ = user.press("bxf")
+  expect user.pane("Callees").size == 5 and user.border("Callees") == "Callees"
+}
+
+test "a stop is as I left it if x is pressed twice elsewhere" {
+  var user = Driver.with_listing(runner)
+  before = user.press("log\r/work\re{end}")
+  expect user.press("bxxf") == before and user.select("") == "└─· io.flush external m.src:9"
+}
+
 test "the source still leads to an external, which is the top row of both trees" {
   var user = Driver.with_listing(runner)
   expect user.line_after("main\r\t{down}{down}{down}") == 13 and user.line_after("x") == 13
 
   _ = user.press("\r")
   expect user.pane("Callees") == ["· io.exit external m.src:13"]
+  expect user.border("Callees") == "Callees 0 hidden"
   expect user.pane("Callers") == ["▾ io.exit external m.src:13", "└─· main entry in m m.src:13"]
 }
 

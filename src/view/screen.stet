@@ -49,8 +49,9 @@ fn show_panes(project: Project, edit explorer: Explorer) {
   } else if edit explorer.trail is some(trail) {
     show_place(project, edit trail.here)
     if ui.is_pressed(:enter) { explorer.open_selected(project) }
-    if ui.is_pressed(:char('b')) or ui.is_pressed(:backspace) { explorer.go_back() }
-    if ui.is_pressed(:char('f')) { explorer.go_forward() }
+    if ui.is_pressed(:char('b')) or ui.is_pressed(:backspace) { explorer.go_back(project) }
+    if ui.is_pressed(:char('f')) { explorer.go_forward(project) }
+    if ui.is_pressed(:char('x')) { explorer.toggle_hiding(project) }
   } else {
     overview.show(project)
   }
@@ -84,7 +85,6 @@ fn show_place(project: Project, edit here: Place) {
   if ui.is_pressed(:tab) { here.is_in_source = not here.is_in_source }
   if ui.is_pressed(:char('c')) { here.activate(project, :callers) }
   if ui.is_pressed(:char('e')) { here.activate(project, :callees) }
-  if ui.is_pressed(:char('x')) { here.toggle_hiding(project) }
 }
 
 fn key_hints(explorer: Explorer) -> Str {
