@@ -330,3 +330,39 @@ test "rows are drawn and marked as the model says" (seed: u32, direction: Direct
     }
   }
 }
+
+// Returns the guides of a row, from just the depths of the rows that show.
+fn model_guides(depths: [Size], row: Size) -> Text {
+  levels = List.filled_by(depths[row], outer => {
+    goes_on = depths[row + 1..].first_where(depth => depth <= outer + 1) == outer + 1
+    if outer + 1 == depths[row] {
+      if goes_on { "├─" } else { "└─" }
+    } else {
+      if goes_on { "│ " } else { "  " }
+    }
+  })
+
+  levels.join("")
+}
+
+test "hiding changes nothing in the other rows but their guides, which join them" (seed: u32) {
+  project = Driver.with_listing(model.each_program(seed).text).project
+  for root: DefinitionId, _ in project.listing().definitions {
+    var tree = Tree.new(project, root, :callees)
+    tree.unfold_all(project, 0)
+    whole = tree.rows.map(at => (tree.nodes[at].depth, row_of(project, tree, at, 600)))
+    kept = whole.filter(((depth, row)) => {
+      depth == 0
+        or not (row.marks + row.details).any(each => each.text is " external" | " not found")
+    })
+
+    tree.set_hiding(project, true)
+    expect tree.rows.size == kept.size and tree.hidden_count == whole.size - kept.size
+
+    depths = kept.map(each => each.0)
+    for at, (_, was) in kept {
+      lead = [run(model_guides(depths, at), muted), was.lead[1]]
+      expect row_of(project, tree, tree.rows[at], 600) == Row { ..was, lead }
+    }
+  }
+}

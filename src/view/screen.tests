@@ -65,6 +65,7 @@ const some_keys = [
   "l",
   "h",
   "*",
+  "x",
   "c",
   "e",
   "b",
@@ -79,20 +80,31 @@ const some_keys = [
   page_down,
 ]
 
-// Returns the screen without the trail's row and the hints, which a jump and a notice change.
-fn panes(edit user: Driver) -> List<List<Run>> {
-  shown = user.frame().runs()
-  shown[1..shown.size - 1]
+// The screen without the trail's row and the hints, which a jump and a notice change. `source` is
+// the text in the source's pane, on a screen of 70 columns.
+data Seen { panes: List<List<Run>>, source: List<List<Char>>, is_hiding: Bool }
+
+fn seen(edit user: Driver) -> Seen {
+  frame = user.frame()
+  shown = frame.runs()
+  lines = frame.text().lines().map(line => line.char_list())
+  Seen {
+    panes: shown[1..shown.size - 1],
+    source: lines
+      .filter(line => line.first() is some('╭' | '│' | '╰'))
+      .map(line => copy line[32..]),
+    is_hiding: user.explorer.is_hiding,
+  }
 }
 
 test "whatever was pressed, going back or forward shows each screen that was left" (seed: u32) {
   set_time_limit(120s)
-  var user = Driver.new(), rng = random.new(seed), left = List<List<List<Run>>>()
+  var user = Driver.new(), rng = random.new(seed), left = List<Seen>()
   user.session.resize((70, 16))
   _ = user.press("total\r")
 
   // The screen of the current stop, as it last showed with no list over it.
-  var last_seen = panes(edit user), stop = 0
+  var last_seen = seen(edit user), stop = 0
   for _ in 0..40 {
     key = some_keys[rng.below(some_keys.size)]
     is_revisit = key == "f" or user.explorer.picker?.purpose is some(:trail)
@@ -100,14 +112,18 @@ test "whatever was pressed, going back or forward shows each screen that was lef
     if user.explorer.picker is not none or user.explorer.is_asking_help { continue }
 
     trail = user.explorer.trail else panic("a name is open")
-    arrived = trail.behind.size
+    (arrived, now) = (trail.behind.size, seen(edit user))
+    expect user.border("Callees").ends_with(" hidden") == now.is_hiding
     if arrived != stop {
-      left.grow_to(stop + 1, [])
+      left.grow_to(stop + 1, last_seen)
       left[stop] = last_seen
-      if arrived < stop or is_revisit { expect panes(edit user) == left[arrived] }
+      if arrived < stop or is_revisit {
+        expect now.source == left[arrived].source
+        if now.is_hiding == left[arrived].is_hiding { expect now.panes == left[arrived].panes }
+      }
     }
 
-    (last_seen, stop) = (panes(edit user), arrived)
+    (last_seen, stop) = (now, arrived)
   }
 }
 
