@@ -20,8 +20,16 @@ pub data Node {
 pub fn Node.is_import(self) -> Bool { @origin is some(:import(_)) }
 fn Node.is_folded_guess(self) -> Bool { @origin is some(:use(_, :guess)) and not @is_unfolded }
 
+// Whether this is an external, or stands for a name that wasn't found.
+spec fn is_outside(project: Project, definition: DefinitionId?) -> Bool {
+  id = definition else return true
+  project.listing().definitions.get(Int(id))?.kind is some(:external)
+}
+
 // Whether this is a call to an external, or to a name that wasn't found. The root isn't a call.
 pub fn Node.leaves_listing(self, project: Project) -> Bool {
+  claim result == (@parent is not none and is_outside(project, @definition))
+
   if @parent is none { return false }
 
   id = @definition else return true
@@ -80,13 +88,16 @@ pub fn Tree.new(project: Project, root: DefinitionId, direction: Direction) -> T
 // that are hidden and counted.
 pub spec fn Tree.has_current_rows(self, project: Project) -> Bool {
   unfolded = rows_for(@nodes, 0, 1)
-  shown = if @is_hiding {
-    unfolded.filter(at => not @nodes[at].leaves_listing(project))
-  } else {
-    unfolded
-  }
-
+  shown = if @is_hiding { rows_inside(@nodes, project, unfolded) } else { unfolded }
   @rows == shown and @rows.size + @hidden_count == unfolded.size
+}
+
+// Those of the rows that don't leave the listing.
+spec fn rows_inside(nodes: [Node], project: Project, rows: [Int]) -> [Int] {
+  rows.filter(at => {
+    nodes.get(at) is some(node)
+      and (node.parent is none or not is_outside(project, node.definition))
+  })
 }
 
 // Whether every node that has been unfolded has a child for each of its links, and no other.
@@ -305,9 +316,24 @@ fn Tree.update_rows(edit self, project: Project) {
 
   var rows = unfolded_rows(@nodes)
   count = rows.size
-  if @is_hiding { rows.retain(at => not @nodes[at].leaves_listing(project)) }
+  if @is_hiding { rows = without_leaving(@nodes, project, rows) }
   @hidden_count = count - rows.size
   @rows = rows
+}
+
+// Returns those of the rows that don't leave the listing.
+fn without_leaving(nodes: [Node], project: Project, rows: [Size]) -> List<Size> {
+  claim terminates
+  claim result == rows_inside(nodes, project, rows)
+
+  var kept = List<Size>()
+  for done, at in rows {
+    invariant kept == rows_inside(nodes, project, rows[..done])
+
+    if not nodes[at].leaves_listing(project) { kept.push(at) }
+  }
+
+  kept
 }
 
 // Whether none of the later children of this node's parent shows.
@@ -360,6 +386,7 @@ fn Tree.open(edit self, project: Project, node: Size) {
 // The rows for the nodes from `start` to `end`: each node, and then its children's if it's
 // unfolded.
 spec fn rows_for(nodes: [Node], start: Int, end: Int) -> [Int] {
+  claim every at in result { 0 <= at < nodes.size }
   claim if start >= 0 {
     every at in start..min(end, nodes.size) { result.has(at) }
   }
