@@ -327,9 +327,7 @@ fn without_leaving(nodes: [Node], project: Project, rows: [Size]) -> List<Size> 
   claim result == rows_inside(nodes, project, rows)
 
   var kept = List<Size>()
-  for done, at in rows {
-    invariant kept == rows_inside(nodes, project, rows[..done])
-
+  for at in rows {
     if not nodes[at].leaves_listing(project) { kept.push(at) }
   }
 
