@@ -1,7 +1,7 @@
 // Types into the built program, PROGRAM, on a terminal of its own, and checks what it draws.
 //
 // The listing is large in each way that could be slow: a cycle of 100,000 functions, one function
-// that they all call, and a source file with a line for each.
+// that they all call, a name that they all fail to find, and a source file with a line for each.
 import exec
 import io
 import net
@@ -19,6 +19,7 @@ const session = [
   ("\tkk\r", "Names on app.py:99999 (3)"),
   ("G\r", "f0 › log › f99998"),
   ("b", "▶ 99999 def f99997()"),
+  ("/f0\re*x", "100000 hidden"),
   ("u", "Every function is reached."),
 ]
 
@@ -27,8 +28,9 @@ fn write_project() {
   var source = "def log(): pass\n"
   for n in 0..cycle_size {
     (line, next) = (n + 2, (n + 1) % cycle_size)
-    listing.add("  function f{n} {line}\n    use log {line}\n    use f{next} {line}\n")
-    source.add("def f{n}(): log(); f{next}()\n")
+    listing.add("  function f{n} {line}\n    use len {line}\n")
+    listing.add("    use log {line}\n    use f{next} {line}\n")
+    source.add("def f{n}(): log(); f{next}(); len(x)\n")
   }
 
   io.save("calls.xref", listing)

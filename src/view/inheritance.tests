@@ -231,3 +231,22 @@ test "Enter offers a line's implicit methods, which have no color there" {
   expect line_links.colored(user.project, Location { file: FileId(0), line: 8 }, "Sub(text, init)")
     == [run("Sub", linked), run("(text, init)")]
 }
+
+test "a leading part of an extends calls no implicit methods" {
+  var user = Driver.with_listing("""
+    module m m.src
+      type Outer 1
+        function init 2
+          implicit
+        type Inner 3
+      function Outer 4
+      type Sub 5
+        extends Outer.Inner 5
+    """)
+  _ = user.press("Sub\r")
+  expect user.pane("Callees")[1..] == [
+    "├─· Outer ? 1 of 2 type in m m.src:5",
+    "├─· Outer ? 2 of 2 in m m.src:5",
+    "└─· Inner type in m.Outer m.src:5",
+  ]
+}
