@@ -57,6 +57,7 @@ pub type Tree {
     if node.parent is some(parent) { parent < at and @opened.has(@nodes[parent].definition) }
   }
   claim has_children_in_place(@nodes)
+  claim @direction is :callees or not @is_hiding  // No caller is ever hidden.
 
 // Whether each node's children come after it, and have it as their parent.
 spec fn has_children_in_place(nodes: [Node]) -> Bool {
@@ -302,6 +303,8 @@ pub spec fn Tree.differs_only_in_hiding(self, other: Tree) -> Bool {
 }
 
 pub fn Tree.set_hiding(edit self, project: Project, is_hiding: Bool) {
+  require @direction is :callees
+
   claim @has_current_rows(project)
   claim @is_hiding == is_hiding and @differs_only_in_hiding(old self)
 
