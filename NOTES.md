@@ -3,6 +3,7 @@
 ## Open questions about the spec
 - **Should `x` hide an external that's one candidate of an ambiguous use?** It does. Rule 2 is kept
   by the other candidates' marks, such as `? 1 of 2`, and by Enter on that line, which lists them all.
+  If every candidate is an external, the use has no row until `x` is pressed again.
 
 ## Rules that must always hold
 1. A name takes me to the definition in the nearest scope that it can see, never to one that's hidden.

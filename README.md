@@ -37,6 +37,7 @@ you leave it out. In the example, type `total`, press Enter, and then `e` and `*
 | ↑ ↓, `k` `j` | Move. Page Up, Page Down, Home and End (`g`, `G`) go further |
 | → ←, `l` `h` | Unfold or fold a row, or scroll the source sideways |
 | `*` | Unfold all that's below a row, each function once. A guess stays folded, unless you press it there |
+| `x` | Hide the callees that are external or not found, or show them again |
 | `c`, `e` | Go to the callers, or to the callees |
 | Tab | Go to the source, or back from it |
 | Enter | Jump to the row, or to what the line of source names. If that's several things, choose one |
@@ -49,6 +50,10 @@ Each row is one use, and the source shows its line. `? 1 of 2` marks one candida
 use, and `↻ recursion` a function that's already above it in the tree. In the source, a name is cyan
 if it's linked, yellow if it's ambiguous, guessed or overridden, and red if it isn't found. A tree's
 border counts the rows that are out of sight, as `↑3` above and `↓19` below.
+
+`x` hides the calls that leave the listing, at every depth of the callees, whichever name is open.
+Their border then says how many rows it would bring back, as in `6 hidden`. If it hides the selected
+row, the nearest one above is selected. The callers, the lists and the source still show every name.
 
 The top row's callers end with each `import NAME from` that brings it in, directly or passed on,
 marked `import`. That row doesn't unfold and reaches nothing, so an unreached function may have one.
@@ -165,8 +170,13 @@ keys and the drawing.
   uses in its code, and the names there that aren't found, but for uses that can only mean variables.
   Each is recorded as an override exactly when it was found only as one, and as a guess exactly when
   it wasn't found without guessing. A row that shows and is unfolded has a row under it for each of
-  these, and for nothing else, except that the top row of the callers also has one for each import
-  that brings it in. Which imports do, the rows' order, and that none shows twice, is only tested.
+  these that isn't hidden, and for nothing else, except that the top row of the callers also has one
+  for each import that brings it in. Which imports do, the rows' order, and that none shows twice, is
+  only tested.
+- **Hiding.** A tree that's hiding leaves out each call to an external or to a name that isn't found,
+  and never its top row or the row of something that the listing defines. The other rows keep their
+  order and what's unfolded. The rows that show and the count of hidden ones add up to the tree as
+  it's unfolded. A tree of callers never hides. Which row is selected afterward is only tested.
 - **Unreached functions.** Given each use's candidates, a function is listed exactly when no entry
   point leads to it, through uses with their overrides and guesses, the definitions around reached
   code, the types in it and the modules that it imports.
@@ -176,7 +186,9 @@ keys and the drawing.
   all of them always ends. Which rows `*` unfolds below its own is only tested.
 - **The trail.** A jump arrives on the line of the definition that was chosen, and records the place
   that's left just as it is, with its line and its unfolded rows. Going back, going forward or
-  choosing a stop from the trail's list arrives at that stop, and changes or loses none.
+  choosing a stop from the trail's list arrives at that stop, and loses none. Wherever you arrive,
+  the callees take the setting for hiding. If a stop was left with the other setting, that can change
+  which of its callees show and which is selected. Nothing else in any stop changes.
 - **Files.** No file is changed, and no program is run. A source is only opened by a path inside the
   source folder.
 
@@ -192,13 +204,14 @@ Only tested:
   callers, and is reached. A test tries the parents of random types in random orders.
 - Mistakes in a listing, which source is shown, finding names, the keys, the colors, the borders'
   counts and the rest of the drawing. One test presses random keys, and checks that going back or
-  forward shows the very screen that was left.
+  forward shows the very screen that was left, or the same source if the setting for hiding differs.
 
 A listing of Python's standard library, with a million lines and 150,000 uses that guess, loads in 1
 to 2 seconds and takes about 400 MB. One with 3,000 modules that all reach each other by `import *`
 takes 1 to 4 seconds. `*` is slow on a very long chain that another branch has unfolded already: 15
 seconds for 100,000 calls. Each guess that it uncovers is a row in memory, so on code that calls all
-of that library it makes 12 million rows, in 1.5 seconds and another 750 MB.
+of that library it makes 12 million rows, in 1.5 seconds and another 750 MB. `x` takes 0.2
+seconds on 10 million rows. Under a function with a million hidden calls, each key can take as long.
 
 With its parents and `self` listed, and every type descending from one, that library loads in about
 2 seconds and takes 430 MB. A million lines where 20,000 types override the same methods take 3 to 4
