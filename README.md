@@ -148,54 +148,55 @@ is looked for through parents or typed variables. NOTES.md has the finer rules.
 
 ## What's proved, and what's tested
 
-Proved, for calls that return. The proofs begin with the listing as it was read, and end before the
-keys and the drawing.
-- **Scopes.** For a written use with no dots, every definition of its name in a scope around it is a
-  candidate, unless a nearer scope defines that name, imports it, has an `import *`, or has an
-  `extends` and isn't `dotted`. Overrides aside, only the nearest scope's definitions are candidates,
-  unless a scope from the use out to that one has such an import or `extends`, and none is a guess.
-  A `dotted` type counts as a scope only for a use that's directly in it, and an `extends` starts
-  from the scope around its type. What an import or a parent brings in, and which outer scopes that
-  hides, is only tested.
-- **Parents.** Given each type's parents, and which types define or import a name, the search through
-  parents for that name always ends. It finds exactly the types that have it and that some route
-  reaches without passing another that does. Working out the parents and those types, and using the
-  answer, is only tested. So are the searches for descendants and for implicit methods.
-- **Uses and guesses.** No use in the listing is lost, and any that's added is on the line of one,
-  and is a leading part of it or marked implicit. A use that guesses at a name has every method of
-  that name as a candidate. Which uses guess, at what name, and which leading parts and implicit uses
-  are added, is only tested.
-- **Callers and callees.** Given each use's candidates, a definition's callers are exactly the uses
-  that may mean it, even as an override or a guess. Its callees are exactly the candidates of the
-  uses in its code, and the names there that aren't found, but for uses that can only mean variables.
-  Each is recorded as an override exactly when it was found only as one, and as a guess exactly when
-  it wasn't found without guessing. A row that shows and is unfolded has a row under it for each of
-  these that isn't hidden, and for nothing else, except that the top row of the callers also has one
-  for each import that brings it in. Which imports do, the rows' order, and that none shows twice, is
-  only tested.
-- **Hiding.** A tree that's hiding leaves out each call to an external or to a name that isn't found,
-  and never its top row or the row of something that the listing defines. The other rows keep their
-  order and what's unfolded. The rows that show and the count of hidden ones add up to the tree as
-  it's unfolded. A tree of callers never hides. Which row is selected afterward is only tested.
-- **Unreached functions.** Given each use's candidates, a function is listed exactly when no entry
-  point leads to it, through uses with their overrides and guesses, the definitions around reached
-  code, the types in it and the modules that it imports.
-- **Recursion.** A row is found to be recursive exactly when it isn't an import's, and a row on its
-  path from the root has the same definition. Asking such a row to unfold does nothing, any other
-  row that has links unfolds when it's asked to, an import's row has none, and unfolding one row or
-  all of them always ends. Which rows `*` unfolds below its own is only tested.
-- **The trail.** A jump arrives on the line of the definition that was chosen, and records the place
-  that's left just as it is, with its line and its unfolded rows. Going back, going forward or
-  choosing a stop from the trail's list arrives at that stop, and loses none. Wherever you arrive,
-  the callees take the setting for hiding. If a stop was left with the other setting, that can change
-  which of its callees show and which is selected. Nothing else in any stop changes.
+### Proved
+
+The proofs begin with the listing as it was read, and end before the keys and the drawing. They don't
+rule out a crash, or running out of memory.
+
+Working out what a use may mean is proved only in part, by the first three rules. The rest take each
+use's candidates as given. So a mistake in following an import, a dot or a parent, or in adding an
+implicit use, could still lose a caller or put a live function on the unreached list.
+
+- **Scopes.** A name that's written with no dots means every definition of it in the nearest visible
+  scope that has one. Any other candidate is an override, and none is a guess. This is only tested,
+  not proved, if that scope or a nearer one imports the name, has an `import *`, or has an `extends`
+  and isn't `dotted`.
+- **Parents.** The search through parents for a name always ends. It finds each ancestor that has
+  the name, unless every route there passes another that has it, and it finds nothing else. Working
+  out each type's parents and names, and using what's found, is only tested.
+- **Uses and guesses.** No use in the listing is lost. Any that's added is a leading part of a listed
+  use, or an implicit use on its line. A use that guesses at a name has every method of that name as
+  a candidate. Which uses are added, which guess, and at what name, is only tested.
+- **Callers and callees.** A definition's callers are exactly the uses that may mean it. Its callees
+  are exactly what the uses in its code may mean, and the names there that aren't found, leaving out
+  uses that can only mean variables. Each is rightly recorded as found, an override or a guess.
+- **Rows.** An unfolded row has a row under it for each of its callers or callees that isn't hidden.
+  It has no others, but for the imports under the top row of the callers, which have nothing under
+  them. Which imports those are, the rows' order, and that none shows twice, is only tested.
+- **Hiding.** While the callees are hiding, they leave out every call to an external or to a name that
+  isn't found. They never leave out the top row, or something that the listing defines. The other
+  rows keep their order and what's unfolded, and with the hidden count they add up to the whole
+  unfolded tree. Callers are never hidden. That `x`, and nothing else, switches the setting is only
+  tested, and so is which row is selected afterward.
+- **Unreached functions.** A function is listed exactly when no entry point leads to it. Reached code
+  leads to all that its uses may mean, the definition around it, the types in it and the modules that
+  it imports.
+- **Recursion.** A row counts as recursion exactly when its definition is already on its path from
+  the top row, unless it's an import. Asking that one row to unfold does nothing, and any other that
+  has rows to show unfolds when it's asked to. Unfolding always ends, even with `*`. Which rows `*`
+  unfolds below its own, and that it leaves recursion folded, is only tested.
+- **The trail.** A jump arrives on the line of the chosen definition, and records the place that you
+  left, with its line and its unfolded rows. Going back, going forward or choosing a stop arrives at
+  that stop as you left it, and changes or loses no other. Wherever you arrive, the callees take the
+  setting for hiding, which can change only which of them show and which is selected.
 - **Files.** No file is changed, and no program is run. A source is only opened by a path inside the
   source folder.
 
 Checked at run time: a link in a source's path can't lead out of the source folder. Tests try links
 to files and to folders.
 
-Only tested:
+### Only tested
+
 - Reading the listing's scopes and lines, following imports, dots and typed variables, finding
   overrides and implicit methods, the names on each line and what Enter offers there, how far `*`
   unfolds, and each drawn row's line and marks. These are compared with a slow model on random
@@ -205,6 +206,8 @@ Only tested:
 - Mistakes in a listing, which source is shown, finding names, the keys, the colors, the borders'
   counts and the rest of the drawing. One test presses random keys, and checks that going back or
   forward shows the very screen that was left, or the same source if the setting for hiding differs.
+
+## Time and memory
 
 A listing of Python's standard library, with a million lines and 150,000 uses that guess, loads in 1
 to 2 seconds and takes about 400 MB. One with 3,000 modules that all reach each other by `import *`
