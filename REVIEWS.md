@@ -93,3 +93,90 @@ the screen warns of them.
    about, and counts them. On a 50-column screen, large counts cut `1500 hidden` to `1500 …`.
 9. **Should a listing be read from a pipe?** `tmp/main <(script) src` works. `script | tmp/main /dev/stdin src`
    stops with "can't use the terminal: the path or the operation is invalid".
+
+## 2027-01-07, second review, at 0e1af3c
+
+One very small bug, in `*`. I found no panic, and no link that breaks README.md's rules. The code is
+the same as in the review above, so its bugs and questions still stand. I looked where it didn't:
+- 40,000 random listings that mix imports, parents, typed variables and implicit methods, against a
+  model that I wrote in Python. Every use had the same candidates and marks, and so did the added
+  ones. This ran on a copy with a `main` that prints them, and didn't tell externals apart.
+- A 3-million-line listing of Go's library and compiler. It loads in 2.6 seconds and 840 MB, and none
+  of the keys that I tried took over 0.2 seconds.
+- The terminal: Ctrl-Z with a resize, Ctrl-C, signals, a hangup, pasting, editing in Find, NO_COLOR,
+  redirected output, and a session of over 20,000 keys.
+- Ways to name the listing and the folder, odd file names, line endings and encodings, Unicode spaces
+  as indentation, and Greek, Turkish, German and Korean names in Find.
+- Listings that are right for Java, C# or Python, but that the rules misread. Those are below.
+
+### Bugs
+
+**1. `*` doesn't go on below an unfolded guess that's under a repeat.**
+
+    module m m.src
+      function main 1
+        use f 2
+        use f 3
+      function f 4
+        use x.g 5
+      type T 6
+        function g 7
+          use h 8
+      function h 9
+        use len 10
+
+Open `main`, and press `e`, `j`, `j`, `l`, `j` and `l`, which unfolds the second `f` and the guess `g`
+under it. Then press `g` and `*`.
+- **Right:** `h` unfolds, and shows `len`. It's below the top row, it isn't a guess, and it has no other
+  row. NOTES.md says that `*` "goes on below one that's unfolded already".
+- **Seen:** `h` stays folded, and `len` shows nowhere.
+
+### For the owner to decide
+
+The first four follow the written rules, but put live code on the unreached list with no warning.
+README.md's limits cover only the fourth, as a missing parent.
+
+1. **Should an overload hide its parent's?** In Java, Sub's `put(String)` doesn't hide Base's `put(int)`.
+   Here line 7 links only to Sub's, with no mark, and Base's has no caller and is unreached. If the
+   call is `s.put(1)`, that breaks rule 9 of NOTES.md. A listing can't say that the two differ.
+
+       module m m.src
+         type Base 1
+           function put 2
+         type Sub 3
+           extends Base 3
+           function put 4
+         function main 5
+           entry
+           variable s of Sub 6
+           use s.put 7
+
+2. **Should `Gift.create` be a use of `Gift`?** Say that `create` is inherited from `Cart`, and makes the
+   object by `cls()`, as a Python factory does. `Gift` shows no callers, and its implicit `init` is
+   unreached, even if `create` lists `variable cls of Cart`, `use cls` and `use Cart`.
+3. **Should a type go on in another file, as a module can?** A C# partial class has to be listed once
+   for each file, and those are separate types. Here line 4 links, with no mark, to the `save` on line
+   1, which the class hides. The one that runs is unreached.
+
+       module m m.src
+         function save 1
+         type Form 2
+           function click 3
+             entry
+             use save 4
+       module m n.src
+         type Form 1
+           function save 2
+
+4. **Should a name with no dot reach an override of an unlisted parent's method?** `Base` extends the
+   external `Thread`, its entry point calls `interrupt`, and `Sub` extends `Base` and overrides that.
+   The use is not found, so `x` hides it, and Sub's `interrupt` is unreached.
+5. **Should `os.getcwd` mean the same external as `import getcwd from os`?** If `os` is listed but doesn't
+   have the name, as when it takes `*` from an unlisted `posix`, only the import gives an external.
+   The dotted use is not found, so the external's callers leave it out, and look complete.
+6. **Should Find match all of an external's name?** With `import perf_counter from time`, the row reads
+   `time.perf_counter`, but typing `time` gives "No name matches." `perf` and `time.` find it.
+7. **Are sources always UTF-8?** A UTF-16 one, even with its byte order mark, shows as `��d?e?f? ?a???`,
+   and nothing says why. One whose lines end in a lone CR is one line, and is called out of date.
+8. **Should `j` and `G` scroll the help page?** It doesn't fit on 80 by 24, and it lists them as keys that
+   move, but there they do nothing. ↓ and End work.
