@@ -250,3 +250,39 @@ test "a leading part of an extends calls no implicit methods" {
     "└─· Inner type in m.Outer m.src:5",
   ]
 }
+
+test "a type is used, with its implicit methods, before a name that it only inherits" {
+  var user = Driver.with_listing("""
+    module m m.src
+      type Cart 1
+        dotted
+        function init 2
+          implicit
+        function create 3
+      type Gift 4
+        dotted
+        extends Cart 4
+        function init 5
+          implicit
+        function wrap 6
+      function main 7
+        entry
+        use Gift.create 8
+        use Gift.wrap 9
+        use Cart.create 10
+    """)
+  _ = user.press("main\re")
+  expect user.pane("Callees")[1..] == [
+    "├─▸ Gift type in m m.src:8",
+    "├─· init implicit in m.Gift m.src:8",
+    "├─· create in m.Cart m.src:8",
+    "├─· wrap in m.Gift m.src:9",
+    "└─· create in m.Cart m.src:10",
+  ]
+
+  expect user.unreached() == ["init in m.Cart m.src:2"]
+  _ = user.press("/Gift\r")
+  expect user.pane("Callers")[1..] == ["└─· main entry in m m.src:8"]
+  _ = user.press("/Cart\r")
+  expect user.pane("Callers")[1..] == ["└─▸ Gift type in m m.src:4"]
+}
