@@ -394,9 +394,15 @@ fn Program.implicit_uses(self, world: World, use: Meant) -> List<Meant> {
 }
 
 fn Program.leading_uses(self, world: World, line: Line, name: Str) -> List<Meant> {
-  (front, some(_)) = name.cut_last('.') else return []
+  (front, some(last)) = name.cut_last('.') else return []
   meant = @meant(world, line, front)
-  is_use = meant.candidates.any(meaning => @kind(meaning) is "function" | "variable")
+  is_use = meant.candidates.any(meaning => match @kind(meaning) {
+    "function" | "variable" => true
+    "type" => meanings(world.facts, meaning, last).is_empty()
+      and not world.members(meaning, last).is_empty()
+    else => false
+  })
+
   @leading_uses(world, line, front) + if is_use { [meant] } else { List<Meant>() }
 }
 

@@ -65,3 +65,55 @@ test "whichever descendant a variable holds, the method that runs is called and 
     expect project.links(method, :callers).size == 1 and not project.unreached.has(method)
   }
 }
+
+// Each of these may make an object of the type that's imported as Made.
+const makers = [
+  "use Made.create 1",
+  "use Made.create.send 1",
+  "use app.Made.create 1",
+  "variable shop of Outlet 1\n use shop.Made.create 1",
+  "variable shop of Shop 1\n use shop.Made.create 1",  // Here it's only an override.
+]
+
+test "whichever type an inherited factory makes, the constructor that runs is reached" (seed: u32) {
+  var rng = random.new(seed)
+  count = 2 + rng.below(6)
+  parents = List.filled_by(count, _ => List.filled_by(rng.below(3), _ => Int(rng.below(count))))
+  has_init = List.filled_by(count, _ => rng.below(2) == 0)
+  has_factory = List.filled_by(count, _ => rng.below(3) == 0)
+
+  var types = "module m m.c\n"
+  for at in 0..count {
+    types.add(" type T{at} 1\n")
+    if rng.below(2) == 0 { types.add("  dotted\n") }
+    for parent in parents[at] { types.add("  extends T{parent} 1\n") }
+    if has_init[at] { types.add("  function init 2\n   implicit\n") }
+    if has_factory[at] { types.add("  function create 3\n") }
+  }
+
+  maker = makers[each(0..makers.size)]
+  for made in 0..count {
+    if has_factory[made] or type_that_runs(edit rng, parents, has_factory, made) is none {
+      continue
+    }
+
+    owner = type_that_runs(edit rng, parents, has_init, made) else continue
+    app = """
+      module app app.c
+       entry
+       import app 1
+       import T{made} from m as Made 1
+       type Shop 1
+       type Outlet 1
+        extends Shop 1
+        import T{made} from m as Made 1
+       {maker}
+      """
+    expect not unreached_names(types + app).has("m.T{owner}.init")
+  }
+}
+
+fn unreached_names(text: Str) -> List<Text> {
+  project = Project.new(parser.parse(text), _ => :lines([]))
+  project.unreached.map(id => project.listing().full_name(id))
+}
