@@ -4,6 +4,8 @@
 - **Should `x` hide an external that's one candidate of an ambiguous use?** It does. Rule 2 is kept
   by the other candidates' marks, such as `? 1 of 2`, and by Enter on that line, which lists them all.
   If every candidate is an external, the use has no row until `x` is pressed again.
+- **Does `variable n of Sub.Node` reach Sub's implicit methods, if `Sub` only inherits `Node`?** It
+  doesn't. A TYPE isn't a use and makes no object, so it isn't taken as code in rule 13.
 
 ## Rules that must always hold
 1. A name takes me to the definition in the nearest scope that it can see, never to one that's hidden.
@@ -20,6 +22,8 @@
 10. Looking through parents always ends, and never finds a name through a type that hides it.
 11. Hiding never takes away the row of something that the listing defines.
 12. The rows that show and the count of hidden ones always add up to the tree as it's unfolded.
+13. An implicit method is never listed as unreached if a type that has or inherits it is named by
+    reached code before a name that it only inherits, other than in an `extends`.
 
 ## Other rules
 Names:

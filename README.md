@@ -64,7 +64,8 @@ method of that name in the listing is a *guess*. A method is a function whose ne
 definition is a type. A guess counts like any other candidate, and its row is marked `guess`.
 
 `handler.call` is also a use of `handler`: each leading part that may mean a function or a variable,
-even by a guess, is a use of its own.
+even by a guess, is a use of its own. So is one that may mean a type which only inherits the next
+name, as in `Gift.create`, since an inherited factory may make a `Gift`.
 
 ## Inheritance
 
@@ -102,6 +103,10 @@ Override and implicit rows count like any others, and `*` unfolds them.
   caller and reaches nothing. So before you delete an unreached function, look for calls that the
   listing can't link, such as one through a variable that holds its module, or one from a parent
   that isn't listed.
+- A listing can't say whether a call makes an object. So `Gift.create` is a use of `Gift` whenever
+  `create` is inherited, which may keep a dead constructor off the unreached list. It isn't one if
+  `Gift` defines or imports `create`, or lacks it. If such a factory makes a `Gift` without naming
+  it, as by `cls()`, add a `use Gift` there, or the constructor may be listed as unreached.
 - `import *` from a module that isn't listed hides nothing, so a use may link further out, and look
   surer than it is.
 - A module's files share their imports, unlike in Go. Two that import different things under one

@@ -8,24 +8,27 @@ data Owners { named: List<DefinitionId> = [], held: List<ScopeId> = [], is_open:
 // A name after a dot, with what was found before the dot, and the overrides of that.
 data Question { owners: Owners, overrides: GroupId? = none, name: Text }
 
-// `meaning` has no guesses yet, and needs none if it's settled.
-data Members { meaning: Meaning, is_settled: Bool }
+// `meaning` needs no guesses if it's settled. It's inherited if a type that's named before the dot
+// only inherits the name.
+data Members { meaning: Meaning, is_settled: Bool, is_inherited: Bool }
 
-// Returns what a name may mean after a dot. A guess before the dot settles nothing.
+// Returns what a name may mean after a dot, with any guesses. A guess before the dot settles
+// nothing.
 fn Resolver.after_dot(
   edit self,
   methods: Methods,
   before: Meaning,
   name: Str,
   at: Location,
-) -> Meaning {
+) -> Members {
   question = Question { owners: @owners(before.found), overrides: before.overrides, name }
-  Members { meaning, is_settled } = @answer(question, at)
+  var members = @answer(question, at)
   is_found = not before.found.is_empty() or before.overrides is not none
-  if is_settled and is_found and before.guessed_name is none { return meaning }
+  if members.is_settled and is_found and before.guessed_name is none { return members }
 
-  has_guess = methods.named(name).size > meaning.method_count(@listing, @overrides)
-  Meaning { ..meaning, guessed_name: if has_guess { name } else { none } }
+  has_guess = methods.named(name).size > members.meaning.method_count(@listing, @overrides)
+  if has_guess { members.meaning.guessed_name = name }
+  members
 }
 
 // An answer that may have overrides is kept, so that the uses which ask for it share their group.
@@ -60,6 +63,7 @@ fn Resolver.with_overrides(edit self, question: Question, at: Location) -> Membe
   Members {
     meaning: Meaning { found, overrides: @overrides.add(@listing, others) },
     is_settled: direct.is_settled and indirect.is_settled,
+    is_inherited: direct.is_inherited or indirect.is_inherited,
   }
 }
 
@@ -103,5 +107,7 @@ fn Resolver.members_of(edit self, owners: Owners, name: Str, at: Location) -> Me
     found.extend(members)
   }
 
-  Members { meaning: Meaning { found: in_order(found) }, is_settled }
+  is_inherited =
+    types_among(@listing, owners.named).any(body => @hierarchy.inherits(@wildcards, body, name))
+  Members { meaning: Meaning { found: in_order(found) }, is_settled, is_inherited }
 }

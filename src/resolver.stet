@@ -22,7 +22,8 @@ pub data Meaning {
 pub type Basis = found | override | guess
 
 // `listing` has gained a definition for each external, a use for each leading part of a dotted one
-// that may mean a function or a variable, and the implicit uses.
+// that may mean a function, a variable or a type that only inherits the next name, and the implicit
+// uses.
 pub type Resolved {
   pub readonly listing: Listing,
   pub readonly methods: Methods,
@@ -439,12 +440,14 @@ fn Resolver.parts(edit self, methods: Methods, use: Use) -> List<(Use, Meaning)>
     invariant 0 <= end <= use.name.size and (end == use.name.size or use.name[end] == '.')
     invariant obeys_scopes(written, Use { ..use, name: use.name[..end] }, meaning)
 
-    if @may_be_function_or_variable(meaning) {
+    // An inherited method may be a factory, which makes an object of the type that it's called on.
+    name = use.name[end + 1..].cut('.').0
+    next = @after_dot(methods, meaning, name, use.location)
+    if next.is_inherited or @may_be_function_or_variable(meaning) {
       parts.push((Use { ..use, name: use.name[..end] }, meaning))
     }
 
-    name = use.name[end + 1..].cut('.').0
-    meaning = @after_dot(methods, meaning, name, use.location)
+    meaning = next.meaning
     end += 1 + name.size
   }
 

@@ -152,7 +152,7 @@ test "what a type imports is inherited, and hides what its parents have" {
         use f 6
       use Leaf.f 7
     """
-  expect links(text + library) == ["m.Base", "m.Mid", "lib.f", "lib.f"]
+  expect links(text + library) == ["m.Base", "m.Mid", "lib.f", "m.Leaf", "lib.f"]
 }
 
 test "a dot looks inside a variable's TYPE, and guesses only if that doesn't settle it" {

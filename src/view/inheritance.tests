@@ -27,8 +27,10 @@ test "a type inherits by every route, even round a circle, unless it hides the n
     """)
   _ = user.press("main\r")
   expect user.pane("Callees")[1..] == [
+    "├─▸ D type in m m.src:9",
     "├─· f ? 1 of 2 in m.A m.src:9",
     "├─· f ? 2 of 2 in m.C m.src:9",
+    "├─▸ D type in m m.src:10",
     "├─· g in m.A m.src:10",
     "├─· f in m.C m.src:11",
     "└─· D.h not found m.src:12",
