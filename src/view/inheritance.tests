@@ -288,3 +288,27 @@ test "a type is used, with its implicit methods, before a name that it only inhe
   _ = user.press("/Cart\r")
   expect user.pane("Callers")[1..] == ["└─▸ Gift type in m m.src:4"]
 }
+
+test "a type that's an entry point reaches its implicit methods, with no row for that" {
+  var user = Driver.with_listing("""
+    module m m.src
+      type Base 1
+        function init 2
+          implicit
+        function text 3
+          implicit
+      type App 4
+        entry
+        extends Base 4
+        function init 5
+          implicit
+          use helper 6
+        function spare 7
+      function helper 8
+    """)
+  _ = user.press("App\r")
+  expect user.unreached() == ["init in m.Base m.src:2", "spare in m.App m.src:7"]
+  expect user.pane("Callees")[1..] == ["└─· Base type in m m.src:4"]
+  _ = user.press("/App.init\r")
+  expect user.pane("Callers") == ["· init in m.App m.src:5"]
+}
