@@ -158,6 +158,7 @@ fn Program.random_member(self, edit rng: random.Rng, scope: Str) -> Statement {
     17 => :define("type", name)
     18 | 19 => random_statement(edit rng)
     20 | 21 if is_in_type => :dotted
+    22 if is_in_type => :entry
     else => {
       first = if rng.below(4) == 0 { random_type_name(edit rng) } else { Text(name) }
       :use(first + List.filled_by(rng.below(3), _ => ".{names[rng.below(3)]}").join(""))
@@ -500,6 +501,12 @@ pub fn Program.owner(self, scope: Str) -> Text {
 pub fn Program.unreached(self) -> List<Text> {
   var reached = Set<Text>(), known = -1
   uses = @uses()
+  world = @with_types(World { facts: @facts(@external_imports()) })
+  for line in @lines.filter(each => each.statement is :entry) {
+    start = Meant { line, name: "", candidates: [@owner(line.scope)] }
+    for use in @implicit_uses(world, start) { reached.extend(use.candidates) }
+  }
+
   while reached.size > known {
     known = reached.size
     for use in uses {

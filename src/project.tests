@@ -75,24 +75,32 @@ const makers = [
   "variable shop of Shop 1\n use shop.Made.create 1",  // Here it's only an override.
 ]
 
-test "whichever type an inherited factory makes, the constructor that runs is reached" (seed: u32) {
-  var rng = random.new(seed)
+// Module m, with types from T0 up. Some have an implicit `init`, and some have a `create`.
+type Family { text: Text, parents: List<List<Int>>, has_init: List<Bool>, has_factory: List<Bool> }
+
+fn random_family(edit rng: random.Rng) -> Family {
   count = 2 + rng.below(6)
   parents = List.filled_by(count, _ => List.filled_by(rng.below(3), _ => Int(rng.below(count))))
   has_init = List.filled_by(count, _ => rng.below(2) == 0)
   has_factory = List.filled_by(count, _ => rng.below(3) == 0)
 
-  var types = "module m m.c\n"
+  var text = "module m m.c\n"
   for at in 0..count {
-    types.add(" type T{at} 1\n")
-    if rng.below(2) == 0 { types.add("  dotted\n") }
-    for parent in parents[at] { types.add("  extends T{parent} 1\n") }
-    if has_init[at] { types.add("  function init 2\n   implicit\n") }
-    if has_factory[at] { types.add("  function create 3\n") }
+    text.add(" type T{at} 1\n")
+    if rng.below(2) == 0 { text.add("  dotted\n") }
+    for parent in parents[at] { text.add("  extends T{parent} 1\n") }
+    if has_init[at] { text.add("  function init 2\n   implicit\n") }
+    if has_factory[at] { text.add("  function create 3\n") }
   }
 
+  Family { text, parents, has_init, has_factory }
+}
+
+test "whichever type an inherited factory makes, the constructor that runs is reached" (seed: u32) {
+  var rng = random.new(seed)
+  Family { text, parents, has_init, has_factory } = random_family(edit rng)
   maker = makers[each(0..makers.size)]
-  for made in 0..count {
+  for made in 0..parents.size {
     if has_factory[made] or type_that_runs(edit rng, parents, has_factory, made) is none {
       continue
     }
@@ -109,7 +117,18 @@ test "whichever type an inherited factory makes, the constructor that runs is re
         import T{made} from m as Made 1
        {maker}
       """
-    expect not unreached_names(types + app).has("m.T{owner}.init")
+    expect not unreached_names(text + app).has("m.T{owner}.init")
+  }
+}
+
+test "whichever type is an entry point, the constructor that runs is reached" (seed: u32) {
+  var rng = random.new(seed)
+  Family { text, parents, has_init, .. } = random_family(edit rng)
+  entry = each("  entry\n", "  scope\n   entry\n")
+  for start in 0..parents.size {
+    owner = type_that_runs(edit rng, parents, has_init, start) else continue
+    heading = " type T{start} 1\n"
+    expect not unreached_names(text.replace(heading, heading + entry)).has("m.T{owner}.init")
   }
 }
 
