@@ -22,8 +22,9 @@
 10. Looking through parents always ends, and never finds a name through a type that hides it.
 11. Hiding never takes away the row of something that the listing defines.
 12. The rows that show and the count of hidden ones always add up to the tree as it's unfolded.
-13. An implicit method is never listed as unreached if a type that has or inherits it is named by
-    reached code before a name that it only inherits, other than in an `extends`.
+13. An implicit method is never listed as unreached if a type that has or inherits it is an entry
+    point, or is named by reached code before a name that it only inherits, other than in an
+    `extends`.
 
 ## Other rules
 Names:

@@ -90,7 +90,8 @@ To list `self` or `this`, give each method a variable of its own type:
   so may a name with no dot that's found in a type which isn't `dotted`. Those candidates are marked
   `override`. `Cart.__init__`, written on the type itself, has none, so list `super()` that way.
 - **Implicit methods.** Each use that may mean a type, but for an `extends`, is followed by a use of
-  each implicit method that the type has or inherits, marked `implicit`.
+  each implicit method that the type has or inherits, marked `implicit`. A type that's an entry point
+  reaches them too, with no row in either tree.
 
 Override and implicit rows count like any others, and `*` unfolds them.
 
@@ -185,7 +186,8 @@ implicit use, could still lose a caller or put a live function on the unreached 
   tested, and so is which row is selected afterward.
 - **Unreached functions.** A function is listed exactly when no entry point leads to it. Reached code
   leads to all that its uses may mean, the definition around it, the types in it and the modules that
-  it imports.
+  it imports. An entry point also leads to the implicit methods that were found for it. Finding them
+  is only tested.
 - **Recursion.** A row counts as recursion exactly when its definition is already on its path from
   the top row, unless it's an import. Asking that one row to unfold does nothing, and any other that
   has rows to show unfolds when it's asked to. Unfolding always ends, even with `*`. Which rows `*`

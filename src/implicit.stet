@@ -1,4 +1,4 @@
-// The methods that a use of a type calls without naming them.
+// The methods that a use of a type, or an entry point, calls without naming them.
 part of resolver
 
 // Returns the names of the implicit methods that each type defines.
@@ -30,6 +30,19 @@ fn Resolver.parts_and_implicit_uses(edit self, methods: Methods, use: Use) -> Li
   }
 
   all
+}
+
+// Returns the implicit methods of each type that's an entry point.
+fn Resolver.entry_methods(edit self) -> List<DefinitionId> {
+  var methods = List<DefinitionId>()
+  for at in 0..@listing.definitions.size {
+    Definition { is_entry, location, .. } = @listing.definitions[at]
+    if is_entry {
+      methods.extend(@implicit_methods(Meaning { found: [DefinitionId(at)] }, location))
+    }
+  }
+
+  methods
 }
 
 // Returns those that any type among the candidates has or inherits, in the listing's order.

@@ -69,18 +69,19 @@ spec fn is_code_of(listing: Listing, scope: ScopeId, owner: DefinitionId) -> Boo
   listing.scopes.get(Int(scope))?.owner == owner
 }
 
-spec fn is_entry(listing: Listing, id: DefinitionId) -> Bool {
-  listing.definitions.get(Int(id))?.is_entry == true
+// Whether `id` is an entry point, or an implicit method of one.
+spec fn is_start(resolved: Resolved, id: DefinitionId) -> Bool {
+  resolved.listing.definitions.get(Int(id))?.is_entry == true or resolved.entry_methods.has(id)
 }
 
-// Whether `live` has every entry point, and all that its members may call or load.
+// Whether `live` has every start, and all that its members may call or load.
 spec fn is_closed(resolved: Resolved, live: Set<DefinitionId>) -> Bool {
   every to: DefinitionId {
     is_led_to = any from in live {
       may_call(resolved, from, to) or loads(resolved.listing, from, to)
     }
 
-    if is_entry(resolved.listing, to) or is_led_to { live.has(to) }
+    if is_start(resolved, to) or is_led_to { live.has(to) }
   }
 }
 
@@ -127,7 +128,7 @@ fn reached(resolved: Resolved) -> Set<DefinitionId> {
   }
 
   successors = with_uses(resolved, loaded_by_each(resolved.listing))
-  found = search(resolved, entries(resolved.listing), successors)
+  found = search(resolved, entries(resolved), successors)
   live = definitions_among(found.keys())
   prove every from: DefinitionId, to: DefinitionId {
     if live.has(from) and may_call(resolved, from, to) { live.has(to) }
@@ -189,14 +190,15 @@ fn steps_from(resolved: Resolved, successors: Successors, from: Target) -> List<
   }
 }
 
-fn entries(listing: Listing) -> List<Target> {
-  claim every target in result { target is :definition(id) and is_entry(listing, id) }
-  claim every at, definition in listing.definitions {
+fn entries(resolved: Resolved) -> List<Target> {
+  claim every target in result { target is :definition(id) and is_start(resolved, id) }
+  claim every id in resolved.entry_methods { result.has(:definition(id)) }
+  claim every at, definition in resolved.listing.definitions {
     if definition.is_entry { result.has(:definition(DefinitionId(at))) }
   }
 
-  var entries = List<Target>()
-  for at, definition in listing.definitions {
+  var entries = resolved.entry_methods.map(id => Target.definition(id))
+  for at, definition in resolved.listing.definitions {
     if definition.is_entry { entries.push(:definition(DefinitionId(at))) }
   }
 

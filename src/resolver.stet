@@ -35,6 +35,9 @@ pub type Resolved {
 
   // For each `import NAME from`, those that it brings in itself. Other imports have none.
   pub readonly brought_in: List<List<DefinitionId>>,
+
+  // The implicit methods of the types that are entry points. No use stands for these calls.
+  pub readonly entry_methods: List<DefinitionId>,
 }
   claim @methods.indexes(@listing)
 
@@ -262,6 +265,7 @@ pub fn resolve(listing: Listing) -> Resolved {
 
   imported = listing.imports.map(each => resolver.import_candidates(each))
   brought_in = listing.imports.map(each => resolver.brought_in(each))
+  entry_methods = resolver.entry_methods()
   Resolved {
     listing: Listing { ..resolver.listing, uses },
     methods,
@@ -269,6 +273,7 @@ pub fn resolve(listing: Listing) -> Resolved {
     meanings,
     imported,
     brought_in,
+    entry_methods,
   }
 }
 

@@ -31,7 +31,7 @@ proof fn is_least(
   }
 
   require every at, target in order {
-    (target is :definition(id) and is_entry(resolved.listing, id))
+    (target is :definition(id) and is_start(resolved, id))
       or any earlier in 0..at { is_step(resolved, successors, order[earlier], target) }
   }
 
