@@ -123,23 +123,29 @@ pub fn random_types(seed: u32) -> Program {
   program
 }
 
-// Adds a line, and some random ones inside it if it opens a scope.
-fn Program.grow(edit self, edit rng: random.Rng, scope: Str, statement: Statement) {
-  (id, depth) = (@lines.size + 1, scope.count("/") + 1)
+// Adds a line, and returns it.
+fn Program.add(edit self, scope: Str, statement: Statement, type_name: Text? = none) -> Line {
+  id = @lines.size + 1
   number = 1 + id * 2 / 3
-  var line = Line { id, location: "{scope.cut('/').0}.src:{number}", scope, statement }
-  var text = written(statement, number)
-  if statement is :define("variable", name) and rng.below(6) > 0 {
-    type_name = random_type_name(edit rng)
-    text = "variable {name} of {type_name} {number}"
-    line.type_name = type_name
+  line = Line { id, location: "{scope.cut('/').0}.src:{number}", scope, statement, type_name }
+  text = if statement is :define(_, name) and type_name is some(held) {
+    "variable {name} of {held} {number}"
+  } else {
+    written(statement, number)
   }
 
-  @text.add("{"  ".repeat(depth)}{text}\n")
+  @text.add("{"  ".repeat(scope.count("/") + 1)}{text}\n")
   @lines.push(line)
-  :define(kind, _) = statement else return
-  @definitions.push(line.defined())
-  if kind == "variable" or depth > 3 { return }
+  if statement is :define(_, _) { @definitions.push(line.defined()) }
+  line
+}
+
+// Adds a line, and some random ones inside it if it opens a scope.
+fn Program.grow(edit self, edit rng: random.Rng, scope: Str, statement: Statement) {
+  has_type = statement is :define("variable", _) and rng.below(6) > 0
+  line = @add(scope, statement, if has_type { random_type_name(edit rng) } else { none })
+  depth = scope.count("/") + 1
+  if statement is not :define("type" | "function", _) or depth > 3 { return }
 
   for _ in 0..rng.below(if depth == 1 { 8 } else { 4 }) {
     @grow(edit rng, line.defined(), @random_member(edit rng, line.defined()))
@@ -178,12 +184,44 @@ fn random_type_name(edit rng: random.Rng) -> Text {
   }
 }
 
+// Returns a program of nested types with few names, so that a TYPE or an `extends` often names one
+// that's inherited, or needs its own answer. No TYPE or `extends` names a variable.
+pub fn random_nesting(seed: u32) -> Program {
+  var rng = random.new(seed)
+  var program = Program { text: "module a a.src\n", modules: Set.of(["a"]), definitions: ["a"] }
+  for name in type_names[..3] { program.nest(edit rng, "a", name) }
+  program
+}
+
+fn Program.nest(edit self, edit rng: random.Rng, scope: Str, name: Str) {
+  body = @add(scope, :define("type", name)).defined()
+  if rng.below(6) == 0 { _ = @add(body, :dotted) }
+  if rng.below(12) == 0 {
+    _ = @add(body, :import_member("a", type_names[rng.below(3)], "B"))
+  }
+
+  for _ in 0..(1 + rng.below(4)) / 2 { _ = @add(body, :extends(random_path(edit rng))) }
+  if rng.below(2) == 0 { _ = @add(body, :define("function", "f")) }
+  if rng.below(3) == 0 {
+    variable = "v{@lines.size}"
+    _ = @add(body, :define("variable", variable), random_path(edit rng))
+    _ = @add(body, :use("{variable}.f"))
+  }
+
+  for _ in 0..rng.below(3 - scope.count("/")) { @nest(edit rng, body, type_names[rng.below(3)]) }
+}
+
+fn random_path(edit rng: random.Rng) -> Text {
+  List.filled_by([1, 1, 1, 2, 2, 3][rng.below(6)], _ => type_names[rng.below(3)]).join(".")
+}
+
 // The test that calls this runs once for each kind of random program.
 pub fn each_program(seed: u32) -> Program {
-  match each(0..3) {
+  match each(0..4) {
     0 => random_program(seed)
     1 => random_imports(seed)
-    else => random_types(seed)
+    2 => random_types(seed)
+    else => random_nesting(seed)
   }
 }
 
@@ -227,6 +265,11 @@ fn renaming(name: Str, alias: Str) -> Text {
 
 // Returns the meaning of what a line defines.
 pub fn Line.defined(self) -> Text { "{@scope}/{@id}" }
+
+// Returns the scope that a line's name is looked up from.
+fn Line.start(self) -> Str {
+  if @statement is :extends(_) { @scope.cut_last('/').0 } else { @scope }
+}
 
 // A meaning is the path of the scope that a definition opens, or would open, or else ?NAME for an
 // external. Each pair says that a name, written as "SCOPE NAME", has that meaning.
@@ -317,21 +360,102 @@ pub fn Meant.basis(self, candidate: Str) -> Text {
 }
 
 // What names are resolved with. Each of `parents` is a type and one of its parents, and `types`
-// has all that each variable's TYPE may mean.
-data World { facts: Facts, parents: List<(Text, Text)> = [], types: Map<Text, List<Text>> = Map() }
+// has all that each variable's TYPE may mean. `given_up` has each `extends` that isn't found
+// because its own answer would change it.
+data World {
+  facts: Facts,
+  parents: List<(Text, Text)> = [],
+  types: Map<Text, List<Text>> = Map(),
+  given_up: List<Line> = [],
+  has_overrides: Bool = false,
+}
 
-// `plain` knows nothing of types, which is how their own names are resolved.
-fn Program.with_types(self, plain: World) -> World {
-  var world = copy plain
-  for line in @lines {
-    if line.type_name is some(name) {
-      world.types[line.defined()] = @meant(plain, line, name).candidates
+// Returns what a TYPE or an `extends` is resolved with: parents, but no typed variables or
+// overrides.
+fn Program.type_world(self) -> World {
+  var start = World { facts: @facts(@external_imports()) }
+  loop {
+    var world = copy start, answers = Map<Line, Set<Text>>()
+    var open = @lines.filter(line => line.statement is :extends(_) and not world.given_up.has(line))
+    while not open.is_empty() {
+      // A line is ready if it needs no other, or only those that need it in turn.
+      needs = @needs(world, open)
+      ready = open.filter(line => needs[line].keys().all(other => needs[other].has(line)))
+      for line in ready { answers[line] = @parents_from(world, line) }
+      for line in ready {
+        for parent in answers[line] { world.parents.push((line.scope, parent)) }
+      }
+
+      open.retain(line => not ready.has(line))
     }
 
-    if line.statement is :extends(name) {
-      for parent in @meant(plain, line, name).candidates {
-        if @kind(parent) == "type" { world.parents.push((line.scope, parent)) }
-      }
+    changed = answers.keys().filter(line => @parents_from(world, line) != answers[line])
+    if changed.is_empty() { return world }
+    start.given_up.extend(changed)
+  }
+}
+
+fn Program.parents_from(self, world: World, line: Line) -> Set<Text> {
+  :extends(name) = line.statement else panic("it's an extends")
+  found = @found(world, line.start(), name, with_overrides: false)
+  Set.of(found.filter(meaning => @kind(meaning) == "type"))
+}
+
+// Returns the open lines whose answers each of them needs, directly or through others.
+fn Program.needs(self, world: World, open: [Line]) -> Map<Line, Set<Line>> {
+  var needs = Map.of(open, line => {
+    :extends(name) = line.statement else panic("it's an extends")
+    asked = @asked_for_parents(world, line.start(), name)
+    (line, Set.of(open.filter(other => asked.has(other.scope))))
+  })
+
+  for middle in open {
+    for line in open {
+      if needs[line].has(middle) { needs[line] = needs[line].union(needs[middle]) }
+    }
+  }
+
+  needs
+}
+
+// Returns the scopes whose parents matter in looking up a name.
+fn Program.asked_for_parents(self, world: World, scope: Str, name: Str) -> List<Text> {
+  if name.cut_last('.') is (front, some(last)) {
+    owners = @found(world, scope, front, with_overrides: false)
+    return @asked_for_parents(world, scope, front)
+      + owners.flat_map(owner => world.lacking(owner, last))
+  }
+
+  var asked = List<Text>()
+  path = scope.split('/').list()
+  for depth in reverse 1..=path.size {
+    around = path[..depth].join("/")
+    if not @is_dotted(around) {
+      asked.extend(world.lacking(around, name))
+      if not world.members(around, name).is_empty() { break }
+    } else if around == scope and not meanings(world.facts, around, name).is_empty() {
+      break
+    }
+  }
+
+  asked
+}
+
+// Returns a scope and its ancestors, as far as those that have a name.
+fn World.lacking(self, scope: Str, name: Str, route: [Text] = []) -> List<Text> {
+  if not meanings(@facts, scope, name).is_empty() or route.has(scope) { return [] }
+
+  List.filled(1, Text(scope)) + @parents
+    .filter(pair => pair.0 == scope)
+    .flat_map(pair => @lacking(pair.1, name, route + [pair.0]))
+}
+
+// Returns what a use is resolved with.
+fn Program.use_world(self, type_world: World) -> World {
+  var world = World { ..type_world, has_overrides: true }
+  for line in @lines {
+    if line.type_name is some(name) {
+      world.types[line.defined()] = @meant(type_world, line, name).candidates
     }
   }
 
@@ -364,15 +488,15 @@ fn World.on_object(self, scope: Str, name: Str, with_overrides: Bool) -> List<Te
 
 // Returns each definition, import and use, with the leading parts and implicit uses that they add.
 pub fn Program.names(self) -> List<Meant> {
-  plain = World { facts: @facts(@external_imports()) }
-  world = @with_types(plain)
+  type_world = @type_world()
+  world = @use_world(type_world)
   @lines.flat_map(line => match line.statement {
     :entry | :dotted | :implicit => List<Meant>()
     :define(_, name) => [Meant { line, name, candidates: [line.defined()] }]
     :import_all(name) if @modules.has(name) => [Meant { line, name, candidates: [name] }]
     :import_all(name) => [Meant { line, name, candidates: ["?{name}"] }]
-    :import_module(_, name) | :import_member(_, _, name) => [@meant(plain, line, name)]
-    :extends(name) => @leading_uses(plain, line, name) + [@meant(plain, line, name)]
+    :import_module(_, name) | :import_member(_, _, name) => [@meant(type_world, line, name)]
+    :extends(name) => @leading_uses(type_world, line, name) + [@meant(type_world, line, name)]
     :use(name) => (@leading_uses(world, line, name) + [@meant(world, line, name)]).flat_map(
       use => List.filled(1, use) + @implicit_uses(world, use)
     )
@@ -412,9 +536,12 @@ pub fn Program.uses(self) -> List<Meant> {
 }
 
 fn Program.meant(self, world: World, line: Line, name: Str) -> Meant {
-  scope = if line.statement is :extends(_) { line.scope.cut_last('/').0 } else { line.scope[..] }
-  found = @found(world, scope, name, with_overrides: false)
-  sure = Set.of(@found(world, scope, name, with_overrides: true)).keys()
+  if world.given_up.has(line) and line.statement == :extends(name) {
+    return Meant { line, name, candidates: [] }
+  }
+
+  found = @found(world, line.start(), name, with_overrides: false)
+  sure = Set.of(@found(world, line.start(), name, with_overrides: world.has_overrides)).keys()
   overrides = sure.filter(meaning => not found.has(meaning))
   guesses = @methods_to_guess(world, line, name).filter(method => not sure.has(method))
   Meant { line, name, candidates: (sure + guesses).sorted(), overrides, guesses }
@@ -501,7 +628,7 @@ pub fn Program.owner(self, scope: Str) -> Text {
 pub fn Program.unreached(self) -> List<Text> {
   var reached = Set<Text>(), known = -1
   uses = @uses()
-  world = @with_types(World { facts: @facts(@external_imports()) })
+  world = @type_world()
   for line in @lines.filter(each => each.statement is :entry) {
     start = Meant { line, name: "", candidates: [@owner(line.scope)] }
     for use in @implicit_uses(world, start) { reached.extend(use.candidates) }
@@ -590,7 +717,7 @@ test "the random types have the cases that are easy to get wrong" {
   var seen = Set<Text>()
   for seed in 0..100 {
     program = random_types(u32(seed))
-    parents = program.with_types(World { facts: program.facts(program.external_imports()) }).parents
+    parents = program.type_world().parents
     if parents.any(((a, b)) => a != b and parents.has((b, a))) { seen.add("a circle") }
     for use in program.uses() {
       if use.is_implicit { seen.add("an implicit use") }
@@ -614,5 +741,35 @@ test "the random types have the cases that are easy to get wrong" {
     "overrides after 1 dots",
     "overrides after 2 dots",
     "overrides and guesses",
+  ]
+}
+
+test "the random nested types have the cases that are easy to get wrong" {
+  var seen = Set<Text>()
+  for seed in 0..40 {
+    program = random_nesting(u32(seed))
+    world = program.type_world()
+    plain = World { facts: world.facts }
+    lines = program.lines.filter(line => line.statement is :extends(_))
+    needs = program.needs(world, lines)
+    for line in lines {
+      (before, after) = (program.parents_from(plain, line), program.parents_from(world, line))
+      if world.given_up.has(line) {
+        seen.add("one that its own answer would change")
+      } else if needs[line].has(line) and not after.is_empty() {
+        seen.add("one that's found in a circle")
+      } else if not after.has_all(before) {
+        seen.add("a hidden type")
+      } else if after != before {
+        seen.add("an inherited type")
+      }
+    }
+  }
+
+  expect seen.keys().sorted() == [
+    "a hidden type",
+    "an inherited type",
+    "one that its own answer would change",
+    "one that's found in a circle",
   ]
 }

@@ -204,6 +204,30 @@ test "an imported name means all that it does in the module that it's from" (see
   }
 }
 
+// Returns what's found for one more use, which is written after all of the others.
+fn found_by(listing: Listing, name: Str, scope: ScopeId) -> List<DefinitionId> {
+  use = Use { name, scope, location: listing.definitions[0].location }
+  meanings = resolve(Listing { ..listing, uses: listing.uses + [use] }).meanings.items
+  meanings[meanings.size - 1].found
+}
+
+test "a TYPE or an extends never means anything but what a use in its place does" (seed: u32) {
+  listing = parser.parse(model.random_nesting(seed).text)
+  for id, type_name in listing.variable_types {
+    Definition { name, scope: some(scope), .. } =
+      listing.definitions[id] else panic("it has a scope")
+    expect found_by(listing, "{name}.f", scope) == found_by(listing, "{type_name}.f", scope)
+  }
+
+  resolved = resolve(listing)
+  for id: UseId, use in resolved.listing.uses {
+    found = resolved.meanings[id].found
+    if use.role is :extends(around) and not found.is_empty() {
+      expect found == found_by(listing, use.name, around)
+    }
+  }
+}
+
 test "every use has the candidates that the model gives it" (seed: u32) {
   program = model.each_program(seed)
   resolved = resolve(parser.parse(program.text))
