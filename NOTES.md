@@ -8,7 +8,8 @@
   doesn't. A TYPE isn't a use and makes no object, so it isn't taken as code in rule 13.
 
 ## Rules that must always hold
-1. A name takes me to the definition in the nearest scope that it can see, never to one that's hidden.
+1. A name takes me to the definition in the nearest scope that it can see, never to one that's hidden,
+   even by an inherited one. That goes for a use, a TYPE and an `extends`.
 2. If a use could mean several things, I see all of them.
 3. No caller is missing: every use that may mean a function, even by a guess, shows among its callers.
 4. A function that an entry point may reach, even by a guess, is never listed as unreached, and every
@@ -48,8 +49,10 @@ Names:
   overridden, and otherwise red if any isn't found.
 
 Types:
-- An `extends` sees what a use written beside its type would, but for inherited names. So a nested
-  type can extend its neighbor in a `dotted` type.
+- An `extends` sees what a use written beside its type would. So a nested type can extend its
+  neighbor in a `dotted` type.
+- An `extends` that isn't found because its own answer would change it has no guesses either. Its
+  leading parts are still uses, and an `extends` that only waits for it is looked up as usual.
 - A use that's directly in a `dotted` type sees the type's own names, with no overrides, and doesn't
   see those that it inherits.
 - Any name is inherited, hides and overrides: a variable, a nested type or an import too.

@@ -149,8 +149,15 @@ that scope has the name more than once, each is a candidate. As in Python, no sc
 written directly in the type does.
 
 An `extends` is a use in the type's own code, but its name is looked up from the scope around the
-type. TYPE is looked up from the variable's scope, and isn't a use. Both may have dots, and neither
-is looked for through parents or typed variables. NOTES.md has the finer rules.
+type. TYPE is looked up from the variable's scope, and isn't a use. Both may have dots, and both
+find inherited names wherever a use in that scope would, in whatever order the types are listed.
+Neither has overrides, or looks through typed variables.
+
+Some `extends` lines can't be settled without their own answers, as when `R` extends `R.X`, or `P`
+extends `Q.X` and `Q` extends `P.X`. Those are looked up without the parents that they give. If one
+would then mean other types, once every parent counts, it's not found and gives no parent.
+
+NOTES.md has the finer rules.
 
 ## What's proved, and what's tested
 

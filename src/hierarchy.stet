@@ -7,7 +7,6 @@ type Parents = Map<ScopeId, List<ScopeId>>
 
 pub data Extension { child: ScopeId, parent: ScopeId }
 
-// It knows only the types that have a parent or a child.
 pub type Hierarchy {
   parents: Parents = Map(),
   children: Map<ScopeId, List<ScopeId>> = Map(),
@@ -22,23 +21,17 @@ type Family {
   mixins: Map<ScopeId, List<ScopeId>>,  // Each parent from outside, and the members that extend it.
 }
 
-pub fn Hierarchy.empty() -> Hierarchy { Hierarchy {} }
-
-pub fn Hierarchy.new(listing: Listing, extensions: [Extension]) -> Hierarchy {
+// No type has a parent yet.
+pub fn Hierarchy.new(listing: Listing) -> Hierarchy {
   var hierarchy = Hierarchy {}
-  for each in extensions {
-    hierarchy.parents.get_or_insert(each.child, []).push(each.parent)
-    hierarchy.children.get_or_insert(each.parent, []).push(each.child)
-  }
-
   for definition in listing.definitions {
-    if definition.scope is some(scope) and hierarchy.knows(scope) {
+    if definition.scope is some(scope) and listing.is_body_of(:type, scope) {
       hierarchy.holders.get_or_insert(definition.name, Set()).add(scope)
     }
   }
 
   for each in listing.imports {
-    if hierarchy.knows(each.scope) and each.imported is not :every_member {
+    if listing.is_body_of(:type, each.scope) and each.imported is not :every_member {
       hierarchy.holders.get_or_insert(each.written_name(), Set()).add(each.scope)
     }
   }
@@ -46,7 +39,16 @@ pub fn Hierarchy.new(listing: Listing, extensions: [Extension]) -> Hierarchy {
   hierarchy
 }
 
-fn Hierarchy.knows(self, body: ScopeId) -> Bool { @parents.has(body) or @children.has(body) }
+pub fn Hierarchy.add(edit self, extensions: [Extension]) {
+  for each in extensions {
+    @parents.get_or_insert(each.child, []).push(each.parent)
+    @children.get_or_insert(each.parent, []).push(each.child)
+  }
+
+  @families = Map()
+}
+
+pub fn Hierarchy.forget_parents(edit self) { self = Hierarchy { holders: @holders } }
 
 pub fn Hierarchy.parents_of(self, body: ScopeId) -> [ScopeId] { @parents.get(body) else [] }
 pub fn Hierarchy.children_of(self, body: ScopeId) -> [ScopeId] { @children.get(body) else [] }
@@ -78,6 +80,21 @@ pub fn Hierarchy.sources(
   name: Str,
 ) -> List<ScopeId> {
   nearest_holders(@parents, starts, body => @holds(wildcards, body, name))
+}
+
+// Returns the types whose parents `sources` looks at, which don't have the name themselves.
+pub fn Hierarchy.looked_through(
+  self,
+  wildcards: Wildcards,
+  body: ScopeId,
+  name: Str,
+) -> List<ScopeId> {
+  if @holds(wildcards, body, name) { return [] }
+  graph
+    .reachable([body], each => {
+      @parents_of(each).filter(parent => not @holds(wildcards, parent, name))
+    })
+    .keys()
 }
 
 // Whether a search goes on from `child` to `parent`. It doesn't if the child holds the name.

@@ -13,7 +13,8 @@ test "a family's sources are those of each descendant in turn" (seed: u32) {
   })
 
   wildcards = Wildcards.new(listing)
-  var hierarchy = Hierarchy.new(listing, extensions)
+  var hierarchy = Hierarchy.new(listing)
+  hierarchy.add(extensions)
   for body in bodies {
     var family = Set.of([body])
     for _ in bodies {

@@ -17,7 +17,7 @@ fn implicit_names(listing: Listing) -> Map<ScopeId, List<Text>> {
 fn Resolver.parts_and_implicit_uses(edit self, methods: Methods, use: Use) -> List<(Use, Meaning)> {
   claim are_parts(old @listing, use, result)
 
-  parts = @parts(methods, use)
+  parts = @parts(methods, use, with_overrides: true)
   if @implicit_names.is_empty() { return parts }
 
   var all = List<(Use, Meaning)>()

@@ -6,18 +6,19 @@ part of resolver
 data Contents { types: List<ScopeId>, is_open: Bool }
 
 // Works out each type's parents and each variable's types, and returns the parts of each `extends`.
-// What it learns is kept aside until the end, so it plays no part in resolving these names.
+// The variables' types are kept aside until the end, so none of these names looks through one.
 fn Resolver.link_types(edit self, methods: Methods) -> Map<Use, List<(Use, Meaning)>> {
   claim every use, parts in result { are_parts(old @listing, use, parts) }
 
   spec written = @listing
-  var parents = Map<Use, List<(Use, Meaning)>>(), extensions = List<Extension>()
-  for use in @listing.uses.filter(each => each.role is :extends(_)) {
+  lines = @listing.uses.filter(each => each.role is :extends(_))
+  given_up = @link_parents(lines)
+  var parents = Map<Use, List<(Use, Meaning)>>()
+  for use in lines {
     spec before = @listing
-    parts = @parts(methods, use)
+    var parts = @parts(methods, use, with_overrides: false)
     proof externals_change_no_parts(written, before, use, parts)
-    types = types_among(@listing, parts[parts.size - 1].1.found)
-    extensions.extend(types.map(parent => Extension { child: use.scope, parent }))
+    if given_up.has(use) { parts[parts.size - 1].1 = Meaning { found: [] } }
     parents[use] = parts
   }
 
@@ -27,14 +28,13 @@ fn Resolver.link_types(edit self, methods: Methods) -> Map<Use, List<(Use, Meani
   }
 
   @contents = contents
-  @hierarchy = Hierarchy.new(@listing, extensions)
   parents
 }
 
 fn Resolver.contents_of(edit self, methods: Methods, id: DefinitionId, type_name: Str) -> Contents {
   scope = @listing.definitions[id].scope else panic("a variable is in a scope")
   location = @listing.definitions[id].location
-  parts = @parts(methods, Use { name: type_name, scope, location })
+  parts = @parts(methods, Use { name: type_name, scope, location }, with_overrides: false)
   meaning = parts[parts.size - 1].1
   types = types_among(@listing, meaning.found)
   is_open = types.is_empty() or types.size < meaning.found.size or meaning.guessed_name is not none

@@ -76,6 +76,11 @@ pub fn Listing.is_method(self, id: DefinitionId) -> Bool {
     and @definitions[outer].kind is :type
 }
 
+pub fn Listing.is_body_of(self, kind: Kind, scope: ScopeId) -> Bool {
+  owner = @definitions[@scopes[scope].owner]
+  owner.kind == kind and owner.body == scope
+}
+
 pub fn Listing.module_body(self, name: Str) -> ScopeId? {
   @definitions[try @modules.get(name)].body
 }

@@ -77,12 +77,12 @@ fn Parser.read_line(edit self, bytes: [u8]) {
 }
 
 fn Parser.read_dotted(edit self, scope: ScopeId) {
-  if not @is_body_of(:type, scope) { fail Problem.outside_type }
+  if not @listing.is_body_of(:type, scope) { fail Problem.outside_type }
   @listing.scopes[scope].is_dotted = true
 }
 
 fn Parser.read_extends(edit self, words: [Str], around: OpenScope) {
-  if not @is_body_of(:type, around.id) { fail Problem.stray_extends }
+  if not @listing.is_body_of(:type, around.id) { fail Problem.stray_extends }
 
   outer = @listing.scopes[around.id].parent else panic("a type is in a scope")
   @listing.uses.push(Use { ..parse_use(words, around), role: :extends(outer) })
@@ -90,14 +90,9 @@ fn Parser.read_extends(edit self, words: [Str], around: OpenScope) {
 }
 
 fn Parser.read_implicit(edit self, scope: ScopeId) {
-  is_in_type = @listing.scopes[scope].parent is some(outer) and @is_body_of(:type, outer)
-  if not is_in_type or not @is_body_of(:function, scope) { fail Problem.stray_implicit }
+  is_in_type = @listing.scopes[scope].parent is some(outer) and @listing.is_body_of(:type, outer)
+  if not is_in_type or not @listing.is_body_of(:function, scope) { fail Problem.stray_implicit }
   @listing.definitions[@listing.scopes[scope].owner].is_implicit = true
-}
-
-fn Parser.is_body_of(self, kind: Kind, scope: ScopeId) -> Bool {
-  owner = @listing.definitions[@listing.scopes[scope].owner]
-  owner.kind == kind and owner.body == scope
 }
 
 // Closes the scopes that end before a line with this indent, and returns the one that it's in.

@@ -6,7 +6,7 @@ import ./overrides { GroupId, Overrides }
 import ./scopes { Scopes }
 import ./wildcards { Wildcards }
 
-part dots, implicit, inheritance, proofs/resolver
+part dots, implicit, inheritance, parents, proofs/resolver
 
 // What a use may mean: the definitions that were found, in the listing's order, the others that
 // override those, and as guesses the other methods of `guessed_name`. Those are kept only as a
@@ -118,7 +118,7 @@ type Resolver {
   wildcards: Wildcards,
   imports: Map<ScopeId, ScopeImports> = Map(),
   externals: Map<Text, DefinitionId> = Map(),
-  hierarchy: Hierarchy = Hierarchy.empty(),
+  hierarchy: Hierarchy,
   contents: Map<DefinitionId, Contents> = Map(),  // for each variable that has a TYPE
   overrides: Overrides = Overrides.new(),
   answers: Map<Question, Members> = Map(),
@@ -238,6 +238,7 @@ pub fn resolve(listing: Listing) -> Resolved {
     listing,
     scopes: Scopes.new(listing),
     wildcards: Wildcards.new(listing),
+    hierarchy: Hierarchy.new(listing),
     implicit_names: implicit_names(listing),
   }
 
@@ -430,7 +431,12 @@ spec fn Resolver.are_nearest(self, start: ScopeId, name: Str, ids: [DefinitionId
 }
 
 // Returns each leading part of a use that's a use of its own, and then the whole.
-fn Resolver.parts(edit self, methods: Methods, use: Use) -> List<(Use, Meaning)> {
+fn Resolver.parts(
+  edit self,
+  methods: Methods,
+  use: Use,
+  with_overrides: Bool,
+) -> List<(Use, Meaning)> {
   claim result.last() is some(whole) and whole.0 == use
   claim every part in result {
     is_part_of(part.0, use) and obeys_scopes(old @listing, part.0, part.1)
@@ -440,7 +446,10 @@ fn Resolver.parts(edit self, methods: Methods, use: Use) -> List<(Use, Meaning)>
   var end = use.name.find_or_end('.'), parts = List<(Use, Meaning)>()
   var meaning = Meaning { found: @look_up(use.start(), use.name[..end]) }
   proof nearest_obeys_scopes(self, written, Use { ..use, name: use.name[..end] }, meaning.found)
-  meaning.overrides = @overrides_of_plain_name(use.start(), use.name[..end], use.location)
+  if with_overrides {
+    meaning.overrides = @overrides_of_plain_name(use.start(), use.name[..end], use.location)
+  }
+
   while end < use.name.size {
     invariant 0 <= end <= use.name.size and (end == use.name.size or use.name[end] == '.')
     invariant obeys_scopes(written, Use { ..use, name: use.name[..end] }, meaning)

@@ -124,7 +124,7 @@ test "a module passes on a name that it imports from one that lacks it" {
   expect links(text + library) == ["lib.gone", "lib.gone"]
 }
 
-test "a parent is looked up around its type, and never through another parent" {
+test "a parent is looked up around its type, and through other parents" {
   text = """
     module m m.py
       type Base 1
@@ -136,7 +136,71 @@ test "a parent is looked up around its type, and never through another parent" {
           extends Sub.Inner 4
         use Inner 5
     """
-  expect links(text) == ["m.Base", "", "", "m.Base.Inner"]
+  expect links(text) == ["m.Base", "m.Base.Inner", "m.Sub", "m.Base.Inner", "m.Base.Inner"]
+}
+
+test "a TYPE or an extends gets no overrides, and doesn't look through a typed variable" {
+  text = """
+    module m m.py
+      type Base 1
+        type Node 2
+          function f 3
+        type Leaf 4
+          extends Node 4
+          extends base.Node 4
+        variable node of Node 5
+        variable other of base.Node 6
+      type Sub 7
+        extends Base 7
+        type Node 8
+          function f 9
+      variable base of Base 10
+      use base.node.f 11
+      use base.other.f 12
+    """
+  expect links(text) == [
+    "m.Base.Node",
+    "m.base",
+    "",
+    "m.Base",
+    "m.base",
+    "m.Base.node",
+    "m.Base.Node.f",
+    "m.base",
+    "m.Base.other",
+    "m.Base.Node.f m.Sub.Node.f",
+  ]
+}
+
+test "an extends that needs its own answer is found, unless that would change it" {
+  // Inner's parent is looked for among what Outer inherits from Inner. Leaf only waits for it.
+  (member, expected) = each(("Other", "m.Base"), ("Base", ""))
+  text = """
+    module m m.py
+      type Base 1
+        type {member} 2
+      type Outer 3
+        extends Outer.Inner 3
+        type Inner 4
+          extends Base 4
+        type Leaf 5
+          extends Base 5
+    """
+  expect links(text) == ["m.Outer.Inner", expected, "m.Base"]
+}
+
+test "an extends that needs its own answer sees the parents that other lines give" {
+  text = """
+    module m m.py
+      type Sub 1
+        extends Sub.Mixin 1
+        extends Base 1
+        use f 2
+      type Base 3
+        type Mixin 4
+          function f 5
+    """
+  expect links(text) == ["m.Sub", "m.Base.Mixin", "m.Base", "m.Base.Mixin.f"]
 }
 
 test "what a type imports is inherited, and hides what its parents have" {

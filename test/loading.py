@@ -1,5 +1,5 @@
 #!/usr/bin/env python3
-"""Checks that a large listing loads quickly, with many imports, guesses or overrides."""
+"""Checks that a large listing loads quickly, with many imports, guesses, overrides or parents."""
 import fcntl
 import os
 import pty
@@ -84,6 +84,23 @@ def overriding_listing():
     return "\n".join(lines + [" use T0.run 9"])
 
 
+def waiting_listing():
+    """Returns 100,000 types, each of whose parent is known only once the next one's is."""
+    count = 100_000
+    lines = ["module m m.c", " type Root 1", "  import Root from m as Next 1"]
+    for n in range(count):
+        lines += [f" type T{n} 2", f"  extends T{n + 1}.Next 2"]
+
+    return "\n".join(lines + [f" type T{count} 3", "  extends Root 3"])
+
+
+def circular_listing():
+    """Returns 100,000 types, whose parents all need each other."""
+    count = 100_000
+    types = [f" type T{n} 1\n  extends T{(n + 1) % count}.Next 1" for n in range(count)]
+    return "\n".join(["module m m.c"] + types)
+
+
 def check_loads(name, text, summary=b"(0 ambiguous, 0 not found)"):
     with open("large.xref", "w") as file:
         file.write(text)
@@ -116,3 +133,5 @@ for shape, imports_of in SHAPES.items():
 
 check_loads("guesses", guessing_listing(), b"(600,001 ambiguous, 240,000 not found)")
 check_loads("overrides", overriding_listing(), b"(720,000 ambiguous, 0 not found)")
+check_loads("parents in a chain", waiting_listing(), b"200,001 (0 ambiguous, 0 not found)")
+check_loads("parents in a circle", circular_listing(), b"(0 ambiguous, 100,000 not found)")
