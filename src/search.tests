@@ -33,3 +33,19 @@ test "nothing typed finds everything, and letters out of place find nothing" {
   expect find("").size == 7
   expect find("ttl").is_empty()
 }
+
+test "with a dot, a start is at the beginning of any name in the path" {
+  listing = parser.parse("""
+    module minicart m.src
+      function add 1
+    module cart m.src
+      variable address 2
+      function add_all 3
+    module shop m.src
+      type Cart 4
+        function add 5
+    """)
+  (typed, lines) = each(("cart.ad", "3 5 2 1"), ("cart.add", "5 3 2 1"), ("art.ad", "1 3 5 2"))
+  found = Search.new(listing).find(typed)
+  expect found.map(id => "{listing.definitions[id].location.line}").join(" ") == lines
+}
