@@ -94,7 +94,8 @@ Unreached functions:
 
 Finding and the trail:
 - Finding ignores capitals and accents. Whole names come first, then starts, then other parts, and
-  functions come first within each.
+  functions come first within each. Text with a dot is a start wherever it's found from the beginning
+  of any name in the path.
 - Enter follows a line's only link at once, even a guess or an override.
 - Only Enter makes a jump. A jump after going back replaces the stops that were ahead.
 - The trail isn't saved between runs.

@@ -34,10 +34,11 @@ pub fn Search.new(listing: Listing) -> Search {
 pub fn Search.find(self, typed: Str) -> List<DefinitionId> {
   query = text_search.fold(typed.trim())
   is_qualified = query.has('.')
+  after_dot = ".{query}"
   var by_fit = List.filled(Fit.all.size, List<DefinitionId>())
   for entry in @entries {
     found = if is_qualified {
-      qualified_fit(entry.full_name, query)
+      qualified_fit(entry.full_name, query, after_dot)
     } else {
       name_fit(entry.full_name[entry.name_start..], query)
     }
@@ -56,11 +57,10 @@ fn name_fit(name: Str, query: Str) -> Fit? {
   if name.contains(query) { :part } else { none }
 }
 
-// A query with a dot, such as cart.add, is looked for in the full name.
-fn qualified_fit(full_name: Str, query: Str) -> Fit? {
-  if full_name.strip_suffix(query) is some(front) and (front.is_empty() or front.ends_with(".")) {
-    return :whole
-  }
-
-  if full_name.contains(query) { :part } else { none }
+// A query with a dot, such as cart.add, is looked for in the full name, where it may start at any
+// name. `after_dot` is the query with a dot before it.
+fn qualified_fit(full_name: Str, query: Str, after_dot: Str) -> Fit? {
+  if not full_name.contains(query) { return none }
+  if full_name == query or full_name.ends_with(after_dot) { return :whole }
+  if full_name.starts_with(query) or full_name.contains(after_dot) { :start } else { :part }
 }
