@@ -64,3 +64,49 @@ with Session("a bundle", *bundle()) as session:
 
     # Enter says this only on the top row.
     session.press("j" * 10 + "k" * 10 + "\r", "already")
+
+
+def crowded_lines(count):
+    """Returns that many lines, which all show at once, with 100,000 functions among them."""
+    size = 100_000 // count
+    source = "\n".join("".join(f"f{n}(g{line});" for n in range(size)) for line in range(count))
+    places = [(n, line + 1) for line in range(count) for n in range(size)]
+    return source, "".join(f" function f{n} {line}\n  use g{line - 1} {line}\n" for n, line in places)
+
+
+def guesses():
+    """Returns a line whose uses may each mean any of 20,000 methods."""
+    uses = "".join(f" use x{n}.run 1\n" for n in range(300))
+    return "x0.run();", uses + "".join(f" type T{n} 2\n  function run 2\n" for n in range(20_000))
+
+
+# Each way that a line can have much more than shows, as a source and its listing.
+SHAPES = {
+    "long and crowded": bundle(),
+    "long": ("a.b(c),d;" * 500_000, "".join(f" use {'a' * size} 1\n" for size in range(1, 27))),
+    "one long word": ("a" * 5_000_000, " use a 1\n"),
+    "wide characters and tabs": ("名\té(a)" * 500_000, " use a 1\n"),
+    "crowded": ("f0()", "".join(f" use f{n} 1\n" for n in range(200_000))),
+    "one name many times": ("a();" * 200_000, " use a 1\n" * 200_000),
+    "many such lines": crowded_lines(20),
+    "many guesses": guesses(),
+}
+
+DOWN, UP, ESCAPE = "\x1b[B", "\x1b[A", "\x1b"
+
+# Each place where the line can show, and twenty keys or more for it. They follow on from each other.
+PLACES = {
+    "Find": "start" + (DOWN + UP) * 10 + "\r",
+    "a tree": "e" + "jk" * 10,
+    "the source": "\t" + "l" * 15 + "h" * 5,
+    "the trail": "t" + "jk" * 10 + ESCAPE,
+    "the unreached list": "u" + "jk" * 10 + ESCAPE,
+}
+
+for shape, (source, listing) in SHAPES.items():
+    with Session(shape, source, " function start 1\n  use start 1\n" + listing) as session:
+        session.press("", "Esc close", LOADING_SECONDS)
+        for place, keys in PLACES.items():
+            session.name = f"{shape}, in {place}"
+            session.press(keys + "?", "Backspace")
+            session.press("?", "help")

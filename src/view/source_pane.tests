@@ -1,3 +1,6 @@
+import random
+import /src/listing { FileId }
+import /src/parser
 import /src/project { Project }
 import /src/source { Source }
 import ./driver { Driver, down, left, page_down, right }
@@ -36,4 +39,46 @@ test "a module with nothing in it may have an empty file" {
   var user = Driver.with_listing("module m m.py")
   user.project = Project.new(user.project.listing(), _ => Source.of(""))
   expect not user.press("\r\tG").contains("The file ends")
+}
+
+const line_parts = [
+  "a",
+  "ab",
+  "a-b",
+  "名",
+  "e\u{301}",
+  "\u{301}\u{301}",
+  "\u{200e}",
+  "\u{200b}",
+  "👩\u{200d}💻",
+  "🇫",
+  "\u{fe0f}",
+  "\t",
+  "\x07",
+  " ",
+  "   ",
+  "(",
+  "-",
+]
+
+test "any stretch of a line shows as it would if all of the line were drawn" (seed: u32) {
+  var rng = random.new(seed)
+  text = List.filled_by(rng.below(150), _ => line_parts[rng.below(line_parts.size)]).join("")
+  listing = "module m m.c\n function a 1\n function 名 2\n"
+  uses = " use ab 1\n use a-b 1\n use 名 1\n"
+  plain = Project.new(parser.parse(listing + uses), _ => Source.of(text + "\n\n"))
+  at = Location { file: FileId(0), line: 1 }
+  runs = line_links.colored(plain, at, text)
+
+  // However often a name is listed, it looks the same.
+  project =
+    Project.new(parser.parse(listing + uses.repeat(each(1, 100))), _ => plain.sources[at.file])
+  for _ in 0..10 {
+    (columns, first_column) = (rng.below(40), rng.below(120))
+    var frame = Frame.new((columns, 1)), expected = Frame.new((columns, 1))
+    draw_lines(edit frame, project, at, first_column)
+    expected.put_row(3 - first_column, 0, runs)
+    expected.put(0, 0, "▶1 ", strong)
+    expect frame.runs() == expected.runs()
+  }
 }
