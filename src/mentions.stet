@@ -34,4 +34,16 @@ pub fn Mentions.on_line(self, at: Location) -> List<Mention> {
   entries[start..end].map(entry => entry.mention)
 }
 
+// Returns the lines that have more than `count` mentions.
+pub fn Mentions.lines_with_over(self, count: Size) -> List<Location> {
+  var lines = List<Location>()
+  for at, entries in @by_file.items {
+    for run in entries.chunks_by(entry => entry.line) {
+      if run.size > count { lines.push(Location { file: FileId(at), line: run[0].line }) }
+    }
+  }
+
+  lines
+}
+
 pub fn Mentions.last_line(self, file: FileId) -> Size? { @by_file[file].last()?.line }

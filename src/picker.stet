@@ -52,7 +52,7 @@ pub fn Picker.trail(trail: Trail<Place>) -> Picker {
 // there already.
 pub fn Picker.line(project: Project, here: Place) -> Picker {
   var choices = Set<Choice>()
-  for name in project.names_on(here.cursor) {
+  for name in project.names_on(here.cursor).names {
     if name.is_definition and name.meaning.found == [here.root()] { continue }
 
     candidates = project.candidates(name.meaning)

@@ -1,5 +1,6 @@
 // Everything that's loaded and worked out at the start. None of it changes afterward.
 import ./calls { Calls, Direction, Link }
+import ./line_names { LineNames }
 import ./listing { Definition, DefinitionId, FileId, Listing, Location, Use, UseId }
 import ./mentions { Mentions }
 import ./reach
@@ -7,10 +8,14 @@ import ./resolver { Meaning, Resolved }
 import ./search { Search }
 import ./source { Source }
 
+// A line's names are worked out each time that it's drawn, unless it has more than this many.
+const crowd_size = 200
+
 pub type Project {
   pub readonly resolved: Resolved,
   calls: Calls,
   mentions: Mentions,
+  crowded: Map<Location, Frozen<LineNames>>,
   pub readonly unreached: List<DefinitionId>,
   pub readonly search: Search,
   pub readonly sources: SideTable<FileId, Source>,
@@ -26,10 +31,14 @@ pub fn Project.new(listing: Listing, read_source: fn(Str) -> Source) -> Project 
   resolved = resolver.resolve(listing)
   calls = Calls.new(resolved)
   mentions = Mentions.new(resolved)
+  crowded = Map.of(mentions.lines_with_over(crowd_size), at => {
+    (at, Frozen.of(LineNames.new(resolved, mentions.on_line(at))))
+  })
+
   unreached = reach.unreached_functions(resolved)
   search = Search.new(resolved.listing)
   sources = SideTable<FileId, Source>.filled_by(listing.files, path => read_source(path))
-  Project { resolved, calls, mentions, unreached, search, sources }
+  Project { resolved, calls, mentions, crowded, unreached, search, sources }
 }
 
 pub fn Project.listing(self) -> read Listing { @resolved.listing }
@@ -74,31 +83,6 @@ pub fn Project.missing_line(self, file: FileId) -> Size? {
   if last > @sources[file].line_count() { last } else { none }
 }
 
-pub data NameOnLine {
-  text: Text,
-  meaning: Meaning,
-  is_definition: Bool = false,
-  is_implicit: Bool = false,
-}
-
-// A name that means the same thing twice on the line is returned once.
-pub fn Project.names_on(self, at: Location) -> List<NameOnLine> {
-  names = @mentions.on_line(at).map(mention => match mention {
-    :definition(id) => NameOnLine {
-      text: @definition(id).name,
-      meaning: Meaning { found: [id] },
-      is_definition: true,
-    }
-    :use(id) => NameOnLine {
-      text: @use(id).name,
-      meaning: @meaning(id),
-      is_implicit: @use(id).role is :implicit,
-    }
-    :import(index) => NameOnLine {
-      text: @listing().imports[index].written_name(),
-      meaning: Meaning { found: @resolved.imported[index] },
-    }
-  })
-
-  Set.of(names).keys()
+pub fn Project.names_on(self, at: Location) -> Frozen<LineNames> {
+  @crowded.get(at) else Frozen.of(LineNames.new(@resolved, @mentions.on_line(at)))
 }

@@ -9,7 +9,7 @@ test "each line has the names that the model gives it, with every candidate" (se
   for file: FileId, _ in project.listing().files {
     for line in 1..=project.line_count(file) {
       at = Location { file, line }
-      for name in project.names_on(at) {
+      for name in project.names_on(at).names {
         meanings = project.candidates(name.meaning)
           .map(id => program.meaning(Int(id), project.definition(id).name))
         found.add((project.listing().file_and_line(at), name.text, meanings.sorted()))

@@ -2,40 +2,26 @@
 import unicode
 import extra/term_ui as ui
 import extra/tui { Run, Style, StyledRange }
+import /src/line_names { Certainty, LineNames, NameOnLine }
 import /src/listing { Location }
-import /src/project { NameOnLine, Project }
+import /src/project { Project }
 import ./rows { ambiguous, linked, missing, muted, run, strong }
 
-// How sure it is what a name means. The cases that most need the user's notice come first.
-table Certainty | style: Style {
-  unsure        | ambiguous
-  not_found     | missing
-  one           | linked
-  defined_here  | strong
-}
-
-fn certainty_of(name: NameOnLine) -> Certainty {
-  if name.is_definition { return :defined_here }
-  if name.meaning.guessed_name is not none or name.meaning.overrides is not none { return :unsure }
-  match name.meaning.found.size {
-    0 => :not_found
-    1 => :one
-    else => :unsure
-  }
+table style_of(certainty: Certainty) -> Style {
+  :unsure       => ambiguous
+  :not_found    => missing
+  :one          => linked
+  :defined_here => strong
 }
 
 // A listing has no columns, so this colors whatever is spelled like one of its names and isn't part
-// of a longer word or name. If several are spelled alike, the least sure decides.
-pub fn colored(project: Project, at: Location, text: Str) -> List<Run> {
-  var styles = Map<Text, Style>(), ranges = List<StyledRange>(), start = 0
-  written = project.names_on(at).filter(name => not name.is_implicit)
-  for name in reverse written.sorted_by(each => Int(certainty_of(each))) {
-    styles[name.text.cut_last('.').1 else name.text] = certainty_of(name).style
-  }
-
-  sizes = Set.of(styles.map((name, _) => name.size)).keys().sorted()
-  while start < text.size {
-    if longest_name(text, start, styles, sizes) is some(range) {
+// of a longer word or name. It returns the line's first `size` bytes, or all of it.
+pub fn colored(project: Project, at: Location, text: Str, size: Size? = none) -> List<Run> {
+  line = project.names_on(at)
+  shown = text.first_bytes(size else text.size)
+  var ranges = List<StyledRange>(), start = 0
+  while start < shown.size {
+    if longest_name(text, start, line.value) is some(range) {
       ranges.push(range)
       start = range.end
     } else {
@@ -43,17 +29,16 @@ pub fn colored(project: Project, at: Location, text: Str) -> List<Run> {
     }
   }
 
-  tui.styled_runs(text, ranges)
+  tui.styled_runs(shown, ranges)
 }
 
-// `sizes` has those of the names, in order, so that a line with many names isn't searched for each.
-fn longest_name(text: Str, start: Size, styles: Map<Text, Style>, sizes: [Int]) -> StyledRange? {
+fn longest_name(text: Str, start: Size, line: LineNames) -> StyledRange? {
   if not is_word_edge(text, start) { return none }
 
-  for size in reverse sizes {
+  for size in reverse line.sizes {
     end = start + size
-    if is_word_edge(text, end) and styles.get(text[start..end]) is some(style) {
-      return StyledRange { start, end, style }
+    if is_word_edge(text, end) and line.words.get(text[start..end]) is some(certainty) {
+      return StyledRange { start, end, style: style_of(certainty) }
     }
   }
 
@@ -77,8 +62,16 @@ pub fn show(project: Project, at: Location?) {
 
     // Each name or candidate takes over two columns, so no more than `columns` of them can show.
     ui.with_size((columns, _) => {
-      names = project.names_on(location)
-      ui.styled_text(names.first_items(columns).flat_map(name => described(project, name, columns)))
+      line = project.names_on(location)
+      var runs = List<Run>(), count = 0
+      for name in line.names {
+        if count >= columns { break }
+
+        runs.extend(described(project, name, columns))
+        count += max(project.resolved.candidate_count(name.meaning), 1)
+      }
+
+      ui.styled_text(runs)
     })
   })
 }
@@ -99,12 +92,12 @@ fn described(project: Project, name: NameOnLine, max_targets: Size) -> List<Run>
     "{listing.full_name(id)} ({where}{notes})"
   })
 
-  words = match certainty_of(name) {
+  words = match name.certainty() {
     :defined_here => "is defined here"
     :not_found => "isn't found"
     :one => "→ {targets[0]}"
     :unsure => "may be {targets.join(" or ")}"
   }
 
-  [run(name.text, certainty_of(name).style), run(" {words}   ", muted)]
+  [run(name.text, style_of(name.certainty())), run(" {words}   ", muted)]
 }

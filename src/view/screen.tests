@@ -141,7 +141,7 @@ test "the example's listing agrees with its sources" {
   for file: FileId, _ in project.listing().files {
     for line in 1..=project.line_count(file) {
       text = project.sources[file].line(line - 1) else panic("the listing names a missing line")
-      for name in project.names_on(Location { file, line }) {
+      for name in project.names_on(Location { file, line }).names {
         expect name.is_implicit or name.text.split('.').any(part => text.contains(part))
       }
     }

@@ -9,6 +9,7 @@ import ./line_links
 import ./rows { border, missing, muted, strong }
 
 const sideways_step = 8
+const widest_grapheme = 2
 
 pub fn show(project: Project, edit here: Place) {
   at = here.cursor
@@ -53,8 +54,9 @@ fn draw_lines(edit frame: Frame, project: Project, at: Location, first_column: S
   digits = "{count}".size
   first = cursor.first_shown(at.line - 1, count, frame.rows)
   for index in first..min(count, first + frame.rows) {
-    runs =
-      line_links.colored(project, Location { ..at, line: index + 1 }, source.line(index) else "~")
+    text = source.line(index) else "~"
+    size = size_to_fill(text, first_column + frame.columns)
+    runs = line_links.colored(project, Location { ..at, line: index + 1 }, text, size)
     frame.put_row(digits + 2 - first_column, index - first, runs)
 
     // This goes on top of any text that's scrolled off to the left.
@@ -62,4 +64,13 @@ fn draw_lines(edit frame: Frame, project: Project, at: Location, first_column: S
     gutter = "{if is_current { "▶" } else { " " }}{"{index + 1}".pad_start(digits)} "
     frame.put(0, index - first, gutter, if is_current { strong } else { muted })
   }
+}
+
+// Returns enough of a line's bytes to fill these columns, since a minified one has millions more.
+// It may end inside a grapheme, so that has to be out of sight.
+fn size_to_fill(text: Str, columns: Size) -> Size {
+  needed = columns + widest_grapheme
+  var size = needed
+  while size < text.size and tui.display_width(text.first_bytes(size)) < needed { size *= 2 }
+  size
 }

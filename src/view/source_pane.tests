@@ -41,32 +41,17 @@ test "a module with nothing in it may have an empty file" {
   expect not user.press("\r\tG").contains("The file ends")
 }
 
-const line_parts = [
-  "a",
-  "ab",
-  "a-b",
-  "名",
-  "e\u{301}",
-  "\u{301}\u{301}",
-  "\u{200e}",
-  "\u{200b}",
-  "👩\u{200d}💻",
-  "🇫",
-  "\u{fe0f}",
-  "\t",
-  "\x07",
-  " ",
-  "   ",
-  "(",
-  "-",
-]
+// Names, spaces, and characters that are wide, invisible, joined or drawn as ?, with | between.
+const line_parts = "a|ab|a-b|名|(|-| |   |\t|\u{a0}|e\u{301}|\u{301}\u{301}|\u{200e}|\u{200b}"
+const odd_parts = "👩\u{200d}💻|🇫|\u{fe0f}|\x07|\x0c\x0c\x0c|\r|\u{2028}"
 
 test "any stretch of a line shows as it would if all of the line were drawn" (seed: u32) {
   var rng = random.new(seed)
-  text = List.filled_by(rng.below(150), _ => line_parts[rng.below(line_parts.size)]).join("")
+  parts = line_parts.split('|').list() + odd_parts.split('|').list()
+  text = List.filled_by(rng.below(150), _ => parts[rng.below(parts.size)]).join("")
   listing = "module m m.c\n function a 1\n function 名 2\n"
   uses = " use ab 1\n use a-b 1\n use 名 1\n"
-  plain = Project.new(parser.parse(listing + uses), _ => Source.of(text + "\n\n"))
+  plain = Project.new(parser.parse(listing + uses), _ => :lines([text]))
   at = Location { file: FileId(0), line: 1 }
   runs = line_links.colored(plain, at, text)
 
