@@ -10,19 +10,23 @@ data Trial { types: List<ScopeId>, asked: List<ScopeId> }
 type Attempt {
   lines: List<Use>,
   by_type: Map<ScopeId, List<Size>>,
-  is_settled: List<Bool>,
-  circular: Map<Use, List<ScopeId>> = Map(),  // The answers of the lines that needed their own.
+  answers: Map<Size, List<ScopeId>> = Map(),  // The parents that each settled line gives.
 }
 
 fn Attempt.new(take lines: List<Use>) -> Attempt {
   var by_type = Map<ScopeId, List<Size>>()
   for at, line in lines { by_type.get_or_insert(line.scope, []).push(at) }
-  Attempt { by_type, is_settled: List.filled(lines.size, false), lines }
+  Attempt { lines, by_type }
 }
 
 // Returns the unsettled lines that could change a trial's answer, in the order that it met them.
 fn Attempt.needs(self, trial: Trial) -> List<Size> {
-  trial.asked.flat_map(body => (@by_type.get(body) else []).filter(at => not @is_settled[at]))
+  trial.asked.flat_map(body => (@by_type.get(body) else []).filter(at => not @answers.has(at)))
+}
+
+// Whether the rule of the nearest scope allows a line to mean nothing.
+spec fn may_be_lost(written: Listing, line: Use) -> Bool {
+  obeys_scopes(written, line, Meaning { found: [] })
 }
 
 // Gives each type its parents, and returns the lines that were given up, which give none.
@@ -31,14 +35,18 @@ fn Attempt.needs(self, trial: Trial) -> List<Size> {
 // then change an answer, it may be a type that's hidden. So that line is given up, and the rest
 // begin again. Each attempt but the last gives up another line, so this ends.
 fn Resolver.link_parents(edit self, lines: [Use]) -> Set<Use> {
+  claim every line in result { may_be_lost(old @listing, line) }
+
   var given_up = Set<Use>()
   loop {
     var attempt = Attempt.new(lines.filter(line => not given_up.has(line)))
     @settle_all(edit attempt)
 
     known = given_up.size
-    for line, types in attempt.circular {
-      if @trial(line).types != types { given_up.add(line) }
+    for at, types in attempt.answers {
+      // Only an answer that depends on parents can have changed.
+      trial = @trial(attempt.lines[at])
+      if not trial.asked.is_empty() and trial.types != types { given_up.add(attempt.lines[at]) }
     }
 
     if given_up.size == known { return given_up }
@@ -53,7 +61,7 @@ fn Resolver.settle_all(edit self, edit attempt: Attempt) {
   }
 
   for at in 0..attempt.lines.size {
-    if not attempt.is_settled[at] { @settle_from(edit attempt, at) }
+    if not attempt.answers.has(at) { @settle_from(edit attempt, at) }
   }
 }
 
@@ -96,54 +104,85 @@ fn Resolver.settle(edit self, edit attempt: Attempt, group: [Size]) {
   var extensions = List<Extension>()
   for at in group {
     line = attempt.lines[at]
-    trial = @trial(line)
-    extensions.extend(trial.types.map(parent => Extension { child: line.scope, parent }))
-    if not attempt.needs(trial).is_empty() { attempt.circular[line] = trial.types }
+    types = @trial(line).types
+    extensions.extend(types.map(parent => Extension { child: line.scope, parent }))
+    attempt.answers[at] = types
   }
 
-  for at in group { attempt.is_settled[at] = true }
   @hierarchy.add(extensions)
 }
 
 // It finds the types that `parts` would. But that remembers what it inherits and defines externals,
 // which mustn't happen until the parents are final.
 fn Resolver.trial(edit self, line: Use) -> Trial {
-  names = line.name.split('.').list()
-  var found = List<DefinitionId>(), asked = List<ScopeId>(), around: ScopeId? = line.start()
-  while found.is_empty() and around is some(scope) {
-    if not @listing.scopes[scope].is_dotted {
-      found = @members_so_far([scope], names[0], edit asked)
-    } else if scope == line.start() {
-      found = @meanings_in([scope], names[0])
+  claim if not result.asked.is_empty() { may_be_lost(old @listing, line) }
+
+  (first, rest) = line.name.cut('.')
+  var asked = List<ScopeId>()
+  var found = @look_up_so_far(Use { ..line, name: first }, edit asked)
+  for name in if rest is some(names) { names.split('.').list() } else { [] } {
+    bodies = @owners(found).named.filter_map(id => @listing.definitions[id].body)
+    found = @meanings_in(bodies, name)
+    for body in bodies {
+      if @scopes.own(body, name).is_empty() {
+        found.extend(@inherited_so_far(body, name, edit asked))
+      }
     }
 
-    around = @listing.scopes[scope].parent
+    found = in_order(found)
   }
 
-  for name in names[1..] {
-    owners = @owners(found).named.filter_map(id => @listing.definitions[id].body)
-    found = @members_so_far(owners, name, edit asked)
-  }
-
-  Trial { types: types_among(@listing, found), asked }
+  Trial { types: types_among(@listing, in_order(found)), asked }
 }
 
-// Returns all that these scopes have or inherit under a name, in the listing's order.
-fn Resolver.members_so_far(
+fn Resolver.look_up_so_far(edit self, line: Use, edit asked: List<ScopeId>) -> List<DefinitionId> {
+  claim if (old asked).is_empty() and not asked.is_empty() {
+    has_all_nearest(old @listing, line, [])
+  }
+
+  spec written = @listing
+  var scope = line.start()
+  loop {
+    invariant identical(@listing, written)
+    invariant listing.encloses(written.scopes, scope, line.start())
+    invariant every outer: ScopeId {
+      if listing.encloses(written.scopes, outer, scope) {
+        listing.encloses(written.scopes, outer, line.start())
+      }
+    }
+
+    invariant every outer: ScopeId, id: DefinitionId {
+      if listing.is_visible(written.scopes, outer, line.start())
+          and written.defines(outer, line.name, id) {
+        listing.encloses(written.scopes, outer, scope)
+      }
+    }
+
+    invariant if (old asked).is_empty() and not asked.is_empty() {
+      has_all_nearest(written, line, [])
+    }
+
+    is_dotted = @listing.scopes[scope].is_dotted
+    if not is_dotted or scope == line.start() {
+      own = @meanings_in([scope], line.name)
+      if not own.is_empty() { return own }
+    }
+
+    if not is_dotted and @listing.scopes[scope].has_extends {
+      inherited = @inherited_so_far(scope, line.name, edit asked)
+      if not inherited.is_empty() { return inherited }
+    }
+
+    scope = @listing.scopes[scope].parent else return []
+  }
+}
+
+fn Resolver.inherited_so_far(
   edit self,
-  bodies: [ScopeId],
+  body: ScopeId,
   name: Str,
   edit asked: List<ScopeId>,
 ) -> List<DefinitionId> {
-  var members = List<DefinitionId>()
-  for body in bodies {
-    own = @meanings_in([body], name)
-    members.extend(own)
-    if own.is_empty() and @listing.scopes[body].has_extends {
-      asked.extend(@hierarchy.looked_through(@wildcards, body, name))
-      members.extend(@inherited(body, name))
-    }
-  }
-
-  in_order(members)
+  asked.extend(@hierarchy.looked_through(@wildcards, body, name))
+  @inherited(body, name)
 }
