@@ -1,9 +1,6 @@
 # Notes
 
 ## Open questions about the spec
-- **Should `x` hide an external that's one candidate of an ambiguous use?** It does. Rule 2 is kept
-  by the other candidates' marks, such as `? 1 of 2`, and by Enter on that line, which lists them all.
-  If every candidate is an external, the use has no row until `x` is pressed again.
 - **Does `variable n of Sub.Node` reach Sub's implicit methods, if `Sub` only inherits `Node`?** It
   doesn't. A TYPE isn't a use and makes no object, so it isn't taken as code in rule 13.
 
@@ -80,6 +77,9 @@ Trees:
 - A row that's too deep to indent shows its depth as a number.
 
 Hiding with `x`:
+- It hides an external that's one candidate of an ambiguous use. Rule 2 is kept by the other
+  candidates' marks, such as `? 1 of 2`, and by Enter on that line, which lists them all. If every
+  candidate is an external, the use has no row until `x` is pressed again.
 - It does nothing in a list, on the help page, or before a name is open.
 - → does nothing on an unfolded row if all that's under it is hidden.
 - A stop on the trail takes the setting when I come back to it. If that hides its selected row, the

@@ -112,6 +112,20 @@ Override and implicit rows count like any others, and `*` unfolds them.
   surer than it is.
 - A module's files share their imports, unlike in Go. Two that import different things under one
   name make it ambiguous.
+- A method hides its parent's overloads, so a call links only to the heir's, with no mark, and the
+  parent's may be listed as unreached. Beside a call that may mean the parent's, add `use Base.put`.
+- A type that's listed in two files, like a C# partial class, is two types, so a name in one part may
+  link further out than the other part. Give each part an `extends` of the type's own name, and
+  they inherit from each other.
+- A name from an unlisted parent reaches no override. With no dot it's not found, and a descendant's
+  method of that name may be listed as unreached. List the parent with that method, or list the call
+  on a variable of the type, as in `this.interrupt`.
+- A dotted name that a listed module lacks, such as `os.getcwd`, is not found. So it isn't among the
+  callers of the external that `import getcwd from os` gives. Define or import the name in `os`.
+- Sources are read as UTF-8, and any other encoding may show as nonsense. Convert a copy of them, and
+  give its folder.
+- `*` may not go on below a repeat that was unfolded by hand. Press it again on the row that stayed
+  folded.
 
 ## The listing
 
@@ -176,7 +190,7 @@ implicit use, could still lose a caller or put a live function on the unreached 
   and isn't `dotted`.
 - **Parents.** The search through parents for a name always ends. It finds each ancestor that has
   the name, unless every route there passes another that has it, and it finds nothing else. Working
-  out each type's parents and names, and using what's found, is only tested.
+  out each type's parents and names, that this ends, and using what's found, is only tested.
 - **Uses and guesses.** No use in the listing is lost. Any that's added is a leading part of a listed
   use, or an implicit use on its line. A use that guesses at a name has every method of that name as
   a candidate. Which uses are added, which guess, and at what name, is only tested.
@@ -217,6 +231,10 @@ to files and to folders.
   programs.
 - That whichever descendant a variable holds, the method that would run has that use among its
   callers, and is reached. A test tries the parents of random types in random orders.
+- That the constructor which would run is reached, if its type is an entry point or is made by an
+  inherited factory. That's tested in the same way.
+- That a TYPE or an `extends` never means anything but what a use in its place does. A test compares
+  them on random nested types.
 - Mistakes in a listing, which source is shown, finding names, the keys, the colors, the borders'
   counts and the rest of the drawing. One test presses random keys, and checks that going back or
   forward shows the very screen that was left, or the same source if the setting for hiding differs.
@@ -235,3 +253,8 @@ With its parents and `self` listed, and every type descending from one, that lib
 seconds. Depth costs more: one chain of 3,000 types, each overriding the last, takes 4 seconds, and
 that grows as the square of its length. `*` unfolds overrides, so where thousands of them each make a
 call that may mean all the others, it makes a row for every pair, and can run out of memory.
+
+A TYPE or an `extends` that's looked up through a long chain of parents costs as a use does: about a
+second for one in each of 3,000 types. In a minified file, with megabytes and 80,000 names on a line,
+a key takes about a millisecond. Only the columns up to the pane's right edge are worked out, so that
+grows with how far you scroll sideways.

@@ -246,6 +246,36 @@ test "a dot looks inside a variable's TYPE, and guesses only if that doesn't set
   expect links(text + library) == ["m.Other", "m.Other", "m.box", "m.Box.item", expected]
 }
 
+test "README.md's ways round a partial type, an unlisted parent and a missing name work" {
+  text = """
+    module m m.cs
+      import os 1
+      import getcwd from os 1
+      function save 1
+      type Form 2
+        extends Form 2
+        use save 3
+      type Base 4
+        extends Thread 4
+        variable this of Base 4
+        use this.interrupt 5
+      type Sub 6
+        extends Base 6
+        function interrupt 7
+      use os.getcwd 8
+      use getcwd 8
+    module m n.cs
+      type Form 1
+        extends Form 1
+        function save 2
+    module os os.py
+      import getcwd from posix 1
+    """
+  found = links(text)
+  expect found[1] == "m.Form.save" and found[4] == "m.Sub.interrupt"
+  expect found[6..8] == ["posix.getcwd", "posix.getcwd"]
+}
+
 test "an imported name means all that it does in the module that it's from" (seed: u32) {
   program = model.random_imports(seed)
   resolved = resolve(parser.parse(program.text))
