@@ -119,7 +119,7 @@ fn Resolver.trial(edit self, line: Use) -> Trial {
 
   (first, rest) = line.name.cut('.')
   var asked = List<ScopeId>()
-  var found = @look_up_so_far(Use { ..line, name: first }, edit asked)
+  var found = in_order(@look_up_so_far(Use { ..line, name: first }, edit asked))
   for name in if rest is some(names) { names.split('.').list() } else { [] } {
     bodies = @owners(found).named.filter_map(id => @listing.definitions[id].body)
     found = @meanings_in(bodies, name)
@@ -132,9 +132,10 @@ fn Resolver.trial(edit self, line: Use) -> Trial {
     found = in_order(found)
   }
 
-  Trial { types: types_among(@listing, in_order(found)), asked }
+  Trial { types: types_among(@listing, found), asked }
 }
 
+// Looks for a name with no dots, and asks for no parents beyond the nearest scope that has it.
 fn Resolver.look_up_so_far(edit self, line: Use, edit asked: List<ScopeId>) -> List<DefinitionId> {
   claim if (old asked).is_empty() and not asked.is_empty() {
     has_all_nearest(old @listing, line, [])
@@ -177,6 +178,7 @@ fn Resolver.look_up_so_far(edit self, line: Use, edit asked: List<ScopeId>) -> L
   }
 }
 
+// The same as `inherited`, but it adds to `asked` each type whose parents it looks at.
 fn Resolver.inherited_so_far(
   edit self,
   body: ScopeId,

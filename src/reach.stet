@@ -142,6 +142,11 @@ fn reached(resolved: Resolved) -> Set<DefinitionId> {
     }
   }
 
+  // Without this step, the next one needs a long search.
+  prove every id: DefinitionId {
+    if is_start(resolved, id) { live.has(id) }
+  }
+
   prove is_closed(resolved, live)
   prove every other: Set<DefinitionId> {
     if is_closed(resolved, other) {
