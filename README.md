@@ -254,7 +254,7 @@ seconds. Depth costs more: one chain of 3,000 types, each overriding the last, t
 that grows as the square of its length. `*` unfolds overrides, so where thousands of them each make a
 call that may mean all the others, it makes a row for every pair, and can run out of memory.
 
-A TYPE or an `extends` that's looked up through a long chain of parents costs as a use does: about a
-second for one in each of 3,000 types. In a minified file, with megabytes and 80,000 names on a line,
+A TYPE or an `extends` that's looked up through a long chain of parents costs as a use does: 1 to 2
+seconds for one in each of 3,000 types. In a minified file, with megabytes and 80,000 names on a line,
 a key takes about a millisecond. Only the columns up to the pane's right edge are worked out, so that
 grows with how far you scroll sideways.
