@@ -203,6 +203,28 @@ test "an extends that needs its own answer sees the parents that other lines giv
   expect links(text) == ["m.Sub", "m.Base.Mixin", "m.Base", "m.Base.Mixin.f"]
 }
 
+test "an extends names externals only by its final meaning, and in the listing's order" {
+  // Until Sub has its parent, Twig's Node seems to be the module's, and Sub has no io.
+  text = """
+    module m m.py
+      import Node from ext 1
+      import os 2
+      type Sub 3
+        type Twig 4
+          extends Node.Leaf 4
+          extends io.File 5
+          extends os.Path 6
+        extends Base 7
+      type Base 8
+        import io 9
+        type Node 10
+    """
+  listing = resolve(parser.parse(text)).listing
+  externals = listing.definitions.filter(each => each.kind is :external)
+  expect externals.map(each => "{each.name} {each.location.line}")
+    == ["ext.Node 1", "os 2", "io 9", "io.File 5", "os.Path 6"]
+}
+
 test "what a type imports is inherited, and hides what its parents have" {
   text = """
     module m m.py
