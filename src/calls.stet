@@ -1,7 +1,7 @@
 // Who calls each definition, and what it calls.
 import ./listing { DefinitionId, Listing, Location, UseId }
 import ./overrides { GroupId }
-import ./resolver { Basis, Meaning, Resolved }
+import ./resolved { Basis, Meaning, Resolved }
 
 pub type Direction = callers | callees
 

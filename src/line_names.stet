@@ -1,6 +1,6 @@
 // What the names on one line of source mean, and which words of it stand for them.
 import ./mentions { Mention }
-import ./resolver { Meaning, Resolved }
+import ./resolved { Meaning, Resolved }
 
 pub data NameOnLine {
   text: Text,

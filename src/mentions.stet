@@ -1,6 +1,6 @@
 // The names that the listing has on each line of source.
 import ./listing { DefinitionId, FileId, Location, UseId }
-import ./resolver { Resolved }
+import ./resolved { Resolved }
 
 // An import is known by its position in the listing's imports.
 pub type Mention = definition(DefinitionId) | use(UseId) | import(Size)

@@ -2,7 +2,7 @@
 import ./listing { DefinitionId, Location }
 import ./place { Place }
 import ./project { Project }
-import ./resolver { Basis }
+import ./resolved { Basis }
 import ./trail { Trail }
 
 pub type Purpose = find | trail | unreached | line(Location)

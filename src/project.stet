@@ -4,7 +4,8 @@ import ./line_names { LineNames }
 import ./listing { Definition, DefinitionId, FileId, Listing, Location, Use, UseId }
 import ./mentions { Mentions }
 import ./reach
-import ./resolver { Meaning, Resolved }
+import ./resolved { Meaning, Resolved }
+import ./resolver
 import ./search { Search }
 import ./source { Source }
 

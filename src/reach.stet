@@ -3,7 +3,7 @@
 import graph
 import ./listing { DefinitionId, Listing, ScopeId }
 import ./overrides { GroupId }
-import ./resolver { Meaning, Resolved }
+import ./resolved { Meaning, Resolved }
 
 part proofs/reach
 

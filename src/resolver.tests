@@ -4,11 +4,9 @@ import ./parser
 // Returns the full names of each use's candidates, with a space between them.
 fn links(text: Str) -> List<Text> {
   resolved = resolve(parser.parse(text))
-  resolved.all_candidates().map(ids => ids.map(id => resolved.listing.full_name(id)).join(" "))
-}
-
-fn Resolved.all_candidates(self) -> List<List<DefinitionId>> {
-  @meanings.items.map(meaning => @candidates(meaning))
+  resolved.meanings.items.map(meaning => {
+    resolved.candidates(meaning).map(id => resolved.listing.full_name(id)).join(" ")
+  })
 }
 
 const library = """
@@ -351,9 +349,9 @@ test "every use has the candidates that the model gives it" (seed: u32) {
   expect resolved.listing.uses.map(use => use.name) == uses.map(use => use.name)
   for at, use in uses {
     meaning = resolved.meanings.items[at]
-    expect resolved.in_model(program, resolved.candidates(meaning)) == use.candidates
+    expect in_model(resolved, program, resolved.candidates(meaning)) == use.candidates
     for id in resolved.candidates(meaning) {
-      expect resolved.basis(meaning, id).name == use.basis(resolved.in_model(program, [id])[0])
+      expect resolved.basis(meaning, id).name == use.basis(in_model(resolved, program, [id])[0])
     }
 
     expect (meaning.overrides is none) == use.overrides.is_empty()
@@ -362,6 +360,6 @@ test "every use has the candidates that the model gives it" (seed: u32) {
   }
 }
 
-fn Resolved.in_model(self, program: model.Program, ids: [DefinitionId]) -> List<Text> {
-  ids.map(id => program.meaning(Int(id), @listing.definitions[id].name)).sorted()
+fn in_model(resolved: Resolved, program: model.Program, ids: [DefinitionId]) -> List<Text> {
+  ids.map(id => program.meaning(Int(id), resolved.listing.definitions[id].name)).sorted()
 }

@@ -5,7 +5,7 @@ import /src/cursor { Motion }
 import /src/listing { DefinitionId, Location }
 import /src/picker { Ambiguity }
 import /src/project { Project }
-import /src/resolver { Basis }
+import /src/resolved { Basis }
 
 pub const plain = Style {}
 pub const muted = Style { dim: true }
