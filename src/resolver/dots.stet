@@ -1,4 +1,4 @@
-// What a name means after a dot.
+// What a name with dots means, and which of its leading parts are uses of their own.
 part of resolver
 
 // What a dot looks inside: the modules, types and externals that are named before it, and the types
@@ -11,6 +11,51 @@ data Question { owners: Owners, overrides: GroupId? = none, name: Text }
 // `meaning` needs no guesses if it's settled. It's inherited if a type that's named before the dot
 // only inherits the name.
 data Members { meaning: Meaning, is_settled: Bool, is_inherited: Bool }
+
+// Returns each leading part of a use that's a use of its own, and then the whole.
+fn Resolver.parts(
+  edit self,
+  methods: Methods,
+  use: Use,
+  with_overrides: Bool,
+) -> List<(Use, Meaning)> {
+  claim result.last() is some(whole) and whole.0 == use
+  claim every part in result {
+    is_part_of(part.0, use) and obeys_scopes(old @listing, part.0, part.1)
+  }
+
+  spec written = @listing
+  var end = use.name.find_or_end('.'), parts = List<(Use, Meaning)>()
+  var meaning = Meaning { found: @look_up(use.start(), use.name[..end]) }
+  proof nearest_obeys_scopes(self, written, Use { ..use, name: use.name[..end] }, meaning.found)
+  if with_overrides {
+    meaning.overrides = @overrides_of_plain_name(use.start(), use.name[..end], use.location)
+  }
+
+  while end < use.name.size {
+    invariant 0 <= end <= use.name.size and (end == use.name.size or use.name[end] == '.')
+    invariant obeys_scopes(written, Use { ..use, name: use.name[..end] }, meaning)
+
+    // An inherited method may be a factory, which makes an object of the type that it's called on.
+    name = use.name[end + 1..].cut('.').0
+    next = @after_dot(methods, meaning, name, use.location)
+    if next.is_inherited or @may_be_function_or_variable(meaning) {
+      parts.push((Use { ..use, name: use.name[..end] }, meaning))
+    }
+
+    meaning = next.meaning
+    end += 1 + name.size
+  }
+
+  parts.push((use, meaning))
+  parts
+}
+
+fn Resolver.may_be_function_or_variable(self, meaning: Meaning) -> Bool {
+  meaning.guessed_name is not none
+    or meaning.may_be(@listing, @overrides, :function)
+    or meaning.may_be(@listing, @overrides, :variable)
+}
 
 // Returns what a name may mean after a dot, with any guesses. A guess before the dot settles
 // nothing.
@@ -43,41 +88,6 @@ fn Resolver.answer(edit self, question: Question, at: Location) -> Members {
   members = @with_overrides(question, at)
   @answers[question] = members
   members
-}
-
-// What's found only inside an override is an override too.
-fn Resolver.with_overrides(edit self, question: Question, at: Location) -> Members {
-  name = question.name
-  overriders = if question.overrides is some(group) {
-    @overriding_owners(group, question.owners.held)
-  } else {
-    Owners {}
-  }
-
-  direct = @members_of(question.owners, name, at)
-  indirect = @members_of(overriders, name, at)
-  below = @in_descendants(question.owners.held + overriders.held, name)
-
-  found = direct.meaning.found
-  others = in_order(indirect.meaning.found + below).filter(id => not found.has(id))
-  Members {
-    meaning: Meaning { found, overrides: @overrides.add(@listing, others) },
-    is_settled: direct.is_settled and indirect.is_settled,
-    is_inherited: direct.is_inherited or indirect.is_inherited,
-  }
-}
-
-// Returns the owners in a group of overrides, but for types that descend from `held`. Those would
-// add no candidate and no guess, and thousands of heirs may each narrow the same variable's type.
-fn Resolver.overriding_owners(edit self, group: GroupId, held: List<ScopeId>) -> Owners {
-  key = (group, held)
-  if @owners_by_group.get(key) is some(known) { return known }
-
-  var owners = @owners(@overrides.members(group))
-  covered = @hierarchy.with_descendants(held)
-  owners.held.retain(body => not covered.has(body))
-  @owners_by_group[key] = owners
-  owners
 }
 
 fn Resolver.owners(self, ids: [DefinitionId]) -> Owners {
