@@ -370,7 +370,7 @@ fn is_callee(resolved: Resolved, use: UseId) -> Bool {
   meaning = resolved.meanings[use]
   if not resolved.namesakes(meaning).is_empty() { return true }
 
-  others = meaning.found + resolved.overrides.members(meaning.overrides)
+  others = meaning.found + resolved.overrides.ids_in(meaning.overrides)
   others.is_empty() or others.any(id => resolved.listing.definitions[id].kind is not :variable)
 }
 

@@ -48,7 +48,7 @@ pub fn Overrides.add(edit self, listing: Listing, ids: [DefinitionId]) -> GroupI
   added
 }
 
-pub fn Overrides.members(self, group: GroupId?) -> List<DefinitionId> {
+pub fn Overrides.ids_in(self, group: GroupId?) -> List<DefinitionId> {
   claim every id: DefinitionId { result.has(id) == (group is some(each) and @has(each, id)) }
 
   if group is some(each) { @groups[each].ids.keys() } else { [] }

@@ -190,7 +190,7 @@ fn steps_from(resolved: Resolved, successors: Successors, from: Target) -> List<
 
   match from {
     :definition(id) => successors[Int(id)]
-    :group(group) => resolved.overrides.members(group).map(id => Target.definition(id))
+    :group(group) => resolved.overrides.ids_in(group).map(id => Target.definition(id))
     :methods_named(name) => resolved.methods.named(name).map(id => Target.definition(id))
   }
 }

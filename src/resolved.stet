@@ -78,7 +78,7 @@ pub fn Meaning.method_count(self, listing: Listing, overrides: Overrides) -> Siz
 pub fn Resolved.candidates(self, meaning: Meaning) -> List<DefinitionId> {
   claim every id: DefinitionId { result.has(id) == meaning.allows(self, id) }
 
-  in_order(meaning.found + @overrides.members(meaning.overrides) + @namesakes(meaning))
+  in_order(meaning.found + @overrides.ids_in(meaning.overrides) + @namesakes(meaning))
 }
 
 // The same as the size of `candidates`, but without making them.

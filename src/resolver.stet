@@ -22,7 +22,7 @@ type Resolver {
   hierarchy: Hierarchy,
   contents: Map<DefinitionId, Contents> = Map(),  // for each variable that has a TYPE
   overrides: Overrides = Overrides.new(),
-  answers: Map<Question, Members> = Map(),
+  answers: Map<Question, Answer> = Map(),
   owners_by_group: Map<(GroupId, List<ScopeId>), Owners> = Map(),
   implicit_names: Map<ScopeId, List<Text>>,
   implicit_calls: Map<Meaning, List<DefinitionId>> = Map(),

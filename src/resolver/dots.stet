@@ -10,14 +10,14 @@ data Question { owners: Owners, overrides: GroupId? = none, name: Text }
 
 // `meaning` needs no guesses if it's settled. It's inherited if a type that's named before the dot
 // only inherits the name.
-data Members { meaning: Meaning, is_settled: Bool, is_inherited: Bool }
+data Answer { meaning: Meaning, is_settled: Bool, is_inherited: Bool }
 
 // Returns each leading part of a use that's a use of its own, and then the whole.
 fn Resolver.parts(
   edit self,
   methods: Methods,
   use: Use,
-  with_overrides: Bool,
+  finds_overrides: Bool,
 ) -> List<(Use, Meaning)> {
   claim result.last() is some(whole) and whole.0 == use
   claim every part in result {
@@ -28,7 +28,7 @@ fn Resolver.parts(
   var end = use.name.find_or_end('.'), parts = List<(Use, Meaning)>()
   var meaning = Meaning { found: @look_up(use.start(), use.name[..end]) }
   proof nearest_obeys_scopes(self, written, Use { ..use, name: use.name[..end] }, meaning.found)
-  if with_overrides {
+  if finds_overrides {
     meaning.overrides = @overrides_of_plain_name(use.start(), use.name[..end], use.location)
   }
 
@@ -65,29 +65,29 @@ fn Resolver.after_dot(
   before: Meaning,
   name: Str,
   at: Location,
-) -> Members {
+) -> Answer {
   question = Question { owners: @owners(before.found), overrides: before.overrides, name }
-  var members = @answer(question, at)
+  var answer = @answer(question, at)
   is_found = not before.found.is_empty() or before.overrides is not none
-  if members.is_settled and is_found and before.guessed_name is none { return members }
+  if answer.is_settled and is_found and before.guessed_name is none { return answer }
 
-  has_guess = methods.named(name).size > members.meaning.method_count(@listing, @overrides)
-  if has_guess { members.meaning.guessed_name = name }
-  members
+  has_guess = methods.named(name).size > answer.meaning.method_count(@listing, @overrides)
+  if has_guess { answer.meaning.guessed_name = name }
+  answer
 }
 
 // An answer that may have overrides is kept, so that the uses which ask for it share their group.
-fn Resolver.answer(edit self, question: Question, at: Location) -> Members {
+fn Resolver.answer(edit self, question: Question, at: Location) -> Answer {
   has_heirs = question.owners.held.any(body => not @hierarchy.children_of(body).is_empty())
   if not has_heirs and question.overrides is none {
-    return @members_of(question.owners, question.name, at)
+    return @answer_without_overrides(question.owners, question.name, at)
   }
 
   if @answers.get(question) is some(known) { return known }
 
-  members = @with_overrides(question, at)
-  @answers[question] = members
-  members
+  answer = @answer_with_overrides(question, at)
+  @answers[question] = answer
+  answer
 }
 
 fn Resolver.owners(self, ids: [DefinitionId]) -> Owners {
@@ -109,15 +109,15 @@ fn Resolver.owners(self, ids: [DefinitionId]) -> Owners {
 }
 
 // Only a module, an external or a type that has or inherits the name settles it.
-fn Resolver.members_of(edit self, owners: Owners, name: Str, at: Location) -> Members {
+fn Resolver.answer_without_overrides(edit self, owners: Owners, name: Str, at: Location) -> Answer {
   var found = List<DefinitionId>(), is_settled = not owners.is_open
   for owner in owners.named + owners.held.map(body => @listing.scopes[body].owner) {
-    members = @members(owner, name, at)
-    if members.is_empty() and @listing.definitions[owner].kind is not :module { is_settled = false }
-    found.extend(members)
+    inside = @look_inside(owner, name, at)
+    if inside.is_empty() and @listing.definitions[owner].kind is not :module { is_settled = false }
+    found.extend(inside)
   }
 
   is_inherited =
     types_among(@listing, owners.named).any(body => @hierarchy.inherits(@wildcards, body, name))
-  Members { meaning: Meaning { found: in_order(found) }, is_settled, is_inherited }
+  Answer { meaning: Meaning { found: in_order(found) }, is_settled, is_inherited }
 }

@@ -17,7 +17,7 @@ fn implicit_names(listing: Listing) -> Map<ScopeId, List<Text>> {
 fn Resolver.parts_and_implicit_uses(edit self, methods: Methods, use: Use) -> List<(Use, Meaning)> {
   claim are_parts(old @listing, use, result)
 
-  parts = @parts(methods, use, with_overrides: true)
+  parts = @parts(methods, use, finds_overrides: true)
   if @implicit_names.is_empty() { return parts }
 
   var all = List<(Use, Meaning)>()
@@ -50,16 +50,16 @@ fn Resolver.implicit_methods(edit self, meaning: Meaning, at: Location) -> List<
   if not meaning.may_be(@listing, @overrides, :type) { return [] }
   if @implicit_calls.get(meaning) is some(known) { return known }
 
-  var members = List<DefinitionId>()
-  for body in types_among(@listing, meaning.found + @overrides.members(meaning.overrides)) {
+  var inside = List<DefinitionId>()
+  for body in types_among(@listing, meaning.found + @overrides.ids_in(meaning.overrides)) {
     var names = Set<Text>()
     for each in @hierarchy.with_ancestors(body) { names.extend(@implicit_names.get(each) else []) }
     for name in names {
-      members.extend(@members(@listing.scopes[body].owner, name, at))
+      inside.extend(@look_inside(@listing.scopes[body].owner, name, at))
     }
   }
 
-  called = in_order(members).filter(id => @listing.definitions[id].is_implicit)
+  called = in_order(inside).filter(id => @listing.definitions[id].is_implicit)
   @implicit_calls[meaning] = called
   called
 }

@@ -153,8 +153,8 @@ fn Resolver.import_candidates(edit self, each: Import) -> List<DefinitionId> {
 fn Resolver.brought_in(edit self, each: Import) -> List<DefinitionId> {
   :member(name, _) = each.imported else return []
   if @listing.modules.get(each.module) is some(module) {
-    members = @members(module, name, each.location)
-    if not members.is_empty() { return members }
+    inside = @look_inside(module, name, each.location)
+    if not inside.is_empty() { return inside }
   }
 
   [@external("{each.module}.{name}", each.location)]

@@ -39,7 +39,12 @@ fn Resolver.follow_parents(edit self, scope: ScopeId, name: Str) {
 }
 
 // Returns what `owner.name` may mean. Unlike a plain name, it isn't looked for further out.
-fn Resolver.members(edit self, owner: DefinitionId, name: Str, at: Location) -> List<DefinitionId> {
+fn Resolver.look_inside(
+  edit self,
+  owner: DefinitionId,
+  name: Str,
+  at: Location,
+) -> List<DefinitionId> {
   definition = @listing.definitions[owner]
   match definition.kind {
     :module | :type => {

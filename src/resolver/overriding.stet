@@ -16,7 +16,7 @@ fn Resolver.overrides_of_plain_name(
 }
 
 // What's found only inside an override is an override too.
-fn Resolver.with_overrides(edit self, question: Question, at: Location) -> Members {
+fn Resolver.answer_with_overrides(edit self, question: Question, at: Location) -> Answer {
   name = question.name
   overriders = if question.overrides is some(group) {
     @overriding_owners(group, question.owners.held)
@@ -24,13 +24,13 @@ fn Resolver.with_overrides(edit self, question: Question, at: Location) -> Membe
     Owners {}
   }
 
-  direct = @members_of(question.owners, name, at)
-  indirect = @members_of(overriders, name, at)
+  direct = @answer_without_overrides(question.owners, name, at)
+  indirect = @answer_without_overrides(overriders, name, at)
   below = @in_descendants(question.owners.held + overriders.held, name)
 
   found = direct.meaning.found
   others = in_order(indirect.meaning.found + below).filter(id => not found.has(id))
-  Members {
+  Answer {
     meaning: Meaning { found, overrides: @overrides.add(@listing, others) },
     is_settled: direct.is_settled and indirect.is_settled,
     is_inherited: direct.is_inherited or indirect.is_inherited,
@@ -43,7 +43,7 @@ fn Resolver.overriding_owners(edit self, group: GroupId, held: List<ScopeId>) ->
   key = (group, held)
   if @owners_by_group.get(key) is some(known) { return known }
 
-  var owners = @owners(@overrides.members(group))
+  var owners = @owners(@overrides.ids_in(group))
   covered = @hierarchy.with_descendants(held)
   owners.held.retain(body => not covered.has(body))
   @owners_by_group[key] = owners

@@ -16,7 +16,7 @@ fn Resolver.link_types(edit self, methods: Methods) -> Map<Use, List<(Use, Meani
   var parents = Map<Use, List<(Use, Meaning)>>()
   for use in lines {
     spec before = @listing
-    var parts = @parts(methods, use, with_overrides: false)
+    var parts = @parts(methods, use, finds_overrides: false)
     proof externals_change_no_parts(written, before, use, parts)
     if given_up.has(use) { parts[parts.size - 1].1 = Meaning { found: [] } }
     parents[use] = parts
@@ -34,7 +34,7 @@ fn Resolver.link_types(edit self, methods: Methods) -> Map<Use, List<(Use, Meani
 fn Resolver.contents_of(edit self, methods: Methods, id: DefinitionId, type_name: Str) -> Contents {
   scope = @listing.definitions[id].scope else panic("a variable is in a scope")
   location = @listing.definitions[id].location
-  parts = @parts(methods, Use { name: type_name, scope, location }, with_overrides: false)
+  parts = @parts(methods, Use { name: type_name, scope, location }, finds_overrides: false)
   meaning = parts[parts.size - 1].1
   types = types_among(@listing, meaning.found)
   is_open = types.is_empty() or types.size < meaning.found.size or meaning.guessed_name is not none
