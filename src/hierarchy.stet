@@ -23,20 +23,9 @@ type Family {
 
 // No type has a parent yet.
 pub fn Hierarchy.new(listing: Listing) -> Hierarchy {
-  var hierarchy = Hierarchy {}
-  for definition in listing.definitions {
-    if definition.scope is some(scope) and listing.is_body_of(:type, scope) {
-      hierarchy.holders.get_or_insert(definition.name, Set()).add(scope)
-    }
+  Hierarchy {
+    holders: listing.holders(scope => if listing.is_body_of(:type, scope) { scope } else { none }),
   }
-
-  for each in listing.imports {
-    if listing.is_body_of(:type, each.scope) and each.imported is not :every_member {
-      hierarchy.holders.get_or_insert(each.written_name(), Set()).add(each.scope)
-    }
-  }
-
-  hierarchy
 }
 
 pub fn Hierarchy.add(edit self, extensions: [Extension]) {

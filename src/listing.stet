@@ -85,6 +85,25 @@ pub fn Listing.module_body(self, name: Str) -> ScopeId? {
   @definitions[try @modules.get(name)].body
 }
 
+// Returns, for each name, the keys of the scopes that define it or import it by name. A scope with
+// no key is left out.
+pub fn Listing.holders<K: Key + Copy>(self, key_of: fn(ScopeId) -> K?) -> Map<Text, Set<K>> {
+  var holders = Map<Text, Set<K>>()
+  for definition in @definitions {
+    if definition.scope is some(scope) and key_of(scope) is some(key) {
+      holders.get_or_insert(definition.name, Set()).add(key)
+    }
+  }
+
+  for each in @imports {
+    if each.imported is not :every_member and key_of(each.scope) is some(key) {
+      holders.get_or_insert(each.written_name(), Set()).add(key)
+    }
+  }
+
+  holders
+}
+
 // Whether `outer` is `inner` or a scope around it.
 pub spec fn encloses(scopes: [Scope], outer: ScopeId, inner: ScopeId) -> Bool {
   claim if result { Int(outer) <= Int(inner) }

@@ -24,7 +24,7 @@ pub fn Wildcards.new(listing: Listing) -> Wildcards {
   // The modules are numbered first, which keeps the bit sets short.
   var numbers = Map<ScopeId, Size>()
   for (_, module) in links { _ = numbers.get_or_insert(module, numbers.size) }
-  holders = holders_among(listing, numbers)
+  holders = listing.holders(scope => numbers.get(scope))
   for (importer, _) in links { _ = numbers.get_or_insert(importer, numbers.size) }
 
   scopes = numbers.keys()
@@ -42,23 +42,6 @@ pub fn Wildcards.new(listing: Listing) -> Wildcards {
   }
 
   Wildcards { scopes, importers, holders }
-}
-
-fn holders_among(listing: Listing, numbers: Map<ScopeId, Size>) -> Map<Text, Set<Size>> {
-  var holders = Map<Text, Set<Size>>()
-  for definition in listing.definitions {
-    if definition.scope is some(scope) and numbers.get(scope) is some(number) {
-      holders.get_or_insert(definition.name, Set()).add(number)
-    }
-  }
-
-  for each in listing.imports {
-    if each.imported is not :every_member and numbers.get(each.scope) is some(number) {
-      holders.get_or_insert(each.written_name(), Set()).add(number)
-    }
-  }
-
-  holders
 }
 
 pub fn Wildcards.is_importer(self, scope: ScopeId) -> Bool { @importers.has(scope) }
