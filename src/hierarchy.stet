@@ -56,11 +56,6 @@ fn Hierarchy.holds(self, wildcards: Wildcards, body: ScopeId, name: Str) -> Bool
     or not wildcards.sources(body, name).is_empty()
 }
 
-// Whether a type has a name only from its parents.
-pub fn Hierarchy.inherits(self, wildcards: Wildcards, body: ScopeId, name: Str) -> Bool {
-  not @holds(wildcards, body, name) and not @sources(wildcards, [body], name).is_empty()
-}
-
 // Returns the types that define or import whatever `starts` have or inherit under a name.
 pub fn Hierarchy.sources(
   self,

@@ -20,21 +20,25 @@ type Resolver {
   imports: Map<ScopeId, ScopeImports> = Map(),
   externals: Map<Text, DefinitionId> = Map(),
   hierarchy: Hierarchy,
-  contents: Map<DefinitionId, Contents> = Map(),  // for each variable that has a TYPE
+  inherited: Map<Slot, List<DefinitionId>> = Map(),  // for each name that parents were asked for
+  contents: Map<DefinitionId, Contents> = Map(),     // for each variable that has a TYPE
   overrides: Overrides = Overrides.new(),
   answers: Map<Question, Answer> = Map(),
   owners_by_group: Map<(GroupId, List<ScopeId>), Owners> = Map(),
   implicit_names: Map<ScopeId, List<Text>>,
   implicit_calls: Map<Meaning, List<DefinitionId>> = Map(),
 }
-  // No definition is ever missing from its scope's table, and only an import or a parent adds to
-  // one.
-  claim @scopes.nests_like(@listing.scopes)
+  // Scopes never enclose each other in a circle.
+  claim every at, scope in @listing.scopes {
+    if scope.parent is some(parent) { Int(parent) < at }
+  }
+
+  // No definition is ever missing from its scope's table, and only an import adds to one.
   claim every scope: ScopeId, name: Text, id: DefinitionId {
     if @listing.defines(scope, name, id) {
       @scopes.means(scope, name, id)
     } else if @scopes.means(scope, name, id) {
-      @listing.may_borrow(scope, name)
+      @listing.may_import(scope, name)
     }
   }
   claim every scope: ScopeId, name: Text {
@@ -43,6 +47,10 @@ type Resolver {
   claim every method { adds_only_externals(old @listing, @listing) }
 
 pub fn resolve(listing: Listing) -> Resolved {
+  require every at, scope in listing.scopes {
+    if scope.parent is some(parent) { Int(parent) < at }
+  }
+
   claim adds_only_externals(listing, Listing { ..result.listing, uses: listing.uses })
 
   // No use is lost, and none is made up.

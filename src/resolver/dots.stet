@@ -26,10 +26,10 @@ fn Resolver.parts(
 
   spec written = @listing
   var end = use.name.find_or_end('.'), parts = List<(Use, Meaning)>()
-  var meaning = Meaning { found: @look_up(use.start(), use.name[..end]) }
-  proof nearest_obeys_scopes(self, written, Use { ..use, name: use.name[..end] }, meaning.found)
-  if finds_overrides {
-    meaning.overrides = @overrides_of_plain_name(use.start(), use.name[..end], use.location)
+  nearest = @look_up(use.start(), use.name[..end])
+  var meaning = Meaning { found: nearest?.ids else [] }
+  if finds_overrides and nearest is some(found) {
+    meaning.overrides = @overrides_of_plain_name(found.scope, use.name[..end], use.location)
   }
 
   while end < use.name.size {
@@ -110,14 +110,16 @@ fn Resolver.owners(self, ids: [DefinitionId]) -> Owners {
 
 // Only a module, an external or a type that has or inherits the name settles it.
 fn Resolver.answer_without_overrides(edit self, owners: Owners, name: Str, at: Location) -> Answer {
-  var found = List<DefinitionId>(), is_settled = not owners.is_open
-  for owner in owners.named + owners.held.map(body => @listing.scopes[body].owner) {
+  var found = List<DefinitionId>(), is_settled = not owners.is_open, is_inherited = false
+  for position, owner in owners.named + owners.held.map(body => @listing.scopes[body].owner) {
     inside = @look_inside(owner, name, at)
-    if inside.is_empty() and @listing.definitions[owner].kind is not :module { is_settled = false }
-    found.extend(inside)
+    if inside.ids.is_empty() and @listing.definitions[owner].kind is not :module {
+      is_settled = false
+    }
+
+    if inside.is_inherited and position < owners.named.size { is_inherited = true }
+    found.extend(inside.ids)
   }
 
-  is_inherited =
-    types_among(@listing, owners.named).any(body => @hierarchy.inherits(@wildcards, body, name))
   Answer { meaning: Meaning { found: in_order(found) }, is_settled, is_inherited }
 }

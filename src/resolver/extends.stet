@@ -112,79 +112,20 @@ fn Resolver.settle(edit self, edit attempt: Attempt, group: [Size]) {
   @hierarchy.add(extensions)
 }
 
-// It finds the types that `parts` would. But that remembers what it inherits and defines externals,
-// which mustn't happen until the parents are final.
+// It finds the types that `parts` would. But that defines externals, which mustn't happen until the
+// parents are final.
 fn Resolver.trial(edit self, line: Use) -> Trial {
   claim if not result.asked.is_empty() { may_be_lost(old @listing, line) }
 
+  @inherited.clear()
   (first, rest) = line.name.cut('.')
-  var asked = List<ScopeId>()
-  var found = in_order(@look_up_so_far(Use { ..line, name: first }, edit asked))
+  var found = @look_up(line.start(), first)?.ids else []
   for name in if rest is some(names) { names.split('.').list() } else { [] } {
     bodies = @owners(found).named.filter_map(id => @listing.definitions[id].body)
-    found = @meanings_in(bodies, name)
-    for body in bodies {
-      if @scopes.own(body, name).is_empty() {
-        found.extend(@inherited_so_far(body, name, edit asked))
-      }
-    }
-
-    found = in_order(found)
+    found = in_order(bodies.flat_map(body => @own_or_inherited(body, name, may_inherit: true).ids))
   }
 
+  asked =
+    @inherited.keys().flat_map(slot => @hierarchy.looked_through(@wildcards, slot.scope, slot.name))
   Trial { types: types_among(@listing, found), asked }
-}
-
-// Looks for a name with no dots, and asks for no parents beyond the nearest scope that has it.
-fn Resolver.look_up_so_far(edit self, line: Use, edit asked: List<ScopeId>) -> List<DefinitionId> {
-  claim if (old asked).is_empty() and not asked.is_empty() {
-    has_all_nearest(old @listing, line, [])
-  }
-
-  spec written = @listing
-  var scope = line.start()
-  loop {
-    invariant identical(@listing, written)
-    invariant listing.encloses(written.scopes, scope, line.start())
-    invariant every outer: ScopeId {
-      if listing.encloses(written.scopes, outer, scope) {
-        listing.encloses(written.scopes, outer, line.start())
-      }
-    }
-
-    invariant every outer: ScopeId, id: DefinitionId {
-      if listing.is_visible(written.scopes, outer, line.start())
-          and written.defines(outer, line.name, id) {
-        listing.encloses(written.scopes, outer, scope)
-      }
-    }
-
-    invariant if (old asked).is_empty() and not asked.is_empty() {
-      has_all_nearest(written, line, [])
-    }
-
-    is_dotted = @listing.scopes[scope].is_dotted
-    if not is_dotted or scope == line.start() {
-      own = @meanings_in([scope], line.name)
-      if not own.is_empty() { return own }
-    }
-
-    if not is_dotted and @listing.scopes[scope].has_extends {
-      inherited = @inherited_so_far(scope, line.name, edit asked)
-      if not inherited.is_empty() { return inherited }
-    }
-
-    scope = @listing.scopes[scope].parent else return []
-  }
-}
-
-// The same as `inherited`, but it adds to `asked` each type whose parents it looks at.
-fn Resolver.inherited_so_far(
-  edit self,
-  body: ScopeId,
-  name: Str,
-  edit asked: List<ScopeId>,
-) -> List<DefinitionId> {
-  asked.extend(@hierarchy.looked_through(@wildcards, body, name))
-  @inherited(body, name)
 }

@@ -55,7 +55,7 @@ fn Resolver.implicit_methods(edit self, meaning: Meaning, at: Location) -> List<
     var names = Set<Text>()
     for each in @hierarchy.with_ancestors(body) { names.extend(@implicit_names.get(each) else []) }
     for name in names {
-      inside.extend(@look_inside(@listing.scopes[body].owner, name, at))
+      inside.extend(@look_inside(@listing.scopes[body].owner, name, at).ids)
     }
   }
 

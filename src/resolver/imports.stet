@@ -145,7 +145,7 @@ fn Resolver.search_once(edit self, slot: Slot) {
 
 fn Resolver.import_candidates(edit self, each: Import) -> List<DefinitionId> {
   match each.imported {
-    :whole_module(alias) | :member(_, alias) => @look_up(each.scope, alias)
+    :whole_module(alias) | :member(_, alias) => @look_up(each.scope, alias)?.ids else []
     :every_member => [@listing.modules.get(each.module) else @external(each.module, each.location)]
   }
 }
@@ -153,7 +153,7 @@ fn Resolver.import_candidates(edit self, each: Import) -> List<DefinitionId> {
 fn Resolver.brought_in(edit self, each: Import) -> List<DefinitionId> {
   :member(name, _) = each.imported else return []
   if @listing.modules.get(each.module) is some(module) {
-    inside = @look_inside(module, name, each.location)
+    inside = @look_inside(module, name, each.location).ids
     if not inside.is_empty() { return inside }
   }
 

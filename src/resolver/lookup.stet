@@ -1,68 +1,36 @@
-// What one name means: inside a module or a type, or in the nearest scope that has it.
+// What one name means: inside a module or a type, or in the nearest scope that has it. Every use,
+// TYPE and `extends` is looked up through here.
 part of resolver
 
-// Whether these are the name's meanings in the nearest visible table that has any.
-spec fn Resolver.are_nearest(self, start: ScopeId, name: Str, ids: [DefinitionId]) -> Bool {
-  every id: DefinitionId {
-    ids.has(id) == any scope: ScopeId {
-      @scopes.is_visible(scope, start)
-        and @scopes.means(scope, name, id)
-        and every other: ScopeId, rival: DefinitionId {
-          if @scopes.is_visible(other, start) and @scopes.means(other, name, rival) {
-            @scopes.encloses(other, scope)
-          }
-        }
-    }
-  }
-}
+// What one place has under a name. It's inherited if a type has it only from its parents.
+data Found { ids: List<DefinitionId> = [], is_inherited: Bool = false }
 
-fn Resolver.look_up(edit self, start: ScopeId, name: Str) -> List<DefinitionId> {
-  // It keeps every candidate that the lookup returns, and adds none.
-  claim @are_nearest(start, name, result)
+// The scope where a name with no dots was found, and what it means there, in the listing's order.
+data Nearest { scope: ScopeId, ids: List<DefinitionId> }
 
-  var around: ScopeId? = start
-  while around is some(scope) {
-    @follow_imports(scope, name)
-    @follow_parents(scope, name)
-    around = @listing.scopes[scope].parent
+// Returns what a scope defines or imports under a name, or else what it inherits.
+fn Resolver.own_or_inherited(edit self, scope: ScopeId, name: Str, may_inherit: Bool) -> Found {
+  @follow_imports(scope, name)
+  own = @scopes.own(scope, name)
+  if not own.is_empty() or not may_inherit or not @listing.scopes[scope].has_extends {
+    return Found { ids: own }
   }
 
-  in_order(@scopes.look_up(start, name))
-}
-
-// Binds what a type inherits under this name, if its code sees that with no dot.
-fn Resolver.follow_parents(edit self, scope: ScopeId, name: Str) {
-  if not @listing.scopes[scope].has_extends or @listing.scopes[scope].is_dotted { return }
-  if not @scopes.own(scope, name).is_empty() { return }
-
-  for meaning in @inherited(scope, name) { @scopes.bind(scope, name, meaning) }
-}
-
-// Returns what `owner.name` may mean. Unlike a plain name, it isn't looked for further out.
-fn Resolver.look_inside(
-  edit self,
-  owner: DefinitionId,
-  name: Str,
-  at: Location,
-) -> List<DefinitionId> {
-  definition = @listing.definitions[owner]
-  match definition.kind {
-    :module | :type => {
-      body = definition.body else panic("a module or a type has a body")
-      @follow_imports(body, name)
-      if @scopes.own(body, name).is_empty() { return @inherited(body, name) }
-      @scopes.own(body, name)
-    }
-    :external => [@external("{definition.name}.{name}", at)]
-    :function | :variable => []
-  }
+  ids = @from_parents(scope, name)
+  Found { ids, is_inherited: not ids.is_empty() }
 }
 
 // Returns all that a type's parents have or inherit under a name.
-fn Resolver.inherited(edit self, body: ScopeId, name: Str) -> List<DefinitionId> {
-  @meanings_in(@hierarchy.sources(@wildcards, @hierarchy.parents_of(body), name), name)
+fn Resolver.from_parents(edit self, body: ScopeId, name: Str) -> List<DefinitionId> {
+  slot = Slot { scope: body, name }
+  if @inherited.get(slot) is some(known) { return known }
+
+  ids = @meanings_in(@hierarchy.sources(@wildcards, @hierarchy.parents_of(body), name), name)
+  @inherited[slot] = ids
+  ids
 }
 
+// Returns all that these scopes define or import under a name.
 fn Resolver.meanings_in(edit self, bodies: [ScopeId], name: Str) -> List<DefinitionId> {
   var meanings = List<DefinitionId>()
   for body in bodies {
@@ -71,6 +39,65 @@ fn Resolver.meanings_in(edit self, bodies: [ScopeId], name: Str) -> List<Definit
   }
 
   meanings
+}
+
+// Whether code that can see a scope gets this meaning from it, by what's been worked out so far.
+spec fn Resolver.offers(self, scope: ScopeId, name: Str, id: DefinitionId) -> Bool {
+  if any own: DefinitionId { @scopes.means(scope, name, own) } {
+    @scopes.means(scope, name, id)
+  } else {
+    @listing.may_inherit(scope)
+      and @inherited.get(Slot { scope, name }) is some(ids)
+      and ids.has(id)
+  }
+}
+
+// Looks for a name with no dots, and asks for no parents beyond the nearest scope that has it.
+fn Resolver.look_up(edit self, start: ScopeId, name: Str) -> Nearest? {
+  // It keeps every meaning that one visible scope offers, and adds none.
+  claim if result is some(nearest) {
+    listing.is_visible(@listing.scopes, nearest.scope, start)
+      and not nearest.ids.is_empty()
+      and every id: DefinitionId { nearest.ids.has(id) == @offers(nearest.scope, name, id) }
+  }
+
+  // No visible scope that has the name is passed over: any other is around the one that's found.
+  claim every other: ScopeId, id: DefinitionId {
+    if listing.is_visible(@listing.scopes, other, start) and (old @scopes).means(other, name, id) {
+      result is some(nearest) and listing.encloses(@listing.scopes, other, nearest.scope)
+    }
+  }
+
+  // Parents are asked for the name only if they could hide each definition of it.
+  claim if (old @inherited).is_empty() and not @inherited.is_empty() {
+    has_all_nearest(old @listing, start, name, [])
+  }
+
+  var scope = start
+  loop {
+    decreases Int(scope)
+
+    is_dotted = @listing.scopes[scope].is_dotted
+    if not is_dotted or scope == start {
+      found = @own_or_inherited(scope, name, may_inherit: not is_dotted)
+      if not found.ids.is_empty() { return Nearest { scope, ids: in_order(found.ids) } }
+    }
+
+    scope = try @listing.scopes[scope].parent
+  }
+}
+
+// Returns what `owner.name` may mean. Unlike a plain name, it isn't looked for further out.
+fn Resolver.look_inside(edit self, owner: DefinitionId, name: Str, at: Location) -> Found {
+  definition = @listing.definitions[owner]
+  match definition.kind {
+    :module | :type => {
+      body = definition.body else panic("a module or a type has a body")
+      @own_or_inherited(body, name, may_inherit: true)
+    }
+    :external => Found { ids: [@external("{definition.name}.{name}", at)] }
+    :function | :variable => Found {}
+  }
 }
 
 // Returns the bodies of those that are types.

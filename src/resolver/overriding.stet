@@ -2,14 +2,8 @@
 part of resolver
 
 // A name that's found in a type which isn't dotted has the overrides that it would on a variable of
-// that type. It has to have been looked up already.
-fn Resolver.overrides_of_plain_name(
-  edit self,
-  start: ScopeId,
-  name: Str,
-  at: Location,
-) -> GroupId? {
-  body = try @scopes.nearest(start, name)
+// that type.
+fn Resolver.overrides_of_plain_name(edit self, body: ScopeId, name: Str, at: Location) -> GroupId? {
   if @listing.scopes[body].is_dotted or @hierarchy.children_of(body).is_empty() { return none }
 
   @answer(Question { owners: Owners { held: [body] }, name }, at).meaning.overrides

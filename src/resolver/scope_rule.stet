@@ -7,41 +7,45 @@ spec fn obeys_scopes(written: Listing, use: Use, meaning: Meaning) -> Bool {
   use.name.has('.')
     or use.role is :implicit
     or (meaning.guessed_name is none
-      and has_all_nearest(written, use, meaning.found)
-      and every id in meaning.found { is_in_sight(written, use, id) })
+      and has_all_nearest(written, use.start(), use.name, meaning.found)
+      and every id in meaning.found { is_in_sight(written, use.start(), use.name, id) })
 }
 
 // Whether each visible definition of the name is a candidate, unless a nearer scope defines or
 // imports it, or may inherit it.
-spec fn has_all_nearest(written: Listing, use: Use, candidates: [DefinitionId]) -> Bool {
+spec fn has_all_nearest(
+  written: Listing,
+  start: ScopeId,
+  name: Str,
+  candidates: [DefinitionId],
+) -> Bool {
   every scope: ScopeId, id: DefinitionId {
     is_hidden = any nearer: ScopeId, rival: DefinitionId {
-      is_between(written, use, nearer, scope)
-        and (written.defines(nearer, use.name, rival) or written.may_borrow(nearer, use.name))
+      is_between(written, start, nearer, scope)
+        and (written.defines(nearer, name, rival) or written.may_borrow(nearer, name))
     }
 
-    if listing.is_visible(written.scopes, scope, use.start())
-        and written.defines(scope, use.name, id) {
+    if listing.is_visible(written.scopes, scope, start) and written.defines(scope, name, id) {
       candidates.has(id) or is_hidden
     }
   }
 }
 
-// Whether a scope that the use can see defines `id`, or may import or inherit the name, and no
+// Whether a scope that `start` can see defines `id`, or may import or inherit the name, and no
 // nearer one defines it.
-spec fn is_in_sight(written: Listing, use: Use, id: DefinitionId) -> Bool {
+spec fn is_in_sight(written: Listing, start: ScopeId, name: Str, id: DefinitionId) -> Bool {
   any scope: ScopeId {
-    listing.is_visible(written.scopes, scope, use.start())
-      and (written.defines(scope, use.name, id) or written.may_borrow(scope, use.name))
+    listing.is_visible(written.scopes, scope, start)
+      and (written.defines(scope, name, id) or written.may_borrow(scope, name))
       and every nearer: ScopeId, rival: DefinitionId {
-        not (is_between(written, use, nearer, scope) and written.defines(nearer, use.name, rival))
+        not (is_between(written, start, nearer, scope) and written.defines(nearer, name, rival))
       }
   }
 }
 
-// Whether the use can see `nearer`, and that isn't `outer` or a scope around that.
-spec fn is_between(written: Listing, use: Use, nearer: ScopeId, outer: ScopeId) -> Bool {
-  listing.is_visible(written.scopes, nearer, use.start())
+// Whether `start` can see `nearer`, and that isn't `outer` or a scope around that.
+spec fn is_between(written: Listing, start: ScopeId, nearer: ScopeId, outer: ScopeId) -> Bool {
+  listing.is_visible(written.scopes, nearer, start)
     and not listing.encloses(written.scopes, nearer, outer)
 }
 
