@@ -109,10 +109,10 @@ pub fn Resolved.namesakes(self, meaning: Meaning) -> [DefinitionId] {
 }
 
 // Returns the definitions in the listing's order, each of them once.
-pub fn in_order(ids: [DefinitionId]) -> List<DefinitionId> {
-  claim every id: DefinitionId { result.has(id) == ids.has(id) }
+pub fn in_order(take ids: List<DefinitionId>) -> List<DefinitionId> {
+  claim every id: DefinitionId { result.has(id) == (old ids).has(id) }
 
-  var sorted = ids.sorted()
-  sorted.dedup()
-  sorted
+  ids.sort()
+  ids.dedup()
+  ids
 }

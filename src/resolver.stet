@@ -17,6 +17,7 @@ type Resolver {
   listing: Listing,
   scopes: Scopes,
   wildcards: Wildcards,
+  methods: Methods,
   imports: Map<ScopeId, ScopeImports> = Map(),
   externals: Map<Text, DefinitionId> = Map(),
   hierarchy: Hierarchy,
@@ -44,7 +45,9 @@ type Resolver {
   claim every scope: ScopeId, name: Text {
     if @takes(scope, name) { @listing.may_import(scope, name) }
   }
-  claim every method { adds_only_externals(old @listing, @listing) }
+  claim every method {
+    adds_only_externals(old @listing, @listing) and identical(@methods, old @methods)
+  }
 
 pub fn resolve(listing: Listing) -> Resolved {
   require every at, scope in listing.scopes {
@@ -68,6 +71,7 @@ pub fn resolve(listing: Listing) -> Resolved {
     listing,
     scopes: Scopes.new(listing),
     wildcards: Wildcards.new(listing),
+    methods: Methods.new(listing),
     hierarchy: Hierarchy.new(listing),
     implicit_names: implicit_names(listing),
   }
@@ -75,15 +79,16 @@ pub fn resolve(listing: Listing) -> Resolved {
   for each in listing.imports { resolver.add_import(each) }
   resolver.replace_dead_imports(listing.imports)
 
-  methods = Methods.new(listing)
-  parents = resolver.link_types(methods)
+  parts_of_extends = resolver.link_parents()
+  resolver.link_variable_types()
+
   var uses = List<Use>(), meanings = SideTable<UseId, Meaning>.new()
   for use in listing.uses {
     spec before = resolver.listing
     parts = if use.role is :extends(_) {
-      copy parents[use]
+      copy parts_of_extends[use]
     } else {
-      resolver.parts_and_implicit_uses(methods, use)
+      resolver.parts_and_implicit_uses(use)
     }
 
     prove are_parts(listing, use, parts) by {
@@ -98,7 +103,9 @@ pub fn resolve(listing: Listing) -> Resolved {
   brought_in = listing.imports.map(each => resolver.brought_in(each))
   entry_methods = resolver.entry_methods()
   grown = Listing { ..resolver.listing, uses }
-  Resolved.new(grown, methods, resolver.overrides, meanings, imported, brought_in, entry_methods)
+  Resolved.new(
+    grown, resolver.methods, resolver.overrides, meanings, imported, brought_in, entry_methods,
+  )
 }
 
 // Each external is defined only once, so that all of its callers show together.

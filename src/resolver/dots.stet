@@ -12,24 +12,32 @@ data Question { owners: Owners, overrides: GroupId? = none, name: Text }
 // only inherits the name.
 data Answer { meaning: Meaning, is_settled: Bool, is_inherited: Bool }
 
-// Returns each leading part of a use that's a use of its own, and then the whole.
-fn Resolver.parts(
-  edit self,
-  methods: Methods,
-  use: Use,
-  finds_overrides: Bool,
-) -> List<(Use, Meaning)> {
-  claim result.last() is some(whole) and whole.0 == use
-  claim every part in result {
-    is_part_of(part.0, use) and obeys_scopes(old @listing, part.0, part.1)
+// What a use means, and before that, each of its leading parts that's a use of its own.
+data Lookup { leading: List<(Use, Meaning)>, meaning: Meaning }
+
+// Returns the leading parts, and then the whole.
+fn Lookup.parts(take self, take use: Use) -> List<(Use, Meaning)> {
+  @leading.push((use, @meaning))
+  @leading
+}
+
+// Looks up a use's first name in the scopes, and each other one inside what's before its dot.
+fn Resolver.follow_dots(edit self, use: Use, finds_overrides: Bool) -> Lookup {
+  claim are_parts(old @listing, use, result.parts(use))
+
+  // Parents are asked for a name only if they could hide all else that the use may mean.
+  claim if not finds_overrides and (old @inherited).is_empty() and not @inherited.is_empty() {
+    may_be_lost(old @listing, use)
   }
 
   spec written = @listing
-  var end = use.name.find_or_end('.'), parts = List<(Use, Meaning)>()
-  nearest = @look_up(use.start(), use.name[..end])
-  var meaning = Meaning { found: nearest?.ids else [] }
-  if finds_overrides and nearest is some(found) {
-    meaning.overrides = @overrides_of_plain_name(found.scope, use.name[..end], use.location)
+  var end = use.name.find_or_end('.'), leading = List<(Use, Meaning)>()
+  var meaning = Meaning { found: [] }
+  if @look_up(use.start(), use.name[..end]) is some(Nearest { scope, ids }) {
+    meaning.found = ids
+    if finds_overrides {
+      meaning.overrides = @overrides_of_plain_name(scope, use.name[..end], use.location)
+    }
   }
 
   while end < use.name.size {
@@ -38,17 +46,16 @@ fn Resolver.parts(
 
     // An inherited method may be a factory, which makes an object of the type that it's called on.
     name = use.name[end + 1..].cut('.').0
-    next = @after_dot(methods, meaning, name, use.location)
+    next = @after_dot(meaning, name, use.location)
     if next.is_inherited or @may_be_function_or_variable(meaning) {
-      parts.push((Use { ..use, name: use.name[..end] }, meaning))
+      leading.push((Use { ..use, name: use.name[..end] }, meaning))
     }
 
     meaning = next.meaning
     end += 1 + name.size
   }
 
-  parts.push((use, meaning))
-  parts
+  Lookup { leading, meaning }
 }
 
 fn Resolver.may_be_function_or_variable(self, meaning: Meaning) -> Bool {
@@ -59,19 +66,13 @@ fn Resolver.may_be_function_or_variable(self, meaning: Meaning) -> Bool {
 
 // Returns what a name may mean after a dot, with any guesses. A guess before the dot settles
 // nothing.
-fn Resolver.after_dot(
-  edit self,
-  methods: Methods,
-  before: Meaning,
-  name: Str,
-  at: Location,
-) -> Answer {
+fn Resolver.after_dot(edit self, before: Meaning, name: Str, at: Location) -> Answer {
   question = Question { owners: @owners(before.found), overrides: before.overrides, name }
   var answer = @answer(question, at)
   is_found = not before.found.is_empty() or before.overrides is not none
   if answer.is_settled and is_found and before.guessed_name is none { return answer }
 
-  has_guess = methods.named(name).size > answer.meaning.method_count(@listing, @overrides)
+  has_guess = @methods.named(name).size > answer.meaning.method_count(@listing, @overrides)
   if has_guess { answer.meaning.guessed_name = name }
   answer
 }

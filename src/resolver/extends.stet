@@ -2,9 +2,9 @@
 // of the `extends` lines in each type that its lookup goes through.
 part of resolver
 
-// The types that an `extends` means by the parents that are known so far, and in order, the types
-// whose parents were asked for on the way.
-data Trial { types: List<ScopeId>, asked: List<ScopeId> }
+// What an `extends` means by the parents that are known so far, the types among that, and in order,
+// the names that types' parents were asked for on the way.
+data Trial { lookup: Lookup, types: List<ScopeId>, asked: List<Slot> }
 
 // One attempt to settle every `extends`. A line is known by its position in `lines`.
 type Attempt {
@@ -13,56 +13,67 @@ type Attempt {
   answers: Map<Size, List<ScopeId>> = Map(),  // The parents that each settled line gives.
 }
 
-fn Attempt.new(take lines: List<Use>) -> Attempt {
-  var by_type = Map<ScopeId, List<Size>>()
-  for at, line in lines { by_type.get_or_insert(line.scope, []).push(at) }
-  Attempt { lines, by_type }
+// A line that was given up begins as settled, and gives no parent.
+fn Attempt.new(take lines: List<Use>, given_up: Set<Use>) -> Attempt {
+  var attempt = Attempt { lines, by_type: Map() }
+  for at, line in attempt.lines {
+    attempt.by_type.get_or_insert(line.scope, []).push(at)
+    if given_up.has(line) { attempt.answers[at] = [] }
+  }
+
+  attempt
 }
 
-// Returns the unsettled lines that could change a trial's answer, in the order that it met them.
-fn Attempt.needs(self, trial: Trial) -> List<Size> {
-  trial.asked.flat_map(body => (@by_type.get(body) else []).filter(at => not @answers.has(at)))
-}
-
-// Whether the rule of the nearest scope allows a line to mean nothing.
-spec fn may_be_lost(written: Listing, line: Use) -> Bool {
-  obeys_scopes(written, line, Meaning { found: [] })
-}
-
-// Gives each type its parents, and returns the lines that were given up, which give none.
+// Gives each type its parents, and returns the parts of each `extends`.
 //
 // Lines that need their own answers are looked up without the parents that they give. If those
 // then change an answer, it may be a type that's hidden. So that line is given up, and the rest
 // begin again. Each attempt but the last gives up another line, so this ends.
-fn Resolver.link_parents(edit self, lines: [Use]) -> Set<Use> {
-  claim every line in result { may_be_lost(old @listing, line) }
+fn Resolver.link_parents(edit self) -> Map<Use, List<(Use, Meaning)>> {
+  claim every line, parts in result { are_parts(old @listing, line, parts) }
 
+  lines = @listing.uses.filter(each => each.role is :extends(_))
+  defined = @listing.definitions.size
   var given_up = Set<Use>()
   loop {
-    var attempt = Attempt.new(lines.filter(line => not given_up.has(line)))
-    @settle_all(edit attempt)
+    answers = @settle_all(Attempt.new(lines, given_up))
+
+    // A trial that lacked some parents may have named externals that no line means in the end.
+    @listing.definitions.truncate(defined)
+    @externals.retain((_, id) => Int(id) < defined)
 
     known = given_up.size
-    for at, types in attempt.answers {
+    var parts = Map<Use, List<(Use, Meaning)>>()
+    for at, line in lines {
       // Only an answer that depends on parents can have changed.
-      trial = @trial(attempt.lines[at])
-      if not trial.asked.is_empty() and trial.types != types { given_up.add(attempt.lines[at]) }
+      Trial { lookup, types, asked } = @trial(line)
+      if not asked.is_empty() and types != answers[at] { given_up.add(line) }
+      if given_up.size > known { continue }  // The next attempt will make the parts.
+
+      meaning = if given_up.has(line) { Meaning { found: [] } } else { lookup.meaning }
+      parts[line] = Lookup { leading: lookup.leading, meaning }.parts(line)
     }
 
-    if given_up.size == known { return given_up }
+    if given_up.size == known { return parts }
     @hierarchy.forget_parents()
   }
 }
 
-fn Resolver.settle_all(edit self, edit attempt: Attempt) {
+// Returns the parents that each line gives.
+fn Resolver.settle_all(edit self, take attempt: Attempt) -> Map<Size, List<ScopeId>> {
   // Most lines need no other. With those done, the rest don't uncover their needs one at a time.
   for at in 0..attempt.lines.size {
-    if attempt.needs(@trial(attempt.lines[at])).is_empty() { @settle(edit attempt, [at]) }
+    if attempt.answers.has(at) { continue }
+
+    trial = @trial(attempt.lines[at])
+    if @needs(attempt, trial).is_empty() { @settle(edit attempt, [(at, trial.types)]) }
   }
 
   for at in 0..attempt.lines.size {
     if not attempt.answers.has(at) { @settle_from(edit attempt, at) }
   }
+
+  attempt.answers
 }
 
 // Settles a line after all that it needs, and together with those that need it in turn. This is the
@@ -75,7 +86,8 @@ fn Resolver.settle_from(edit self, edit attempt: Attempt, first: Size) {
   var positions = Map.of_pairs([(first, Size(0))])
   while path.last() is some(current) {
     var unmet: Size? = none
-    for need in attempt.needs(@trial(attempt.lines[current])) {
+    trial = @trial(attempt.lines[current])
+    for need in @needs(attempt, trial) {
       position = positions.get(need) else {
         unmet = need
         break
@@ -93,39 +105,38 @@ fn Resolver.settle_from(edit self, edit attempt: Attempt, first: Size) {
       _ = path.pop()
       if starts.last() == positions[current] {
         _ = starts.pop()
-        @settle(edit attempt, waiting.split_off(positions[current]))
+
+        // None of the group sees the parents that the rest give.
+        group = waiting.split_off(positions[current])
+        answers = group.map(at => (at, @trial(attempt.lines[at]).types))
+        @settle(edit attempt, answers)
       }
     }
   }
 }
 
-// Settles lines that need no others. None of them sees the parents that the rest give.
-fn Resolver.settle(edit self, edit attempt: Attempt, group: [Size]) {
-  var extensions = List<Extension>()
-  for at in group {
-    line = attempt.lines[at]
-    types = @trial(line).types
-    extensions.extend(types.map(parent => Extension { child: line.scope, parent }))
-    attempt.answers[at] = types
+// Gives each line's type the parents that were found for it.
+fn Resolver.settle(edit self, edit attempt: Attempt, answers: [(Size, List<ScopeId>)]) {
+  for (at, parents) in answers {
+    @hierarchy.add(parents.map(parent => Extension { child: attempt.lines[at].scope, parent }))
+    attempt.answers[at] = parents
   }
-
-  @hierarchy.add(extensions)
 }
 
-// It finds the types that `parts` would. But that defines externals, which mustn't happen until the
-// parents are final.
+// Returns the unsettled lines that could change a trial's answer, in the order that it met them.
+fn Resolver.needs(self, attempt: Attempt, trial: Trial) -> List<Size> {
+  trial.asked
+    .flat_map(slot => @hierarchy.looked_through(@wildcards, slot.scope, slot.name))
+    .flat_map(body => (attempt.by_type.get(body) else []).filter(at => not attempt.answers.has(at)))
+}
+
+// Looks a line up afresh, since what types inherit may have changed. So all that's in `inherited`
+// afterward is what this line asked for.
 fn Resolver.trial(edit self, line: Use) -> Trial {
+  claim are_parts(old @listing, line, result.lookup.parts(line))
   claim if not result.asked.is_empty() { may_be_lost(old @listing, line) }
 
   @inherited.clear()
-  (first, rest) = line.name.cut('.')
-  var found = @look_up(line.start(), first)?.ids else []
-  for name in if rest is some(names) { names.split('.').list() } else { [] } {
-    bodies = @owners(found).named.filter_map(id => @listing.definitions[id].body)
-    found = in_order(bodies.flat_map(body => @own_or_inherited(body, name, may_inherit: true).ids))
-  }
-
-  asked =
-    @inherited.keys().flat_map(slot => @hierarchy.looked_through(@wildcards, slot.scope, slot.name))
-  Trial { types: types_among(@listing, found), asked }
+  lookup = @follow_dots(line, finds_overrides: false)
+  Trial { types: types_among(@listing, lookup.meaning.found), asked: @inherited.keys(), lookup }
 }

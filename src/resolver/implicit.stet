@@ -14,10 +14,10 @@ fn implicit_names(listing: Listing) -> Map<ScopeId, List<Text>> {
 }
 
 // Returns the parts of a use, each followed by its implicit uses.
-fn Resolver.parts_and_implicit_uses(edit self, methods: Methods, use: Use) -> List<(Use, Meaning)> {
+fn Resolver.parts_and_implicit_uses(edit self, use: Use) -> List<(Use, Meaning)> {
   claim are_parts(old @listing, use, result)
 
-  parts = @parts(methods, use, finds_overrides: true)
+  parts = @follow_dots(use, finds_overrides: true).parts(use)
   if @implicit_names.is_empty() { return parts }
 
   var all = List<(Use, Meaning)>()

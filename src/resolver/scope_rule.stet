@@ -11,6 +11,11 @@ spec fn obeys_scopes(written: Listing, use: Use, meaning: Meaning) -> Bool {
       and every id in meaning.found { is_in_sight(written, use.start(), use.name, id) })
 }
 
+// Whether the rule of the nearest scope allows a use to mean nothing.
+spec fn may_be_lost(written: Listing, use: Use) -> Bool {
+  obeys_scopes(written, use, Meaning { found: [] })
+}
+
 // Whether each visible definition of the name is a candidate, unless a nearer scope defines or
 // imports it, or may inherit it.
 spec fn has_all_nearest(
