@@ -9,6 +9,13 @@ pub spec fn Scopes.means(self, scope: ScopeId, name: Str, id: DefinitionId) -> B
   @tables.get(Int(scope)) is some(table) and table.get(name) is some(ids) and ids.has(id)
 }
 
+// Whether no table has lost a meaning since `earlier`.
+pub spec fn Scopes.has_all(self, earlier: Scopes) -> Bool {
+  every scope: ScopeId, name: Text, id: DefinitionId {
+    if earlier.means(scope, name, id) { @means(scope, name, id) }
+  }
+}
+
 // Returns the scopes of a listing, each with the names that are defined in it.
 pub fn Scopes.new(listing: Listing) -> Scopes {
   claim every scope: ScopeId, name: Text, id: DefinitionId {

@@ -17,13 +17,18 @@ data Lookup { leading: List<(Use, Meaning)>, meaning: Meaning }
 
 // Returns the leading parts, and then the whole.
 fn Lookup.parts(take self, take use: Use) -> List<(Use, Meaning)> {
+  claim result.last() is some(whole) and whole.0 == use
+  claim every written: Listing {
+    if is_lookup_of(written, use, old self) { are_parts(written, use, result) }
+  }
+
   @leading.push((use, @meaning))
   @leading
 }
 
 // Looks up a use's first name in the scopes, and each other one inside what's before its dot.
 fn Resolver.follow_dots(edit self, use: Use, finds_overrides: Bool) -> Lookup {
-  claim are_parts(old @listing, use, result.parts(use))
+  claim is_lookup_of(old @listing, use, result)
 
   // Parents are asked for a name only if they could hide all else that the use may mean.
   claim if not finds_overrides and (old @inherited).is_empty() and not @inherited.is_empty() {
@@ -43,6 +48,9 @@ fn Resolver.follow_dots(edit self, use: Use, finds_overrides: Bool) -> Lookup {
   while end < use.name.size {
     invariant 0 <= end <= use.name.size and (end == use.name.size or use.name[end] == '.')
     invariant obeys_scopes(written, Use { ..use, name: use.name[..end] }, meaning)
+    invariant every part in leading {
+      is_part_of(part.0, use) and obeys_scopes(written, part.0, part.1)
+    }
 
     // An inherited method may be a factory, which makes an object of the type that it's called on.
     name = use.name[end + 1..].cut('.').0

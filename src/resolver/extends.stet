@@ -32,10 +32,14 @@ fn Attempt.new(take lines: List<Use>, given_up: Set<Use>) -> Attempt {
 fn Resolver.link_parents(edit self) -> Map<Use, List<(Use, Meaning)>> {
   claim every line, parts in result { are_parts(old @listing, line, parts) }
 
+  spec written = @listing
   lines = @listing.uses.filter(each => each.role is :extends(_))
   defined = @listing.definitions.size
   var given_up = Set<Use>()
   loop {
+    invariant adds_only_externals(written, @listing)
+    invariant every line in given_up { may_be_lost(written, line) }
+
     answers = @settle_all(Attempt.new(lines, given_up))
 
     // A trial that lacked some parents may have named externals that no line means in the end.
@@ -45,6 +49,12 @@ fn Resolver.link_parents(edit self) -> Map<Use, List<(Use, Meaning)>> {
     known = given_up.size
     var parts = Map<Use, List<(Use, Meaning)>>()
     for at, line in lines {
+      invariant adds_only_externals(written, @listing)
+      invariant every each in given_up { may_be_lost(written, each) }
+      invariant every each, its_parts in parts { are_parts(written, each, its_parts) }
+
+      proof externals_change_no_scope(written, @listing)
+
       // Only an answer that depends on parents can have changed.
       Trial { lookup, types, asked } = @trial(line)
       if not asked.is_empty() and types != answers[at] { given_up.add(line) }
@@ -133,7 +143,7 @@ fn Resolver.needs(self, attempt: Attempt, trial: Trial) -> List<Size> {
 // Looks a line up afresh, since what types inherit may have changed. So all that's in `inherited`
 // afterward is what this line asked for.
 fn Resolver.trial(edit self, line: Use) -> Trial {
-  claim are_parts(old @listing, line, result.lookup.parts(line))
+  claim is_lookup_of(old @listing, line, result.lookup)
   claim if not result.asked.is_empty() { may_be_lost(old @listing, line) }
 
   @inherited.clear()

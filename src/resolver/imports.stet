@@ -117,6 +117,8 @@ fn Resolver.named_sources(self, scope: ScopeId, alias: Str) -> [Slot] {
 // Binds whatever a scope imports under this name, beside what it defines. Thousands of scopes may
 // get it from the same place, so the search begins there, where its answer is kept for the rest.
 fn Resolver.follow_imports(edit self, scope: ScopeId, name: Str) {
+  claim @scopes.has_all(old @scopes)
+
   imports = @imports.get(scope) else return
   if imports.followed.has(name) { return }
 
@@ -136,6 +138,8 @@ fn Resolver.follow_imports(edit self, scope: ScopeId, name: Str) {
 }
 
 fn Resolver.search_once(edit self, slot: Slot) {
+  claim @scopes.has_all(old @scopes)
+
   edit imports = @imports.get(slot.scope) else return
   if imports.followed.has(slot.name) { return }
 

@@ -8,8 +8,35 @@ data Found { ids: List<DefinitionId> = [], is_inherited: Bool = false }
 // The scope where a name with no dots was found, and what it means there, in the listing's order.
 data Nearest { scope: ScopeId, ids: List<DefinitionId> }
 
+// Whether these are all that a scope's table has under a name.
+spec fn Resolver.are_own(self, scope: ScopeId, name: Str, ids: [DefinitionId]) -> Bool {
+  every id: DefinitionId { ids.has(id) == @scopes.means(scope, name, id) }
+}
+
+// Whether these are all that a type's parents were found to have under a name that it doesn't
+// define.
+spec fn Resolver.are_inherited(self, body: ScopeId, name: Str, ids: [DefinitionId]) -> Bool {
+  @inherited.get(Slot { scope: body, name }) is some(known) and every id: DefinitionId {
+    ids.has(id) == known.has(id) and not @listing.defines(body, name, id)
+  }
+}
+
 // Returns what a scope defines or imports under a name, or else what it inherits.
 fn Resolver.own_or_inherited(edit self, scope: ScopeId, name: Str, may_inherit: Bool) -> Found {
+  claim identical(@listing, old @listing) and @scopes.has_all(old @scopes)
+  claim every id: DefinitionId {
+    if (old @scopes).means(scope, name, id) { result.ids.has(id) }
+  }
+
+  // It inherits nothing, and asks for no parents, unless it has some and doesn't define the name.
+  claim if may_inherit
+      and @listing.scopes.get(Int(scope))?.has_extends == true
+      and every id: DefinitionId { not @listing.defines(scope, name, id) } {
+    @are_own(scope, name, result.ids) or @are_inherited(scope, name, result.ids)
+  } else {
+    @are_own(scope, name, result.ids) and identical(@inherited, old @inherited)
+  }
+
   @follow_imports(scope, name)
   own = @scopes.own(scope, name)
   if not own.is_empty() or not may_inherit or not @listing.scopes[scope].has_extends {
@@ -32,6 +59,8 @@ fn Resolver.from_parents(edit self, body: ScopeId, name: Str) -> List<Definition
 
 // Returns all that these scopes define or import under a name.
 fn Resolver.meanings_in(edit self, bodies: [ScopeId], name: Str) -> List<DefinitionId> {
+  claim @scopes.has_all(old @scopes)
+
   var meanings = List<DefinitionId>()
   for body in bodies {
     @follow_imports(body, name)
@@ -41,24 +70,15 @@ fn Resolver.meanings_in(edit self, bodies: [ScopeId], name: Str) -> List<Definit
   meanings
 }
 
-// Whether code that can see a scope gets this meaning from it, by what's been worked out so far.
-spec fn Resolver.offers(self, scope: ScopeId, name: Str, id: DefinitionId) -> Bool {
-  if any own: DefinitionId { @scopes.means(scope, name, own) } {
-    @scopes.means(scope, name, id)
-  } else {
-    @listing.may_inherit(scope)
-      and @inherited.get(Slot { scope, name }) is some(ids)
-      and ids.has(id)
-  }
-}
-
 // Looks for a name with no dots, and asks for no parents beyond the nearest scope that has it.
 fn Resolver.look_up(edit self, start: ScopeId, name: Str) -> Nearest? {
-  // It keeps every meaning that one visible scope offers, and adds none.
+  // It keeps every meaning that one visible scope has or inherits, and adds none.
   claim if result is some(nearest) {
     listing.is_visible(@listing.scopes, nearest.scope, start)
       and not nearest.ids.is_empty()
-      and every id: DefinitionId { nearest.ids.has(id) == @offers(nearest.scope, name, id) }
+      and (@are_own(nearest.scope, name, nearest.ids)
+        or (@listing.may_inherit(nearest.scope)
+          and @are_inherited(nearest.scope, name, nearest.ids)))
   }
 
   // No visible scope that has the name is passed over: any other is around the one that's found.
@@ -73,8 +93,28 @@ fn Resolver.look_up(edit self, start: ScopeId, name: Str) -> Nearest? {
     has_all_nearest(old @listing, start, name, [])
   }
 
+  spec before = self
   var scope = start
   loop {
+    invariant identical(@listing, before.listing) and @scopes.has_all(before.scopes)
+    invariant listing.encloses(@listing.scopes, scope, start)
+    invariant every outer: ScopeId {
+      if listing.encloses(@listing.scopes, outer, scope) {
+        listing.encloses(@listing.scopes, outer, start)
+      }
+    }
+
+    invariant every other: ScopeId, id: DefinitionId {
+      if listing.is_visible(@listing.scopes, other, start)
+          and before.scopes.means(other, name, id) {
+        listing.encloses(@listing.scopes, other, scope)
+      }
+    }
+
+    invariant if before.inherited.is_empty() and not @inherited.is_empty() {
+      has_all_nearest(@listing, start, name, [])
+    }
+
     decreases Int(scope)
 
     is_dotted = @listing.scopes[scope].is_dotted

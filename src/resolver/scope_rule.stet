@@ -73,6 +73,13 @@ spec fn are_parts(written: Listing, use: Use, parts: [(Use, Meaning)]) -> Bool {
   }
 }
 
+// The same, for a use whose leading parts are kept apart from it.
+spec fn is_lookup_of(written: Listing, use: Use, lookup: Lookup) -> Bool {
+  obeys_scopes(written, use, lookup.meaning) and every part in lookup.leading {
+    is_part_of(part.0, use) and obeys_scopes(written, part.0, part.1)
+  }
+}
+
 spec fn adds_only_externals(before: Listing, after: Listing) -> Bool {
   identical(after, Listing { ..before, definitions: after.definitions })
     and after.definitions.size >= before.definitions.size
