@@ -1,22 +1,13 @@
 // A list of definitions to choose from. The source beside it shows the selected one.
 import ./listing { DefinitionId, Location }
+import ./marks { Marks }
 import ./place { Place }
 import ./project { Project }
-import ./resolved { Basis }
 import ./trail { Trail }
 
 pub type Purpose = find | trail | unreached | line(Location)
 
-// Which of an ambiguous name's candidates something is, counting from 1.
-pub data Ambiguity { number: Int, count: Size }
-
-pub data Choice {
-  definition: DefinitionId,
-  location: Location,
-  ambiguity: Ambiguity? = none,
-  basis: Basis = :found,
-  is_implicit: Bool = false,
-}
+pub data Choice { definition: DefinitionId, location: Location, marks: Marks = Marks {} }
 
 pub data Picker { purpose: Purpose, choices: List<Choice>, selected: Size = 0, query: Text = "" }
 
@@ -56,18 +47,9 @@ pub fn Picker.line(project: Project, here: Place) -> Picker {
     if name.is_definition and name.meaning.found == [here.root()] { continue }
 
     candidates = project.candidates(name.meaning)
-    count = candidates.size
     for at, id in candidates {
-      ambiguity = if count > 1 { Ambiguity { number: at + 1, count } } else { none }
-      location = project.definition(id).location
-      basis = project.resolved.basis(name.meaning, id)
-      choices.add(Choice {
-        definition: id,
-        location,
-        ambiguity,
-        basis,
-        is_implicit: name.is_implicit,
-      })
+      marks = Marks.new(project.resolved, name.meaning, name.is_implicit, candidates, at)
+      choices.add(Choice { definition: id, location: project.definition(id).location, marks })
     }
   }
 

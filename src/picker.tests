@@ -19,7 +19,8 @@ test "a line offers all that its names may mean, but for what's open there" (see
       offered = Picker.line(project, here).choices.map(choice => {
         meaning =
           program.meaning(Int(choice.definition), project.definition(choice.definition).name)
-        (meaning, Int(choice.ambiguity?.count else 1), Text(choice.basis.name), choice.is_implicit)
+        marks = choice.marks
+        (meaning, Int(marks.ambiguity?.count else 1), Text(marks.basis.name), marks.is_implicit)
       })
 
       location = project.listing().file_and_line(here.cursor)

@@ -4,6 +4,7 @@ import extra/term_ui as ui
 import extra/tui { Run, Style, StyledRange }
 import /src/line_names { Certainty, LineNames, NameOnLine }
 import /src/listing { Location }
+import /src/marks { Marks }
 import /src/project { Project }
 import ./rows { ambiguous, linked, missing, muted, run, strong }
 
@@ -78,7 +79,9 @@ pub fn show(project: Project, at: Location?) {
 
 fn described(project: Project, name: NameOnLine, max_targets: Size) -> List<Run> {
   listing = project.listing()
-  targets = project.candidates(name.meaning).first_items(max_targets).map(id => {
+  candidates = project.candidates(name.meaning)
+  targets = List.filled_by(min(candidates.size, max_targets), at => {
+    id = candidates[at]
     definition = project.definition(id)
     where = if definition.kind is :external {
       "external"
@@ -86,9 +89,9 @@ fn described(project: Project, name: NameOnLine, max_targets: Size) -> List<Run>
       listing.file_and_line(definition.location)
     }
 
-    basis = project.resolved.basis(name.meaning, id)
-    var notes = if basis is :found { "" } else { ", {basis.name}" }
-    if name.is_implicit { notes.add(", implicit") }
+    // They're all named in a row here, so they need no numbers.
+    marks = Marks.new(project.resolved, name.meaning, name.is_implicit, candidates, at)
+    notes = rows.mark_runs(Marks { ..marks, ambiguity: none }).map(each => ",{each.text}").join("")
     "{listing.full_name(id)} ({where}{notes})"
   })
 

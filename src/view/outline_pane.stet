@@ -3,7 +3,7 @@ import extra/term_ui as ui
 import extra/tui
 import /src/calls { Direction }
 import /src/cursor
-import /src/picker { Ambiguity }
+import /src/marks { Marks }
 import /src/place { Outline, Place }
 import /src/project { Project }
 import /src/tree { Node, Tree }
@@ -85,15 +85,8 @@ fn row_of(project: Project, tree: Tree, at: Size, columns: Size) -> Row {
     Row { name: project.use(use).name, marks: [run(" not found", missing)], location }
   }
 
-  if node.origin is some(:use(use, basis)) {
-    row.marks.extend(rows.basis_marks(basis))
-    if project.use(use).role is :implicit { row.marks.push(rows.implicit_mark()) }
-  }
-
+  row.marks.extend(rows.mark_runs(marks_of(project, tree, node)))
   if node.is_import() { row.marks.push(run(" import", imported)) }
-  if ambiguity_of(project, tree, node) is some(ambiguity) {
-    row.marks.push(rows.ambiguity_mark(ambiguity))
-  }
 
   // The sign is enough where there's no room for the word.
   if tree.repeated_ancestor(at) is not none {
@@ -131,9 +124,9 @@ table guide(is_innermost: Bool, is_last_shown: Bool) -> Str {
   false | false => "│ "
 }
 
-fn ambiguity_of(project: Project, tree: Tree, node: Node) -> Ambiguity? {
-  candidates = project.candidates(project.meaning(try node.origin?.use_id()))
-  if candidates.size <= 1 { return none }
+// The top row, an import and a name that isn't found have none.
+fn marks_of(project: Project, tree: Tree, node: Node) -> Marks {
+  use = node.origin?.use_id() else return Marks {}
 
   // A caller's use is there because it may mean the row above.
   meant = match tree.direction {
@@ -141,6 +134,5 @@ fn ambiguity_of(project: Project, tree: Tree, node: Node) -> Ambiguity? {
     :callees => node.definition
   }
 
-  index = candidates.find_where(id => id == meant) else panic("a link is to a candidate")
-  Ambiguity { number: index + 1, count: candidates.size }
+  if meant is some(id) { Marks.of_use(project.resolved, use, id) } else { Marks {} }
 }

@@ -47,11 +47,8 @@ fn show_choices(project: Project, edit picker: Picker) {
 }
 
 fn row_of(project: Project, choice: Choice) -> Row {
-  var row = rows.definition_row(project, choice.definition, choice.location)
-  row.marks.extend(rows.basis_marks(choice.basis))
-  if choice.is_implicit { row.marks.push(rows.implicit_mark()) }
-  if choice.ambiguity is some(ambiguity) { row.marks.push(rows.ambiguity_mark(ambiguity)) }
-  row
+  row = rows.definition_row(project, choice.definition, choice.location)
+  Row { ..row, marks: rows.mark_runs(choice.marks) }
 }
 
 fn title(project: Project, picker: Picker) -> Text {

@@ -3,9 +3,8 @@ import extra/term_ui as ui
 import extra/tui { Frame, Run, Style }
 import /src/cursor { Motion }
 import /src/listing { DefinitionId, Location }
-import /src/picker { Ambiguity }
+import /src/marks { Marks }
 import /src/project { Project }
-import /src/resolved { Basis }
 
 pub const plain = Style {}
 pub const muted = Style { dim: true }
@@ -90,14 +89,16 @@ fn short_location(project: Project, location: Location) -> Text {
   path.cut_last('/').1 else path
 }
 
-pub fn basis_marks(basis: Basis) -> List<Run> {
-  if basis is :found { [] } else { [run(" {basis.name}", ambiguous)] }
-}
+// Returns a candidate's marks, in the order that they're shown.
+pub fn mark_runs(marks: Marks) -> List<Run> {
+  var runs = List<Run>()
+  if marks.basis is not :found { runs.push(run(" {marks.basis.name}", ambiguous)) }
+  if marks.is_implicit { runs.push(run(" implicit", linked)) }
+  if marks.ambiguity is some(ambiguity) {
+    runs.push(run(" ? {ambiguity.number} of {ambiguity.count}", ambiguous))
+  }
 
-pub fn implicit_mark() -> Run { run(" implicit", linked) }
-
-pub fn ambiguity_mark(ambiguity: Ambiguity) -> Run {
-  run(" ? {ambiguity.number} of {ambiguity.count}", ambiguous)
+  runs
 }
 
 // Returns a row with a definition's name, and with what it is and what it's inside as details.
