@@ -41,8 +41,7 @@ spec fn Explorer.has_moved(self, before: Trail<Place>, stop: Int) -> Bool {
 fn Explorer.jump(edit self, project: Project, id: DefinitionId) {
   claim @has_jumped(old self, project, id)
 
-  var opened = Place.new(project, id)
-  opened.set_hiding(project, @is_hiding)
+  var opened = Place.new(project, id, @is_hiding)
   if edit @trail is some(trail) {
     // Someone who's following callees, or reading the source, carries on doing that.
     if @picker?.purpose is none | some(:line(_)) {
@@ -55,6 +54,15 @@ fn Explorer.jump(edit self, project: Project, id: DefinitionId) {
   }
 
   @picker = none
+}
+
+// Every move along the trail comes through here, so that the stop takes the setting for hiding.
+fn Explorer.return_to(edit self, project: Project, stop: Size) {
+  claim old @trail is some(before) and @has_moved(before, stop)
+
+  edit trail = @trail else panic("a stop is on the trail")
+  trail.go_to(stop)
+  trail.here.set_hiding_keeping_source(project, @is_hiding)
 }
 
 // Acts on the picker's selection.
@@ -71,9 +79,8 @@ pub fn Explorer.choose(edit self, project: Project) {
 
   picker = @picker else return
   choice = picker.choice() else return
-  if picker.purpose is :trail and edit @trail is some(trail) {
-    trail.go_to(picker.selected)
-    trail.here.set_hiding(project, @is_hiding)
+  if picker.purpose is :trail and @trail is not none {
+    @return_to(project, picker.selected)
     @picker = none
   } else {
     @jump(project, choice.definition)
@@ -137,8 +144,8 @@ pub fn Explorer.go_back(edit self, project: Project) {
     identical(@trail, old @trail)
   }
 
-  if edit @trail is some(trail) and trail.go_back() {
-    trail.here.set_hiding(project, @is_hiding)
+  if @trail is some(trail) and not trail.behind.is_empty() {
+    @return_to(project, trail.behind.size - 1)
   } else {
     @notice = "This is the start of the trail."
   }
@@ -151,8 +158,8 @@ pub fn Explorer.go_forward(edit self, project: Project) {
     identical(@trail, old @trail)
   }
 
-  if edit @trail is some(trail) and trail.go_forward() {
-    trail.here.set_hiding(project, @is_hiding)
+  if @trail is some(trail) and not trail.ahead.is_empty() {
+    @return_to(project, trail.behind.size + 1)
   } else {
     @notice = "This is the end of the trail."
   }
@@ -161,7 +168,7 @@ pub fn Explorer.go_forward(edit self, project: Project) {
 pub fn Explorer.toggle_hiding(edit self, project: Project) {
   edit trail = @trail else return
   @is_hiding = not @is_hiding
-  trail.here.switch_hiding(project, @is_hiding)
+  trail.here.set_hiding_moving_source(project, @is_hiding)
 }
 
 pub fn Explorer.list_trail(edit self) {

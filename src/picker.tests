@@ -8,7 +8,7 @@ test "a line offers all that its names may mean, but for what's open there" (see
 
   project = Project.new(parser.parse(program.text), _ => :lines([]))
   root = pick % program.definitions.size
-  var here = Place.new(project, DefinitionId(root))
+  var here = Place.new(project, DefinitionId(root), is_hiding: false)
   names = program.names().filter(each => {
     each.line.statement is not :define(_, _) or each.candidates != [program.definitions[root]]
   })

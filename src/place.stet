@@ -17,12 +17,14 @@ pub data Place {
   first_column: Size = 0,  // How far the source is scrolled sideways.
 }
 
-pub fn Place.new(project: Project, root: DefinitionId) -> Place {
-  claim result.opens(project, root)
+pub fn Place.new(project: Project, root: DefinitionId, is_hiding: Bool) -> Place {
+  claim result.opens(project, root) and result.callees.tree.is_hiding == is_hiding
 
+  var callees = Tree.new(project, root, :callees)
+  if is_hiding { callees.set_hiding(project, true) }
   Place {
     callers: Outline { tree: Tree.new(project, root, :callers) },
-    callees: Outline { tree: Tree.new(project, root, :callees) },
+    callees: Outline { tree: callees },
     cursor: project.definition(root).location,
   }
 }
@@ -120,7 +122,7 @@ pub fn Place.fold(edit self, project: Project) {
 
 // Hides or shows the callees that leave the listing. If that hides the selected row, the nearest
 // one above it is selected. The source stays where it is.
-pub fn Place.set_hiding(edit self, project: Project, is_hiding: Bool) {
+pub fn Place.set_hiding_keeping_source(edit self, project: Project, is_hiding: Bool) {
   claim @resumes(old self, is_hiding)
 
   edit tree = @callees.tree
@@ -134,9 +136,9 @@ pub fn Place.set_hiding(edit self, project: Project, is_hiding: Bool) {
 }
 
 // The same, but if the selection has to move and the keys are in the callees, the source follows.
-pub fn Place.switch_hiding(edit self, project: Project, is_hiding: Bool) {
+pub fn Place.set_hiding_moving_source(edit self, project: Project, is_hiding: Bool) {
   was_selected = @callees.selected()
-  @set_hiding(project, is_hiding)
+  @set_hiding_keeping_source(project, is_hiding)
   if @callees.selected() != was_selected and @active is :callees and not @is_in_source {
     @select(project, @callees.selected_row)
   }
