@@ -114,21 +114,8 @@ pub fn unreached_functions(resolved: Resolved) -> List<DefinitionId> {
 fn reached(resolved: Resolved) -> Set<DefinitionId> {
   claim every id: DefinitionId { result.has(id) == is_reached(resolved, id) }
 
-  // Every entry point is reached, and so is everything that a use in reached code may mean.
-  claim every at, definition in resolved.listing.definitions {
-    if definition.is_entry { result.has(DefinitionId(at)) }
-  }
-
-  claim every at, use in resolved.listing.uses {
-    if result.has(resolved.listing.scopes[use.scope].owner) {
-      every id: DefinitionId {
-        if resolved.meanings.items[at].allows(resolved, id) { result.has(id) }
-      }
-    }
-  }
-
   successors = with_uses(resolved, loaded_by_each(resolved.listing))
-  found = search(resolved, entries(resolved), successors)
+  found = search(resolved, starts_of(resolved), successors)
   live = definitions_among(found.keys())
   prove every from: DefinitionId, to: DefinitionId {
     if live.has(from) and may_call(resolved, from, to) { live.has(to) }
@@ -195,19 +182,20 @@ fn steps_from(resolved: Resolved, successors: Successors, from: Target) -> List<
   }
 }
 
-fn entries(resolved: Resolved) -> List<Target> {
+// Returns the entry points, and the implicit methods of those that are types.
+fn starts_of(resolved: Resolved) -> List<Target> {
   claim every target in result { target is :definition(id) and is_start(resolved, id) }
   claim every id in resolved.entry_methods { result.has(:definition(id)) }
   claim every at, definition in resolved.listing.definitions {
     if definition.is_entry { result.has(:definition(DefinitionId(at))) }
   }
 
-  var entries = resolved.entry_methods.map(id => Target.definition(id))
+  var starts = resolved.entry_methods.map(id => Target.definition(id))
   for at, definition in resolved.listing.definitions {
-    if definition.is_entry { entries.push(:definition(DefinitionId(at))) }
+    if definition.is_entry { starts.push(:definition(DefinitionId(at))) }
   }
 
-  entries
+  starts
 }
 
 fn with_uses(resolved: Resolved, take successors: Successors) -> Successors {
