@@ -4,24 +4,24 @@ import ./listing {
   ScopeId, Use,
 }
 
-pub table Problem | message: LogLine {
-  not_utf8        | "this line isn't UTF-8 text"
-  unknown_word    | "expected module, type, function, variable, scope, entry, dotted, extends, implicit, import or use"
-  bad_module      | "expected `module NAME PATH`"
-  bad_definition  | "expected a name and a line number"
-  bad_variable    | "expected `variable NAME of TYPE LINE`"
-  bad_import      | "expected `import [NAME from] MODULE [as ALIAS] LINE` or `import * from MODULE LINE`"
-  extra_words     | "expected nothing after `scope`, `entry`, `dotted` or `implicit`"
-  bad_name        | "a name can't be *, and only a use, a parent or a TYPE can have dots, between its names"
-  bad_line_number | "expected a line number, from 1 up"
-  bad_path        | "a path has to be relative, and no part of it can be empty, . or .."
-  outside_module  | "this has to be indented under a module"
-  outside_type    | "`dotted` has to be directly inside a type"
-  stray_extends   | "`extends` has to be directly inside a type"
-  stray_implicit  | "`implicit` has to be directly inside a function that's directly inside a type"
-  nested_module   | "a module can't be indented"
-  bad_indent      | "this isn't indented like the other lines of any open scope"
-  tab_indent      | "indent with spaces, not tabs"
+pub table Problem   | message: LogLine {
+  not_utf8          | "this line isn't UTF-8 text"
+  unknown_word      | "expected module, type, function, variable, scope, entry, dotted, extends, implicit, import or use"
+  bad_module        | "expected `module NAME PATH`"
+  bad_name_and_line | "expected a name and a line number"
+  bad_variable      | "expected `variable NAME of TYPE LINE`"
+  bad_import        | "expected `import [NAME from] MODULE [as ALIAS] LINE` or `import * from MODULE LINE`"
+  extra_words       | "expected nothing after `scope`, `entry`, `dotted` or `implicit`"
+  bad_name          | "a name can't be *, and only a use, a parent or a TYPE can have dots, between its names"
+  bad_line_number   | "expected a line number, from 1 up"
+  bad_path          | "a path has to be relative, and no part of it can be empty, . or .."
+  outside_module    | "this has to be indented under a module"
+  stray_dotted      | "`dotted` has to be directly inside a type"
+  stray_extends     | "`extends` has to be directly inside a type"
+  stray_implicit    | "`implicit` has to be directly inside a function that's directly inside a type"
+  nested_module     | "a module can't be indented"
+  bad_indent        | "this isn't indented like the other lines of any open scope"
+  tab_indent        | "indent with spaces, not tabs"
 }
 
 pub data InvalidListing { line_number: Int, problem: Problem }
@@ -77,7 +77,7 @@ fn Parser.read_line(edit self, bytes: [u8]) {
 }
 
 fn Parser.read_dotted(edit self, scope: ScopeId) {
-  if not @listing.is_body_of(:type, scope) { fail Problem.outside_type }
+  if not @listing.is_body_of(:type, scope) { fail Problem.stray_dotted }
   @listing.scopes[scope].is_dotted = true
 }
 
@@ -150,7 +150,7 @@ fn Parser.file_id(edit self, path: Str) -> FileId {
 }
 
 fn Parser.read_definition(edit self, kind: Kind, words: [Str], around: OpenScope, indent: Size) {
-  [word, line] = words else fail Problem.bad_definition
+  [word, line] = words else fail Problem.bad_name_and_line
   name = plain_name(word)
   location = parse_location(line, around)
   id = DefinitionId(@listing.definitions.size)
@@ -167,7 +167,7 @@ fn Parser.read_variable(edit self, words: [Str], around: OpenScope, indent: Size
 }
 
 fn parse_use(words: [Str], around: OpenScope) -> Use {
-  [name, line] = words else fail Problem.bad_definition
+  [name, line] = words else fail Problem.bad_name_and_line
   Use { name: dotted_name(name), scope: around.id, location: parse_location(line, around) }
 }
 

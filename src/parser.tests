@@ -53,11 +53,11 @@ test "a mistake is reported with its line" {
   cases: List<(Str, Problem)> = [
     ("  call f 1", :unknown_word),
     ("module n", :bad_module),
-    ("  function g", :bad_definition),
-    ("  use g 1 2", :bad_definition),
+    ("  function g", :bad_name_and_line),
+    ("  use g 1 2", :bad_name_and_line),
     ("  variable s of 8", :bad_variable),
     ("  variable s of T U 8", :bad_variable),
-    ("  variable s as T 8", :bad_definition),
+    ("  variable s as T 8", :bad_name_and_line),
     ("  variable s of T. 8", :bad_name),
     ("  variable s.t of T 8", :bad_name),
     ("  import", :bad_import),
@@ -65,7 +65,7 @@ test "a mistake is reported with its line" {
     ("  import * from b as c 1", :bad_name),
     ("  entry main", :extra_words),
     ("  dotted T", :extra_words),
-    ("  dotted", :outside_type),
+    ("  dotted", :stray_dotted),
     ("  function a.b 1", :bad_name),
     ("  use a..b 1", :bad_name),
     ("  use f 0", :bad_line_number),
@@ -92,14 +92,14 @@ test "dotted has to be directly inside a type, and alone on its line" {
   expect failure_of("{in_type}  dotted T")
     == InvalidListing { line_number: 3, problem: :extra_words }
   expect failure_of("{in_type}  {each("scope", "function f 2")}\n   dotted")
-    == InvalidListing { line_number: 4, problem: :outside_type }
+    == InvalidListing { line_number: 4, problem: :stray_dotted }
 }
 
 test "extends has to be directly inside a type, with a name and a line" {
   in_type = "module m a.c\n type T 1\n"
   expect failure_of("{in_type}  extends A 1\n  function f 2\n  extends lib.B 1") is none
   expect failure_of("{in_type}  extends {each("", "A", "A B 1")}")
-    == InvalidListing { line_number: 3, problem: :bad_definition }
+    == InvalidListing { line_number: 3, problem: :bad_name_and_line }
   expect failure_of("{in_type}  extends {each("*", "A.")} 1")
     == InvalidListing { line_number: 3, problem: :bad_name }
   expect failure_of("{in_type}{each("module n a.c", "  scope", "  function f 2")}\n   extends A 1")
