@@ -1,7 +1,5 @@
 // What the screen shows of dotted uses that the listing can't settle.
-import /src/listing { FileId, Location }
 import ./driver { Driver }
-import ./line_links
 import ./rows { ambiguous, run }
 
 const on_a_variable = """
@@ -64,8 +62,7 @@ test "a guess doesn't look sure anywhere, even if it's the only candidate" {
   expect user.press("main\rej").contains("write → m.write (m.src:5)")
   expect user.select("j") == "└─▸ save guess in m.Base m.src:7"
   expect user.press("").contains("Sub.save may be m.Base.save (m.src:2, guess)")
-  expect line_links.colored(user.project, Location { file: FileId(0), line: 7 }, "Sub.save")
-    == [run("Sub."), run("save", ambiguous)]
+  expect user.colored(7, "Sub.save") == [run("Sub."), run("save", ambiguous)]
 
   expect user.press("?").contains("Uses: 3 (0 ambiguous, 0 not found), 1 with guesses")
   _ = user.press("?\t\r")

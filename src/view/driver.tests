@@ -1,10 +1,12 @@
 // Types into the explorer with no terminal, by default on the example project.
 import extra/term_ui as ui
-import extra/tui { Frame }
+import extra/tui { Frame, Run }
 import /src/explorer { Explorer }
+import /src/listing { FileId, LineNumber, Location }
 import /src/parser
 import /src/project { Project }
 import /src/source { Source }
+import ./line_links
 import ./screen
 
 pub const up = "\x1b[A"
@@ -84,6 +86,11 @@ pub fn Driver.unreached(edit self) -> List<Text> {
   rows = @pane("Unreached")
   _ = @press(escape)
   rows
+}
+
+// Returns all of this text, colored as it would be on that line of a file.
+pub fn Driver.colored(self, line: LineNumber, text: Str, file: FileId = FileId(0)) -> List<Run> {
+  line_links.colored(@project, Location { file, line }, text, text.size)
 }
 
 fn squeezed(text: Str) -> Text { text.words().list().join(" ") }

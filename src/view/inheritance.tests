@@ -1,7 +1,5 @@
 // What the screen shows of parents, typed variables, overrides and implicit methods.
-import /src/listing { FileId, Location }
 import ./driver { Driver }
-import ./line_links
 import ./rows { ambiguous, linked, run }
 
 test "a type inherits by every route, even round a circle, unless it hides the name" {
@@ -89,8 +87,7 @@ test "an override is yellow in the source, and marked below it and among Enter's
   user =
     Driver.with_listing(template_method.replace("step 4", "stop 4").replace("step 9", "stop 9"))
   expect user.press("Base.run\r\tj").contains("self.step may be m.Sub.step (m.src:6, override)")
-  expect line_links.colored(user.project, Location { file: FileId(0), line: 3 }, "step")
-    == [run("step", ambiguous)]
+  expect user.colored(3, "step") == [run("step", ambiguous)]
 }
 
 const with_no_dot = """
@@ -230,8 +227,7 @@ test "Enter offers a line's implicit methods, which have no color there" {
     "text implicit in m.Base m.src:3",
     "init implicit in m.Sub m.src:5",
   ]
-  expect line_links.colored(user.project, Location { file: FileId(0), line: 8 }, "Sub(text, init)")
-    == [run("Sub", linked), run("(text, init)")]
+  expect user.colored(8, "Sub(text, init)") == [run("Sub", linked), run("(text, init)")]
 }
 
 test "a leading part of an extends calls no implicit methods" {

@@ -16,10 +16,10 @@ table style_of(certainty: Certainty) -> Style {
 }
 
 // A listing has no columns, so this colors whatever is spelled like one of its names and isn't part
-// of a longer word or name. It returns the line's first `size` bytes, or all of it.
-pub fn colored(project: Project, at: Location, text: Str, size: Size? = none) -> List<Run> {
+// of a longer word or name. It returns the line's first `size` bytes.
+pub fn colored(project: Project, at: Location, text: Str, size: Size) -> List<Run> {
   line = project.names_on(at)
-  shown = text.first_bytes(size else text.size)
+  shown = text.first_bytes(size)
   var ranges = List<StyledRange>(), start = 0
   while start < shown.size {
     if longest_name(text, start, line.value) is some(range) {

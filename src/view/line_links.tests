@@ -13,14 +13,12 @@ test "the names on the current line are spelled out, with every candidate" {
 }
 
 test "only whole words are colored, by how they link" {
-  project = Driver.new().project
-  runs = colored(project, Location { file: FileId(1), line: 18 }, "é cents*rate(prorate)")
-  expect runs
+  expect Driver.new().colored(18, "é cents*rate(prorate)", FileId(1))
     == [run("é "), run("cents", linked), run("*"), run("rate", ambiguous), run("(prorate)")]
 }
 
 test "a name with punctuation in it, or beside it, is colored too" {
-  project = Driver.with_listing("""
+  user = Driver.with_listing("""
     module m m.lisp
       function valid? 1
       function valid? 2
@@ -28,8 +26,8 @@ test "a name with punctuation in it, or beside it, is colored too" {
       use valid? 9
       use make-list 9
       use list 9
-    """).project
-  expect colored(project, Location { file: FileId(0), line: 9 }, "valid? make-list→list") == [
+    """)
+  expect user.colored(9, "valid? make-list→list") == [
     run("valid?", ambiguous),
     run(" "),
     run("make-list", missing),
@@ -92,9 +90,8 @@ test "a word that two names on a line share never looks surer than either of the
      type T 3
       function f 4
     """
-  project = Driver.with_listing("{listing}\n {names[first]}\n {names[second]}").project
-  expect colored(project, Location { file: FileId(0), line: 9 }, "f")
-    == [run("f", styles[min(first, second)])]
+  user = Driver.with_listing("{listing}\n {names[first]}\n {names[second]}")
+  expect user.colored(9, "f") == [run("f", styles[min(first, second)])]
 }
 
 const name_parts = ["a", "b", "é", "e\u{301}", "名", "_", "$", "1", "-", "?", "!", "'", "+", "→"]
@@ -115,6 +112,6 @@ test "any name that a listing allows has its own color, and nothing else has one
   }
 
   text = expected.map(each => each.text).join("")
-  project = Driver.with_listing(listing).project
-  expect colored(project, Location { file: FileId(0), line: 9 }, text) == expected
+  user = Driver.with_listing(listing)
+  expect user.colored(9, text) == expected
 }

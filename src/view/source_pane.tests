@@ -53,7 +53,7 @@ test "any stretch of a line shows as it would if all of the line were drawn" (se
   uses = " use ab 1\n use a-b 1\n use 名 1\n"
   plain = Project.new(parser.parse(listing + uses), _ => :lines([text]))
   at = Location { file: FileId(0), line: 1 }
-  runs = line_links.colored(plain, at, text)
+  runs = line_links.colored(plain, at, text, text.size)
 
   // However often a name is listed, it looks the same.
   project =
