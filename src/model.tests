@@ -5,6 +5,7 @@ import random
 
 pub type Statement =
   | define(kind: Text, name: Text)
+  | scope
   | entry
   | dotted
   | implicit
@@ -25,6 +26,7 @@ pub data Line {
 
 pub data Program {
   text: Text = "",
+  file: Text = "",  // The one that new lines are in.
   modules: Set<Text> = Set(),
   lines: List<Line> = [],
   definitions: List<Text> = [],  // The meaning of each module and definition, in the order written.
@@ -35,36 +37,28 @@ const names = ["f", "g", "h"]
 const modules = ["a", "b", "c", "z"]
 
 pub fn random_program(seed: u32) -> Program {
-  var rng = random.new(seed), program = Program {}, path = List<Text>(), file = "", number = 1
-  for id in 1..=rng.below(90) {
+  var rng = random.new(seed), program = Program {}, path = List<Text>(), number = 1
+  for _ in 0..rng.below(90) {
     // A module that's named again goes on in either of its two files, and starts from the top.
     if path.is_empty() or rng.below(12) == 0 {
       module = modules[rng.below(3)]
-      (path, file, number) = ([module], "{module}{rng.below(2)}.src", 1)
-      program.text.add("module {module} {file}\n")
-      program.modules.add(module)
-      program.definitions.push_unique(module)
+      (path, number) = ([module], 1)
+      program.start_module(module, "{module}{rng.below(2)}.src")
     }
 
     while path.size > 1 and rng.below(4) == 0 { _ = path.pop() }
 
-    indent = "  ".repeat(path.size)
+    scope = path.join("/")
     if rng.below(12) == 0 {
-      program.text.add("{indent}scope\n")
-      path.push("{id}")
+      path.push("{program.add(scope, :scope, number: number).id}")
       continue
     }
 
     if rng.below(3) > 0 { number += 1 }
-    is_dotted = program.kind(path.join("/")) == "type" and rng.below(3) == 0
+    is_dotted = program.kind(scope) == "type" and rng.below(3) == 0
     statement = if is_dotted { Statement.dotted } else { random_statement(edit rng) }
-    line = Line { id, location: "{file}:{number}", scope: path.join("/"), statement }
-    program.text.add("{indent}{written(statement, number)}\n")
-    program.lines.push(line)
-    if statement is :define(kind, _) {
-      program.definitions.push(line.defined())
-      if kind != "variable" { path.push("{id}") }
-    }
+    line = program.add(scope, statement, number: number)
+    if statement is :define("type" | "function", _) { path.push("{line.id}") }
   }
 
   program
@@ -76,9 +70,7 @@ pub fn random_imports(seed: u32) -> Program {
   var rng = random.new(seed), program = Program {}
   listed = ["a", "b", "c", "d", "e", "i"].first_items(1 + rng.below(6))
   for module in listed {
-    program.text.add("module {module} {module}.src\n")
-    program.modules.add(module)
-    program.definitions.push(module)
+    program.start_module(module, "{module}.src")
     statements = List.filled_by(rng.below(5), _ => {
       (name, source) = (names[rng.below(2)], listed.get(rng.below(listed.size + 1)) else "z")
       match rng.below(8) {
@@ -90,11 +82,7 @@ pub fn random_imports(seed: u32) -> Program {
     })
 
     for statement in statements + names.map(name => Statement.use(name)) {
-      id = program.lines.size + 1
-      line = Line { id, location: "{module}.src:{id}", scope: module, statement }
-      program.text.add("  {written(statement, id)}\n")
-      program.lines.push(line)
-      if statement is :define(_, _) { program.definitions.push(line.defined()) }
+      _ = program.add(module, statement, number: program.lines.size + 1)
     }
   }
 
@@ -107,9 +95,7 @@ const type_names = ["A", "B", "C", "D", "E"]
 pub fn random_types(seed: u32) -> Program {
   var rng = random.new(seed), program = Program {}
   for (module, other, types) in [("a", "b", type_names[..2]), ("b", "a", type_names[2..])] {
-    program.text.add("module {module} {module}.src\n")
-    program.modules.add(module)
-    program.definitions.push(module)
+    program.start_module(module, "{module}.src")
     program.grow(edit rng, module, :import_all(other))
     program.grow(edit rng, module, :import_module(other, other))
     for name in types {
@@ -123,15 +109,28 @@ pub fn random_types(seed: u32) -> Program {
   program
 }
 
-// Adds a line, and returns it.
-fn Program.add(edit self, scope: Str, statement: Statement, type_name: Text? = none) -> Line {
+pub fn Program.start_module(edit self, name: Str, file: Str) {
+  @text.add("module {name} {file}\n")
+  @file = file
+  @modules.add(name)
+  @definitions.push_unique(name)
+}
+
+// Adds a line, and returns it. Unless it's given a number, it often shares one with a neighbor.
+pub fn Program.add(
+  edit self,
+  scope: Str,
+  statement: Statement,
+  type_name: Text? = none,
+  number: Int? = none,
+) -> Line {
   id = @lines.size + 1
-  number = 1 + id * 2 / 3
-  line = Line { id, location: "{scope.cut('/').0}.src:{number}", scope, statement, type_name }
+  at = number else (1 + id * 2 / 3)
+  line = Line { id, location: "{@file}:{at}", scope, statement, type_name }
   text = if statement is :define(_, name) and type_name is some(held) {
-    "variable {name} of {held} {number}"
+    "variable {name} of {held} {at}"
   } else {
-    written(statement, number)
+    written(statement, at)
   }
 
   @text.add("{"  ".repeat(scope.count("/") + 1)}{text}\n")
@@ -187,8 +186,8 @@ fn random_type_name(edit rng: random.Rng) -> Text {
 // Returns a program of nested types with few names, so that a TYPE or an `extends` often names one
 // that's inherited, or needs its own answer. No TYPE or `extends` names a variable.
 pub fn random_nesting(seed: u32) -> Program {
-  var rng = random.new(seed)
-  var program = Program { text: "module a a.src\n", modules: Set.of(["a"]), definitions: ["a"] }
+  var rng = random.new(seed), program = Program {}
+  program.start_module("a", "a.src")
   for name in type_names[..3] { program.nest(edit rng, "a", name) }
   program
 }
@@ -247,6 +246,7 @@ fn random_statement(edit rng: random.Rng) -> Statement {
 fn written(statement: Statement, number: Int) -> Text {
   match statement {
     :define(kind, name) => "{kind} {name} {number}"
+    :scope => "scope"
     :entry => "entry"
     :dotted => "dotted"
     :implicit => "implicit"
@@ -327,7 +327,7 @@ fn Program.bindings(self, line: Line, facts: Facts, is_external: Bool) -> List<(
     :import_member(module, name, alias) => meanings(facts, module, name).map(each => (alias, each))
     :import_all(module) => facts.keys()
       .filter_map(((key, meaning)) => { (Text(try key.strip_prefix("{module} ")), meaning) })
-    :entry | :dotted | :implicit | :use(_) | :extends(_) => []
+    :scope | :entry | :dotted | :implicit | :use(_) | :extends(_) => []
   }
 }
 
@@ -491,7 +491,7 @@ pub fn Program.names(self) -> List<Meant> {
   type_world = @type_world()
   world = @use_world(type_world)
   @lines.flat_map(line => match line.statement {
-    :entry | :dotted | :implicit => List<Meant>()
+    :scope | :entry | :dotted | :implicit => List<Meant>()
     :define(_, name) => [Meant { line, name, candidates: [line.defined()] }]
     :import_all(name) if @modules.has(name) => [Meant { line, name, candidates: [name] }]
     :import_all(name) => [Meant { line, name, candidates: ["?{name}"] }]
@@ -652,7 +652,7 @@ pub fn Program.unreached(self) -> List<Text> {
         :import_module(module, _)
           | :import_member(module, _, _)
           | :import_all(module) => if reached.has(owner) { reached.add(module) }
-        :dotted | :implicit | :use(_) | :extends(_) => {}
+        :scope | :dotted | :implicit | :use(_) | :extends(_) => {}
       }
     }
   }
