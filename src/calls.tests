@@ -1,5 +1,5 @@
-import ./model
 import ./parser
+import ./random_programs
 import ./resolver
 
 const program = """
@@ -40,7 +40,7 @@ test "callers include a module's own code, and a use that's ambiguous" {
 }
 
 test "a function's callers are the definitions that have it as a callee" (seed: u32) {
-  resolved = resolver.resolve(parser.parse(model.each_program(seed).text))
+  resolved = resolver.resolve(parser.parse(random_programs.each_program(seed).text))
   calls = Calls.new(resolved)
   for id: DefinitionId, definition in resolved.listing.definitions {
     for direction in Direction.all {

@@ -1,7 +1,6 @@
-// Random programs, and a slow model of what README.md says their names mean. It calls nothing of
+// A program's lines, and a slow model of what README.md says their names mean. It calls nothing of
 // the explorer's. A scope is a path such as a/4/7: a module, and then the ids of the lines that
 // open scopes.
-import random
 
 pub type Statement =
   | define(kind: Text, name: Text)
@@ -32,83 +31,6 @@ pub data Program {
   definitions: List<Text> = [],  // The meaning of each module and definition, in the order written.
 }
 
-// With so few names, they often hide each other and collide. Module z is never in the listing.
-const names = ["f", "g", "h"]
-const modules = ["a", "b", "c", "z"]
-
-pub fn random_program(seed: u32) -> Program {
-  var rng = random.new(seed), program = Program {}, path = List<Text>(), number = 1
-  for _ in 0..rng.below(90) {
-    // A module that's named again goes on in either of its two files, and starts from the top.
-    if path.is_empty() or rng.below(12) == 0 {
-      module = modules[rng.below(3)]
-      (path, number) = ([module], 1)
-      program.start_module(module, "{module}{rng.below(2)}.src")
-    }
-
-    while path.size > 1 and rng.below(4) == 0 { _ = path.pop() }
-
-    scope = path.join("/")
-    if rng.below(12) == 0 {
-      path.push("{program.add(scope, :scope, number: number).id}")
-      continue
-    }
-
-    if rng.below(3) > 0 { number += 1 }
-    is_dotted = program.kind(scope) == "type" and rng.below(3) == 0
-    statement = if is_dotted { Statement.dotted } else { random_statement(edit rng) }
-    line = program.add(scope, statement, number: number)
-    if statement is :define("type" | "function", _) { path.push("{line.id}") }
-  }
-
-  program
-}
-
-// Returns a program that's mostly imports, so that they make chains and circles. Each of its
-// modules uses every name.
-pub fn random_imports(seed: u32) -> Program {
-  var rng = random.new(seed), program = Program {}
-  listed = ["a", "b", "c", "d", "e", "i"].first_items(1 + rng.below(6))
-  for module in listed {
-    program.start_module(module, "{module}.src")
-    statements = List.filled_by(rng.below(5), _ => {
-      (name, source) = (names[rng.below(2)], listed.get(rng.below(listed.size + 1)) else "z")
-      match rng.below(8) {
-        0 => Statement.define("function", name)
-        1..=3 => :import_all(source)
-        4..=6 => :import_member(source, name, name)
-        else => :import_member(source, name, names[rng.below(3)])
-      }
-    })
-
-    for statement in statements + names.map(name => Statement.use(name)) {
-      _ = program.add(module, statement, number: program.lines.size + 1)
-    }
-  }
-
-  program
-}
-
-const type_names = ["A", "B", "C", "D", "E"]
-
-// Returns a program that's mostly types, which extend each other in chains, diamonds and circles.
-pub fn random_types(seed: u32) -> Program {
-  var rng = random.new(seed), program = Program {}
-  for (module, other, types) in [("a", "b", type_names[..2]), ("b", "a", type_names[2..])] {
-    program.start_module(module, "{module}.src")
-    program.grow(edit rng, module, :import_all(other))
-    program.grow(edit rng, module, :import_module(other, other))
-    for name in types {
-      program.grow(edit rng, module, :define("type", name))
-      if rng.below(2) == 0 {
-        program.grow(edit rng, module, program.random_member(edit rng, module))
-      }
-    }
-  }
-
-  program
-}
-
 pub fn Program.start_module(edit self, name: Str, file: Str) {
   @text.add("module {name} {file}\n")
   @file = file
@@ -137,110 +59,6 @@ pub fn Program.add(
   @lines.push(line)
   if statement is :define(_, _) { @definitions.push(line.defined()) }
   line
-}
-
-// Adds a line, and some random ones inside it if it opens a scope.
-fn Program.grow(edit self, edit rng: random.Rng, scope: Str, statement: Statement) {
-  has_type = statement is :define("variable", _) and rng.below(6) > 0
-  line = @add(scope, statement, if has_type { random_type_name(edit rng) } else { none })
-  depth = scope.count("/") + 1
-  if statement is not :define("type" | "function", _) or depth > 3 { return }
-
-  for _ in 0..rng.below(if depth == 1 { 8 } else { 4 }) {
-    @grow(edit rng, line.defined(), @random_member(edit rng, line.defined()))
-  }
-}
-
-fn Program.random_member(self, edit rng: random.Rng, scope: Str) -> Statement {
-  (name, is_in_type) = (names[rng.below(3)], @kind(scope) == "type")
-  is_in_method = @kind(scope) == "function" and @kind(scope.cut_last('/').0) == "type"
-  match rng.below(24) {
-    0..=4 if is_in_method => :implicit
-    5 if is_in_method => :entry
-    0..=6 if is_in_type => :extends(random_type_name(edit rng))
-    7..=12 if is_in_type => :define("function", name)
-    13..=16 => :define("variable", name)
-    17 => :define("type", name)
-    18 | 19 => random_statement(edit rng)
-    20 | 21 if is_in_type => :dotted
-    22 if is_in_type => :entry
-    else => {
-      first = if rng.below(4) == 0 { random_type_name(edit rng) } else { Text(name) }
-      :use(first + List.filled_by(rng.below(3), _ => ".{names[rng.below(3)]}").join(""))
-    }
-  }
-}
-
-// It usually means one type, but may mean several things of any kind, or nothing.
-fn random_type_name(edit rng: random.Rng) -> Text {
-  (outer, inner) = (type_names[rng.below(5)], names[rng.below(3)])
-  match rng.below(12) {
-    0 => inner
-    1 => "{outer}.{inner}"
-    2 => "{modules[rng.below(2)]}.{outer}"
-    3 => "{names[rng.below(3)]}.{inner}"
-    else => outer
-  }
-}
-
-// Returns a program of nested types with few names, so that a TYPE or an `extends` often names one
-// that's inherited, or needs its own answer. No TYPE or `extends` names a variable.
-pub fn random_nesting(seed: u32) -> Program {
-  var rng = random.new(seed), program = Program {}
-  program.start_module("a", "a.src")
-  for name in type_names[..3] { program.nest(edit rng, "a", name) }
-  program
-}
-
-fn Program.nest(edit self, edit rng: random.Rng, scope: Str, name: Str) {
-  body = @add(scope, :define("type", name)).defined()
-  if rng.below(6) == 0 { _ = @add(body, :dotted) }
-  if rng.below(12) == 0 {
-    _ = @add(body, :import_member("a", type_names[rng.below(3)], "B"))
-  }
-
-  for _ in 0..(1 + rng.below(4)) / 2 { _ = @add(body, :extends(random_path(edit rng))) }
-  if rng.below(2) == 0 { _ = @add(body, :define("function", "f")) }
-  if rng.below(3) == 0 {
-    variable = "v{@lines.size}"
-    _ = @add(body, :define("variable", variable), random_path(edit rng))
-    _ = @add(body, :use("{variable}.f"))
-  }
-
-  for _ in 0..rng.below(3 - scope.count("/")) { @nest(edit rng, body, type_names[rng.below(3)]) }
-}
-
-fn random_path(edit rng: random.Rng) -> Text {
-  List.filled_by([1, 1, 1, 2, 2, 3][rng.below(6)], _ => type_names[rng.below(3)]).join(".")
-}
-
-// The test that calls this runs once for each kind of random program.
-pub fn each_program(seed: u32) -> Program {
-  match each(0..4) {
-    0 => random_program(seed)
-    1 => random_imports(seed)
-    2 => random_types(seed)
-    else => random_nesting(seed)
-  }
-}
-
-fn random_statement(edit rng: random.Rng) -> Statement {
-  (name, other, module) = (names[rng.below(3)], names[rng.below(3)], modules[rng.below(4)])
-  first = if rng.below(3) == 0 { module } else { names[rng.below(3)] }
-  match rng.below(26) {
-    0..=4 => :define("function", name)
-    5 | 6 => :define("type", name)
-    7 => :define("variable", name)
-    8 => :entry
-    9 => :import_module(module, name)
-    10 | 11 => :import_module(module, module)
-    12 | 13 => :import_member(module, name, other)
-    14 => :import_all(module)
-    15 | 16 => :use("{first}.{name}")
-    17 | 18 => :use("{first}.{name}.{other}")
-    19 => :use(first)
-    else => :use(name)
-  }
 }
 
 fn written(statement: Statement, number: Int) -> Text {
@@ -362,7 +180,7 @@ pub fn Meant.basis(self, candidate: Str) -> Text {
 // What names are resolved with. Each of `parents` is a type and one of its parents, and `types`
 // has all that each variable's TYPE may mean. `given_up` has each `extends` that isn't found
 // because its own answer would change it.
-data World {
+pub data World {
   facts: Facts,
   parents: List<(Text, Text)> = [],
   types: Map<Text, List<Text>> = Map(),
@@ -372,7 +190,7 @@ data World {
 
 // Returns what a TYPE or an `extends` is resolved with: parents, but no typed variables or
 // overrides.
-fn Program.type_world(self) -> World {
+pub fn Program.type_world(self) -> World {
   var start = World { facts: @facts(@external_imports()) }
   loop {
     var world = copy start, answers = Map<Line, Set<Text>>()
@@ -395,14 +213,14 @@ fn Program.type_world(self) -> World {
   }
 }
 
-fn Program.parents_from(self, world: World, line: Line) -> Set<Text> {
+pub fn Program.parents_from(self, world: World, line: Line) -> Set<Text> {
   :extends(name) = line.statement else panic("it's an extends")
   found = @found(world, line.start(), name, with_overrides: false)
   Set.of(found.filter(meaning => @kind(meaning) == "type"))
 }
 
 // Returns the open lines whose answers each of them needs, directly or through others.
-fn Program.needs(self, world: World, open: [Line]) -> Map<Line, Set<Line>> {
+pub fn Program.needs(self, world: World, open: [Line]) -> Map<Line, Set<Line>> {
   var needs = Map.of(open, line => {
     :extends(name) = line.statement else panic("it's an extends")
     asked = @asked_for_parents(world, line.start(), name)
@@ -597,7 +415,7 @@ fn Program.types_of(self, world: World, variable: Str) -> List<Text> {
   (world.types.get(variable) else []).filter(meaning => @kind(meaning) == "type")
 }
 
-fn Program.is_dotted(self, scope: Str) -> Bool {
+pub fn Program.is_dotted(self, scope: Str) -> Bool {
   @lines.any(line => line.statement is :dotted and line.scope == scope)
 }
 
@@ -662,114 +480,4 @@ pub fn Program.unreached(self) -> List<Text> {
   })
 
   unreached.map(line => line.defined())
-}
-
-test "the random programs have the cases that are easy to get wrong" {
-  var seen = Set<Text>()
-  for seed in 0..100 {
-    program = random_program(u32(seed))
-    for use in program.uses() {
-      if not use.candidates.any(meaning => program.definitions.has(meaning)) { continue }
-
-      if use.candidates.size > 1 { seen.add("an ambiguous use") }
-      if use.guesses.size == use.candidates.size { seen.add("only guesses") }
-      if 0 < use.guesses.size < use.candidates.size { seen.add("some guesses") }
-      if use.line.statement != :use(use.name) and not use.guesses.is_empty() {
-        seen.add("a guess before a dot")
-      }
-
-      if use.name.count(".") == 2 { seen.add("two dots") }
-      if modules.has(use.name.cut('.').0) { seen.add("an import with no as") }
-      for line in program.lines {
-        if line.statement is :use(_) and line != use.line and line.location == use.line.location {
-          seen.add("two uses on a line")
-        }
-
-        if line.statement == :define("function", use.name) and program.is_dotted(line.scope) {
-          if use.line.scope == line.scope { seen.add("a dotted type's own use") }
-          if use.line.scope.starts_with("{line.scope}/") { seen.add("a use inside a dotted type") }
-        }
-
-        // These files are one module's if they begin alike.
-        (file, other) = (use.line.location.cut(':').0, line.location.cut(':').0)
-        if use.candidates.has(line.defined()) and file != other and file[0] == other[0] {
-          seen.add("a module's other file")
-        }
-      }
-    }
-  }
-
-  expect seen.keys().sorted() == [
-    "a dotted type's own use",
-    "a guess before a dot",
-    "a module's other file",
-    "a use inside a dotted type",
-    "an ambiguous use",
-    "an import with no as",
-    "only guesses",
-    "some guesses",
-    "two dots",
-    "two uses on a line",
-  ]
-}
-
-test "the random types have the cases that are easy to get wrong" {
-  var seen = Set<Text>()
-  for seed in 0..100 {
-    program = random_types(u32(seed))
-    parents = program.type_world().parents
-    if parents.any(((a, b)) => a != b and parents.has((b, a))) { seen.add("a circle") }
-    for use in program.uses() {
-      if use.is_implicit { seen.add("an implicit use") }
-      if use.overrides.is_empty() { continue }
-
-      seen.add("overrides after {use.name.count(".")} dots")
-      if use.overrides.size == use.candidates.size { seen.add("only overrides") }
-      if not use.guesses.is_empty() { seen.add("overrides and guesses") }
-      if use.overrides.any(meaning => program.kind(meaning) == "type") {
-        seen.add("a type as an override")
-      }
-    }
-  }
-
-  expect seen.keys().sorted() == [
-    "a circle",
-    "a type as an override",
-    "an implicit use",
-    "only overrides",
-    "overrides after 0 dots",
-    "overrides after 1 dots",
-    "overrides after 2 dots",
-    "overrides and guesses",
-  ]
-}
-
-test "the random nested types have the cases that are easy to get wrong" {
-  var seen = Set<Text>()
-  for seed in 0..40 {
-    program = random_nesting(u32(seed))
-    world = program.type_world()
-    plain = World { facts: world.facts }
-    lines = program.lines.filter(line => line.statement is :extends(_))
-    needs = program.needs(world, lines)
-    for line in lines {
-      (before, after) = (program.parents_from(plain, line), program.parents_from(world, line))
-      if world.given_up.has(line) {
-        seen.add("one that its own answer would change")
-      } else if needs[line].has(line) and not after.is_empty() {
-        seen.add("one that's found in a circle")
-      } else if not after.has_all(before) {
-        seen.add("a hidden type")
-      } else if after != before {
-        seen.add("an inherited type")
-      }
-    }
-  }
-
-  expect seen.keys().sorted() == [
-    "a hidden type",
-    "an inherited type",
-    "one that its own answer would change",
-    "one that's found in a circle",
-  ]
 }

@@ -1,9 +1,9 @@
 import ./listing { FileId }
-import ./model
 import ./parser
+import ./random_programs
 
 test "a line offers all that its names may mean, but for what's open there" (seed: u32, pick: u8) {
-  program = model.each_program(seed)
+  program = random_programs.each_program(seed)
   if program.definitions.is_empty() { return }
 
   project = Project.new(parser.parse(program.text), _ => :lines([]))

@@ -1,9 +1,9 @@
 import random
-import ./model
 import ./parser
+import ./random_programs
 
 test "each line has the names that the model gives it, with every candidate" (seed: u32) {
-  program = model.each_program(seed)
+  program = random_programs.each_program(seed)
   project = Project.new(parser.parse(program.text), _ => :lines([]))
   var found = Set<(Text, Text, List<Text>)>()
   for file: FileId, _ in project.listing().files {

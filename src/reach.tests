@@ -1,5 +1,5 @@
-import ./model
 import ./parser
+import ./random_programs
 import ./resolver
 
 fn unreached(text: Str) -> List<Text> {
@@ -66,7 +66,7 @@ test "with no entry point, nothing is reached" {
 
 // What's before a dot could be anything when the program runs, unless it's a module.
 test "no method is unreached if an entry point may call it" (seed: u32) {
-  program = model.random_program(seed)
+  program = random_programs.random_program(seed)
   (before, name) = (each("unknown", "value", "callback", "Heir", "Heir.field"), each("f", "g"))
   caller = """
     module caller caller.src
@@ -86,7 +86,7 @@ test "no method is unreached if an entry point may call it" (seed: u32) {
 }
 
 test "going on past a function with a dot doesn't leave it unreached" (seed: u32) {
-  text = model.random_program(seed).text
+  text = random_programs.random_program(seed).text
   longer = text.lines().map(line => match line.cut_last(' ') {
     (use, some(number)) if use.trim().starts_with("use ") => "{use}.member {number}"
     else => Text(line)
@@ -96,7 +96,7 @@ test "going on past a function with a dot doesn't leave it unreached" (seed: u32
 }
 
 test "the unreached functions are the model's" (seed: u32) {
-  program = model.each_program(seed)
+  program = random_programs.each_program(seed)
   resolved = resolver.resolve(parser.parse(program.text))
   expect unreached_functions(resolved).map(id => program.definitions[Int(id)])
     == program.unreached()

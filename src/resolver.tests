@@ -1,5 +1,6 @@
 import ./model
 import ./parser
+import ./random_programs
 
 // Returns the full names of each use's candidates, with a space between them.
 fn links(text: Str) -> List<Text> {
@@ -348,7 +349,7 @@ test "README.md's ways round a partial type, an unlisted parent and a missing na
 }
 
 test "an imported name means all that it does in the module that it's from" (seed: u32) {
-  program = model.random_imports(seed)
+  program = random_programs.random_imports(seed)
   resolved = resolve(parser.parse(program.text))
   var meant = Map<(Text, Text), Set<DefinitionId>>()
   for id: UseId, use in resolved.listing.uses {
@@ -377,7 +378,7 @@ fn found_by(listing: Listing, name: Str, scope: ScopeId) -> List<DefinitionId> {
 }
 
 test "a TYPE or an extends never means anything but what a use in its place does" (seed: u32) {
-  listing = parser.parse(model.random_nesting(seed).text)
+  listing = parser.parse(random_programs.random_nesting(seed).text)
   for id, type_name in listing.variable_types {
     Definition { name, scope: some(scope), .. } =
       listing.definitions[id] else panic("it has a scope")
@@ -394,7 +395,7 @@ test "a TYPE or an extends never means anything but what a use in its place does
 }
 
 test "every use has the candidates that the model gives it" (seed: u32) {
-  program = model.each_program(seed)
+  program = random_programs.each_program(seed)
   resolved = resolve(parser.parse(program.text))
   uses = program.uses()
   expect resolved.listing.uses.map(use => use.name) == uses.map(use => use.name)

@@ -1,5 +1,5 @@
-import ./model
 import ./parser
+import ./random_programs
 
 fn without_sources(text: Str) -> Project { Project.new(parser.parse(text), _ => :lines([])) }
 
@@ -169,7 +169,7 @@ fn Tree.apply(edit self, project: Project, step: Step, rows: [Size]) {
 }
 
 test "the rows always follow the links" (seed: u32, direction: Direction, steps: List<Step>) {
-  project = without_sources(model.random_program(seed).text)
+  project = without_sources(random_programs.random_program(seed).text)
   for root: DefinitionId, _ in project.listing().definitions {
     var tree = Tree.new(project, root, direction)
     for step in steps {
@@ -183,7 +183,7 @@ test "hiding keeps just what the listing defines, and counts the rest" (
   seed: u32,
   steps: List<Step>,
 ) {
-  program = model.each_program(seed)
+  program = random_programs.each_program(seed)
   project = without_sources(program.text)
   for root: DefinitionId, _ in project.listing().definitions {
     var whole = Tree.new(project, root, :callees), tree = Tree.new(project, root, :callees)

@@ -1,6 +1,7 @@
 import random
 import /src/listing { DefinitionId }
 import /src/model
+import /src/random_programs
 import ./driver { Driver, down, left, page_down, right }
 
 // Returns the rows in the left column's panes, without borders and blank rows.
@@ -275,7 +276,7 @@ fn marked_count(row: Row) -> Size {
 }
 
 test "rows are drawn and marked as the model says" (seed: u32, direction: Direction) {
-  program = model.each_program(seed)
+  program = random_programs.each_program(seed)
   project = Driver.with_listing(program.text).project
   (expected, importers) = (model_rows(program, direction), program.importers())
   for root: DefinitionId, _ in project.listing().definitions {
@@ -346,7 +347,7 @@ fn model_guides(depths: [Size], row: Size) -> Text {
 }
 
 test "hiding changes nothing in the other rows but their guides, which join them" (seed: u32) {
-  project = Driver.with_listing(model.each_program(seed).text).project
+  project = Driver.with_listing(random_programs.each_program(seed).text).project
   for root: DefinitionId, _ in project.listing().definitions {
     var tree = Tree.new(project, root, :callees)
     tree.unfold_all(project, 0)

@@ -1,7 +1,7 @@
 import random
 import extra/tui { Run }
 import /src/listing { FileId, Location }
-import /src/model
+import /src/random_programs
 import ./driver { Driver, down, escape, page_down, right }
 
 fn top_row(screen: Str) -> Text { screen.cut('\n').0 }
@@ -129,7 +129,12 @@ test "whatever was pressed, going back or forward shows each screen that was lef
 
 test "no keys break any program's screen, at any size" (seed: u32, columns: u8, lines: u8) {
   set_time_limit(120s)
-  program = if each(false, true) { model.random_types(seed) } else { model.random_program(seed) }
+  program = if each(false, true) {
+    random_programs.random_types(seed)
+  } else {
+    random_programs.random_program(seed)
+  }
+
   var user = Driver.with_listing(program.text), rng = random.new(seed)
   user.session.resize((Int(columns % 100), Int(lines % 30)))
   for _ in 0..30 { _ = user.press(some_keys[rng.below(some_keys.size)]) }
