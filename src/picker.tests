@@ -1,12 +1,12 @@
 import ./listing { FileId }
-import ./parser
+import ./project { without_sources }
 import ./random_programs
 
 test "a line offers all that its names may mean, but for what's open there" (seed: u32, pick: u8) {
   program = random_programs.each_program(seed)
   if program.definitions.is_empty() { return }
 
-  project = Project.new(parser.parse(program.text), _ => :lines([]))
+  project = without_sources(program.text)
   root = pick % program.definitions.size
   var here = Place.new(project, DefinitionId(root), is_hiding: false)
   names = program.names().filter(each => {

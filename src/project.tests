@@ -2,9 +2,11 @@ import random
 import ./parser
 import ./random_programs
 
+pub fn without_sources(text: Str) -> Project { Project.new(parser.parse(text), _ => :lines([])) }
+
 test "each line has the names that the model gives it, with every candidate" (seed: u32) {
   program = random_programs.each_program(seed)
-  project = Project.new(parser.parse(program.text), _ => :lines([]))
+  project = without_sources(program.text)
   var found = Set<(Text, Text, List<Text>)>()
   for file: FileId, _ in project.listing().files {
     for line in 1..=project.line_count(file) {
@@ -19,6 +21,28 @@ test "each line has the names that the model gives it, with every candidate" (se
 
   expected = program.names().map(each => (each.line.location, each.name, each.candidates))
   expect found == Set.of(expected)
+}
+
+// Module m, with types from T0 up. Some have an implicit `init`, and some have a `create`. Each has
+// a variable `next` of its own type.
+type Family { text: Text, parents: List<List<Int>>, has_init: List<Bool>, has_factory: List<Bool> }
+
+fn random_family(edit rng: random.Rng) -> Family {
+  count = 1 + rng.below(10)
+  parents = List.filled_by(count, _ => List.filled_by(rng.below(3), _ => Int(rng.below(count))))
+  has_init = List.filled_by(count, _ => rng.below(2) == 0)
+  has_factory = List.filled_by(count, _ => rng.below(3) == 0)
+
+  var text = "module m m.c\n"
+  for at in 0..count {
+    text.add(" type T{at} 1\n  variable next of T{at} 1\n")
+    if rng.below(2) == 0 { text.add("  dotted\n") }
+    for parent in parents[at] { text.add("  extends T{parent} 1\n") }
+    if has_init[at] { text.add("  function init 2\n   implicit\n") }
+    if has_factory[at] { text.add("  function create 3\n") }
+  }
+
+  Family { text, parents, has_init, has_factory }
 }
 
 // Languages differ in the order that they try a type's parents, so this takes any order.
@@ -42,26 +66,18 @@ test "whichever descendant a variable holds, the method that runs is called and 
   seed: u32,
 ) {
   var rng = random.new(seed)
-  count = 1 + rng.below(10)
-  parents = List.filled_by(count, _ => List.filled_by(rng.below(3), _ => Int(rng.below(count))))
-  has_method = List.filled_by(count, _ => rng.below(3) == 0)
+  Family { text, parents, has_factory, .. } = random_family(edit rng)
 
   // Each type narrows `next` to itself, so either use may be on any descendant of T0.
-  var text = "module m m.c\n entry\n variable v of T0 1\n use {each("v.f", "v.next.f")} 1\n"
-  for at in 0..count {
-    text.add(" type T{at} 2\n  variable next of T{at} 2\n")
-    for parent in parents[at] { text.add("  extends T{parent} 2\n") }
-    if has_method[at] { text.add("  function f 3\n") }
-  }
-
-  project = Project.new(parser.parse(text), _ => :lines([]))
-  is_first = List.filled_by(count, at => at == 0)
-  for held in 0..count {
+  use = each("v.create", "v.next.create")
+  project = without_sources("{text} entry\n variable v of T0 1\n use {use} 1")
+  is_first = List.filled_by(parents.size, at => at == 0)
+  for held in 0..parents.size {
     if type_that_runs(edit rng, parents, is_first, held) is none { continue }
 
-    owner = type_that_runs(edit rng, parents, has_method, held) else continue
-    method = project.search.find("m.T{owner}.f")[0]
-    expect project.listing().full_name(method) == "m.T{owner}.f"
+    owner = type_that_runs(edit rng, parents, has_factory, held) else continue
+    method = project.search.find("m.T{owner}.create")[0]
+    expect project.listing().full_name(method) == "m.T{owner}.create"
     expect project.links(method, :callers).size == 1 and not project.unreached.has(method)
   }
 }
@@ -74,27 +90,6 @@ const makers = [
   "variable shop of Outlet 1\n use shop.Made.create 1",
   "variable shop of Shop 1\n use shop.Made.create 1",  // Here it's only an override.
 ]
-
-// Module m, with types from T0 up. Some have an implicit `init`, and some have a `create`.
-type Family { text: Text, parents: List<List<Int>>, has_init: List<Bool>, has_factory: List<Bool> }
-
-fn random_family(edit rng: random.Rng) -> Family {
-  count = 2 + rng.below(6)
-  parents = List.filled_by(count, _ => List.filled_by(rng.below(3), _ => Int(rng.below(count))))
-  has_init = List.filled_by(count, _ => rng.below(2) == 0)
-  has_factory = List.filled_by(count, _ => rng.below(3) == 0)
-
-  var text = "module m m.c\n"
-  for at in 0..count {
-    text.add(" type T{at} 1\n")
-    if rng.below(2) == 0 { text.add("  dotted\n") }
-    for parent in parents[at] { text.add("  extends T{parent} 1\n") }
-    if has_init[at] { text.add("  function init 2\n   implicit\n") }
-    if has_factory[at] { text.add("  function create 3\n") }
-  }
-
-  Family { text, parents, has_init, has_factory }
-}
 
 test "whichever type an inherited factory makes, the constructor that runs is reached" (seed: u32) {
   var rng = random.new(seed)
@@ -133,6 +128,6 @@ test "whichever type is an entry point, the constructor that runs is reached" (s
 }
 
 fn unreached_names(text: Str) -> List<Text> {
-  project = Project.new(parser.parse(text), _ => :lines([]))
+  project = without_sources(text)
   project.unreached.map(id => project.listing().full_name(id))
 }

@@ -1,7 +1,5 @@
-import ./parser
+import ./project { without_sources }
 import ./random_programs
-
-fn without_sources(text: Str) -> Project { Project.new(parser.parse(text), _ => :lines([])) }
 
 // Each pair is a function and the names that it uses. The first function is DefinitionId(1).
 fn project_of(functions: [(Text, Text)]) -> Project {
