@@ -4,22 +4,20 @@ import /src/model
 import /src/random_programs
 import ./driver { Driver, down, left, page_down, right }
 
-// Returns the rows in the left column's panes, without borders and blank rows.
-fn left_rows(edit user: Driver) -> List<Text> {
-  user.frame().text().lines().filter_map(line => {
-    inner = try line.strip_prefix("│")
-    words = inner.cut_text("││").0.words().list()
-    if words.is_empty() { none } else { words.join(" ") }
-  })
+// Returns a module in which f0 calls f1, and so on. What follows it defines the last, if anything.
+fn chain_to(last: Size) -> Text {
+  "module m tax.py\n" + List.filled_by(last, n => " function f{n} 1\n  use f{n + 1} 2\n").join("")
 }
 
 test "a name opens with its callers and its callees" {
   var user = Driver.new()
   expect user.press("total\r").contains("▶16 def total(self):")
-  expect left_rows(edit user) == [
+  expect user.pane("Callers") == [
     "▾ total in cart.Cart cart.py:16",
     "├─▸ print_bill in checkout checkout.py:19",
     "└─· split in cart.Cart cart.py:21",
+  ]
+  expect user.pane("Callees") == [
     "▾ total in cart.Cart cart.py:16",
     "├─▸ subtotal in cart.Cart cart.py:17",
     "├─· rate ? 1 of 2 in tax cart.py:18",
@@ -46,7 +44,7 @@ test "Right unfolds and steps in, and Left folds and steps out" {
 test "recursion is marked, and so are names that weren't found or are outside the listing" {
   var user = Driver.new()
   _ = user.press("price\re*G{right}")
-  expect left_rows(edit user).last_items(5) == [
+  expect user.pane("Callees") == [
     "▾ price in prices prices.py:8",
     "└─▾ bundle_price in prices prices.py:10",
     "├─· sum not found prices.py:15",
@@ -111,8 +109,7 @@ test "a function's callers end with the imports that bring it in, which reach no
 }
 
 test "a row at any depth shows its name" {
-  chain = List.filled_by(300, n => "  function f{n} 1\n    use f{n + 1} 2\n")
-  var user = Driver.with_listing("module m tax.py\n" + chain.join(""))
+  var user = Driver.with_listing(chain_to(300))
   expect user.select("f0\re*G") == "300 └─· f300 not found tax.py:2"
 }
 
@@ -136,12 +133,11 @@ test "a long name doesn't push its marks off an 80-column screen" {
 test "every mark shows, whatever the name, the depth and the width" (size: u8, extra_columns: u8) {
   set_time_limit(120s)
   (name, depth) = (each("n", "名").repeat(1 + size % 60), each(0, 4, 12))
-  chain = List.filled_by(depth, n => " function f{n} 1\n  use f{n + 1} 1\n").join("")
   last = " function f{depth} 1\n  use {name} 1\n"
 
   // The name is defined twice, and the first of those uses it and a name that's nowhere.
   twins = " function {name} 1\n  use {name} 1\n  use {name}x 1\n function {name} 1"
-  var user = Driver.with_listing("module m tax.py\n{chain}{last}{twins}")
+  var user = Driver.with_listing("{chain_to(depth)}{last}{twins}")
   user.session.resize((50 + extra_columns % 100, 12))
   _ = user.press("f0\re*G")
 
@@ -156,20 +152,17 @@ test "every mark shows, whatever the name, the depth and the width" (size: u8, e
 
 test "a guess's marks all show too, whatever the depth and the width" {
   depth = each(0, 4, 12)
-  chain = List.filled_by(depth, n => " function f{n} 1\n  use f{n + 1} 1\n").join("")
   methods = " type T 1\n  function run 1\n   use x.run 1\n  function run 1"
-  var user =
-    Driver.with_listing("module m tax.py\n{chain} function f{depth} 1\n  use x.run 1\n{methods}")
+  var user = Driver.with_listing("{chain_to(depth)} function f{depth} 1\n  use x.run 1\n{methods}")
   user.session.resize((each(50, 51, 60, 80), 12))
   expect user.select("f0\rej" + "lj".repeat(depth + 1)).contains(" guess ? 1 of 2 ↻")
 }
 
 test "an override's marks all show from 54 columns, whatever the depth" {
   depth = each(0, 4, 12)
-  chain = List.filled_by(depth, n => " function f{n} 1\n  use f{n + 1} 1\n").join("")
   types = " type T 1\n  function run 1\n type U 1\n  extends T 1\n  function run 1\n   use x.run 1"
   last = " function f{depth} 1\n  use U.run 1\n variable x of T 1\n"
-  var user = Driver.with_listing("module m tax.py\n{chain}{last}{types}")
+  var user = Driver.with_listing("{chain_to(depth)}{last}{types}")
   user.session.resize((each(54, 55, 60, 80), 12))
   expect user.select("f0\re*G").contains(" override ? 2 of 2 ↻")
 }
