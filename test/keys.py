@@ -1,52 +1,19 @@
 #!/usr/bin/env python3
 """Checks that keys are answered at once while a minified file shows."""
-import fcntl
-import os
-import pty
-import select
-import struct
-import subprocess
-import termios
-import time
+from terminal import ESCAPE, LOADING_SECONDS, Session
 
 # Twenty keys take a few hundredths of a second.
 LIMIT_SECONDS = 2
-LOADING_SECONDS = 15
 
 
-class Session:
-    """The built program on a terminal of its own, with a listing of the file min.js."""
+def minified(name, source, listing):
+    """Returns a session with a listing of the file min.js."""
+    with open("min.js", "w") as file:
+        file.write(source + "\n")
+    with open("min.xref", "w") as file:
+        file.write("module m min.js\n" + listing)
 
-    def __init__(self, name, source, listing):
-        with open("min.js", "w") as file:
-            file.write(source + "\n")
-        with open("min.xref", "w") as file:
-            file.write("module m min.js\n" + listing)
-
-        self.name = name
-        self.keyboard, terminal = pty.openpty()
-        fcntl.ioctl(terminal, termios.TIOCSWINSZ, struct.pack("4H", 24, 120, 0, 0))
-        command = [os.environ["PROGRAM"], "min.xref"]
-        self.program = subprocess.Popen(command, stdin=terminal, stdout=terminal)
-        os.close(terminal)
-
-    def __enter__(self):
-        return self
-
-    def __exit__(self, *_):
-        self.program.kill()
-        self.program.wait()
-        os.close(self.keyboard)
-
-    def press(self, keys, expected, seconds=LIMIT_SECONDS):
-        """Types keys, the last of which has to draw `expected` in time."""
-        deadline = time.monotonic() + seconds
-        os.write(self.keyboard, keys.encode())
-        output = b""
-        while expected.encode() not in output:
-            is_ready = select.select([self.keyboard], [], [], max(deadline - time.monotonic(), 0))[0]
-            assert is_ready, f"{self.name}: {keys!r} didn't draw {expected!r} within {seconds} s"
-            output += os.read(self.keyboard, 4096)
+    return Session(name, ["min.xref"])
 
 
 def bundle():
@@ -58,12 +25,11 @@ def bundle():
     return source, "".join(f" function {f} 1\n  use {g} 1\n" for f, g in pairs)
 
 
-with Session("a bundle", *bundle()) as session:
-    session.press("", "Esc close", LOADING_SECONDS)
+with minified("a bundle", *bundle()) as session:
     session.press("f5000\re", "f5001", 2 * LOADING_SECONDS)
 
     # Enter says this only on the top row.
-    session.press("j" * 10 + "k" * 10 + "\r", "already")
+    session.press("j" * 10 + "k" * 10 + "\r", "already", LIMIT_SECONDS)
 
 
 def crowded_lines(count):
@@ -92,7 +58,7 @@ SHAPES = {
     "many guesses": guesses(),
 }
 
-DOWN, UP, ESCAPE = "\x1b[B", "\x1b[A", "\x1b"
+DOWN, UP = "\x1b[B", "\x1b[A"
 
 # Each place where the line can show, and twenty keys or more for it. They follow on from each other.
 PLACES = {
@@ -104,9 +70,8 @@ PLACES = {
 }
 
 for shape, (source, listing) in SHAPES.items():
-    with Session(shape, source, " function start 1\n  use start 1\n" + listing) as session:
-        session.press("", "Esc close", LOADING_SECONDS)
+    with minified(shape, source, " function start 1\n  use start 1\n" + listing) as session:
         for place, keys in PLACES.items():
             session.name = f"{shape}, in {place}"
-            session.press(keys + "?", "Backspace")
-            session.press("?", "help")
+            session.press(keys + "?", "Backspace", LIMIT_SECONDS)
+            session.press("?", "help", LIMIT_SECONDS)

@@ -1,19 +1,11 @@
 #!/usr/bin/env python3
 """Checks that a large listing loads quickly, with many imports, guesses, overrides or parents."""
-import fcntl
-import os
-import pty
 import random
-import select
-import struct
-import subprocess
-import termios
+
+from terminal import ESCAPE, LOADING_SECONDS, Session
 
 MODULES = 3000
 FUNCTIONS = 10
-
-# Loading takes a few seconds at most.
-LIMIT_SECONDS = 15
 
 rng = random.Random(1)
 
@@ -101,37 +93,19 @@ def circular_listing():
     return "\n".join(["module m m.c"] + types)
 
 
-def check_loads(name, text, summary=b"(0 ambiguous, 0 not found)"):
+def check_loads(name, text, summary="(0 ambiguous, 0 not found)"):
     with open("large.xref", "w") as file:
         file.write(text)
 
-    keyboard, terminal = pty.openpty()
-    fcntl.ioctl(terminal, termios.TIOCSWINSZ, struct.pack("4H", 24, 120, 0, 0))
-    program = subprocess.Popen([os.environ["PROGRAM"], "large.xref"], stdin=terminal, stdout=terminal)
-    os.close(terminal)
-
-    def read_until(expected):
-        output = b""
-        while expected not in output:
-            is_ready = select.select([keyboard], [], [], LIMIT_SECONDS)[0]
-            assert is_ready, f"{name}: no {expected} after {LIMIT_SECONDS} s"
-            output += os.read(keyboard, 4096)
-
-    try:
-        read_until(b"Esc close")
-        os.write(keyboard, b"\x1b?")
-        read_until(summary)
-    finally:
-        program.kill()
-        program.wait()
-        os.close(keyboard)
+    with Session(name, ["large.xref"]) as session:
+        session.press(f"{ESCAPE}?", summary, LOADING_SECONDS)
 
 
 for shape, imports_of in SHAPES.items():
     for style, import_lines in STYLES.items():
         check_loads(f"{shape} with {style}", listing(imports_of, *import_lines))
 
-check_loads("guesses", guessing_listing(), b"(600,001 ambiguous, 240,000 not found)")
-check_loads("overrides", overriding_listing(), b"(720,000 ambiguous, 0 not found)")
-check_loads("parents in a chain", waiting_listing(), b"200,001 (0 ambiguous, 0 not found)")
-check_loads("parents in a circle", circular_listing(), b"(0 ambiguous, 100,000 not found)")
+check_loads("guesses", guessing_listing(), "(600,001 ambiguous, 240,000 not found)")
+check_loads("overrides", overriding_listing(), "(720,000 ambiguous, 0 not found)")
+check_loads("parents in a chain", waiting_listing(), "200,001 (0 ambiguous, 0 not found)")
+check_loads("parents in a circle", circular_listing(), "(0 ambiguous, 100,000 not found)")

@@ -1,12 +1,9 @@
 #!/usr/bin/env python3
 """Checks that a listing can't show a file outside the source folder, or hang on a named pipe."""
-import fcntl
 import os
-import pty
 import signal
-import struct
-import subprocess
-import termios
+
+from terminal import Session
 
 signal.alarm(60)
 
@@ -31,25 +28,9 @@ def first_screen(path, arguments=("one.xref", "project"), working_folder="."):
     with open("one.xref", "w") as file:
         file.write(f"module m {path}\n")
 
-    keyboard, terminal = pty.openpty()
-    fcntl.ioctl(terminal, termios.TIOCSWINSZ, struct.pack("4H", 24, 120, 0, 0))
-    command = [os.environ["PROGRAM"], *arguments]
-    program = subprocess.Popen(command, stdin=terminal, stdout=terminal, cwd=working_folder)
-    os.close(terminal)
-
-    output = b""
-    while b"Esc close" not in output:
-        output += os.read(keyboard, 4096)
-
-    os.write(keyboard, b"\x1bq")
-    try:
-        while chunk := os.read(keyboard, 4096):
-            output += chunk
-    except OSError:
-        pass  # On Linux, this is how a read says that the program has closed the terminal.
-
-    assert program.wait() == 0
-    return output
+    with Session(path, arguments, working_folder) as session:
+        assert session.quit() == 0
+        return session.output
 
 
 inner = first_screen("inner.txt")
