@@ -57,7 +57,6 @@ Types:
   does a type that's only an override.
 
 Trees:
-- Any use is a call, so a function that's passed as a callback has a caller, and is reached.
 - Under each row, guesses come after the other uses, and keep their order.
 - Code at the top of a module or a type has that as its caller.
 - Import rows are in the listing's order. A type, a variable, a module or an external has them too.

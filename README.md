@@ -1,14 +1,24 @@
 # Callers and Callees
 
-A full-screen terminal program for finding out what depends on a function. It loads a plain listing
-of definitions, scopes, imports and uses, with the source files that it describes, and unfolds who
-calls a function and what it calls. It only reads files.
+Before you change a function, you want to know what depends on it. This program shows you, in a
+terminal. You type part of a name, and it opens that definition beside its source, with who calls it
+and what it calls, and you unfold either to any depth. It also lists the functions that nothing
+reaches from where your program starts. It only reads files.
+
+It works for any language, because it doesn't parse your code. It reads a *listing*, which is a
+plain text file of your code's definitions, scopes, imports and uses. You write that by hand or with
+a script, as [The listing](#the-listing) describes.
+
+## Try it
+
+The example is a small shop in Python, with its listing. From the top of this project, run:
 
     stet build
     tmp/main example/shop.xref example
 
-The arguments are the listing, and the folder where its paths begin, which is the working folder if
-you leave it out. In the example, type `total`, press Enter, and then `e` and `*`:
+The first argument is the listing. The second is the folder where its paths begin, which is the
+working folder if you leave it out. Type `total`, and press Enter to open it. Then press `e` to go
+to its callees, and `*` to unfold them all. A terminal of 100 columns and 22 rows shows these panes:
 
     ╭ Callers ──────────────────────────────────╮╭ cart.py:16 ─────────────────────────────────────────╮
     │▾ total in cart.Cart             cart.py:16││  8         self.lines = []                          │
@@ -29,6 +39,36 @@ you leave it out. In the example, type `total`, press Enter, and then `e` and `*
     │└─· rate ? 2 of 2 in tax         cart.py:18││ 23                                                  │
     ╰───────────────────────────────────────────╯╰─────────────────────────────────────────────────────╯
 
+So `print_bill` and `split` call `total`, and `total` calls `subtotal` and one of two functions
+named `rate`. Move to a row to see its line in the source, press Enter to jump to its definition,
+and press `b` to come back to the line that you left. Press `q` to quit.
+
+## Reading the screen
+
+Below the top row of a tree, each row is a use of a name, or an import. Any use counts as a call,
+even one that passes a function as a callback, though the callees leave out those that can only mean
+variables. The definitions that a use may mean are its *candidates*. A row may have these marks:
+
+| Mark | What it means |
+|-|-|
+| `? 1 of 2` | The use is ambiguous, and this is one of its candidates |
+| `↻ recursion` | This function is already above the row in the tree, so the row doesn't unfold |
+| `not found` | The use has no candidate |
+| `external` | The name is imported, but the listing doesn't define it. See [Imports](#imports) |
+| `guess` | Only the name suggests this method. See [Dots and guesses](#dots-and-guesses) |
+| `override` | A descendant of the type has this instead. See [Inheritance](#inheritance) |
+| `implicit` | The use of a type calls this method without naming it, as it does a constructor |
+| `import` | This imports the top row's definition by name. See [Imports](#imports) |
+| `entry` | This is an *entry point*, where the listing says that your program starts |
+
+Among callers, `? 1 of 2`, `guess`, `override` and `implicit` say how the caller's use means the
+function that it's under.
+
+In the source, a name is cyan if it's linked, yellow if it's ambiguous, guessed or overridden, and
+red if it isn't found. A tree's border counts the rows that are out of sight, as `↑3` above and
+`↓19` below. The top line of the screen is the *trail*, with a stop for each place that you've
+jumped to.
+
 ## Keys
 
 | Key | What it does |
@@ -36,7 +76,7 @@ you leave it out. In the example, type `total`, press Enter, and then `e` and `*
 | `/` | Find a name by any part of it. With a dot, as in `cart.add`, its whole path counts |
 | ↑ ↓, `k` `j` | Move. Page Up, Page Down, Home and End (`g`, `G`) go further |
 | → ←, `l` `h` | Unfold or fold a row, or scroll the source sideways |
-| `*` | Unfold all that's below a row, each function once. A guess stays folded, unless you press it there |
+| `*` | Unfold all that's below a row, each function once |
 | `x` | Hide the callees that are external or not found, or show them again |
 | `c`, `e` | Go to the callers, or to the callees |
 | Tab | Go to the source, or back from it |
@@ -46,30 +86,85 @@ you leave it out. In the example, type `total`, press Enter, and then `e` and `*
 | `u` | List the functions that no entry point reaches |
 | `?`, Esc, `q` | Show help, close it or a list, and quit. While you're typing a name, press Esc first |
 
-Each row is one use, and the source shows its line. `? 1 of 2` marks one candidate of an ambiguous
-use, and `↻ recursion` a function that's already above it in the tree. In the source, a name is cyan
-if it's linked, yellow if it's ambiguous, guessed or overridden, and red if it isn't found. A tree's
-border counts the rows that are out of sight, as `↑3` above and `↓19` below.
+`x` hides those calls at every depth of the callees, whichever name is open, and at any stop that
+you come back to. Their border then says how many rows it would bring back, as in `6 hidden`. If it
+hides the selected row, the nearest one above is selected. The callers, the lists and the source
+still show every name.
 
-`x` hides the calls that leave the listing, at every depth of the callees, whichever name is open.
-Their border then says how many rows it would bring back, as in `6 hidden`. If it hides the selected
-row, the nearest one above is selected. The callers, the lists and the source still show every name.
+`u` counts any doubt as reached. An entry point is reached, and so is every candidate of a use in
+reached code. So are the definition around reached code, the types in it and the modules that it
+imports, since their own code runs when they're loaded. With no entry point, every function is
+listed. Read the [limits](#limits) before you delete one.
 
-The top row's callers end with each `import NAME from` that brings it in, directly or passed on,
-marked `import`. That row doesn't unfold and reaches nothing, so an unreached function may have one.
+## The listing
+
+A listing is UTF-8 text. A line that's indented by more spaces is inside the one above. Blank lines
+and lines that begin with `#` are skipped. These lines from example/shop.xref say that cart.py
+imports `price` under another name on line 2, and that a method of `Cart` uses it on line 14:
+
+    module cart cart.py
+      import price from prices as unit_price 2
+      type Cart 6
+        function subtotal 13
+          use unit_price 14
+
+| Line | What it says |
+|-|-|
+| `module NAME PATH` | A module and its file. Name it again to go on in another file |
+| `function NAME LINE`, `type NAME LINE` | A definition, with a scope inside it |
+| `variable NAME LINE` | A definition with nothing inside it |
+| `variable NAME of TYPE LINE` | The same, and it holds a TYPE or a descendant |
+| `scope` | A scope with no name, such as a loop's body |
+| `entry` | The function, type or module around this line is an entry point |
+| `dotted` | The type directly around this line hides its names from the scopes inside it |
+| `extends NAME LINE` | Each type that NAME may mean is a parent of the type directly around this line |
+| `implicit` | The function directly around this line, which is directly in a type, is called without being named |
+| `import MODULE [as ALIAS] LINE` | Brings the module's name into this scope |
+| `import NAME from MODULE [as ALIAS] LINE` | Brings in one of its names |
+| `import * from MODULE LINE` | Brings in all of its names |
+| `use NAME LINE` | A call, or any other use. In `prices.label`, the dot looks inside a module or a type |
+
+LINE is a line of the module's file, from 1. TYPE is the name of a type, and may have dots, as the
+name in a `use` or an `extends` may. No other name has dots, and none has spaces, so write a nested
+module as `shop/cart`. A *method* is a function whose nearest enclosing definition is a type.
+
+### Scopes
+
+A use links to the nearest scope around it that defines or imports its name. If that scope has the
+name more than once, whether by definitions, imports or both, each is a candidate.
+
+A type's methods see its names, as in Java, unless the type is `dotted`. Then, as in Python, no
+scope inside it sees the names that it defines or imports, except after a dot, though a use that's
+written directly in the type does.
+
+### Imports
+
+An *external* stands for something that's imported, but that the listing doesn't define. It's a
+module that isn't listed, a name in such a module, such as `math.floor`, or a name that's imported
+from a listed module which lacks it. An `import *` from a module that isn't listed brings in
+nothing.
+
+The top row's callers end with each `import NAME from` that brings it in, directly or passed on.
+Such a row is marked `import`, and is never recursion. It doesn't unfold and reaches nothing, so an
+unreached function may have one.
+
+### Dots and guesses
 
 A listing may not say which method `cart.add` means. So when what's before a dot isn't found, or may
 be a variable with no TYPE, a function, or a type that neither has nor inherits the next name, every
-method of that name in the listing is a *guess*. A method is a function whose nearest enclosing
-definition is a type. A guess counts like any other candidate, and its row is marked `guess`.
+method of that name in the listing is a *guess*. A guess counts like any other candidate, and Enter
+follows it at once if it's a line's only link. But `*` leaves it folded, unless you press that on
+the guess's own row.
 
 `handler.call` is also a use of `handler`: each leading part that may mean a function or a variable,
 even by a guess, is a use of its own. So is one that may mean a type which only inherits the next
 name, as in `Gift.create`, since an inherited factory may make a `Gift`.
 
-## Inheritance
+### Inheritance
 
-To list `self` or `this`, give each method a variable of its own type:
+`extends` gives a type a *parent*, and the type is then an *heir* of that. Its *descendants* are its
+heirs, their heirs, and so on. To list `self` or `this`, give each method a variable of its own
+type:
 
     type GiftCart 28
       dotted
@@ -90,77 +185,10 @@ To list `self` or `this`, give each method a variable of its own type:
   so may a name with no dot that's found in a type which isn't `dotted`. Those candidates are marked
   `override`. `Cart.__init__`, written on the type itself, has none, so list `super()` that way.
 - **Implicit methods.** Each use that may mean a type, but for an `extends`, is followed by a use of
-  each implicit method that the type has or inherits, marked `implicit`. A type that's an entry point
-  reaches them too, with no row in either tree.
+  each implicit method that the type has or inherits, marked `implicit`. A type that's an entry
+  point reaches them too, with no row in either tree.
 
 Override and implicit rows count like any others, and `*` unfolds them.
-
-## Limits
-- A wrong or missing parent, or a wrong TYPE, can hide a caller, and put a live method on the
-  unreached list.
-- A guess goes by name alone. So it may show a caller that never calls, or keep a dead method off
-  the unreached list.
-- Only methods are guessed, and only after a dot. A use with no candidate is not found, is nobody's
-  caller and reaches nothing. So before you delete an unreached function, look for calls that the
-  listing can't link, such as one through a variable that holds its module, or one from a parent
-  that isn't listed.
-- A listing can't say whether a call makes an object. So `Gift.create` is a use of `Gift` whenever
-  `create` is inherited, which may keep a dead constructor off the unreached list. It isn't one if
-  `Gift` defines or imports `create`, or lacks it. If such a factory makes a `Gift` without naming
-  it, as by `cls()`, add a `use Gift` there, or the constructor may be listed as unreached.
-- `import *` from a module that isn't listed hides nothing, so a use may link further out, and look
-  surer than it is.
-- A module's files share their imports, unlike in Go. Two that import different things under one
-  name make it ambiguous.
-- A method hides its parent's overloads, so a call links only to the heir's, with no mark, and the
-  parent's may be listed as unreached. Beside a call that may mean the parent's, add `use Base.put`.
-- A type that's listed in two files, like a C# partial class, is two types, so a name in one part may
-  link further out than the other part. Give each part an `extends` of the type's own name, and
-  they inherit from each other.
-- A name from an unlisted parent reaches no override. With no dot it's not found, and a descendant's
-  method of that name may be listed as unreached. List the parent with that method, or list the call
-  on a variable of the type, as in `this.interrupt`.
-- A dotted name that a listed module lacks, such as `os.getcwd`, is not found. So it isn't among the
-  callers of the external that `import getcwd from os` gives. Define or import the name in `os`.
-- Sources are read as UTF-8, and any other encoding may show as nonsense. Convert a copy of them, and
-  give its folder.
-- `*` may not go on below a repeat that was unfolded by hand. Press it again on the row that stayed
-  folded.
-
-## The listing
-
-A listing is UTF-8 text for any language, which you write by hand or with a script. A line that's
-indented by more spaces is inside the one above. Blank lines and lines that begin with `#` are
-skipped. example/shop.xref is a whole one.
-
-    module cart cart.py
-      import price from prices as unit_price 2
-      type Cart 6
-        function subtotal 13
-          entry
-          use unit_price 14
-
-| Line | What it says |
-|-|-|
-| `module NAME PATH` | A module and its file. Name it again to go on in another file |
-| `function NAME LINE`, `type NAME LINE` | A definition, with a scope inside it |
-| `variable NAME LINE` | A definition with nothing inside it |
-| `variable NAME of TYPE LINE` | The same, and it holds a TYPE or a descendant |
-| `scope` | A scope with no name, such as a loop's body |
-| `entry` | The function, type or module around this line is an entry point |
-| `dotted` | The type directly around this line hides its names from the scopes inside it |
-| `extends NAME LINE` | Each type that NAME may mean is a parent of the type directly around this line |
-| `implicit` | The function directly around this line, which is directly in a type, is called without being named |
-| `import MODULE [as ALIAS] LINE` | Brings the module's name into this scope |
-| `import NAME from MODULE [as ALIAS] LINE` | Brings in one of its names |
-| `import * from MODULE LINE` | Brings in all of its names |
-| `use NAME LINE` | A call, or any other use. In `prices.label`, the dot looks inside a module or a type |
-
-LINE is a line of the module's file, from 1. A name has no spaces or dots, so write a nested module
-as `shop/cart`. A use links to the nearest scope around it that defines or imports its name, and if
-that scope has the name more than once, each is a candidate. As in Python, no scope inside a
-`dotted` type sees the names that it defines or imports, except after a dot, though a use that's
-written directly in the type does.
 
 An `extends` is a use in the type's own code, but its name is looked up from the scope around the
 type. TYPE is looked up from the variable's scope, and isn't a use. Both may have dots, and both
@@ -172,6 +200,68 @@ extends `Q.X` and `Q` extends `P.X`. Those are looked up without the parents tha
 would then mean other types, once every parent counts, it's not found and gives no parent.
 
 NOTES.md has the finer rules.
+
+## Limits
+
+A listing says less than the code does. So these limits can hide a caller, give a wrong link that
+looks sure, or put a live function on the unreached list:
+
+- A wrong or missing parent, or a wrong TYPE, can hide a caller, and put a live method on the
+  unreached list.
+- Only methods are guessed, and only after a dot. A use with no candidate is not found, is nobody's
+  caller and reaches nothing. So before you delete an unreached function, look for calls that the
+  listing can't link, such as one through a variable that holds its module, or one from a parent
+  that isn't listed.
+- A listing can't say whether a call makes an object. So `Gift.create` is a use of `Gift` whenever
+  `create` is inherited, which may keep a dead constructor off the unreached list. It isn't one if
+  `Gift` defines or imports `create`, or lacks it. If such a factory makes a `Gift` without naming
+  it, as by `cls()`, add a `use Gift` there, or the constructor may be listed as unreached.
+- `import *` from a module that isn't listed hides nothing, so a use may link further out, and look
+  surer than it is.
+- A method hides its parent's overloads, so a call links only to the heir's, with no mark, and the
+  parent's may be listed as unreached. Beside a call that may mean the parent's, add `use Base.put`.
+- A type that's listed in two files, like a C# partial class, is two types, so a name in one part
+  may link further out than the other part. Give each part an `extends` of the type's own name, and
+  they inherit from each other.
+- A name from an unlisted parent reaches no override. With no dot it's not found, and a descendant's
+  method of that name may be listed as unreached. List the parent with that method, or list the call
+  on a variable of the type, as in `this.interrupt`.
+- A dotted name that a listed module lacks, such as `os.getcwd`, is not found. So it isn't among the
+  callers of the external that `import getcwd from os` gives. Define or import the name in `os`.
+
+These can show a link that isn't there:
+
+- A guess goes by name alone. So it may show a caller that never calls, or keep a dead method off
+  the unreached list.
+- A module's files share their imports, unlike in Go. Two that import different things under one
+  name make it ambiguous.
+
+And these are limits of the display:
+
+- Sources are read as UTF-8, and any other encoding may show as nonsense. Convert a copy of them,
+  and give its folder.
+- `*` may not go on below a repeat that was unfolded by hand. Press it again on the row that stayed
+  folded.
+
+### Time and memory
+
+A listing of a million lines, such as one of Python's standard library, loads in 1 to 4 seconds and
+takes 400 to 650 MB, even if 20,000 types override the same methods. One with 3,000 modules that all
+reach each other by `import *` loads as quickly. A key is then answered at once, even in a minified
+file with megabytes on a line. These things cost more:
+
+- **A deep chain of parents.** Loading grows as the square of its length, if each type in it
+  overrides a method or looks up a name through the rest. A chain of 3,000 types takes up to 4
+  seconds.
+- **`*` where there are many guesses or overrides.** Each row that it uncovers stays in memory. On
+  code that calls all of Python's library, it makes 12 million rows and takes another 750 MB. Where
+  thousands of overrides each make a call that may mean all the others, it makes a row for every
+  pair, and can run out of memory. Unfold such rows one at a time.
+- **`*` on a very long chain of calls** that another branch has unfolded already. That takes 15
+  seconds for 100,000 calls.
+- **Hiding in a huge tree.** `x` takes 0.2 seconds on 10 million rows, and under a function with a
+  million hidden calls, each key can take as long.
+- **Scrolling far along a long line.** Each key works out the columns up to the pane's right edge.
 
 ## What's proved, and what's tested
 
@@ -238,23 +328,3 @@ to files and to folders.
 - Mistakes in a listing, which source is shown, finding names, the keys, the colors, the borders'
   counts and the rest of the drawing. One test presses random keys, and checks that going back or
   forward shows the very screen that was left, or the same source if the setting for hiding differs.
-
-## Time and memory
-
-A listing of Python's standard library, with a million lines and 150,000 uses that guess, loads in 1
-to 2 seconds and takes about 400 MB. One with 3,000 modules that all reach each other by `import *`
-takes 1 to 4 seconds. `*` is slow on a very long chain that another branch has unfolded already: 15
-seconds for 100,000 calls. Each guess that it uncovers is a row in memory, so on code that calls all
-of that library it makes 12 million rows, in 1.5 seconds and another 750 MB. `x` takes 0.2
-seconds on 10 million rows. Under a function with a million hidden calls, each key can take as long.
-
-With its parents and `self` listed, and every type descending from one, that library loads in about
-2 seconds and takes 430 MB. A million lines where 20,000 types override the same methods take 3 to 4
-seconds. Depth costs more: one chain of 3,000 types, each overriding the last, takes 4 seconds, and
-that grows as the square of its length. `*` unfolds overrides, so where thousands of them each make a
-call that may mean all the others, it makes a row for every pair, and can run out of memory.
-
-A TYPE or an `extends` that's looked up through a long chain of parents costs as a use does: 1 to 2
-seconds for one in each of 3,000 types. In a minified file, with megabytes and 80,000 names on a line,
-a key takes about a millisecond. Only the columns up to the pane's right edge are worked out, so that
-grows with how far you scroll sideways.
