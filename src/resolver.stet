@@ -103,6 +103,9 @@ pub fn resolve(listing: Listing) -> Resolved {
   brought_in = listing.imports.map(each => resolver.brought_in(each))
   entry_methods = resolver.entry_methods()
   grown = Listing { ..resolver.listing, uses }
+
+  // Without this step, the first claim needs a long search.
+  prove adds_only_externals(listing, Listing { ..grown, uses: listing.uses })
   Resolved.new(
     grown, resolver.methods, resolver.overrides, meanings, imported, brought_in, entry_methods,
   )
