@@ -49,7 +49,6 @@ pub fn Project.definition(self, id: DefinitionId) -> read Definition {
 }
 
 pub fn Project.use(self, id: UseId) -> read Use { @resolved.listing.uses[id] }
-pub fn Project.meaning(self, id: UseId) -> read Meaning { @resolved.meanings[id] }
 
 pub fn Project.candidates(self, meaning: Meaning) -> List<DefinitionId> {
   @resolved.candidates(meaning)
